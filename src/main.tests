@@ -1,0 +1,70 @@
+// These tests run the real main on a simulated network, disk and clock.
+import tasks
+import server/scenarios { power_loss, set_disk_fault, start, write_bytes }
+
+with scenarios
+
+fn with_broker(scenario: fn()) {
+  scenarios.run(main, settings: ["--listen", "127.0.0.1:8090"], scenario)
+}
+
+// Sends a line on the named connection, which stays open, and returns the lines that come back.
+fn send(connection: Str, line: Str) -> List<Text> {
+  write_bytes(connection, "{line}\n", 500ms).bytes().utf8_lossy().lines().map(reply => copy reply)
+}
+
+// ## The office
+
+test "each chart's corrections are numbered from 1, and repeating one is harmless" {
+  with_broker(() => {
+    expect send("office", "PUBLISH dover 1 ADD b1 51 1 - buoy") == ["OK dover 1"]
+    expect send("office", "PUBLISH dover 3 REMOVE b1") == ["ERR gap"]
+    expect send("office", "PUBLISH dover 1 REMOVE b1") == ["ERR conflict"]
+    expect send("office", "PUBLISH dover 2 REMOVE") == ["ERR bad"]
+    expect send("office", "PUBLISH dover 2 REMOVE b1") == ["OK dover 2"]
+    expect send("office", "PUBLISH dover 1 ADD b1 51 1 - buoy") == ["OK dover 1"]
+    expect send("office", "PUBLISH dover2 1 ADD b1 51 1 - wreck") == ["OK dover2 1"]
+    expect send("office", "PUBLISH dover 3 ADD b1 51 1 - buoy") == ["OK dover 3"]
+  })
+}
+
+test "a line that isn't a command, or is too long, closes the connection" {
+  with_broker(() => {
+    (line, expected) = each(("HELLO", "ERR unknown\n"), ("x".repeat(70_000), "ERR long\n"))
+    reply = write_bytes("office", "{line}\nPUBLISH dover 1 ADD b1 51 1 - buoy\n", 1s)
+    expect reply.bytes() == expected and reply.is_closed()
+  })
+}
+
+test "when two desks use the same number at once, only one succeeds" {
+  with_broker(() => {
+    replies = simulate(only: [], () => {
+      tasks.map(["a", "b"], desk => send(desk, "PUBLISH dover 1 ADD {desk} 51 1 - buoy"))
+    })
+
+    expect replies.sorted() == [["ERR conflict"], ["OK dover 1"]]
+  })
+}
+
+test "a correction that can't be saved isn't confirmed" {
+  with_broker(() => {
+    set_disk_fault(:full)
+    expect send("office", "PUBLISH dover 1 ADD b1 51 1 - buoy") == ["ERR down"]
+    set_disk_fault(:ok)
+    expect send("again", "PUBLISH dover 1 ADD b2 51 1 - buoy") == ["OK dover 1"]
+  })
+}
+
+test "whatever fails, a confirmed correction is kept" {
+  with_broker(() => {
+    reply = simulate(() => send("office", "PUBLISH dover 1 ADD b1 51 1 - buoy"))
+    power_loss()
+    start([])
+    if reply == ["OK dover 1"] {
+      expect send("after", "PUBLISH dover 1 ADD b2 51 1 - wreck") == ["ERR conflict"]
+    }
+
+    expect send("after", "PUBLISH dover 1 ADD b1 51 1 - buoy") == ["OK dover 1"]
+    expect send("after", "PUBLISH dover 2 REMOVE b1") == ["OK dover 2"]
+  })
+}

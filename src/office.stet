@@ -1,0 +1,52 @@
+// Serves the shore office's connection. A correction is confirmed only once it's safely on disk.
+import error
+import server/listener
+import server/rules
+import ./chart { Change, Name }
+import ./protocol
+import ./rejection { Rejection }
+import ./state { database }
+
+const max_line_size = 1_024
+
+pub fn serve(edit connection: listener.Connection) {
+  loop {
+    connection.mark_idle()
+    line = connection.read_line(max_line_size)
+    reply = respond(line) catch e {
+      match e {
+        // The client may be speaking another protocol, so its later lines mustn't run as commands.
+        Rejection(:unknown) => return connection.send("ERR unknown\n")
+        Rejection(reason) => "ERR {reason.name}"
+        error.Error(failure) => {
+          Log.line("can't save a correction: {failure}")
+          return connection.send("ERR down\n")
+        }
+      }
+    }
+
+    connection.send("{reply}\n")
+  }
+}
+
+fn respond(line: [u8]) -> Text {
+  match protocol.parse_office_request(line) {
+    :publish(chart_name, number, change) => {
+      publish(chart_name, number, change)
+      "OK {chart_name} {number}"
+    }
+  }
+}
+
+fn publish(chart_name: Name, number: Int, change: Change) {
+  rejection = database.change(rules.no_caller(), (state, tx) => {
+    state.publish(chart_name, number, change) catch reason {
+      tx.rollback()
+      return some(reason)
+    }
+
+    none
+  })
+
+  if rejection is some(reason) { fail reason }
+}

@@ -1,0 +1,62 @@
+// Reads the lines that clients send. README.md describes them.
+import ./chart {
+  Action, Change, Degrees, Description, Feature, Latitude, Longitude, Name, Position,
+}
+import ./rejection { Rejection }
+
+pub type OfficeRequest = publish(chart: Name, number: Int, change: Change)
+
+pub fn parse_office_request(line: [u8]) -> OfficeRequest {
+  words = split_words(line)
+  match words[..] {
+    ["PUBLISH", chart_name, number, verb, feature, ..] => :publish(
+      parse_name(chart_name),
+      parse_positive(number),
+      Change { feature: parse_name(feature), action: parse_action(verb, words[5..]) },
+    )
+    ["PUBLISH", ..] => fail Rejection.bad
+    else => fail Rejection.unknown
+  }
+}
+
+fn split_words(line: [u8]) -> List<Str> { (line.utf8() else fail Rejection.unknown).words().list() }
+
+fn parse_action(verb: Str, arguments: [Str]) -> Action {
+  match (verb, arguments) {
+    ("ADD", [latitude, longitude, references, ..]) => :add(Feature {
+      position: parse_position(latitude, longitude),
+      description: parse_description(arguments[3..]),
+      references: parse_references(references),
+    })
+    ("MOVE", [latitude, longitude]) => :move(parse_position(latitude, longitude))
+    ("ALTER", _) => :alter(parse_description(arguments))
+    ("REMOVE", []) => :remove
+    else => fail Rejection.bad
+  }
+}
+
+fn parse_name(word: Str) -> Name { Name.of(word) else fail Rejection.bad }
+
+fn parse_positive(word: Str) -> Int {
+  if word.parse_digits(10) is some(number) and number > 0 { number } else { fail Rejection.bad }
+}
+
+fn parse_degrees(word: Str) -> Degrees { Degrees.read(word) else fail Rejection.bad }
+
+fn parse_position(latitude: Str, longitude: Str) -> Position {
+  Position {
+    latitude: Latitude.of(parse_degrees(latitude)) else fail Rejection.bad,
+    longitude: Longitude.of(parse_degrees(longitude)) else fail Rejection.bad,
+  }
+}
+
+fn parse_description(words: [Str]) -> Description {
+  Description.of(words.join(" ")) else fail Rejection.bad
+}
+
+fn parse_references(word: Str) -> List<Name> {
+  if word == "-" { return [] }
+  names = word.split(',').list()
+  if names.size > chart.max_references { fail Rejection.bad }
+  names.map(name => parse_name(name))
+}

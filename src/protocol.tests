@@ -1,0 +1,48 @@
+fn parse_change(text: Str) -> Change {
+  :publish(_, _, change) = parse_office_request("PUBLISH dover 1 {text}")
+  change
+}
+
+test "each kind of change is read" {
+  position = Position { latitude: 51.125, longitude: -1.5 }
+  feature = Feature { position, description: "Fl R 4s", references: ["b1", "b2"] }
+  expect parse_change("ADD l1 51.125 -1.5 b1,b2 Fl  R 4s")
+    == Change { feature: "l1", action: :add(feature) }
+  expect parse_change("MOVE l1 51.125000 -1.50").action == :move(position)
+  expect parse_change("ALTER l1 bouée").action == :alter("bouée")
+  expect parse_change("REMOVE l1").action == :remove
+}
+
+test "the limits themselves are allowed" {
+  _ = parse_change("ADD {"n".repeat(32)} -90 180 a,b,c,d,e,f,g,h {"d".repeat(200)}")
+}
+
+test "a malformed change is rejected" {
+  for text in [
+    "",
+    "REMOVE",
+    "REMOVE b1 now",
+    "REMOVE -",
+    "REMOVE a,b",
+    "REMOVE {"n".repeat(33)}",
+    "SINK b1",
+    "MOVE b1 51",
+    "MOVE b1 90.000001 0",
+    "MOVE b1 0 -180.000001",
+    "MOVE b1 0.0000001 0",
+    "MOVE b1 north west",
+    "ALTER b1",
+    "ALTER b1 {"d".repeat(201)}",
+    "ALTER b1 red\u{1b}[2J",
+    "ADD b1 0 0 -",
+    "ADD b1 0 0 a,,b buoy",
+    "ADD b1 0 0 a,b,c,d,e,f,g,h,i buoy",
+  ] {
+    expect parse_change(text) fails :bad
+  }
+}
+
+test "a correction's number is a positive whole number" {
+  number = each("0", "-1", "1.0", "9223372036854775808")
+  expect parse_office_request("PUBLISH dover {number} REMOVE b1") fails :bad
+}
