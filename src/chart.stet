@@ -19,6 +19,19 @@ pub data Feature { position: Position, description: Description, references: Lis
 pub type Action = add(Feature) | move(Position) | alter(Description) | remove
 pub data Change { feature: Name, action: Action }
 
+// A published change, along with the feature as it was just before, if it was on the chart.
+pub data Correction { change: Change, before: Feature? }
+
+// Returns what becomes of a feature. Here, none is one that isn't on the chart.
+pub fn Action.applied_to(self, before: Feature?) -> Feature? {
+  match self {
+    :add(feature) => feature
+    :move(position) => Feature { ..try before, position }
+    :alter(description) => Feature { ..try before, description }
+    :remove => none
+  }
+}
+
 fn is_name(text: Str) -> Bool {
   1 <= text.size <= max_name_size
     and text[0] != '-'

@@ -28,6 +28,32 @@ test "each chart's corrections are numbered from 1, and repeating one is harmles
   })
 }
 
+test "a correction has to fit its chart, and one that doesn't uses up no number" {
+  with_broker(() => {
+    for (request, reply) in [
+      ("PUBLISH calais 1 ADD b1 51 2 - buoy", "OK calais 1"),
+      ("PUBLISH dover 1 MOVE b1 51 1", "ERR missing"),
+      ("PUBLISH dover 1 ALTER b1 buoy", "ERR missing"),
+      ("PUBLISH dover 1 REMOVE b1", "ERR missing"),
+      ("PUBLISH dover 1 ADD l1 51 1 b1 light", "ERR dangling"),
+      ("PUBLISH dover 1 ADD l1 51 1 l1 light", "ERR dangling"),
+      ("LATEST dover", "OK dover 0"),
+      ("PUBLISH dover 1 ADD b1 51 1 - buoy", "OK dover 1"),
+      ("PUBLISH dover 2 ADD b1 51 1 - buoy", "ERR exists"),
+      ("PUBLISH dover 2 ADD l1 51 1 b1,b2 light", "ERR dangling"),
+      ("PUBLISH dover 2 ADD l1 51 1 b1,b1 light", "OK dover 2"),
+      ("PUBLISH dover 3 MOVE l1 52 1", "OK dover 3"),
+      ("PUBLISH dover 4 REMOVE b1", "ERR referred"),
+      ("PUBLISH calais 2 REMOVE b1", "OK calais 2"),
+      ("PUBLISH dover 4 REMOVE l1", "OK dover 4"),
+      ("PUBLISH dover 5 REMOVE b1", "OK dover 5"),
+      ("LATEST dover", "OK dover 5"),
+    ] {
+      expect send("office", request) == [reply]
+    }
+  })
+}
+
 test "a line that isn't a command, or is too long, closes the connection" {
   with_broker(() => {
     (line, expected) = each(("HELLO", "ERR unknown\n"), ("x".repeat(70_000), "ERR long\n"))

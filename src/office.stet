@@ -35,6 +35,7 @@ fn respond(line: [u8]) -> Text {
       publish(chart_name, number, change)
       "OK {chart_name} {number}"
     }
+    :latest(chart_name) => "OK {chart_name} {database.state().latest(chart_name)}"
   }
 }
 

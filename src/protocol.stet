@@ -4,7 +4,7 @@ import ./chart {
 }
 import ./rejection { Rejection }
 
-pub type OfficeRequest = publish(chart: Name, number: Int, change: Change)
+pub type OfficeRequest = publish(chart: Name, number: Int, change: Change) | latest(chart: Name)
 
 pub fn parse_office_request(line: [u8]) -> OfficeRequest {
   words = split_words(line)
@@ -14,7 +14,8 @@ pub fn parse_office_request(line: [u8]) -> OfficeRequest {
       parse_positive(number),
       Change { feature: parse_name(feature), action: parse_action(verb, words[5..]) },
     )
-    ["PUBLISH", ..] => fail Rejection.bad
+    ["LATEST", chart_name] => :latest(parse_name(chart_name))
+    ["PUBLISH" | "LATEST", ..] => fail Rejection.bad
     else => fail Rejection.unknown
   }
 }

@@ -1,5 +1,6 @@
 fn parse_change(text: Str) -> Change {
-  :publish(_, _, change) = parse_office_request("PUBLISH dover 1 {text}")
+  :publish(_, _, change) =
+    parse_office_request("PUBLISH dover 1 {text}") else panic("that's a PUBLISH")
   change
 }
 

@@ -1,12 +1,24 @@
-// The saved data: every correction that has been published.
+// The saved data: every correction that has been published, and the charts as they now stand.
 import server/saved_state
 import server/store
-import ./chart { Change, Name }
+import ./chart { Change, Correction, Feature, Name }
 import ./rejection { Rejection }
+
+// A chart's name, and the name of a feature on it.
+type FeatureKey = (Name, Name)
+
+data FeatureIndexes { refers_to: store.Index<FeatureKey> }
+
+FeatureIndexes is store.Indexes<FeatureKey, Feature> {
+  fn add_keys(edit self, key: FeatureKey, feature: Feature) {
+    for name in feature.references { @refers_to.add((key.0, name)) }
+  }
+}
 
 pub type State {
   // By chart and number. Each chart's numbers count from 1, with no gaps.
-  corrections: store.Table<(Name, Int), Change> = store.Table(),
+  corrections: store.Table<(Name, Int), Correction> = store.Table(),
+  features: store.Table<FeatureKey, Feature, store.InMemory, FeatureIndexes> = store.Table(),
 }
 
 pub State is store.Tables
@@ -26,10 +38,35 @@ pub fn State.latest(self, chart_name: Name) -> Int { @corrections.count_under(ch
 // Repeating a correction succeeds and does nothing, so an office that got no reply can try again.
 pub fn State.publish(edit self, chart_name: Name, number: Int, change: Change) {
   if @corrections.get((chart_name, number)) is some(published) {
-    if published != change { fail Rejection.conflict }
+    if published.change != change { fail Rejection.conflict }
     return
   }
 
   if number != @latest(chart_name) + 1 { fail Rejection.gap }
-  @corrections.insert((chart_name, number), change)
+  @check_fits(chart_name, change)
+
+  key = (chart_name, change.feature)
+  before = @features.get(key)
+  @corrections.insert((chart_name, number), Correction { change, before })
+  match change.action.applied_to(before) {
+    some(feature) => @features.put(key, feature)
+    none => @features.remove(key)
+  }
+}
+
+fn State.check_fits(self, chart_name: Name, change: Change) {
+  key = (chart_name, change.feature)
+  match change.action {
+    :add(feature) => {
+      if @features.has(key) { fail Rejection.exists }
+      if not feature.references.all(name => @features.has((chart_name, name))) {
+        fail Rejection.dangling
+      }
+    }
+    :move(_) | :alter(_) => if not @features.has(key) { fail Rejection.missing }
+    :remove => {
+      if not @features.has(key) { fail Rejection.missing }
+      if @features.count_by(it => it.refers_to, key) > 0 { fail Rejection.referred }
+    }
+  }
 }
