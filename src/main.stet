@@ -3,6 +3,7 @@ import cli
 import net
 import system
 import tasks
+import server/config
 import server/listener
 import server/saved_state
 import ./state { database }
@@ -13,13 +14,13 @@ data Options is cli.Cli {
   data: cli.File?,      // the folder that holds the corrections (data by default)
 }
 
-fn run_listener(address: net.Address) {
+fn run_listener(address: net.Address, office_tokens: config.Tokens) {
   has_listened = listener.serve(
     address.host,
     address.port,
     talk.options,
     port => Console.line("listening on {address.line_with_port(port)}"),
-    connection => talk.handle_connection(edit connection),
+    connection => talk.handle_connection(edit connection, office_tokens),
     talk.send_goodbye,
   )
   if not has_listened { tasks.quit(1) }
@@ -30,8 +31,9 @@ fn run_listener(address: net.Address) {
 fn main() {
   system.private_file_modes()
   options = cli.read<Options>("broker")
+  office_tokens = config.tokens_from_env("OFFICE_TOKENS")
   data: Path = options.data?.path() else "data"
   with saved_state.Store = database.open_in(data, saved_state.Options {}) {
-    database.upkeep().run(() => run_listener(options.listen))
+    database.upkeep().run(() => run_listener(options.listen, office_tokens))
   }
 }

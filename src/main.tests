@@ -4,8 +4,15 @@ import server/scenarios { power_loss, set_disk_fault, start, write_bytes }
 
 with scenarios
 
+const token = "0123456789abcdef0123456789abcdef"
+
+// Starts the broker, and signs in on the connection named "office".
 fn with_broker(scenario: fn()) {
-  scenarios.run(main, settings: ["--listen", "127.0.0.1:8090"], scenario)
+  settings = ["--listen", "127.0.0.1:8090", "OFFICE_TOKENS=shore:{token}"]
+  scenarios.run(main, settings: settings.map(it => it[..]), () => {
+    sign_in("office")
+    scenario()
+  })
 }
 
 // Sends a line on the named connection, which stays open, and returns the lines that come back.
@@ -13,7 +20,19 @@ fn send(connection: Str, line: Str) -> List<Text> {
   write_bytes(connection, "{line}\n", 500ms).bytes().utf8_lossy().lines().map(reply => copy reply)
 }
 
+fn sign_in(connection: Str) { expect send(connection, "OFFICE {token}") == ["OK"] }
+
 // ## The office
+
+test "nobody can publish without the office's token" {
+  with_broker(() => {
+    (greeting, expected) =
+      each(("", "ERR unknown\n"), ("OFFICE\n", "ERR unknown\n"), ("OFFICE guess\n", "ERR denied\n"))
+    reply = write_bytes("stranger", "{greeting}PUBLISH dover 1 ADD b1 51 1 - buoy\n", 1s)
+    expect reply.bytes() == expected and reply.is_closed()
+    expect send("office", "LATEST dover") == ["OK dover 0"]
+  })
+}
 
 test "each chart's corrections are numbered from 1, and repeating one is harmless" {
   with_broker(() => {
@@ -64,6 +83,7 @@ test "a line that isn't a command, or is too long, closes the connection" {
 
 test "when two desks use the same number at once, only one succeeds" {
   with_broker(() => {
+    for desk in ["a", "b"] { sign_in(desk) }
     replies = simulate(only: [], () => {
       tasks.map(["a", "b"], desk => send(desk, "PUBLISH dover 1 ADD {desk} 51 1 - buoy"))
     })
@@ -77,6 +97,7 @@ test "a correction that can't be saved isn't confirmed" {
     set_disk_fault(:full)
     expect send("office", "PUBLISH dover 1 ADD b1 51 1 - buoy") == ["ERR down"]
     set_disk_fault(:ok)
+    sign_in("again")
     expect send("again", "PUBLISH dover 1 ADD b2 51 1 - buoy") == ["OK dover 1"]
   })
 }
@@ -86,6 +107,7 @@ test "whatever fails, a confirmed correction is kept" {
     reply = simulate(() => send("office", "PUBLISH dover 1 ADD b1 51 1 - buoy"))
     power_loss()
     start([])
+    sign_in("after")
     if reply == ["OK dover 1"] {
       expect send("after", "PUBLISH dover 1 ADD b2 51 1 - wreck") == ["ERR conflict"]
     }

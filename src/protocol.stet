@@ -4,7 +4,15 @@ import ./chart {
 }
 import ./rejection { Rejection }
 
+pub type Greeting = office(token: Text)
 pub type OfficeRequest = publish(chart: Name, number: Int, change: Change) | latest(chart: Name)
+
+pub fn parse_greeting(line: [u8]) -> Greeting {
+  match split_words(line)[..] {
+    ["OFFICE", token] => :office(token)
+    else => fail Rejection.unknown
+  }
+}
 
 pub fn parse_office_request(line: [u8]) -> OfficeRequest {
   words = split_words(line)

@@ -1,7 +1,12 @@
-// What all connections have in common.
+// The start and the end of every connection. Its first line says who is calling.
 import net
+import server/auth_throttle
+import server/config
 import server/listener
 import ./office
+import ./protocol
+
+const max_greeting_size = 1_024
 
 pub const options: listener.Options = listener.Options {
   idle_timeout: 5m,
@@ -9,7 +14,22 @@ pub const options: listener.Options = listener.Options {
   files_per_connection: 0,
 }
 
-pub fn handle_connection(edit connection: listener.Connection) { office.serve(edit connection) }
+pub fn handle_connection(edit connection: listener.Connection, office_tokens: config.Tokens) {
+  connection.mark_idle()
+  line = connection.read_line(max_greeting_size)
+  greeting = protocol.parse_greeting(line) catch _ { return connection.send("ERR unknown\n") }
+  match greeting {
+    :office(token) => {
+      match auth_throttle.verify_token_text(connection.socket, token, office_tokens) {
+        :valid(_) => connection.send("OK\n")
+        :invalid => return connection.send("ERR denied\n")
+        :try_later => return connection.send("ERR later\n")
+      }
+
+      office.serve(edit connection)
+    }
+  }
+}
 
 pub fn send_goodbye(socket: net.Conn, reason: listener.EndReason) {
   match reason {
