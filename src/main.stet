@@ -6,21 +6,23 @@ import tasks
 import server/config
 import server/listener
 import server/saved_state
+import ./feed
 import ./state { database }
 import ./talk
 
 data Options is cli.Cli {
-  listen: net.Address,  // where the office and the ships connect
-  data: cli.File?,      // the folder that holds the corrections (data by default)
+  listen: net.Address,       // where the office and the ships connect
+  data: cli.File?,           // the folder that holds the corrections (data by default)
+  window: feed.Window = 32,  // how many updates a ship may have unacknowledged
 }
 
-fn run_listener(address: net.Address, office_tokens: config.Tokens) {
+fn run_listener(address: net.Address, office_tokens: config.Tokens, window: feed.Window) {
   has_listened = listener.serve(
     address.host,
     address.port,
     talk.options,
     port => Console.line("listening on {address.line_with_port(port)}"),
-    connection => talk.handle_connection(edit connection, office_tokens),
+    connection => talk.handle_connection(edit connection, office_tokens, window),
     talk.send_goodbye,
   )
   if not has_listened { tasks.quit(1) }
@@ -34,6 +36,6 @@ fn main() {
   office_tokens = config.tokens_from_env("OFFICE_TOKENS")
   data: Path = options.data?.path() else "data"
   with saved_state.Store = database.open_in(data, saved_state.Options {}) {
-    database.upkeep().run(() => run_listener(options.listen, office_tokens))
+    database.upkeep().run(() => run_listener(options.listen, office_tokens, options.window))
   }
 }

@@ -1,33 +1,49 @@
 // These tests run the real main on a simulated network, disk and clock.
 import tasks
-import server/scenarios { power_loss, set_disk_fault, start, write_bytes }
+import server/scenarios {
+  checkpoint, power_loss, send_sigterm, set_disk_fault, start, wait, write_bytes,
+}
 
 with scenarios
 
 const token = "0123456789abcdef0123456789abcdef"
 
-// Starts the broker, and signs in on the connection named "office".
+// Starts the broker with a window of two updates, and signs in on the connection named "office".
 fn with_broker(scenario: fn()) {
-  settings = ["--listen", "127.0.0.1:8090", "OFFICE_TOKENS=shore:{token}"]
+  settings = ["--listen", "127.0.0.1:8090", "--window", "2", "OFFICE_TOKENS=shore:{token}"]
   scenarios.run(main, settings: settings.map(it => it[..]), () => {
     sign_in("office")
     scenario()
   })
 }
 
-// Sends a line on the named connection, which stays open, and returns the lines that come back.
-fn send(connection: Str, line: Str) -> List<Text> {
-  write_bytes(connection, "{line}\n", 500ms).bytes().utf8_lossy().lines().map(reply => copy reply)
+// Writes to the named connection, which stays open, and returns the lines that come back.
+fn exchange(connection: Str, text: Str) -> List<Text> {
+  write_bytes(connection, text, 200ms).bytes().utf8_lossy().lines().map(reply => copy reply)
 }
 
+fn send(connection: Str, line: Str) -> List<Text> { exchange(connection, "{line}\n") }
+fn receive(connection: Str) -> List<Text> { exchange(connection, "") }
+
 fn sign_in(connection: Str) { expect send(connection, "OFFICE {token}") == ["OK"] }
+
+// Publishes changes in one burst, with numbers from `first` on.
+fn publish(chart_name: Str, first: Int, changes: [Str]) {
+  requests = List.filled_by(changes.size, i => "PUBLISH {chart_name} {first + i} {changes[i]}")
+  expect send("office", requests.join("\n"))
+    == List.filled_by(changes.size, i => "OK {chart_name} {first + i}")
+}
 
 // ## The office
 
 test "nobody can publish without the office's token" {
   with_broker(() => {
-    (greeting, expected) =
-      each(("", "ERR unknown\n"), ("OFFICE\n", "ERR unknown\n"), ("OFFICE guess\n", "ERR denied\n"))
+    (greeting, expected) = each(
+      ("", "ERR unknown\n"),
+      ("SHIP\n", "OK\nERR unknown\n"),
+      ("OFFICE\n", "ERR unknown\n"),
+      ("OFFICE guess\n", "ERR denied\n"),
+    )
     reply = write_bytes("stranger", "{greeting}PUBLISH dover 1 ADD b1 51 1 - buoy\n", 1s)
     expect reply.bytes() == expected and reply.is_closed()
     expect send("office", "LATEST dover") == ["OK dover 0"]
@@ -114,5 +130,88 @@ test "whatever fails, a confirmed correction is kept" {
 
     expect send("after", "PUBLISH dover 1 ADD b1 51 1 - buoy") == ["OK dover 1"]
     expect send("after", "PUBLISH dover 2 REMOVE b1") == ["OK dover 2"]
+  })
+}
+
+// ## Ships that keep up
+
+test "a ship gets what it missed and then what's new, for its own charts alone" {
+  with_broker(() => {
+    publish("dover", 1, ["ADD b1 51 1 - buoy", "MOVE b1 51.5 1"])
+    expect send("ship", "SHIP\nSUBSCRIBE dover 1\nSUBSCRIBE calais 0\nACK 1")
+      == ["OK", "OK dover 2", "DELIVERED dover 2 2 MOVE b1 51.5 1", "OK calais 0"]
+
+    wait(1h, jumps: 2)
+    sign_in("later")
+    _ = send("later", "PUBLISH ostend 1 ADD w1 51 3 - wreck\nPUBLISH calais 1 ADD w1 51 2 - wreck")
+    expect receive("ship") == ["DELIVERED calais 1 1 ADD w1 51 2 - wreck"]
+
+    expect send("ship", "UNSUBSCRIBE dover") == ["OK"]
+    expect send("later", "PUBLISH dover 3 REMOVE b1") == ["OK dover 3"]
+    expect receive("ship") == []
+  })
+}
+
+test "a prompt ship gets every correction, even those that undo each other" {
+  with_broker(() => {
+    expect send("ship", "SHIP\nSUBSCRIBE dover 0") == ["OK", "OK dover 0"]
+    changes = List.filled_by(40, i => if i % 2 == 0 { "ADD b1 51 1 - buoy" } else { "REMOVE b1" })
+    publish("dover", 1, changes.map(change => change[..]))
+    var lines = receive("ship")
+    expect lines.size == 2
+    for _ in 0..20 { lines.append(send("ship", "ACK 2")) }
+    expect lines == List.filled_by(40, i => "DELIVERED dover {i + 1} {i + 1} {changes[i]}")
+  })
+}
+
+test "charts take turns" {
+  with_broker(() => {
+    for name in ["a", "b"] {
+      publish(name, 1, ["ADD x 0 0 - buoy", "ALTER x can", "REMOVE x"])
+    }
+
+    _ = send("ship", "SHIP\nSUBSCRIBE b 0\nSUBSCRIBE a 0")
+    expect send("ship", "ACK 2") == ["DELIVERED b 3 3 REMOVE x", "DELIVERED a 1 1 ADD x 0 0 - buoy"]
+    publish("b", 4, ["ADD y 0 0 - wreck", "REMOVE y"])
+    expect send("ship", "ACK 2")
+      == ["DELIVERED b 4 4 ADD y 0 0 - wreck", "DELIVERED a 2 2 ALTER x can"]
+  })
+}
+
+test "a ship's mistakes are rejected, and it can carry on" {
+  with_broker(() => {
+    for (request, reply) in [
+      ("SHIP", "OK"),
+      ("SUBSCRIBE dover", "ERR bad"),
+      ("SUBSCRIBE dover -1", "ERR bad"),
+      ("SUBSCRIBE dover 9223372036854775807", "ERR bad"),
+      ("SUBSCRIBE dover 1", "ERR bookmark"),
+      ("UNSUBSCRIBE dover", "ERR unsubscribed"),
+      ("SUBSCRIBE dover 0", "OK dover 0"),
+      ("SUBSCRIBE dover 0", "ERR subscribed"),
+      ("ACK 0", "ERR bad"),
+      ("ACK 1", "ERR unsent"),
+    ] {
+      expect send("ship", request) == [reply]
+    }
+  })
+}
+
+test "a ship never gets a correction that wasn't saved" {
+  with_broker(() => {
+    _ = send("ship", "SHIP\nSUBSCRIBE dover 0")
+    set_disk_fault(each(:full, :error))
+    expect send("office", "PUBLISH dover 1 ADD b1 51 1 - buoy") == ["ERR down"]
+    expect receive("ship") == []
+  })
+}
+
+test "a shutdown doesn't wait for a ship" {
+  with_broker(() => {
+    _ = send("ship", "SHIP\nSUBSCRIBE dover 0")
+    since = checkpoint()
+    send_sigterm()
+    expect since.exit_codes() == [0]
+    expect checkpoint().at - since.at < 1000
   })
 }

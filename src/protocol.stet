@@ -1,15 +1,25 @@
-// Reads the lines that clients send. README.md describes them.
+// Reads the lines that clients send, and writes the updates that ships get. README.md describes
+// them.
 import ./chart {
   Action, Change, Degrees, Description, Feature, Latitude, Longitude, Name, Position,
 }
+import ./feed { Delivery }
 import ./rejection { Rejection }
 
-pub type Greeting = office(token: Text)
+pub type Greeting = office(token: Text) | ship
 pub type OfficeRequest = publish(chart: Name, number: Int, change: Change) | latest(chart: Name)
+
+pub type ShipRequest =
+  | subscribe(chart: Name, bookmark: Int)
+  | unsubscribe(chart: Name)
+  | acknowledge(count: Size)
+
+// ## Reading
 
 pub fn parse_greeting(line: [u8]) -> Greeting {
   match split_words(line)[..] {
     ["OFFICE", token] => :office(token)
+    ["SHIP"] => :ship
     else => fail Rejection.unknown
   }
 }
@@ -24,6 +34,17 @@ pub fn parse_office_request(line: [u8]) -> OfficeRequest {
     )
     ["LATEST", chart_name] => :latest(parse_name(chart_name))
     ["PUBLISH" | "LATEST", ..] => fail Rejection.bad
+    else => fail Rejection.unknown
+  }
+}
+
+pub fn parse_ship_request(line: [u8]) -> ShipRequest {
+  match split_words(line)[..] {
+    ["SUBSCRIBE", chart_name, bookmark] =>
+      :subscribe(parse_name(chart_name), parse_number(bookmark))
+    ["UNSUBSCRIBE", chart_name] => :unsubscribe(parse_name(chart_name))
+    ["ACK", count] => :acknowledge(parse_positive(count))
+    ["SUBSCRIBE" | "UNSUBSCRIBE" | "ACK", ..] => fail Rejection.bad
     else => fail Rejection.unknown
   }
 }
@@ -46,8 +67,14 @@ fn parse_action(verb: Str, arguments: [Str]) -> Action {
 
 fn parse_name(word: Str) -> Name { Name.of(word) else fail Rejection.bad }
 
-fn parse_positive(word: Str) -> Int {
-  if word.parse_digits(10) is some(number) and number > 0 { number } else { fail Rejection.bad }
+fn parse_number(word: Str) -> Size {
+  Size.of(word.parse_digits(10) else fail Rejection.bad) else fail Rejection.bad
+}
+
+fn parse_positive(word: Str) -> Size {
+  number = parse_number(word)
+  if number == 0 { fail Rejection.bad }
+  number
 }
 
 fn parse_degrees(word: Str) -> Degrees { Degrees.read(word) else fail Rejection.bad }
@@ -69,3 +96,31 @@ fn parse_references(word: Str) -> List<Name> {
   if names.size > chart.max_references { fail Rejection.bad }
   names.map(name => parse_name(name))
 }
+
+// ## Writing
+
+pub fn format_delivery(delivery: Delivery) -> Text {
+  Delivery { chart: chart_name, bookmark, update } = delivery
+  "DELIVERED {chart_name} {bookmark} {update.numbers[0]} {format_change(update.change)}"
+}
+
+fn format_change(change: Change) -> Text {
+  name = change.feature
+  match change.action {
+    :add(feature) => "ADD {name} {format_feature(feature)}"
+    :move(position) => "MOVE {name} {format_position(position)}"
+    :alter(description) => "ALTER {name} {description}"
+    :remove => "REMOVE {name}"
+  }
+}
+
+fn format_feature(feature: Feature) -> Text {
+  references = if feature.references.is_empty() { "-" } else { feature.references.join(",") }
+  "{format_position(feature.position)} {references} {feature.description}"
+}
+
+fn format_position(position: Position) -> Text {
+  "{format_degrees(position.latitude)} {format_degrees(position.longitude)}"
+}
+
+fn format_degrees(degrees: Degrees) -> Text { degrees.text().without_trailing_zeros() }

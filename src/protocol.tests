@@ -47,3 +47,19 @@ test "a correction's number is a positive whole number" {
   number = each("0", "-1", "1.0", "9223372036854775808")
   expect parse_office_request("PUBLISH dover {number} REMOVE b1") fails :bad
 }
+
+test "a change is written as it was read" {
+  text = each(
+    "ADD l1 51.125 -1.5 b1,b2 Fl R 4s",
+    "ADD b1 -90 180 - - buoy",
+    "MOVE b1 0 -0.000001",
+    "ALTER b1 bouée",
+    "REMOVE b1",
+  )
+  expect format_change(parse_change(text)) == text
+}
+
+test "every position reads back the same" (position: Position) {
+  change = Change { feature: "b1", action: :move(position) }
+  expect parse_change(format_change(change)) == change
+}

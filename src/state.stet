@@ -35,6 +35,14 @@ pub State is saved_state.Stored {
 // Returns the number of a chart's latest correction, or 0 if it has none.
 pub fn State.latest(self, chart_name: Name) -> Int { @corrections.count_under(chart_name) }
 
+pub fn State.is_published(self, chart_name: Name, number: Int) -> Bool {
+  @corrections.has((chart_name, number))
+}
+
+pub fn State.correction(self, chart_name: Name, number: Int) -> Correction {
+  @corrections.get((chart_name, number)) else panic("callers only ask for what's published")
+}
+
 // Repeating a correction succeeds and does nothing, so an office that got no reply can try again.
 pub fn State.publish(edit self, chart_name: Name, number: Int, change: Change) {
   if @corrections.get((chart_name, number)) is some(published) {

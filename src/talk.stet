@@ -3,18 +3,27 @@ import net
 import server/auth_throttle
 import server/config
 import server/listener
+import ./feed
 import ./office
 import ./protocol
+import ./ship
 
 const max_greeting_size = 1_024
 
 pub const options: listener.Options = listener.Options {
   idle_timeout: 5m,
+  // A poor link may carry nothing for minutes, and then recover.
+  read_timeout: 10m,
+  write_timeout: 10m,
   shutdown_timeout: 4s,
   files_per_connection: 0,
 }
 
-pub fn handle_connection(edit connection: listener.Connection, office_tokens: config.Tokens) {
+pub fn handle_connection(
+  edit connection: listener.Connection,
+  office_tokens: config.Tokens,
+  window: feed.Window,
+) {
   connection.mark_idle()
   line = connection.read_line(max_greeting_size)
   greeting = protocol.parse_greeting(line) catch _ { return connection.send("ERR unknown\n") }
@@ -27,6 +36,10 @@ pub fn handle_connection(edit connection: listener.Connection, office_tokens: co
       }
 
       office.serve(edit connection)
+    }
+    :ship => {
+      connection.send("OK\n")
+      ship.serve(edit connection, window)
     }
   }
 }

@@ -1,0 +1,62 @@
+// Serves a ship's connection: it sends what the feed has ready, and takes the ship's requests.
+import server/listener
+import ./feed { Feed }
+import ./protocol
+import ./state { database }
+
+const max_line_size = 1_024
+
+pub fn serve(edit connection: listener.Connection, window: feed.Window) {
+  // A ship may only listen for weeks. TCP keepalive drops a dead link.
+  connection.idle_timeout = forever
+  var ship_feed = Feed(window)
+  loop {
+    connection.send(ready_lines(edit ship_feed))
+    connection.mark_idle()
+    line = read_line_or_news(edit connection, ship_feed) else continue
+    reply = respond(edit ship_feed, line) catch reason {
+      if reason is :unknown { return connection.send("ERR unknown\n") }
+      "ERR {reason.name}\n"
+    }
+
+    connection.send(reply)
+  }
+}
+
+fn ready_lines(edit ship_feed: Feed) -> Text {
+  state = database.state()
+  var lines = ""
+  while ship_feed.next(state) is some(delivery) {
+    lines.add("{protocol.format_delivery(delivery)}\n")
+  }
+
+  lines
+}
+
+// Returns none if a new correction can be sent before the ship's next line arrives.
+fn read_line_or_news(edit connection: listener.Connection, ship_feed: Feed) -> List<u8>? {
+  news = database.watch(state => ship_feed.is_ready(state)) catch e {
+    Log.line("can't watch for corrections: {e}")
+    fail listener.EndReason.aborted
+  }
+
+  connection.read_line_or(max_line_size, news.key, () => news.is_due())
+}
+
+fn respond(edit ship_feed: Feed, line: [u8]) -> Text {
+  match protocol.parse_ship_request(line) {
+    :subscribe(chart_name, bookmark) => {
+      state = database.state()
+      ship_feed.subscribe(state, chart_name, bookmark)
+      "OK {chart_name} {state.latest(chart_name)}\n"
+    }
+    :unsubscribe(chart_name) => {
+      ship_feed.unsubscribe(chart_name)
+      "OK\n"
+    }
+    :acknowledge(count) => {
+      ship_feed.acknowledge(count)
+      ""  // A reply would only take up the link.
+    }
+  }
+}
