@@ -16,7 +16,13 @@ pub data Position { latitude: Latitude, longitude: Longitude }
 // A feature depends on those that it refers to, as a light does on the buoy that carries it.
 pub data Feature { position: Position, description: Description, references: List<Name> }
 
-pub type Action = add(Feature) | move(Position) | alter(Description) | remove
+pub type Action =
+  | add(Feature)
+  | move(Position)
+  | alter(Description)
+  | remove
+  | replace(Feature)  // The office can't publish this. It comes only from folding.
+
 pub data Change { feature: Name, action: Action }
 
 // A published change, along with the feature as it was just before, if it was on the chart.
@@ -25,7 +31,7 @@ pub data Correction { change: Change, before: Feature? }
 // Returns what becomes of a feature. Here, none is one that isn't on the chart.
 pub fn Action.applied_to(self, before: Feature?) -> Feature? {
   match self {
-    :add(feature) => feature
+    :add(feature) | :replace(feature) => feature
     :move(position) => Feature { ..try before, position }
     :alter(description) => Feature { ..try before, description }
     :remove => none

@@ -101,16 +101,31 @@ fn parse_references(word: Str) -> List<Name> {
 
 pub fn format_delivery(delivery: Delivery) -> Text {
   Delivery { chart: chart_name, bookmark, update } = delivery
-  "DELIVERED {chart_name} {bookmark} {update.numbers[0]} {format_change(update.change)}"
+  heading = "{chart_name} {bookmark} {format_numbers(update.numbers)}"
+  change = update.change else return "CANCELED {heading}"
+  "{if update.numbers.size == 1 { "DELIVERED" } else { "FOLDED" }} {heading} {format_change(change)}"
 }
 
-fn format_change(change: Change) -> Text {
+// Writes each run of consecutive numbers as a range, as in "3,7-9".
+fn format_numbers(numbers: [Int]) -> Text {
+  var runs = List<Text>(), start = 0
+  for at, number in numbers {
+    if numbers.get(at + 1) == number + 1 { continue }
+    runs.push(if start == at { "{number}" } else { "{numbers[start]}-{number}" })
+    start = at + 1
+  }
+
+  runs.join(",")
+}
+
+pub fn format_change(change: Change) -> Text {
   name = change.feature
   match change.action {
     :add(feature) => "ADD {name} {format_feature(feature)}"
     :move(position) => "MOVE {name} {format_position(position)}"
     :alter(description) => "ALTER {name} {description}"
     :remove => "REMOVE {name}"
+    :replace(feature) => "REPLACE {name} {format_feature(feature)}"
   }
 }
 

@@ -27,6 +27,7 @@ test "a malformed change is rejected" {
     "REMOVE a,b",
     "REMOVE {"n".repeat(33)}",
     "SINK b1",
+    "REPLACE b1 0 0 - buoy",
     "MOVE b1 51",
     "MOVE b1 90.000001 0",
     "MOVE b1 0 -180.000001",
@@ -63,3 +64,6 @@ test "every position reads back the same" (position: Position) {
   change = Change { feature: "b1", action: :move(position) }
   expect parse_change(format_change(change)) == change
 }
+
+expect format_numbers([5]) == "5"
+expect format_numbers([1, 2, 4, 7, 8, 9, 11]) == "1-2,4,7-9,11"

@@ -25,6 +25,8 @@ pub State is store.Tables
 
 pub const database = saved_state.Database<State>.new()
 
+pub fn State.new() -> State { State {} }
+
 pub State is saved_state.Stored {
   fn rules(before: State, after: State, edit tx: saved_state.Tx) {
     is_log_intact = after.corrections.all_old_rows(before.corrections, _ => false)
@@ -41,6 +43,16 @@ pub fn State.is_published(self, chart_name: Name, number: Int) -> Bool {
 
 pub fn State.correction(self, chart_name: Name, number: Int) -> Correction {
   @corrections.get((chart_name, number)) else panic("callers only ask for what's published")
+}
+
+// Both numbers are included.
+pub fn State.corrections_between(
+  self,
+  chart_name: Name,
+  first: Int,
+  last: Int,
+) -> List<Correction> {
+  @corrections.all().from((chart_name, first)).through((chart_name, last)).values()
 }
 
 // Repeating a correction succeeds and does nothing, so an office that got no reply can try again.
@@ -76,5 +88,6 @@ fn State.check_fits(self, chart_name: Name, change: Change) {
       if not @features.has(key) { fail Rejection.missing }
       if @features.count_by(it => it.refers_to, key) > 0 { fail Rejection.referred }
     }
+    :replace(_) => panic("the office's requests have no REPLACE")
   }
 }

@@ -1,0 +1,51 @@
+// A plain model of a chart, written from the spec and the protocol. It works on the text of each
+// change, and shares no code with the broker.
+import sim
+
+data Mark { position: Text, references: List<Text>, description: Text }
+
+pub data Model { marks: Map<Text, Mark> = Map() }
+
+// Returns false, and changes nothing, if the change doesn't fit the chart.
+pub fn Model.apply(edit self, change: Str) -> Bool {
+  words = change.words().list()
+  name = words[1]
+  if @marks.has(name) == (words[0] == "ADD") { return false }
+  match words[0] {
+    "ADD" | "REPLACE" => {
+      references = if words[4] == "-" { [] } else { words[4].split(',').map(it => copy it) }
+      if not references.all(it => @marks.has(it)) { return false }
+      @marks[name] = Mark {
+        position: words[2..4].join(" "),
+        references,
+        description: words[5..].join(" "),
+      }
+    }
+    "MOVE" => @marks[name].position = words[2..].join(" ")
+    "ALTER" => @marks[name].description = words[2..].join(" ")
+    "REMOVE" => {
+      if @marks.any((_, mark) => mark.references.any(it => it == name)) { return false }
+      @marks.swap_remove(name)
+    }
+    else => panic("there's no such change")
+  }
+
+  true
+}
+
+// Makes up a change, which may not fit. With so few choices, changes often meet or undo each other.
+pub fn random_change() -> Text {
+  (name, position, description) =
+    (random_name(), "{Sim.below(2)} 0", ["red", "green"][Sim.below(2)])
+  references = List.filled_by(Sim.below(3), _ => random_name())
+  match Sim.below(8) {
+    0..=2 => {
+      "ADD {name} {position} {if references.is_empty() { "-" } else { references.join(",") }} {description}"
+    }
+    3 => "MOVE {name} {position}"
+    4 => "ALTER {name} {description}"
+    else => "REMOVE {name}"
+  }
+}
+
+fn random_name() -> Text { "f{Sim.below(4)}" }
