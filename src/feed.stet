@@ -1,33 +1,44 @@
 // Decides what one ship is sent next. Its queue for a chart is just the saved corrections after its
-// bookmark, so a ship that falls behind costs no memory and never holds up the office.
+// bookmark, so a ship that falls behind never holds up the office, and can resume on any
+// connection.
 import ./chart { Name }
+import ./fold { fold }
 import ./rejection { Rejection }
 import ./state { State }
-import ./update { Update }
+import ./update { Bookmark, Span, Update }
 
 pub const max_subscriptions = 1_000
 
+// This bounds the time and memory that one fold takes. A longer queue is sent as several.
+const max_fold_size = 10_000
+
 pub type Window = Int where 1 <= it <= 1_000
 
-// An update, and the bookmark that the ship has reached once it has applied it.
-pub data Delivery { chart: Name, bookmark: Int, update: Update }
+pub data Pace { window: Window, slow_after: Duration }
 
-data Subscription { chart: Name, bookmark: Int }
+// An update, and the bookmark that the ship has reached once it has applied it.
+pub data Delivery { chart: Name, bookmark: Bookmark, update: Update }
+
+data Subscription { chart: Name, bookmark: Bookmark }
+data Fold { chart: Name, span: Span, updates: List<Update> }
 
 pub type Feed {
-  window: Window,
-  subscriptions: List<Subscription> = [],  // In the order of their turns.
-  unacknowledged: Size = 0,
+  pace: Pace,
+  subscriptions: List<Subscription> = [],          // In the order of their turns.
+  unacknowledged: Deque<MonotonicTime> = Deque(),  // When each of those updates was sent.
+  is_slow: Bool = false,
+  // Only the fold in progress is kept. One that was interrupted is worked out again.
+  cached_fold: Fold? = none,
 }
 
-pub fn Feed.new(window: Window) -> Feed { Feed { window } }
+pub fn Feed.new(pace: Pace) -> Feed { Feed { pace } }
 
 // ## What the ship asks for
 
-pub fn Feed.subscribe(edit self, state: State, chart_name: Name, bookmark: Int) {
+pub fn Feed.subscribe(edit self, state: State, chart_name: Name, bookmark: Bookmark) {
   if @find(chart_name) is not none { fail Rejection.subscribed }
   if @subscriptions.size >= max_subscriptions { fail Rejection.many }
-  if bookmark > state.latest(chart_name) { fail Rejection.bookmark }
+  if not is_possible(state, chart_name, bookmark) { fail Rejection.bookmark }
   @subscriptions.push(Subscription { chart: chart_name, bookmark })
 }
 
@@ -35,13 +46,26 @@ pub fn Feed.unsubscribe(edit self, chart_name: Name) {
   _ = @subscriptions.remove(@find(chart_name) else fail Rejection.unsubscribed)
 }
 
-pub fn Feed.acknowledge(edit self, count: Size) {
-  if count > @unacknowledged { fail Rejection.unsent }
-  @unacknowledged -= count
+pub fn Feed.acknowledge(edit self, count: Size, now: MonotonicTime) {
+  if count > @unacknowledged.size { fail Rejection.unsent }
+  @notice_delay(now)
+  for _ in 0..count { _ = @unacknowledged.pop_front() }
 }
 
 fn Feed.find(self, chart_name: Name) -> Size? {
   @subscriptions.find_where(subscription => subscription.chart == chart_name)
+}
+
+// Returns whether a ship could have been given this bookmark.
+fn is_possible(state: State, chart_name: Name, bookmark: Bookmark) -> Bool {
+  match bookmark {
+    :complete(number) => number <= state.latest(chart_name)
+    :partway(span, applied) => {
+      span.last <= state.latest(chart_name)
+        and span.last - span.first < max_fold_size
+        and applied < fold_span(state, chart_name, span).updates.size
+    }
+  }
 }
 
 // ## What the ship is sent
@@ -49,20 +73,85 @@ fn Feed.find(self, chart_name: Name) -> Size? {
 pub fn Feed.is_ready(self, state: State) -> Bool { @has_room() and @find_next(state) is not none }
 
 // Returns none if the ship is up to date, or has to acknowledge something first.
-pub fn Feed.next(edit self, state: State) -> Delivery? {
+pub fn Feed.next(edit self, state: State, now: MonotonicTime) -> Delivery? {
+  at = @find_next(state) else {
+    @is_slow = false
+    return none
+  }
+
   if not @has_room() { return none }
-  Subscription { chart: chart_name, bookmark } = @subscriptions.remove(try @find_next(state))
-  number = bookmark + 1
-  @subscriptions.push(Subscription { chart: chart_name, bookmark: number })
-  @unacknowledged += 1
-  change = state.correction(chart_name, number).change
-  Delivery { chart: chart_name, bookmark: number, update: Update { numbers: [number], change } }
+  @notice_delay(now)
+  delivery = @next_for(state, @subscriptions.remove(at))
+  @unacknowledged.push_back(now)
+
+  // A chart's turn lasts until its fold is finished.
+  subscription = Subscription { chart: delivery.chart, bookmark: delivery.bookmark }
+  match delivery.bookmark {
+    :complete(_) => @subscriptions.push(subscription)
+    :partway(_, _) => @subscriptions.insert(0, subscription)
+  }
+
+  delivery
 }
 
-fn Feed.has_room(self) -> Bool { @unacknowledged < @window }
+fn Feed.has_room(self) -> Bool { @unacknowledged.size < @pace.window }
+
+fn Feed.notice_delay(edit self, now: MonotonicTime) {
+  if @unacknowledged.first() is some(sent) and now - sent >= @pace.slow_after { @is_slow = true }
+}
 
 fn Feed.find_next(self, state: State) -> Size? {
   @subscriptions.find_where(subscription => subscription.is_behind(state))
 }
 
-fn Subscription.is_behind(self, state: State) -> Bool { state.is_published(@chart, @bookmark + 1) }
+fn Subscription.is_behind(self, state: State) -> Bool {
+  match @bookmark {
+    :complete(number) => state.is_published(@chart, number + 1)
+    :partway(_, _) => true
+  }
+}
+
+fn Feed.next_for(edit self, state: State, subscription: Subscription) -> Delivery {
+  chart_name = subscription.chart
+  match subscription.bookmark {
+    :partway(span, applied) => @next_in_fold(state, chart_name, span, applied)
+    :complete(number) if @is_slow => {
+      last = min(state.latest(chart_name), number + max_fold_size)
+      @next_in_fold(state, chart_name, Span { first: number + 1, last }, 0)
+    }
+    :complete(number) => Delivery {
+      chart: chart_name,
+      bookmark: :complete(number + 1),
+      update: Update {
+        numbers: [number + 1],
+        change: state.correction(chart_name, number + 1).change,
+      },
+    }
+  }
+}
+
+fn Feed.next_in_fold(
+  edit self,
+  state: State,
+  chart_name: Name,
+  span: Span,
+  applied: Size,
+) -> Delivery {
+  current = match @cached_fold.take() {
+    some(cached) if cached.chart == chart_name and cached.span == span => cached
+    else => fold_span(state, chart_name, span)
+  }
+
+  update = copy current.updates[applied]
+  if applied + 1 == current.updates.size {
+    return Delivery { chart: chart_name, bookmark: :complete(span.last), update }
+  }
+
+  @cached_fold = current
+  Delivery { chart: chart_name, bookmark: :partway(span, applied + 1), update }
+}
+
+fn fold_span(state: State, chart_name: Name, span: Span) -> Fold {
+  queue = state.corrections_between(chart_name, span.first, span.last)
+  Fold { chart: chart_name, span, updates: fold(queue, span.first) }
+}

@@ -6,6 +6,9 @@
 // 1. Features that stay on the chart go first, in the order that they were last added.
 // 2. Removals follow, in the order that those features were first removed.
 // 3. One last update lists the corrections that canceled out.
+//
+// Ships keep bookmarks that count a fold's updates, so a later release has to give the same updates
+// in the same order, or else use a new form of bookmark.
 import ./chart { Action, Change, Correction, Feature, Name }
 import ./update { Update }
 

@@ -11,18 +11,19 @@ import ./state { database }
 import ./talk
 
 data Options is cli.Cli {
-  listen: net.Address,       // where the office and the ships connect
-  data: cli.File?,           // the folder that holds the corrections (data by default)
-  window: feed.Window = 32,  // how many updates a ship may have unacknowledged
+  listen: net.Address,        // where the office and the ships connect
+  data: cli.File?,            // the folder that holds the corrections (data by default)
+  window: feed.Window = 32,   // how many updates a ship may have unacknowledged
+  slow_after: Duration = 2s,  // how long one may go unacknowledged before the ship is slow
 }
 
-fn run_listener(address: net.Address, office_tokens: config.Tokens, window: feed.Window) {
+fn run_listener(address: net.Address, office_tokens: config.Tokens, pace: feed.Pace) {
   has_listened = listener.serve(
     address.host,
     address.port,
     talk.options,
     port => Console.line("listening on {address.line_with_port(port)}"),
-    connection => talk.handle_connection(edit connection, office_tokens, window),
+    connection => talk.handle_connection(edit connection, office_tokens, pace),
     talk.send_goodbye,
   )
   if not has_listened { tasks.quit(1) }
@@ -34,8 +35,9 @@ fn main() {
   system.private_file_modes()
   options = cli.read<Options>("broker")
   office_tokens = config.tokens_from_env("OFFICE_TOKENS")
+  pace = feed.Pace { window: options.window, slow_after: options.slow_after }
   data: Path = options.data?.path() else "data"
   with saved_state.Store = database.open_in(data, saved_state.Options {}) {
-    database.upkeep().run(() => run_listener(options.listen, office_tokens, options.window))
+    database.upkeep().run(() => run_listener(options.listen, office_tokens, pace))
   }
 }

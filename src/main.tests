@@ -1,7 +1,7 @@
 // These tests run the real main on a simulated network, disk and clock.
 import tasks
 import server/scenarios {
-  checkpoint, power_loss, send_sigterm, set_disk_fault, start, wait, write_bytes,
+  checkpoint, close, power_loss, send_sigterm, set_disk_fault, start, wait, write_bytes,
 }
 
 with scenarios
@@ -213,5 +213,88 @@ test "a shutdown doesn't wait for a ship" {
     send_sigterm()
     expect since.exit_codes() == [0]
     expect checkpoint().at - since.at < 1000
+  })
+}
+
+// ## Slow ships
+
+// Leaves "ship" with a full window, and six more corrections waiting for it.
+fn fall_behind() {
+  publish("dover", 1, [
+    "ADD b1 51 1 - buoy",
+    "ADD b2 52 1 - buoy",
+    "ADD w1 50 1 - wreck",
+    "MOVE b1 51.1 1",
+    "ADD l1 52 1 b2 light",
+    "MOVE b1 51.2 1",
+    "MOVE w1 50.5 1",
+    "REMOVE w1",
+  ])
+  expect send("ship", "SHIP\nSUBSCRIBE dover 0").size == 4
+}
+
+const first_of_fold = "FOLDED dover 3-8/1 4,6 MOVE b1 51.2 1"
+const second_of_fold = "DELIVERED dover 3-8/2 5 ADD l1 52 1 b2 light"
+const last_of_fold = "CANCELED dover 8 3,7-8"
+
+test "a slow ship's queue is folded, while a fast ship gets all of it" {
+  with_broker(() => {
+    fall_behind()
+    wait(2s)
+    expect send("ship", "ACK 2") == [first_of_fold, second_of_fold]
+    expect send("ship", "ACK 2") == [last_of_fold]
+
+    lines = send("fast", "SHIP\nSUBSCRIBE dover 0\nACK 2\nACK 2\nACK 2")
+    expect lines.count(line => line.starts_with("DELIVERED")) == 8
+  })
+}
+
+test "a ship that acknowledges within two seconds isn't slow" {
+  with_broker(() => {
+    fall_behind()
+    wait(1700ms)
+    expect send("ship", "ACK 1") == ["DELIVERED dover 3 3 ADD w1 50 1 - wreck"]
+  })
+}
+
+test "a ship is slow until it has caught up, and then gets every correction again" {
+  with_broker(() => {
+    fall_behind()
+    wait(2s)
+    _ = send("ship", "ACK 2")
+    publish("dover", 9, ["MOVE b1 0 0", "MOVE b1 1 1"])
+    expect send("ship", "ACK 2") == [last_of_fold, "FOLDED dover 10 9-10 MOVE b1 1 1"]
+
+    publish("dover", 11, ["MOVE b1 0 0", "MOVE b1 1 1"])
+    expect send("ship", "ACK 2")
+      == ["DELIVERED dover 11 11 MOVE b1 0 0", "DELIVERED dover 12 12 MOVE b1 1 1"]
+  })
+}
+
+test "a ship resumes partway through a fold, even after a power failure and more corrections" {
+  with_broker(() => {
+    fall_behind()
+    wait(2s)
+    expect send("ship", "ACK 1") == [first_of_fold]
+    close("ship")
+    publish("dover", 9, ["REMOVE l1"])
+    power_loss()
+    start([])
+    expect send("ship", "SHIP\nSUBSCRIBE dover 3-8/1\nACK 2")
+      == ["OK", "OK dover 9", second_of_fold, last_of_fold, "DELIVERED dover 9 9 REMOVE l1"]
+  })
+}
+
+test "a bookmark that no ship can have been given is rejected" {
+  with_broker(() => {
+    fall_behind()
+    _ = send("other", "SHIP")
+    for bookmark in ["9", "3-9/1", "3-8/3", "8-8/1"] {
+      expect send("other", "SUBSCRIBE dover {bookmark}") == ["ERR bookmark"]
+    }
+
+    for bookmark in ["3-8", "3/1", "3-8/0", "0-8/1", "8-3/1", "3-8/1/1", "/"] {
+      expect send("other", "SUBSCRIBE dover {bookmark}") == ["ERR bad"]
+    }
   })
 }

@@ -5,12 +5,13 @@ import ./chart {
 }
 import ./feed { Delivery }
 import ./rejection { Rejection }
+import ./update { Bookmark, Span }
 
 pub type Greeting = office(token: Text) | ship
 pub type OfficeRequest = publish(chart: Name, number: Int, change: Change) | latest(chart: Name)
 
 pub type ShipRequest =
-  | subscribe(chart: Name, bookmark: Int)
+  | subscribe(chart: Name, bookmark: Bookmark)
   | unsubscribe(chart: Name)
   | acknowledge(count: Size)
 
@@ -41,7 +42,7 @@ pub fn parse_office_request(line: [u8]) -> OfficeRequest {
 pub fn parse_ship_request(line: [u8]) -> ShipRequest {
   match split_words(line)[..] {
     ["SUBSCRIBE", chart_name, bookmark] =>
-      :subscribe(parse_name(chart_name), parse_number(bookmark))
+      :subscribe(parse_name(chart_name), parse_bookmark(bookmark))
     ["UNSUBSCRIBE", chart_name] => :unsubscribe(parse_name(chart_name))
     ["ACK", count] => :acknowledge(parse_positive(count))
     ["SUBSCRIBE" | "UNSUBSCRIBE" | "ACK", ..] => fail Rejection.bad
@@ -77,6 +78,16 @@ fn parse_positive(word: Str) -> Size {
   number
 }
 
+// Reads a bookmark such as "17", or "18-40/3" for three updates into the fold of 18 to 40.
+fn parse_bookmark(word: Str) -> Bookmark {
+  (numbers, after_slash) = word.cut('/')
+  applied = after_slash else return :complete(parse_number(word))
+  (before_dash, after_dash) = numbers.cut('-')
+  (first, last) = (parse_positive(before_dash), parse_positive(after_dash else fail Rejection.bad))
+  if first > last { fail Rejection.bad }
+  :partway(Span { first, last }, parse_positive(applied))
+}
+
 fn parse_degrees(word: Str) -> Degrees { Degrees.read(word) else fail Rejection.bad }
 
 fn parse_position(latitude: Str, longitude: Str) -> Position {
@@ -101,9 +112,16 @@ fn parse_references(word: Str) -> List<Name> {
 
 pub fn format_delivery(delivery: Delivery) -> Text {
   Delivery { chart: chart_name, bookmark, update } = delivery
-  heading = "{chart_name} {bookmark} {format_numbers(update.numbers)}"
+  heading = "{chart_name} {format_bookmark(bookmark)} {format_numbers(update.numbers)}"
   change = update.change else return "CANCELED {heading}"
   "{if update.numbers.size == 1 { "DELIVERED" } else { "FOLDED" }} {heading} {format_change(change)}"
+}
+
+fn format_bookmark(bookmark: Bookmark) -> Text {
+  match bookmark {
+    :complete(number) => "{number}"
+    :partway(span, applied) => "{span.first}-{span.last}/{applied}"
+  }
 }
 
 // Writes each run of consecutive numbers as a range, as in "3,7-9".

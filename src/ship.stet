@@ -6,10 +6,10 @@ import ./state { database }
 
 const max_line_size = 1_024
 
-pub fn serve(edit connection: listener.Connection, window: feed.Window) {
+pub fn serve(edit connection: listener.Connection, pace: feed.Pace) {
   // A ship may only listen for weeks. TCP keepalive drops a dead link.
   connection.idle_timeout = forever
-  var ship_feed = Feed(window)
+  var ship_feed = Feed(pace)
   loop {
     connection.send(ready_lines(edit ship_feed))
     connection.mark_idle()
@@ -26,7 +26,7 @@ pub fn serve(edit connection: listener.Connection, window: feed.Window) {
 fn ready_lines(edit ship_feed: Feed) -> Text {
   state = database.state()
   var lines = ""
-  while ship_feed.next(state) is some(delivery) {
+  while ship_feed.next(state, Clock.monotonic()) is some(delivery) {
     lines.add("{protocol.format_delivery(delivery)}\n")
   }
 
@@ -55,7 +55,7 @@ fn respond(edit ship_feed: Feed, line: [u8]) -> Text {
       "OK\n"
     }
     :acknowledge(count) => {
-      ship_feed.acknowledge(count)
+      ship_feed.acknowledge(count, Clock.monotonic())
       ""  // A reply would only take up the link.
     }
   }

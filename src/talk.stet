@@ -22,7 +22,7 @@ pub const options: listener.Options = listener.Options {
 pub fn handle_connection(
   edit connection: listener.Connection,
   office_tokens: config.Tokens,
-  window: feed.Window,
+  pace: feed.Pace,
 ) {
   connection.mark_idle()
   line = connection.read_line(max_greeting_size)
@@ -39,7 +39,7 @@ pub fn handle_connection(
     }
     :ship => {
       connection.send("OK\n")
-      ship.serve(edit connection, window)
+      ship.serve(edit connection, pace)
     }
   }
 }
