@@ -24,7 +24,8 @@ data Fold { chart: Name, span: Span, updates: List<Update> }
 
 pub type Feed {
   pace: Pace,
-  subscriptions: List<Subscription> = [],          // In the order of their turns.
+  subscriptions: List<Subscription> = [],  // In the order of their turns.
+  route: Map<Name, Size> = Map(),  // Each chart's place in the order that the ship needs them.
   unacknowledged: Deque<MonotonicTime> = Deque(),  // When each of those updates was sent.
   is_slow: Bool = false,
   // Only the fold in progress is kept. One that was interrupted is worked out again.
@@ -44,6 +45,15 @@ pub fn Feed.subscribe(edit self, state: State, chart_name: Name, bookmark: Bookm
 
 pub fn Feed.unsubscribe(edit self, chart_name: Name) {
   _ = @subscriptions.remove(@find(chart_name) else fail Rejection.unsubscribed)
+}
+
+// The route may name a chart twice, or before the ship subscribes to it.
+pub fn Feed.set_route(edit self, charts: [Name]) {
+  if charts.size > max_subscriptions { fail Rejection.many }
+  @route = Map()
+  for place, chart_name in charts {
+    if not @route.has(chart_name) { @route[chart_name] = place }
+  }
 }
 
 pub fn Feed.acknowledge(edit self, count: Size, now: MonotonicTime) {
@@ -84,7 +94,7 @@ pub fn Feed.next(edit self, state: State, now: MonotonicTime) -> Delivery? {
   delivery = @next_for(state, @subscriptions.remove(at))
   @unacknowledged.push_back(now)
 
-  // A chart's turn lasts until its fold is finished.
+  // A chart's turn lasts until its fold is finished, unless the route interrupts it.
   subscription = Subscription { chart: delivery.chart, bookmark: delivery.bookmark }
   match delivery.bookmark {
     :complete(_) => @subscriptions.push(subscription)
@@ -100,9 +110,22 @@ fn Feed.notice_delay(edit self, now: MonotonicTime) {
   if @unacknowledged.first() is some(sent) and now - sent >= @pace.slow_after { @is_slow = true }
 }
 
+// Finds the chart that's needed soonest among those that are behind. Charts that aren't on the
+// route come after all that are, and take turns.
 fn Feed.find_next(self, state: State) -> Size? {
-  @subscriptions.find_where(subscription => subscription.is_behind(state))
+  var best: Size? = none, best_rank = 0
+  for at, subscription in @subscriptions {
+    rank = @rank(subscription.chart)
+    if (best is none or rank < best_rank) and subscription.is_behind(state) {
+      best = at
+      best_rank = rank
+    }
+  }
+
+  best
 }
+
+fn Feed.rank(self, chart_name: Name) -> Size { @route.get(chart_name) else max_subscriptions }
 
 fn Subscription.is_behind(self, state: State) -> Bool {
   match @bookmark {

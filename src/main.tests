@@ -298,3 +298,40 @@ test "a bookmark that no ship can have been given is rejected" {
     }
   })
 }
+
+// ## Routes
+
+test "charts are sent in the order of the route, and then those that aren't on it" {
+  with_broker(() => {
+    for name in ["a", "b", "c", "d"] { publish(name, 1, ["ADD x 0 0 - buoy", "REMOVE x"]) }
+    _ = send(
+      "ship",
+      "SHIP\nROUTE c b elsewhere c\nSUBSCRIBE d 0\nSUBSCRIBE a 0\nSUBSCRIBE b 0\nSUBSCRIBE c 0",
+    )
+    lines = send("ship", "ACK 2\nACK 2\nACK 2")
+    expect lines.map(line => line.words().list()[1]) == ["c", "c", "b", "b", "a", "a"]
+  })
+}
+
+test "a change of route interrupts a fold, which goes on afterward" {
+  with_broker(() => {
+    fall_behind()
+    publish("calais", 1, ["ADD a 0 0 - buoy", "ADD b 0 0 - buoy", "MOVE a 1 1"])
+    expect send("ship", "SUBSCRIBE calais 0") == ["OK calais 3"]
+    wait(2s)
+    expect send("ship", "ACK 1") == [first_of_fold]
+    expect send("ship", "ROUTE calais dover\nACK 1")
+      == ["OK", "FOLDED calais 1-3/1 1,3 ADD a 1 1 - buoy"]
+    expect send("ship", "ACK 2") == ["DELIVERED calais 3 2 ADD b 0 0 - buoy", second_of_fold]
+  })
+}
+
+test "a ship may have 1,000 charts, all on its route" {
+  with_broker(() => {
+    names = List.filled_by(1_001, i => i.zero_pad(32))
+    expect send("ship", "SHIP\nROUTE {names[1..].join(" ")}") == ["OK", "OK"]
+    expect send("ship", "ROUTE {names.join(" ")}") == ["ERR many"]
+    replies = send("ship", names.map(name => "SUBSCRIBE {name} 0").join("\n"))
+    expect replies == names[..1_000].map(name => "OK {name} 0") + ["ERR many"]
+  })
+}

@@ -13,6 +13,7 @@ pub type OfficeRequest = publish(chart: Name, number: Int, change: Change) | lat
 pub type ShipRequest =
   | subscribe(chart: Name, bookmark: Bookmark)
   | unsubscribe(chart: Name)
+  | route(charts: List<Name>)
   | acknowledge(count: Size)
 
 // ## Reading
@@ -40,10 +41,12 @@ pub fn parse_office_request(line: [u8]) -> OfficeRequest {
 }
 
 pub fn parse_ship_request(line: [u8]) -> ShipRequest {
-  match split_words(line)[..] {
+  words = split_words(line)
+  match words[..] {
     ["SUBSCRIBE", chart_name, bookmark] =>
       :subscribe(parse_name(chart_name), parse_bookmark(bookmark))
     ["UNSUBSCRIBE", chart_name] => :unsubscribe(parse_name(chart_name))
+    ["ROUTE", ..] => :route(words[1..].map(word => parse_name(word)))
     ["ACK", count] => :acknowledge(parse_positive(count))
     ["SUBSCRIBE" | "UNSUBSCRIBE" | "ACK", ..] => fail Rejection.bad
     else => fail Rejection.unknown

@@ -4,7 +4,7 @@ import ./feed { Feed }
 import ./protocol
 import ./state { database }
 
-const max_line_size = 1_024
+const max_line_size = 64 << 10  // This has room for a ROUTE of all the charts that a ship may have.
 
 pub fn serve(edit connection: listener.Connection, pace: feed.Pace) {
   // A ship may only listen for weeks. TCP keepalive drops a dead link.
@@ -52,6 +52,10 @@ fn respond(edit ship_feed: Feed, line: [u8]) -> Text {
     }
     :unsubscribe(chart_name) => {
       ship_feed.unsubscribe(chart_name)
+      "OK\n"
+    }
+    :route(charts) => {
+      ship_feed.set_route(charts)
       "OK\n"
     }
     :acknowledge(count) => {
