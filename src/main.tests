@@ -3,6 +3,7 @@ import tasks
 import server/scenarios {
   checkpoint, close, power_loss, send_sigterm, set_disk_fault, start, wait, write_bytes,
 }
+import ./model { ShipChart }
 
 with scenarios
 
@@ -333,5 +334,58 @@ test "a ship may have 1,000 charts, all on its route" {
     expect send("ship", "ROUTE {names.join(" ")}") == ["ERR many"]
     replies = send("ship", names.map(name => "SUBSCRIBE {name} 0").join("\n"))
     expect replies == names[..1_000].map(name => "OK {name} 0") + ["ERR many"]
+  })
+}
+
+// ## Everyone at once
+
+const history: List<Text> = [
+  "ADD b1 0 0 - buoy",
+  "ADD l1 0 0 b1 light",
+  "ADD w1 1 1 - wreck",
+  "REMOVE l1",
+  "ADD b2 2 2 - buoy",
+  "REMOVE b1",
+  "ADD l1 2 2 b2 light",
+  "REMOVE w1",
+]
+
+// Publishes the whole history, and stops at the first correction that isn't confirmed.
+fn publish_history(connection: Str) {
+  if send(connection, "OFFICE {token}") != ["OK"] { return }
+  for at, change in history {
+    if send(connection, "PUBLISH dover {at + 1} {change}") != ["OK dover {at + 1}"] { return }
+  }
+}
+
+// Subscribes from the ship's bookmark, and takes `delay` over each acknowledgment.
+fn follow(edit ship: ShipChart, connection: Str, delay: Duration, rounds: Int) {
+  var lines = send(connection, "SHIP\nSUBSCRIBE dover {ship.bookmark}")
+  for _ in 0..rounds {
+    updates = lines.filter(line => not line.starts_with("OK") and not line.starts_with("ERR"))
+    for line in updates { ship.receive(line) }
+    wait(delay)
+    lines = exchange(connection, if updates.is_empty() { "" } else { "ACK {updates.size}\n" })
+  }
+}
+
+test "whatever fails while the office publishes to a fast and a slow ship, both end up right" {
+  with_broker(() => {
+    var ships = [ShipChart {}, ShipChart {}]
+    simulate(() => {
+      _ = tasks.all(
+        () => tasks.each(edit ships, (at, ship) => match at {
+          0 => follow(edit ship, "fast", 0s, 8)
+          else => follow(edit ship, "slow", 2s, 2)
+        }),
+        () => publish_history("desk"),
+      )
+    })
+
+    publish_history("desk again")
+    for at in 0..ships.size {
+      follow(edit ships[at], "resumed {at}", 0s, 5)
+      ships[at].expect_corrected_by(history)
+    }
   })
 }

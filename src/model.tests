@@ -49,3 +49,29 @@ pub fn random_change() -> Text {
 }
 
 fn random_name() -> Text { "f{Sim.below(4)}" }
+
+// A ship's copy of one chart, and its record of what it has been told.
+pub data ShipChart { chart: Model = Model {}, bookmark: Text = "0", numbers: List<Int> = [] }
+
+// Applies one update from the broker, which has to fit the chart as it is now.
+pub fn ShipChart.receive(edit self, line: Str) {
+  words = line.words().list()
+  @bookmark = words[2]
+  for run in words[3].split(',') {
+    (first, last) = run.cut('-')
+    for number in to_number(first)..=to_number(last else first) { @numbers.push(number) }
+  }
+
+  if words[0] != "CANCELED" { expect @chart.apply(words[4..].join(" ")) }
+}
+
+// Expects the ship to have these corrections' effect, and to have been told of each exactly once.
+pub fn ShipChart.expect_corrected_by(self, originals: [Text]) {
+  var wanted = Model {}
+  for change in originals { expect wanted.apply(change) }
+  expect @chart == wanted
+  expect @numbers.sorted() == List.filled_by(originals.size, i => i + 1)
+  expect @bookmark == "{originals.size}"
+}
+
+fn to_number(text: Str) -> Int { text.to_int() else panic("that isn't a number") }

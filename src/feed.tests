@@ -1,0 +1,141 @@
+import sim
+import tasks
+import ./model { ShipChart }
+import ./protocol
+
+const chart_names: List<Name> = ["dover", "calais", "ostend"]
+
+// An office, and one ship at the end of an unreliable link. The lists have an item for each chart.
+data Voyage {
+  state: State = State(),
+  originals: List<List<Text>> = [[], [], []],
+  charts: List<ShipChart> = [ShipChart {}, ShipChart {}, ShipChart {}],
+  pace: Pace,
+  feed: Feed,
+  route: List<Name> = [],
+  in_flight: Deque<Delivery> = Deque(),
+  was_ever_late: Bool = false,
+}
+
+fn Voyage.new(window: Window) -> Voyage {
+  pace = Pace { window, slow_after: 2s }
+  var voyage = Voyage { pace, feed: Feed(pace) }
+  voyage.reconnect()
+  voyage
+}
+
+fn Voyage.publish(edit self, at: Size, text: Str) {
+  line = "PUBLISH {chart_names[at]} {@originals[at].size + 1} {text}"
+  :publish(chart_name, number, change) =
+    protocol.parse_office_request(line) else panic("that's a PUBLISH")
+  @state.publish(chart_name, number, change) catch _ { return }
+  @originals[at].push(text)
+}
+
+// Whatever was in flight is lost.
+fn Voyage.reconnect(edit self) {
+  @in_flight = Deque()
+  @feed = Feed(@pace)
+  @feed.set_route(@route)
+  for at, name in chart_names {
+    request = protocol.parse_ship_request("SUBSCRIBE {name} {@charts[at].bookmark}")
+    :subscribe(_, bookmark) = request else panic("that's a SUBSCRIBE")
+    @feed.subscribe(@state, name, bookmark)
+  }
+}
+
+fn Voyage.has_unsent(self, at: Size) -> Bool {
+  in_flight = @in_flight.filter(delivery => delivery.chart == chart_names[at]).into_list()
+  @charts[at].numbers.size + in_flight.sum(delivery => delivery.update.numbers.size)
+    < @originals[at].size
+}
+
+fn Voyage.send(edit self) {
+  while @feed.next(@state, Clock.monotonic()) is some(delivery) {
+    needed = @route.first_where(name => @has_unsent(index_of(name)))
+    if needed is some(name) { expect delivery.chart == name }
+    @in_flight.push_back(delivery)
+  }
+
+  expect not @feed.is_ready(@state)
+  expect @in_flight.size <= @pace.window
+}
+
+fn Voyage.receive_one(edit self) {
+  delivery = @in_flight.pop_front() else return
+  at = index_of(delivery.chart)
+  line = protocol.format_delivery(delivery)
+  if not @was_ever_late {
+    number = @charts[at].numbers.size + 1
+    expect line == "DELIVERED {delivery.chart} {number} {number} {@originals[at][number - 1]}"
+  }
+
+  @charts[at].receive(line)
+  if @charts[at].bookmark.to_int() is some(number) {
+    @charts[at].expect_corrected_by(@originals[at][..number])
+  }
+
+  @feed.acknowledge(1, Clock.monotonic())
+}
+
+fn Voyage.stall(edit self) {
+  _ = tasks.sleep(3s)
+  if not @in_flight.is_empty() { @was_ever_late = true }
+}
+
+// Returns the number of updates that it took.
+fn Voyage.catch_up(edit self) -> Int {
+  var count = 0
+  @send()
+  while not @in_flight.is_empty() {
+    @receive_one()
+    @send()
+    count += 1
+  }
+
+  for at, chart in @charts { chart.expect_corrected_by(@originals[at]) }
+  count
+}
+
+fn index_of(name: Name) -> Size { chart_names.find(name) else panic("there's no such chart") }
+
+test "through stalls, dropped links and changes of route, a ship ends up with the office's charts" {
+  simulate(only: [], () => {
+    var voyage = Voyage(1 + Sim.below(3))
+    for _ in 0..150 {
+      match Sim.below(12) {
+        0..=2 => {
+          at = Sim.below(3)
+          for _ in 0..10 { voyage.publish(at, model.random_change()) }
+        }
+        3 => voyage.stall()
+        4 => voyage.reconnect()
+        5 => {
+          voyage.route = List.filled_by(Sim.below(4), _ => chart_names[Sim.below(3)])
+          voyage.feed.set_route(voyage.route)
+        }
+        else => voyage.receive_one()
+      }
+
+      voyage.send()
+    }
+
+    _ = voyage.catch_up()
+  })
+}
+
+test "a queue that's too long for one fold is sent as several" {
+  var voyage = Voyage(1)
+  voyage.publish(0, "ADD b 0 0 - buoy")
+  for i in 0..=max_fold_size { voyage.publish(0, "MOVE b 1 {i % 100}") }
+  voyage.publish(0, "ADD l 0 0 b light")
+  voyage.publish(0, "ADD m 0 0 b topmark")
+  voyage.send()
+  voyage.stall()
+  expect voyage.catch_up() == 5
+
+  // No bookmark can ask for a longer fold.
+  last = max_fold_size + 4
+  expect is_possible(voyage.state, "dover", :partway(Span { first: 5, last }, 1))
+  expect not is_possible(voyage.state, "dover", :partway(Span { first: 4, last }, 1))
+}
