@@ -2,7 +2,7 @@
 // bookmark, so a ship that falls behind never holds up the office, and can resume on any
 // connection.
 import ./chart { Name }
-import ./fold { fold }
+import ./excerpt { Excerpt }
 import ./rejection { Rejection }
 import ./state { State }
 import ./update { Bookmark, Span, Update }
@@ -20,7 +20,6 @@ pub data Pace { window: Window, slow_after: Duration }
 pub data Delivery { chart: Name, bookmark: Bookmark, update: Update }
 
 data Subscription { chart: Name, bookmark: Bookmark }
-data Fold { chart: Name, span: Span, updates: List<Update> }
 
 pub type Feed {
   pace: Pace,
@@ -28,8 +27,7 @@ pub type Feed {
   route: Map<Name, Size> = Map(),  // Each chart's place in the order that the ship needs them.
   unacknowledged: Deque<MonotonicTime> = Deque(),  // When each of those updates was sent.
   is_slow: Bool = false,
-  // Only the fold in progress is kept. One that was interrupted is worked out again.
-  cached_fold: Fold? = none,
+  excerpt: Excerpt? = none,
 }
 
 pub fn Feed.new(pace: Pace) -> Feed { Feed { pace } }
@@ -73,7 +71,7 @@ fn is_possible(state: State, chart_name: Name, bookmark: Bookmark) -> Bool {
     :partway(span, applied) => {
       span.last <= state.latest(chart_name)
         and span.last - span.first < max_fold_size
-        and applied < fold_span(state, chart_name, span).updates.size
+        and applied < Excerpt(state, chart_name, span, applied).fold_size
     }
   }
 }
@@ -160,21 +158,16 @@ fn Feed.next_in_fold(
   span: Span,
   applied: Size,
 ) -> Delivery {
-  current = match @cached_fold.take() {
-    some(cached) if cached.chart == chart_name and cached.span == span => cached
-    else => fold_span(state, chart_name, span)
+  current = match @excerpt.take() {
+    some(kept) if kept.has(chart_name, span, applied) => kept
+    else => Excerpt(state, chart_name, span, applied)
   }
 
-  update = copy current.updates[applied]
-  if applied + 1 == current.updates.size {
+  update = current.update(applied)
+  if applied + 1 == current.fold_size {
     return Delivery { chart: chart_name, bookmark: :complete(span.last), update }
   }
 
-  @cached_fold = current
+  @excerpt = current
   Delivery { chart: chart_name, bookmark: :partway(span, applied + 1), update }
-}
-
-fn fold_span(state: State, chart_name: Name, span: Span) -> Fold {
-  queue = state.corrections_between(chart_name, span.first, span.last)
-  Fold { chart: chart_name, span, updates: fold(queue, span.first) }
 }

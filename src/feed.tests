@@ -1,5 +1,6 @@
 import sim
 import tasks
+import ./excerpt { max_excerpt_size }
 import ./model { ShipChart }
 import ./protocol
 
@@ -138,4 +139,18 @@ test "a queue that's too long for one fold is sent as several" {
   last = max_fold_size + 4
   expect is_possible(voyage.state, "dover", :partway(Span { first: 5, last }, 1))
   expect not is_possible(voyage.state, "dover", :partway(Span { first: 4, last }, 1))
+}
+
+test "a fold with more updates than a feed keeps arrives whole" {
+  var voyage = Voyage(1)
+  voyage.publish(0, "ADD f0 0 0 - buoy")
+  size = 2 * max_excerpt_size + each(0, 1)
+  for i in 1..=size {
+    voyage.publish(0, "ADD f{i} 0 0 f{i - 1} buoy")
+    voyage.publish(0, "MOVE f{i} 1 1")
+  }
+
+  voyage.send()
+  voyage.stall()
+  expect voyage.catch_up() == 1 + size
 }

@@ -1,7 +1,9 @@
 // Serves a ship's connection: it sends what the feed has ready, and takes the ship's requests.
 import server/listener
+import ./excerpt { FoldStopped }
 import ./feed { Feed }
 import ./protocol
+import ./rejection { Rejection }
 import ./state { database }
 
 const max_line_size = 64 << 10  // This has room for a ROUTE of all the charts that a ship may have.
@@ -9,12 +11,15 @@ const max_line_size = 64 << 10  // This has room for a ROUTE of all the charts t
 pub fn serve(edit connection: listener.Connection, pace: feed.Pace) {
   // A ship may only listen for weeks. TCP keepalive drops a dead link.
   connection.idle_timeout = forever
-  var ship_feed = Feed(pace)
+  follow(edit connection, Feed(pace)) catch FoldStopped(_) { fail listener.EndReason.aborted }
+}
+
+fn follow(edit connection: listener.Connection, take ship_feed: Feed) {
   loop {
     connection.send(ready_lines(edit ship_feed))
     connection.mark_idle()
     line = read_line_or_news(edit connection, ship_feed) else continue
-    reply = respond(edit ship_feed, line) catch reason {
+    reply = respond(edit ship_feed, line) catch Rejection(reason) {
       if reason is :unknown { return connection.send("ERR unknown\n") }
       "ERR {reason.name}\n"
     }

@@ -17,6 +17,7 @@ pub const options: listener.Options = listener.Options {
   write_timeout: 10m,
   shutdown_timeout: 4s,
   files_per_connection: 0,
+  memory_per_connection: 1 << 20,  // Most of this is a slow ship's excerpt of a fold.
 }
 
 pub fn handle_connection(

@@ -1,0 +1,44 @@
+// A slow ship takes hours over a large fold. So its feed keeps only an excerpt of the updates, and
+// works the fold out again when they run out.
+import tasks
+import server/slots
+import ./chart { Name }
+import ./fold { fold }
+import ./state { State }
+import ./update { Span, Update }
+
+pub const max_excerpt_size = 400
+
+// Some of a fold's updates, beginning with the one at `start`.
+pub type Excerpt {
+  chart: Name,
+  span: Span,
+  start: Size,
+  updates: List<Update>,
+  pub readonly fold_size: Size,
+}
+
+// The fold was canceled, as by a shutdown, or it ran out of memory.
+pub data FoldStopped {}
+
+// The excerpt is empty if `start` is past the fold's end.
+pub fn Excerpt.new(state: State, chart_name: Name, span: Span, start: Size) -> Excerpt {
+  // A large fold takes 20 MB. So only one runs at a time, on a heap that's freed when it ends.
+  made = slots.run_when_free("fold", () => 1, forever, () => tasks.isolated(() => {
+    all = fold(state.corrections_between(chart_name, span.first, span.last), span.first)
+    updates = if start < all.size { all[start..].first_items(max_excerpt_size) } else { [] }
+    Excerpt { chart: chart_name, span, start, updates, fold_size: all.size }
+  })) catch tasks.StopReport(report) {
+    Log.line("a fold was stopped: {report}")
+    fail FoldStopped {}
+  }
+
+  made else fail FoldStopped {}
+}
+
+pub fn Excerpt.has(self, chart_name: Name, span: Span, index: Size) -> Bool {
+  @chart == chart_name and @span == span and @start <= index < @start + @updates.size
+}
+
+// The index counts from the start of the whole fold.
+pub fn Excerpt.update(self, index: Size) -> Update { @updates[index - @start] }
