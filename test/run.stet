@@ -1,0 +1,107 @@
+// Runs the built broker over real sockets, with the largest corrections, more of them than one fold
+// takes, and many slow ships at once.
+import exec
+import net
+import settings
+import tasks
+import server/listener
+
+const token: Literal = "0123456789abcdef0123456789abcdef"
+const feature_count = 10_500
+const batch_size = 500
+const window = 32
+const slow_ship_count = 20
+
+fn name(index: Int) -> Text { index.zero_pad(32) }
+
+// Each feature refers to the eight before it. The last 500 are then removed again.
+fn make_history() -> List<Text> {
+  var changes = List<Text>()
+  for i in 0..feature_count {
+    references = List.filled_by(min(i, 8), back => name(i - 1 - back)).join(",")
+    position = "-89.123456 -179.123456"
+    changes.push(
+      "ADD {name(i)} {position} {if i == 0 { "-" } else { references }} {"d".repeat(200)}"
+    )
+  }
+
+  for i in reverse feature_count - 500..feature_count { changes.push("REMOVE {name(i)}") }
+  changes
+}
+
+fn expect_line(edit connection: listener.Connection, wanted: Str) {
+  line = connection.read_line(1 << 20).utf8_lossy()
+  if line != wanted { panic("expected {wanted}, but got {line}") }
+}
+
+fn publish(port: net.Port, history: [Text]) {
+  socket = net.connect("127.0.0.1", port)
+  var office = listener.wrap_outgoing(socket.id(), 1m)
+  office.send("OFFICE {token}\n")
+  expect_line(edit office, "OK")
+  for start in 0..history.size by batch_size {
+    end = min(start + batch_size, history.size)
+    for at in start..end { office.send("PUBLISH big {at + 1} {history[at]}\n") }
+    for at in start..end { expect_line(edit office, "OK big {at + 1}") }
+  }
+}
+
+fn subscribe(edit ship: listener.Connection, history: [Text]) {
+  ship.send("SHIP\nSUBSCRIBE big 0\n")
+  expect_line(edit ship, "OK")
+  expect_line(edit ship, "OK big {history.size}")
+}
+
+fn run_fast_ship(port: net.Port, history: [Text]) {
+  socket = net.connect("127.0.0.1", port)
+  var ship = listener.wrap_outgoing(socket.id(), 1m)
+  subscribe(edit ship, history)
+  for at, change in history {
+    expect_line(edit ship, "DELIVERED big {at + 1} {at + 1} {change}")
+    ship.send("ACK 1\n")
+  }
+}
+
+// Stalls on its first window. It's then sent a fold of the next 10,000 corrections, and one of the
+// rest. Those of them that add a feature cancel out against their removals.
+fn run_slow_ship(port: net.Port, history: [Text]) {
+  socket = net.connect("127.0.0.1", port)
+  var ship = listener.wrap_outgoing(socket.id(), 1m)
+  subscribe(edit ship, history)
+  for at in 0..window {
+    expect_line(edit ship, "DELIVERED big {at + 1} {at + 1} {history[at]}")
+  }
+
+  _ = tasks.sleep(3s)
+  ship.send("ACK {window}\n")
+  for number in 33..=10_032 {
+    bookmark = if number == 10_032 { "10032" } else { "33-10032/{number - 32}" }
+    expect_line(edit ship, "DELIVERED big {bookmark} {number} {history[number - 1]}")
+    if number % 16 == 0 { ship.send("ACK 16\n") }
+  }
+
+  for done in 1..=32 {
+    number = 10_968 + done
+    expect_line(edit ship, "DELIVERED big 10033-11000/{done} {number} {history[number - 1]}")
+    ship.send("ACK 1\n")
+  }
+
+  expect_line(edit ship, "CANCELED big 11000 10033-10968")
+}
+
+fn main() {
+  program = Env.get("PROGRAM") else panic("PROGRAM isn't set")
+  port = settings.port("PORT") else panic("PORT isn't set")
+  command = exec.any_program(program, ["--listen", "127.0.0.1:{port}"])
+  tokens = exec.EnvVar { name: "OFFICE_TOKENS", value: "shore:{token}" }
+  start = exec.Start { output: :pipe, error: :inherit, settings: [tokens] }
+  :started(broker) = exec.start(command, start) else panic("the broker didn't start")
+  if Exec.stream(broker, :output)?.next() is none { panic("the broker didn't start") }
+
+  history = make_history()
+  publish(port, history)
+  run_fast_ship(port, history)
+  _ = tasks.map_index(slow_ship_count, _ => run_slow_ship(port, history))
+
+  if exec.stop(broker, :term, 10s) is not :exited(0) { panic("the broker didn't stop cleanly") }
+}
