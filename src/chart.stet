@@ -29,7 +29,7 @@ pub data Change { feature: Name, action: Action }
 pub data Correction { change: Change, before: Feature? }
 
 // Returns what becomes of a feature. Here, none is one that isn't on the chart.
-pub fn Action.applied_to(self, before: Feature?) -> Feature? {
+pub fn Action.applied_to(self, take before: Feature?) -> Feature? {
   match self {
     :add(feature) | :replace(feature) => feature
     :move(position) => Feature { ..try before, position }

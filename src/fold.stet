@@ -9,7 +9,12 @@
 //
 // Ships keep bookmarks that count a fold's updates, so a later release has to give the same updates
 // in the same order, or else use a new form of bookmark.
+part proofs/fold
+
 import ./chart { Action, Change, Correction, Feature, Name }
+import ./meaning {
+  Chart, after_corrections, after_updates, all_fit, changed, fits, is_history, is_whole, refers_to,
+}
 import ./update { Update }
 
 // What a whole queue does to one feature. The places are indexes in the queue.
@@ -21,42 +26,96 @@ data NetEffect {
   first_removal: Size? = none,
 }
 
+type Effects = Map<Name, NetEffect>
+
 // The corrections are consecutive, and the first has the number `first_number`.
 pub fn fold(queue: [Correction], first_number: Int) -> List<Update> {
+  // **The same chart.** The updates leave every feature as the original corrections do.
+  claim every start: Chart {
+    if is_history(start, queue) {
+      every name: Name {
+        after_updates(start, result).get(name) == after_corrections(start, queue).get(name)
+      }
+    }
+  }
+
+  // **Dependencies.** Each update fits the chart as it is when that update arrives.
+  claim every start: Chart {
+    if is_history(start, queue) { all_fit(start, result) }
+  }
+
   effects = net_effects(queue, first_number)
+  var updates = kept_features(queue, effects)
+  push_removals(edit updates, queue, effects)
+  push_canceled(edit updates, queue, effects, first_number)
+  updates
+}
+
+fn kept_features(queue: [Correction], effects: Effects) -> List<Update> {
+  proved require summarizes(effects, queue)
+  claim keeps_up_to(result, queue, effects, queue.size)
+
   var updates = List<Update>()
   for at, correction in queue {
+    invariant keeps_up_to(updates, queue, effects, at)
+
     name = correction.change.feature
     effect = effects[name]
+    spec earlier = updates
     if effect.place == at and effect.after is not none and not effect.cancels_out() {
       updates.push(effect.update(name))
     }
+
+    proof keep_step(earlier, updates, queue, effects, at)
   }
 
+  updates
+}
+
+fn push_removals(edit updates: List<Update>, queue: [Correction], effects: Effects) {
+  proved require summarizes(effects, queue), keeps_up_to(updates, queue, effects, queue.size)
+  claim removes_up_to(updates, queue, effects, queue.size)
+
   for at, correction in queue {
+    invariant removes_up_to(updates, queue, effects, at)
+
     name = correction.change.feature
     effect = effects[name]
+    spec earlier = updates
     if effect.first_removal == at and effect.after is none and not effect.cancels_out() {
       updates.push(effect.update(name))
     }
-  }
 
+    proof removal_step(earlier, updates, queue, effects, at)
+  }
+}
+
+fn push_canceled(
+  edit updates: List<Update>,
+  queue: [Correction],
+  effects: Effects,
+  first_number: Int,
+) {
   var canceled = List<Int>()
   for at, correction in queue {
     if effects[correction.change.feature].cancels_out() { canceled.push(first_number + at) }
   }
 
   if not canceled.is_empty() { updates.push(Update { numbers: canceled, change: none }) }
-  updates
 }
 
-fn net_effects(queue: [Correction], first_number: Int) -> Map<Name, NetEffect> {
-  var effects = Map<Name, NetEffect>()
+fn net_effects(queue: [Correction], first_number: Int) -> Effects {
+  claim summarizes(result, queue), has_numbers(result, queue, first_number)
+
+  var effects: Effects = Map()
   for at, correction in queue {
+    invariant summarizes(effects, queue[..at])
+    invariant has_numbers(effects, queue[..at], first_number)
+
     Correction { change, before } = correction
     edit effect =
       effects.get_or_insert(change.feature, NetEffect { before, after: before, place: at })
-    effect.after = change.action.applied_to(before)
+    effect.after = change.action.applied_to(effect.after)
     effect.numbers.push(first_number + at)
     if change.action is :add(_) { effect.place = at }
     if change.action is :remove and effect.first_removal is none { effect.first_removal = at }

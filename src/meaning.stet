@@ -1,0 +1,83 @@
+// What corrections and updates do to a chart. The claims about folding are stated in these terms,
+// which share no logic with the code that they judge.
+import ./chart { Change, Correction, Feature, Name }
+import ./update { Update }
+
+pub type Chart = SpecMap<Name, Feature>
+
+// Every feature that's referred to is on the chart.
+pub spec fn is_whole(chart: Chart) -> Bool {
+  every name: Name {
+    if chart.get(name) is some(feature) {
+      every reference in feature.references { chart.has(reference) }
+    }
+  }
+}
+
+pub spec fn refers_to(chart: Chart, from: Name, to: Name) -> Bool {
+  chart.get(from) is some(feature) and feature.references.has(to)
+}
+
+// The change finds everything that it depends on, and takes away nothing that's still needed.
+pub spec fn fits(chart: Chart, change: Change) -> Bool {
+  name = change.feature
+  match change.action {
+    :add(feature) => not chart.has(name) and every it in feature.references { chart.has(it) }
+    :replace(feature) => chart.has(name) and every it in feature.references { chart.has(it) }
+    :move(_) | :alter(_) => chart.has(name)
+    :remove => chart.has(name) and every other: Name { not refers_to(chart, other, name) }
+  }
+}
+
+pub spec fn changed(chart: Chart, change: Change) -> Chart {
+  name = change.feature
+  match change.action {
+    :add(feature) | :replace(feature) => chart.with_entry(name, feature)
+    :move(position) => {
+      feature = chart.get(name) else return chart
+      chart.with_entry(name, Feature { ..feature, position })
+    }
+    :alter(description) => {
+      feature = chart.get(name) else return chart
+      chart.with_entry(name, Feature { ..feature, description })
+    }
+    :remove => chart.without(name)
+  }
+}
+
+pub spec fn after_corrections(chart: Chart, queue: [Correction]) -> Chart {
+  last = queue.last() else return chart
+  changed(after_corrections(chart, queue[..queue.size - 1]), last.change)
+}
+
+pub spec fn after_updates(chart: Chart, updates: [Update]) -> Chart {
+  last = updates.last() else return chart
+  before = after_updates(chart, updates[..updates.size - 1])
+  if last.change is some(change) { changed(before, change) } else { before }
+}
+
+// The office could have published this queue, starting from this chart.
+pub spec fn is_history(chart: Chart, queue: [Correction]) -> Bool {
+  last = queue.last() else return is_whole(chart)
+  earlier = queue[..queue.size - 1]
+  before = after_corrections(chart, earlier)
+  is_history(chart, earlier)
+    and fits(before, last.change)
+    and last.change.action is not :replace(_)
+    and last.before == before.get(last.change.feature)
+}
+
+// Each update fits the chart as the ones before it leave it.
+pub spec fn all_fit(chart: Chart, updates: [Update]) -> Bool {
+  last = updates.last() else return true
+  earlier = updates[..updates.size - 1]
+  all_fit(chart, earlier)
+    and if last.change is some(change) { fits(after_updates(chart, earlier), change) } else { true }
+}
+
+// **No loose ends.** While updates fit, the chart never shows a feature without one that it refers
+// to.
+pub proof fn stays_whole(start: Chart, updates: [Update], count: Int) {
+  require is_whole(start), all_fit(start, updates), 0 <= count <= updates.size
+  claim is_whole(after_updates(start, updates[..count]))
+}

@@ -1,0 +1,201 @@
+// Why a fold leaves the same chart, in an order that's safe for references.
+part of fold
+
+// ## What the net effects say
+
+spec fn is_about(queue: [Correction], at: Int, name: Name) -> Bool {
+  0 <= at < queue.size and queue[at].change.feature == name
+}
+
+// Every corrected feature has an effect, whose places are at corrections to that feature.
+spec fn has_places(effects: Effects, queue: [Correction]) -> Bool {
+  (every at in 0..queue.size { effects.has(queue[at].change.feature) })
+    and every name, effect in effects {
+      is_about(queue, effect.place, name) and match effect.first_removal {
+        some(at) => is_about(queue, at, name)
+        none => effect.before is none or effect.after is not none
+      }
+    }
+}
+
+spec fn has_numbers(effects: Effects, queue: [Correction], first_number: Int) -> Bool {
+  every name, effect in effects {
+    every number: Int {
+      effect.numbers.count_of(number)
+        == if is_about(queue, number - first_number, name) { 1 } else { 0 }
+    }
+  }
+}
+
+spec fn leads_to(effects: Effects, start: Chart, end: Chart) -> Bool {
+  every name: Name {
+    match effects.get(name) {
+      some(effect) => effect.before == start.get(name) and effect.after == end.get(name)
+      none => end.get(name) == start.get(name)
+    }
+  }
+}
+
+spec fn is_placed_before(effects: Effects, name: Name, limit: Int) -> Bool {
+  effects.get(name) is some(effect) and effect.place < limit
+}
+
+spec fn is_removed_before(effects: Effects, name: Name, limit: Int) -> Bool {
+  effects.get(name) is some(effect) and effect.first_removal is some(at) and at < limit
+}
+
+// Whatever a feature ends up referring to was there at the start, or has an earlier place.
+spec fn orders_additions(effects: Effects, start: Chart, end: Chart) -> Bool {
+  every name, effect in effects {
+    every other: Name {
+      if refers_to(end, name, other) {
+        start.has(other) or is_placed_before(effects, other, effect.place)
+      }
+    }
+  }
+}
+
+// Whatever referred to a feature at the start still does, or was removed before it.
+spec fn orders_removals(effects: Effects, start: Chart, end: Chart, size: Int) -> Bool {
+  every name: Name {
+    every other: Name {
+      if refers_to(start, name, other) {
+        (refers_to(end, name, other) or is_removed_before(effects, name, size))
+          and if effects.get(other) is some(effect) and effect.first_removal is some(at) {
+            is_removed_before(effects, name, at)
+          } else {
+            true
+          }
+      }
+    }
+  }
+}
+
+spec fn describes(effects: Effects, start: Chart, end: Chart, size: Int) -> Bool {
+  is_whole(start)
+    and is_whole(end)
+    and leads_to(effects, start, end)
+    and orders_additions(effects, start, end)
+    and orders_removals(effects, start, end, size)
+}
+
+spec fn summarizes(effects: Effects, queue: [Correction]) -> Bool {
+  has_places(effects, queue) and every start: Chart {
+    if is_history(start, queue) {
+      describes(effects, start, after_corrections(start, queue), queue.size)
+    }
+  }
+}
+
+// ## The ship's chart, partway through the fold
+
+spec fn has_kept_up_to(ship: Chart, effects: Effects, start: Chart, end: Chart, at: Int) -> Bool {
+  every name: Name {
+    ship.get(name)
+      == if end.has(name) and is_placed_before(effects, name, at) {
+        end.get(name)
+      } else {
+        start.get(name)
+      }
+  }
+}
+
+spec fn has_removed_up_to(
+  ship: Chart,
+  effects: Effects,
+  start: Chart,
+  end: Chart,
+  at: Int,
+) -> Bool {
+  every name: Name {
+    ship.get(name)
+      == if end.has(name) or is_removed_before(effects, name, at) {
+        end.get(name)
+      } else {
+        start.get(name)
+      }
+  }
+}
+
+spec fn keeps_up_to(updates: [Update], queue: [Correction], effects: Effects, at: Int) -> Bool {
+  every start: Chart {
+    if is_history(start, queue) {
+      all_fit(start, updates)
+        and has_kept_up_to(
+          after_updates(start, updates),
+          effects,
+          start,
+          after_corrections(start, queue),
+          at,
+        )
+    }
+  }
+}
+
+spec fn removes_up_to(updates: [Update], queue: [Correction], effects: Effects, at: Int) -> Bool {
+  every start: Chart {
+    if is_history(start, queue) {
+      all_fit(start, updates)
+        and has_removed_up_to(
+          after_updates(start, updates),
+          effects,
+          start,
+          after_corrections(start, queue),
+          at,
+        )
+    }
+  }
+}
+
+// `later` is `earlier` with this feature's update added, if `is_due`.
+spec fn is_step(
+  earlier: [Update],
+  later: [Update],
+  name: Name,
+  effect: NetEffect,
+  is_due: Bool,
+) -> Bool {
+  if not is_due or effect.before == effect.after { return identical(later, earlier) }
+  update = later.last() else return false
+  identical(later[..later.size - 1], earlier)
+    and update.numbers == effect.numbers
+    and update.change is some(change)
+    and change.feature == name
+    and change.action == difference(effect.before, effect.after)
+}
+
+proof fn keep_step(
+  earlier: [Update],
+  later: [Update],
+  queue: [Correction],
+  effects: Effects,
+  at: Int,
+) {
+  require summarizes(effects, queue), 0 <= at < queue.size, keeps_up_to(earlier, queue, effects, at)
+
+  spec name = queue[at].change.feature
+
+  require effects.get(name) is some(effect)
+    and is_step(earlier, later, name, effect, effect.place == at and effect.after is not none)
+
+  claim keeps_up_to(later, queue, effects, at + 1)
+}
+
+proof fn removal_step(
+  earlier: [Update],
+  later: [Update],
+  queue: [Correction],
+  effects: Effects,
+  at: Int,
+) {
+  require summarizes(effects, queue),
+    0 <= at < queue.size,
+    removes_up_to(earlier, queue, effects, at)
+
+  spec name = queue[at].change.feature
+
+  require effects.get(name) is some(effect)
+    and is_step(earlier, later, name, effect, effect.first_removal == at and effect.after is none)
+
+  claim removes_up_to(later, queue, effects, at + 1)
+}
