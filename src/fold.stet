@@ -13,7 +13,8 @@ part proofs/fold
 
 import ./chart { Action, Change, Correction, Feature, Name }
 import ./meaning {
-  Chart, after_corrections, after_updates, all_fit, changed, fits, is_history, is_whole, refers_to,
+  Chart, after_corrections, after_updates, all_fit, changed, fits, is_history, feature_of,
+  is_truthful, times_listed, times_changed, is_whole, refers_to,
 }
 import ./update { Update }
 
@@ -44,20 +45,42 @@ pub fn fold(queue: [Correction], first_number: Int) -> List<Update> {
     if is_history(start, queue) { all_fit(start, result) }
   }
 
+  // **Accounting.** Each of the queue's numbers is listed exactly once, and no other number is.
+  claim every number: Int {
+    times_listed(result, number) == if 0 <= number - first_number < queue.size { 1 } else { 0 }
+  }
+
+  claim every start: Chart {
+    if is_history(start, queue) {
+      every update in result { is_truthful(update, queue, first_number, start) }
+    }
+  }
+
+  // **Shorter.** There are no more updates than corrections, and at most one for each feature.
+  claim result.size <= queue.size
+  claim every name: Name { times_changed(result, name) <= 1 }
+
   effects = net_effects(queue, first_number)
   var updates = kept_features(queue, effects)
   push_removals(edit updates, queue, effects)
-  push_canceled(edit updates, queue, effects, first_number)
+  canceled = canceled_numbers(queue, effects, first_number)
+  spec changes = updates
+  spec undone = canceled
+  if not canceled.is_empty() { updates.push(Update { numbers: canceled, change: none }) }
+
+  proof accounts_for_all(updates, changes, undone, queue, effects, first_number)
   updates
 }
 
 fn kept_features(queue: [Correction], effects: Effects) -> List<Update> {
   proved require summarizes(effects, queue)
   claim keeps_up_to(result, queue, effects, queue.size)
+  claim has_sent(result, queue, effects, queue.size, 0)
 
   var updates = List<Update>()
   for at, correction in queue {
     invariant keeps_up_to(updates, queue, effects, at)
+    invariant has_sent(updates, queue, effects, at, 0)
 
     name = correction.change.feature
     effect = effects[name]
@@ -74,10 +97,13 @@ fn kept_features(queue: [Correction], effects: Effects) -> List<Update> {
 
 fn push_removals(edit updates: List<Update>, queue: [Correction], effects: Effects) {
   proved require summarizes(effects, queue), keeps_up_to(updates, queue, effects, queue.size)
+  proved require has_sent(updates, queue, effects, queue.size, 0)
   claim removes_up_to(updates, queue, effects, queue.size)
+  claim has_sent(updates, queue, effects, queue.size, queue.size)
 
   for at, correction in queue {
     invariant removes_up_to(updates, queue, effects, at)
+    invariant has_sent(updates, queue, effects, queue.size, at)
 
     name = correction.change.feature
     effect = effects[name]
@@ -90,18 +116,17 @@ fn push_removals(edit updates: List<Update>, queue: [Correction], effects: Effec
   }
 }
 
-fn push_canceled(
-  edit updates: List<Update>,
-  queue: [Correction],
-  effects: Effects,
-  first_number: Int,
-) {
-  var canceled = List<Int>()
+fn canceled_numbers(queue: [Correction], effects: Effects, first_number: Int) -> List<Int> {
+  claim cancels_up_to(result, queue, effects, first_number, queue.size)
+
+  var numbers = List<Int>()
   for at, correction in queue {
-    if effects[correction.change.feature].cancels_out() { canceled.push(first_number + at) }
+    invariant cancels_up_to(numbers, queue, effects, first_number, at)
+
+    if effects[correction.change.feature].cancels_out() { numbers.push(first_number + at) }
   }
 
-  if not canceled.is_empty() { updates.push(Update { numbers: canceled, change: none }) }
+  numbers
 }
 
 fn net_effects(queue: [Correction], first_number: Int) -> Effects {

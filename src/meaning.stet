@@ -81,3 +81,36 @@ pub proof fn stays_whole(start: Chart, updates: [Update], count: Int) {
   require is_whole(start), all_fit(start, updates), 0 <= count <= updates.size
   claim is_whole(after_updates(start, updates[..count]))
 }
+
+pub spec fn times_listed(updates: [Update], number: Int) -> Int {
+  updates.sum(update => update.numbers.count_of(number))
+}
+
+pub spec fn times_changed(updates: [Update], name: Name) -> Int {
+  updates.count(update => update.change is some(change) and change.feature == name)
+}
+
+// The feature that a number's correction is to, if the queue has that number.
+pub spec fn feature_of(queue: [Correction], first_number: Int, number: Int) -> Name? {
+  queue.get(number - first_number)?.change.feature
+}
+
+// The update's numbers are of corrections to the feature that it changes. They cancel out exactly
+// when the queue leaves their feature as it was.
+pub spec fn is_truthful(
+  update: Update,
+  queue: [Correction],
+  first_number: Int,
+  start: Chart,
+) -> Bool {
+  every number in update.numbers {
+    feature_of(queue, first_number, number) is some(name) and {
+      is_undone = after_corrections(start, queue).get(name) == start.get(name)
+      if update.change is some(change) {
+        change.feature == name and not is_undone
+      } else {
+        is_undone
+      }
+    }
+  }
+}

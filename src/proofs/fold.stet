@@ -199,3 +199,132 @@ proof fn removal_step(
 
   claim removes_up_to(later, queue, effects, at + 1)
 }
+
+// ## The numbers
+
+// What the fold does when one of its loops reaches a correction.
+spec type Duty = keep | remove | cancel | nothing
+
+spec fn duty_at(queue: [Correction], effects: Effects, at: Int) -> Duty {
+  correction = queue.get(at) else return :nothing
+  effect = effects.get(correction.change.feature) else return :nothing
+  if effect.before == effect.after { return :cancel }
+  if effect.place == at and effect.after is not none { return :keep }
+  if effect.first_removal == at and effect.after is none { return :remove }
+  :nothing
+}
+
+spec fn count_duties(queue: [Correction], effects: Effects, duty: Duty, limit: Int) -> Int {
+  if limit <= 0 { return 0 }
+  count_duties(queue, effects, duty, limit - 1)
+    + if duty_at(queue, effects, limit - 1) == duty { 1 } else { 0 }
+}
+
+proof fn one_duty_each(queue: [Correction], effects: Effects, limit: Int) {
+  require limit >= 0
+  claim count_duties(queue, effects, :keep, limit)
+      + count_duties(queue, effects, :remove, limit)
+      + count_duties(queue, effects, :cancel, limit)
+    <= limit
+}
+
+spec fn is_sent(effects: Effects, name: Name, kept: Int, removed: Int) -> Bool {
+  effect = effects.get(name) else return false
+  if effect.before == effect.after { return false }
+  if effect.after is none { is_removed_before(effects, name, removed) } else { effect.place < kept }
+}
+
+spec fn carries_effect(update: Update, effects: Effects) -> Bool {
+  update.change is some(change)
+    and effects.get(change.feature) is some(effect)
+    and effect.before != effect.after
+    and update.numbers == effect.numbers
+}
+
+// The first loop has got as far as `kept`, and the second as far as `removed`.
+spec fn has_sent(
+  updates: [Update],
+  queue: [Correction],
+  effects: Effects,
+  kept: Int,
+  removed: Int,
+) -> Bool {
+  (every update in updates { carries_effect(update, effects) })
+    and (every name: Name {
+      times_changed(updates, name) == if is_sent(effects, name, kept, removed) { 1 } else { 0 }
+    })
+    and updates.size
+      == count_duties(queue, effects, :keep, kept) + count_duties(queue, effects, :remove, removed)
+}
+
+spec fn cancels_up_to(
+  numbers: [Int],
+  queue: [Correction],
+  effects: Effects,
+  first_number: Int,
+  limit: Int,
+) -> Bool {
+  numbers.size == count_duties(queue, effects, :cancel, limit) and every number: Int {
+    numbers.count_of(number)
+      == if number - first_number < limit
+          and duty_at(queue, effects, number - first_number) is :cancel {
+            1
+          } else {
+            0
+          }
+  }
+}
+
+proof fn listed_with_its_feature(
+  updates: [Update],
+  queue: [Correction],
+  effects: Effects,
+  first_number: Int,
+  number: Int,
+) {
+  require has_numbers(effects, queue, first_number)
+  require every update in updates { carries_effect(update, effects) }
+  require Int.min_value() <= number <= Int.max_value()
+  claim times_listed(updates, number) == match feature_of(queue, first_number, number) {
+    some(name) => times_changed(updates, name)
+    none => 0
+  }
+
+  if updates.size > 0 {
+    listed_with_its_feature(updates[..updates.size - 1], queue, effects, first_number, number)
+  }
+}
+
+proof fn accounts_for_all(
+  all: [Update],
+  changes: [Update],
+  canceled: [Int],
+  queue: [Correction],
+  effects: Effects,
+  first_number: Int,
+) {
+  require summarizes(effects, queue), has_numbers(effects, queue, first_number)
+  require has_sent(changes, queue, effects, queue.size, queue.size)
+  require cancels_up_to(canceled, queue, effects, first_number, queue.size)
+  require if canceled.size == 0 {
+    all == changes
+  } else {
+    all.last() is some(last)
+      and all == changes + [last]
+      and last.change is none
+      and last.numbers == canceled
+  }
+
+  claim all.size <= queue.size by { one_duty_each(queue, effects, queue.size) }
+  claim every number: Int {
+    times_listed(all, number) == if 0 <= number - first_number < queue.size { 1 } else { 0 }
+  } by {
+    listed_with_its_feature(changes, queue, effects, first_number, number)
+  }
+
+  claim every start: Chart {
+    if is_history(start, queue) {
+      every update in all { is_truthful(update, queue, first_number, start) }
+    }
+  }
+}
