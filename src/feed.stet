@@ -47,9 +47,16 @@ pub fn Feed.unsubscribe(edit self, chart_name: Name) {
 
 // The route may name a chart twice, or before the ship subscribes to it.
 pub fn Feed.set_route(edit self, charts: [Name]) {
+  claim succeeds == (charts.size <= max_subscriptions)
+  claim if succeeds {
+    every name: Name { @rank(name) == (charts.find(name) else max_subscriptions) }
+  }
+
   if charts.size > max_subscriptions { fail Rejection.many }
   @route = Map()
   for place, chart_name in charts {
+    invariant every name: Name { @route.get(name) == charts[..place].find(name) }
+
     if not @route.has(chart_name) { @route[chart_name] = place }
   }
 }
@@ -82,6 +89,21 @@ pub fn Feed.is_ready(self, state: State) -> Bool { @has_room() and @find_next(st
 
 // Returns none if the ship is up to date, or has to acknowledge something first.
 pub fn Feed.next(edit self, state: State, now: MonotonicTime) -> Delivery? {
+  // **The next needed chart.** Nothing is sent while a chart that's needed sooner has updates
+  // waiting.
+  claim if succeeds and result is some(sent) {
+    every other in old @subscriptions {
+      if other.is_behind(state) { (old self).rank(sent.chart) <= (old self).rank(other.chart) }
+    }
+  }
+
+  // A ship with room in its window is never kept waiting, and one without is sent nothing.
+  claim if succeeds {
+    (result is not none)
+      == (old @unacknowledged.size < @pace.window
+        and any other in old @subscriptions { other.is_behind(state) })
+  }
+
   at = @find_next(state) else {
     @is_slow = false
     return none
@@ -111,8 +133,13 @@ fn Feed.notice_delay(edit self, now: MonotonicTime) {
 // Finds the chart that's needed soonest among those that are behind. Charts that aren't on the
 // route come after all that are, and take turns.
 fn Feed.find_next(self, state: State) -> Size? {
+  claim @is_most_needed(state, result, @subscriptions.size)
+
   var best: Size? = none, best_rank = 0
   for at, subscription in @subscriptions {
+    invariant @is_most_needed(state, best, at)
+    invariant if best is some(found) { best_rank == @rank(@subscriptions[found].chart) }
+
     rank = @rank(subscription.chart)
     if (best is none or rank < best_rank) and subscription.is_behind(state) {
       best = at
@@ -121,6 +148,16 @@ fn Feed.find_next(self, state: State) -> Size? {
   }
 
   best
+}
+
+spec fn Feed.is_most_needed(self, state: State, best: Size?, count: Int) -> Bool {
+  if not 0 <= count <= @subscriptions.size { return false }
+  found = best else return every at in 0..count { not @subscriptions[at].is_behind(state) }
+  found < count and @subscriptions[found].is_behind(state) and every at in 0..count {
+    if @subscriptions[at].is_behind(state) {
+      @rank(@subscriptions[found].chart) <= @rank(@subscriptions[at].chart)
+    }
+  }
 }
 
 fn Feed.rank(self, chart_name: Name) -> Size { @route.get(chart_name) else max_subscriptions }

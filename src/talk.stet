@@ -7,6 +7,7 @@ import ./feed
 import ./office
 import ./protocol
 import ./ship
+import ./state
 
 const max_greeting_size = 1_024
 
@@ -25,6 +26,12 @@ pub fn handle_connection(
   office_tokens: config.Tokens,
   pace: feed.Pace,
 ) {
+  // **Only the office publishes.** Nothing is published on a connection until its token is
+  // accepted.
+  claim before state.State.publish(_, _, _, _) {
+    auth_throttle.verify_token_text(tokens: office_tokens) returned :valid(_)
+  }
+
   connection.mark_idle()
   line = connection.read_line(max_greeting_size)
   greeting = protocol.parse_greeting(line) catch _ { return connection.send("ERR unknown\n") }
