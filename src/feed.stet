@@ -137,6 +137,7 @@ fn Feed.find_next(self, state: State) -> Size? {
 
   var best: Size? = none, best_rank = 0
   for at, subscription in @subscriptions {
+    // `best` is the answer for the charts so far.
     invariant @is_most_needed(state, best, at)
     invariant if best is some(found) { best_rank == @rank(@subscriptions[found].chart) }
 

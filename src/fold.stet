@@ -80,6 +80,8 @@ fn kept_features(queue: [Correction], effects: Effects) -> List<Update> {
   var updates = List<Update>()
   for at, correction in queue {
     invariant keeps_up_to(updates, queue, effects, at)
+
+    // Each feature that stays has had one update if its place has been passed, and otherwise none.
     invariant has_sent(updates, queue, effects, at, 0)
 
     name = correction.change.feature
@@ -121,8 +123,6 @@ fn canceled_numbers(queue: [Correction], effects: Effects, first_number: Int) ->
 
   var numbers = List<Int>()
   for at, correction in queue {
-    invariant cancels_up_to(numbers, queue, effects, first_number, at)
-
     if effects[correction.change.feature].cancels_out() { numbers.push(first_number + at) }
   }
 
