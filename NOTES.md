@@ -24,3 +24,29 @@
    the chart that I need next comes first.
 6. A correction that the office was told is published is never lost, changed or published twice.
 7. Only the office can publish.
+
+## Other rules
+- A name has 1 to 32 ASCII letters, digits, dots, dashes and underscores, and doesn't begin with a
+  dash. Case matters. A removed feature's name may be used again.
+- A description has no control characters. Runs of spaces in it become one, and degrees lose their
+  trailing zeros.
+- Latitudes run from -90 to 90, and longitudes from -180 to 180.
+- A chart needn't be created. A ship may subscribe to one with no corrections yet, and is told that
+  its latest number is 0.
+- A ship may have 1,000 subscriptions, and as many charts on its route. Both last only as long as
+  the connection.
+- The route is strict: a chart that's always behind holds up those after it.
+- A ship starts each connection as a fast one, so it may get one window of corrections unfolded. One
+  that resumes partway through a fold gets the rest of that fold, however fast it is.
+- One fold covers at most 10,000 corrections, and a longer queue is sent as several.
+- Partway through a fold, two features whose references are being swapped may refer to each other.
+- A correction that changes nothing, such as a move to the same position, is accepted. It may cancel
+  out by itself.
+- Corrections are kept forever, in memory as well as on disk. When either is full, the office gets
+  `ERR down`, and ships are still served.
+- The connection closes after `ERR unknown` (not a command, or not one for this caller), `ERR denied`
+  (a wrong token), `ERR later` (too many wrong tokens), `ERR down` (the correction may or may not
+  have been saved), `ERR full` (too many connections) and `ERR long` (a line over 1 KB, or over
+  64 KB from a ship).
+- A silent office is disconnected after five minutes. A ship may be silent between lines for as long
+  as it likes, but is disconnected if a line in either direction stalls for ten minutes.
