@@ -286,6 +286,16 @@ test "a ship resumes partway through a fold, even after a power failure and more
   })
 }
 
+test "ships are still served when the disk is full" {
+  with_broker(() => {
+    fall_behind()
+    set_disk_fault(:full)
+    expect send("office", "PUBLISH dover 9 REMOVE l1") == ["ERR down"]
+    wait(2s)
+    expect send("ship", "ACK 2") == [first_of_fold, second_of_fold]
+  })
+}
+
 test "a bookmark that no ship can have been given is rejected" {
   with_broker(() => {
     fall_behind()
