@@ -67,6 +67,12 @@ pub spec fn is_history(chart: Chart, queue: [Correction]) -> Bool {
     and last.before == before.get(last.change.feature)
 }
 
+pub spec fn blank() -> Chart { SpecMap<Name, Feature>() }
+
+// A log is all of a chart's corrections, from number 1 on.
+pub spec fn is_log(log: [Correction]) -> Bool { is_history(blank(), log) }
+pub spec fn charted(log: [Correction]) -> Chart { after_corrections(blank(), log) }
+
 // Each update fits the chart as the ones before it leave it.
 pub spec fn all_fit(chart: Chart, updates: [Update]) -> Bool {
   last = updates.last() else return true

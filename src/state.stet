@@ -1,7 +1,10 @@
 // The saved data: every correction that has been published, and the charts as they now stand.
+part proofs/state
+
 import server/saved_state
 import server/store
 import ./chart { Change, Correction, Feature, Name }
+import ./meaning { Chart, charted, fits, is_log, refers_to }
 import ./rejection { Rejection }
 
 // A chart's name, and the name of a feature on it.
@@ -11,6 +14,11 @@ data FeatureIndexes { refers_to: store.Index<FeatureKey> }
 
 FeatureIndexes is store.Indexes<FeatureKey, Feature> {
   fn add_keys(edit self, key: FeatureKey, feature: Feature) {
+    claim every other: FeatureKey {
+      @refers_to.has(other)
+        == ((old @refers_to).has(other) or (other.0 == key.0 and feature.references.has(other.1)))
+    }
+
     for name in feature.references { @refers_to.add((key.0, name)) }
   }
 }
@@ -30,9 +38,50 @@ pub fn State.new() -> State { State {} }
 pub State is saved_state.Stored {
   fn rules(before: State, after: State, edit tx: saved_state.Tx) {
     is_log_intact = after.corrections.all_old_rows(before.corrections, _ => false)
-    tx.guard_rule("a published correction is never changed or removed", is_log_intact)
+    kept_log_intact =
+      tx.keeps_rule("a published correction is never changed or removed", is_log_intact)
+    proved require kept_log_intact
+
+    // A new State is valid, and every change keeps it so. Only tests may skip this.
+    if not tx.skips_proof {
+      proved require if before.is_valid() { after.is_valid() and after.follows(before) }
+    }
   }
 }
+
+// A chart's saved corrections, in the order of their numbers.
+pub spec fn State.log(self, chart_name: Name) -> [Correction] {
+  opaque
+  @log_up_to(chart_name, @corrections.count_in(:under(chart_name)))
+}
+
+spec fn State.log_up_to(self, chart_name: Name, number: Int) -> [Correction] {
+  if not 1 <= number <= Int.max_value() { return [] }
+  correction = @corrections.row((chart_name, number)) else return []
+  @log_up_to(chart_name, number - 1) + [correction]
+}
+
+// Each chart's log has no gaps, is one that the office could have published, and leads to the saved
+// features.
+pub spec fn State.is_valid(self) -> Bool {
+  every chart_name: Name { @holds(chart_name, @log(chart_name)) }
+}
+
+spec fn State.holds(self, chart_name: Name, log: [Correction]) -> Bool {
+  is_log(log)
+    and @corrections.count_in(:under(chart_name)) == log.size
+    and (every number: Int {
+      @corrections.row((chart_name, number)) == log.get(number - 1)
+    })
+    and every name: Name { @features.row((chart_name, name)) == charted(log).get(name) }
+}
+
+// Since `earlier`, corrections have only been added.
+pub spec fn State.follows(self, earlier: State) -> Bool {
+  every chart_name: Name { earlier.log(chart_name).is_prefix_of(@log(chart_name)) }
+}
+
+pub proof fn new_state_is_valid() { claim State.new().is_valid() }
 
 // Returns the number of a chart's latest correction, or 0 if it has none.
 pub fn State.latest(self, chart_name: Name) -> Int { @corrections.count_under(chart_name) }
@@ -57,6 +106,28 @@ pub fn State.corrections_between(
 
 // Repeating a correction succeeds and does nothing, so an office that got no reply can try again.
 pub fn State.publish(edit self, chart_name: Name, number: Int, change: Change) {
+  spec was = (old self).log(chart_name)
+  claim if (old self).is_valid() { @is_valid() }
+  claim if fails { identical(self, old self) }
+
+  // Every correction that's next and fits is accepted, and so is a repeat. Nothing else is.
+  claim if (old self).is_valid() {
+    succeeds
+      == (was.get(number - 1)?.change == change
+        or (number == was.size + 1 and fits(charted(was), change)))
+  }
+
+  // It's then in the log once, under its own number, and nothing else has changed.
+  claim if (old self).is_valid() and succeeds {
+    was.is_prefix_of(@log(chart_name))
+      and @log(chart_name).size == max(was.size, number)
+      and @log(chart_name).get(number - 1)?.change == change
+  }
+
+  claim if (old self).is_valid() {
+    every other: Name { other == chart_name or @log(other) == (old self).log(other) }
+  }
+
   if @corrections.get((chart_name, number)) is some(published) {
     if published.change != change { fail Rejection.conflict }
     return
@@ -65,16 +136,23 @@ pub fn State.publish(edit self, chart_name: Name, number: Int, change: Change) {
   if number != @latest(chart_name) + 1 { fail Rejection.gap }
   @check_fits(chart_name, change)
 
+  spec earlier = self
   key = (chart_name, change.feature)
   before = @features.get(key)
+  spec correction = Correction { change, before }
   @corrections.insert((chart_name, number), Correction { change, before })
   match change.action.applied_to(before) {
     some(feature) => @features.put(key, feature)
     none => @features.remove(key)
   }
+
+  proof if earlier.is_valid() { stays_valid(earlier, self, chart_name, correction) }
 }
 
 fn State.check_fits(self, chart_name: Name, change: Change) {
+  claim if @is_valid() { succeeds == fits(charted(@log(chart_name)), change) }
+  claim change.action is not :replace(_)
+
   key = (chart_name, change.feature)
   match change.action {
     :add(feature) => {
@@ -86,6 +164,7 @@ fn State.check_fits(self, chart_name: Name, change: Change) {
     :move(_) | :alter(_) => if not @features.has(key) { fail Rejection.missing }
     :remove => {
       if not @features.has(key) { fail Rejection.missing }
+      proof if @is_valid() { index_finds_references(self, chart_name, change.feature) }
       if @features.count_by(it => it.refers_to, key) > 0 { fail Rejection.referred }
     }
     :replace(_) => panic("the office's requests have no REPLACE")

@@ -1,0 +1,73 @@
+// Why publishing keeps the saved state valid.
+part of state
+
+proof fn log_is_known(state: State, chart_name: Name, log: [Correction], count: Int) {
+  require every number: Int {
+    state.corrections.row((chart_name, number)) == log.get(number - 1)
+  }
+
+  require 0 <= count <= log.size, count <= Int.max_value()
+  claim state.log_up_to(chart_name, count) == log[..count]
+
+  if count > 0 { log_is_known(state, chart_name, log, count - 1) }
+}
+
+proof fn holds_just_its_log(state: State, chart_name: Name, log: [Correction]) {
+  require state.holds(chart_name, log), log.size <= Int.max_value()
+  claim state.log(chart_name) == log
+
+  log_is_known(state, chart_name, log, log.size)
+  unfold state.log(chart_name)
+}
+
+proof fn stays_valid(earlier: State, later: State, chart_name: Name, correction: Correction) {
+  spec was = earlier.log(chart_name)
+  spec change = correction.change
+
+  require earlier.is_valid(), was.size < Int.max_value()
+  require fits(charted(was), change), change.action is not :replace(_)
+  require correction.before == earlier.features.row((chart_name, change.feature))
+  require later.corrections.differs_only_at(earlier.corrections, (chart_name, was.size + 1))
+  require later.corrections.row((chart_name, was.size + 1)) == correction
+  require later.features.differs_only_at(earlier.features, (chart_name, change.feature))
+  require later.features.row((chart_name, change.feature))
+    == meaning.changed(charted(was), change).get(change.feature)
+
+  claim later.log(chart_name) == was + [correction]
+  claim every other: Name {
+    other == chart_name or later.log(other) == earlier.log(other)
+  }
+
+  claim later.is_valid()
+
+  prove earlier.holds(chart_name, was)
+  prove later.holds(chart_name, was + [correction])
+  holds_just_its_log(later, chart_name, was + [correction])
+  prove every other: Name {
+    if other != chart_name { later.holds(other, earlier.log(other)) }
+  }
+
+  prove every other: Name {
+    if other != chart_name { later.log(other) == earlier.log(other) }
+  } by {
+    holds_just_its_log(later, other, earlier.log(other))
+  }
+}
+
+// The index has a row under a feature's name exactly when another feature refers to it.
+proof fn index_finds_references(state: State, chart_name: Name, name: Name) {
+  spec rows = state.features.rows_with(it => it.refers_to, (chart_name, name))
+  spec chart = charted(state.log(chart_name))
+
+  require state.is_valid()
+
+  claim if rows.size() > 0 {
+    not every other: Name { not refers_to(chart, other, name) }
+  }
+
+  if rows.keys().first() is some(key) {
+    prove rows.has(key)
+    prove key.0 == chart_name
+    prove refers_to(chart, key.1, name)
+  }
+}
