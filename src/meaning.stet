@@ -1,5 +1,7 @@
 // What corrections and updates do to a chart. The claims about folding are stated in these terms,
 // which share no logic with the code that they judge.
+part proofs/meaning
+
 import ./chart { Change, Correction, Feature, Name }
 import ./update { Update }
 

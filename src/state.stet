@@ -4,7 +4,7 @@ part proofs/state
 import server/saved_state
 import server/store
 import ./chart { Change, Correction, Feature, Name }
-import ./meaning { Chart, charted, fits, is_log, refers_to }
+import ./meaning { Chart, charted, fits, is_history, is_log, refers_to, slice_is_history }
 import ./rejection { Rejection }
 
 // A chart's name, and the name of a feature on it.
@@ -84,13 +84,21 @@ pub spec fn State.follows(self, earlier: State) -> Bool {
 pub proof fn new_state_is_valid() { claim State.new().is_valid() }
 
 // Returns the number of a chart's latest correction, or 0 if it has none.
-pub fn State.latest(self, chart_name: Name) -> Int { @corrections.count_under(chart_name) }
+pub fn State.latest(self, chart_name: Name) -> Int {
+  claim if @is_valid() { result == @log(chart_name).size }
+
+  @corrections.count_under(chart_name)
+}
 
 pub fn State.is_published(self, chart_name: Name, number: Int) -> Bool {
+  claim if @is_valid() { result == (1 <= number <= @log(chart_name).size) }
+
   @corrections.has((chart_name, number))
 }
 
 pub fn State.correction(self, chart_name: Name, number: Int) -> Correction {
+  claim if @is_valid() { @log(chart_name).get(number - 1) == result }
+
   @corrections.get((chart_name, number)) else panic("callers only ask for what's published")
 }
 
@@ -101,7 +109,67 @@ pub fn State.corrections_between(
   first: Int,
   last: Int,
 ) -> List<Correction> {
-  @corrections.all().from((chart_name, first)).through((chart_name, last)).values()
+  spec is_in_log = @is_valid() and 1 <= first <= last <= @log(chart_name).size
+  claim if is_in_log { result == @log(chart_name)[first - 1..last] }
+
+  // This is what a fold's claims ask of its queue.
+  claim if is_in_log { is_history(charted(@log(chart_name)[..first - 1]), result) } by {
+    slice_is_history(@log(chart_name), first - 1, last)
+  }
+
+  prove if is_in_log { @holds(chart_name, @log(chart_name)) }
+  queue = @walk_between(chart_name, first, last)
+  prove if is_in_log {
+    every at, correction in queue { correction == @log(chart_name)[first - 1 + at] }
+  }
+
+  queue
+}
+
+fn State.walk_between(self, chart_name: Name, first: Int, last: Int) -> List<Correction> {
+  spec has_no_gap = first <= last
+    and every number in first..=last { @corrections.row((chart_name, number)) is not none }
+  claim if has_no_gap { result.size == last - first + 1 }
+  claim if has_no_gap {
+    every at, correction in result { @corrections.row((chart_name, first + at)) == correction }
+  }
+
+  var queue = List<Correction>()
+  for row in @corrections.all().from((chart_name, first)).through((chart_name, last)) {
+    spec next = first + queue.size
+
+    invariant every key: (Name, Int) {
+      if _rest.rows_left().has(key) { key.0 == chart_name and key.1 <= last }
+    }
+
+    invariant if has_no_gap {
+      every key: (Name, Int) {
+        if _rest.rows_left().has(key) { next <= key.1 }
+      }
+    }
+
+    invariant if has_no_gap {
+      every number in next..=last { _rest.rows_left().has((chart_name, number)) }
+    }
+
+    invariant if has_no_gap { next <= last + 1 }
+    invariant if has_no_gap {
+      every at, correction in queue { @corrections.row((chart_name, first + at)) == correction }
+    }
+
+    invariant if has_no_gap and next <= last { _rest.rows_left().has((chart_name, next)) }
+
+    spec key = row.key()
+    prove key.0 == chart_name
+    prove key.1 <= last
+    prove if has_no_gap { key.1 >= first + queue.size }
+    prove if has_no_gap { not ((chart_name, first + queue.size) < key) }
+    prove if has_no_gap { key.1 <= first + queue.size }
+    prove if has_no_gap { row.key() == (chart_name, first + queue.size) }
+    queue.push(row.value())
+  }
+
+  queue
 }
 
 // Repeating a correction succeeds and does nothing, so an office that got no reply can try again.

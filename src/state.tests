@@ -25,3 +25,21 @@ test "a correction may be added, but a published one is never changed or removed
     state.corrections.put(("dover", 1), Correction { change: removal, before: buoy })
   })
 }
+
+// The proof of this takes the store's word for how a walk goes.
+test "a slice has just its own chart's corrections, in the order of their numbers" {
+  var state = State()
+  chart_names: List<Name> = ["dove", "dover", "dover2"]
+  for chart_name in chart_names {
+    for number in 1..=300 {
+      state.publish(chart_name, number, Change {
+        feature: "{chart_name}{number}",
+        action: :add(buoy),
+      })
+    }
+  }
+
+  (first, last) = each((1, 1), (1, 300), (9, 11), (255, 257), (300, 300))
+  expect state.corrections_between("dover", first, last).map(it => it.change.feature)
+    == List.filled_by(last - first + 1, at => "dover{first + at}")
+}
