@@ -14,7 +14,7 @@ part proofs/fold
 import ./chart { Action, Change, Correction, Feature, Name }
 import ./meaning {
   Chart, after_corrections, after_updates, all_fit, changed, fits, is_history, feature_of,
-  is_truthful, times_listed, times_changed, is_whole, refers_to,
+  is_original_if_alone, is_truthful, times_listed, times_changed, is_whole, refers_to,
 }
 import ./update { Update }
 
@@ -56,6 +56,14 @@ pub fn fold(queue: [Correction], first_number: Int) -> List<Update> {
     }
   }
 
+  // **Delivered.** Every update lists a number, and a change that lists only one is the original.
+  claim every update in result { update.numbers.size >= 1 }
+  claim every start: Chart {
+    if is_history(start, queue) {
+      every update in result { is_original_if_alone(update, queue, first_number) }
+    }
+  }
+
   // **Shorter.** There are no more updates than corrections, and at most one for each feature.
   claim result.size <= queue.size
   claim every name: Name { times_changed(result, name) <= 1 }
@@ -69,6 +77,7 @@ pub fn fold(queue: [Correction], first_number: Int) -> List<Update> {
   if not canceled.is_empty() { updates.push(Update { numbers: canceled, change: none }) }
 
   proof accounts_for_all(updates, changes, undone, queue, effects, first_number)
+  proof delivers_originals(updates, changes, queue, effects, first_number)
   updates
 }
 
@@ -131,11 +140,13 @@ fn canceled_numbers(queue: [Correction], effects: Effects, first_number: Int) ->
 
 fn net_effects(queue: [Correction], first_number: Int) -> Effects {
   claim summarizes(result, queue), has_numbers(result, queue, first_number)
+  claim has_originals(result, queue, first_number)
 
   var effects: Effects = Map()
   for at, correction in queue {
     invariant summarizes(effects, queue[..at])
     invariant has_numbers(effects, queue[..at], first_number)
+    invariant has_originals(effects, queue[..at], first_number)
 
     Correction { change, before } = correction
     edit effect =

@@ -122,3 +122,12 @@ pub spec fn is_truthful(
     }
   }
 }
+
+// If the update has a change and lists just one number, it's that correction as it was published.
+pub spec fn is_original_if_alone(update: Update, queue: [Correction], first_number: Int) -> Bool {
+  if update.change is some(change) and update.numbers.size == 1 {
+    queue.get(update.numbers[0] - first_number)?.change == change
+  } else {
+    true
+  }
+}

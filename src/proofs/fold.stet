@@ -238,6 +238,7 @@ spec fn carries_effect(update: Update, effects: Effects) -> Bool {
   update.change is some(change)
     and effects.get(change.feature) is some(effect)
     and effect.before != effect.after
+    and change.action == difference(effect.before, effect.after)
     and update.numbers == effect.numbers
 }
 
@@ -325,6 +326,72 @@ proof fn accounts_for_all(
   claim every start: Chart {
     if is_history(start, queue) {
       every update in all { is_truthful(update, queue, first_number, start) }
+    }
+  }
+}
+
+// ## A feature with only one correction
+
+spec fn is_effect_of(effect: NetEffect, name: Name, correction: Correction) -> Bool {
+  correction.change.feature == name
+    and effect.before == correction.before
+    and effect.after == correction.change.action.applied_to(correction.before)
+}
+
+spec fn has_originals(effects: Effects, queue: [Correction], first_number: Int) -> Bool {
+  every name, effect in effects {
+    effect.numbers.size > 1
+      or (effect.numbers.size == 1
+        and queue.get(effect.numbers[0] - first_number) is some(only)
+        and is_effect_of(effect, name, only))
+  }
+}
+
+// The office only adds a feature that isn't there, and only changes one that is.
+proof fn suits_its_feature(start: Chart, queue: [Correction], at: Int) {
+  require is_history(start, queue), 0 <= at < queue.size
+  claim queue[at].change.action is not :replace(_)
+  claim (queue[at].change.action is :add(_)) == (queue[at].before is none)
+
+  if at < queue.size - 1 { suits_its_feature(start, queue[..queue.size - 1], at) }
+}
+
+proof fn delivers_original(
+  update: Update,
+  start: Chart,
+  queue: [Correction],
+  effects: Effects,
+  first_number: Int,
+) {
+  require is_history(start, queue), has_originals(effects, queue, first_number)
+  require carries_effect(update, effects)
+  claim is_original_if_alone(update, queue, first_number)
+
+  if update.numbers.size == 1 {
+    suits_its_feature(start, queue, update.numbers[0] - first_number)
+  }
+}
+
+proof fn delivers_originals(
+  all: [Update],
+  changes: [Update],
+  queue: [Correction],
+  effects: Effects,
+  first_number: Int,
+) {
+  require has_originals(effects, queue, first_number)
+  require every update in changes { carries_effect(update, effects) }
+  require every at, update in all {
+    if at < changes.size { update == changes[at] } else { update.change is none }
+  }
+
+  claim every start: Chart {
+    if is_history(start, queue) {
+      every update in all { is_original_if_alone(update, queue, first_number) }
+    }
+  } by {
+    prove every update in changes { is_original_if_alone(update, queue, first_number) } by {
+      delivers_original(update, start, queue, effects, first_number)
     }
   }
 }
