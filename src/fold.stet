@@ -7,11 +7,12 @@
 // 2. Removals follow, in the order that those features were first removed.
 // 3. One last update lists the corrections that canceled out.
 //
-// Ships keep bookmarks that count a fold's updates, so a later release has to give the same updates
-// in the same order, or else use a new form of bookmark.
+// Ships keep bookmarks that count a fold's updates, so a later release has to keep this order, or
+// else use a new form of bookmark. folding.stet pins it.
 part proofs/fold
 
 import ./chart { Action, Change, Correction, Feature, Name }
+import ./folding { Folding, first_removal_of, place_of }
 import ./meaning {
   Chart, after_corrections, after_updates, all_fit, changed, fits, is_history, feature_of,
   is_original_if_alone, is_truthful, times_listed, times_changed, is_whole, refers_to,
@@ -68,6 +69,11 @@ pub fn fold(queue: [Correction], first_number: Int) -> List<Update> {
   claim result.size <= queue.size
   claim every name: Name { times_changed(result, name) <= 1 }
 
+  // **One order.** Of all the orders that would be safe, it's the one that bookmarks count on.
+  claim every start: Chart {
+    if is_history(start, queue) { Folding { start, queue, first_number }.is_in_order(result) }
+  }
+
   effects = net_effects(queue, first_number)
   var updates = kept_features(queue, effects)
   push_removals(edit updates, queue, effects)
@@ -78,6 +84,7 @@ pub fn fold(queue: [Correction], first_number: Int) -> List<Update> {
 
   proof accounts_for_all(updates, changes, undone, queue, effects, first_number)
   proof delivers_originals(updates, changes, queue, effects, first_number)
+  proof keeps_the_order(updates, changes, undone, queue, effects, first_number)
   updates
 }
 
@@ -85,6 +92,7 @@ fn kept_features(queue: [Correction], effects: Effects) -> List<Update> {
   proved require summarizes(effects, queue)
   claim keeps_up_to(result, queue, effects, queue.size)
   claim has_sent(result, queue, effects, queue.size, 0)
+  claim is_ordered_up_to(result, queue, effects, queue.size, 0)
 
   var updates = List<Update>()
   for at, correction in queue {
@@ -92,6 +100,7 @@ fn kept_features(queue: [Correction], effects: Effects) -> List<Update> {
 
     // Each feature that stays has had one update if its place has been passed, and otherwise none.
     invariant has_sent(updates, queue, effects, at, 0)
+    invariant is_ordered_up_to(updates, queue, effects, at, 0)
 
     name = correction.change.feature
     effect = effects[name]
@@ -109,12 +118,15 @@ fn kept_features(queue: [Correction], effects: Effects) -> List<Update> {
 fn push_removals(edit updates: List<Update>, queue: [Correction], effects: Effects) {
   proved require summarizes(effects, queue), keeps_up_to(updates, queue, effects, queue.size)
   proved require has_sent(updates, queue, effects, queue.size, 0)
+  proved require is_ordered_up_to(updates, queue, effects, queue.size, 0)
   claim removes_up_to(updates, queue, effects, queue.size)
   claim has_sent(updates, queue, effects, queue.size, queue.size)
+  claim is_ordered_up_to(updates, queue, effects, queue.size, queue.size)
 
   for at, correction in queue {
     invariant removes_up_to(updates, queue, effects, at)
     invariant has_sent(updates, queue, effects, queue.size, at)
+    invariant is_ordered_up_to(updates, queue, effects, queue.size, at)
 
     name = correction.change.feature
     effect = effects[name]
@@ -140,13 +152,14 @@ fn canceled_numbers(queue: [Correction], effects: Effects, first_number: Int) ->
 
 fn net_effects(queue: [Correction], first_number: Int) -> Effects {
   claim summarizes(result, queue), has_numbers(result, queue, first_number)
-  claim has_originals(result, queue, first_number)
+  claim has_originals(result, queue, first_number), has_exact_places(result, queue)
 
   var effects: Effects = Map()
   for at, correction in queue {
     invariant summarizes(effects, queue[..at])
     invariant has_numbers(effects, queue[..at], first_number)
     invariant has_originals(effects, queue[..at], first_number)
+    invariant has_exact_places(effects, queue[..at])
 
     Correction { change, before } = correction
     edit effect =

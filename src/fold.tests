@@ -63,6 +63,45 @@ test "a light shifts to its new buoy after that arrives, and before the old one 
     == ["[5] ADD c 0 0 - can", "[3, 6] REPLACE l 0 0 c light", "[4] REMOVE b"]
 }
 
+// No feature here refers to another, so any order would be safe. But a ship that saved "6-21/3"
+// under an earlier release has applied exactly the first three of these. Don't edit them to pass.
+test "the order that saved bookmarks count on never changes" {
+  expect folded(
+    [
+      "ADD a 0 0 - buoy", "ADD b 0 0 - buoy", "ADD c 0 0 - buoy", "ADD d 0 0 - buoy",
+      "ADD e 0 0 - buoy",
+    ],
+    [
+      "ADD w 0 0 - wreck",
+      "MOVE a 1 1",
+      "REMOVE b",
+      "MOVE c 1 1",
+      "REMOVE e",
+      "ADD z 0 0 - buoy",
+      "ADD y 0 0 - buoy",
+      "MOVE d 1 1",
+      "REMOVE z",
+      "ADD b 1 1 - buoy",
+      "REMOVE a",
+      "ADD e 0 0 - buoy",
+      "ADD z 1 1 - buoy",
+      "REMOVE e",
+      "MOVE c 2 2",
+      "REMOVE w",
+    ],
+  )
+    == [
+      "[9, 20] MOVE c 2 2",
+      "[12] ADD y 0 0 - buoy",
+      "[13] MOVE d 1 1",
+      "[8, 15] MOVE b 1 1",
+      "[11, 14, 18] ADD z 1 1 - buoy",
+      "[10, 17, 19] REMOVE e",
+      "[7, 16] REMOVE a",
+      "[6, 21] canceled",
+    ]
+}
+
 test "from any point in any history, a fold gives the model's chart and accounts for each number" {
   simulate(() => {
     var state = State(), charts: List<Model> = [Model {}], originals = List<Text>()

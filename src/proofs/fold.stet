@@ -215,6 +215,8 @@ spec fn duty_at(queue: [Correction], effects: Effects, at: Int) -> Duty {
 }
 
 spec fn count_duties(queue: [Correction], effects: Effects, duty: Duty, limit: Int) -> Int {
+  claim result >= 0
+
   if limit <= 0 { return 0 }
   count_duties(queue, effects, duty, limit - 1)
     + if duty_at(queue, effects, limit - 1) == duty { 1 } else { 0 }
@@ -393,5 +395,79 @@ proof fn delivers_originals(
     prove every update in changes { is_original_if_alone(update, queue, first_number) } by {
       delivers_original(update, start, queue, effects, first_number)
     }
+  }
+}
+
+// ## The order
+
+spec fn has_exact_places(effects: Effects, queue: [Correction]) -> Bool {
+  every name: Name {
+    effects.get(name)?.place == place_of(queue, name)
+      and effects.get(name)?.first_removal == first_removal_of(queue, name)
+  }
+}
+
+// The features for which a loop has had this duty.
+spec fn features_with(queue: [Correction], effects: Effects, duty: Duty, limit: Int) -> [Name] {
+  if not 0 < limit <= queue.size { return [] }
+  earlier = features_with(queue, effects, duty, limit - 1)
+  if duty_at(queue, effects, limit - 1) == duty {
+    earlier + [queue[limit - 1].change.feature]
+  } else {
+    earlier
+  }
+}
+
+spec fn changes_just(updates: [Update], names: [Name]) -> Bool {
+  updates.size == names.size and every at, update in updates { update.change?.feature == names[at] }
+}
+
+spec fn is_ordered_up_to(
+  updates: [Update],
+  queue: [Correction],
+  effects: Effects,
+  kept: Int,
+  removed: Int,
+) -> Bool {
+  changes_just(
+    updates,
+    features_with(queue, effects, :keep, kept) + features_with(queue, effects, :remove, removed),
+  )
+}
+
+proof fn duties_follow_the_order(folding: Folding, effects: Effects, limit: Int) {
+  spec queue = folding.queue
+
+  require has_places(effects, queue), has_exact_places(effects, queue)
+  require leads_to(effects, folding.start, folding.end()), 0 <= limit <= queue.size
+
+  claim features_with(queue, effects, :keep, limit) == folding.kept(limit)
+  claim features_with(queue, effects, :remove, limit) == folding.removed(limit)
+  claim (count_duties(queue, effects, :cancel, limit) > 0)
+    == any at in 0..limit { folding.is_undone(queue[at].change.feature) }
+
+  if limit > 0 { duties_follow_the_order(folding, effects, limit - 1) }
+}
+
+proof fn keeps_the_order(
+  all: [Update],
+  changes: [Update],
+  canceled: [Int],
+  queue: [Correction],
+  effects: Effects,
+  first_number: Int,
+) {
+  require summarizes(effects, queue), has_exact_places(effects, queue)
+  require is_ordered_up_to(changes, queue, effects, queue.size, queue.size)
+  require canceled.size == count_duties(queue, effects, :cancel, queue.size)
+  require all.size == changes.size + min(canceled.size, 1)
+  require every at, update in all {
+    if at < changes.size { update == changes[at] } else { update.change is none }
+  }
+
+  claim every start: Chart {
+    if is_history(start, queue) { Folding { start, queue, first_number }.is_in_order(all) }
+  } by {
+    duties_follow_the_order(Folding { start, queue, first_number }, effects, queue.size)
   }
 }
