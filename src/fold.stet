@@ -12,7 +12,7 @@
 part proofs/fold
 
 import ./chart { Action, Change, Correction, Feature, Name }
-import ./folding { Folding, first_removal_of, place_of }
+import ./folding { Folding, each_takes_its_turn, first_removal_of, place_of }
 import ./meaning {
   Chart, after_corrections, after_updates, all_fit, changed, fits, is_history, feature_of,
   is_original_if_alone, is_truthful, times_listed, times_changed, is_whole, refers_to,
@@ -72,6 +72,13 @@ pub fn fold(queue: [Correction], first_number: Int) -> List<Update> {
   // **One order.** Of all the orders that would be safe, it's the one that bookmarks count on.
   claim every start: Chart {
     if is_history(start, queue) { Folding { start, queue, first_number }.is_in_order(result) }
+  }
+
+  // So each update leaves a ship where its count of them says, whichever release sent the others.
+  claim every start: Chart {
+    if is_history(start, queue) { Folding { start, queue, first_number }.has_updates(result) }
+  } by {
+    each_takes_its_turn(Folding { start, queue, first_number }, result)
   }
 
   effects = net_effects(queue, first_number)

@@ -2,8 +2,13 @@
 //
 // **Ships have saved bookmarks that depend on this file.** If a proof about it fails after an edit
 // to the fold, don't change the order here to match. Another order needs a new form of bookmark.
+part proofs/folding
+
 import ./chart { Correction, Name }
-import ./meaning { Chart, after_corrections }
+import ./meaning {
+  Chart, after_corrections, after_updates, all_fit, can_apply, feature_of, is_original_if_alone,
+  is_truthful, times_changed, times_listed, updated,
+}
 import ./update { Update }
 
 // A queue that's being folded, and the chart that it starts from.
@@ -49,4 +54,45 @@ pub spec fn first_removal_of(queue: [Correction], name: Name) -> Int? {
 pub spec fn Folding.is_in_order(self, updates: [Update]) -> Bool {
   updates.size == @size()
     and every at, update in updates { update.change?.feature == @order().get(at) }
+}
+
+// ## Partway through
+
+// The index of the update that brings a feature up to date, and lists its corrections' numbers.
+pub spec fn Folding.turn(self, name: Name) -> Int { @order().find(name) else (@size() - 1) }
+
+// It's the chart of a ship that has applied that many updates.
+pub spec fn Folding.shows(self, chart: Chart, applied: Int) -> Bool {
+  every name: Name {
+    chart.get(name) == if @turn(name) < applied { @end().get(name) } else { @start.get(name) }
+  }
+}
+
+// The index of the update that lists a number, if the queue has that number.
+pub spec fn Folding.turn_of_number(self, number: Int) -> Int? {
+  name = feature_of(@queue, @first_number, number) else return none
+  @turn(name)
+}
+
+// The update is the one at this index: it's about the right feature, takes the chart one step on,
+// and lists the right numbers.
+pub spec fn Folding.has_update(self, at: Int, update: Update) -> Bool {
+  opaque
+  0 <= at < @size()
+    and update.change?.feature == @order().get(at)
+    and (every chart: Chart {
+      if @shows(chart, at) {
+        can_apply(chart, update) and @shows(updated(chart, update), at + 1)
+      }
+    })
+    and (every number: Int {
+      update.numbers.count_of(number) == if @turn_of_number(number) == at { 1 } else { 0 }
+    })
+    and update.numbers.size >= 1
+    and is_truthful(update, @queue, @first_number, @start)
+    and is_original_if_alone(update, @queue, @first_number)
+}
+
+pub spec fn Folding.has_updates(self, updates: [Update]) -> Bool {
+  updates.size == @size() and every at, update in updates { @has_update(at, update) }
 }

@@ -47,6 +47,14 @@ pub spec fn changed(chart: Chart, change: Change) -> Chart {
   }
 }
 
+pub spec fn can_apply(chart: Chart, update: Update) -> Bool {
+  if update.change is some(change) { fits(chart, change) } else { true }
+}
+
+pub spec fn updated(chart: Chart, update: Update) -> Chart {
+  if update.change is some(change) { changed(chart, change) } else { chart }
+}
+
 pub spec fn after_corrections(chart: Chart, queue: [Correction]) -> Chart {
   last = queue.last() else return chart
   changed(after_corrections(chart, queue[..queue.size - 1]), last.change)
@@ -54,8 +62,7 @@ pub spec fn after_corrections(chart: Chart, queue: [Correction]) -> Chart {
 
 pub spec fn after_updates(chart: Chart, updates: [Update]) -> Chart {
   last = updates.last() else return chart
-  before = after_updates(chart, updates[..updates.size - 1])
-  if last.change is some(change) { changed(before, change) } else { before }
+  updated(after_updates(chart, updates[..updates.size - 1]), last)
 }
 
 // The office could have published this queue, starting from this chart.
@@ -79,8 +86,7 @@ pub spec fn charted(log: [Correction]) -> Chart { after_corrections(blank(), log
 pub spec fn all_fit(chart: Chart, updates: [Update]) -> Bool {
   last = updates.last() else return true
   earlier = updates[..updates.size - 1]
-  all_fit(chart, earlier)
-    and if last.change is some(change) { fits(after_updates(chart, earlier), change) } else { true }
+  all_fit(chart, earlier) and can_apply(after_updates(chart, earlier), last)
 }
 
 // **No loose ends.** While updates fit, the chart never shows a feature without one that it refers

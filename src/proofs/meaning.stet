@@ -31,3 +31,48 @@ pub proof fn slice_is_history(log: [Correction], from: Int, to: Int) {
     prove log[..to][..to - 1] == log[..to - 1]
   }
 }
+
+pub proof fn fits_at(start: Chart, updates: [Update], at: Int) {
+  require all_fit(start, updates), 0 <= at < updates.size
+  claim can_apply(after_updates(start, updates[..at]), updates[at])
+
+  if at < updates.size - 1 { fits_at(start, updates[..updates.size - 1], at) }
+}
+
+// A feature stays as it is over a run of updates that are to others.
+pub proof fn is_left_alone(start: Chart, updates: [Update], name: Name, from: Int, to: Int) {
+  require 0 <= from <= to <= updates.size
+  require every at in from..to { updates[at].change?.feature != name }
+  decreases to
+  claim after_updates(start, updates[..to]).get(name)
+    == after_updates(start, updates[..from]).get(name)
+
+  if from < to {
+    is_left_alone(start, updates, name, from, to - 1)
+    prove updates[..to][..to - 1] == updates[..to - 1]
+  }
+}
+
+// An update does the same to two charts that have the same features.
+pub proof fn acts_alike(one: Chart, other: Chart, update: Update) {
+  require every name: Name { one.get(name) == other.get(name) }
+  require can_apply(one, update)
+  claim can_apply(other, update)
+  claim every name: Name {
+    updated(one, update).get(name) == updated(other, update).get(name)
+  }
+}
+
+pub proof fn is_listed_only_at(updates: [Update], number: Int, at: Int) {
+  require every i, update in updates { i == at or update.numbers.count_of(number) == 0 }
+  claim times_listed(updates, number)
+    == if updates.get(at) is some(update) { update.numbers.count_of(number) } else { 0 }
+
+  if updates.size > 0 { is_listed_only_at(updates[..updates.size - 1], number, at) }
+}
+
+pub proof fn is_changed_twice(updates: [Update], name: Name, earlier: Int, later: Int) {
+  require 0 <= earlier < later < updates.size
+  require updates[earlier].change?.feature == name, updates[later].change?.feature == name
+  claim times_changed(updates, name) >= 2
+}
