@@ -3,6 +3,7 @@
 // connection.
 import ./chart { Name }
 import ./excerpt { Excerpt }
+import ./progress
 import ./rejection { Rejection }
 import ./state { State }
 import ./update { Bookmark, Span, Update }
