@@ -4,6 +4,7 @@ import tasks
 import server/slots
 import ./chart { Name }
 import ./fold { fold }
+import ./progress { folding_of }
 import ./state { State }
 import ./update { Span, Update }
 
@@ -21,8 +22,27 @@ pub type Excerpt {
 // The fold was canceled, as by a shutdown, or it ran out of memory.
 pub data FoldStopped {}
 
+// It's part of the fold of its span of this state's log.
+pub spec fn Excerpt.is_from(self, state: State) -> Bool {
+  log = state.log(@chart)
+  @span.last <= log.size
+    and @fold_size == folding_of(log, @span).size()
+    and every at, update in @updates { folding_of(log, @span).has_update(@start + at, update) }
+}
+
 // The excerpt is empty if `start` is past the fold's end.
 pub fn Excerpt.new(state: State, chart_name: Name, span: Span, start: Size) -> Excerpt {
+  claim if succeeds and state.is_valid() and span.last <= state.log(chart_name).size {
+    result.is_from(state)
+  }
+
+  claim if succeeds {
+    result.chart == chart_name
+      and result.span == span
+      and result.start == start
+      and result.has(chart_name, span, start) == (start < result.fold_size)
+  }
+
   // A large fold takes 20 MB. So only one runs at a time, on a heap that's freed when it ends.
   made = slots.run_when_free("fold", () => 1, forever, () => tasks.isolated(() => {
     all = fold(state.corrections_between(chart_name, span.first, span.last), span.first)
@@ -42,3 +62,10 @@ pub fn Excerpt.has(self, chart_name: Name, span: Span, index: Size) -> Bool {
 
 // The index counts from the start of the whole fold.
 pub fn Excerpt.update(self, index: Size) -> Update { @updates[index - @start] }
+
+pub proof fn outlasts_new_corrections(excerpt: Excerpt, earlier: State, later: State) {
+  require excerpt.is_from(earlier), later.follows(earlier)
+  claim excerpt.is_from(later)
+
+  progress.folds_alike(earlier.log(excerpt.chart), later.log(excerpt.chart), excerpt.span)
+}

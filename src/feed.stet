@@ -1,9 +1,11 @@
 // Decides what one ship is sent next. Its queue for a chart is just the saved corrections after its
 // bookmark, so a ship that falls behind never holds up the office, and can resume on any
 // connection.
+part proofs/feed
+
 import ./chart { Name }
-import ./excerpt { Excerpt }
-import ./progress
+import ./excerpt { Excerpt, FoldStopped }
+import ./progress { is_next, is_next_in_fold, is_next_unchanged, is_within, starts_fold }
 import ./rejection { Rejection }
 import ./state { State }
 import ./update { Bookmark, Span, Update }
@@ -30,12 +32,61 @@ pub type Feed {
   is_slow: Bool = false,
   excerpt: Excerpt? = none,
 }
+  claim has_no_repeats(@subscriptions)
 
-pub fn Feed.new(pace: Pace) -> Feed { Feed { pace } }
+// Where the ship will be on a chart once it has applied all that it was sent, if it subscribes.
+pub spec fn Feed.bookmark(self, chart_name: Name) -> Bookmark? {
+  bookmark_in(@subscriptions, chart_name)
+}
+
+// The state is valid, and the feed's bookmarks and its excerpt are about that state's logs.
+pub spec fn Feed.is_in_step(self, state: State) -> Bool {
+  state.is_valid()
+    and (every it in @subscriptions { is_within(state.log(it.chart), it.bookmark) })
+    and @has_excerpt_from(state)
+}
+
+spec fn Feed.has_excerpt_from(self, state: State) -> Bool {
+  if @excerpt is some(kept) { kept.is_from(state) } else { true }
+}
+
+pub proof fn stays_in_step(feed: Feed, earlier: State, later: State) {
+  require feed.is_in_step(earlier), later.is_valid(), later.follows(earlier)
+  claim feed.is_in_step(later)
+
+  if feed.excerpt is some(kept) { excerpt.outlasts_new_corrections(kept, earlier, later) }
+  prove every it in feed.subscriptions { is_within(later.log(it.chart), it.bookmark) } by {
+    if it.bookmark is :partway(span, _) {
+      progress.folds_alike(earlier.log(it.chart), later.log(it.chart), span)
+    }
+  }
+}
+
+pub fn Feed.new(pace: Pace) -> Feed {
+  claim every state: State { result.is_in_step(state) == state.is_valid() }
+  claim every name: Name { result.bookmark(name) is none }
+
+  Feed { pace }
+}
 
 // ## What the ship asks for
 
 pub fn Feed.subscribe(edit self, state: State, chart_name: Name, bookmark: Bookmark) {
+  claim if (old self).is_in_step(state) { @is_in_step(state) }
+  claim every name: Name {
+    @bookmark(name)
+      == if succeeds and name == chart_name { some(bookmark) } else { (old self).bookmark(name) }
+  }
+
+  // **Resuming.** A ship can resume from any bookmark that it was given, and from no impossible
+  // one.
+  claim if state.is_valid() and not fails FoldStopped(_) {
+    succeeds
+      == ((old self).bookmark(chart_name) is none
+        and old @subscriptions.size < max_subscriptions
+        and is_within(state.log(chart_name), bookmark))
+  }
+
   if @find(chart_name) is not none { fail Rejection.subscribed }
   if @subscriptions.size >= max_subscriptions { fail Rejection.many }
   if not is_possible(state, chart_name, bookmark) { fail Rejection.bookmark }
@@ -43,11 +94,20 @@ pub fn Feed.subscribe(edit self, state: State, chart_name: Name, bookmark: Bookm
 }
 
 pub fn Feed.unsubscribe(edit self, chart_name: Name) {
+  claim every state: State {
+    if (old self).is_in_step(state) { @is_in_step(state) }
+  }
+
+  claim every name: Name {
+    @bookmark(name) == if name == chart_name { none } else { (old self).bookmark(name) }
+  }
+
   _ = @subscriptions.remove(@find(chart_name) else fail Rejection.unsubscribed)
 }
 
 // The route may name a chart twice, or before the ship subscribes to it.
 pub fn Feed.set_route(edit self, charts: [Name]) {
+  claim identical(self, Feed { ..old self, route: @route })
   claim succeeds == (charts.size <= max_subscriptions)
   claim if succeeds {
     every name: Name { @rank(name) == (charts.find(name) else max_subscriptions) }
@@ -63,6 +123,8 @@ pub fn Feed.set_route(edit self, charts: [Name]) {
 }
 
 pub fn Feed.acknowledge(edit self, count: Size, now: MonotonicTime) {
+  claim identical(self, Feed { ..old self, unacknowledged: @unacknowledged, is_slow: @is_slow })
+
   if count > @unacknowledged.size { fail Rejection.unsent }
   @notice_delay(now)
   for _ in 0..count { _ = @unacknowledged.pop_front() }
@@ -74,6 +136,8 @@ fn Feed.find(self, chart_name: Name) -> Size? {
 
 // Returns whether a ship could have been given this bookmark.
 fn is_possible(state: State, chart_name: Name, bookmark: Bookmark) -> Bool {
+  claim if succeeds and state.is_valid() { result == is_within(state.log(chart_name), bookmark) }
+
   match bookmark {
     :complete(number) => number <= state.latest(chart_name)
     :partway(span, applied) => {
@@ -90,6 +154,27 @@ pub fn Feed.is_ready(self, state: State) -> Bool { @has_room() and @find_next(st
 
 // Returns none if the ship is up to date, or has to acknowledge something first.
 pub fn Feed.next(edit self, state: State, now: MonotonicTime) -> Delivery? {
+  spec was_in_step = (old self).is_in_step(state)
+  claim if was_in_step and succeeds { @is_in_step(state) }
+
+  // **The next update.** It's the one that comes after the chart's bookmark.
+  claim if was_in_step and succeeds and result is some(sent) {
+    (old self).bookmark(sent.chart) is some(from)
+      and is_next(state.log(sent.chart), from, sent.update, sent.bookmark)
+  }
+
+  // The feed remembers the bookmark that it sent, and no other one moves.
+  claim if succeeds {
+    every name: Name {
+      @bookmark(name)
+        == if result is some(sent) and sent.chart == name {
+          some(sent.bookmark)
+        } else {
+          (old self).bookmark(name)
+        }
+    }
+  }
+
   // **The next needed chart.** Nothing is sent while a chart that's needed sooner has updates
   // waiting.
   claim if succeeds and result is some(sent) {
@@ -172,6 +257,19 @@ fn Subscription.is_behind(self, state: State) -> Bool {
 }
 
 fn Feed.next_for(edit self, state: State, subscription: Subscription) -> Delivery {
+  spec log = state.log(subscription.chart)
+  claim identical(self, Feed { ..old self, excerpt: @excerpt })
+  claim if succeeds { result.chart == subscription.chart }
+  claim if succeeds
+      and state.is_valid()
+      and (old self).has_excerpt_from(state)
+      and is_within(log, subscription.bookmark)
+      and subscription.is_behind(state) {
+    @has_excerpt_from(state)
+      and is_within(log, result.bookmark)
+      and is_next(log, subscription.bookmark, result.update, result.bookmark)
+  }
+
   chart_name = subscription.chart
   match subscription.bookmark {
     :partway(span, applied) => @next_in_fold(state, chart_name, span, applied)
@@ -197,12 +295,27 @@ fn Feed.next_in_fold(
   span: Span,
   applied: Size,
 ) -> Delivery {
+  spec log = state.log(chart_name)
+  claim identical(self, Feed { ..old self, excerpt: @excerpt })
+  claim if succeeds { result.chart == chart_name }
+  claim if succeeds
+      and state.is_valid()
+      and (old self).has_excerpt_from(state)
+      and span.last <= log.size
+      and span.last - span.first < max_fold_size {
+    @has_excerpt_from(state) and is_next_in_fold(log, span, applied, result.update, result.bookmark)
+  }
+
   current = match @excerpt.take() {
     some(kept) if kept.has(chart_name, span, applied) => kept
     else => Excerpt(state, chart_name, span, applied)
   }
 
   update = current.update(applied)
+  proof if span.last <= log.size {
+    unfold progress.folding_of(log, span).has_update(applied, update)
+  }
+
   if applied + 1 == current.fold_size {
     return Delivery { chart: chart_name, bookmark: :complete(span.last), update }
   }
