@@ -33,6 +33,11 @@ pub type Feed {
   excerpt: Excerpt? = none,
 }
   claim has_no_repeats(@subscriptions)
+  // No other method makes a ship slow or fast, or changes what it has to acknowledge.
+  claim every pub method except [acknowledge, next] {
+    @is_slow == old @is_slow and @unacknowledged.items() == (old @unacknowledged).items()
+  }
+  claim every method { @pace == old @pace }
 
 // Where the ship will be on a chart once it has applied all that it was sent, if it subscribes.
 pub spec fn Feed.bookmark(self, chart_name: Name) -> Bookmark? {
@@ -50,6 +55,11 @@ spec fn Feed.has_excerpt_from(self, state: State) -> Bool {
   if @excerpt is some(kept) { kept.is_from(state) } else { true }
 }
 
+// It was already slow, or its oldest unacknowledged update has now waited too long.
+spec fn Feed.is_slow_at(self, now: MonotonicTime) -> Bool {
+  @is_slow or (@unacknowledged.items().first() is some(sent) and now - sent >= @pace.slow_after)
+}
+
 pub proof fn stays_in_step(feed: Feed, earlier: State, later: State) {
   require feed.is_in_step(earlier), later.is_valid(), later.follows(earlier)
   claim feed.is_in_step(later)
@@ -65,6 +75,7 @@ pub proof fn stays_in_step(feed: Feed, earlier: State, later: State) {
 pub fn Feed.new(pace: Pace) -> Feed {
   claim every state: State { result.is_in_step(state) == state.is_valid() }
   claim every name: Name { result.bookmark(name) is none }
+  claim result.pace == pace and not result.is_slow and result.unacknowledged.size == 0
 
   Feed { pace }
 }
@@ -124,6 +135,13 @@ pub fn Feed.set_route(edit self, charts: [Name]) {
 
 pub fn Feed.acknowledge(edit self, count: Size, now: MonotonicTime) {
   claim identical(self, Feed { ..old self, unacknowledged: @unacknowledged, is_slow: @is_slow })
+  claim if count <= old @unacknowledged.size {
+    succeeds
+      and @unacknowledged.items() == (old @unacknowledged).items()[count..]
+      and @is_slow == (old self).is_slow_at(now)
+  } else {
+    fails and identical(self, old self)
+  }
 
   if count > @unacknowledged.size { fail Rejection.unsent }
   @notice_delay(now)
@@ -161,6 +179,33 @@ pub fn Feed.next(edit self, state: State, now: MonotonicTime) -> Delivery? {
   claim if was_in_step and succeeds and result is some(sent) {
     (old self).bookmark(sent.chart) is some(from)
       and is_next(state.log(sent.chart), from, sent.update, sent.bookmark)
+  }
+
+  // **Keeping up.** Between folds, a ship that isn't slow gets the next correction unchanged, and
+  // a slow one gets a fold.
+  claim if was_in_step
+      and succeeds
+      and result is some(sent)
+      and (old self).bookmark(sent.chart) is some(from)
+      and from is :complete(_) {
+    if (old self).is_slow_at(now) {
+      starts_fold(state.log(sent.chart), from, sent.update, sent.bookmark)
+    } else {
+      is_next_unchanged(state.log(sent.chart), from, sent.update, sent.bookmark)
+    }
+  }
+
+  // Each update waits for its acknowledgment. A ship is slow from when one is late, until nothing
+  // is waiting to be sent.
+  claim if succeeds {
+    if result is none {
+      @unacknowledged.items() == (old @unacknowledged).items()
+        and @is_slow
+          == (old @is_slow and any other in old @subscriptions { other.is_behind(state) })
+    } else {
+      @unacknowledged.items() == (old @unacknowledged).items() + [now]
+        and @is_slow == (old self).is_slow_at(now)
+    }
   }
 
   // The feed remembers the bookmark that it sent, and no other one moves.
@@ -268,6 +313,12 @@ fn Feed.next_for(edit self, state: State, subscription: Subscription) -> Deliver
     @has_excerpt_from(state)
       and is_within(log, result.bookmark)
       and is_next(log, subscription.bookmark, result.update, result.bookmark)
+      and (subscription.bookmark is :partway(_, _)
+        or if @is_slow {
+          starts_fold(log, subscription.bookmark, result.update, result.bookmark)
+        } else {
+          is_next_unchanged(log, subscription.bookmark, result.update, result.bookmark)
+        })
   }
 
   chart_name = subscription.chart
