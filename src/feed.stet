@@ -5,7 +5,9 @@ part proofs/feed
 
 import ./chart { Name }
 import ./excerpt { Excerpt, FoldStopped }
-import ./progress { is_next, is_next_in_fold, is_next_unchanged, is_within, starts_fold }
+import ./progress {
+  is_next, is_next_in_fold, is_next_unchanged, is_up_to_date, is_within, starts_fold,
+}
 import ./rejection { Rejection }
 import ./state { State }
 import ./update { Bookmark, Span, Update }
@@ -37,6 +39,7 @@ pub type Feed {
   claim every pub method except [acknowledge, next] {
     @is_slow == old @is_slow and @unacknowledged.items() == (old @unacknowledged).items()
   }
+  claim every pub method except [set_route] { identical(@route, old @route) }
   claim every method { @pace == old @pace }
 
 // Where the ship will be on a chart once it has applied all that it was sent, if it subscribes.
@@ -53,6 +56,11 @@ pub spec fn Feed.is_in_step(self, state: State) -> Bool {
 
 spec fn Feed.has_excerpt_from(self, state: State) -> Bool {
   if @excerpt is some(kept) { kept.is_from(state) } else { true }
+}
+
+// The ship subscribes to the chart, and hasn't been sent all of it.
+spec fn Feed.is_waiting_for(self, state: State, chart_name: Name) -> Bool {
+  @bookmark(chart_name) is some(bookmark) and not is_up_to_date(state.log(chart_name), bookmark)
 }
 
 // It was already slow, or its oldest unacknowledged update has now waited too long.
@@ -74,7 +82,10 @@ pub proof fn stays_in_step(feed: Feed, earlier: State, later: State) {
 
 pub fn Feed.new(pace: Pace) -> Feed {
   claim every state: State { result.is_in_step(state) == state.is_valid() }
-  claim every name: Name { result.bookmark(name) is none }
+  claim every name: Name {
+    result.bookmark(name) is none and result.rank(name) == max_subscriptions
+  }
+
   claim result.pace == pace and not result.is_slow and result.unacknowledged.size == 0
 
   Feed { pace }
@@ -119,6 +130,7 @@ pub fn Feed.unsubscribe(edit self, chart_name: Name) {
 // The route may name a chart twice, or before the ship subscribes to it.
 pub fn Feed.set_route(edit self, charts: [Name]) {
   claim identical(self, Feed { ..old self, route: @route })
+  claim if fails { identical(self, old self) }
   claim succeeds == (charts.size <= max_subscriptions)
   claim if succeeds {
     every name: Name { @rank(name) == (charts.find(name) else max_subscriptions) }
@@ -168,7 +180,14 @@ fn is_possible(state: State, chart_name: Name, bookmark: Bookmark) -> Bool {
 
 // ## What the ship is sent
 
-pub fn Feed.is_ready(self, state: State) -> Bool { @has_room() and @find_next(state) is not none }
+pub fn Feed.is_ready(self, state: State) -> Bool {
+  claim if @is_in_step(state) {
+    result
+      == (@unacknowledged.size < @pace.window and any name: Name { @is_waiting_for(state, name) })
+  }
+
+  @has_room() and @find_next(state) is not none
+}
 
 // Returns none if the ship is up to date, or has to acknowledge something first.
 pub fn Feed.next(edit self, state: State, now: MonotonicTime) -> Delivery? {
@@ -235,6 +254,20 @@ pub fn Feed.next(edit self, state: State, now: MonotonicTime) -> Delivery? {
         and any other in old @subscriptions { other.is_behind(state) })
   }
 
+  // **No chart is overlooked.** This goes by the log itself, and not by the feed's own test. While
+  // a chart is waiting, the ship is sent it or one that's needed as soon, unless its window is
+  // full.
+  claim if was_in_step and succeeds {
+    every name: Name {
+      if (old self).is_waiting_for(state, name) {
+        match result {
+          some(sent) => (old self).rank(sent.chart) <= (old self).rank(name)
+          none => old @unacknowledged.size >= @pace.window
+        }
+      }
+    }
+  }
+
   at = @find_next(state) else {
     @is_slow = false
     return none
@@ -295,6 +328,10 @@ spec fn Feed.is_most_needed(self, state: State, best: Size?, count: Int) -> Bool
 fn Feed.rank(self, chart_name: Name) -> Size { @route.get(chart_name) else max_subscriptions }
 
 fn Subscription.is_behind(self, state: State) -> Bool {
+  claim if state.is_valid() and is_within(state.log(@chart), @bookmark) {
+    result == not is_up_to_date(state.log(@chart), @bookmark)
+  }
+
   match @bookmark {
     :complete(number) => state.is_published(@chart, number + 1)
     :partway(_, _) => true

@@ -36,6 +36,10 @@ pub spec fn is_within(log: [Correction], bookmark: Bookmark) -> Bool {
 
 // ## Where a ship is
 
+pub spec fn is_up_to_date(log: [Correction], bookmark: Bookmark) -> Bool {
+  bookmark is :complete(number) and number == log.size
+}
+
 pub spec fn is_chart_at(log: [Correction], bookmark: Bookmark, chart: Chart) -> Bool {
   match bookmark {
     :complete(number) => {
@@ -151,8 +155,8 @@ pub proof fn outlasts_new_corrections(
 }
 
 // This spells out what that means for a ship that has caught up.
-pub proof fn ends_up_right(log: [Correction], latest: Size, received: [Update]) {
-  require latest == log.size, has_reached(log, :complete(latest), received)
+pub proof fn ends_up_right(log: [Correction], bookmark: Bookmark, received: [Update]) {
+  require is_up_to_date(log, bookmark), has_reached(log, bookmark, received)
   claim every name: Name {
     after_updates(blank(), received).get(name) == charted(log).get(name)
   }
