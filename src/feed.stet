@@ -6,7 +6,8 @@ part proofs/feed
 import ./chart { Name }
 import ./excerpt { Excerpt, FoldStopped }
 import ./progress {
-  is_next, is_next_in_fold, is_next_unchanged, is_up_to_date, is_within, starts_fold,
+  is_next, is_next_in_fold, is_next_unchanged, is_up_to_date, is_within, keeps_a_ship_right,
+  starts_fold,
 }
 import ./rejection { Rejection }
 import ./state { State }
@@ -200,6 +201,15 @@ pub fn Feed.next(edit self, state: State, now: MonotonicTime) -> Delivery? {
       and is_next(state.log(sent.chart), from, sent.update, sent.bookmark)
   }
 
+  // **Rules 1 to 3.** Whatever the ship received before, on this connection or another, it's
+  // still right once it has applied this.
+  claim if was_in_step
+      and succeeds
+      and result is some(sent)
+      and (old self).bookmark(sent.chart) is some(from) {
+    keeps_a_ship_right(state.log(sent.chart), from, sent.update, sent.bookmark)
+  }
+
   // **Keeping up.** Between folds, a ship that isn't slow gets the next correction unchanged, and
   // a slow one gets a fold.
   claim if was_in_step
@@ -275,7 +285,17 @@ pub fn Feed.next(edit self, state: State, now: MonotonicTime) -> Delivery? {
 
   if not @has_room() { return none }
   @notice_delay(now)
+  spec chosen = @subscriptions[at]
   delivery = @next_for(state, @subscriptions.remove(at))
+  proof if was_in_step {
+    progress.next_is_right(
+      state.log(chosen.chart),
+      chosen.bookmark,
+      delivery.update,
+      delivery.bookmark,
+    )
+  }
+
   @unacknowledged.push_back(now)
 
   // A chart's turn lasts until its fold is finished, unless the route interrupts it.

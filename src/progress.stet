@@ -127,18 +127,30 @@ pub spec fn is_next(log: [Correction], from: Bookmark, update: Update, to: Bookm
 
 pub proof fn starts_blank(log: [Correction]) { claim has_reached(log, :complete(0), []) }
 
-pub proof fn takes_the_next_update(
+pub spec fn keeps_a_ship_right(
   log: [Correction],
   from: Bookmark,
-  received: [Update],
   update: Update,
   to: Bookmark,
-) {
-  require is_log(log), has_reached(log, from, received), is_next(log, from, update, to)
-  claim has_reached(log, to, received + [update])
+) -> Bool {
+  opaque
+  every received: List<Update> {
+    if has_reached(log, from, received) { has_reached(log, to, received + [update]) }
+  }
+}
 
-  moves_on(log, from, after_updates(blank(), received), update, to)
-  prove (received + [update])[..received.size] == received
+pub proof fn next_is_right(log: [Correction], from: Bookmark, update: Update, to: Bookmark) {
+  require is_log(log), is_next(log, from, update, to)
+  claim keeps_a_ship_right(log, from, update, to)
+
+  prove every received: List<Update> {
+    if has_reached(log, from, received) { has_reached(log, to, received + [update]) }
+  } by {
+    moves_on(log, from, after_updates(blank(), received), update, to)
+    prove (received + [update])[..received.size] == received
+  }
+
+  unfold keeps_a_ship_right(log, from, update, to)
 }
 
 pub proof fn outlasts_new_corrections(

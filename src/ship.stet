@@ -15,6 +15,16 @@ pub fn serve(edit connection: listener.Connection, pace: feed.Pace) {
 }
 
 fn follow(edit connection: listener.Connection, take ship_feed: Feed) {
+  // Whatever the feed gives out is sent before the ship's next line is read.
+  claim never uses Feed.next except [ready_lines]
+  claim before read_line_or_news(_, _) {
+    last ready_lines returned lines
+      and last listener.Connection.send(_, bytes) returned _
+      and bytes == lines
+  }
+
+  claim before ready_lines(_) { ready_lines.calls.size == read_line_or_news.calls.size }
+
   loop {
     connection.send(ready_lines(edit ship_feed))
     connection.mark_idle()
@@ -29,6 +39,17 @@ fn follow(edit connection: listener.Connection, take ship_feed: Feed) {
 }
 
 fn ready_lines(edit ship_feed: Feed) -> Text {
+  // It has one line for each update that the feed gave out, in order, and the feed has no more.
+  claim before protocol.format_delivery(delivery) {
+    last Feed.next returned some(given) and given == delivery
+  }
+
+  claim if succeeds {
+    last Feed.next returned none
+      and Feed.next.calls.size == protocol.format_delivery.calls.size + 1
+      and result == protocol.format_delivery.calls.flat_map(call => (call.result else "") + "\n")
+  }
+
   state = database.state()
   var lines = ""
   while ship_feed.next(state, Clock.monotonic()) is some(delivery) {
