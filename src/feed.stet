@@ -50,6 +50,7 @@ pub spec fn Feed.bookmark(self, chart_name: Name) -> Bookmark? {
 
 // The state is valid, and the feed's bookmarks and its excerpt are about that state's logs.
 pub spec fn Feed.is_in_step(self, state: State) -> Bool {
+  opaque
   state.is_valid()
     and (every it in @subscriptions { is_within(state.log(it.chart), it.bookmark) })
     and @has_excerpt_from(state)
@@ -71,6 +72,8 @@ spec fn Feed.is_slow_at(self, now: MonotonicTime) -> Bool {
 
 pub proof fn stays_in_step(feed: Feed, earlier: State, later: State) {
   require feed.is_in_step(earlier), later.is_valid(), later.follows(earlier)
+
+  about feed.is_in_step(earlier), later.follows(earlier)
   claim feed.is_in_step(later)
 
   if feed.excerpt is some(kept) { excerpt.outlasts_new_corrections(kept, earlier, later) }

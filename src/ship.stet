@@ -1,31 +1,57 @@
 // Serves a ship's connection: it sends what the feed has ready, and takes the ship's requests.
 import server/listener
+import server/saved_state { Database }
 import ./excerpt { FoldStopped }
 import ./feed { Feed }
 import ./protocol
 import ./rejection { Rejection }
-import ./state { database }
+import ./state { State, database }
 
 const max_line_size = 64 << 10  // This has room for a ROUTE of all the charts that a ship may have.
+
+// What's assumed of the store: each state that it gives out is valid, and only adds to those that
+// it gave out before. `State.rules` proves that of every change.
+spec fn is_store_sound() -> Bool {
+  (every Database<State>.state(_) returned state { state.is_valid() })
+    and after Database<State>.state(_) returned earlier {
+      every Database<State>.state(_) returned later { later.follows(earlier) }
+    }
+}
 
 pub fn serve(edit connection: listener.Connection, pace: feed.Pace) {
   // A ship may only listen for weeks. TCP keepalive drops a dead link.
   connection.idle_timeout = forever
-  follow(edit connection, Feed(pace)) catch FoldStopped(_) { fail listener.EndReason.aborted }
+  follow(edit connection, pace) catch FoldStopped(_) { fail listener.EndReason.aborted }
 }
 
-fn follow(edit connection: listener.Connection, take ship_feed: Feed) {
+fn follow(edit connection: listener.Connection, pace: feed.Pace) {
+  // The feed is asked about the latest state, and is in step with it, so its claims apply.
+  claim before drain(asked, state) {
+    last Database<State>.state(_) returned latest
+      and identical(latest.value, state)
+      and if is_store_sound() { asked.is_in_step(state) } else { true }
+  }
+
   // Whatever the feed gives out is sent before the ship's next line is read.
-  claim never uses Feed.next except [ready_lines]
+  claim never uses Feed.next except [drain]
   claim before read_line_or_news(_, _) {
-    last ready_lines returned lines
+    last drain returned lines
       and last listener.Connection.send(_, bytes) returned _
       and bytes == lines
   }
 
-  claim before ready_lines(_) { ready_lines.calls.size == read_line_or_news.calls.size }
+  claim before drain(_, _) { drain.calls.size == read_line_or_news.calls.size }
 
+  var ship_feed = Feed(pace)
   loop {
+    invariant if is_store_sound() {
+      if Database<State>.state called {
+        last Database<State>.state(_) returned state and ship_feed.is_in_step(state)
+      } else {
+        every state: State { ship_feed.is_in_step(state) == state.is_valid() }
+      }
+    }
+
     connection.send(ready_lines(edit ship_feed))
     connection.mark_idle()
     line = read_line_or_news(edit connection, ship_feed) else continue
@@ -38,7 +64,17 @@ fn follow(edit connection: listener.Connection, take ship_feed: Feed) {
   }
 }
 
-fn ready_lines(edit ship_feed: Feed) -> Text {
+// The state is let go of here, and not held while the ship is waited for.
+fn ready_lines(edit ship_feed: Feed) -> Text { drain(edit ship_feed, database.state()) }
+
+fn drain(edit ship_feed: Feed, state: State) -> Text {
+  claim before Feed.next(asked, given, _) {
+    identical(given, state)
+      and if (old ship_feed).is_in_step(state) { asked.is_in_step(given) } else { true }
+  }
+
+  claim if succeeds and (old ship_feed).is_in_step(state) { ship_feed.is_in_step(state) }
+
   // It has one line for each update that the feed gave out, in order, and the feed has no more.
   claim before protocol.format_delivery(delivery) {
     last Feed.next returned some(given) and given == delivery
@@ -50,7 +86,6 @@ fn ready_lines(edit ship_feed: Feed) -> Text {
       and result == protocol.format_delivery.calls.flat_map(call => (call.result else "") + "\n")
   }
 
-  state = database.state()
   var lines = ""
   while ship_feed.next(state, Clock.monotonic()) is some(delivery) {
     lines.add("{protocol.format_delivery(delivery)}\n")
