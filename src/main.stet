@@ -7,8 +7,13 @@ import server/config
 import server/listener
 import server/saved_state
 import ./feed
+import ./office
 import ./state { database }
 import ./talk
+
+// The office's requests are the only way to change what's saved. talk.stet says who may make them.
+claim never uses saved_state.Database.change except [office.serve]
+claim never uses office.serve except [talk.handle_connection]
 
 data Options is cli.Cli {
   listen: net.Address,        // where the office and the ships connect

@@ -2,10 +2,11 @@
 import error
 import server/listener
 import server/rules
+import server/saved_state { Database }
 import ./chart { Change, Name }
 import ./protocol
 import ./rejection { Rejection }
-import ./state { database }
+import ./state { State, database }
 
 const max_line_size = 1_024
 
@@ -30,6 +31,13 @@ pub fn serve(edit connection: listener.Connection) {
 }
 
 fn respond(line: [u8]) -> Text {
+  // A PUBLISH gets its OK only once that very correction has been published.
+  claim if succeeds {
+    after protocol.parse_office_request(_) returned :publish(chart_name, number, change) {
+      publish(chart_name, number, change) returned _
+    }
+  }
+
   match protocol.parse_office_request(line) {
     :publish(chart_name, number, change) => {
       publish(chart_name, number, change)
@@ -40,6 +48,12 @@ fn respond(line: [u8]) -> Text {
 }
 
 fn publish(chart_name: Name, number: Int, change: Change) {
+  // It succeeds only if the state accepted the correction, in a change that the store has synced.
+  claim if succeeds {
+    Database<State>.change<Rejection?>(_, _, _) returned none
+      and State.publish(_, chart_name, number, change) returned _
+  }
+
   rejection = database.change(rules.no_caller(), (state, tx) => {
     state.publish(chart_name, number, change) catch reason {
       tx.rollback()

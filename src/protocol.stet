@@ -114,6 +114,12 @@ fn parse_references(word: Str) -> List<Name> {
 // ## Writing
 
 pub fn format_delivery(delivery: Delivery) -> Text {
+  // The first word is true of the update. The fold's claims say what follows from each.
+  spec has_change = delivery.update.change is not none
+  claim result.starts_with("CANCELED ") == not has_change
+  claim result.starts_with("DELIVERED ") == (has_change and delivery.update.numbers.size == 1)
+  claim result.starts_with("FOLDED ") == (has_change and delivery.update.numbers.size != 1)
+
   Delivery { chart: chart_name, bookmark, update } = delivery
   heading = "{chart_name} {format_bookmark(bookmark)} {format_numbers(update.numbers)}"
   change = update.change else return "CANCELED {heading}"
@@ -125,6 +131,11 @@ fn format_bookmark(bookmark: Bookmark) -> Text {
     :complete(number) => "{number}"
     :partway(span, applied) => "{span.first}-{span.last}/{applied}"
   }
+}
+
+pub proof fn bookmark_reads_back(bookmark: Bookmark) {
+  require bookmark is not :partway(_, 0)
+  claim parse_bookmark(format_bookmark(bookmark)) == bookmark
 }
 
 // Writes each run of consecutive numbers as a range, as in "3,7-9".

@@ -32,6 +32,13 @@ pub fn handle_connection(
     auth_throttle.verify_token_text(tokens: office_tokens) returned :valid(_)
   }
 
+  claim before office.serve(_) {
+    auth_throttle.verify_token_text(tokens: office_tokens) returned :valid(_)
+  }
+
+  // `office_tokens` holds only hashes, and nothing here can read the tokens themselves.
+  claim never uses settings
+
   connection.mark_idle()
   line = connection.read_line(max_greeting_size)
   greeting = protocol.parse_greeting(line) catch _ { return connection.send("ERR unknown\n") }
