@@ -27,6 +27,9 @@ pub fn parse_greeting(line: [u8]) -> Greeting {
 }
 
 pub fn parse_office_request(line: [u8]) -> OfficeRequest {
+  // `State.publish` would panic at one.
+  claim if succeeds and result is :publish(_, _, change) { change.action is not :replace(_) }
+
   words = split_words(line)
   match words[..] {
     ["PUBLISH", chart_name, number, verb, feature, ..] => :publish(

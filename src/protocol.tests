@@ -67,3 +67,42 @@ test "every position reads back the same" (position: Position) {
 
 expect format_numbers([5]) == "5"
 expect format_numbers([1, 2, 4, 7, 8, 9, 11]) == "1-2,4,7-9,11"
+
+// Reads a list of numbers as README.md tells a ship to.
+fn read_numbers(text: Str) -> List<Int> {
+  var numbers = List<Int>()
+  for run in text.split(',') {
+    (first, last) = run.cut('-')
+    for number in parse_number(first)..=parse_number(last else first) { numbers.push(number) }
+  }
+
+  numbers
+}
+
+test "every set of ten numbers is listed exactly" {
+  lowest = each(1, 95, (1 << 50) - 9)
+  for bits in 1..1 << 10 {
+    numbers = List.filled_by(10, i => i).filter(i => ((bits >> i) & 1) == 1).map(i => lowest + i)
+    expect read_numbers(format_numbers(numbers)) == numbers
+  }
+}
+
+test "whatever the office describes reaches a ship as one line, and reads back the same" (
+  description: Text,
+  position: Position,
+) {
+  text = "ADD l1 {format_position(position)} b1,b2 light {description}"
+  change = parse_change(text) catch :bad { return }
+  line = format_change(change)
+  expect line.words().list() == text.words().list()
+  expect not line.contains("\n") and not line.contains("\r")
+  expect parse_change(line) == change
+}
+
+test "no kind of line break can be put in a description" {
+  expect parse_change("ALTER b1 red{each("\u{85}", "\u{2028}", "\u{2029}", "\0")}buoy") fails :bad
+}
+
+test "a line that isn't UTF-8 isn't a command" {
+  expect parse_office_request(concat(["PUBLISH dover 1 ALTER b1 ", [u8(0xff)]])) fails :unknown
+}
