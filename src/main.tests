@@ -10,8 +10,17 @@ with scenarios
 const token = "0123456789abcdef0123456789abcdef"
 
 // Starts the broker with a window of two updates, and signs in on the connection named "office".
-fn with_broker(scenario: fn()) {
-  settings = ["--listen", "127.0.0.1:8090", "--window", "2", "OFFICE_TOKENS=shore:{token}"]
+fn with_broker(scenario: fn()) { with_options([], scenario) }
+
+fn with_options(options: [Text], scenario: fn()) {
+  var settings: List<Text> = [
+    "--listen",
+    "127.0.0.1:8090",
+    "--window",
+    "2",
+    "OFFICE_TOKENS=shore:{token}",
+  ]
+  settings.extend(options)
   scenarios.run(main, settings: settings.map(it => it[..]), () => {
     sign_in("office")
     scenario()
@@ -48,6 +57,36 @@ test "nobody can publish without the office's token" {
     reply = write_bytes("stranger", "{greeting}PUBLISH dover 1 ADD b1 51 1 - buoy\n", 1s)
     expect reply.bytes() == expected and reply.is_closed()
     expect send("office", "LATEST dover") == ["OK dover 0"]
+  })
+}
+
+test "a wrong token gets the same reply however near it is, and whatever the real one is" {
+  with_broker(() => {
+    if each(false, true) {
+      send_sigterm()
+      start(["OFFICE_TOKENS=other:ffffffffffffffffffffffffffffffff"])
+      expect send("revoked", "OFFICE {token}") == ["ERR denied"]
+    }
+
+    for at, guess in [
+      "shore",
+      "shore:{token}",
+      "{token[..31]}",
+      "{token[..31]}0",
+      "{token}0",
+      token.upper_ascii(),
+    ] {
+      expect send("stranger {at}", "OFFICE {guess}") == ["ERR denied"]
+    }
+  })
+}
+
+// Only public addresses get ERR later, and a scene's clients are local.
+test "wrong tokens don't lock the office out" {
+  with_broker(() => {
+    replies = List.filled_by(100, i => send("stranger {i}", "OFFICE guess{i}"))
+    expect replies.all(reply => reply == ["ERR denied"])
+    sign_in("again")
   })
 }
 
@@ -131,6 +170,28 @@ test "whatever fails, a confirmed correction is kept" {
 
     expect send("after", "PUBLISH dover 1 ADD b1 51 1 - buoy") == ["OK dover 1"]
     expect send("after", "PUBLISH dover 2 REMOVE b1") == ["OK dover 2"]
+  })
+}
+
+// The proofs assume that the store gives back what was saved, and rebuilds its index.
+test "after a power failure, the charts and their references are as they were" {
+  with_broker(() => {
+    publish("dover", 1, [
+      "ADD b1 51 1 - buoy",
+      "ADD l1 51 1 b1 light",
+      "ADD w1 50 1 - wreck",
+      "REMOVE w1",
+    ])
+    power_loss()
+    start([])
+    close("office")
+    sign_in("office")
+    expect send("office", "PUBLISH dover 5 REMOVE b1") == ["ERR referred"]
+    expect send("office", "PUBLISH dover 5 ADD l1 0 0 - light") == ["ERR exists"]
+    expect send("office", "PUBLISH dover 5 MOVE w1 0 0") == ["ERR missing"]
+    publish("dover", 5, ["REMOVE l1", "REMOVE b1", "ADD b1 51 1 - buoy", "ADD l1 52 1 b1 light"])
+    expect send("ship", "SHIP\nSUBSCRIBE dover 5-8/1")
+      == ["OK", "OK dover 8", "CANCELED dover 8 6-7"]
   })
 }
 
@@ -258,6 +319,16 @@ test "a ship that acknowledges within two seconds isn't slow" {
   })
 }
 
+test "--slow-after sets how late a ship may be" {
+  with_options(["--slow-after", "1m"], () => {
+    fall_behind()
+    wait(59s)
+    expect send("ship", "ACK 1") == ["DELIVERED dover 3 3 ADD w1 50 1 - wreck"]
+    wait(1s)
+    expect send("ship", "ACK 1") == ["FOLDED dover 4-8/1 4,6 MOVE b1 51.2 1"]
+  })
+}
+
 test "a ship is slow until it has caught up, and then gets every correction again" {
   with_broker(() => {
     fall_behind()
@@ -347,6 +418,19 @@ test "a ship may have 1,000 charts, all on its route" {
   })
 }
 
+// The feed is proved to find a waiting chart, but only once the store has woken its task.
+test "an idle ship is woken by a correction to any of its 1,000 charts" {
+  with_broker(() => {
+    names = List.filled_by(1_000, i => "c{i}")
+    _ = send("ship", "SHIP\n{names.map(name => "SUBSCRIBE {name} 0").join("\n")}")
+    for name in ["c999", "c0", "c500"] {
+      publish(name, 1, ["ADD b1 51 1 - buoy"])
+      expect receive("ship") == ["DELIVERED {name} 1 1 ADD b1 51 1 - buoy"]
+      expect send("ship", "ACK 1") == []
+    }
+  })
+}
+
 // ## Everyone at once
 
 const history: List<Text> = [
@@ -396,6 +480,22 @@ test "whatever fails while the office publishes to a fast and a slow ship, both 
     for at in 0..ships.size {
       follow(edit ships[at], "resumed {at}", 0s, 5)
       ships[at].expect_corrected_by(history)
+    }
+  })
+}
+
+test "slow ships that fold different charts at the same time each get their own" {
+  with_broker(() => {
+    charts = ["a", "b", "c"]
+    for name in charts {
+      publish(name, 1, ["ADD x 0 0 - buoy", "REMOVE x", "ADD {name} 0 0 - buoy", "MOVE {name} 1 1"])
+      expect send(name, "SHIP\nSUBSCRIBE {name} 0").size == 4
+    }
+
+    wait(2s)
+    replies = simulate(only: [], () => tasks.map(charts, name => send(name, "ACK 2")))
+    for at, name in charts {
+      expect replies[at] == ["FOLDED {name} 4 3-4 ADD {name} 1 1 - buoy"]
     }
   })
 }
