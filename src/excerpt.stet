@@ -66,6 +66,4 @@ pub fn Excerpt.update(self, index: Size) -> Update { @updates[index - @start] }
 pub proof fn outlasts_new_corrections(excerpt: Excerpt, earlier: State, later: State) {
   require excerpt.is_from(earlier), later.follows(earlier)
   claim excerpt.is_from(later)
-
-  progress.folds_alike(earlier.log(excerpt.chart), later.log(excerpt.chart), excerpt.span)
 }

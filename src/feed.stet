@@ -15,7 +15,8 @@ import ./update { Bookmark, Span, Update }
 
 pub const max_subscriptions = 1_000
 
-// This bounds the time and memory that one fold takes. A longer queue is sent as several.
+// This bounds the time and memory that one fold takes. A longer queue is sent as several. Saved
+// bookmarks depend on it, as progress.stet says.
 const max_fold_size = 10_000
 
 pub type Window = Int where 1 <= it <= 1_000
@@ -70,6 +71,7 @@ spec fn Feed.is_slow_at(self, now: MonotonicTime) -> Bool {
   @is_slow or (@unacknowledged.items().first() is some(sent) and now - sent >= @pace.slow_after)
 }
 
+// A feed that is in step stays so, whatever the office publishes.
 pub proof fn stays_in_step(feed: Feed, earlier: State, later: State) {
   require feed.is_in_step(earlier), later.is_valid(), later.follows(earlier)
 
@@ -77,11 +79,6 @@ pub proof fn stays_in_step(feed: Feed, earlier: State, later: State) {
   claim feed.is_in_step(later)
 
   if feed.excerpt is some(kept) { excerpt.outlasts_new_corrections(kept, earlier, later) }
-  prove every it in feed.subscriptions { is_within(later.log(it.chart), it.bookmark) } by {
-    if it.bookmark is :partway(span, _) {
-      progress.folds_alike(earlier.log(it.chart), later.log(it.chart), span)
-    }
-  }
 }
 
 pub fn Feed.new(pace: Pace) -> Feed {
@@ -423,10 +420,6 @@ fn Feed.next_in_fold(
   }
 
   update = current.update(applied)
-  proof if span.last <= log.size {
-    unfold progress.folding_of(log, span).has_update(applied, update)
-  }
-
   if applied + 1 == current.fold_size {
     return Delivery { chart: chart_name, bookmark: :complete(span.last), update }
   }

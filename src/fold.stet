@@ -103,6 +103,7 @@ fn kept_features(queue: [Correction], effects: Effects) -> List<Update> {
 
   var updates = List<Update>()
   for at, correction in queue {
+    // The ship has each staying feature whose place has been passed, and the rest as they were.
     invariant keeps_up_to(updates, queue, effects, at)
 
     // Each feature that stays has had one update if its place has been passed, and otherwise none.
@@ -168,6 +169,7 @@ fn net_effects(queue: [Correction], first_number: Int) -> Effects {
     invariant has_originals(effects, queue[..at], first_number)
     invariant has_exact_places(effects, queue[..at])
 
+    spec earlier = effects
     Correction { change, before } = correction
     edit effect =
       effects.get_or_insert(change.feature, NetEffect { before, after: before, place: at })
@@ -175,6 +177,7 @@ fn net_effects(queue: [Correction], first_number: Int) -> Effects {
     effect.numbers.push(first_number + at)
     if change.action is :add(_) { effect.place = at }
     if change.action is :remove and effect.first_removal is none { effect.first_removal = at }
+    proof summary_step(earlier, effects, queue[..at + 1])
   }
 
   effects

@@ -147,10 +147,7 @@ pub proof fn next_is_right(log: [Correction], from: Bookmark, update: Update, to
     if has_reached(log, from, received) { has_reached(log, to, received + [update]) }
   } by {
     moves_on(log, from, after_updates(blank(), received), update, to)
-    prove (received + [update])[..received.size] == received
   }
-
-  unfold keeps_a_ship_right(log, from, update, to)
 }
 
 pub proof fn outlasts_new_corrections(
@@ -161,9 +158,6 @@ pub proof fn outlasts_new_corrections(
 ) {
   require log.is_prefix_of(later), has_reached(log, bookmark, received)
   claim has_reached(later, bookmark, received)
-
-  if bookmark is :complete(number) { prove later[..number] == log[..number] }
-  if bookmark is :partway(span, _) { folds_alike(log, later, span) }
 }
 
 // This spells out what that means for a ship that has caught up.

@@ -117,15 +117,10 @@ pub fn State.corrections_between(
     slice_is_history(@log(chart_name), first - 1, last)
   }
 
-  prove if is_in_log { @holds(chart_name, @log(chart_name)) }
-  queue = @walk_between(chart_name, first, last)
-  prove if is_in_log {
-    every at, correction in queue { correction == @log(chart_name)[first - 1 + at] }
-  }
-
-  queue
+  @walk_between(chart_name, first, last)
 }
 
+// This is a loop because a proof doesn't know the order of a narrowed walk's `values()`.
 fn State.walk_between(self, chart_name: Name, first: Int, last: Int) -> List<Correction> {
   spec has_no_gap = first <= last
     and every number in first..=last { @corrections.row((chart_name, number)) is not none }
@@ -138,6 +133,7 @@ fn State.walk_between(self, chart_name: Name, first: Int, last: Int) -> List<Cor
   for row in @corrections.all().from((chart_name, first)).through((chart_name, last)) {
     spec next = first + queue.size
 
+    // The rows that are left are those from `next` to `last`, and the queue has those before.
     invariant every key: (Name, Int) {
       if _rest.rows_left().has(key) { key.0 == chart_name and key.1 <= last }
     }
@@ -159,6 +155,7 @@ fn State.walk_between(self, chart_name: Name, first: Int, last: Int) -> List<Cor
 
     invariant if has_no_gap and next <= last { _rest.rows_left().has((chart_name, next)) }
 
+    // The walk gives the least of them.
     spec key = row.key()
     prove key.0 == chart_name
     prove key.1 <= last

@@ -87,6 +87,55 @@ spec fn summarizes(effects: Effects, queue: [Correction]) -> Bool {
   }
 }
 
+// `later` is `earlier` with the queue's last correction taken in.
+proof fn summary_step(earlier: Effects, later: Effects, queue: [Correction]) {
+  require queue.size > 0
+
+  spec at = queue.size - 1
+  spec change = queue[at].change
+  spec was = earlier.get(change.feature)
+
+  require summarizes(earlier, queue[..at])
+  require every name: Name {
+    name == change.feature or later.get(name) == earlier.get(name)
+  }
+
+  require later.get(change.feature) is some(effect)
+    and effect.before == (if was is some(it) { it.before } else { queue[at].before })
+    and effect.after
+      == change.action.applied_to(if was is some(it) { it.after } else { queue[at].before })
+    and effect.place
+      == (if was is some(it) and change.action is not :add(_) { it.place } else { at })
+    and effect.first_removal
+      == (if was?.first_removal is none and change.action is :remove {
+        some(at)
+      } else {
+        was?.first_removal
+      })
+
+  claim has_places(later, queue)
+  claim every start: Chart {
+    if is_history(start, queue) {
+      leads_to(later, start, after_corrections(start, queue))
+        and is_whole(after_corrections(start, queue))
+    }
+  }
+
+  claim every start: Chart {
+    if is_history(start, queue) {
+      orders_additions(later, start, after_corrections(start, queue))
+    }
+  }
+
+  claim every start: Chart {
+    if is_history(start, queue) {
+      orders_removals(later, start, after_corrections(start, queue), queue.size)
+    }
+  }
+
+  claim summarizes(later, queue)
+}
+
 // ## The ship's chart, partway through the fold
 
 spec fn has_kept_up_to(ship: Chart, effects: Effects, start: Chart, end: Chart, at: Int) -> Bool {

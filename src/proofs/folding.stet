@@ -17,18 +17,6 @@ spec fn Folding.is_met_by(self, updates: [Update]) -> Bool {
     }
 }
 
-proof fn is_changed_in_turn(folding: Folding, updates: [Update], name: Name, at: Int) {
-  require folding.is_in_order(updates), times_changed(updates, name) <= 1
-  require 0 <= at < updates.size, updates[at].change?.feature == name
-  claim folding.order().find(name) == at
-
-  prove folding.order().get(at) == name
-
-  if folding.order().find(name) is some(first) and first < at {
-    meaning.is_changed_twice(updates, name, first, at)
-  }
-}
-
 proof fn has_feature_partway(folding: Folding, updates: [Update], applied: Int, name: Name) {
   spec start = folding.start
 
@@ -36,12 +24,6 @@ proof fn has_feature_partway(folding: Folding, updates: [Update], applied: Int, 
 
   claim after_updates(start, updates[..applied]).get(name)
     == if folding.turn(name) < applied { folding.end().get(name) } else { start.get(name) }
-
-  prove every at, update in updates {
-    if update.change?.feature == name { folding.turn(name) == at }
-  } by {
-    is_changed_in_turn(folding, updates, name, at)
-  }
 
   if folding.turn(name) < applied {
     meaning.is_left_alone(start, updates, name, applied, updates.size)
@@ -62,8 +44,6 @@ proof fn moves_the_chart_on(folding: Folding, updates: [Update], at: Int, chart:
 
   meaning.fits_at(folding.start, updates, at)
   meaning.acts_alike(before, chart, updates[at])
-  prove updates[..at + 1][..at] == updates[..at]
-  prove identical(after, updated(before, updates[at]))
   prove every name: Name {
     after.get(name)
       == if folding.turn(name) < at + 1 { folding.end().get(name) } else { folding.start.get(name) }
@@ -76,12 +56,8 @@ proof fn is_listed_in_turn(folding: Folding, updates: [Update], at: Int, number:
   require folding.is_met_by(updates), 0 <= at < updates.size, updates[at].numbers.has(number)
   claim folding.turn_of_number(number) == at
 
-  prove is_truthful(updates[at], folding.queue, folding.first_number, folding.start)
-
   if feature_of(folding.queue, folding.first_number, number) is some(name) {
-    if updates[at].change is not none {
-      is_changed_in_turn(folding, updates, name, at)
-    } else {
+    if updates[at].change is none {
       // The feature is undone, so no update changes it.
       if folding.order().find(name) is some(other) {
         prove updates[other].change?.feature == name
@@ -124,8 +100,6 @@ proof fn takes_its_turn(folding: Folding, updates: [Update], at: Int) {
   } by {
     lists_its_numbers(folding, updates, at, number)
   }
-
-  unfold folding.has_update(at, updates[at])
 }
 
 pub proof fn each_takes_its_turn(folding: Folding, updates: [Update]) {

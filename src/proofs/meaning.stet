@@ -8,7 +8,7 @@ proof fn history_stays_whole(start: Chart, queue: [Correction]) {
   if queue.size > 0 { history_stays_whole(start, queue[..queue.size - 1]) }
 }
 
-pub proof fn prefix_is_log(log: [Correction], size: Int) {
+proof fn prefix_is_log(log: [Correction], size: Int) {
   require is_log(log), 0 <= size <= log.size
   claim is_log(log[..size])
 
@@ -27,8 +27,6 @@ pub proof fn slice_is_history(log: [Correction], from: Int, to: Int) {
     history_stays_whole(blank(), log[..to])
   } else {
     slice_is_history(log, from, to - 1)
-    prove log[from..to][..to - from - 1] == log[from..to - 1]
-    prove log[..to][..to - 1] == log[..to - 1]
   }
 }
 
@@ -47,10 +45,7 @@ pub proof fn is_left_alone(start: Chart, updates: [Update], name: Name, from: In
   claim after_updates(start, updates[..to]).get(name)
     == after_updates(start, updates[..from]).get(name)
 
-  if from < to {
-    is_left_alone(start, updates, name, from, to - 1)
-    prove updates[..to][..to - 1] == updates[..to - 1]
-  }
+  if from < to { is_left_alone(start, updates, name, from, to - 1) }
 }
 
 // An update does the same to two charts that have the same features.
@@ -69,10 +64,4 @@ pub proof fn is_listed_only_at(updates: [Update], number: Int, at: Int) {
     == if updates.get(at) is some(update) { update.numbers.count_of(number) } else { 0 }
 
   if updates.size > 0 { is_listed_only_at(updates[..updates.size - 1], number, at) }
-}
-
-pub proof fn is_changed_twice(updates: [Update], name: Name, earlier: Int, later: Int) {
-  require 0 <= earlier < later < updates.size
-  require updates[earlier].change?.feature == name, updates[later].change?.feature == name
-  claim times_changed(updates, name) >= 2
 }

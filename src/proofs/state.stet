@@ -17,7 +17,6 @@ proof fn holds_just_its_log(state: State, chart_name: Name, log: [Correction]) {
   claim state.log(chart_name) == log
 
   log_is_known(state, chart_name, log, log.size)
-  unfold state.log(chart_name)
 }
 
 proof fn stays_valid(earlier: State, later: State, chart_name: Name, correction: Correction) {
@@ -67,7 +66,6 @@ proof fn index_finds_references(state: State, chart_name: Name, name: Name) {
 
   if rows.keys().first() is some(key) {
     prove rows.has(key)
-    prove key.0 == chart_name
     prove refers_to(chart, key.1, name)
   }
 }
