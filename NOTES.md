@@ -24,6 +24,7 @@
    the chart that I need next comes first.
 6. A correction that the office was told is published is never lost, changed or published twice.
 7. Only the office can publish.
+8. A bookmark that I've saved means the same after a new release of the broker.
 
 ## Other rules
 - A name has 1 to 32 ASCII letters, digits, dots, dashes and underscores, and doesn't begin with a
@@ -48,5 +49,7 @@
   (a wrong token), `ERR later` (too many wrong tokens), `ERR down` (the correction may or may not
   have been saved), `ERR full` (too many connections) and `ERR long` (a line over 1 KB, or over
   64 KB from a ship).
+- Wrong tokens are limited only for public addresses, so a caller on a local or private network, or
+  behind a proxy, never gets `ERR later`.
 - A silent office is disconnected after five minutes. A ship may be silent between lines for as long
   as it likes, but is disconnected if a line in either direction stalls for ten minutes.
