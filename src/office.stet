@@ -32,6 +32,7 @@ pub fn serve(edit connection: listener.Connection) {
 
 fn respond(line: [u8]) -> Text {
   // A PUBLISH gets its OK only once that very correction has been published.
+  claim if succeeds { protocol.parse_office_request(line) returned _ }
   claim if succeeds {
     after protocol.parse_office_request(_) returned :publish(chart_name, number, change) {
       publish(chart_name, number, change) returned _
