@@ -40,7 +40,8 @@
 - A ship starts each connection as a fast one, so it may get one window of corrections unfolded. One
   that resumes partway through a fold gets the rest of that fold, however fast it is.
 - One fold covers at most 10,000 corrections, and a longer queue is sent as several.
-- Partway through a fold, two features whose references are being swapped may refer to each other.
+- If the office removes a feature and uses its name again, a slow ship gets one change for the two.
+  Partway through that fold, a feature that referred to the old one may refer to the new one.
 - A correction that changes nothing, such as a move to the same position, is accepted. It may cancel
   out by itself.
 - Corrections are kept forever, in memory as well as on disk. When either is full, the office gets
@@ -52,4 +53,5 @@
 - Wrong tokens are limited only for public addresses, so a caller on a local or private network, or
   behind a proxy, never gets `ERR later`.
 - A silent office is disconnected after five minutes. A ship may be silent between lines for as long
-  as it likes, but is disconnected if a line in either direction stalls for ten minutes.
+  as it likes, even with updates unacknowledged. It's disconnected if a line of its own stalls for
+  ten minutes, if a write to it is blocked for that long, or if TCP gives its link up for dead.

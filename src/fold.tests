@@ -122,6 +122,7 @@ test "from any point in any history, a fold gives the model's chart and accounts
       for update in updates {
         text = protocol.format_change(update.change else continue)
         expect ship.apply(text)
+        expect not ship.has_circle()
         if update.numbers is [number] { expect text == originals[number - 1] }
       }
 

@@ -173,6 +173,22 @@ test "whatever fails, a confirmed correction is kept" {
   })
 }
 
+test "a repeat isn't confirmed on the strength of a save that then fails" {
+  with_broker(() => {
+    for desk in ["a", "b"] { sign_in(desk) }
+    replies = simulate(() => {
+      tasks.map(["a", "b"], desk => send(desk, "PUBLISH dover 1 ADD b1 51 1 - buoy"))
+    })
+
+    power_loss()
+    start([])
+    sign_in("after")
+    if replies.any(reply => reply == ["OK dover 1"]) {
+      expect send("after", "LATEST dover") == ["OK dover 1"]
+    }
+  })
+}
+
 // The proofs assume that the store gives back what was saved, and rebuilds its index.
 test "after a power failure, the charts and their references are as they were" {
   with_broker(() => {
@@ -497,5 +513,36 @@ test "slow ships that fold different charts at the same time each get their own"
     for at, name in charts {
       expect replies[at] == ["FOLDED {name} 4 3-4 ADD {name} 1 1 - buoy"]
     }
+  })
+}
+
+// ## Timeouts
+
+test "a silent office is disconnected after five minutes" {
+  with_broker(() => {
+    wait(299s)
+    expect not write_bytes("office", "", 200ms).is_closed()
+    wait(1s)
+    expect write_bytes("office", "", 200ms).is_closed()
+  })
+}
+
+test "a ship is disconnected once a line of its own has stalled for ten minutes" {
+  with_broker(() => {
+    expect exchange("ship", "SHIP\nSUBSCRIBE dover 0\nROUTE dov") == ["OK", "OK dover 0"]
+    publish("dover", 1, ["ADD b1 51 1 - buoy"])
+    expect receive("ship") == ["DELIVERED dover 1 1 ADD b1 51 1 - buoy"]
+    wait(598s)
+    expect not write_bytes("ship", "", 200ms).is_closed()
+    wait(2s)
+    expect write_bytes("ship", "", 200ms).is_closed()
+  })
+}
+
+test "a ship that acknowledges nothing for an hour stays connected" {
+  with_broker(() => {
+    fall_behind()
+    wait(1h, jumps: 10)
+    expect send("ship", "ACK 2") == [first_of_fold, second_of_fold]
   })
 }

@@ -33,6 +33,17 @@ pub fn Model.apply(edit self, change: Str) -> Bool {
   true
 }
 
+// Returns whether following references can lead from a feature back to itself.
+pub fn Model.has_circle(self) -> Bool {
+  var left = copy @marks
+  while left.keys().first_where(name => not left[name].references.any(it => left.has(it)))
+      is some(name) {
+    left.swap_remove(name)
+  }
+
+  not left.is_empty()
+}
+
 // Makes up a change, which may not fit. With so few choices, changes often meet or undo each other.
 pub fn random_change() -> Text {
   (name, position, description) =
