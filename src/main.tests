@@ -411,6 +411,15 @@ test "charts are sent in the order of the route, and then those that aren't on i
   })
 }
 
+test "a ship that subscribes in another order than its route gets the route's first chart first" {
+  with_broker(() => {
+    for name in ["calais", "dover"] { publish(name, 1, ["ADD x 0 0 - buoy", "REMOVE x"]) }
+    lines = send("ship", "SHIP\nROUTE dover calais\nSUBSCRIBE calais 0\nSUBSCRIBE dover 0")
+    expect lines.filter(line => not line.starts_with("OK"))
+      == ["DELIVERED dover 1 1 ADD x 0 0 - buoy", "DELIVERED dover 2 2 REMOVE x"]
+  })
+}
+
 test "a change of route interrupts a fold, which goes on afterward" {
   with_broker(() => {
     fall_behind()
