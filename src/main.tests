@@ -1,4 +1,5 @@
 // These tests run the real main on a simulated network, disk and clock.
+import sim
 import tasks
 import server/scenarios {
   checkpoint, close, power_loss, send_sigterm, set_disk_fault, start, wait, write_bytes,
@@ -418,6 +419,34 @@ test "a ship that subscribes in another order than its route gets the route's fi
     expect lines.filter(line => not line.starts_with("OK"))
       == ["DELIVERED dover 1 1 ADD x 0 0 - buoy", "DELIVERED dover 2 2 REMOVE x"]
   })
+}
+
+test "whatever requests arrive together, the first updates are of the chart then needed first" {
+  with_broker(() => simulate(only: [], () => {
+    charts: List<Text> = ["a", "b", "c"]
+    for name in charts { publish(name, 1, ["ADD x 0 0 - buoy", "REMOVE x"]) }
+    var requests: List<Text> = ["SHIP"], route = List<Text>(), subscribed = Set<Text>()
+    for _ in 0..12 {
+      name = charts[Sim.below(3)]
+      if Sim.below(3) == 0 {
+        route = List.filled_by(Sim.below(4), _ => charts[Sim.below(3)])
+        requests.push("ROUTE {route.join(" ")}")
+      } else if subscribed.add(name) {
+        requests.push("SUBSCRIBE {name} 0")
+      } else {
+        subscribed.swap_remove(name)
+        requests.push("UNSUBSCRIBE {name}")
+      }
+    }
+
+    updates = send("ship", requests.join("\n")).filter(line => not line.starts_with("OK"))
+    sent = updates.map(line => copy line.words().list()[1])
+    expect sent.size == if subscribed.is_empty() { 0 } else { 2 }
+    expect sent.all(name => subscribed.has(name))
+    if route.first_where(name => subscribed.has(name)) is some(needed) {
+      expect sent == [needed, needed]
+    }
+  }))
 }
 
 test "a change of route interrupts a fold, which goes on afterward" {
