@@ -1,4 +1,5 @@
 // These tests run the real main on a simulated network, disk and clock.
+import net
 import sim
 import tasks
 import server/scenarios {
@@ -35,6 +36,11 @@ fn exchange(connection: Str, text: Str) -> List<Text> {
 
 fn send(connection: Str, line: Str) -> List<Text> { exchange(connection, "{line}\n") }
 fn receive(connection: Str) -> List<Text> { exchange(connection, "") }
+
+// Sends each line once the last one has been answered, and returns all that comes back.
+fn send_in_turn(connection: Str, lines: [Str]) -> List<Text> {
+  lines.flat_map(line => send(connection, line))
+}
 
 fn sign_in(connection: Str) { expect send(connection, "OFFICE {token}") == ["OK"] }
 
@@ -217,8 +223,9 @@ test "after a power failure, the charts and their references are as they were" {
 test "a ship gets what it missed and then what's new, for its own charts alone" {
   with_broker(() => {
     publish("dover", 1, ["ADD b1 51 1 - buoy", "MOVE b1 51.5 1"])
-    expect send("ship", "SHIP\nSUBSCRIBE dover 1\nSUBSCRIBE calais 0\nACK 1")
-      == ["OK", "OK dover 2", "DELIVERED dover 2 2 MOVE b1 51.5 1", "OK calais 0"]
+    expect send("ship", "SHIP\nSUBSCRIBE dover 1\nSUBSCRIBE calais 0")
+      == ["OK", "OK dover 2", "OK calais 0", "DELIVERED dover 2 2 MOVE b1 51.5 1"]
+    expect send("ship", "ACK 1") == []
 
     wait(1h, jumps: 2)
     sign_in("later")
@@ -249,7 +256,7 @@ test "charts take turns" {
       publish(name, 1, ["ADD x 0 0 - buoy", "ALTER x can", "REMOVE x"])
     }
 
-    _ = send("ship", "SHIP\nSUBSCRIBE b 0\nSUBSCRIBE a 0")
+    _ = send_in_turn("ship", ["SHIP\nSUBSCRIBE b 0", "SUBSCRIBE a 0"])
     expect send("ship", "ACK 2") == ["DELIVERED b 3 3 REMOVE x", "DELIVERED a 1 1 ADD x 0 0 - buoy"]
     publish("b", 4, ["ADD y 0 0 - wreck", "REMOVE y"])
     expect send("ship", "ACK 2")
@@ -273,6 +280,29 @@ test "a ship's mistakes are rejected, and it can carry on" {
     ] {
       expect send("ship", request) == [reply]
     }
+  })
+}
+
+test "a ship's line may arrive in pieces, and may have up to 64 KB" {
+  with_broker(() => {
+    expect exchange("ship", "SHIP\nROUTE a\nSUBSCRIBE do") == ["OK", "OK"]
+    expect exchange("ship", "ver 0\r") == []
+    expect send("ship", "") == ["OK dover 0"]
+    expect send("ship", "ROUTE".pad_end(64 << 10) + "\r") == ["OK"]
+    reply = write_bytes("ship", "ROUTE".pad_end((64 << 10) + 1) + each("\n", "  "), 1s)
+    expect reply.bytes() == "ERR long\n" and reply.is_closed()
+  })
+}
+
+test "a ship that has finished sending gets what's ready, and then its connection is closed" {
+  with_broker(() => {
+    publish("dover", 1, ["ADD b1 51 1 - buoy"])
+    socket = net.connect("127.0.0.1", 8090)
+    expect Net.write(socket, "SHIP\nSUBSCRIBE dover 0\n") is :sent
+    Net.shutdown(socket)
+    var received = List<u8>()
+    while Net.read(socket, edit received, 1_000) is :ok(_) {}
+    expect received == "OK\nOK dover 1\nDELIVERED dover 1 1 ADD b1 51 1 - buoy\n"
   })
 }
 
@@ -323,7 +353,7 @@ test "a slow ship's queue is folded, while a fast ship gets all of it" {
     expect send("ship", "ACK 2") == [first_of_fold, second_of_fold]
     expect send("ship", "ACK 2") == [last_of_fold]
 
-    lines = send("fast", "SHIP\nSUBSCRIBE dover 0\nACK 2\nACK 2\nACK 2")
+    lines = send_in_turn("fast", ["SHIP\nSUBSCRIBE dover 0", "ACK 2", "ACK 2", "ACK 2"])
     expect lines.count(line => line.starts_with("DELIVERED")) == 8
   })
 }
@@ -369,7 +399,7 @@ test "a ship resumes partway through a fold, even after a power failure and more
     publish("dover", 9, ["REMOVE l1"])
     power_loss()
     start([])
-    expect send("ship", "SHIP\nSUBSCRIBE dover 3-8/1\nACK 2")
+    expect send_in_turn("ship", ["SHIP\nSUBSCRIBE dover 3-8/1", "ACK 2"])
       == ["OK", "OK dover 9", second_of_fold, last_of_fold, "DELIVERED dover 9 9 REMOVE l1"]
   })
 }
@@ -403,12 +433,14 @@ test "a bookmark that no ship can have been given is rejected" {
 test "charts are sent in the order of the route, and then those that aren't on it" {
   with_broker(() => {
     for name in ["a", "b", "c", "d"] { publish(name, 1, ["ADD x 0 0 - buoy", "REMOVE x"]) }
-    _ = send(
-      "ship",
+    lines = send_in_turn("ship", [
       "SHIP\nROUTE c b elsewhere c\nSUBSCRIBE d 0\nSUBSCRIBE a 0\nSUBSCRIBE b 0\nSUBSCRIBE c 0",
-    )
-    lines = send("ship", "ACK 2\nACK 2\nACK 2")
-    expect lines.map(line => line.words().list()[1]) == ["c", "c", "b", "b", "a", "a"]
+      "ACK 2",
+      "ACK 2",
+      "ACK 2",
+    ])
+    expect lines[6..].map(line => line.words().list()[1])
+      == ["c", "c", "b", "b", "d", "a", "d", "a"]
   })
 }
 

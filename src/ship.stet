@@ -1,4 +1,5 @@
 // Serves a ship's connection: it sends what the feed has ready, and takes the ship's requests.
+import tasks
 import server/listener
 import server/saved_state { Database }
 import ./excerpt { FoldStopped }
@@ -8,6 +9,7 @@ import ./rejection { Rejection }
 import ./state { State, database }
 
 const max_line_size = 64 << 10  // This has room for a ROUTE of all the charts that a ship may have.
+const never_woken = tasks.Notify.new()
 
 // What's assumed of the store: each state that it gives out is valid, and only adds to those that
 // it gave out before. `State.rules` proves that of every change.
@@ -32,15 +34,19 @@ fn follow(edit connection: listener.Connection, pace: feed.Pace) {
       and if is_store_sound() { asked.is_in_step(state) } else { true }
   }
 
+  // The feed chooses only once all of the ship's requests so far have been read.
+  claim before drain(_, _) { last read_arrived_line returned none }
+
   // Whatever the feed gives out is sent before the ship's next line is read.
   claim never uses Feed.next except [drain]
-  claim before read_line_or_news(_, _) {
+  claim before wait_for_input_or_news(_, _) {
     last drain returned lines
       and last listener.Connection.send(_, bytes) returned _
       and bytes == lines
   }
 
-  claim before drain(_, _) { drain.calls.size == read_line_or_news.calls.size }
+  claim before read_arrived_line(_) { drain.calls.size == wait_for_input_or_news.calls.size }
+  claim before drain(_, _) { drain.calls.size == wait_for_input_or_news.calls.size }
 
   var ship_feed = Feed(pace)
   loop {
@@ -52,9 +58,14 @@ fn follow(edit connection: listener.Connection, pace: feed.Pace) {
       }
     }
 
-    connection.send(ready_lines(edit ship_feed))
     connection.mark_idle()
-    line = read_line_or_news(edit connection, ship_feed) else continue
+    line = read_arrived_line(edit connection) else {
+      connection.send(ready_lines(edit ship_feed))
+      connection.mark_idle()
+      wait_for_input_or_news(edit connection, ship_feed)
+      continue
+    }
+
     reply = respond(edit ship_feed, line) catch Rejection(reason) {
       if reason is :unknown { return connection.send("ERR unknown\n") }
       "ERR {reason.name}\n"
@@ -62,6 +73,20 @@ fn follow(edit connection: listener.Connection, pace: feed.Pace) {
 
     connection.send(reply)
   }
+}
+
+// Returns none, without waiting, if the ship's next line hasn't all arrived.
+fn read_arrived_line(edit connection: listener.Connection) -> List<u8>? {
+  while not connection.buffered().has('\n') and connection.buffered_size() <= max_line_size {
+    // A ship that has finished sending still gets what's ready. The next wait ends its connection.
+    found = connection.wait_for_more_input_or(never_woken, 0s, () => false) catch :closed {
+      return none
+    }
+
+    if found is not :input { return none }
+  }
+
+  connection.read_line(max_line_size)
 }
 
 // The state is let go of here, and not held while the ship is waited for.
@@ -94,14 +119,14 @@ fn drain(edit ship_feed: Feed, state: State) -> Text {
   lines
 }
 
-// Returns none if a new correction can be sent before the ship's next line arrives.
-fn read_line_or_news(edit connection: listener.Connection, ship_feed: Feed) -> List<u8>? {
+// Waits until the ship sends more, or a new correction can be sent to it.
+fn wait_for_input_or_news(edit connection: listener.Connection, ship_feed: Feed) {
   news = database.watch(state => ship_feed.is_ready(state)) catch e {
     Log.line("can't watch for corrections: {e}")
     fail listener.EndReason.aborted
   }
 
-  connection.read_line_or(max_line_size, news.key, () => news.is_due())
+  _ = connection.wait_for_more_input_or(news.key, forever, () => news.is_due())
 }
 
 fn respond(edit ship_feed: Feed, line: [u8]) -> Text {
