@@ -366,6 +366,16 @@ test "a ship that acknowledges within two seconds isn't slow" {
   })
 }
 
+test "a ship that acknowledges at once isn't slow because the broker is held up" {
+  with_broker(() => {
+    fall_behind()
+    scenarios.main_host().pause(3s)
+    expect send("ship", "ACK 1") == []
+    wait(3s)
+    expect receive("ship") == ["DELIVERED dover 3 3 ADD w1 50 1 - wreck"]
+  })
+}
+
 test "--slow-after sets how late a ship may be" {
   with_options(["--slow-after", "1m"], () => {
     fall_behind()

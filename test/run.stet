@@ -11,6 +11,7 @@ const feature_count = 10_500
 const batch_size = 500
 const window = 32
 const slow_ship_count = 20
+const resuming_ship_count = 300
 
 fn name(index: Int) -> Text { index.zero_pad(32) }
 
@@ -89,6 +90,26 @@ fn run_slow_ship(port: net.Port, history: [Text]) {
   expect_line(edit ship, "CANCELED big 11000 10033-10968")
 }
 
+// Each ship resumes at the last update of a fold. So many do so at once that they wait seconds for
+// the broker, but they're prompt themselves, and so get the later corrections unchanged.
+fn run_resuming_ships(port: net.Port, history: [Text]) {
+  sockets = List.filled_by(resuming_ship_count, _ => net.connect("127.0.0.1", port))
+  var ships = sockets.map(socket => listener.wrap_outgoing(socket.id(), 1m))
+  for edit ship in ships {
+    ship.send("SHIP\n")
+    expect_line(edit ship, "OK")
+  }
+
+  tasks.each(edit ships, (_, ship) => {
+    ship.send("SUBSCRIBE big 33-10032/9999\n")
+    expect_line(edit ship, "OK big {history.size}")
+    for number in 10_032..10_032 + 3 * window {
+      expect_line(edit ship, "DELIVERED big {number} {number} {history[number - 1]}")
+      ship.send("ACK 1\n")
+    }
+  })
+}
+
 fn main() {
   program = Env.get("PROGRAM") else panic("PROGRAM isn't set")
   port = settings.port("PORT") else panic("PORT isn't set")
@@ -102,6 +123,7 @@ fn main() {
   publish(port, history)
   run_fast_ship(port, history)
   _ = tasks.map_index(slow_ship_count, _ => run_slow_ship(port, history))
+  run_resuming_ships(port, history)
 
   if exec.stop(broker, :term, 10s) is not :exited(0) { panic("the broker didn't stop cleanly") }
 }
