@@ -376,6 +376,85 @@ test "a ship that acknowledges at once isn't slow because the broker is held up"
   })
 }
 
+// Corrections that a fold would shorten, from wherever it starts.
+fn churn(count: Size) -> List<Text> {
+  List.filled_by(count, i => if i % 2 == 0 {
+    "ADD b1 51 1 - {"d".repeat(200)}"
+  } else {
+    "REMOVE b1"
+  })
+}
+
+test "whenever the broker is held up, and for however long, a prompt ship gets every correction" {
+  with_broker(() => simulate(only: [], () => {
+    changes = churn(12)
+    publish("dover", 1, changes.map(change => change[..]))
+    var lines = send("ship", "SHIP\nSUBSCRIBE dover 0")[2..].map(line => copy line)
+    var acknowledged = 0
+    for _ in 0..500 {
+      if lines.size == changes.size { break }
+      wait(Sim.below(500) * 1ms)
+      if Sim.below(if acknowledged < lines.size { 2 } else { 20 }) == 0 {
+        scenarios.main_host().pause(Sim.below(5_000) * 1ms)
+      }
+
+      arrived = exchange("ship", "ACK 1\n".repeat(lines.size - acknowledged))
+      acknowledged = lines.size
+      lines.extend(arrived)
+    }
+
+    expect lines
+      == List.filled_by(changes.size, i => "DELIVERED dover {i + 1} {i + 1} {changes[i]}")
+  }))
+}
+
+test "a ship that's late is slow, whatever else it sends in the meantime" {
+  with_broker(() => {
+    fall_behind()
+    (piece, rest) = each(("", ""), ("ROUTE\n", ""), ("ROUTE ", "\n"))
+    for _ in 0..10 {
+      _ = exchange("ship", piece)
+      wait(200ms)
+    }
+
+    expect send("ship", "{rest}ACK 2").filter(line => line != "OK")
+      == [first_of_fold, second_of_fold]
+  })
+}
+
+test "a ship that was late when nothing was waiting gets a fold of what came afterward" {
+  with_broker(() => {
+    publish("dover", 1, ["ADD b1 51 1 - buoy", "MOVE b1 0 0"])
+    _ = send("ship", "SHIP\nSUBSCRIBE dover 0")
+    wait(10s)
+    publish("dover", 3, ["MOVE b1 1 1", "MOVE b1 2 2"])
+    expect send("ship", "ACK 2") == ["FOLDED dover 4 3-4 MOVE b1 2 2"]
+  })
+}
+
+// The broker is then always waiting to write, and always has acknowledgments to read afterward.
+test "a ship on a trickling link is slow, even if a window is more than its socket holds" {
+  with_options(["--window", "1000"], () => {
+    changes = churn(3_000)
+    for start in 0..changes.size by 20 {
+      publish("dover", start + 1, changes[start..start + 20].map(change => change[..]))
+    }
+
+    socket = net.connect("127.0.0.1", 8090)
+    expect Net.write(socket, "SHIP\nSUBSCRIBE dover 0\n") is :sent
+    var received = List<u8>(), acknowledged = 2  // The two replies need no ACK.
+    while not received.contains("dover 3000 ") {
+      expect Net.read(socket, edit received, 4_000) is :ok(_)
+      line_count = received.count(byte => byte == '\n')
+      expect Net.write(socket, "ACK 1\n".repeat(line_count - acknowledged)) is :sent
+      acknowledged = line_count
+      wait(200ms)
+    }
+
+    expect received.contains("CANCELED dover 3000 ") and acknowledged < 1_500
+  })
+}
+
 test "--slow-after sets how late a ship may be" {
   with_options(["--slow-after", "1m"], () => {
     fall_behind()
