@@ -3,7 +3,7 @@
 ## Open questions about the spec
 - **When is a ship slow?** The spec doesn't say, and TCP's buffers would hide it. So ships
   acknowledge what they get. A ship is slow from the moment that an update has gone unacknowledged
-  for two seconds, until it has caught up.
+  for two seconds since it was written, until it has caught up. The broker's own delays don't count.
 - **Can an alteration change what a feature refers to?** Here it can't. References are given when a
   feature is added, so they can't form a circle. To change them the office removes the feature and
   adds it again, which a slow ship gets as one update.

@@ -32,14 +32,17 @@ pub type Feed {
   pace: Pace,
   subscriptions: List<Subscription> = [],  // In the order of their turns.
   route: Map<Name, Size> = Map(),  // Each chart's place in the order that the ship needs them.
-  unacknowledged: Deque<MonotonicTime> = Deque(),  // When each of those updates was sent.
+  unacknowledged: Deque<MonotonicTime> = Deque(),  // When each of those updates was written.
+  unwritten: Size = 0,  // How many more have been given out since `mark_written`.
   is_slow: Bool = false,
   excerpt: Excerpt? = none,
 }
   claim has_no_repeats(@subscriptions)
   // No other method makes a ship slow or fast, or changes what it has to acknowledge.
-  claim every pub method except [acknowledge, next] {
-    @is_slow == old @is_slow and @unacknowledged.items() == (old @unacknowledged).items()
+  claim every pub method except [next] { @is_slow == old @is_slow }
+  claim every pub method except [next, mark_written] { @unwritten == old @unwritten }
+  claim every pub method except [acknowledge, mark_written] {
+    @unacknowledged.items() == (old @unacknowledged).items()
   }
   claim every pub method except [set_route] { identical(@route, old @route) }
   claim every method { @pace == old @pace }
@@ -66,10 +69,15 @@ spec fn Feed.is_waiting_for(self, state: State, chart_name: Name) -> Bool {
   @bookmark(chart_name) is some(bookmark) and not is_up_to_date(state.log(chart_name), bookmark)
 }
 
-// It was already slow, or its oldest unacknowledged update has now waited too long.
-spec fn Feed.is_slow_at(self, now: MonotonicTime) -> Bool {
-  @is_slow or (@unacknowledged.items().first() is some(sent) and now - sent >= @pace.slow_after)
+// Its oldest unacknowledged update had waited too long by this time.
+spec fn Feed.is_late_at(self, time: MonotonicTime) -> Bool {
+  @unacknowledged.items().first() is some(written) and time - written >= @pace.slow_after
 }
+
+spec fn Feed.is_slow_at(self, time: MonotonicTime) -> Bool { @is_slow or @is_late_at(time) }
+
+// How many updates take up the ship's window.
+spec fn Feed.outstanding(self) -> Int { @unacknowledged.size + @unwritten }
 
 // A feed that is in step stays so, whatever the office publishes.
 pub proof fn stays_in_step(feed: Feed, earlier: State, later: State) {
@@ -87,7 +95,7 @@ pub fn Feed.new(pace: Pace) -> Feed {
     result.bookmark(name) is none and result.rank(name) == max_subscriptions
   }
 
-  claim result.pace == pace and not result.is_slow and result.unacknowledged.size == 0
+  claim result.pace == pace and not result.is_slow and result.outstanding() == 0
 
   Feed { pace }
 }
@@ -146,18 +154,15 @@ pub fn Feed.set_route(edit self, charts: [Name]) {
   }
 }
 
-pub fn Feed.acknowledge(edit self, count: Size, now: MonotonicTime) {
-  claim identical(self, Feed { ..old self, unacknowledged: @unacknowledged, is_slow: @is_slow })
+pub fn Feed.acknowledge(edit self, count: Size) {
+  claim identical(self, Feed { ..old self, unacknowledged: @unacknowledged })
   claim if count <= old @unacknowledged.size {
-    succeeds
-      and @unacknowledged.items() == (old @unacknowledged).items()[count..]
-      and @is_slow == (old self).is_slow_at(now)
+    succeeds and @unacknowledged.items() == (old @unacknowledged).items()[count..]
   } else {
     fails and identical(self, old self)
   }
 
   if count > @unacknowledged.size { fail Rejection.unsent }
-  @notice_delay(now)
   for _ in 0..count { _ = @unacknowledged.pop_front() }
 }
 
@@ -183,15 +188,15 @@ fn is_possible(state: State, chart_name: Name, bookmark: Bookmark) -> Bool {
 
 pub fn Feed.is_ready(self, state: State) -> Bool {
   claim if @is_in_step(state) {
-    result
-      == (@unacknowledged.size < @pace.window and any name: Name { @is_waiting_for(state, name) })
+    result == (@outstanding() < @pace.window and any name: Name { @is_waiting_for(state, name) })
   }
 
   @has_room() and @find_next(state) is not none
 }
 
-// Returns none if the ship is up to date, or has to acknowledge something first.
-pub fn Feed.next(edit self, state: State, now: MonotonicTime) -> Delivery? {
+// Returns none if the ship is up to date, or has to acknowledge something first. Every ACK that
+// arrived before `heard_until` has to have been passed on, or the ship is blamed for the delay.
+pub fn Feed.next(edit self, state: State, heard_until: MonotonicTime) -> Delivery? {
   spec was_in_step = (old self).is_in_step(state)
   claim if was_in_step and succeeds { @is_in_step(state) }
 
@@ -217,24 +222,20 @@ pub fn Feed.next(edit self, state: State, now: MonotonicTime) -> Delivery? {
       and result is some(sent)
       and (old self).bookmark(sent.chart) is some(from)
       and from is :complete(_) {
-    if (old self).is_slow_at(now) {
+    if (old self).is_slow_at(heard_until) {
       starts_fold(state.log(sent.chart), from, sent.update, sent.bookmark)
     } else {
       is_next_unchanged(state.log(sent.chart), from, sent.update, sent.bookmark)
     }
   }
 
-  // Each update waits for its acknowledgment. A ship is slow from when one is late, until nothing
-  // is waiting to be sent.
+  // Each update waits for its acknowledgment. A ship is slow from when one is late, until none is
+  // and nothing is waiting to be sent.
   claim if succeeds {
-    if result is none {
-      @unacknowledged.items() == (old @unacknowledged).items()
-        and @is_slow
-          == (old @is_slow and any other in old @subscriptions { other.is_behind(state) })
-    } else {
-      @unacknowledged.items() == (old @unacknowledged).items() + [now]
-        and @is_slow == (old self).is_slow_at(now)
-    }
+    @unwritten == old @unwritten + (if result is none { 0 } else { 1 })
+      and @is_slow
+        == ((old self).is_late_at(heard_until)
+          or (old @is_slow and any other in old @subscriptions { other.is_behind(state) }))
   }
 
   // The feed remembers the bookmark that it sent, and no other one moves.
@@ -260,7 +261,7 @@ pub fn Feed.next(edit self, state: State, now: MonotonicTime) -> Delivery? {
   // A ship with room in its window is never kept waiting, and one without is sent nothing.
   claim if succeeds {
     (result is not none)
-      == (old @unacknowledged.size < @pace.window
+      == ((old self).outstanding() < @pace.window
         and any other in old @subscriptions { other.is_behind(state) })
   }
 
@@ -272,19 +273,20 @@ pub fn Feed.next(edit self, state: State, now: MonotonicTime) -> Delivery? {
       if (old self).is_waiting_for(state, name) {
         match result {
           some(sent) => (old self).rank(sent.chart) <= (old self).rank(name)
-          none => old @unacknowledged.size >= @pace.window
+          none => (old self).outstanding() >= @pace.window
         }
       }
     }
   }
 
+  is_late = @time_left(heard_until) is some(left) and left <= 0s
   at = @find_next(state) else {
-    @is_slow = false
+    @is_slow = is_late
     return none
   }
 
+  if is_late { @is_slow = true }
   if not @has_room() { return none }
-  @notice_delay(now)
   spec chosen = @subscriptions[at]
   delivery = @next_for(state, @subscriptions.remove(at))
   proof if was_in_step {
@@ -296,7 +298,7 @@ pub fn Feed.next(edit self, state: State, now: MonotonicTime) -> Delivery? {
     )
   }
 
-  @unacknowledged.push_back(now)
+  @unwritten += 1
 
   // A chart's turn lasts until its fold is finished, unless the route interrupts it.
   subscription = Subscription { chart: delivery.chart, bookmark: delivery.bookmark }
@@ -308,11 +310,27 @@ pub fn Feed.next(edit self, state: State, now: MonotonicTime) -> Delivery? {
   delivery
 }
 
-fn Feed.has_room(self) -> Bool { @unacknowledged.size < @pace.window }
+// Starts the ship's time to acknowledge what `next` has given out, which may have waited for a
+// fold.
+pub fn Feed.mark_written(edit self, now: MonotonicTime) {
+  claim identical(self, Feed { ..old self, unacknowledged: @unacknowledged, unwritten: 0 })
+  claim @unacknowledged.items() == (old @unacknowledged).items() + List.filled(old @unwritten, now)
 
-fn Feed.notice_delay(edit self, now: MonotonicTime) {
-  if @unacknowledged.first() is some(sent) and now - sent >= @pace.slow_after { @is_slow = true }
+  for _ in 0..@unwritten { @unacknowledged.push_back(now) }
+  @unwritten = 0
 }
+
+// Returns how soon `next` has to be called again, for it to notice a ship that stays silent.
+pub fn Feed.time_until_slow(self, now: MonotonicTime) -> Duration {
+  if @is_slow { forever } else { max(@time_left(now) else forever, 0s) }
+}
+
+// Returns how long the ship still has for its oldest unacknowledged update, if there is one.
+fn Feed.time_left(self, now: MonotonicTime) -> Duration? {
+  @pace.slow_after - (now - try @unacknowledged.first())
+}
+
+fn Feed.has_room(self) -> Bool { @unacknowledged.size + @unwritten < @pace.window }
 
 // Finds the chart that's needed soonest among those that are behind. Charts that aren't on the
 // route come after all that are, and take turns.

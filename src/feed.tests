@@ -58,6 +58,7 @@ fn Voyage.send(edit self) {
     @in_flight.push_back(delivery)
   }
 
+  @feed.mark_written(Clock.monotonic())
   expect not @feed.is_ready(@state)
   expect @in_flight.size <= @pace.window
 }
@@ -76,7 +77,7 @@ fn Voyage.receive_one(edit self) {
     @charts[at].expect_corrected_by(@originals[at][..number])
   }
 
-  @feed.acknowledge(1, Clock.monotonic())
+  @feed.acknowledge(1)
 }
 
 fn Voyage.stall(edit self) {

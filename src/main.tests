@@ -370,9 +370,10 @@ test "a ship that acknowledges at once isn't slow because the broker is held up"
   with_broker(() => {
     fall_behind()
     scenarios.main_host().pause(3s)
-    expect send("ship", "ACK 1") == []
+    expect send("ship", "ACK 2") == []
     wait(3s)
-    expect receive("ship") == ["DELIVERED dover 3 3 ADD w1 50 1 - wreck"]
+    expect receive("ship")
+      == ["DELIVERED dover 3 3 ADD w1 50 1 - wreck", "DELIVERED dover 4 4 MOVE b1 51.1 1"]
   })
 }
 
@@ -386,26 +387,28 @@ fn churn(count: Size) -> List<Text> {
 }
 
 test "whenever the broker is held up, and for however long, a prompt ship gets every correction" {
-  with_broker(() => simulate(only: [], () => {
+  with_broker(() => {
     changes = churn(12)
     publish("dover", 1, changes.map(change => change[..]))
-    var lines = send("ship", "SHIP\nSUBSCRIBE dover 0")[2..].map(line => copy line)
-    var acknowledged = 0
-    for _ in 0..500 {
-      if lines.size == changes.size { break }
-      wait(Sim.below(500) * 1ms)
-      if Sim.below(if acknowledged < lines.size { 2 } else { 20 }) == 0 {
-        scenarios.main_host().pause(Sim.below(5_000) * 1ms)
+    simulate(only: [], () => {
+      var lines = send("ship", "SHIP\nSUBSCRIBE dover 0")[2..].map(line => copy line)
+      var acknowledged = 0
+      for _ in 0..500 {
+        if lines.size == changes.size { break }
+        wait(Sim.below(500) * 1ms)
+        if Sim.below(if acknowledged < lines.size { 2 } else { 20 }) == 0 {
+          scenarios.main_host().pause(Sim.below(5_000) * 1ms)
+        }
+
+        arrived = exchange("ship", "ACK 1\n".repeat(lines.size - acknowledged))
+        acknowledged = lines.size
+        lines.extend(arrived)
       }
 
-      arrived = exchange("ship", "ACK 1\n".repeat(lines.size - acknowledged))
-      acknowledged = lines.size
-      lines.extend(arrived)
-    }
-
-    expect lines
-      == List.filled_by(changes.size, i => "DELIVERED dover {i + 1} {i + 1} {changes[i]}")
-  }))
+      expect lines
+        == List.filled_by(changes.size, i => "DELIVERED dover {i + 1} {i + 1} {changes[i]}")
+    })
+  })
 }
 
 test "a ship that's late is slow, whatever else it sends in the meantime" {
@@ -543,31 +546,33 @@ test "a ship that subscribes in another order than its route gets the route's fi
 }
 
 test "whatever requests arrive together, the first updates are of the chart then needed first" {
-  with_broker(() => simulate(only: [], () => {
+  with_broker(() => {
     charts: List<Text> = ["a", "b", "c"]
     for name in charts { publish(name, 1, ["ADD x 0 0 - buoy", "REMOVE x"]) }
-    var requests: List<Text> = ["SHIP"], route = List<Text>(), subscribed = Set<Text>()
-    for _ in 0..12 {
-      name = charts[Sim.below(3)]
-      if Sim.below(3) == 0 {
-        route = List.filled_by(Sim.below(4), _ => charts[Sim.below(3)])
-        requests.push("ROUTE {route.join(" ")}")
-      } else if subscribed.add(name) {
-        requests.push("SUBSCRIBE {name} 0")
-      } else {
-        subscribed.swap_remove(name)
-        requests.push("UNSUBSCRIBE {name}")
+    simulate(only: [], () => {
+      var requests: List<Text> = ["SHIP"], route = List<Text>(), subscribed = Set<Text>()
+      for _ in 0..12 {
+        name = charts[Sim.below(3)]
+        if Sim.below(3) == 0 {
+          route = List.filled_by(Sim.below(4), _ => charts[Sim.below(3)])
+          requests.push("ROUTE {route.join(" ")}")
+        } else if subscribed.add(name) {
+          requests.push("SUBSCRIBE {name} 0")
+        } else {
+          subscribed.swap_remove(name)
+          requests.push("UNSUBSCRIBE {name}")
+        }
       }
-    }
 
-    updates = send("ship", requests.join("\n")).filter(line => not line.starts_with("OK"))
-    sent = updates.map(line => copy line.words().list()[1])
-    expect sent.size == if subscribed.is_empty() { 0 } else { 2 }
-    expect sent.all(name => subscribed.has(name))
-    if route.first_where(name => subscribed.has(name)) is some(needed) {
-      expect sent == [needed, needed]
-    }
-  }))
+      updates = send("ship", requests.join("\n")).filter(line => not line.starts_with("OK"))
+      sent = updates.map(line => copy line.words().list()[1])
+      expect sent.size == if subscribed.is_empty() { 0 } else { 2 }
+      expect sent.all(name => subscribed.has(name))
+      if route.first_where(name => subscribed.has(name)) is some(needed) {
+        expect sent == [needed, needed]
+      }
+    })
+  })
 }
 
 test "a change of route interrupts a fold, which goes on afterward" {

@@ -28,14 +28,14 @@ pub fn serve(edit connection: listener.Connection, pace: feed.Pace) {
 
 fn follow(edit connection: listener.Connection, pace: feed.Pace) {
   // The feed is asked about the latest state, and is in step with it, so its claims apply.
-  claim before drain(asked, state) {
+  claim before drain(asked, state, _) {
     last Database<State>.state(_) returned latest
       and identical(latest.value, state)
       and if is_store_sound() { asked.is_in_step(state) } else { true }
   }
 
   // The feed chooses only once all of the ship's requests so far have been read.
-  claim before drain(_, _) { last read_arrived_line returned none }
+  claim before drain(_, _, _) { last read_arrived_line returned none }
 
   // Whatever the feed gives out is sent before the ship's next line is read.
   claim never uses Feed.next except [drain]
@@ -46,7 +46,7 @@ fn follow(edit connection: listener.Connection, pace: feed.Pace) {
   }
 
   claim before read_arrived_line(_) { drain.calls.size == wait_for_input_or_news.calls.size }
-  claim before drain(_, _) { drain.calls.size == wait_for_input_or_news.calls.size }
+  claim before drain(_, _, _) { drain.calls.size == wait_for_input_or_news.calls.size }
 
   var ship_feed = Feed(pace)
   loop {
@@ -59,8 +59,14 @@ fn follow(edit connection: listener.Connection, pace: feed.Pace) {
     }
 
     connection.mark_idle()
+
+    // The clock is read first, so that if no line is left, nothing that arrived by then is unread.
+    // Otherwise a busy broker would take a prompt ship for a slow one.
+    heard_until = Clock.monotonic()
     line = read_arrived_line(edit connection) else {
-      connection.send(ready_lines(edit ship_feed))
+      lines = ready_lines(edit ship_feed, heard_until)
+      ship_feed.mark_written(Clock.monotonic())  // If the write blocks, that's the ship's delay.
+      connection.send(lines)
       connection.mark_idle()
       wait_for_input_or_news(edit connection, ship_feed)
       continue
@@ -90,9 +96,11 @@ fn read_arrived_line(edit connection: listener.Connection) -> List<u8>? {
 }
 
 // The state is let go of here, and not held while the ship is waited for.
-fn ready_lines(edit ship_feed: Feed) -> Text { drain(edit ship_feed, database.state()) }
+fn ready_lines(edit ship_feed: Feed, heard_until: MonotonicTime) -> Text {
+  drain(edit ship_feed, database.state(), heard_until)
+}
 
-fn drain(edit ship_feed: Feed, state: State) -> Text {
+fn drain(edit ship_feed: Feed, state: State, heard_until: MonotonicTime) -> Text {
   claim before Feed.next(asked, given, _) {
     identical(given, state)
       and if (old ship_feed).is_in_step(state) { asked.is_in_step(given) } else { true }
@@ -112,21 +120,22 @@ fn drain(edit ship_feed: Feed, state: State) -> Text {
   }
 
   var lines = ""
-  while ship_feed.next(state, Clock.monotonic()) is some(delivery) {
+  while ship_feed.next(state, heard_until) is some(delivery) {
     lines.add("{protocol.format_delivery(delivery)}\n")
   }
 
   lines
 }
 
-// Waits until the ship sends more, or a new correction can be sent to it.
+// Waits until the ship sends more or is late, or a new correction can be sent to it.
 fn wait_for_input_or_news(edit connection: listener.Connection, ship_feed: Feed) {
   news = database.watch(state => ship_feed.is_ready(state)) catch e {
     Log.line("can't watch for corrections: {e}")
     fail listener.EndReason.aborted
   }
 
-  _ = connection.wait_for_more_input_or(news.key, forever, () => news.is_due())
+  timeout = ship_feed.time_until_slow(Clock.monotonic())
+  _ = connection.wait_for_more_input_or(news.key, timeout, () => news.is_due())
 }
 
 fn respond(edit ship_feed: Feed, line: [u8]) -> Text {
@@ -145,7 +154,7 @@ fn respond(edit ship_feed: Feed, line: [u8]) -> Text {
       "OK\n"
     }
     :acknowledge(count) => {
-      ship_feed.acknowledge(count, Clock.monotonic())
+      ship_feed.acknowledge(count)
       ""  // A reply would only take up the link.
     }
   }
