@@ -1,38 +1,21 @@
 // Runs the built broker over real sockets, with the largest corrections, more of them than one fold
 // takes, and many slow ships at once.
-import exec
 import net
-import settings
 import tasks
 import server/listener
+import ./support/broker { expect_line, largest_addition, name, token }
 
-const token: Literal = "0123456789abcdef0123456789abcdef"
 const feature_count = 10_500
 const batch_size = 500
 const window = 32
 const slow_ship_count = 20
 const resuming_ship_count = 300
 
-fn name(index: Int) -> Text { index.zero_pad(32) }
-
-// Each feature refers to the eight before it. The last 500 are then removed again.
+// The last 500 features are removed again.
 fn make_history() -> List<Text> {
-  var changes = List<Text>()
-  for i in 0..feature_count {
-    references = List.filled_by(min(i, 8), back => name(i - 1 - back)).join(",")
-    position = "-89.123456 -179.123456"
-    changes.push(
-      "ADD {name(i)} {position} {if i == 0 { "-" } else { references }} {"d".repeat(200)}"
-    )
-  }
-
+  var changes = List.filled_by(feature_count, i => largest_addition(i))
   for i in reverse feature_count - 500..feature_count { changes.push("REMOVE {name(i)}") }
   changes
-}
-
-fn expect_line(edit connection: listener.Connection, wanted: Str) {
-  line = connection.read_line(1 << 20).utf8_lossy()
-  if line != wanted { panic("expected {wanted}, but got {line}") }
 }
 
 fn publish(port: net.Port, history: [Text]) {
@@ -111,19 +94,12 @@ fn run_resuming_ships(port: net.Port, history: [Text]) {
 }
 
 fn main() {
-  program = Env.get("PROGRAM") else panic("PROGRAM isn't set")
-  port = settings.port("PORT") else panic("PORT isn't set")
-  command = exec.any_program(program, ["--listen", "127.0.0.1:{port}"])
-  tokens = exec.EnvVar { name: "OFFICE_TOKENS", value: "shore:{token}" }
-  start = exec.Start { output: :pipe, error: :inherit, settings: [tokens] }
-  :started(broker) = exec.start(command, start) else panic("the broker didn't start")
-  if Exec.stream(broker, :output)?.next() is none { panic("the broker didn't start") }
-
+  port = broker.port()
   history = make_history()
-  publish(port, history)
-  run_fast_ship(port, history)
-  _ = tasks.map_index(slow_ship_count, _ => run_slow_ship(port, history))
-  run_resuming_ships(port, history)
-
-  if exec.stop(broker, :term, 10s) is not :exited(0) { panic("the broker didn't stop cleanly") }
+  broker.with_broker("2G", "data", () => {
+    publish(port, history)
+    run_fast_ship(port, history)
+    _ = tasks.map_index(slow_ship_count, _ => run_slow_ship(port, history))
+    run_resuming_ships(port, history)
+  })
 }
