@@ -45,7 +45,9 @@
 - A correction that changes nothing, such as a move to the same position, is accepted. It may cancel
   out by itself.
 - Corrections are kept forever, in memory as well as on disk. When either is full, the office gets
-  `ERR down`, and ships are still served.
+  `ERR down`, and ships are still served. Memory is full at 70% of its limit, less up to 40 MB that's
+  kept for a fold. Slow ships share what's left, at up to 1 MB each. If they use it up, the next
+  ship that needs a fold is disconnected, and has to resume when some have finished.
 - The connection closes after `ERR unknown` (not a command, or not one for this caller), `ERR denied`
   (a wrong token), `ERR later` (too many wrong tokens), `ERR down` (the correction may or may not
   have been saved), `ERR full` (too many connections) and `ERR long` (a line over 1 KB, or over

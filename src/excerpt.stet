@@ -43,7 +43,7 @@ pub fn Excerpt.new(state: State, chart_name: Name, span: Span, start: Size) -> E
       and result.has(chart_name, span, start) == (start < result.fold_size)
   }
 
-  // A large fold takes 20 MB. So only one runs at a time, on a heap that's freed when it ends.
+  // A large fold takes 30 MB. So only one runs at a time, on a heap that's freed when it ends.
   made = slots.run_when_free("fold", () => 1, forever, () => tasks.isolated(() => {
     all = fold(state.corrections_between(chart_name, span.first, span.last), span.first)
     updates = if start < all.size { all[start..].first_items(max_excerpt_size) } else { [] }

@@ -19,6 +19,10 @@ pub const max_subscriptions = 1_000
 // bookmarks depend on it, as progress.stet says.
 const max_fold_size = 10_000
 
+// Returns the most memory that a fold of this state can take. The costliest was measured at 3.1 KB
+// for each correction.
+pub fn fold_memory(state: State) -> Int { min(state.correction_count(), max_fold_size) * 4_096 }
+
 pub type Window = Int where 1 <= it <= 1_000
 
 pub data Pace { window: Window, slow_after: Duration }

@@ -1,9 +1,11 @@
 // Serves the shore office's connection. A correction is confirmed only once it's safely on disk.
 import error
+import server/config
 import server/listener
 import server/rules
 import server/saved_state { Database }
 import ./chart { Change, Name }
+import ./feed
 import ./protocol
 import ./rejection { Rejection }
 import ./state { State, database }
@@ -55,6 +57,7 @@ fn publish(chart_name: Name, number: Int, change: Change) {
       and State.publish(_, chart_name, number, change) returned _
   }
 
+  if not has_room_for(chart_name, number) { fail error.new(507, "memory is full") }
   rejection = database.change(rules.no_caller(), (state, tx) => {
     state.publish(chart_name, number, change) catch reason {
       tx.rollback()
@@ -65,4 +68,10 @@ fn publish(chart_name: Name, number: Int, change: Change) {
   })
 
   if rejection is some(reason) { fail reason }
+}
+
+// The store by itself would go on until there was no memory left to fold for a slow ship.
+fn has_room_for(chart_name: Name, number: Int) -> Bool {
+  state = database.state()
+  state.is_published(chart_name, number) or config.has_memory_for_growth(feed.fold_memory(state))
 }

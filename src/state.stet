@@ -90,6 +90,9 @@ pub fn State.latest(self, chart_name: Name) -> Int {
   @corrections.count_under(chart_name)
 }
 
+// Returns how many corrections there are, to all charts.
+pub fn State.correction_count(self) -> Size { @corrections.size() }
+
 pub fn State.is_published(self, chart_name: Name, number: Int) -> Bool {
   claim if @is_valid() { result == (1 <= number <= @log(chart_name).size) }
 

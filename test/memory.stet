@@ -10,7 +10,7 @@ const feature_count = 10_000
 // These make the costliest folds, in which each correction is to a different large feature.
 fn change(number: Int) -> Text {
   if number <= feature_count { return largest_addition(number - 1) }
-  "ALTER {name(number % feature_count)} {number.zero_pad(200)}"
+  "ALTER {name((number - 1) % feature_count)} {number.zero_pad(200)}"
 }
 
 fn as_office<R, E>(f: fn(edit listener.Connection) -> R fails E) -> R {
