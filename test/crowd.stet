@@ -1,24 +1,56 @@
-// Fills all of the built broker's connections. It has 32, since each counts as 1 MB of half its
-// memory.
+// Crowds the built broker with callers that have no token. It has room for 32 connections, since
+// each counts as 1 MB of half its memory.
 import net
+import tasks
 import server/listener
 import ./support/broker { expect_line, next_line, token }
 
+const crowd_size = 50
+
+// Opens a connection, and writes this on it.
+fn call(opening: Str) -> net.Conn {
+  socket = net.connect("127.0.0.1", broker.port())
+  _ = Net.write(socket, opening)
+  socket
+}
+
+fn expect_lines(socket: net.Conn, wanted: [Str]) {
+  var connection = listener.wrap_outgoing(socket.id(), 1m)
+  for line in wanted { expect_line(edit connection, line) }
+}
+
+// Whatever the crowd has sent, the office can publish, and a ship that was there first is served.
+fn check_office_gets_in(number: Int, opening: Str) {
+  ship = call("SHIP\nSUBSCRIBE dover {number - 1}\n")
+  expect_lines(ship, ["OK", "OK dover {number - 1}"])
+  crowd = List.filled_by(crowd_size, _ => call(opening))
+
+  // The listener allows a new caller five seconds for its first line.
+  _ = tasks.sleep(6s)
+  change = "ADD b{number} 51 1 - buoy"
+  expect_lines(call("OFFICE {token}\nPUBLISH dover {number} {change}\n"), [
+    "OK",
+    "OK dover {number}",
+  ])
+  expect_lines(ship, ["DELIVERED dover {number} {number} {change}"])
+  for socket in crowd { Net.close(socket) }
+}
+
+// The crowds have left, and their places are free again.
+fn check_room_for_ships() {
+  ships = List.filled_by(28, _ => call("SHIP\n"))
+  for ship in ships { expect_lines(ship, ["OK"]) }
+  expect_lines(call("SHIP\n"), ["ERR full"])
+  for ship in ships { Net.close(ship) }
+}
+
 fn main() {
   broker.with_broker("64M", "data", () => {
-    var ships = List<net.Conn>()
-    loop {
-      socket = net.connect("127.0.0.1", broker.port())
-      var ship = listener.wrap_outgoing(socket.id(), 1m)
-      ship.send("SHIP\n")
-      if next_line(edit ship) == "ERR full" { break }
-      ships.push(socket)
+    for at, opening in ["", "OFFICE gue", "SHIP\n", "SHIP\nSUBSCRIBE dover 0\nROUTE dov"] {
+      check_office_gets_in(at + 1, opening)
+      _ = tasks.sleep(1s)
     }
 
-    socket = net.connect("127.0.0.1", broker.port())
-    var office = listener.wrap_outgoing(socket.id(), 1m)
-    office.send("OFFICE {token}\nPUBLISH dover 1 ADD b1 51 1 - buoy\n")
-    expect_line(edit office, "OK")
-    expect_line(edit office, "OK dover 1")
+    check_room_for_ships()
   })
 }
