@@ -52,6 +52,7 @@
   (a wrong token), `ERR later` (too many wrong tokens), `ERR down` (the correction may or may not
   have been saved), `ERR full` (too many connections) and `ERR long` (a line over 1 KB, or over
   64 KB from a ship).
+- Ships can't take the last four of the broker's connections, so that the office can get in.
 - Wrong tokens are limited only for public addresses, so a caller on a local or private network, or
   behind a proxy, never gets `ERR later`.
 - A silent office is disconnected after five minutes. A ship may be silent between lines for as long

@@ -3,6 +3,7 @@ import net
 import server/auth_throttle
 import server/config
 import server/listener
+import server/slots
 import ./feed
 import ./office
 import ./protocol
@@ -10,6 +11,9 @@ import ./ship
 import ./state
 
 const max_greeting_size = 1_024
+
+// Anyone may be a ship, and for good, so ships can't have the last of the listener's connections.
+const connections_kept_for_office = 4
 
 pub const options: listener.Options = listener.Options {
   idle_timeout: 5m,
@@ -53,10 +57,19 @@ pub fn handle_connection(
       office.serve(edit connection)
     }
     :ship => {
-      connection.send("OK\n")
-      ship.serve(edit connection, pace)
+      served = slots.try_run(ship_limit(), "", () => {
+        connection.send("OK\n")
+        ship.serve(edit connection, pace)
+      })
+
+      if served is none { fail listener.EndReason.full }
     }
   }
+}
+
+fn ship_limit() -> slots.Limit {
+  max_ships = options.effective_max_connections() - connections_kept_for_office
+  slots.Limit { name: "ships", max_per_key: max(max_ships, 1) }
 }
 
 pub fn send_goodbye(socket: net.Conn, reason: listener.EndReason) {
