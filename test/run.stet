@@ -93,11 +93,40 @@ fn run_resuming_ships(port: net.Port, history: [Text]) {
   })
 }
 
+// A partway bookmark takes a whole fold to check, and anyone may send one. If other callers had to
+// wait out each fold, the office couldn't get more replies than the stranger in the same time.
+fn run_stranger_beside_office(port: net.Port, history: [Text]) {
+  sockets = List.filled_by(2, _ => net.connect("127.0.0.1", port))
+  (stranger_done, office_done) = tasks.all(
+    () => {
+      var stranger = listener.wrap_outgoing(sockets[0].id(), 1m)
+      stranger.send("SHIP\n" + "SUBSCRIBE big 1-10000/99999\n".repeat(300))
+      expect_line(edit stranger, "OK")
+      for _ in 0..300 { expect_line(edit stranger, "ERR bookmark") }
+      Clock.monotonic()
+    },
+    () => {
+      var office = listener.wrap_outgoing(sockets[1].id(), 1m)
+      office.send("OFFICE {token}\n")
+      expect_line(edit office, "OK")
+      for _ in 0..400 {
+        office.send("LATEST big\n")
+        expect_line(edit office, "OK big {history.size}")
+      }
+
+      Clock.monotonic()
+    },
+  )
+
+  if office_done > stranger_done { panic("the office had to wait for the stranger's folds") }
+}
+
 fn main() {
   port = broker.port()
   history = make_history()
   broker.with_broker("2G", "data", () => {
     publish(port, history)
+    run_stranger_beside_office(port, history)
     run_fast_ship(port, history)
     _ = tasks.map_index(slow_ship_count, _ => run_slow_ship(port, history))
     run_resuming_ships(port, history)
