@@ -1,9 +1,17 @@
 # Notes
 
 ## Open questions about the spec
+- **What if the broker's data goes back in time?** It may be restored from a backup, or its file cut
+  short, which the store takes for a crash. If the office then gives the lost numbers to different
+  corrections, a ship that had the old ones is left with a wrong chart, and nobody is told. A
+  checksum of the log in each bookmark would catch that, but would change the protocol.
 - **When is a ship slow?** The spec doesn't say, and TCP's buffers would hide it. So ships
   acknowledge what they get. A ship is slow from the moment that an update has gone unacknowledged
   for two seconds since it was written, until it has caught up. The broker's own delays don't count.
+  So by default a ship that takes over 16 updates a second is never slow, however far behind it is.
+  The length of its queue could count too.
+- **Should a chart later on the route ever get a turn?** Here the route is strict, so a chart that's
+  corrected as fast as the ship can take it holds up all those after it, for as long as that lasts.
 - **Can an alteration change what a feature refers to?** Here it can't. References are given when a
   feature is added, so they can't form a circle. To change them the office removes the feature and
   adds it again, which a slow ship gets as one update.
@@ -11,7 +19,12 @@
   stands, and the newer ones go into the next fold. That can cost one more update for each feature,
   but the ship always arrives at a chart that the office really published, and it can resume from a
   short bookmark.
-- **Who may do what?** Publishing takes a token. Anyone who can reach the broker may subscribe.
+- **Who may do what?** Publishing takes a token. Anyone who can reach the broker may subscribe. So
+  strangers can take all the places for ships, or keep slow ships waiting for their folds, by about
+  10 ms for each of the strangers' connections. Tokens for ships would stop both.
+- **How much memory should be kept for slow ships?** Here it's enough for one fold. A broker that's
+  full of corrections can't also serve as many slow ships as it lets in. That would take fewer
+  connections, or far fewer corrections.
 
 ## Rules that must always hold
 1. My chart ends up exactly as if I had applied every original correction.
@@ -36,7 +49,6 @@
   its latest number is 0.
 - A ship may have 1,000 subscriptions, and as many charts on its route. Both last only as long as
   the connection.
-- The route is strict: a chart that's always behind holds up those after it.
 - A ship starts each connection as a fast one, so it may get one window of corrections unfolded. One
   that resumes partway through a fold gets the rest of that fold, however fast it is.
 - One fold covers at most 10,000 corrections, and a longer queue is sent as several.
