@@ -21,6 +21,8 @@ pub const options: listener.Options = listener.Options {
   read_timeout: 10m,
   write_timeout: 10m,
   shutdown_timeout: 4s,
+  // Folds are the only heavy work, and have their own line. The office mustn't wait behind them.
+  queues_new_callers: false,
   files_per_connection: 0,
   memory_per_connection: 1 << 20,  // Most of this is a slow ship's excerpt of a fold.
 }
