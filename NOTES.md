@@ -1,30 +1,7 @@
 # Notes
 
 ## Open questions about the spec
-- **What if the broker's data goes back in time?** It may be restored from a backup, or its file cut
-  short, which the store takes for a crash. If the office then gives the lost numbers to different
-  corrections, a ship that had the old ones is left with a wrong chart, and nobody is told. A
-  checksum of the log in each bookmark would catch that, but would change the protocol.
-- **When is a ship slow?** The spec doesn't say, and TCP's buffers would hide it. So ships
-  acknowledge what they get. A ship is slow from the moment that an update has gone unacknowledged
-  for two seconds since it was written, until it has caught up. The broker's own delays don't count.
-  So by default a ship that takes over 16 updates a second is never slow, however far behind it is.
-  The length of its queue could count too.
-- **Should a chart later on the route ever get a turn?** Here the route is strict, so a chart that's
-  corrected as fast as the ship can take it holds up all those after it, for as long as that lasts.
-- **Can an alteration change what a feature refers to?** Here it can't. References are given when a
-  feature is added, so they can't form a circle. To change them the office removes the feature and
-  adds it again, which a slow ship gets as one update.
-- **Is a fold that's partly sent folded again with newer corrections?** Here it's finished as it
-  stands, and the newer ones go into the next fold. That can cost one more update for each feature,
-  but the ship always arrives at a chart that the office really published, and it can resume from a
-  short bookmark.
-- **Who may do what?** Publishing takes a token. Anyone who can reach the broker may subscribe. So
-  strangers can take all the places for ships, or keep slow ships waiting for their folds, by about
-  10 ms for each of the strangers' connections. Tokens for ships would stop both.
-- **How much memory should be kept for slow ships?** Here it's enough for one fold. A broker that's
-  full of corrections can't also serve as many slow ships as it lets in. That would take fewer
-  connections, or far fewer corrections.
+None.
 
 ## Rules that must always hold
 1. My chart ends up exactly as if I had applied every original correction.
@@ -37,7 +14,10 @@
    the chart that I need next comes first.
 6. A correction that the office was told is published is never lost, changed or published twice.
 7. Only the office can publish.
-8. A bookmark that I've saved means the same after a new release of the broker.
+8. A bookmark that I've saved, sealed or not, means the same after a new release of the broker.
+9. If I resume from a sealed bookmark, and the corrections behind it aren't the ones that the broker
+   now has, I'm refused and sent nothing for that chart, but for the chance that README.md states.
+10. If they are the same, I'm never told `ERR diverged`.
 
 ## Other rules
 - A name has 1 to 32 ASCII letters, digits, dots, dashes and underscores, and doesn't begin with a
@@ -45,12 +25,25 @@
 - A description has no control characters. Runs of spaces in it become one, and degrees lose their
   trailing zeros.
 - Latitudes run from -90 to 90, and longitudes from -180 to 180.
+- References are given when a feature is added, and `ALTER` leaves them alone. To change them the
+  office removes the feature and adds it again, which a slow ship gets as one update.
+- Anyone who can reach the broker may subscribe, since it's for a trusted network. So strangers can
+  take all the places for ships, or keep slow ships waiting for their folds.
 - A chart needn't be created. A ship may subscribe to one with no corrections yet, and is told that
   its latest number is 0.
 - A ship may have 1,000 subscriptions, and as many charts on its route. Both last only as long as
   the connection.
+- The route is strict. A chart that's corrected as fast as the ship can take it holds up all those
+  after it, for as long as that lasts.
+- A `SUBSCRIBE` gets the first of these refusals that applies: `ERR bad`, as for a malformed seal or
+  a seal on 0, `ERR subscribed`, `ERR many`, `ERR bookmark` if its last number is beyond the log,
+  `ERR diverged`, and `ERR bookmark` if there's no such fold or it hasn't that many updates.
+- A ship is slow from when an update has gone unacknowledged for `--slow-after` since it was
+  written, until it has caught up. The length of its queue doesn't count, nor do the broker's own
+  delays.
 - A ship starts each connection as a fast one, so it may get one window of corrections unfolded. One
   that resumes partway through a fold gets the rest of that fold, however fast it is.
+- A fold that's partly sent is finished as it stands, and newer corrections go into the next one.
 - One fold covers at most 10,000 corrections, and a longer queue is sent as several.
 - If the office removes a feature and uses its name again, a slow ship gets one change for the two.
   Partway through that fold, a feature that referred to the old one may refer to the new one.
@@ -58,7 +51,7 @@
   out by itself.
 - Corrections are kept forever, in memory as well as on disk. When either is full, the office gets
   `ERR down`, and ships are still served. Memory is full at 70% of its limit, less up to 40 MB that's
-  kept for a fold. Slow ships share what's left, at up to 1 MB each. If they use it up, the next
+  kept for one fold. Slow ships share what's left, at up to 1 MB each. If they use it up, the next
   ship that needs a fold is disconnected, and has to resume when some have finished.
 - The connection closes after `ERR unknown` (not a command, or not one for this caller), `ERR denied`
   (a wrong token), `ERR later` (too many wrong tokens), `ERR down` (the correction may or may not
