@@ -710,3 +710,49 @@ test "a ship that acknowledges nothing for an hour stays connected" {
     expect send("ship", "ACK 2") == [first_of_fold, second_of_fold]
   })
 }
+
+// A ship on a socket of its own, which reads only when it's told to.
+data PausingShip { socket: net.Conn, chart: ShipChart, unread: List<u8> = [] }
+
+fn PausingShip.new(take chart: ShipChart) -> PausingShip {
+  socket = net.connect("127.0.0.1", 8090)
+  expect Net.write(socket, "SHIP\nSUBSCRIBE dover {chart.bookmark}\n") is :sent
+  PausingShip { socket, chart }
+}
+
+// Applies each whole line until it has this many corrections. Returns false if it's cut off first.
+fn PausingShip.read_up_to(edit self, count: Size) -> Bool {
+  while @chart.numbers.size < count {
+    if Net.read(@socket, edit @unread, 4_000) is not :ok(_) { return false }
+    end = @unread.find_last('\n') else continue
+    for line in @unread[..end].utf8_lossy().lines() {
+      if not line.starts_with("OK") { @chart.receive(line) }
+    }
+
+    @unread.remove_range(0, end + 1)
+  }
+
+  true
+}
+
+test "a ship is disconnected once a write to it has been blocked for ten minutes, and no sooner" {
+  with_options(["--window", "1000"], () => {
+    // These are one window, and several times what a socket holds.
+    changes = List.filled_by(1_000, i => "ADD b{i} 51 1 - {"d".repeat(200)}")
+    for start in 0..changes.size by 20 {
+      publish("dover", start + 1, changes[start..start + 20].map(change => change[..]))
+    }
+
+    var ship = PausingShip(ShipChart {})
+    expect ship.read_up_to(1)
+    pause = each(9m, 598s, 602s, 11m)
+    wait(pause)
+    expect ship.read_up_to(changes.size) == (pause < 10m)
+    if pause > 10m {
+      ship = PausingShip(ship.chart)
+      expect ship.read_up_to(changes.size)
+    }
+
+    ship.chart.expect_corrected_by(changes)
+  })
+}
