@@ -153,6 +153,7 @@ fn format_numbers(numbers: [Int]) -> Text {
   runs.join(",")
 }
 
+// Seals are made from this text, so any edit to it would have every saved one refused.
 pub fn format_change(change: Change) -> Text {
   name = change.feature
   match change.action {
