@@ -5,6 +5,7 @@ import system
 import tasks
 import server/config
 import server/listener
+import server/rules
 import server/saved_state
 import ./feed
 import ./office
@@ -12,7 +13,7 @@ import ./state { database }
 import ./talk
 
 // The office's requests are the only way to change what's saved. talk.stet says who may make them.
-claim never uses saved_state.Database.change except [office.serve]
+claim never uses saved_state.Database.change except [office.serve, book_seals]
 claim never uses state.State.publish except [office.serve]
 claim never uses office.serve except [talk.handle_connection]
 
@@ -21,6 +22,16 @@ data Options is cli.Cli {
   data: cli.File?,            // the folder that holds the corrections (data by default)
   window: feed.Window = 32,   // how many updates a ship may have unacknowledged
   slow_after: Duration = 2s,  // how long one may go unacknowledged before the ship is slow
+}
+
+// This writes nothing to the disk.
+fn book_seals() {
+  for batch in database.state().batches() {
+    database.change(rules.no_caller(), (loaded, tx) => {
+      tx.allow_when_full()
+      loaded.book_seals(batch)
+    })
+  }
 }
 
 fn run_listener(address: net.Address, office_tokens: config.Tokens, pace: feed.Pace) {
@@ -44,6 +55,7 @@ fn main() {
   pace = feed.Pace { window: options.window, slow_after: options.slow_after }
   data: Path = options.data?.path() else "data"
   with saved_state.Store = database.open_in(data, saved_state.Options {}) {
+    book_seals()
     database.upkeep().run(() => run_listener(options.listen, office_tokens, pace))
   }
 }

@@ -1,5 +1,6 @@
 // A plain model of a chart, written from the spec and the protocol. It works on the text of each
 // change, and shares no code with the broker.
+import sha256
 import sim
 
 data Mark { position: Text, references: List<Text>, description: Text }
@@ -60,6 +61,18 @@ pub fn random_change() -> Text {
 }
 
 fn random_name() -> Text { "f{Sim.below(4)}" }
+
+// Returns the seal of the first of these corrections, then that of the first two, and so on.
+pub fn seals(originals: [Text]) -> List<Text> {
+  var digest = [u8(0); 32], found = List<Text>()
+  for change in originals {
+    digest = sha256.sha256(concat([digest, change]))
+    digits = (digest.be64(0) else panic("a digest has 32 bytes")).to_radix(36, 6)
+    found.push(digits.last_bytes(6))
+  }
+
+  found
+}
 
 // A ship's copy of one chart, and its record of what it has been told.
 pub data ShipChart { chart: Model = Model {}, bookmark: Text = "0", numbers: List<Int> = [] }

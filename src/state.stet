@@ -6,9 +6,17 @@ import server/store
 import ./chart { Change, Correction, Feature, Name }
 import ./meaning { Chart, charted, fits, is_history, is_log, refers_to, slice_is_history }
 import ./rejection { Rejection }
+import ./seal { Digest, Seal }
+import ./seal_book { SealBook }
+
+// A chart with no more corrections than this is left out of the seal book. Its page would take more
+// memory than they do, and its seals are quick to work out.
+const max_unbooked = 8
 
 // A chart's name, and the name of a feature on it.
 type FeatureKey = (Name, Name)
+
+pub type Batch = store.Range<(Name, Int)>
 
 data FeatureIndexes { refers_to: store.Index<FeatureKey> }
 
@@ -27,6 +35,7 @@ pub type State {
   // By chart and number. Each chart's numbers count from 1, with no gaps.
   corrections: store.Table<(Name, Int), Correction> = store.Table(),
   features: store.Table<FeatureKey, Feature, store.InMemory, FeatureIndexes> = store.Table(),
+  seals: SealBook = SealBook(),
 }
 
 pub State is store.Tables
@@ -215,6 +224,7 @@ pub fn State.publish(edit self, chart_name: Name, number: Int, change: Change) {
   }
 
   proof if earlier.is_valid() { stays_valid(earlier, self, chart_name, correction) }
+  @book_seal(chart_name, number)
 }
 
 fn State.check_fits(self, chart_name: Name, change: Change) {
@@ -236,5 +246,35 @@ fn State.check_fits(self, chart_name: Name, change: Change) {
       if @features.count_by(it => it.refers_to, key) > 0 { fail Rejection.referred }
     }
     :replace(_) => panic("the office's requests have no REPLACE")
+  }
+}
+
+// ## Seals
+
+// Returns the seal of a chart's corrections from 1 to `number`, which has to be published.
+pub fn State.seal(self, chart_name: Name, number: Int) -> Seal {
+  if @seals.find(chart_name, number) is some(packed) { return seal.unpack(packed) }
+  var digest = Digest()
+  for at in 0..number {
+    digest = digest.followed_by(@correction(chart_name, at + 1).change)
+  }
+
+  seal.unpack(digest.packed_seal())
+}
+
+// Cuts the corrections into batches that are small enough for one change each.
+pub fn State.batches(self) -> List<Batch> { @corrections.split(:all) }
+
+// The seal book isn't saved, so a state that has just been loaded needs this for each batch in
+// turn.
+pub fn State.book_seals(edit self, batch: Batch) {
+  for (chart_name, number) in @corrections.keys_in(batch) { @book_seal(chart_name, number) }
+}
+
+fn State.book_seal(edit self, chart_name: Name, number: Int) {
+  if number <= max_unbooked { return }
+  booked = if number == max_unbooked + 1 { 0 } else { number - 1 }
+  for at in booked..number {
+    @seals.add(chart_name, at + 1, @correction(chart_name, at + 1).change)
   }
 }

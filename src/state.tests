@@ -1,5 +1,6 @@
 // The rule is proved, but so would a weaker one be. So these break it on purpose.
 import ./chart { Position }
+import ./model
 
 const buoy: Feature = Feature {
   position: Position { latitude: 51, longitude: 1 },
@@ -42,4 +43,27 @@ test "a slice has just its own chart's corrections, in the order of their number
   (first, last) = each((1, 1), (1, 300), (9, 11), (255, 257), (300, 300))
   expect state.corrections_between("dover", first, last).map(it => it.change.feature)
     == List.filled_by(last - first + 1, at => "dover{first + at}")
+}
+
+test "each chart has the model's seals, both as it's published and once it's loaded again" {
+  var state = State()
+  chart_names: List<Name> = ["dove", "dover", "dover2"]
+  count = each(1, 8, 9, 255, 256, 257, 4_000)
+  for number in 1..=count {
+    for chart_name in chart_names {
+      change = Change { feature: "{chart_name}{number}", action: :add(buoy) }
+
+      // Neither a repeat nor a rejected correction leaves a mark.
+      expect state.publish(chart_name, number, Change { ..change, action: :remove }) fails :missing
+      for _ in 0..2 { state.publish(chart_name, number, change) }
+    }
+  }
+
+  var loaded = State { ..copy state, seals: SealBook() }
+  for batch in loaded.batches() { loaded.book_seals(batch) }
+  for chart_name in chart_names {
+    wanted = model.seals(List.filled_by(count, at => "ADD {chart_name}{at + 1} 51 1 - buoy"))
+    expect List.filled_by(count, at => "{state.seal(chart_name, at + 1)}") == wanted
+    expect List.filled_by(count, at => "{loaded.seal(chart_name, at + 1)}") == wanted
+  }
 }
