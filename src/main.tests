@@ -520,6 +520,50 @@ test "a bookmark that no ship can have been given is rejected" {
   })
 }
 
+// ## A restored backup
+
+// Each of a data folder's files, by its path.
+type Backup = Map<Text, List<u8>>
+
+fn take_backup() -> Backup {
+  send_sigterm()
+  backup = scenarios.main_host().edit_disk(disk => copy disk.files)
+  restart()
+  backup
+}
+
+fn restore(backup: Backup) {
+  send_sigterm()
+  scenarios.main_host().edit_disk(disk => { disk.files = backup })
+  restart()
+}
+
+fn restart() {
+  start([])
+  close("office")
+  sign_in("office")
+}
+
+// Publishes the two corrections that both histories of dover begin with, and takes a backup there.
+fn begin_dover() -> Backup {
+  publish("dover", 1, ["ADD b1 51.1 1.3 - red buoy", "ADD w1 51.2 1.5 - wreck"])
+  take_backup()
+}
+
+test "a ship that has a correction which the broker lost and replaced is refused" {
+  with_broker(() => {
+    backup = begin_dover()
+    publish("dover", 3, ["REMOVE w1"])
+    var ship = ShipChart {}
+    follow(edit ship, "before", 0s, 2)
+    expect ship.numbers == [1, 2, 3]
+
+    restore(backup)
+    publish("dover", 3, ["ADD r1 51.3 1.6 - rock", "MOVE b1 51.11 1.3"])
+    expect send("after", "SHIP\nSUBSCRIBE dover {ship.bookmark}") == ["OK", "ERR diverged"]
+  })
+}
+
 // ## Routes
 
 test "charts are sent in the order of the route, and then those that aren't on it" {
