@@ -5,7 +5,7 @@ import tasks
 import server/scenarios {
   checkpoint, close, power_loss, send_sigterm, set_disk_fault, start, wait, write_bytes,
 }
-import ./model { ShipChart }
+import ./model { Model, ShipChart }
 
 with scenarios
 
@@ -561,6 +561,70 @@ test "a ship that has a correction which the broker lost and replaced is refused
     restore(backup)
     publish("dover", 3, ["ADD r1 51.3 1.6 - rock", "MOVE b1 51.11 1.3"])
     expect send("after", "SHIP\nSUBSCRIBE dover {ship.bookmark}") == ["OK", "ERR diverged"]
+  })
+}
+
+// What the office has published to dover.
+data History { changes: List<Text> = [], chart: Model = Model {} }
+
+// Publishes this change, or a drawn one if it doesn't fit.
+fn History.extend(edit self, take wanted: Text) {
+  var change = wanted
+  while not @chart.apply(change) { change = model.random_change() }
+  publish("dover", @changes.size + 1, [change])
+  @changes.push(change)
+}
+
+// Returns the ship as it was after each update, from a blank chart until it had them all.
+fn each_stage(connection: Str, latest: Int, delay: Duration) -> List<ShipChart> {
+  var ship = ShipChart {}, stages = List<ShipChart>()
+  var lines = send(connection, "SHIP\nSUBSCRIBE dover 0")[2..].map(line => copy line)
+  wait(delay)
+  while not lines.is_empty() {
+    for line in lines {
+      ship.receive(line)
+      stages.push(ship)
+    }
+
+    lines = send(connection, "ACK {lines.size}")
+  }
+
+  expect ship.numbers.size == latest
+  stages
+}
+
+test "whatever a restore loses, a ship is let resume exactly when its corrections still stand" {
+  with_broker(() => {
+    simulate(only: [], () => {
+      var first = History {}
+      for _ in 0..Sim.below(10) { first.extend(model.random_change()) }
+      var second = copy first
+      backup = take_backup()
+      for _ in 0..=Sim.below(6) { first.extend(model.random_change()) }
+      ships = each_stage("before", first.changes.size, [0s, 3s][Sim.below(2)])
+
+      // The office mostly publishes what was lost again, but may stop short, or go further.
+      restore(backup)
+      for _ in 0..Sim.below(9) {
+        lost = first.changes.get(second.changes.size) else model.random_change()
+        second.extend(if Sim.below(4) == 0 { model.random_change() } else { lost })
+      }
+
+      if Sim.below(2) == 0 { restart() }
+      for at, saved in ships {
+        last = saved.last_number()
+        request = "SHIP\nSUBSCRIBE dover {saved.bookmark}"
+        if last > second.changes.size {
+          expect send("ship {at}", request) == ["OK", "ERR bookmark"]
+        } else if first.changes[..last] != second.changes[..last] {
+          expect send("ship {at}", request) == ["OK", "ERR diverged"]
+        } else {
+          var ship = copy saved
+          follow(edit ship, "ship {at}", 0s, 10)
+          ship.expect_corrected_by(second.changes)
+        }
+      }
+    })
   })
 }
 

@@ -89,6 +89,12 @@ pub fn ShipChart.receive(edit self, line: Str) {
   if words[0] != "CANCELED" { expect @chart.apply(words[4..].join(" ")) }
 }
 
+// Returns the last number in its bookmark, which is 6 in both "6" and "2-6/1".
+pub fn ShipChart.last_number(self) -> Int {
+  (before_dash, after_dash) = @bookmark.cut('/').0.cut('-')
+  to_number(after_dash else before_dash)
+}
+
 // Expects the ship to have these corrections' effect, and to have been told of each exactly once.
 pub fn ShipChart.expect_corrected_by(self, originals: [Text]) {
   var wanted = Model {}
