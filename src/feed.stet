@@ -10,6 +10,7 @@ import ./progress {
   starts_fold,
 }
 import ./rejection { Rejection }
+import ./seal { Seal }
 import ./state { State }
 import ./update { Bookmark, Span, Update }
 
@@ -27,8 +28,22 @@ pub type Window = Int where 1 <= it <= 1_000
 
 pub data Pace { window: Window, slow_after: Duration }
 
-// An update, and the bookmark that the ship has reached once it has applied it.
-pub data Delivery { chart: Name, bookmark: Bookmark, update: Update }
+// An update, and the bookmark that the ship has reached once it has applied it, with its seal.
+pub data Delivery { chart: Name, bookmark: Bookmark, seal: Seal, update: Update }
+
+fn Delivery.new(
+  state: State,
+  chart_name: Name,
+  bookmark: Bookmark,
+  take update: Update,
+) -> Delivery {
+  Delivery {
+    chart: chart_name,
+    bookmark,
+    seal: state.seal(chart_name, bookmark.last_number()),
+    update,
+  }
+}
 
 data Subscription { chart: Name, bookmark: Bookmark }
 
@@ -106,7 +121,8 @@ pub fn Feed.new(pace: Pace) -> Feed {
 
 // ## What the ship asks for
 
-pub fn Feed.subscribe(edit self, state: State, chart_name: Name, bookmark: Bookmark) {
+// A bookmark with no seal is believed.
+pub fn Feed.subscribe(edit self, state: State, chart_name: Name, bookmark: Bookmark, given: Seal?) {
   claim if (old self).is_in_step(state) { @is_in_step(state) }
   claim every name: Name {
     @bookmark(name)
@@ -124,6 +140,7 @@ pub fn Feed.subscribe(edit self, state: State, chart_name: Name, bookmark: Bookm
 
   if @find(chart_name) is not none { fail Rejection.subscribed }
   if @subscriptions.size >= max_subscriptions { fail Rejection.many }
+  if has_diverged(state, chart_name, bookmark, given) { fail Rejection.diverged }
   if not is_possible(state, chart_name, bookmark) { fail Rejection.bookmark }
   @subscriptions.push(Subscription { chart: chart_name, bookmark })
 }
@@ -172,6 +189,14 @@ pub fn Feed.acknowledge(edit self, count: Size) {
 
 fn Feed.find(self, chart_name: Name) -> Size? {
   @subscriptions.find_where(subscription => subscription.chart == chart_name)
+}
+
+// A bookmark that's beyond the log hasn't, since the office may yet publish what was lost again.
+fn has_diverged(state: State, chart_name: Name, bookmark: Bookmark, given: Seal?) -> Bool {
+  last = bookmark.last_number()
+  given is not none
+    and state.is_published(chart_name, last)
+    and given != state.seal(chart_name, last)
 }
 
 // Returns whether a ship could have been given this bookmark.
@@ -407,14 +432,10 @@ fn Feed.next_for(edit self, state: State, subscription: Subscription) -> Deliver
       last = min(state.latest(chart_name), number + max_fold_size)
       @next_in_fold(state, chart_name, Span { first: number + 1, last }, 0)
     }
-    :complete(number) => Delivery {
-      chart: chart_name,
-      bookmark: :complete(number + 1),
-      update: Update {
-        numbers: [number + 1],
-        change: state.correction(chart_name, number + 1).change,
-      },
-    }
+    :complete(number) => Delivery(state, chart_name, :complete(number + 1), Update {
+      numbers: [number + 1],
+      change: state.correction(chart_name, number + 1).change,
+    })
   }
 }
 
@@ -443,9 +464,9 @@ fn Feed.next_in_fold(
 
   update = current.update(applied)
   if applied + 1 == current.fold_size {
-    return Delivery { chart: chart_name, bookmark: :complete(span.last), update }
+    return Delivery(state, chart_name, :complete(span.last), update)
   }
 
   @excerpt = current
-  Delivery { chart: chart_name, bookmark: :partway(span, applied + 1), update }
+  Delivery(state, chart_name, :partway(span, applied + 1), update)
 }

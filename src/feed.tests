@@ -40,8 +40,8 @@ fn Voyage.reconnect(edit self) {
   @feed.set_route(@route)
   for at, name in chart_names {
     request = protocol.parse_ship_request("SUBSCRIBE {name} {@charts[at].bookmark}")
-    :subscribe(_, bookmark) = request else panic("that's a SUBSCRIBE")
-    @feed.subscribe(@state, name, bookmark)
+    :subscribe(_, bookmark, its_seal) = request else panic("that's a SUBSCRIBE")
+    @feed.subscribe(@state, name, bookmark, its_seal)
   }
 }
 
@@ -69,13 +69,13 @@ fn Voyage.receive_one(edit self) {
   line = protocol.format_delivery(delivery)
   if not @was_ever_late {
     number = @charts[at].numbers.size + 1
-    expect line == "DELIVERED {delivery.chart} {number} {number} {@originals[at][number - 1]}"
+    expect line == model.delivered(delivery.chart, @originals[at][..number])[number - 1]
   }
 
   @charts[at].receive(line)
-  if @charts[at].bookmark.to_int() is some(number) {
-    @charts[at].expect_corrected_by(@originals[at][..number])
-  }
+  behind = @originals[at][..@charts[at].last_number()]
+  expect @charts[at].bookmark.ends_with("~{model.seal_of(behind)}")
+  if not @charts[at].bookmark.has('/') { @charts[at].expect_corrected_by(behind) }
 
   @feed.acknowledge(1)
 }

@@ -214,7 +214,7 @@ test "after a power failure, the charts and their references are as they were" {
     expect send("office", "PUBLISH dover 5 MOVE w1 0 0") == ["ERR missing"]
     publish("dover", 5, ["REMOVE l1", "REMOVE b1", "ADD b1 51 1 - buoy", "ADD l1 52 1 b1 light"])
     expect send("ship", "SHIP\nSUBSCRIBE dover 5-8/1")
-      == ["OK", "OK dover 8", "CANCELED dover 8 6-7"]
+      == ["OK", "OK dover 8", "CANCELED dover 8~1w1ibo 6-7"]
   })
 }
 
@@ -224,13 +224,13 @@ test "a ship gets what it missed and then what's new, for its own charts alone" 
   with_broker(() => {
     publish("dover", 1, ["ADD b1 51 1 - buoy", "MOVE b1 51.5 1"])
     expect send("ship", "SHIP\nSUBSCRIBE dover 1\nSUBSCRIBE calais 0")
-      == ["OK", "OK dover 2", "OK calais 0", "DELIVERED dover 2 2 MOVE b1 51.5 1"]
+      == ["OK", "OK dover 2", "OK calais 0", "DELIVERED dover 2~rtj7r8 2 MOVE b1 51.5 1"]
     expect send("ship", "ACK 1") == []
 
     wait(1h, jumps: 2)
     sign_in("later")
     _ = send("later", "PUBLISH ostend 1 ADD w1 51 3 - wreck\nPUBLISH calais 1 ADD w1 51 2 - wreck")
-    expect receive("ship") == ["DELIVERED calais 1 1 ADD w1 51 2 - wreck"]
+    expect receive("ship") == ["DELIVERED calais 1~yc8xzw 1 ADD w1 51 2 - wreck"]
 
     expect send("ship", "UNSUBSCRIBE dover") == ["OK"]
     expect send("later", "PUBLISH dover 3 REMOVE b1") == ["OK dover 3"]
@@ -241,12 +241,13 @@ test "a ship gets what it missed and then what's new, for its own charts alone" 
 test "a prompt ship gets every correction, even those that undo each other" {
   with_broker(() => {
     expect send("ship", "SHIP\nSUBSCRIBE dover 0") == ["OK", "OK dover 0"]
-    changes = List.filled_by(40, i => if i % 2 == 0 { "ADD b1 51 1 - buoy" } else { "REMOVE b1" })
+    changes: List<Text> =
+      List.filled_by(40, i => if i % 2 == 0 { "ADD b1 51 1 - buoy" } else { "REMOVE b1" })
     publish("dover", 1, changes.map(change => change[..]))
     var lines = receive("ship")
     expect lines.size == 2
     for _ in 0..20 { lines.append(send("ship", "ACK 2")) }
-    expect lines == List.filled_by(40, i => "DELIVERED dover {i + 1} {i + 1} {changes[i]}")
+    expect lines == model.delivered("dover", changes)
   })
 }
 
@@ -257,10 +258,11 @@ test "charts take turns" {
     }
 
     _ = send_in_turn("ship", ["SHIP\nSUBSCRIBE b 0", "SUBSCRIBE a 0"])
-    expect send("ship", "ACK 2") == ["DELIVERED b 3 3 REMOVE x", "DELIVERED a 1 1 ADD x 0 0 - buoy"]
+    expect send("ship", "ACK 2")
+      == ["DELIVERED b 3~vasu3h 3 REMOVE x", "DELIVERED a 1~c6c7aa 1 ADD x 0 0 - buoy"]
     publish("b", 4, ["ADD y 0 0 - wreck", "REMOVE y"])
     expect send("ship", "ACK 2")
-      == ["DELIVERED b 4 4 ADD y 0 0 - wreck", "DELIVERED a 2 2 ALTER x can"]
+      == ["DELIVERED b 4~6ltjpz 4 ADD y 0 0 - wreck", "DELIVERED a 2~cpi7a0 2 ALTER x can"]
   })
 }
 
@@ -302,7 +304,7 @@ test "a ship that has finished sending gets what's ready, and then its connectio
     Net.shutdown(socket)
     var received = List<u8>()
     while Net.read(socket, edit received, 1_000) is :ok(_) {}
-    expect received == "OK\nOK dover 1\nDELIVERED dover 1 1 ADD b1 51 1 - buoy\n"
+    expect received == "OK\nOK dover 1\nDELIVERED dover 1~zinsvk 1 ADD b1 51 1 - buoy\n"
   })
 }
 
@@ -342,9 +344,9 @@ fn fall_behind() {
   expect send("ship", "SHIP\nSUBSCRIBE dover 0").size == 4
 }
 
-const first_of_fold = "FOLDED dover 3-8/1 4,6 MOVE b1 51.2 1"
-const second_of_fold = "DELIVERED dover 3-8/2 5 ADD l1 52 1 b2 light"
-const last_of_fold = "CANCELED dover 8 3,7-8"
+const first_of_fold = "FOLDED dover 3-8/1~tauigh 4,6 MOVE b1 51.2 1"
+const second_of_fold = "DELIVERED dover 3-8/2~tauigh 5 ADD l1 52 1 b2 light"
+const last_of_fold = "CANCELED dover 8~tauigh 3,7-8"
 
 test "a slow ship's queue is folded, while a fast ship gets all of it" {
   with_broker(() => {
@@ -362,7 +364,7 @@ test "a ship that acknowledges within two seconds isn't slow" {
   with_broker(() => {
     fall_behind()
     wait(1700ms)
-    expect send("ship", "ACK 1") == ["DELIVERED dover 3 3 ADD w1 50 1 - wreck"]
+    expect send("ship", "ACK 1") == ["DELIVERED dover 3~px74vy 3 ADD w1 50 1 - wreck"]
   })
 }
 
@@ -372,8 +374,10 @@ test "a ship that acknowledges at once isn't slow because the broker is held up"
     scenarios.main_host().pause(3s)
     expect send("ship", "ACK 2") == []
     wait(3s)
-    expect receive("ship")
-      == ["DELIVERED dover 3 3 ADD w1 50 1 - wreck", "DELIVERED dover 4 4 MOVE b1 51.1 1"]
+    expect receive("ship") == [
+      "DELIVERED dover 3~px74vy 3 ADD w1 50 1 - wreck",
+      "DELIVERED dover 4~1vrvai 4 MOVE b1 51.1 1",
+    ]
   })
 }
 
@@ -405,8 +409,7 @@ test "whenever the broker is held up, and for however long, a prompt ship gets e
         lines.extend(arrived)
       }
 
-      expect lines
-        == List.filled_by(changes.size, i => "DELIVERED dover {i + 1} {i + 1} {changes[i]}")
+      expect lines == model.delivered("dover", changes)
     })
   })
 }
@@ -431,7 +434,7 @@ test "a ship that was late when nothing was waiting gets a fold of what came aft
     _ = send("ship", "SHIP\nSUBSCRIBE dover 0")
     wait(10s)
     publish("dover", 3, ["MOVE b1 1 1", "MOVE b1 2 2"])
-    expect send("ship", "ACK 2") == ["FOLDED dover 4 3-4 MOVE b1 2 2"]
+    expect send("ship", "ACK 2") == ["FOLDED dover 4~lifqon 3-4 MOVE b1 2 2"]
   })
 }
 
@@ -446,7 +449,8 @@ test "a ship on a trickling link is slow, even if a window is more than its sock
     socket = net.connect("127.0.0.1", 8090)
     expect Net.write(socket, "SHIP\nSUBSCRIBE dover 0\n") is :sent
     var received = List<u8>(), acknowledged = 2  // The two replies need no ACK.
-    while not received.contains("dover 3000 ") {
+    end = "dover 3000~{model.seal_of(changes)} "
+    while not received.contains(end) {
       expect Net.read(socket, edit received, 4_000) is :ok(_)
       line_count = received.count(byte => byte == '\n')
       expect Net.write(socket, "ACK 1\n".repeat(line_count - acknowledged)) is :sent
@@ -454,7 +458,7 @@ test "a ship on a trickling link is slow, even if a window is more than its sock
       wait(200ms)
     }
 
-    expect received.contains("CANCELED dover 3000 ") and acknowledged < 1_500
+    expect received.contains("CANCELED {end}") and acknowledged < 1_500
   })
 }
 
@@ -462,9 +466,9 @@ test "--slow-after sets how late a ship may be" {
   with_options(["--slow-after", "1m"], () => {
     fall_behind()
     wait(59s)
-    expect send("ship", "ACK 1") == ["DELIVERED dover 3 3 ADD w1 50 1 - wreck"]
+    expect send("ship", "ACK 1") == ["DELIVERED dover 3~px74vy 3 ADD w1 50 1 - wreck"]
     wait(1s)
-    expect send("ship", "ACK 1") == ["FOLDED dover 4-8/1 4,6 MOVE b1 51.2 1"]
+    expect send("ship", "ACK 1") == ["FOLDED dover 4-8/1~tauigh 4,6 MOVE b1 51.2 1"]
   })
 }
 
@@ -474,11 +478,11 @@ test "a ship is slow until it has caught up, and then gets every correction agai
     wait(2s)
     _ = send("ship", "ACK 2")
     publish("dover", 9, ["MOVE b1 0 0", "MOVE b1 1 1"])
-    expect send("ship", "ACK 2") == [last_of_fold, "FOLDED dover 10 9-10 MOVE b1 1 1"]
+    expect send("ship", "ACK 2") == [last_of_fold, "FOLDED dover 10~misuse 9-10 MOVE b1 1 1"]
 
     publish("dover", 11, ["MOVE b1 0 0", "MOVE b1 1 1"])
     expect send("ship", "ACK 2")
-      == ["DELIVERED dover 11 11 MOVE b1 0 0", "DELIVERED dover 12 12 MOVE b1 1 1"]
+      == ["DELIVERED dover 11~f3t90a 11 MOVE b1 0 0", "DELIVERED dover 12~iwpzul 12 MOVE b1 1 1"]
   })
 }
 
@@ -492,7 +496,7 @@ test "a ship resumes partway through a fold, even after a power failure and more
     power_loss()
     start([])
     expect send_in_turn("ship", ["SHIP\nSUBSCRIBE dover 3-8/1", "ACK 2"])
-      == ["OK", "OK dover 9", second_of_fold, last_of_fold, "DELIVERED dover 9 9 REMOVE l1"]
+      == ["OK", "OK dover 9", second_of_fold, last_of_fold, "DELIVERED dover 9~zfgbo1 9 REMOVE l1"]
   })
 }
 
@@ -649,7 +653,7 @@ test "a ship that subscribes in another order than its route gets the route's fi
     for name in ["calais", "dover"] { publish(name, 1, ["ADD x 0 0 - buoy", "REMOVE x"]) }
     lines = send("ship", "SHIP\nROUTE dover calais\nSUBSCRIBE calais 0\nSUBSCRIBE dover 0")
     expect lines.filter(line => not line.starts_with("OK"))
-      == ["DELIVERED dover 1 1 ADD x 0 0 - buoy", "DELIVERED dover 2 2 REMOVE x"]
+      == ["DELIVERED dover 1~c6c7aa 1 ADD x 0 0 - buoy", "DELIVERED dover 2~gnkqt6 2 REMOVE x"]
   })
 }
 
@@ -691,8 +695,8 @@ test "a change of route interrupts a fold, which goes on afterward" {
     wait(2s)
     expect send("ship", "ACK 1") == [first_of_fold]
     expect send("ship", "ROUTE calais dover\nACK 1")
-      == ["OK", "FOLDED calais 1-3/1 1,3 ADD a 1 1 - buoy"]
-    expect send("ship", "ACK 2") == ["DELIVERED calais 3 2 ADD b 0 0 - buoy", second_of_fold]
+      == ["OK", "FOLDED calais 1-3/1~kubvs3 1,3 ADD a 1 1 - buoy"]
+    expect send("ship", "ACK 2") == ["DELIVERED calais 3~kubvs3 2 ADD b 0 0 - buoy", second_of_fold]
   })
 }
 
@@ -713,7 +717,7 @@ test "an idle ship is woken by a correction to any of its 1,000 charts" {
     _ = send("ship", "SHIP\n{names.map(name => "SUBSCRIBE {name} 0").join("\n")}")
     for name in ["c999", "c0", "c500"] {
       publish(name, 1, ["ADD b1 51 1 - buoy"])
-      expect receive("ship") == ["DELIVERED {name} 1 1 ADD b1 51 1 - buoy"]
+      expect receive("ship") == ["DELIVERED {name} 1~zinsvk 1 ADD b1 51 1 - buoy"]
       expect send("ship", "ACK 1") == []
     }
   })
@@ -782,8 +786,9 @@ test "slow ships that fold different charts at the same time each get their own"
 
     wait(2s)
     replies = simulate(only: [], () => tasks.map(charts, name => send(name, "ACK 2")))
+    seals = ["dle0gx", "cvr3y6", "3zoynu"]
     for at, name in charts {
-      expect replies[at] == ["FOLDED {name} 4 3-4 ADD {name} 1 1 - buoy"]
+      expect replies[at] == ["FOLDED {name} 4~{seals[at]} 3-4 ADD {name} 1 1 - buoy"]
     }
   })
 }
@@ -803,7 +808,7 @@ test "a ship is disconnected once a line of its own has stalled for ten minutes"
   with_broker(() => {
     expect exchange("ship", "SHIP\nSUBSCRIBE dover 0\nROUTE dov") == ["OK", "OK dover 0"]
     publish("dover", 1, ["ADD b1 51 1 - buoy"])
-    expect receive("ship") == ["DELIVERED dover 1 1 ADD b1 51 1 - buoy"]
+    expect receive("ship") == ["DELIVERED dover 1~zinsvk 1 ADD b1 51 1 - buoy"]
     wait(598s)
     expect not write_bytes("ship", "", 200ms).is_closed()
     wait(2s)

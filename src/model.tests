@@ -74,6 +74,14 @@ pub fn seals(originals: [Text]) -> List<Text> {
   found
 }
 
+pub fn seal_of(originals: [Text]) -> Text { seals(originals).last() else panic("0 has no seal") }
+
+// Returns the lines that a prompt ship gets for these corrections.
+pub fn delivered(chart_name: Str, originals: [Text]) -> List<Text> {
+  all = seals(originals)
+  List.filled_by(all.size, i => "DELIVERED {chart_name} {i + 1}~{all[i]} {i + 1} {originals[i]}")
+}
+
 // A ship's copy of one chart, and its record of what it has been told.
 pub data ShipChart { chart: Model = Model {}, bookmark: Text = "0", numbers: List<Int> = [] }
 
@@ -89,9 +97,9 @@ pub fn ShipChart.receive(edit self, line: Str) {
   if words[0] != "CANCELED" { expect @chart.apply(words[4..].join(" ")) }
 }
 
-// Returns the last number in its bookmark, which is 6 in both "6" and "2-6/1".
+// Returns the last number in its bookmark, which is 6 in both "6~k3f09a" and "2-6/1~k3f09a".
 pub fn ShipChart.last_number(self) -> Int {
-  (before_dash, after_dash) = @bookmark.cut('/').0.cut('-')
+  (before_dash, after_dash) = @bookmark.cut('~').0.cut('/').0.cut('-')
   to_number(after_dash else before_dash)
 }
 
@@ -101,7 +109,8 @@ pub fn ShipChart.expect_corrected_by(self, originals: [Text]) {
   for change in originals { expect wanted.apply(change) }
   expect @chart == wanted
   expect @numbers.sorted() == List.filled_by(originals.size, i => i + 1)
-  expect @bookmark == "{originals.size}"
+  expect @bookmark
+    == if originals.is_empty() { "0" } else { "{originals.size}~{seal_of(originals)}" }
 }
 
 fn to_number(text: Str) -> Int { text.to_int() else panic("that isn't a number") }

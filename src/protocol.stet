@@ -5,13 +5,14 @@ import ./chart {
 }
 import ./feed { Delivery }
 import ./rejection { Rejection }
+import ./seal { Seal }
 import ./update { Bookmark, Span }
 
 pub type Greeting = office(token: Text) | ship
 pub type OfficeRequest = publish(chart: Name, number: Int, change: Change) | latest(chart: Name)
 
 pub type ShipRequest =
-  | subscribe(chart: Name, bookmark: Bookmark)
+  | subscribe(chart: Name, bookmark: Bookmark, seal: Seal?)
   | unsubscribe(chart: Name)
   | route(charts: List<Name>)
   | acknowledge(count: Size)
@@ -46,8 +47,10 @@ pub fn parse_office_request(line: [u8]) -> OfficeRequest {
 pub fn parse_ship_request(line: [u8]) -> ShipRequest {
   words = split_words(line)
   match words[..] {
-    ["SUBSCRIBE", chart_name, bookmark] =>
-      :subscribe(parse_name(chart_name), parse_bookmark(bookmark))
+    ["SUBSCRIBE", chart_name, word] => {
+      (bookmark, its_seal) = parse_sealed_bookmark(word)
+      :subscribe(parse_name(chart_name), bookmark, its_seal)
+    }
     ["UNSUBSCRIBE", chart_name] => :unsubscribe(parse_name(chart_name))
     ["ROUTE", ..] => :route(words[1..].map(word => parse_name(word)))
     ["ACK", count] => :acknowledge(parse_positive(count))
@@ -82,6 +85,15 @@ fn parse_positive(word: Str) -> Size {
   number = parse_number(word)
   if number == 0 { fail Rejection.bad }
   number
+}
+
+// Reads a bookmark such as "17~k3f09a". One from an earlier release has no seal, and nor does 0.
+fn parse_sealed_bookmark(word: Str) -> (Bookmark, Seal?) {
+  (before_tilde, after_tilde) = word.cut('~')
+  bookmark = parse_bookmark(before_tilde)
+  seal_text = after_tilde else return (bookmark, none)
+  if bookmark is :complete(0) { fail Rejection.bad }
+  (bookmark, Seal.of(seal_text) else fail Rejection.bad)
 }
 
 // Reads a bookmark such as "17", or "18-40/3" for three updates into the fold of 18 to 40.
@@ -123,10 +135,15 @@ pub fn format_delivery(delivery: Delivery) -> Text {
   claim result.starts_with("DELIVERED ") == (has_change and delivery.update.numbers.size == 1)
   claim result.starts_with("FOLDED ") == (has_change and delivery.update.numbers.size != 1)
 
-  Delivery { chart: chart_name, bookmark, update } = delivery
-  heading = "{chart_name} {format_bookmark(bookmark)} {format_numbers(update.numbers)}"
+  Delivery { chart: chart_name, bookmark, seal: its_seal, update } = delivery
+  heading =
+    "{chart_name} {format_sealed_bookmark(bookmark, its_seal)} {format_numbers(update.numbers)}"
   change = update.change else return "CANCELED {heading}"
   "{if update.numbers.size == 1 { "DELIVERED" } else { "FOLDED" }} {heading} {format_change(change)}"
+}
+
+fn format_sealed_bookmark(bookmark: Bookmark, its_seal: Seal) -> Text {
+  "{format_bookmark(bookmark)}~{its_seal}"
 }
 
 fn format_bookmark(bookmark: Bookmark) -> Text {

@@ -9,6 +9,7 @@ pub type Rejection =
   | dangling      // The feature to add refers to one that isn't on the chart.
   | referred      // Another feature refers to the one to remove.
   | bookmark      // The broker can't have given out that bookmark for the chart.
+  | diverged      // The corrections behind the bookmark aren't those that the broker now has.
   | subscribed    // The ship subscribes to that chart already.
   | unsubscribed  // The ship doesn't subscribe to that chart.
   | many          // That's more charts than one ship may have.

@@ -140,9 +140,9 @@ fn wait_for_input_or_news(edit connection: listener.Connection, ship_feed: Feed)
 
 fn respond(edit ship_feed: Feed, line: [u8]) -> Text {
   match protocol.parse_ship_request(line) {
-    :subscribe(chart_name, bookmark) => {
+    :subscribe(chart_name, bookmark, seal) => {
       state = database.state()
-      ship_feed.subscribe(state, chart_name, bookmark)
+      ship_feed.subscribe(state, chart_name, bookmark, seal)
       "OK {chart_name} {state.latest(chart_name)}\n"
     }
     :unsubscribe(chart_name) => {

@@ -12,3 +12,11 @@ pub data Span { first: Size, last: Size } where 1 <= first <= last
 pub type Bookmark =
   | complete(number: Size)  // Its chart is the office's, as it was after that correction.
   | partway(span: Span, applied: Size)  // It has applied that many of a fold's updates.
+
+// Returns the number of the last correction that the ship's chart depends on.
+pub fn Bookmark.last_number(self) -> Size {
+  match self {
+    :complete(number) => number
+    :partway(span, _) => span.last
+  }
+}

@@ -19,6 +19,8 @@ fn expect_lines(socket: net.Conn, wanted: [Str]) {
   for line in wanted { expect_line(edit connection, line) }
 }
 
+fn addition(number: Int) -> Text { "ADD b{number} 51 1 - buoy" }
+
 // Whatever the crowd has sent, the office can publish, and a ship that was there first is served.
 fn check_office_gets_in(number: Int, opening: Str) {
   ship = call("SHIP\nSUBSCRIBE dover {number - 1}\n")
@@ -27,12 +29,13 @@ fn check_office_gets_in(number: Int, opening: Str) {
 
   // The listener allows a new caller five seconds for its first line.
   _ = tasks.sleep(6s)
-  change = "ADD b{number} 51 1 - buoy"
+  change = addition(number)
   expect_lines(call("OFFICE {token}\nPUBLISH dover {number} {change}\n"), [
     "OK",
     "OK dover {number}",
   ])
-  expect_lines(ship, ["DELIVERED dover {number} {number} {change}"])
+  seal = broker.seals(List.filled_by(number, at => addition(at + 1)))[number - 1]
+  expect_lines(ship, ["DELIVERED dover {number}~{seal} {number} {change}"])
   for socket in crowd { Net.close(socket) }
 }
 

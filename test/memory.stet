@@ -31,6 +31,7 @@ fn publish(edit office: listener.Connection, number: Int) -> Bool {
 
 // Stalls on its first window, and then takes folds until it has all of the log.
 fn run_slow_ship(latest: Int) {
+  seals = broker.seals(List.filled_by(latest, at => change(at + 1)))
   socket = net.connect("127.0.0.1", broker.port())
   var ship = listener.wrap_outgoing(socket.id(), 1m)
   ship.send("SHIP\nSUBSCRIBE big 0\n")
@@ -39,10 +40,11 @@ fn run_slow_ship(latest: Int) {
   for _ in 0..window { _ = next_line(edit ship) }
   _ = tasks.sleep(3s)
   ship.send("ACK {window}\n")
-  expect_line(edit ship, "DELIVERED big 33-{min(latest, 10_032)}/1 33 {change(33)}")
+  last = min(latest, 10_032)
+  expect_line(edit ship, "DELIVERED big 33-{last}/1~{seals[last - 1]} 33 {change(33)}")
   loop {
     ship.send("ACK 1\n")
-    if next_line(edit ship).words().get(2) == "{latest}" { return }
+    if next_line(edit ship).words().get(2) == "{latest}~{seals[latest - 1]}" { return }
   }
 }
 

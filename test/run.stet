@@ -36,46 +36,50 @@ fn subscribe(edit ship: listener.Connection, history: [Text]) {
   expect_line(edit ship, "OK big {history.size}")
 }
 
-fn run_fast_ship(port: net.Port, history: [Text]) {
+fn run_fast_ship(port: net.Port, history: [Text], seals: [Text]) {
   socket = net.connect("127.0.0.1", port)
   var ship = listener.wrap_outgoing(socket.id(), 1m)
   subscribe(edit ship, history)
   for at, change in history {
-    expect_line(edit ship, "DELIVERED big {at + 1} {at + 1} {change}")
+    expect_line(edit ship, "DELIVERED big {at + 1}~{seals[at]} {at + 1} {change}")
     ship.send("ACK 1\n")
   }
 }
 
 // Stalls on its first window. It's then sent a fold of the next 10,000 corrections, and one of the
 // rest. Those of them that add a feature cancel out against their removals.
-fn run_slow_ship(port: net.Port, history: [Text]) {
+fn run_slow_ship(port: net.Port, history: [Text], seals: [Text]) {
   socket = net.connect("127.0.0.1", port)
   var ship = listener.wrap_outgoing(socket.id(), 1m)
   subscribe(edit ship, history)
   for at in 0..window {
-    expect_line(edit ship, "DELIVERED big {at + 1} {at + 1} {history[at]}")
+    expect_line(edit ship, "DELIVERED big {at + 1}~{seals[at]} {at + 1} {history[at]}")
   }
 
   _ = tasks.sleep(3s)
   ship.send("ACK {window}\n")
   for number in 33..=10_032 {
     bookmark = if number == 10_032 { "10032" } else { "33-10032/{number - 32}" }
-    expect_line(edit ship, "DELIVERED big {bookmark} {number} {history[number - 1]}")
+    expect_line(
+      edit ship,
+      "DELIVERED big {bookmark}~{seals[10_031]} {number} {history[number - 1]}",
+    )
     if number % 16 == 0 { ship.send("ACK 16\n") }
   }
 
   for done in 1..=32 {
     number = 10_968 + done
-    expect_line(edit ship, "DELIVERED big 10033-11000/{done} {number} {history[number - 1]}")
+    bookmark = "10033-11000/{done}~{seals[10_999]}"
+    expect_line(edit ship, "DELIVERED big {bookmark} {number} {history[number - 1]}")
     ship.send("ACK 1\n")
   }
 
-  expect_line(edit ship, "CANCELED big 11000 10033-10968")
+  expect_line(edit ship, "CANCELED big 11000~{seals[10_999]} 10033-10968")
 }
 
 // Each ship resumes at the last update of a fold. So many do so at once that they wait seconds for
 // the broker, but they're prompt themselves, and so get the later corrections unchanged.
-fn run_resuming_ships(port: net.Port, history: [Text]) {
+fn run_resuming_ships(port: net.Port, history: [Text], seals: [Text]) {
   sockets = List.filled_by(resuming_ship_count, _ => net.connect("127.0.0.1", port))
   var ships = sockets.map(socket => listener.wrap_outgoing(socket.id(), 1m))
   for edit ship in ships {
@@ -84,10 +88,11 @@ fn run_resuming_ships(port: net.Port, history: [Text]) {
   }
 
   tasks.each(edit ships, (_, ship) => {
-    ship.send("SUBSCRIBE big 33-10032/9999\n")
+    ship.send("SUBSCRIBE big 33-10032/9999~{seals[10_031]}\n")
     expect_line(edit ship, "OK big {history.size}")
     for number in 10_032..10_032 + 3 * window {
-      expect_line(edit ship, "DELIVERED big {number} {number} {history[number - 1]}")
+      bookmark = "{number}~{seals[number - 1]}"
+      expect_line(edit ship, "DELIVERED big {bookmark} {number} {history[number - 1]}")
       ship.send("ACK 1\n")
     }
   })
@@ -124,11 +129,12 @@ fn run_stranger_beside_office(port: net.Port, history: [Text]) {
 fn main() {
   port = broker.port()
   history = make_history()
+  seals = broker.seals(history)
   broker.with_broker("2G", "data", () => {
     publish(port, history)
     run_stranger_beside_office(port, history)
-    run_fast_ship(port, history)
-    _ = tasks.map_index(slow_ship_count, _ => run_slow_ship(port, history))
-    run_resuming_ships(port, history)
+    run_fast_ship(port, history, seals)
+    _ = tasks.map_index(slow_ship_count, _ => run_slow_ship(port, history, seals))
+    run_resuming_ships(port, history, seals)
   })
 }

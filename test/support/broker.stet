@@ -2,6 +2,7 @@
 import exec
 import net
 import settings
+import sha256
 import server/listener
 
 pub const token: Literal = "0123456789abcdef0123456789abcdef"
@@ -43,4 +44,16 @@ pub fn largest_addition(index: Size) -> Text {
   references = List.filled_by(min(index, 8), back => name(index - 1 - back)).join(",")
   position = "-89.123456 -179.123456"
   "ADD {name(index)} {position} {if index == 0 { "-" } else { references }} {"d".repeat(200)}"
+}
+
+// Returns the seal of the first of these corrections, then that of the first two, and so on.
+pub fn seals(history: [Text]) -> List<Text> {
+  var digest = [u8(0); 32], found = List<Text>()
+  for change in history {
+    digest = sha256.sha256(concat([digest, change]))
+    digits = (digest.be64(0) else panic("a digest has 32 bytes")).to_radix(36, 6)
+    found.push(digits.last_bytes(6))
+  }
+
+  found
 }
