@@ -568,6 +568,141 @@ test "a ship that has a correction which the broker lost and replaced is refused
   })
 }
 
+test "a ship is told to wait while the log is short, and to start again once it has diverged" {
+  with_broker(() => {
+    backup = begin_dover()
+    publish("dover", 3, ["REMOVE w1"])
+    expect send_in_turn("before", ["SHIP\nSUBSCRIBE dover 0", "ACK 2"]).last()
+      == "DELIVERED dover 3~dwtn18 3 REMOVE w1"
+
+    restore(backup)
+    expect send("ship", "SHIP\nSUBSCRIBE dover 3~dwtn18") == ["OK", "ERR bookmark"]
+    publish("dover", 3, ["ADD r1 51.3 1.6 - rock", "MOVE b1 51.11 1.3"])
+    expect send("ship", "SUBSCRIBE dover 3~dwtn18") == ["ERR diverged"]
+    lines: List<Text> = [
+      "DELIVERED dover 1~agjxj4 1 ADD b1 51.1 1.3 - red buoy",
+      "DELIVERED dover 2~zuy6av 2 ADD w1 51.2 1.5 - wreck",
+      "DELIVERED dover 3~ujvdsd 3 ADD r1 51.3 1.6 - rock",
+      "DELIVERED dover 4~zq9wa0 4 MOVE b1 51.11 1.3",
+    ]
+    expect send_in_turn("ship", ["SUBSCRIBE dover 0", "ACK 2"]) == ["OK dover 4"] + lines
+
+    // A ship that stopped before the loss carries on, and one with no seal is believed.
+    expect send("earlier", "SHIP\nSUBSCRIBE dover 2~zuy6av") == ["OK", "OK dover 4"] + lines[2..]
+    expect send("unsealed", "SHIP\nSUBSCRIBE dover 3") == ["OK", "OK dover 4", lines[3]]
+  })
+}
+
+test "a ship that's refused one chart is sent nothing of it, and its other charts carry on" {
+  with_broker(() => {
+    _ = begin_dover()
+    expect send("ship", "SHIP\nSUBSCRIBE calais 0\nSUBSCRIBE dover 2~agjxj4")
+      == ["OK", "OK calais 0", "ERR diverged"]
+    publish("dover", 3, ["REMOVE w1"])
+    publish("calais", 1, ["ADD b1 51.1 1.3 - red buoy"])
+    expect receive("ship") == ["DELIVERED calais 1~agjxj4 1 ADD b1 51.1 1.3 - red buoy"]
+    expect send("ship", "UNSUBSCRIBE dover") == ["ERR unsubscribed"]
+    expect send("ship", "SUBSCRIBE calais 1~zuy6av") == ["ERR subscribed"]
+  })
+}
+
+test "a lost correction that's published again has its old seal, however it's spelled" {
+  with_broker(() => {
+    backup = begin_dover()
+    publish("dover", 3, ["MOVE b1 51.11 1.3"])
+    expect send("before", "SHIP\nSUBSCRIBE dover 2").last()
+      == "DELIVERED dover 3~8qgscj 3 MOVE b1 51.11 1.3"
+
+    restore(backup)
+    publish("dover", 3, ["MOVE b1 51.110 1.30"])
+    expect send("after", "SHIP\nSUBSCRIBE dover 3~8qgscj") == ["OK", "OK dover 3"]
+    restart()
+    expect send("later", "SHIP\nSUBSCRIBE dover 3~8qgscj") == ["OK", "OK dover 3"]
+  })
+}
+
+test "the least difference in an earlier correction is noticed" {
+  with_broker(() => {
+    backup = begin_dover()
+    publish("dover", 3, ["ADD l1 51.1 1.3 b1 light", "MOVE b1 51.11 1.3"])
+    expect send("before", "SHIP\nSUBSCRIBE dover 3").last()
+      == "DELIVERED dover 4~ljln9b 4 MOVE b1 51.11 1.3"
+
+    restore(backup)
+    other = each(
+      "ADD l1 51.1 1.3 w1 light",
+      "ADD l2 51.1 1.3 b1 light",
+      "ADD l1 51.100001 1.3 b1 light",
+      "ADD l1 51.1 1.299999 b1 light",
+      "ADD l1 51.1 1.3 b1 night",
+    )
+    publish("dover", 3, [other, "MOVE b1 51.11 1.3"])
+    expect send("after", "SHIP\nSUBSCRIBE dover 4~ljln9b") == ["OK", "ERR diverged"]
+  })
+}
+
+test "a partway bookmark has the seal of its whole fold, which is checked before its count" {
+  with_options(["--window", "1"], () => {
+    backup = begin_dover()
+    publish("dover", 3, ["ADD r1 51.3 1.6 - rock", "ADD r2 51.4 1.7 - rock"])
+    _ = send("ship", "SHIP\nSUBSCRIBE dover 0")
+    wait(2s)
+    expect send_in_turn("ship", ["ACK 1", "ACK 1"]) == [
+      "DELIVERED dover 2-4/1~ky6m5v 2 ADD w1 51.2 1.5 - wreck",
+      "DELIVERED dover 2-4/2~ky6m5v 3 ADD r1 51.3 1.6 - rock",
+    ]
+    expect send("other", "SHIP\nSUBSCRIBE dover 2-4/3~ky6m5v") == ["OK", "ERR bookmark"]
+
+    restore(backup)
+    expect send("after", "SHIP\nSUBSCRIBE dover 2-4/1~ky6m5v") == ["OK", "ERR bookmark"]
+    publish("dover", 3, ["REMOVE w1", "ADD r2 51.4 1.7 - rock"])
+    for bookmark in ["2-4/1", "2-4/2"] {
+      expect send("after", "SUBSCRIBE dover {bookmark}~ky6m5v") == ["ERR diverged"]
+    }
+  })
+}
+
+test "a malformed seal is rejected, and so is a seal on 0" {
+  with_broker(() => {
+    _ = begin_dover()
+    _ = send("ship", "SHIP")
+    for bookmark in [
+      "2~", "2~abc12", "2~abc1234", "2~ABC123", "0~abc123", "00~abc123", "~abc123", "2~~bc123",
+      "2~abc123~abc123", "2~abc1é", "1-2~abc123/1", "1-2/1~", "9~abc",
+    ] {
+      expect send("ship", "SUBSCRIBE dover {bookmark}") == ["ERR bad"]
+    }
+
+    expect send("ship", "SUBSCRIBE dover 2~zuy6av") == ["OK dover 2"]
+  })
+}
+
+// The last release without seals wrote these files, for the first history of the partway test.
+const data_before_seals = embed "../test/support/data-before-seals/"
+
+test "data and bookmarks from before there were seals still work" {
+  with_broker(() => {
+    restore(Map.of(data_before_seals, ((name, bytes)) => ("data/{name}", copy bytes)))
+    expect send("ship", "SHIP\nSUBSCRIBE dover 2-4/2")
+      == ["OK", "OK dover 4", "DELIVERED dover 4~ky6m5v 4 ADD r2 51.4 1.7 - rock"]
+  })
+}
+
+test "a long log has the same seals after a start, even on a full disk" {
+  with_broker(() => {
+    changes = churn(300)
+    for first in 0..changes.size by 20 {
+      publish("dover", first + 1, changes[first..first + 20].map(change => change[..]))
+    }
+
+    send_sigterm()
+    set_disk_fault(:full, optional: true)
+    start([])
+    expect send("ship", "SHIP\nSUBSCRIBE dover 255~{model.seal_of(changes[..255])}")
+      == ["OK", "OK dover 300"] + model.delivered("dover", changes)[255..257]
+  })
+}
+
 // What the office has published to dover.
 data History { changes: List<Text> = [], chart: Model = Model {} }
 

@@ -1,0 +1,2 @@
+
+2638219117 2169 8 2 1563
