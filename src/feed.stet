@@ -6,11 +6,11 @@ part proofs/feed
 import ./chart { Name }
 import ./excerpt { Excerpt, FoldStopped }
 import ./progress {
-  is_next, is_next_in_fold, is_next_unchanged, is_up_to_date, is_within, keeps_a_ship_right,
-  starts_fold,
+  behind, is_diverged, is_next, is_next_in_fold, is_next_unchanged, is_up_to_date, is_within,
+  keeps_a_ship_right, starts_fold,
 }
 import ./rejection { Rejection }
-import ./seal { Seal }
+import ./seal { Seal, seal_of }
 import ./state { State }
 import ./update { Bookmark, Span, Update }
 
@@ -43,6 +43,10 @@ fn Delivery.new(
     seal: state.seal(chart_name, bookmark.last_number()),
     update,
   }
+}
+
+spec fn Delivery.is_sealed_by(self, state: State) -> Bool {
+  @seal == seal_of(behind(state.log(@chart), @bookmark))
 }
 
 data Subscription { chart: Name, bookmark: Bookmark }
@@ -135,7 +139,17 @@ pub fn Feed.subscribe(edit self, state: State, chart_name: Name, bookmark: Bookm
     succeeds
       == ((old self).bookmark(chart_name) is none
         and old @subscriptions.size < max_subscriptions
-        and is_within(state.log(chart_name), bookmark))
+        and is_within(state.log(chart_name), bookmark)
+        and not is_diverged(state.log(chart_name), bookmark, given))
+  }
+
+  // **Another history.** A ship is told that it has diverged exactly when it has, whatever its fold
+  // would be, unless it couldn't have subscribed from anywhere.
+  claim if state.is_valid() {
+    (fails Rejection(:diverged))
+      == ((old self).bookmark(chart_name) is none
+        and old @subscriptions.size < max_subscriptions
+        and is_diverged(state.log(chart_name), bookmark, given))
   }
 
   if @find(chart_name) is not none { fail Rejection.subscribed }
@@ -191,8 +205,12 @@ fn Feed.find(self, chart_name: Name) -> Size? {
   @subscriptions.find_where(subscription => subscription.chart == chart_name)
 }
 
-// A bookmark that's beyond the log hasn't, since the office may yet publish what was lost again.
+// It's false for a bookmark beyond the log, since the office may yet publish what was lost again.
 fn has_diverged(state: State, chart_name: Name, bookmark: Bookmark, given: Seal?) -> Bool {
+  claim if state.is_valid() {
+    result == is_diverged(state.log(chart_name), bookmark, given)
+  }
+
   last = bookmark.last_number()
   given is not none
     and state.is_published(chart_name, last)
@@ -234,6 +252,9 @@ pub fn Feed.next(edit self, state: State, heard_until: MonotonicTime) -> Deliver
     (old self).bookmark(sent.chart) is some(from)
       and is_next(state.log(sent.chart), from, sent.update, sent.bookmark)
   }
+
+  // **Sealed.** Its seal is that of the corrections behind its bookmark.
+  claim if was_in_step and succeeds and result is some(sent) { sent.is_sealed_by(state) }
 
   // **Rules 1 to 3.** Whatever the ship received before, on this connection or another, it's
   // still right once it has applied this.
@@ -416,6 +437,7 @@ fn Feed.next_for(edit self, state: State, subscription: Subscription) -> Deliver
       and subscription.is_behind(state) {
     @has_excerpt_from(state)
       and is_within(log, result.bookmark)
+      and result.is_sealed_by(state)
       and is_next(log, subscription.bookmark, result.update, result.bookmark)
       and (subscription.bookmark is :partway(_, _)
         or if @is_slow {
@@ -454,7 +476,9 @@ fn Feed.next_in_fold(
       and (old self).has_excerpt_from(state)
       and span.last <= log.size
       and span.last - span.first < max_fold_size {
-    @has_excerpt_from(state) and is_next_in_fold(log, span, applied, result.update, result.bookmark)
+    @has_excerpt_from(state)
+      and result.is_sealed_by(state)
+      and is_next_in_fold(log, span, applied, result.update, result.bookmark)
   }
 
   current = match @excerpt.take() {

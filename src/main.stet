@@ -13,6 +13,7 @@ import ./state { database }
 import ./talk
 
 // The office's requests are the only way to change what's saved. talk.stet says who may make them.
+// `book_seals` changes only the seal book, which isn't saved.
 claim never uses saved_state.Database.change except [office.serve, book_seals]
 claim never uses state.State.publish except [office.serve]
 claim never uses office.serve except [talk.handle_connection]

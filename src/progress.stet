@@ -7,6 +7,7 @@ import ./folding { Folding }
 import ./meaning {
   Chart, after_updates, all_fit, blank, can_apply, charted, is_log, times_listed, updated,
 }
+import ./seal { Seal, seal_of }
 import ./update { Bookmark, Span, Update }
 
 // Ships may hold bookmarks for folds this long, so it can't be lowered.
@@ -32,6 +33,27 @@ pub spec fn is_within(log: [Correction], bookmark: Bookmark) -> Bool {
         and applied < folding_of(log, span).size()
     }
   }
+}
+
+// ## Seals
+
+// The corrections that a bookmark counts on, which end at its last number.
+pub spec fn behind(log: [Correction], bookmark: Bookmark) -> [Correction] {
+  log[..min(reach_of(bookmark), log.size)]
+}
+
+spec fn reach_of(bookmark: Bookmark) -> Int {
+  match bookmark {
+    :complete(number) => number
+    :partway(span, _) => span.last
+  }
+}
+
+// The log goes as far as the bookmark does, and has another seal there.
+pub spec fn is_diverged(log: [Correction], bookmark: Bookmark, given: Seal?) -> Bool {
+  given is some(its_seal)
+    and 1 <= reach_of(bookmark) <= log.size
+    and its_seal != seal_of(behind(log, bookmark))
 }
 
 // ## Where a ship is
@@ -158,6 +180,19 @@ pub proof fn outlasts_new_corrections(
 ) {
   require log.is_prefix_of(later), has_reached(log, bookmark, received)
   claim has_reached(later, bookmark, received)
+}
+
+// **A seal covers enough.** Take a ship that was right by one log. By any other that has the same
+// corrections behind its bookmark, it's right too, and hasn't diverged.
+pub proof fn outlasts_a_restore(
+  log: [Correction],
+  other: [Correction],
+  bookmark: Bookmark,
+  received: [Update],
+) {
+  require has_reached(log, bookmark, received), behind(other, bookmark) == behind(log, bookmark)
+  claim has_reached(other, bookmark, received)
+  claim not is_diverged(other, bookmark, seal_of(behind(log, bookmark)))
 }
 
 // This spells out what that means for a ship that has caught up.

@@ -158,6 +158,12 @@ pub proof fn bookmark_reads_back(bookmark: Bookmark) {
   claim parse_bookmark(format_bookmark(bookmark)) == bookmark
 }
 
+pub proof fn sealed_bookmark_reads_back(bookmark: Bookmark, its_seal: Seal) {
+  require bookmark is not :partway(_, 0), bookmark is not :complete(0)
+  claim parse_sealed_bookmark(format_sealed_bookmark(bookmark, its_seal))
+    == (bookmark, some(its_seal))
+}
+
 // Writes each run of consecutive numbers as a range, as in "3,7-9".
 fn format_numbers(numbers: [Int]) -> Text {
   var runs = List<Text>(), start = 0

@@ -3,7 +3,7 @@
 //
 // Ships keep seals, so no release may work them out differently. seal.tests pins them.
 import sha256
-import ./chart { Change }
+import ./chart { Change, Correction }
 import ./protocol
 
 const seal_size = 6
@@ -17,6 +17,17 @@ pub type PackedSeal = u32 where it < seal_count
 // A hash of all of a chart's corrections so far. If each seal were made from the last seal instead,
 // two histories would get another chance to share one at every correction.
 pub type Digest { bytes: [u8; 32] }
+
+// The seal of a log, worked out from its start. Nothing counts but its changes.
+pub spec fn seal_of(log: [Correction]) -> Seal? { unpack((try digest_of(log)).packed_seal()) }
+
+// It's none if the hashing doesn't return, as when memory runs out.
+pub spec fn digest_of(log: [Correction]) -> Digest? {
+  last = log.last() else return Digest()
+  earlier = try digest_of(log[..log.size - 1])
+  if earlier.followed_by(last.change) returns digest { return digest }
+  none
+}
 
 // Returns the digest of a chart with no corrections.
 pub fn Digest.new() -> Digest { Digest { bytes: [0; 32] } }

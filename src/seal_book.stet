@@ -3,8 +3,8 @@
 // None of this is saved. It's worked out again at each start, so data from any release gets the
 // same seals, and opens even on a full disk.
 import server/store
-import ./chart { Change, Name }
-import ./seal { Digest, PackedSeal }
+import ./chart { Change, Correction, Name }
+import ./seal { Digest, PackedSeal, digest_of }
 
 // A row for each seal would take more memory than a small correction does, and a broker that's
 // full couldn't then open its data.
@@ -20,15 +20,60 @@ pub type SealBook {
 
 pub SealBook is store.Tables
 
-pub fn SealBook.new() -> SealBook { SealBook {} }
+// Whatever the book has for this chart is true of this log. It needn't have all of it.
+pub spec fn SealBook.agrees_with(self, chart_name: Name, log: [Correction]) -> Bool {
+  every place: Int {
+    if @pages.row((chart_name, place)) is some(page) { page.is_true_of(log, place * page_size) }
+  }
+}
+
+spec fn Page.is_true_of(self, log: [Correction], start: Int) -> Bool {
+  0 <= start
+    and start + @seals.size <= log.size
+    and @digest == digest_of(log[..start + @seals.size])
+    and every at, packed in @seals { packed == digest_of(log[..start + at + 1])?.packed_seal() }
+}
+
+pub proof fn outlasts_new_corrections(
+  book: SealBook,
+  chart_name: Name,
+  log: [Correction],
+  later: [Correction],
+) {
+  require book.agrees_with(chart_name, log), log.is_prefix_of(later)
+  claim book.agrees_with(chart_name, later)
+}
+
+pub fn SealBook.new() -> SealBook {
+  claim every chart_name: Name {
+    every log: List<Correction> { result.agrees_with(chart_name, log) }
+  }
+
+  SealBook {}
+}
 
 pub fn SealBook.find(self, chart_name: Name, number: Int) -> PackedSeal? {
+  claim every log: List<Correction> {
+    if @agrees_with(chart_name, log) and 1 <= number <= log.size and result is some(packed) {
+      packed == digest_of(log[..number])?.packed_seal()
+    }
+  }
+
   (place, at) = locate(number)
   @pages.read((chart_name, place), page => page.seals[at])
 }
 
 // A chart's corrections have to be added in order.
 pub fn SealBook.add(edit self, chart_name: Name, number: Int, change: Change) {
+  claim every name: Name {
+    every log: List<Correction> {
+      if (old self).agrees_with(name, log)
+          and (name != chart_name or log.get(number - 1)?.change == change) {
+        @agrees_with(name, log)
+      }
+    }
+  }
+
   (place, at) = locate(number)
   page = if number == 1 {
     Page { digest: Digest() }

@@ -6,7 +6,7 @@ import server/store
 import ./chart { Change, Correction, Feature, Name }
 import ./meaning { Chart, charted, fits, is_history, is_log, refers_to, slice_is_history }
 import ./rejection { Rejection }
-import ./seal { Digest, Seal }
+import ./seal { Digest, Seal, digest_of, seal_of }
 import ./seal_book { SealBook }
 
 // A chart with no more corrections than this is left out of the seal book. Its page would take more
@@ -71,7 +71,7 @@ spec fn State.log_up_to(self, chart_name: Name, number: Int) -> [Correction] {
 }
 
 // Each chart's log has no gaps, is one that the office could have published, and leads to the saved
-// features.
+// features and to any seals that are booked.
 pub spec fn State.is_valid(self) -> Bool {
   every chart_name: Name { @holds(chart_name, @log(chart_name)) }
 }
@@ -82,7 +82,12 @@ spec fn State.holds(self, chart_name: Name, log: [Correction]) -> Bool {
     and (every number: Int {
       @corrections.row((chart_name, number)) == log.get(number - 1)
     })
-    and every name: Name { @features.row((chart_name, name)) == charted(log).get(name) }
+    and (every name: Name { @features.row((chart_name, name)) == charted(log).get(name) })
+    and @seals.agrees_with(chart_name, log)
+}
+
+spec fn State.has_logs_of(self, other: State) -> Bool {
+  every chart_name: Name { @log(chart_name) == other.log(chart_name) }
 }
 
 // Since `earlier`, corrections have only been added.
@@ -91,6 +96,17 @@ pub spec fn State.follows(self, earlier: State) -> Bool {
 }
 
 pub proof fn new_state_is_valid() { claim State.new().is_valid() }
+
+// A restart gives back all but the seal book.
+pub proof fn loaded_state_is_valid(saved: State) {
+  spec loaded = State { ..saved, seals: SealBook() }
+
+  require saved.is_valid()
+
+  claim loaded.is_valid() and loaded.has_logs_of(saved)
+
+  keeps_its_logs(saved, loaded)
+}
 
 // Returns the number of a chart's latest correction, or 0 if it has none.
 pub fn State.latest(self, chart_name: Name) -> Int {
@@ -253,9 +269,14 @@ fn State.check_fits(self, chart_name: Name, change: Change) {
 
 // Returns the seal of a chart's corrections from 1 to `number`, which has to be published.
 pub fn State.seal(self, chart_name: Name, number: Int) -> Seal {
+  spec log = @log(chart_name)
+  claim if @is_valid() and 1 <= number <= log.size { result == seal_of(log[..number]) }
+
   if @seals.find(chart_name, number) is some(packed) { return seal.unpack(packed) }
   var digest = Digest()
   for at in 0..number {
+    invariant if @is_valid() and number <= log.size { digest == digest_of(log[..at]) }
+
     digest = digest.followed_by(@correction(chart_name, at + 1).change)
   }
 
@@ -268,13 +289,24 @@ pub fn State.batches(self) -> List<Batch> { @corrections.split(:all) }
 // The seal book isn't saved, so a state that has just been loaded needs this for each batch in
 // turn.
 pub fn State.book_seals(edit self, batch: Batch) {
+  claim identical(self, State { ..old self, seals: @seals })
+  claim if (old self).is_valid() { @is_valid() and @has_logs_of(old self) }
+
   for (chart_name, number) in @corrections.keys_in(batch) { @book_seal(chart_name, number) }
 }
 
 fn State.book_seal(edit self, chart_name: Name, number: Int) {
+  claim identical(self, State { ..old self, seals: @seals })
+  claim if (old self).is_valid() { @is_valid() and @has_logs_of(old self) }
+
   if number <= max_unbooked { return }
   booked = if number == max_unbooked + 1 { 0 } else { number - 1 }
   for at in booked..number {
+    invariant identical(self, State { ..old self, seals: @seals })
+    invariant if (old self).is_valid() { @is_valid() and @has_logs_of(old self) }
+
+    spec earlier = self
     @seals.add(chart_name, at + 1, @correction(chart_name, at + 1).change)
+    proof if earlier.is_valid() { keeps_its_logs(earlier, self) }
   }
 }

@@ -26,6 +26,7 @@ proof fn stays_valid(earlier: State, later: State, chart_name: Name, correction:
   require earlier.is_valid(), was.size < Int.max_value()
   require fits(charted(was), change), change.action is not :replace(_)
   require correction.before == earlier.features.row((chart_name, change.feature))
+  require identical(later.seals, earlier.seals)
   require later.corrections.differs_only_at(earlier.corrections, (chart_name, was.size + 1))
   require later.corrections.row((chart_name, was.size + 1)) == correction
   require later.features.differs_only_at(earlier.features, (chart_name, change.feature))
@@ -40,6 +41,7 @@ proof fn stays_valid(earlier: State, later: State, chart_name: Name, correction:
   claim later.is_valid()
 
   prove earlier.holds(chart_name, was)
+  seal_book.outlasts_new_corrections(earlier.seals, chart_name, was, was + [correction])
   prove later.holds(chart_name, was + [correction])
   holds_just_its_log(later, chart_name, was + [correction])
   prove every other: Name {
@@ -50,6 +52,18 @@ proof fn stays_valid(earlier: State, later: State, chart_name: Name, correction:
     if other != chart_name { later.log(other) == earlier.log(other) }
   } by {
     holds_just_its_log(later, other, earlier.log(other))
+  }
+}
+
+// Only the seal book has changed, and it still agrees with each log.
+proof fn keeps_its_logs(earlier: State, later: State) {
+  require earlier.is_valid(), identical(later, State { ..earlier, seals: later.seals })
+  require every chart_name: Name { later.seals.agrees_with(chart_name, earlier.log(chart_name)) }
+  claim later.has_logs_of(earlier), later.is_valid()
+
+  prove every chart_name: Name { later.holds(chart_name, earlier.log(chart_name)) }
+  prove every chart_name: Name { later.log(chart_name) == earlier.log(chart_name) } by {
+    holds_just_its_log(later, chart_name, earlier.log(chart_name))
   }
 }
 
