@@ -703,6 +703,45 @@ test "a long log has the same seals after a start, even on a full disk" {
   })
 }
 
+// The proofs assume that the seal book is rolled back along with a correction that isn't saved.
+test "whatever fails while two desks race for a number, the seals are those of what was saved" {
+  with_broker(() => {
+    var changes = churn(10)
+    publish("dover", 1, changes.map(change => change[..]))
+    for desk in ["a", "b"] { sign_in(desk) }
+    _ = simulate(() => {
+      tasks.map(["a", "b"], desk => send(desk, "PUBLISH dover 11 ADD {desk} 51 1 - buoy"))
+    })
+
+    // One of the three has the number by now, and repeating that one is harmless.
+    sign_in("after")
+    for name in ["c", "a", "b"] {
+      change = "ADD {name} 51 1 - buoy"
+      if send("after", "PUBLISH dover 11 {change}") == ["OK dover 11"] { changes.push(change) }
+    }
+
+    expect send("after", "PUBLISH dover 12 ADD d 51 1 - buoy") == ["OK dover 12"]
+    changes.push("ADD d 51 1 - buoy")
+    expect send("ship", "SHIP\nSUBSCRIBE dover 10")
+      == ["OK", "OK dover 12"] + model.delivered("dover", changes)[10..]
+  })
+}
+
+test "a correction that couldn't be saved leaves no mark on the seals" {
+  with_broker(() => {
+    changes = churn(each(8, 10))
+    publish("dover", 1, changes.map(change => change[..]))
+    number = changes.size + 1
+    set_disk_fault(:full)
+    expect send("office", "PUBLISH dover {number} ADD lost 51 1 - buoy") == ["ERR down"]
+    set_disk_fault(:ok)
+    sign_in("office")
+    publish("dover", number, ["ADD kept 51 1 - buoy"])
+    expect send("ship", "SHIP\nSUBSCRIBE dover {changes.size}").last()
+      == model.delivered("dover", changes + ["ADD kept 51 1 - buoy"]).last()
+  })
+}
+
 // What the office has published to dover.
 data History { changes: List<Text> = [], chart: Model = Model {} }
 

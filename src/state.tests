@@ -65,5 +65,10 @@ test "each chart has the model's seals, both as it's published and once it's loa
     wanted = model.seals(List.filled_by(count, at => "ADD {chart_name}{at + 1} 51 1 - buoy"))
     expect List.filled_by(count, at => "{state.seal(chart_name, at + 1)}") == wanted
     expect List.filled_by(count, at => "{loaded.seal(chart_name, at + 1)}") == wanted
+
+    // A seal that isn't in the book is just as right, but takes a walk through the log.
+    for book in [copy state.seals, copy loaded.seals] {
+      expect (book.find(chart_name, count) is none) == (count <= max_unbooked)
+    }
   }
 }
