@@ -53,6 +53,9 @@ None.
   `ERR down`, and ships are still served. Memory is full at 70% of its limit, less up to 40 MB that's
   kept for one fold. Slow ships share what's left, at up to 1 MB each. If they use it up, the next
   ship that needs a fold is disconnected, and has to resume when some have finished.
+- Seals take about 5 bytes of memory for each correction, and about 160 more for each chart of over
+  eight. If an earlier release filled most of a large memory limit with very small corrections, the
+  limit may have to be raised before the broker will start.
 - The connection closes after `ERR unknown` (not a command, or not one for this caller), `ERR denied`
   (a wrong token), `ERR later` (too many wrong tokens), `ERR down` (the correction may or may not
   have been saved), `ERR full` (too many connections) and `ERR long` (a line over 1 KB, or over
