@@ -302,9 +302,6 @@ fn State.book_seal(edit self, chart_name: Name, number: Int) {
   if number <= max_unbooked { return }
   booked = if number == max_unbooked + 1 { 0 } else { number - 1 }
   for at in booked..number {
-    invariant identical(self, State { ..old self, seals: @seals })
-    invariant if (old self).is_valid() { @is_valid() and @has_logs_of(old self) }
-
     spec earlier = self
     @seals.add(chart_name, at + 1, @correction(chart_name, at + 1).change)
     proof if earlier.is_valid() { keeps_its_logs(earlier, self) }

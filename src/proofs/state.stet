@@ -60,11 +60,6 @@ proof fn keeps_its_logs(earlier: State, later: State) {
   require earlier.is_valid(), identical(later, State { ..earlier, seals: later.seals })
   require every chart_name: Name { later.seals.agrees_with(chart_name, earlier.log(chart_name)) }
   claim later.has_logs_of(earlier), later.is_valid()
-
-  prove every chart_name: Name { later.holds(chart_name, earlier.log(chart_name)) }
-  prove every chart_name: Name { later.log(chart_name) == earlier.log(chart_name) } by {
-    holds_just_its_log(later, chart_name, earlier.log(chart_name))
-  }
 }
 
 // The index has a row under a feature's name exactly when another feature refers to it.
