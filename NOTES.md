@@ -1,7 +1,10 @@
 # Notes
 
 ## Open questions about the spec
-None.
+- **Does a broker that was already full have to open under the same memory limit?** It may not, if
+  what filled it was millions of very small corrections, whose seals add up to a sixth, or a vast
+  number of short charts. It then stops at the start with "memory is full" until the limit is
+  raised, which the office needs anyway. Keeping fewer seals would avoid that, but slow every ship.
 
 ## Rules that must always hold
 1. My chart ends up exactly as if I had applied every original correction.
@@ -54,8 +57,7 @@ None.
   kept for one fold. Slow ships share what's left, at up to 1 MB each. If they use it up, the next
   ship that needs a fold is disconnected, and has to resume when some have finished.
 - Seals take about 5 bytes of memory for each correction, and about 160 more for each chart of over
-  eight. If an earlier release filled most of a large memory limit with very small corrections, the
-  limit may have to be raised before the broker will start.
+  eight.
 - The connection closes after `ERR unknown` (not a command, or not one for this caller), `ERR denied`
   (a wrong token), `ERR later` (too many wrong tokens), `ERR down` (the correction may or may not
   have been saved), `ERR full` (too many connections) and `ERR long` (a line over 1 KB, or over
