@@ -1,10 +1,8 @@
 # Notes
 
 ## Open questions about the spec
-- **Does a broker that was already full have to open under the same memory limit?** It may not, if
-  what filled it was millions of very small corrections, whose seals add up to a sixth, or a vast
-  number of short charts. It then stops at the start with "memory is full" until the limit is
-  raised, which the office needs anyway. Keeping fewer seals would avoid that, but slow every ship.
+- **May a chart off the route pass a held one, if it had nothing waiting when that one was held?**
+  It may not. The ticket says that a held chart keeps its turn, so that turn lasts until it goes.
 
 ## Rules that must always hold
 1. My chart ends up exactly as if I had applied every original correction.
@@ -12,15 +10,22 @@
    another on my chart still refers to it.
 3. Every correction number is accounted for to me exactly once, as delivered, folded in or canceled
    out, even if my link drops.
-4. While I keep up, I get every correction, unchanged and in order.
+4. While I keep up and don't ask for folds, I get every correction, unchanged and in order.
 5. When I fall behind, what I'm sent is never more updates than the corrections it stands for, and
-   the chart that I need next comes first.
+   the chart that I need next comes first. The only exception is that while that chart is held, the
+   folds that I've already paid for are finished.
 6. A correction that the office was told is published is never lost, changed or published twice.
 7. Only the office can publish.
 8. A bookmark that I've saved, sealed or not, means the same after a new release of the broker.
 9. If I resume from a sealed bookmark, and the corrections behind it aren't the ones that the broker
    now has, I'm refused and sent nothing for that chart, but for the chance that README.md states.
 10. If they are the same, I'm never told `ERR diverged`.
+11. If I ask for folds and nothing is published meanwhile, a chart takes exactly the updates and
+    bytes that I was quoted.
+12. I'm never sent more bytes of updates than I allowed.
+13. A fold begun under my allowance is never left unfinished for lack of it, unless I change that
+    allowance.
+14. Starting the broker alters no correction or feature.
 
 ## Other rules
 - A name has 1 to 32 ASCII letters, digits, dots, dashes and underscores, and doesn't begin with a
@@ -40,14 +45,22 @@
   after it, for as long as that lasts.
 - A `SUBSCRIBE` gets the first of these refusals that applies: `ERR bad`, as for a malformed seal or
   a seal on 0, `ERR subscribed`, `ERR many`, `ERR bookmark` if its last number is beyond the log,
-  `ERR diverged`, and `ERR bookmark` if there's no such fold or it hasn't that many updates.
+  `ERR diverged`, and `ERR bookmark` if there's no such fold or it hasn't that many updates. A
+  `QUOTE` gets the same, but never `ERR subscribed` or `ERR many`.
+- A quote is of the log as it stood when the broker began on it. Until it's answered, that ship gets
+  no other reply or update.
 - A ship is slow from when an update has gone unacknowledged for `--slow-after` since it was
   written, until it has caught up. The length of its queue doesn't count, nor do the broker's own
-  delays.
-- A ship starts each connection as a fast one, so it may get one window of corrections unfolded. One
-  that resumes partway through a fold gets the rest of that fold, however fast it is.
+  delays. It's timed while it asks for folds too, and it hasn't caught up while a chart is held.
+- A ship starts each connection as a fast one, so it may get one window of corrections unfolded,
+  unless it sends `FOLD` first. One that resumes partway through a fold gets the rest of that fold,
+  however fast it is.
 - A fold that's partly sent is finished as it stands, and newer corrections go into the next one.
 - One fold covers at most 10,000 corrections, and a longer queue is sent as several.
+- A fold that's held hasn't been begun, so it takes in newer corrections, and follows a new `FOLD`.
+  The size in its `HELD` line may then be out of date, and `QUOTE` or another `ALLOW` gives a new one.
+- Subscribing to a chart again doesn't have it named in a second `HELD`. Only a new `ALLOW` does, even
+  one for the same number of bytes.
 - If the office removes a feature and uses its name again, a slow ship gets one change for the two.
   Partway through that fold, a feature that referred to the old one may refer to the new one.
 - A correction that changes nothing, such as a move to the same position, is accepted. It may cancel
@@ -57,7 +70,8 @@
   kept for one fold. Slow ships share what's left, at up to 1 MB each. If they use it up, the next
   ship that needs a fold is disconnected, and has to resume when some have finished.
 - Seals take about 5 bytes of memory for each correction, and about 160 more for each chart of over
-  eight.
+  eight. So a broker that was full before there were seals may stop at the start with "memory is
+  full", until its limit is raised.
 - The connection closes after `ERR unknown` (not a command, or not one for this caller), `ERR denied`
   (a wrong token), `ERR later` (too many wrong tokens), `ERR down` (the correction may or may not
   have been saved), `ERR full` (too many connections) and `ERR long` (a line over 1 KB, or over
