@@ -13,7 +13,7 @@ import ./state { database }
 import ./talk
 
 // The office's requests are the only way to change what's saved. talk.stet says who may make them.
-// `book_seals` changes only the seal book, which isn't saved.
+// `book_seals` is let off here because its own claim says that it changes nothing that's saved.
 claim never uses saved_state.Database.change except [office.serve, book_seals]
 claim never uses state.State.publish except [office.serve]
 claim never uses office.serve except [talk.handle_connection]
@@ -27,6 +27,9 @@ data Options is cli.Cli {
 
 // This writes nothing to the disk.
 fn book_seals() {
+  // **Starting alters no correction or feature.** The store passes every change to the rules.
+  claim before state.State.rules(before, after, _) { after.has_saved_data_of(before) }
+
   for batch in database.state().batches() {
     database.change(rules.no_caller(), (loaded, tx) => {
       tx.allow_when_full()

@@ -90,6 +90,11 @@ spec fn State.has_logs_of(self, other: State) -> Bool {
   every chart_name: Name { @log(chart_name) == other.log(chart_name) }
 }
 
+// Every correction and feature is the same. Only the seal book, which isn't saved, may differ.
+pub spec fn State.has_saved_data_of(self, other: State) -> Bool {
+  identical(self, State { ..other, seals: @seals })
+}
+
 // Since `earlier`, corrections have only been added.
 pub spec fn State.follows(self, earlier: State) -> Bool {
   every chart_name: Name { earlier.log(chart_name).is_prefix_of(@log(chart_name)) }
