@@ -20,6 +20,9 @@ pub const max_subscriptions = 1_000
 // bookmarks depend on it, as progress.stet says.
 const max_fold_size = 10_000
 
+// How many corrections a fold may cover.
+pub type FoldLimit = Int where 1 <= it <= max_fold_size
+
 // Returns the most memory that a fold of this state can take. The costliest was measured at 3.1 KB
 // for each correction.
 pub fn fold_memory(state: State) -> Int { min(state.correction_count(), max_fold_size) * 4_096 }
@@ -58,6 +61,7 @@ pub type Feed {
   unacknowledged: Deque<MonotonicTime> = Deque(),  // When each of those updates was written.
   unwritten: Size = 0,  // How many more have been given out since `mark_written`.
   is_slow: Bool = false,
+  asked_folds: FoldLimit? = none,  // It's none while the ship's acknowledgments decide.
   excerpt: Excerpt? = none,
 }
   claim has_no_repeats(@subscriptions)
@@ -68,6 +72,7 @@ pub type Feed {
     @unacknowledged.items() == (old @unacknowledged).items()
   }
   claim every pub method except [set_route] { identical(@route, old @route) }
+  claim every pub method except [ask_for_folds] { @asked_folds == old @asked_folds }
   claim every method { @pace == old @pace }
 
 // Where the ship will be on a chart once it has applied all that it was sent, if it subscribes.
@@ -119,6 +124,7 @@ pub fn Feed.new(pace: Pace) -> Feed {
   }
 
   claim result.pace == pace and not result.is_slow and result.outstanding() == 0
+  claim result.asked_folds is none
 
   Feed { pace }
 }
@@ -187,6 +193,13 @@ pub fn Feed.set_route(edit self, charts: [Name]) {
 
     if not @route.has(chart_name) { @route[chart_name] = place }
   }
+}
+
+// With none, the ship's acknowledgments decide again.
+pub fn Feed.ask_for_folds(edit self, limit: FoldLimit?) {
+  claim identical(self, Feed { ..old self, asked_folds: limit })
+
+  @asked_folds = limit
 }
 
 pub fn Feed.acknowledge(edit self, count: Size) {
@@ -265,15 +278,17 @@ pub fn Feed.next(edit self, state: State, heard_until: MonotonicTime) -> Deliver
     keeps_a_ship_right(state.log(sent.chart), from, sent.update, sent.bookmark)
   }
 
-  // **Keeping up.** Between folds, a ship that isn't slow gets the next correction unchanged, and
-  // a slow one gets a fold.
+  // **Keeping up.** Between folds, a ship that asks for them gets one of the length that it asked
+  // for. Any other gets a fold if it's slow, and otherwise the next correction unchanged.
   claim if was_in_step
       and succeeds
       and result is some(sent)
       and (old self).bookmark(sent.chart) is some(from)
       and from is :complete(_) {
-    if (old self).is_slow_at(heard_until) {
-      starts_fold(state.log(sent.chart), from, sent.update, sent.bookmark)
+    if @asked_folds is some(count) {
+      starts_fold(state.log(sent.chart), from, count, sent.update, sent.bookmark)
+    } else if (old self).is_slow_at(heard_until) {
+      starts_fold(state.log(sent.chart), from, max_fold_size, sent.update, sent.bookmark)
     } else {
       is_next_unchanged(state.log(sent.chart), from, sent.update, sent.bookmark)
     }
@@ -380,6 +395,11 @@ fn Feed.time_left(self, now: MonotonicTime) -> Duration? {
   @pace.slow_after - (now - try @unacknowledged.first())
 }
 
+// Returns how many corrections a new fold may cover, or none if the ship gets them unfolded.
+fn Feed.fold_limit(self) -> FoldLimit? {
+  @asked_folds else if @is_slow { max_fold_size } else { none }
+}
+
 fn Feed.has_room(self) -> Bool { @unacknowledged.size + @unwritten < @pace.window }
 
 // Finds the chart that's needed soonest among those that are behind. Charts that aren't on the
@@ -440,8 +460,8 @@ fn Feed.next_for(edit self, state: State, subscription: Subscription) -> Deliver
       and result.is_sealed_by(state)
       and is_next(log, subscription.bookmark, result.update, result.bookmark)
       and (subscription.bookmark is :partway(_, _)
-        or if @is_slow {
-          starts_fold(log, subscription.bookmark, result.update, result.bookmark)
+        or if @fold_limit() is some(count) {
+          starts_fold(log, subscription.bookmark, count, result.update, result.bookmark)
         } else {
           is_next_unchanged(log, subscription.bookmark, result.update, result.bookmark)
         })
@@ -450,8 +470,8 @@ fn Feed.next_for(edit self, state: State, subscription: Subscription) -> Deliver
   chart_name = subscription.chart
   match subscription.bookmark {
     :partway(span, applied) => @next_in_fold(state, chart_name, span, applied)
-    :complete(number) if @is_slow => {
-      last = min(state.latest(chart_name), number + max_fold_size)
+    :complete(number) if @fold_limit() is some(limit) => {
+      last = min(state.latest(chart_name), number + limit)
       @next_in_fold(state, chart_name, Span { first: number + 1, last }, 0)
     }
     :complete(number) => Delivery(state, chart_name, :complete(number + 1), Update {

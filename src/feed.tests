@@ -15,7 +15,7 @@ data Voyage {
   feed: Feed,
   route: List<Name> = [],
   in_flight: Deque<Delivery> = Deque(),
-  was_ever_late: Bool = false,
+  may_be_folded: Bool = false,  // The ship has been late, or has asked for folds.
 }
 
 fn Voyage.new(window: Window) -> Voyage {
@@ -67,7 +67,7 @@ fn Voyage.receive_one(edit self) {
   delivery = @in_flight.pop_front() else return
   at = index_of(delivery.chart)
   line = protocol.format_delivery(delivery)
-  if not @was_ever_late {
+  if not @may_be_folded {
     number = @charts[at].numbers.size + 1
     expect line == model.delivered(delivery.chart, @originals[at][..number])[number - 1]
   }
@@ -82,7 +82,12 @@ fn Voyage.receive_one(edit self) {
 
 fn Voyage.stall(edit self) {
   _ = tasks.sleep(3s)
-  if not @in_flight.is_empty() { @was_ever_late = true }
+  if not @in_flight.is_empty() { @may_be_folded = true }
+}
+
+fn Voyage.ask_for_folds(edit self, limit: FoldLimit?) {
+  @feed.ask_for_folds(limit)
+  if limit is not none { @may_be_folded = true }
 }
 
 // Returns the number of updates that it took.
@@ -104,8 +109,9 @@ fn index_of(name: Name) -> Size { chart_names.find(name) else panic("there's no 
 test "through stalls, dropped links and changes of route, a ship ends up with the office's charts" {
   simulate(only: [], () => {
     var voyage = Voyage(1 + Sim.below(3))
+    kinds_of_step = 12 + Sim.below(2)  // Half of the ships never ask for folds.
     for _ in 0..150 {
-      match Sim.below(12) {
+      match Sim.below(kinds_of_step) {
         0..=2 => {
           at = Sim.below(3)
           for _ in 0..10 { voyage.publish(at, model.random_change()) }
@@ -116,6 +122,7 @@ test "through stalls, dropped links and changes of route, a ship ends up with th
           voyage.route = List.filled_by(Sim.below(4), _ => chart_names[Sim.below(3)])
           voyage.feed.set_route(voyage.route)
         }
+        12 => voyage.ask_for_folds(FoldLimit.of(Sim.below(8)))
         else => voyage.receive_one()
       }
 

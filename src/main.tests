@@ -897,6 +897,94 @@ test "an idle ship is woken by a correction to any of its 1,000 charts" {
   })
 }
 
+// ## Asking for folds
+
+// README.md's example.
+const dover: List<Text> = [
+  "ADD varne 51.02 1.4 - light vessel",
+  "ADD b1 51.1 1.3 - red buoy",
+  "ADD l1 51.11 1.3 b1 light Fl.R.4s",
+  "ADD w1 51.2 1.5 - wreck",
+  "MOVE b1 51.11 1.3",
+  "REMOVE w1",
+]
+
+const whole_fold: List<Text> = [
+  "DELIVERED dover 1-6/1~i9t4so 1 ADD varne 51.02 1.4 - light vessel",
+  "FOLDED dover 1-6/2~i9t4so 2,5 ADD b1 51.11 1.3 - red buoy",
+  "DELIVERED dover 1-6/3~i9t4so 3 ADD l1 51.11 1.3 b1 light Fl.R.4s",
+  "CANCELED dover 6~i9t4so 4,6",
+]
+
+const two_moves = "FOLDED dover 8~6tt60v 7-8 MOVE b1 51.13 1.3"
+
+// Starts a broker that has dover's six corrections, and greets it on the connection named "ship".
+fn with_dover(window: Int, scenario: fn()) {
+  with_options(["--window", "{window}"], () => {
+    publish("dover", 1, dover.map(change => change[..]))
+    expect send("ship", "SHIP") == ["OK"]
+    scenario()
+  })
+}
+
+fn bookmark_of(line: Str) -> Text { line.words().list()[2] }
+
+test "a prompt ship gets folds of the length that it asks for, until it turns them off" {
+  with_dover(32, () => {
+    expect send("ship", "FOLD 10000\nSUBSCRIBE dover 0") == ["OK", "OK dover 6"] + whole_fold
+
+    lines = send("short", "SHIP\nFOLD 3\nSUBSCRIBE dover 0")[3..]
+    expect lines.map(line => bookmark_of(line))
+      == ["1-3/1~s68yz0", "1-3/2~s68yz0", "3~s68yz0", "4-6/1~i9t4so", "6~i9t4so"]
+    expect lines.sum(line => line.size + 1) == 262
+
+    expect send("off", "SHIP\nFOLD 3\nFOLD OFF\nSUBSCRIBE dover 0")
+      == ["OK", "OK", "OK", "OK dover 6"] + model.delivered("dover", dover)
+  })
+}
+
+test "a ship that asks for folds still gets them once it has caught up" {
+  with_dover(1, () => {
+    expect send("ship", "FOLD 10000\nSUBSCRIBE dover 5~m1egrz")
+      == ["OK", "OK dover 6", "DELIVERED dover 6~i9t4so 6 REMOVE w1"]
+    publish("dover", 7, ["MOVE b1 51.12 1.3", "MOVE b1 51.13 1.3"])
+    expect send("ship", "ACK 1") == [two_moves]
+  })
+}
+
+test "a partly sent fold is finished as it stands, whatever the ship asks for next" {
+  with_dover(1, () => {
+    expect send("ship", "FOLD 10000\nSUBSCRIBE dover 0").last() == whole_fold[0]
+    publish("dover", 7, ["MOVE b1 51.12 1.3", "MOVE b1 51.13 1.3"])
+    expect send("ship", each("FOLD 1", "FOLD OFF")) == ["OK"]
+    expect send_in_turn("ship", ["ACK 1", "ACK 1", "ACK 1"]) == whole_fold[1..]
+    expect send("ship", "ACK 1").map(line => bookmark_of(line).cut('~').0 == "7") == [true]
+  })
+}
+
+test "a slow ship's folds are as short as it asks, and after FOLD OFF it's still slow" {
+  with_dover(1, () => {
+    _ = send("ship", "FOLD 1\nSUBSCRIBE dover 0")
+    wait(2s)
+    expect send("ship", "ACK 1") == model.delivered("dover", dover)[1..2]
+    expect send("ship", "FOLD OFF\nACK 1")
+      == ["OK", "DELIVERED dover 3-6/1~i9t4so 3 ADD l1 51.11 1.3 b1 light Fl.R.4s"]
+  })
+}
+
+test "a malformed FOLD changes nothing" {
+  with_dover(32, () => {
+    expect send("ship", "FOLD 6") == ["OK"]
+    for request in [
+      "FOLD", "FOLD 0", "FOLD 10001", "FOLD -1", "FOLD off", "FOLD 1 1", "FOLD OFF 1",
+    ] {
+      expect send("ship", request) == ["ERR bad"]
+    }
+
+    expect send("ship", "SUBSCRIBE dover 0") == ["OK dover 6"] + whole_fold
+  })
+}
+
 // ## Everyone at once
 
 const history: List<Text> = [

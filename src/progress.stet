@@ -130,16 +130,26 @@ pub spec fn is_next_in_fold(
     }
 }
 
-// The update is the first in a fold of as much as one may cover of what's after `from`.
-pub spec fn starts_fold(log: [Correction], from: Bookmark, update: Update, to: Bookmark) -> Bool {
+// The update is the first in a fold of the `count` corrections after `from`, or of all that there
+// are if that's fewer.
+pub spec fn starts_fold(
+  log: [Correction],
+  from: Bookmark,
+  count: Int,
+  update: Update,
+  to: Bookmark,
+) -> Bool {
   :complete(number) = from else return false
-  last = min(log.size, number + longest_fold)
+  last = min(log.size, number + count)
   number < last <= 1 << 56 and is_next_in_fold(log, Span { first: number + 1, last }, 0, update, to)
 }
 
 pub spec fn is_next(log: [Correction], from: Bookmark, update: Update, to: Bookmark) -> Bool {
   match from {
-    :complete(_) => is_next_unchanged(log, from, update, to) or starts_fold(log, from, update, to)
+    :complete(number) => {
+      is_next_unchanged(log, from, update, to)
+        or starts_fold(log, from, reach_of(to) - number, update, to)
+    }
     :partway(span, applied) => is_next_in_fold(log, span, applied, update, to)
   }
 }

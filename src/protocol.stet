@@ -3,7 +3,7 @@
 import ./chart {
   Action, Change, Degrees, Description, Feature, Latitude, Longitude, Name, Position,
 }
-import ./feed { Delivery }
+import ./feed { Delivery, FoldLimit }
 import ./rejection { Rejection }
 import ./seal { Seal }
 import ./update { Bookmark, Span }
@@ -16,6 +16,7 @@ pub type ShipRequest =
   | unsubscribe(chart: Name)
   | route(charts: List<Name>)
   | acknowledge(count: Size)
+  | fold(limit: FoldLimit?)
 
 // ## Reading
 
@@ -54,7 +55,9 @@ pub fn parse_ship_request(line: [u8]) -> ShipRequest {
     ["UNSUBSCRIBE", chart_name] => :unsubscribe(parse_name(chart_name))
     ["ROUTE", ..] => :route(words[1..].map(word => parse_name(word)))
     ["ACK", count] => :acknowledge(parse_positive(count))
-    ["SUBSCRIBE" | "UNSUBSCRIBE" | "ACK", ..] => fail Rejection.bad
+    ["FOLD", "OFF"] => :fold(none)
+    ["FOLD", limit] => :fold(FoldLimit.of(parse_number(limit)) else fail Rejection.bad)
+    ["SUBSCRIBE" | "UNSUBSCRIBE" | "ACK" | "FOLD", ..] => fail Rejection.bad
     else => fail Rejection.unknown
   }
 }

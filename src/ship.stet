@@ -157,5 +157,9 @@ fn respond(edit ship_feed: Feed, line: [u8]) -> Text {
       ship_feed.acknowledge(count)
       ""  // A reply would only take up the link.
     }
+    :fold(limit) => {
+      ship_feed.ask_for_folds(limit)
+      "OK\n"
+    }
   }
 }

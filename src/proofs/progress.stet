@@ -54,7 +54,7 @@ proof fn moves_on(log: [Correction], from: Bookmark, chart: Chart, update: Updat
       moves_on_unchanged(log, number, chart, update, to)
     } else {
       // Having all that's before a fold is the same as having applied none of it.
-      spec span = Span { first: number + 1, last: min(log.size, number + longest_fold) }
+      spec span = Span { first: number + 1, last: min(log.size, reach_of(to)) }
       moves_on_in_fold(log, span, 0, chart, update, to)
     }
   }
