@@ -43,14 +43,18 @@ pub fn Excerpt.new(state: State, chart_name: Name, span: Span, start: Size) -> E
       and result.has(chart_name, span, start) == (start < result.fold_size)
   }
 
-  // A large fold takes 30 MB. So only one runs at a time, on a heap that's freed when it ends.
-  // It yields, since any caller can ask for one, and the others mustn't have to wait for it.
+  run_fold(() => {
+    all = fold(state.corrections_between(chart_name, span.first, span.last), span.first)
+    updates = if start < all.size { all[start..].first_items(max_excerpt_size) } else { [] }
+    Excerpt { chart: chart_name, span, start, updates, fold_size: all.size }
+  })
+}
+
+// A large fold takes 30 MB. So only one runs at a time, on a heap that's freed when it ends.
+// It yields, since any caller can ask for one, and the others mustn't have to wait for it.
+pub fn run_fold<R: Copy + Owned>(work: concurrent fn() -> R) -> R {
   made = slots.run_when_free("fold", () => 1, forever, () => {
-    tasks.isolated_yielding(tasks.Limits {}, forever, () => {
-      all = fold(state.corrections_between(chart_name, span.first, span.last), span.first)
-      updates = if start < all.size { all[start..].first_items(max_excerpt_size) } else { [] }
-      Excerpt { chart: chart_name, span, start, updates, fold_size: all.size }
-    })
+    tasks.isolated_yielding(tasks.Limits {}, forever, work)
   }) catch tasks.StopReport(report) {
     Log.line("a fold was stopped: {report}")
     fail FoldStopped {}

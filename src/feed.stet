@@ -9,6 +9,7 @@ import ./progress {
   behind, is_diverged, is_next, is_next_in_fold, is_next_unchanged, is_up_to_date, is_within,
   keeps_a_ship_right, starts_fold,
 }
+import ./quote { Cost }
 import ./rejection { Rejection }
 import ./seal { Seal, seal_of }
 import ./state { State }
@@ -160,8 +161,7 @@ pub fn Feed.subscribe(edit self, state: State, chart_name: Name, bookmark: Bookm
 
   if @find(chart_name) is not none { fail Rejection.subscribed }
   if @subscriptions.size >= max_subscriptions { fail Rejection.many }
-  if has_diverged(state, chart_name, bookmark, given) { fail Rejection.diverged }
-  if not is_possible(state, chart_name, bookmark) { fail Rejection.bookmark }
+  check_bookmark(state, chart_name, bookmark, given)
   @subscriptions.push(Subscription { chart: chart_name, bookmark })
 }
 
@@ -202,6 +202,11 @@ pub fn Feed.ask_for_folds(edit self, limit: FoldLimit?) {
   @asked_folds = limit
 }
 
+pub fn Feed.quote(self, state: State, chart_name: Name, bookmark: Bookmark, given: Seal?) -> Cost {
+  check_bookmark(state, chart_name, bookmark, given)
+  quote.catching_up(state, chart_name, bookmark, @asked_folds else max_fold_size)
+}
+
 pub fn Feed.acknowledge(edit self, count: Size) {
   claim identical(self, Feed { ..old self, unacknowledged: @unacknowledged })
   claim if count <= old @unacknowledged.size {
@@ -216,6 +221,11 @@ pub fn Feed.acknowledge(edit self, count: Size) {
 
 fn Feed.find(self, chart_name: Name) -> Size? {
   @subscriptions.find_where(subscription => subscription.chart == chart_name)
+}
+
+fn check_bookmark(state: State, chart_name: Name, bookmark: Bookmark, given: Seal?) {
+  if has_diverged(state, chart_name, bookmark, given) { fail Rejection.diverged }
+  if not is_possible(state, chart_name, bookmark) { fail Rejection.bookmark }
 }
 
 // It's false for a bookmark beyond the log, since the office may yet publish what was lost again.
@@ -471,8 +481,7 @@ fn Feed.next_for(edit self, state: State, subscription: Subscription) -> Deliver
   match subscription.bookmark {
     :partway(span, applied) => @next_in_fold(state, chart_name, span, applied)
     :complete(number) if @fold_limit() is some(limit) => {
-      last = min(state.latest(chart_name), number + limit)
-      @next_in_fold(state, chart_name, Span { first: number + 1, last }, 0)
+      @next_in_fold(state, chart_name, Span.after(number, limit, state.latest(chart_name)), 0)
     }
     :complete(number) => Delivery(state, chart_name, :complete(number + 1), Update {
       numbers: [number + 1],
@@ -507,10 +516,7 @@ fn Feed.next_in_fold(
   }
 
   update = current.update(applied)
-  if applied + 1 == current.fold_size {
-    return Delivery(state, chart_name, :complete(span.last), update)
-  }
-
-  @excerpt = current
-  Delivery(state, chart_name, :partway(span, applied + 1), update)
+  bookmark = span.bookmark_after(applied + 1, current.fold_size)
+  if bookmark is :partway(_, _) { @excerpt = current }
+  Delivery(state, chart_name, bookmark, update)
 }

@@ -985,6 +985,76 @@ test "a malformed FOLD changes nothing" {
   })
 }
 
+// ## Quotes
+
+test "a quote counts a chart's updates and bytes, whether or not the ship subscribes to it" {
+  with_dover(32, () => {
+    expect send("ship", "QUOTE dover 0") == ["OK dover 6 4 217"]
+    expect send("ship", "FOLD 10000\nSUBSCRIBE dover 0") == ["OK", "OK dover 6"] + whole_fold
+    expect send("ship", "QUOTE dover 0") == ["OK dover 6 4 217"]
+    expect send("ship", "QUOTE dover 6~i9t4so") == ["OK dover 6 0 0"]
+    expect send("ship", "QUOTE calais 0") == ["OK calais 0 0 0"]
+  })
+}
+
+test "a quote is of the rest of a partly sent fold, and then of folds of the length asked for" {
+  with_dover(32, () => {
+    expect send("ship", "FOLD 3\nQUOTE dover 0") == ["OK", "OK dover 6 5 262"]
+    expect send("ship", "QUOTE dover 1-6/2~i9t4so") == ["OK dover 6 2 93"]
+    publish("dover", 7, ["MOVE b1 51.12 1.3", "MOVE b1 51.13 1.3"])
+    expect send("ship", "QUOTE dover 1-6/2") == ["OK dover 8 3 {93 + two_moves.size + 1}"]
+  })
+}
+
+test "a quote's bookmark is refused as a subscription's is, and the ship can carry on" {
+  with_dover(32, () => {
+    for (request, reply) in [
+      ("QUOTE dover", "ERR bad"),
+      ("QUOTE dover 0 0", "ERR bad"),
+      ("QUOTE dover 2~abc", "ERR bad"),
+      ("QUOTE dover 0~abc123", "ERR bad"),
+      ("QUOTE dover 7", "ERR bookmark"),
+      ("QUOTE dover 1-6/4~i9t4so", "ERR bookmark"),
+      ("QUOTE dover 2~abc123", "ERR diverged"),
+      ("QUOTE dover 1-6/4~abc123", "ERR diverged"),
+      ("UNSUBSCRIBE dover", "ERR unsubscribed"),
+    ] {
+      expect send("ship", request) == [reply]
+    }
+  })
+}
+
+// Returns the updates among these lines and all that follow, and acknowledges each promptly.
+fn take_updates(connection: Str, first_lines: [Text]) -> List<Text> {
+  var updates = List<Text>(), lines = copy first_lines
+  loop {
+    lines.retain(line => not line.starts_with("OK") and not line.starts_with("HELD"))
+    if lines.is_empty() { return updates }
+    updates.extend(lines)
+    lines = send(connection, "ACK {lines.size}")
+  }
+}
+
+test "from any bookmark, a ship that asks for folds gets exactly what it was quoted" {
+  with_options(["--window", "5"], () => {
+    simulate(only: [], () => {
+      var log = History {}
+      for _ in 0..=Sim.below(15) { log.extend(model.random_change()) }
+      stages = [ShipChart {}] + each_stage("before", log.changes.size, 3s)
+      var ship = copy stages[Sim.below(stages.size)]
+      for _ in 0..Sim.below(15) { log.extend("ALTER f0 bouée") }
+
+      from = "dover {ship.bookmark}"
+      lines = send("ship", "SHIP\nFOLD {1 + Sim.below(12)}\nQUOTE {from}\nSUBSCRIBE {from}")
+      updates = take_updates("ship", lines)
+      expect lines[2]
+        == "OK dover {log.changes.size} {updates.size} {updates.sum(line => line.size + 1)}"
+      for line in updates { ship.receive(line) }
+      ship.expect_corrected_by(log.changes)
+    })
+  })
+}
+
 // ## Everyone at once
 
 const history: List<Text> = [

@@ -17,6 +17,7 @@ pub type ShipRequest =
   | route(charts: List<Name>)
   | acknowledge(count: Size)
   | fold(limit: FoldLimit?)
+  | quote(chart: Name, bookmark: Bookmark, seal: Seal?)
 
 // ## Reading
 
@@ -57,7 +58,11 @@ pub fn parse_ship_request(line: [u8]) -> ShipRequest {
     ["ACK", count] => :acknowledge(parse_positive(count))
     ["FOLD", "OFF"] => :fold(none)
     ["FOLD", limit] => :fold(FoldLimit.of(parse_number(limit)) else fail Rejection.bad)
-    ["SUBSCRIBE" | "UNSUBSCRIBE" | "ACK" | "FOLD", ..] => fail Rejection.bad
+    ["QUOTE", chart_name, word] => {
+      (bookmark, its_seal) = parse_sealed_bookmark(word)
+      :quote(parse_name(chart_name), bookmark, its_seal)
+    }
+    ["SUBSCRIBE" | "UNSUBSCRIBE" | "ACK" | "FOLD" | "QUOTE", ..] => fail Rejection.bad
     else => fail Rejection.unknown
   }
 }
@@ -144,6 +149,9 @@ pub fn format_delivery(delivery: Delivery) -> Text {
   change = update.change else return "CANCELED {heading}"
   "{if update.numbers.size == 1 { "DELIVERED" } else { "FOLDED" }} {heading} {format_change(change)}"
 }
+
+// Returns how many bytes an update takes on the link, with its newline.
+pub fn line_size(delivery: Delivery) -> Int { format_delivery(delivery).size + 1 }
 
 fn format_sealed_bookmark(bookmark: Bookmark, its_seal: Seal) -> Text {
   "{format_bookmark(bookmark)}~{its_seal}"

@@ -161,5 +161,10 @@ fn respond(edit ship_feed: Feed, line: [u8]) -> Text {
       ship_feed.ask_for_folds(limit)
       "OK\n"
     }
+    :quote(chart_name, bookmark, seal) => {
+      state = database.state()
+      cost = ship_feed.quote(state, chart_name, bookmark, seal)
+      "OK {chart_name} {state.latest(chart_name)} {cost.updates} {cost.bytes}\n"
+    }
   }
 }

@@ -8,10 +8,20 @@ pub data Update { numbers: List<Int>, change: Change? }
 // The numbers of the corrections in one fold. Both are included.
 pub data Span { first: Size, last: Size } where 1 <= first <= last
 
+// Returns the span of a new fold, for a ship that has all the corrections up to `number`.
+pub fn Span.after(number: Size, limit: Int, latest: Int) -> Span {
+  Span { first: number + 1, last: min(latest, number + limit) }
+}
+
 // How far a ship has got with a chart.
 pub type Bookmark =
   | complete(number: Size)  // Its chart is the office's, as it was after that correction.
   | partway(span: Span, applied: Size)  // It has applied that many of a fold's updates.
+
+// Returns where a ship is once it has applied that many of a fold's updates.
+pub fn Span.bookmark_after(self, applied: Size, fold_size: Size) -> Bookmark {
+  if applied == fold_size { :complete(@last) } else { :partway(self, applied) }
+}
 
 // Returns the number of the last correction that the ship's chart depends on.
 pub fn Bookmark.last_number(self) -> Size {
