@@ -1,11 +1,10 @@
 // A slow ship takes hours over a large fold. So its feed keeps only an excerpt of the updates, and
 // works the fold out again when they run out.
-import tasks
-import server/slots
 import ./chart { Name }
 import ./fold { fold }
 import ./progress { folding_of }
 import ./state { State }
+import ./turns
 import ./update { Span, Update }
 
 pub const max_excerpt_size = 400
@@ -18,9 +17,6 @@ pub type Excerpt {
   updates: List<Update>,
   pub readonly fold_size: Size,
 }
-
-// The fold was canceled, as by a shutdown, or it ran out of memory.
-pub data FoldStopped {}
 
 // It's part of the fold of its span of this state's log.
 pub spec fn Excerpt.is_from(self, state: State) -> Bool {
@@ -43,24 +39,11 @@ pub fn Excerpt.new(state: State, chart_name: Name, span: Span, start: Size) -> E
       and result.has(chart_name, span, start) == (start < result.fold_size)
   }
 
-  run_fold(() => {
+  turns.run_fold(span, () => {
     all = fold(state.corrections_between(chart_name, span.first, span.last), span.first)
     updates = if start < all.size { all[start..].first_items(max_excerpt_size) } else { [] }
     Excerpt { chart: chart_name, span, start, updates, fold_size: all.size }
   })
-}
-
-// A large fold takes 30 MB. So only one runs at a time, on a heap that's freed when it ends.
-// It yields, since any caller can ask for one, and the others mustn't have to wait for it.
-pub fn run_fold<R: Copy + Owned>(work: concurrent fn() -> R) -> R {
-  made = slots.run_when_free("fold", () => 1, forever, () => {
-    tasks.isolated_yielding(tasks.Limits {}, forever, work)
-  }) catch tasks.StopReport(report) {
-    Log.line("a fold was stopped: {report}")
-    fail FoldStopped {}
-  }
-
-  made else fail FoldStopped {}
 }
 
 pub fn Excerpt.has(self, chart_name: Name, span: Span, index: Size) -> Bool {

@@ -4,7 +4,7 @@
 part proofs/feed
 
 import ./chart { Name }
-import ./excerpt { Excerpt, FoldStopped }
+import ./excerpt { Excerpt }
 import ./progress {
   behind, is_diverged, is_next, is_next_in_fold, is_next_unchanged, is_up_to_date, is_within,
   keeps_a_ship_right, starts_fold,
@@ -13,6 +13,7 @@ import ./quote { Cost }
 import ./rejection { Rejection }
 import ./seal { Seal, seal_of }
 import ./state { State }
+import ./turns { FoldStopped }
 import ./update { Bookmark, Span, Update }
 
 pub const max_subscriptions = 1_000

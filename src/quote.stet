@@ -1,10 +1,10 @@
 // Works out how many updates a chart takes, and how many bytes, without sending any.
 import ./chart { Name }
-import ./excerpt { run_fold }
 import ./feed { Delivery, FoldLimit }
 import ./fold { fold }
 import ./protocol
 import ./state { State }
+import ./turns
 import ./update { Bookmark, Span }
 
 pub data Cost { updates: Int = 0, bytes: Int = 0 }
@@ -13,14 +13,15 @@ pub data Cost { updates: Int = 0, bytes: Int = 0 }
 pub fn catching_up(state: State, chart_name: Name, from: Bookmark, limit: FoldLimit) -> Cost {
   var total = match from {
     :complete(_) => Cost {}
-    :partway(span, applied) => rest_of_fold(state, chart_name, span, applied)
+    :partway(span, applied) =>
+      turns.run_for_quote(span, () => rest_of_fold(state, chart_name, span, applied))
   }
 
   latest = state.latest(chart_name)
   var reached = from.last_number()
   while reached < latest {
     span = Span.after(reached, limit, latest)
-    cost = rest_of_fold(state, chart_name, span, 0)
+    cost = turns.run_for_quote(span, () => rest_of_fold(state, chart_name, span, 0))
     total = Cost { updates: total.updates + cost.updates, bytes: total.bytes + cost.bytes }
     reached = span.last
   }
@@ -31,7 +32,7 @@ pub fn catching_up(state: State, chart_name: Name, from: Bookmark, limit: FoldLi
 // Returns the cost of a fold's updates, apart from those that the ship has applied.
 fn rest_of_fold(state: State, chart_name: Name, span: Span, applied: Size) -> Cost {
   seal = state.seal(chart_name, span.last)
-  run_fold(() => {
+  turns.run_fold(span, () => {
     all = fold(state.corrections_between(chart_name, span.first, span.last), span.first)
     var bytes = 0
     for at in applied..all.size {

@@ -2,11 +2,11 @@
 import tasks
 import server/listener
 import server/saved_state { Database }
-import ./excerpt { FoldStopped }
 import ./feed { Feed }
 import ./protocol
 import ./rejection { Rejection }
 import ./state { State, database }
+import ./turns { FoldStopped }
 
 const max_line_size = 64 << 10  // This has room for a ROUTE of all the charts that a ship may have.
 const never_woken = tasks.Notify.new()

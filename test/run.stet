@@ -3,32 +3,12 @@
 import net
 import tasks
 import server/listener
-import ./support/broker { expect_line, largest_addition, name, token }
+import ./support/big_chart { make_history, publish, run_busy_office }
+import ./support/broker { expect_line }
 
-const feature_count = 10_500
-const batch_size = 500
 const window = 32
 const slow_ship_count = 20
 const resuming_ship_count = 300
-
-// The last 500 features are removed again.
-fn make_history() -> List<Text> {
-  var changes = List.filled_by(feature_count, i => largest_addition(i))
-  for i in reverse feature_count - 500..feature_count { changes.push("REMOVE {name(i)}") }
-  changes
-}
-
-fn publish(port: net.Port, history: [Text]) {
-  socket = net.connect("127.0.0.1", port)
-  var office = listener.wrap_outgoing(socket.id(), 1m)
-  office.send("OFFICE {token}\n")
-  expect_line(edit office, "OK")
-  for start in 0..history.size by batch_size {
-    end = min(start + batch_size, history.size)
-    for at in start..end { office.send("PUBLISH big {at + 1} {history[at]}\n") }
-    for at in start..end { expect_line(edit office, "OK big {at + 1}") }
-  }
-}
 
 fn subscribe(edit ship: listener.Connection, history: [Text]) {
   ship.send("SHIP\nSUBSCRIBE big 0\n")
@@ -101,26 +81,16 @@ fn run_resuming_ships(port: net.Port, history: [Text], seals: [Text]) {
 // A partway bookmark takes a whole fold to check, and anyone may send one. If other callers had to
 // wait out each fold, the office couldn't get more replies than the stranger in the same time.
 fn run_stranger_beside_office(port: net.Port, history: [Text]) {
-  sockets = List.filled_by(2, _ => net.connect("127.0.0.1", port))
+  socket = net.connect("127.0.0.1", port)
   (stranger_done, office_done) = tasks.all(
     () => {
-      var stranger = listener.wrap_outgoing(sockets[0].id(), 1m)
+      var stranger = listener.wrap_outgoing(socket.id(), 1m)
       stranger.send("SHIP\n" + "SUBSCRIBE big 1-10000/99999\n".repeat(300))
       expect_line(edit stranger, "OK")
       for _ in 0..300 { expect_line(edit stranger, "ERR bookmark") }
       Clock.monotonic()
     },
-    () => {
-      var office = listener.wrap_outgoing(sockets[1].id(), 1m)
-      office.send("OFFICE {token}\n")
-      expect_line(edit office, "OK")
-      for _ in 0..400 {
-        office.send("LATEST big\n")
-        expect_line(edit office, "OK big {history.size}")
-      }
-
-      Clock.monotonic()
-    },
+    () => run_busy_office(port, history),
   )
 
   if office_done > stranger_done { panic("the office had to wait for the stranger's folds") }
