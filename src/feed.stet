@@ -3,18 +3,20 @@
 // connection.
 part proofs/feed
 
+import ./allowance { Allowance, Cap }
 import ./chart { Name }
 import ./excerpt { Excerpt }
 import ./progress {
   behind, is_diverged, is_next, is_next_in_fold, is_next_unchanged, is_up_to_date, is_within,
   keeps_a_ship_right, starts_fold,
 }
+import ./protocol
 import ./quote { Cost }
 import ./rejection { Rejection }
 import ./seal { Seal, seal_of }
 import ./state { State }
 import ./turns { FoldStopped }
-import ./update { Bookmark, Span, Update }
+import ./update { Bookmark, Portion, Span, Update }
 
 pub const max_subscriptions = 1_000
 
@@ -50,11 +52,24 @@ fn Delivery.new(
   }
 }
 
+// Returns a correction as it was published.
+pub fn unchanged(state: State, chart_name: Name, number: Size) -> Delivery {
+  Delivery(state, chart_name, :complete(number), Update {
+    numbers: [number],
+    change: state.correction(chart_name, number).change,
+  })
+}
+
 spec fn Delivery.is_sealed_by(self, state: State) -> Bool {
   @seal == seal_of(behind(state.log(@chart), @bookmark))
 }
 
+// What a ship is sent without asking.
+pub type Message = update(Delivery) | held(chart: Name, bytes: Size)
+
 data Subscription { chart: Name, bookmark: Bookmark }
+
+data Price { chart: Name, portion: Portion, bytes: Size }
 
 pub type Feed {
   pace: Pace,
@@ -65,6 +80,8 @@ pub type Feed {
   is_slow: Bool = false,
   asked_folds: FoldLimit? = none,  // It's none while the ship's acknowledgments decide.
   excerpt: Excerpt? = none,
+  allowance: Allowance? = none,  // It's none while there's no cap.
+  last_held: Price? = none,      // This saves folding a held chart again while nothing changes.
 }
   claim has_no_repeats(@subscriptions)
   // No other method makes a ship slow or fast, or changes what it has to acknowledge.
@@ -176,6 +193,7 @@ pub fn Feed.unsubscribe(edit self, chart_name: Name) {
   }
 
   _ = @subscriptions.remove(@find(chart_name) else fail Rejection.unsubscribed)
+  if edit @allowance is some(account) { account.settle(chart_name) }
 }
 
 // The route may name a chart twice, or before the ship subscribes to it.
@@ -201,6 +219,12 @@ pub fn Feed.ask_for_folds(edit self, limit: FoldLimit?) {
   claim identical(self, Feed { ..old self, asked_folds: limit })
 
   @asked_folds = limit
+}
+
+// With none, there's no cap.
+pub fn Feed.allow(edit self, cap: Cap?) {
+  @allowance = cap.map(bytes => Allowance(bytes))
+  @last_held = none
 }
 
 pub fn Feed.quote(self, state: State, chart_name: Name, bookmark: Bookmark, given: Seal?) -> Cost {
@@ -262,29 +286,40 @@ pub fn Feed.is_ready(self, state: State) -> Bool {
     result == (@outstanding() < @pace.window and any name: Name { @is_waiting_for(state, name) })
   }
 
-  @has_room() and @find_next(state) is not none
+  @has_room()
+    and @find_next(state, :all) is some(at)
+    and not @is_stuck_at(state, @subscriptions[at])
 }
 
-// Returns none if the ship is up to date, or has to acknowledge something first. Every ACK that
-// arrived before `heard_until` has to have been passed on, or the ship is blamed for the delay.
-pub fn Feed.next(edit self, state: State, heard_until: MonotonicTime) -> Delivery? {
+// The ship has been told that this chart is held, and nothing has changed that would let any go.
+fn Feed.is_stuck_at(self, state: State, subscription: Subscription) -> Bool {
+  @allowance is some(account)
+    and not account.has_paid_for_any()
+    and @held_size(subscription.chart, @next_portion(state, subscription)) is some(bytes)
+    and not account.fits(bytes)
+}
+
+// Returns none if the ship is up to date, or has to acknowledge something or allow more first.
+// Every ACK that arrived before `heard_until` has to have been passed on, or the ship is blamed for
+// the delay.
+pub fn Feed.next(edit self, state: State, heard_until: MonotonicTime) -> Message? {
   spec was_in_step = (old self).is_in_step(state)
   claim if was_in_step and succeeds { @is_in_step(state) }
 
   // **The next update.** It's the one that comes after the chart's bookmark.
-  claim if was_in_step and succeeds and result is some(sent) {
+  claim if was_in_step and succeeds and result is some(:update(sent)) {
     (old self).bookmark(sent.chart) is some(from)
       and is_next(state.log(sent.chart), from, sent.update, sent.bookmark)
   }
 
   // **Sealed.** Its seal is that of the corrections behind its bookmark.
-  claim if was_in_step and succeeds and result is some(sent) { sent.is_sealed_by(state) }
+  claim if was_in_step and succeeds and result is some(:update(sent)) { sent.is_sealed_by(state) }
 
   // **Rules 1 to 3.** Whatever the ship received before, on this connection or another, it's
   // still right once it has applied this.
   claim if was_in_step
       and succeeds
-      and result is some(sent)
+      and result is some(:update(sent))
       and (old self).bookmark(sent.chart) is some(from) {
     keeps_a_ship_right(state.log(sent.chart), from, sent.update, sent.bookmark)
   }
@@ -293,7 +328,7 @@ pub fn Feed.next(edit self, state: State, heard_until: MonotonicTime) -> Deliver
   // for. Any other gets a fold if it's slow, and otherwise the next correction unchanged.
   claim if was_in_step
       and succeeds
-      and result is some(sent)
+      and result is some(:update(sent))
       and (old self).bookmark(sent.chart) is some(from)
       and from is :complete(_) {
     if @asked_folds is some(count) {
@@ -318,7 +353,7 @@ pub fn Feed.next(edit self, state: State, heard_until: MonotonicTime) -> Deliver
   claim if succeeds {
     every name: Name {
       @bookmark(name)
-        == if result is some(sent) and sent.chart == name {
+        == if result is some(:update(sent)) and sent.chart == name {
           some(sent.bookmark)
         } else {
           (old self).bookmark(name)
@@ -328,7 +363,7 @@ pub fn Feed.next(edit self, state: State, heard_until: MonotonicTime) -> Deliver
 
   // **The next needed chart.** Nothing is sent while a chart that's needed sooner has updates
   // waiting.
-  claim if succeeds and result is some(sent) {
+  claim if succeeds and result is some(:update(sent)) {
     every other in old @subscriptions {
       if other.is_behind(state) { (old self).rank(sent.chart) <= (old self).rank(other.chart) }
     }
@@ -348,7 +383,8 @@ pub fn Feed.next(edit self, state: State, heard_until: MonotonicTime) -> Deliver
     every name: Name {
       if (old self).is_waiting_for(state, name) {
         match result {
-          some(sent) => (old self).rank(sent.chart) <= (old self).rank(name)
+          some(:update(sent)) => (old self).rank(sent.chart) <= (old self).rank(name)
+          some(:held(held, _)) => (old self).rank(held) <= (old self).rank(name)
           none => (old self).outstanding() >= @pace.window
         }
       }
@@ -356,13 +392,23 @@ pub fn Feed.next(edit self, state: State, heard_until: MonotonicTime) -> Deliver
   }
 
   is_late = @time_left(heard_until) is some(left) and left <= 0s
-  at = @find_next(state) else {
+  var at = @find_next(state, :all) else {
     @is_slow = is_late
     return none
   }
 
   if is_late { @is_slow = true }
   if not @has_room() { return none }
+  if @pay_or_hold(state, @subscriptions[at]) is some(held) {
+    // Off the route, it's this chart's turn until it goes, even if an idle one gets a correction.
+    if not @route.has(held.chart) { @subscriptions.insert(0, @subscriptions.remove(at)) }
+    if edit @allowance is some(account) and account.name_as_held(held.chart) {
+      return :held(held.chart, held.bytes)
+    }
+
+    at = try @find_next(state, :paid_for)
+  }
+
   spec chosen = @subscriptions[at]
   delivery = @next_for(state, @subscriptions.remove(at))
   proof if was_in_step {
@@ -375,6 +421,10 @@ pub fn Feed.next(edit self, state: State, heard_until: MonotonicTime) -> Deliver
   }
 
   @unwritten += 1
+  if edit @allowance is some(account) {
+    account.spend(delivery.chart, protocol.line_size(delivery))
+    if delivery.bookmark is :complete(_) { account.settle(delivery.chart) }
+  }
 
   // A chart's turn lasts until its fold is finished, unless the route interrupts it.
   subscription = Subscription { chart: delivery.chart, bookmark: delivery.bookmark }
@@ -383,7 +433,28 @@ pub fn Feed.next(edit self, state: State, heard_until: MonotonicTime) -> Deliver
     :partway(_, _) => @subscriptions.insert(0, subscription)
   }
 
-  delivery
+  :update(delivery)
+}
+
+// Returns none if the chart may go, and otherwise the price of the portion that doesn't fit.
+fn Feed.pay_or_hold(edit self, state: State, subscription: Subscription) -> Price? {
+  chart_name = subscription.chart
+  if (try @allowance).has_paid_for(chart_name) { return none }
+  portion = @next_portion(state, subscription)
+  bytes = @held_size(chart_name, portion) else quote.bytes_in(state, chart_name, portion)
+  if edit @allowance is some(account) and account.fits(bytes) {
+    account.pay(chart_name, bytes)
+    return none
+  }
+
+  @last_held = Price { chart: chart_name, portion, bytes }
+  @last_held
+}
+
+// Returns the portion's size, if it's the last one that was held.
+fn Feed.held_size(self, chart_name: Name, portion: Portion) -> Size? {
+  held = try @last_held
+  if held.chart == chart_name and held.portion == portion { held.bytes } else { none }
 }
 
 // Starts the ship's time to acknowledge what `next` has given out, which may have waited for a
@@ -413,19 +484,26 @@ fn Feed.fold_limit(self) -> FoldLimit? {
 
 fn Feed.has_room(self) -> Bool { @unacknowledged.size + @unwritten < @pace.window }
 
+type Candidates = all | paid_for
+
+fn Feed.is_candidate(self, state: State, among: Candidates, subscription: Subscription) -> Bool {
+  (among is :all or (@allowance is some(account) and account.has_paid_for(subscription.chart)))
+    and subscription.is_behind(state)
+}
+
 // Finds the chart that's needed soonest among those that are behind. Charts that aren't on the
 // route come after all that are, and take turns.
-fn Feed.find_next(self, state: State) -> Size? {
-  claim @is_most_needed(state, result, @subscriptions.size)
+fn Feed.find_next(self, state: State, among: Candidates) -> Size? {
+  claim @is_most_needed(state, among, result, @subscriptions.size)
 
   var best: Size? = none, best_rank = 0
   for at, subscription in @subscriptions {
     // `best` is the answer for the charts so far.
-    invariant @is_most_needed(state, best, at)
+    invariant @is_most_needed(state, among, best, at)
     invariant if best is some(found) { best_rank == @rank(@subscriptions[found].chart) }
 
     rank = @rank(subscription.chart)
-    if (best is none or rank < best_rank) and subscription.is_behind(state) {
+    if (best is none or rank < best_rank) and @is_candidate(state, among, subscription) {
       best = at
       best_rank = rank
     }
@@ -434,11 +512,18 @@ fn Feed.find_next(self, state: State) -> Size? {
   best
 }
 
-spec fn Feed.is_most_needed(self, state: State, best: Size?, count: Int) -> Bool {
+spec fn Feed.is_most_needed(
+  self,
+  state: State,
+  among: Candidates,
+  best: Size?,
+  count: Int,
+) -> Bool {
   if not 0 <= count <= @subscriptions.size { return false }
-  found = best else return every at in 0..count { not @subscriptions[at].is_behind(state) }
-  found < count and @subscriptions[found].is_behind(state) and every at in 0..count {
-    if @subscriptions[at].is_behind(state) {
+  found = best
+    else return every at in 0..count { not @is_candidate(state, among, @subscriptions[at]) }
+  found < count and @is_candidate(state, among, @subscriptions[found]) and every at in 0..count {
+    if @is_candidate(state, among, @subscriptions[at]) {
       @rank(@subscriptions[found].chart) <= @rank(@subscriptions[at].chart)
     }
   }
@@ -478,16 +563,20 @@ fn Feed.next_for(edit self, state: State, subscription: Subscription) -> Deliver
         })
   }
 
-  chart_name = subscription.chart
+  match @next_portion(state, subscription) {
+    :correction(number) => unchanged(state, subscription.chart, number)
+    :fold(span, applied) => @next_in_fold(state, subscription.chart, span, applied)
+  }
+}
+
+// The subscription has to be behind.
+fn Feed.next_portion(self, state: State, subscription: Subscription) -> Portion {
   match subscription.bookmark {
-    :partway(span, applied) => @next_in_fold(state, chart_name, span, applied)
+    :partway(span, applied) => :fold(span, applied)
     :complete(number) if @fold_limit() is some(limit) => {
-      @next_in_fold(state, chart_name, Span.after(number, limit, state.latest(chart_name)), 0)
+      :fold(Span.after(number, limit, state.latest(subscription.chart)), 0)
     }
-    :complete(number) => Delivery(state, chart_name, :complete(number + 1), Update {
-      numbers: [number + 1],
-      change: state.correction(chart_name, number + 1).change,
-    })
+    :complete(number) => :correction(number + 1)
   }
 }
 

@@ -52,7 +52,8 @@ fn Voyage.has_unsent(self, at: Size) -> Bool {
 }
 
 fn Voyage.send(edit self) {
-  while @feed.next(@state, Clock.monotonic()) is some(delivery) {
+  while @feed.next(@state, Clock.monotonic()) is some(message) {
+    :update(delivery) = message else panic("this ship has no cap")
     needed = @route.first_where(name => @has_unsent(index_of(name)))
     if needed is some(name) { expect delivery.chart == name }
     @in_flight.push_back(delivery)

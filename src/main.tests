@@ -1055,6 +1055,138 @@ test "from any bookmark, a ship that asks for folds gets exactly what it was quo
   })
 }
 
+// ## Allowances
+
+const wreck = "ADD r1 50.9 1.8 - épave"
+const wreck_line = "DELIVERED calais 1~vqa9u6 1 ADD r1 50.9 1.8 - épave"
+
+test "a fold is held until all of it fits, and its chart is named once for each ALLOW" {
+  with_dover(32, () => {
+    expect send("ship", "FOLD 10000\nALLOW 216\nSUBSCRIBE dover 0")
+      == ["OK", "OK", "OK dover 6", "HELD dover 217"]
+    expect send("ship", "ALLOW 217") == ["OK"] + whole_fold
+    publish("dover", 7, ["MOVE b1 51.12 1.3"])
+    expect receive("ship") == ["HELD dover 45"]
+    publish("dover", 8, ["MOVE b1 51.13 1.3"])
+    expect receive("ship") == []
+    expect send("ship", "ALLOW ALL") == ["OK", two_moves]
+  })
+}
+
+test "an unfolded correction has to fit too, and HELD takes no ACK" {
+  with_dover(32, () => {
+    expect send("ship", "ALLOW 120\nSUBSCRIBE dover 0")
+      == ["OK", "OK dover 6"] + model.delivered("dover", dover)[..2] + ["HELD dover 61"]
+    expect send("ship", "ACK 3") == ["ERR unsent"]
+  })
+}
+
+test "nothing behind a held chart is begun, until the route changes" {
+  with_dover(32, () => {
+    publish("calais", 1, [wreck])
+    expect send_in_turn("ship", [
+      "FOLD 10000\nROUTE dover calais\nALLOW 100",
+      "SUBSCRIBE dover 0\nSUBSCRIBE calais 0",
+    ]) == ["OK", "OK", "OK", "OK dover 6", "OK calais 1", "HELD dover 217"]
+    expect send("ship", "ROUTE calais dover") == ["OK", wreck_line]
+  })
+}
+
+// Leaves "ship" one line into dover's fold, with 33 bytes left and a correction to calais waiting.
+fn interrupt_a_paid_fold() {
+  expect send_in_turn("ship", [
+    "FOLD 10000\nROUTE calais dover\nALLOW 250",
+    "SUBSCRIBE calais 0\nSUBSCRIBE dover 0",
+  ]) == ["OK", "OK", "OK", "OK calais 0", "OK dover 6", whole_fold[0]]
+  publish("calais", 1, [wreck])
+  expect receive("ship") == []
+}
+
+test "a paid fold is finished behind a held chart, which goes once enough of it cancels out" {
+  with_dover(1, () => {
+    interrupt_a_paid_fold()
+    expect send("ship", "ACK 1") == ["HELD calais 53", whole_fold[1]]
+    expect send_in_turn("ship", ["ACK 1", "ACK 1", "ACK 1"]) == whole_fold[2..]
+    publish("calais", 2, ["REMOVE r1"])
+    expect receive("ship") == ["CANCELED calais 2~l9x2rr 1-2"]
+  })
+}
+
+test "UNSUBSCRIBE gives back just what was paid for and not sent" {
+  with_dover(1, () => {
+    interrupt_a_paid_fold()
+    expect send_in_turn("ship", ["UNSUBSCRIBE dover", "ACK 1"]) == ["OK", wreck_line]
+
+    // Of the 250 bytes, 131 are left.
+    expect send("ship", "ACK 1\nSUBSCRIBE dover 1-6/1") == ["OK dover 6", "HELD dover 151"]
+  })
+}
+
+test "after a new ALLOW, the rest of a fold has to fit again" {
+  with_dover(1, () => {
+    expect send("ship", "FOLD 10000\nALLOW {each("217", "ALL")}\nSUBSCRIBE dover 0").last()
+      == whole_fold[0]
+    expect send_in_turn("ship", ["ALLOW 150", "ACK 1"]) == ["OK", "HELD dover 151"]
+    expect send("ship", "ALLOW 150") == ["OK", "HELD dover 151"]
+    expect send("ship", "UNSUBSCRIBE dover\nSUBSCRIBE dover 1-6/1") == ["OK", "OK dover 6"]
+    expect take_updates("ship", send("ship", "ALLOW 151")) == whole_fold[1..]
+  })
+}
+
+test "a held chart goes when a new FOLD makes it fit, and a quote ignores the allowance" {
+  with_dover(32, () => {
+    expect send("ship", "FOLD 10000\nALLOW 62\nSUBSCRIBE dover 0").last() == "HELD dover 217"
+    expect send("ship", "QUOTE dover 0") == ["OK dover 6 4 217"]
+    expect send("ship", each("FOLD 1", "FOLD OFF")) == ["OK", model.delivered("dover", dover)[0]]
+  })
+}
+
+test "a held correction goes when the ship turns slow, if its fold then fits" {
+  with_dover(32, () => {
+    publish("calais", 1, [wreck, "REMOVE r1"])
+    expect send("ship", "ALLOW 70\nSUBSCRIBE dover 5\nSUBSCRIBE calais 0")[3..]
+      == ["DELIVERED dover 6~i9t4so 6 REMOVE w1", "HELD calais 53"]
+    wait(2s)
+    expect receive("ship") == ["CANCELED calais 2~l9x2rr 1-2"]
+  })
+}
+
+test "off the route, a held chart keeps its turn, whichever was subscribed to first" {
+  with_dover(32, () => {
+    (first, second) = each(("dover", "calais"), ("calais", "dover"))
+    expect send("ship", "FOLD 10000\nALLOW 100\nSUBSCRIBE {first} 0\nSUBSCRIBE {second} 0").last()
+      == "HELD dover 217"
+    publish("calais", 1, [wreck])
+    expect receive("ship") == []
+    expect send("ship", "ALLOW 270") == ["OK"] + whole_fold + [wreck_line]
+  })
+}
+
+test "a malformed ALLOW changes nothing" {
+  with_dover(32, () => {
+    expect send("ship", "ALLOW 1000000000\nALLOW 0\nSUBSCRIBE dover 0")
+      == ["OK", "OK", "OK dover 6", "HELD dover 62"]
+    for request in ["ALLOW", "ALLOW -1", "ALLOW 1000000001", "ALLOW all", "ALLOW 99 99"] {
+      expect send("ship", request) == ["ERR bad"]
+    }
+  })
+}
+
+test "FOLD and ALLOW last only for the connection" {
+  with_dover(32, () => {
+    expect send("ship", "FOLD 6\nALLOW 0") == ["OK", "OK"]
+    close("ship")
+    expect send("ship", "SHIP\nSUBSCRIBE dover 0")
+      == ["OK", "OK dover 6"] + model.delivered("dover", dover)
+  })
+}
+
+test "the office can't ask for folds, a quote or an allowance" {
+  with_broker(() => {
+    expect send("office", each("FOLD 3", "QUOTE dover 0", "ALLOW 100")) == ["ERR unknown"]
+  })
+}
+
 // ## Everyone at once
 
 const history: List<Text> = [

@@ -1,9 +1,10 @@
 // Reads the lines that clients send, and writes the updates that ships get. README.md describes
 // them.
+import ./allowance { Cap }
 import ./chart {
   Action, Change, Degrees, Description, Feature, Latitude, Longitude, Name, Position,
 }
-import ./feed { Delivery, FoldLimit }
+import ./feed { Delivery, FoldLimit, Message }
 import ./rejection { Rejection }
 import ./seal { Seal }
 import ./update { Bookmark, Span }
@@ -18,6 +19,7 @@ pub type ShipRequest =
   | acknowledge(count: Size)
   | fold(limit: FoldLimit?)
   | quote(chart: Name, bookmark: Bookmark, seal: Seal?)
+  | allow(cap: Cap?)
 
 // ## Reading
 
@@ -62,7 +64,9 @@ pub fn parse_ship_request(line: [u8]) -> ShipRequest {
       (bookmark, its_seal) = parse_sealed_bookmark(word)
       :quote(parse_name(chart_name), bookmark, its_seal)
     }
-    ["SUBSCRIBE" | "UNSUBSCRIBE" | "ACK" | "FOLD" | "QUOTE", ..] => fail Rejection.bad
+    ["ALLOW", "ALL"] => :allow(none)
+    ["ALLOW", cap] => :allow(Cap.of(parse_number(cap)) else fail Rejection.bad)
+    ["SUBSCRIBE" | "UNSUBSCRIBE" | "ACK" | "FOLD" | "QUOTE" | "ALLOW", ..] => fail Rejection.bad
     else => fail Rejection.unknown
   }
 }
@@ -136,6 +140,13 @@ fn parse_references(word: Str) -> List<Name> {
 
 // ## Writing
 
+pub fn format_message(message: Message) -> Text {
+  match message {
+    :update(delivery) => format_delivery(delivery)
+    :held(chart_name, bytes) => "HELD {chart_name} {bytes}"
+  }
+}
+
 pub fn format_delivery(delivery: Delivery) -> Text {
   // The first word is true of the update. The fold's claims say what follows from each.
   spec has_change = delivery.update.change is not none
@@ -151,7 +162,7 @@ pub fn format_delivery(delivery: Delivery) -> Text {
 }
 
 // Returns how many bytes an update takes on the link, with its newline.
-pub fn line_size(delivery: Delivery) -> Int { format_delivery(delivery).size + 1 }
+pub fn line_size(delivery: Delivery) -> Size { format_delivery(delivery).size + 1 }
 
 fn format_sealed_bookmark(bookmark: Bookmark, its_seal: Seal) -> Text {
   "{format_bookmark(bookmark)}~{its_seal}"

@@ -5,9 +5,9 @@ import ./fold { fold }
 import ./protocol
 import ./state { State }
 import ./turns
-import ./update { Bookmark, Span }
+import ./update { Bookmark, Portion, Span }
 
-pub data Cost { updates: Int = 0, bytes: Int = 0 }
+pub data Cost { updates: Size = 0, bytes: Size = 0 }
 
 // Returns what it takes to get from this bookmark to the chart's latest correction.
 pub fn catching_up(state: State, chart_name: Name, from: Bookmark, limit: FoldLimit) -> Cost {
@@ -27,6 +27,13 @@ pub fn catching_up(state: State, chart_name: Name, from: Bookmark, limit: FoldLi
   }
 
   total
+}
+
+pub fn bytes_in(state: State, chart_name: Name, portion: Portion) -> Size {
+  match portion {
+    :correction(number) => protocol.line_size(feed.unchanged(state, chart_name, number))
+    :fold(span, applied) => rest_of_fold(state, chart_name, span, applied).bytes
+  }
 }
 
 // Returns the cost of a fold's updates, apart from those that the ship has applied.

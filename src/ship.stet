@@ -108,26 +108,26 @@ fn drain(edit ship_feed: Feed, state: State, heard_until: MonotonicTime) -> Text
 
   claim if succeeds and (old ship_feed).is_in_step(state) { ship_feed.is_in_step(state) }
 
-  // It has one line for each update that the feed gave out, in order, and the feed has no more.
-  claim before protocol.format_delivery(delivery) {
-    last Feed.next returned some(given) and given == delivery
+  // It has one line for each message that the feed gave out, in order, and the feed has no more.
+  claim before protocol.format_message(message) {
+    last Feed.next returned some(given) and given == message
   }
 
   claim if succeeds {
     last Feed.next returned none
-      and Feed.next.calls.size == protocol.format_delivery.calls.size + 1
-      and result == protocol.format_delivery.calls.flat_map(call => (call.result else "") + "\n")
+      and Feed.next.calls.size == protocol.format_message.calls.size + 1
+      and result == protocol.format_message.calls.flat_map(call => (call.result else "") + "\n")
   }
 
   var lines = ""
-  while ship_feed.next(state, heard_until) is some(delivery) {
-    lines.add("{protocol.format_delivery(delivery)}\n")
+  while ship_feed.next(state, heard_until) is some(message) {
+    lines.add("{protocol.format_message(message)}\n")
   }
 
   lines
 }
 
-// Waits until the ship sends more or is late, or a new correction can be sent to it.
+// Waits until the ship sends more or is late, or a new correction may give it something to be sent.
 fn wait_for_input_or_news(edit connection: listener.Connection, ship_feed: Feed) {
   news = database.watch(state => ship_feed.is_ready(state)) catch e {
     Log.line("can't watch for corrections: {e}")
@@ -165,6 +165,10 @@ fn respond(edit ship_feed: Feed, line: [u8]) -> Text {
       state = database.state()
       cost = ship_feed.quote(state, chart_name, bookmark, seal)
       "OK {chart_name} {state.latest(chart_name)} {cost.updates} {cost.bytes}\n"
+    }
+    :allow(cap) => {
+      ship_feed.allow(cap)
+      "OK\n"
     }
   }
 }

@@ -30,3 +30,8 @@ pub fn Bookmark.last_number(self) -> Size {
     :partway(span, _) => span.last
   }
 }
+
+// What a chart sends next, and has to fit a ship's allowance as a whole.
+pub type Portion =
+  | correction(number: Size)         // That one, unfolded.
+  | fold(span: Span, applied: Size)  // All of a fold's updates after that many.
