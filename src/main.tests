@@ -1257,6 +1257,24 @@ test "slow ships that fold different charts at the same time each get their own"
   })
 }
 
+test "ships with their own folds and caps, served at the same time, each get what they allowed" {
+  with_dover(32, () => {
+    ships = [("a", 10_000, 217), ("b", 3, 262), ("c", 10_000, 216), ("d", 3, 261)]
+    replies = simulate(only: [], () => {
+      tasks.map(ships, ((name, limit, cap)) => {
+        send(name, "SHIP\nFOLD {limit}\nALLOW {cap}\nQUOTE dover 0\nSUBSCRIBE dover 0")
+      })
+    })
+
+    expect replies.map(lines => copy lines[3])
+      == ["OK dover 6 4 217", "OK dover 6 5 262", "OK dover 6 4 217", "OK dover 6 5 262"]
+    expect replies[0][5..] == whole_fold
+    expect replies[1][5..].sum(line => line.size + 1) == 262
+    expect replies[2][5..] == ["HELD dover 217"]
+    expect replies[3][5..] == replies[1][5..8] + ["HELD dover 77"]
+  })
+}
+
 // ## Timeouts
 
 test "a silent office is disconnected after five minutes" {

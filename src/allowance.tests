@@ -1,0 +1,206 @@
+// Drives a feed beside a plain model of the rules for ALLOW and HELD. The model finds out what a
+// fold costs by having it sent to a ship with no cap.
+import sim
+import tasks
+import ./feed { Feed, FoldLimit, Pace, Window }
+import ./model { ShipChart }
+import ./protocol
+import ./state { State }
+
+const chart_names: List<Name> = ["dover", "calais", "ostend"]
+
+data ChartRecord {
+  originals: List<Text> = [],
+  received: ShipChart = ShipChart {},
+  paid_lines: List<Text> = [],  // The rest of a fold that has been paid for.
+  was_named: Bool = false,
+}
+
+data Ledger {
+  state: State = State(),
+  feed: Feed,
+  window: Window,
+  charts: Map<Name, ChartRecord>,
+  turns: List<Name> = [],  // The charts that the ship subscribes to.
+  route: List<Name> = [],
+  asked_folds: FoldLimit? = none,
+  cap: Cap? = none,
+  bytes_sent: Int = 0,  // Since the last ALLOW.
+  in_flight: Int = 0,
+  late: Int = 0,  // How many of those have waited too long.
+  is_slow: Bool = false,
+}
+
+fn Ledger.new(window: Window) -> Ledger {
+  var ledger = Ledger {
+    feed: Feed(Pace { window, slow_after: 2s }),
+    window,
+    charts: Map.of(chart_names, name => (name, ChartRecord {})),
+  }
+
+  for name in chart_names { ledger.toggle_subscription(name) }
+  ledger
+}
+
+fn size_of(lines: [Text]) -> Int { lines.sum(line => line.size + 1) }
+
+fn subscribe(edit ship_feed: Feed, state: State, name: Name, chart: ChartRecord) {
+  request = protocol.parse_ship_request("SUBSCRIBE {name} {chart.received.bookmark}")
+  :subscribe(_, bookmark, its_seal) = request else panic("that's a SUBSCRIBE")
+  ship_feed.subscribe(state, name, bookmark, its_seal)
+}
+
+// ## The model
+
+// Returns the lines that would take a chart to its next plain bookmark.
+fn Ledger.next_lines(self, name: Name) -> List<Text> {
+  var uncapped = Feed(Pace { window: 1_000, slow_after: 2s }), lines = List<Text>()
+  uncapped.ask_for_folds(@asked_folds else if @is_slow { 10_000 } else { none })
+  subscribe(edit uncapped, @state, name, @charts[name])
+  while uncapped.next(@state, Clock.monotonic()) is some(message) {
+    line = protocol.format_message(message)
+    lines.push(line)
+    if not line.words().list()[2].has('/') { break }
+  }
+
+  lines
+}
+
+fn Ledger.fits(self, lines: [Text]) -> Bool {
+  cap = @cap else return true
+  @bytes_sent + @charts.values().sum(chart => size_of(chart.paid_lines)) + size_of(lines) <= cap
+}
+
+// Returns the line that the ship should get next, and records it as sent.
+fn Ledger.expected_line(edit self) -> Text? {
+  waiting = @turns
+    .filter(name => @charts[name].received.numbers.size < @charts[name].originals.size)
+    .sorted_by(name => @route.find(name) else @route.size)
+  @is_slow = @late > 0 or (@is_slow and not waiting.is_empty())
+  if @in_flight == @window { return none }
+
+  needed = try waiting.first()
+  if @charts[needed].paid_lines.is_empty() {
+    lines = @next_lines(needed)
+    if @fits(lines) {
+      @charts[needed].paid_lines = lines
+    } else {
+      if not @route.has(needed) { @turns = [needed] + @turns.filter(it => it != needed) }
+      if not replace(edit @charts[needed].was_named, true) {
+        return "HELD {needed} {size_of(lines)}"
+      }
+    }
+  }
+
+  name = try waiting.first_where(it => not @charts[it].paid_lines.is_empty())
+  line = @charts[name].paid_lines.remove(0)
+  @charts[name].received.receive(line)
+  others = @turns.filter(it => it != name)
+  @turns = if @charts[name].paid_lines.is_empty() { others + [name] } else { [name] + others }
+  @in_flight += 1
+  @bytes_sent += line.size + 1
+  line
+}
+
+// ## What happens
+
+// Returns whether the ship was sent anything.
+fn Ledger.send(edit self) -> Bool {
+  var has_sent = false
+  loop {
+    line = @feed.next(@state, Clock.monotonic()).map(message => protocol.format_message(message))
+    expect line == @expected_line()
+    if line is none { break }
+    has_sent = true
+  }
+
+  @feed.mark_written(Clock.monotonic())
+  expect @bytes_sent <= (@cap else @bytes_sent)
+
+  // The ship's task would otherwise spin.
+  expect not @feed.is_ready(@state) and @feed.time_until_slow(Clock.monotonic()) > 0s
+  has_sent
+}
+
+fn Ledger.publish(edit self, name: Name, text: Str) {
+  line = "PUBLISH {name} {@charts[name].originals.size + 1} {text}"
+  :publish(_, number, change) = protocol.parse_office_request(line) else panic("that's a PUBLISH")
+  @state.publish(name, number, change) catch _ { return }
+  @charts[name].originals.push(text)
+}
+
+fn Ledger.toggle_subscription(edit self, name: Name) {
+  if @turns.has(name) {
+    @feed.unsubscribe(name)
+    @turns.retain(it => it != name)
+    @charts[name].paid_lines = []
+  } else {
+    subscribe(edit @feed, @state, name, @charts[name])
+    @turns.push(name)
+  }
+}
+
+fn Ledger.allow(edit self, cap: Cap?) {
+  @feed.allow(cap)
+  @cap = cap
+  @bytes_sent = 0
+  for name in chart_names {
+    @charts[name].paid_lines = []
+    @charts[name].was_named = false
+  }
+}
+
+fn Ledger.acknowledge(edit self) {
+  if @in_flight == 0 { return }
+  @feed.acknowledge(1)
+  @in_flight -= 1
+  @late = max(@late - 1, 0)
+}
+
+fn Ledger.take_a_step(edit self) {
+  name = chart_names[Sim.below(3)]
+  match Sim.below(20) {
+    0..=4 => {
+      for _ in 0..=Sim.below(12) { @publish(name, model.random_change()) }
+
+      // Only `is_ready` can wake the ship's task for this.
+      was_ready = @feed.is_ready(@state)
+      if @send() { expect was_ready }
+    }
+    5 | 6 => @allow(if Sim.below(8) == 0 { none } else { Cap.of(Sim.below(500)) })
+    7 => {
+      // This is just enough for a chart, or one byte short.
+      @allow(Cap.of(size_of(@next_lines(name)) - Sim.below(2)))
+    }
+    8 => {
+      @asked_folds = FoldLimit.of(Sim.below(3) * Sim.below(12))
+      @feed.ask_for_folds(@asked_folds)
+    }
+    9 | 10 => {
+      @route = List.filled_by(Sim.below(4), _ => chart_names[Sim.below(3)])
+      @feed.set_route(@route)
+    }
+    11 => @toggle_subscription(name)
+    12 => {
+      _ = tasks.sleep(3s)
+      @late = @in_flight
+    }
+    else => @acknowledge()
+  }
+}
+
+test "whatever a ship allows and asks for, it's sent and told just what the model says" {
+  simulate(only: [], () => {
+    var ledger = Ledger(1 + Sim.below(3))
+    for _ in 0..150 {
+      ledger.take_a_step()
+      _ = ledger.send()
+    }
+
+    ledger.allow(none)
+    while ledger.send() or ledger.in_flight > 0 { ledger.acknowledge() }
+    for name in ledger.turns {
+      ledger.charts[name].received.expect_corrected_by(ledger.charts[name].originals)
+    }
+  })
+}
