@@ -10,6 +10,16 @@ pub type Allowance {
   named: Set<Name> = Set(),       // The charts that the ship has been told are held.
 }
 
+// The bytes that may still be sent, whether or not they've been paid for.
+pub spec fn Allowance.unsent(self) -> Int {
+  claim result >= 0
+
+  @left + @paid.values().sum()
+}
+
+pub spec fn Allowance.paid_for(self, chart_name: Name) -> Size? { @paid.get(chart_name) }
+pub spec fn Allowance.has_named(self, chart_name: Name) -> Bool { @named.has(chart_name) }
+
 pub fn Allowance.new(cap: Cap) -> Allowance { Allowance { left: cap } }
 
 pub fn Allowance.has_paid_for(self, chart_name: Name) -> Bool { @paid.has(chart_name) }

@@ -1,5 +1,6 @@
 // A slow ship takes hours over a large fold. So its feed keeps only an excerpt of the updates, and
 // works the fold out again when they run out.
+import ./airtime { folded }
 import ./chart { Name }
 import ./fold { fold }
 import ./progress { folding_of }
@@ -24,6 +25,8 @@ pub spec fn Excerpt.is_from(self, state: State) -> Bool {
   @span.last <= log.size
     and @fold_size == folding_of(log, @span).size()
     and every at, update in @updates { folding_of(log, @span).has_update(@start + at, update) }
+    and @fold_size == folded(log, @span).size
+    and every at, update in @updates { folded(log, @span).get(@start + at) == update }
 }
 
 // The excerpt is empty if `start` is past the fold's end.

@@ -3,6 +3,9 @@
 // connection.
 part proofs/feed
 
+import ./airtime {
+  fold_bytes, folded, has_portion, next_bytes, portion_bytes, total_from, unfinished_bytes,
+}
 import ./allowance { Allowance, Cap }
 import ./chart { Name }
 import ./excerpt { Excerpt }
@@ -64,8 +67,27 @@ spec fn Delivery.is_sealed_by(self, state: State) -> Bool {
   @seal == seal_of(behind(state.log(@chart), @bookmark))
 }
 
+// A quote from the ship's last bookmark is just this one line more than a quote from the new one.
+spec fn Delivery.counts_down(self, state: State, from: Bookmark, limit: Int) -> Bool {
+  opaque
+  earlier = total_from(state.log(@chart), @chart, from, limit)
+  later = total_from(state.log(@chart), @chart, @bookmark, limit)
+  earlier.updates == later.updates + 1 and earlier.bytes == later.bytes + @bytes(state)
+}
+
+spec fn Delivery.bytes(self, state: State) -> Int {
+  airtime.line_bytes(state.log(@chart), @chart, @bookmark, @update)
+}
+
 // What a ship is sent without asking.
 pub type Message = update(Delivery) | held(chart: Name, bytes: Size)
+
+spec fn Message.chart(self) -> Name {
+  match self {
+    :update(delivery) => delivery.chart
+    :held(chart_name, _) => chart_name
+  }
+}
 
 data Subscription { chart: Name, bookmark: Bookmark }
 
@@ -92,6 +114,18 @@ pub type Feed {
   }
   claim every pub method except [set_route] { identical(@route, old @route) }
   claim every pub method except [ask_for_folds] { @asked_folds == old @asked_folds }
+  claim every pub method except [allow, next] { @allowed() == (old self).allowed() }
+  claim every pub method except [allow] {
+    every name: Name {
+      if (old self).has_named(name) { @has_named(name) }
+    }
+  }
+  claim every pub method except [allow, unsubscribe, next] { identical(@allowance, old @allowance) }
+  claim every pub method except [subscribe, next] {
+    every state: State {
+      if (old self).is_in_step(state) { @is_in_step(state) }
+    }
+  }
   claim every method { @pace == old @pace }
 
 // Where the ship will be on a chart once it has applied all that it was sent, if it subscribes.
@@ -99,12 +133,29 @@ pub spec fn Feed.bookmark(self, chart_name: Name) -> Bookmark? {
   bookmark_in(@subscriptions, chart_name)
 }
 
-// The state is valid, and the feed's bookmarks and its excerpt are about that state's logs.
+// The state is valid, the feed's bookmarks and what it has worked out are about that state's logs,
+// and what's paid for each chart is exactly the rest of its fold.
 pub spec fn Feed.is_in_step(self, state: State) -> Bool {
   opaque
+  @is_about(state) and every name: Name { @is_paid_exactly(state, name) }
+}
+
+spec fn Feed.is_about(self, state: State) -> Bool {
   state.is_valid()
     and (every it in @subscriptions { is_within(state.log(it.chart), it.bookmark) })
     and @has_excerpt_from(state)
+    and if @last_held is some(held) { held.is_from(state) and @has_named(held.chart) } else { true }
+}
+
+spec fn Price.is_from(self, state: State) -> Bool {
+  log = state.log(@chart)
+  has_portion(log, @portion) and @bytes == portion_bytes(log, @chart, @portion)
+}
+
+spec fn Feed.is_paid_exactly(self, state: State, chart_name: Name) -> Bool {
+  bytes = @paid_for(chart_name) else return true
+  @bookmark(chart_name) is some(bookmark)
+    and bytes == unfinished_bytes(state.log(chart_name), chart_name, bookmark)
 }
 
 spec fn Feed.has_excerpt_from(self, state: State) -> Bool {
@@ -126,6 +177,39 @@ spec fn Feed.is_slow_at(self, time: MonotonicTime) -> Bool { @is_slow or @is_lat
 // How many updates take up the ship's window.
 spec fn Feed.outstanding(self) -> Int { @unacknowledged.size + @unwritten }
 
+// How many more bytes of updates the ship may be sent, if it has a cap.
+pub spec fn Feed.allowed(self) -> Int? { (try @allowance).unsent() }
+
+// What has been paid for a chart's fold and not yet sent, if one was begun under this allowance.
+spec fn Feed.paid_for(self, chart_name: Name) -> Size? { (try @allowance).paid_for(chart_name) }
+
+// The ship has had a HELD line for this chart since its last ALLOW.
+spec fn Feed.has_named(self, chart_name: Name) -> Bool {
+  @allowance is some(account) and account.has_named(chart_name)
+}
+
+// The size of the fold, the rest of one or the correction that a chart would send next.
+spec fn Feed.price(self, state: State, chart_name: Name) -> Int {
+  from = @bookmark(chart_name) else return 0
+  next_bytes(state.log(chart_name), chart_name, from, @fold_limit())
+}
+
+// That hasn't been paid for, and doesn't fit what's left.
+spec fn Feed.is_held(self, state: State, chart_name: Name) -> Bool {
+  @allowance is some(account)
+    and @paid_for(chart_name) is none
+    and @price(state, chart_name) > account.left
+}
+
+// The chart hasn't been paid for, and it's held or behind one that is. The ship has been told so.
+spec fn Feed.is_held_up(self, state: State, chart_name: Name) -> Bool {
+  @paid_for(chart_name) is none
+    and @last_held is some(held)
+    and @is_held(state, held.chart)
+    and @has_named(held.chart)
+    and @rank(held.chart) <= @rank(chart_name)
+}
+
 // A feed that is in step stays so, whatever the office publishes.
 pub proof fn stays_in_step(feed: Feed, earlier: State, later: State) {
   require feed.is_in_step(earlier), later.is_valid(), later.follows(earlier)
@@ -134,6 +218,25 @@ pub proof fn stays_in_step(feed: Feed, earlier: State, later: State) {
   claim feed.is_in_step(later)
 
   if feed.excerpt is some(kept) { excerpt.outlasts_new_corrections(kept, earlier, later) }
+  if feed.last_held is some(held) {
+    airtime.outlasts_new_corrections(
+      earlier.log(held.chart),
+      later.log(held.chart),
+      held.chart,
+      held.portion,
+    )
+  }
+
+  prove every name: Name { feed.is_paid_exactly(later, name) } by {
+    if feed.bookmark(name) is some(:partway(span, applied)) {
+      airtime.outlasts_new_corrections(
+        earlier.log(name),
+        later.log(name),
+        name,
+        :fold(span, applied),
+      )
+    }
+  }
 }
 
 pub fn Feed.new(pace: Pace) -> Feed {
@@ -143,7 +246,7 @@ pub fn Feed.new(pace: Pace) -> Feed {
   }
 
   claim result.pace == pace and not result.is_slow and result.outstanding() == 0
-  claim result.asked_folds is none
+  claim result.asked_folds is none and result.allowed() is none
 
   Feed { pace }
 }
@@ -184,12 +287,15 @@ pub fn Feed.subscribe(edit self, state: State, chart_name: Name, bookmark: Bookm
 }
 
 pub fn Feed.unsubscribe(edit self, chart_name: Name) {
-  claim every state: State {
-    if (old self).is_in_step(state) { @is_in_step(state) }
-  }
-
   claim every name: Name {
     @bookmark(name) == if name == chart_name { none } else { (old self).bookmark(name) }
+  }
+
+  // What was paid for this chart is free again, since the allowance as a whole stays the same.
+  claim if succeeds {
+    every name: Name {
+      @paid_for(name) == if name == chart_name { none } else { (old self).paid_for(name) }
+    }
   }
 
   _ = @subscriptions.remove(@find(chart_name) else fail Rejection.unsubscribed)
@@ -223,11 +329,27 @@ pub fn Feed.ask_for_folds(edit self, limit: FoldLimit?) {
 
 // With none, there's no cap.
 pub fn Feed.allow(edit self, cap: Cap?) {
+  claim identical(self, Feed { ..old self, allowance: @allowance, last_held: none })
+  claim @allowed() == cap
+  claim every name: Name { @paid_for(name) is none and not @has_named(name) }
+
   @allowance = cap.map(bytes => Allowance(bytes))
   @last_held = none
 }
 
 pub fn Feed.quote(self, state: State, chart_name: Name, bookmark: Bookmark, given: Seal?) -> Cost {
+  spec log = state.log(chart_name)
+  spec wanted = total_from(log, chart_name, bookmark, @asked_folds else max_fold_size)
+  claim if state.is_valid() and succeeds {
+    result.updates == wanted.updates and result.bytes == wanted.bytes
+  }
+
+  // It refuses just the bookmarks that `subscribe` does, and in the same words.
+  claim if state.is_valid() and not fails FoldStopped(_) {
+    succeeds == (is_within(log, bookmark) and not is_diverged(log, bookmark, given))
+      and (fails Rejection(:diverged)) == is_diverged(log, bookmark, given)
+  }
+
   check_bookmark(state, chart_name, bookmark, given)
   quote.catching_up(state, chart_name, bookmark, @asked_folds else max_fold_size)
 }
@@ -282,8 +404,15 @@ fn is_possible(state: State, chart_name: Name, bookmark: Bookmark) -> Bool {
 // ## What the ship is sent
 
 pub fn Feed.is_ready(self, state: State) -> Bool {
-  claim if @is_in_step(state) {
-    result == (@outstanding() < @pace.window and any name: Name { @is_waiting_for(state, name) })
+  spec could_send = @outstanding() < @pace.window
+    and any name: Name { @is_waiting_for(state, name) }
+  claim if @is_in_step(state) and @allowance is none { result == could_send }
+
+  // With a cap, a ship is left waiting only if its window is full or its charts are held up.
+  claim if @is_in_step(state) and not result and @outstanding() < @pace.window {
+    every name: Name {
+      if @is_waiting_for(state, name) { @is_held_up(state, name) }
+    }
   }
 
   @has_room()
@@ -343,7 +472,7 @@ pub fn Feed.next(edit self, state: State, heard_until: MonotonicTime) -> Message
   // Each update waits for its acknowledgment. A ship is slow from when one is late, until none is
   // and nothing is waiting to be sent.
   claim if succeeds {
-    @unwritten == old @unwritten + (if result is none { 0 } else { 1 })
+    @unwritten == old @unwritten + (if result is some(:update(_)) { 1 } else { 0 })
       and @is_slow
         == ((old self).is_late_at(heard_until)
           or (old @is_slow and any other in old @subscriptions { other.is_behind(state) }))
@@ -361,34 +490,75 @@ pub fn Feed.next(edit self, state: State, heard_until: MonotonicTime) -> Message
     }
   }
 
-  // **The next needed chart.** Nothing is sent while a chart that's needed sooner has updates
-  // waiting.
-  claim if succeeds and result is some(:update(sent)) {
+  // **The next needed chart.** Nothing is begun or named as held while a chart that's needed sooner
+  // has updates waiting. Only a fold that's paid for may pass a chart, and only one that isn't.
+  claim if succeeds and result is some(message) {
     every other in old @subscriptions {
-      if other.is_behind(state) { (old self).rank(sent.chart) <= (old self).rank(other.chart) }
+      if other.is_behind(state) {
+        (old self).rank(message.chart()) <= (old self).rank(other.chart)
+          or (message is :update(sent)
+            and (old self).paid_for(sent.chart) is not none
+            and (old self).paid_for(other.chart) is none)
+      }
     }
   }
 
-  // A ship with room in its window is never kept waiting, and one without is sent nothing.
-  claim if succeeds {
-    (result is not none)
-      == ((old self).outstanding() < @pace.window
-        and any other in old @subscriptions { other.is_behind(state) })
-  }
+  // A ship with no room in its window is sent nothing. One with room and no cap is never kept
+  // waiting.
+  spec could_send = (old self).outstanding() < (old @pace).window
+    and any other in old @subscriptions { other.is_behind(state) }
+  claim if succeeds and result is not none { could_send }
+  claim if succeeds and old @allowance is none { (result is some(:update(_))) == could_send }
 
   // **No chart is overlooked.** This goes by the log itself, and not by the feed's own test. While
   // a chart is waiting, the ship is sent it or one that's needed as soon, unless its window is
-  // full.
+  // full or that chart is held up. A fold that's paid for is never held up.
   claim if was_in_step and succeeds {
     every name: Name {
-      if (old self).is_waiting_for(state, name) {
+      if (old self).is_waiting_for(state, name) and not @is_held_up(state, name) {
         match result {
-          some(:update(sent)) => (old self).rank(sent.chart) <= (old self).rank(name)
-          some(:held(held, _)) => (old self).rank(held) <= (old self).rank(name)
+          some(message) => (old self).rank(message.chart()) <= (old self).rank(name)
           none => (old self).outstanding() >= @pace.window
         }
       }
     }
+  }
+
+  // **Held.** A chart is named only if it doesn't fit, with its true size, and only once.
+  claim if was_in_step and succeeds and result is some(:held(name, bytes)) {
+    @is_held(state, name)
+      and bytes == @price(state, name)
+      and @has_named(name)
+      and not (old self).has_named(name)
+  }
+
+  // **Never more than allowed.** Each update's line comes off the allowance, which is never
+  // below 0.
+  claim if succeeds { (@allowed() is none) == ((old self).allowed() is none) }
+  claim if succeeds and (old self).allowed() is some(earlier) {
+    @allowed() == earlier - if result is some(:update(sent)) { protocol.line_size(sent) } else { 0 }
+  }
+
+  // **Paid for whole.** Under a cap, a fold is paid for from its first line until its last, and
+  // what was paid always covers the next line.
+  claim if succeeds and @allowance is not none {
+    every name: Name {
+      if result is some(:update(sent)) and sent.chart == name {
+        (@paid_for(name) is not none) == (sent.bookmark is :partway(_, _))
+      } else {
+        @paid_for(name) == (old self).paid_for(name)
+      }
+    }
+  }
+
+  // **As quoted.** For a ship that asks for folds, each update takes one line, and that line's
+  // bytes, off its chart's quote.
+  claim if was_in_step
+      and succeeds
+      and @asked_folds is some(limit)
+      and result is some(:update(sent))
+      and (old self).bookmark(sent.chart) is some(from) {
+    sent.counts_down(state, from, limit)
   }
 
   is_late = @time_left(heard_until) is some(left) and left <= 0s
@@ -399,30 +569,141 @@ pub fn Feed.next(edit self, state: State, heard_until: MonotonicTime) -> Message
 
   if is_late { @is_slow = true }
   if not @has_room() { return none }
-  if @pay_or_hold(state, @subscriptions[at]) is some(held) {
-    // Off the route, it's this chart's turn until it goes, even if an idle one gets a correction.
-    if not @route.has(held.chart) { @subscriptions.insert(0, @subscriptions.remove(at)) }
-    if edit @allowance is some(account) and account.name_as_held(held.chart) {
-      return :held(held.chart, held.bytes)
-    }
-
+  if @pay_for(state, at) is some(unpaid) {
+    if @hold(at, unpaid) { return :held(unpaid.chart, unpaid.bytes) }
     at = try @find_next(state, :paid_for)
+    proof if was_in_step { paid_fold_may_go(self, state, at) }
   }
 
-  spec chosen = @subscriptions[at]
+  :update(@send_from(state, at))
+}
+
+// Returns none if the chart may go, and otherwise the price of the portion that doesn't fit.
+fn Feed.pay_for(edit self, state: State, at: Size) -> Price? {
+  require at < @subscriptions.size
+
+  spec chosen = (old @subscriptions)[at]
+  claim identical(self, Feed { ..old self, allowance: @allowance })
+  claim @allowed() == (old self).allowed()
+  claim every name: Name {
+    @has_named(name) == (old self).has_named(name)
+      and (name == chosen.chart or @paid_for(name) == (old self).paid_for(name))
+  }
+
+  claim if succeeds and result is some(unpaid) {
+    identical(self, old self)
+      and unpaid.chart == chosen.chart
+      and @allowance is not none
+      and @paid_for(chosen.chart) is none
+  }
+
+  claim if succeeds and (old self).is_in_step(state) and chosen.is_behind(state) {
+    if result is some(unpaid) {
+      unpaid.is_from(state)
+        and unpaid.bytes == @price(state, chosen.chart)
+        and @is_held(state, chosen.chart)
+    } else {
+      @may_send(state, chosen)
+    }
+  }
+
+  subscription = @subscriptions[at]
+  chart_name = subscription.chart
+  if (try @allowance).has_paid_for(chart_name) { return none }
+  portion = @next_portion(state, subscription)
+  bytes = @held_size(chart_name, portion) else quote.bytes_in(state, chart_name, portion)
+  if edit @allowance is some(account) and account.fits(bytes) {
+    account.pay(chart_name, bytes)
+    return none
+  }
+
+  Price { chart: chart_name, portion, bytes }
+}
+
+// Returns whether the ship has yet to be told that this chart is held.
+fn Feed.hold(edit self, at: Size, held: Price) -> Bool {
+  claim identical(self, Feed {
+    ..old self,
+    subscriptions: @subscriptions,
+    allowance: @allowance,
+    last_held: held,
+  })
+
+  claim result == not (old self).has_named(held.chart)
+  claim @allowed() == (old self).allowed() and @allowance?.left == (old @allowance)?.left
+  claim every name: Name {
+    @bookmark(name) == (old self).bookmark(name)
+      and @paid_for(name) == (old self).paid_for(name)
+      and @has_named(name) == (name == held.chart or (old self).has_named(name))
+  }
+
+  claim every it in @subscriptions { (old @subscriptions).has(it) }
+  claim every it in old @subscriptions { @subscriptions.has(it) }
+  claim every state: State {
+    if (old self).is_in_step(state) and held.is_from(state) { @is_in_step(state) }
+  }
+
+  // Off the route, it's this chart's turn until it goes, even if an idle one gets a correction.
+  if not @route.has(held.chart) { @subscriptions.insert(0, @subscriptions.remove(at)) }
+  @last_held = held
+  edit account = @allowance else panic("only a cap holds a chart")
+  account.name_as_held(held.chart)
+}
+
+// Gives out a chart's next update. If there's a cap, it has to have been paid for.
+fn Feed.send_from(edit self, state: State, at: Size) -> Delivery {
+  require at < @subscriptions.size
+
+  spec chosen = (old @subscriptions)[at]
+  spec was_ready = (old self).may_send(state, chosen)
+  claim identical(self, Feed {
+    ..old self,
+    subscriptions: @subscriptions,
+    unwritten: @unwritten,
+    excerpt: @excerpt,
+    allowance: @allowance,
+  })
+
+  claim every name: Name { @has_named(name) == (old self).has_named(name) }
+  claim if succeeds {
+    result.chart == chosen.chart and @unwritten == old @unwritten + 1
+  }
+
+  claim if succeeds {
+    every name: Name {
+      if name == chosen.chart {
+        @bookmark(name) == result.bookmark
+          and (@paid_for(name) is not none)
+            == (@allowance is not none and result.bookmark is :partway(_, _))
+      } else {
+        @bookmark(name) == (old self).bookmark(name)
+          and @paid_for(name) == (old self).paid_for(name)
+      }
+    }
+  }
+
+  claim (@allowance is none) == (old @allowance is none)
+  claim if succeeds and (old self).allowed() is some(earlier) {
+    @allowed() == earlier - protocol.line_size(result)
+  }
+
+  claim if succeeds and was_ready {
+    @is_in_step(state)
+      and result.is_next_after(state, chosen.bookmark, @fold_limit())
+      and @allowance?.left == (old @allowance)?.left
+  }
+
+  // A fold that was paid for never runs short.
+  claim before Allowance.spend(account, name, bytes) {
+    if was_ready { account.paid_for(name) is some(paid) and bytes <= paid }
+  }
+
   delivery = @next_for(state, @subscriptions.remove(at))
-  proof if was_in_step {
-    progress.next_is_right(
-      state.log(chosen.chart),
-      chosen.bookmark,
-      delivery.update,
-      delivery.bookmark,
-    )
-  }
-
   @unwritten += 1
   if edit @allowance is some(account) {
-    account.spend(delivery.chart, protocol.line_size(delivery))
+    bytes = protocol.line_size(delivery)
+    prove if was_ready { bytes == delivery.bytes(state) }
+    account.spend(delivery.chart, bytes)
     if delivery.bookmark is :complete(_) { account.settle(delivery.chart) }
   }
 
@@ -433,22 +714,18 @@ pub fn Feed.next(edit self, state: State, heard_until: MonotonicTime) -> Message
     :partway(_, _) => @subscriptions.insert(0, subscription)
   }
 
-  :update(delivery)
-}
-
-// Returns none if the chart may go, and otherwise the price of the portion that doesn't fit.
-fn Feed.pay_or_hold(edit self, state: State, subscription: Subscription) -> Price? {
-  chart_name = subscription.chart
-  if (try @allowance).has_paid_for(chart_name) { return none }
-  portion = @next_portion(state, subscription)
-  bytes = @held_size(chart_name, portion) else quote.bytes_in(state, chart_name, portion)
-  if edit @allowance is some(account) and account.fits(bytes) {
-    account.pay(chart_name, bytes)
-    return none
+  prove every name: Name {
+    @bookmark(name)
+      == if name == chosen.chart { some(delivery.bookmark) } else { (old self).bookmark(name) }
   }
 
-  @last_held = Price { chart: chart_name, portion, bytes }
-  @last_held
+  prove if was_ready { @is_about(state) }
+  prove if was_ready { @is_paid_exactly(state, chosen.chart) }
+  prove every name: Name {
+    if was_ready and name != chosen.chart { @is_paid_exactly(state, name) }
+  }
+
+  delivery
 }
 
 // Returns the portion's size, if it's the last one that was held.
@@ -552,21 +829,22 @@ fn Feed.next_for(edit self, state: State, subscription: Subscription) -> Deliver
       and is_within(log, subscription.bookmark)
       and subscription.is_behind(state) {
     @has_excerpt_from(state)
-      and is_within(log, result.bookmark)
-      and result.is_sealed_by(state)
-      and is_next(log, subscription.bookmark, result.update, result.bookmark)
-      and (subscription.bookmark is :partway(_, _)
-        or if @fold_limit() is some(count) {
-          starts_fold(log, subscription.bookmark, count, result.update, result.bookmark)
-        } else {
-          is_next_unchanged(log, subscription.bookmark, result.update, result.bookmark)
-        })
+      and result.is_next_after(state, subscription.bookmark, @fold_limit())
+      and next_bytes(log, result.chart, subscription.bookmark, @fold_limit())
+        == result.bytes(state) + (unfinished_bytes(log, result.chart, result.bookmark) else 0)
   }
 
-  match @next_portion(state, subscription) {
+  delivery = match @next_portion(state, subscription) {
     :correction(number) => unchanged(state, subscription.chart, number)
     :fold(span, applied) => @next_in_fold(state, subscription.chart, span, applied)
   }
+
+  proof if state.is_valid()
+      and is_next(log, subscription.bookmark, delivery.update, delivery.bookmark) {
+    progress.next_is_right(log, subscription.bookmark, delivery.update, delivery.bookmark)
+  }
+
+  delivery
 }
 
 // The subscription has to be behind.
@@ -598,6 +876,9 @@ fn Feed.next_in_fold(
     @has_excerpt_from(state)
       and result.is_sealed_by(state)
       and is_next_in_fold(log, span, applied, result.update, result.bookmark)
+      and folded(log, span).size == progress.folding_of(log, span).size()
+      and fold_bytes(log, chart_name, span, applied)
+        == result.bytes(state) + (unfinished_bytes(log, chart_name, result.bookmark) else 0)
   }
 
   current = match @excerpt.take() {
@@ -607,6 +888,10 @@ fn Feed.next_in_fold(
 
   update = current.update(applied)
   bookmark = span.bookmark_after(applied + 1, current.fold_size)
+  proof if state.is_valid() and current.is_from(state) {
+    airtime.takes_a_line(log, chart_name, span, applied, update, bookmark)
+  }
+
   if bookmark is :partway(_, _) { @excerpt = current }
   Delivery(state, chart_name, bookmark, update)
 }

@@ -141,6 +141,8 @@ fn parse_references(word: Str) -> List<Name> {
 // ## Writing
 
 pub fn format_message(message: Message) -> Text {
+  claim if message is :update(delivery) { result == format_delivery(delivery) }
+
   match message {
     :update(delivery) => format_delivery(delivery)
     :held(chart_name, bytes) => "HELD {chart_name} {bytes}"

@@ -54,7 +54,9 @@ fn follow(edit connection: listener.Connection, pace: feed.Pace) {
       if Database<State>.state called {
         last Database<State>.state(_) returned state and ship_feed.is_in_step(state)
       } else {
-        every state: State { ship_feed.is_in_step(state) == state.is_valid() }
+        every state: State {
+          if state.is_valid() { ship_feed.is_in_step(state) }
+        }
       }
     }
 
