@@ -36,7 +36,7 @@
 - References are given when a feature is added, and `ALTER` leaves them alone. To change them the
   office removes the feature and adds it again, which a slow ship gets as one update.
 - Anyone who can reach the broker may subscribe, since it's for a trusted network. So strangers can
-  take all the places for ships, or keep slow ships waiting for their folds.
+  take all the places for ships, or keep ships waiting for their folds of over 250 corrections.
 - A chart needn't be created. A ship may subscribe to one with no corrections yet, and is told that
   its latest number is 0.
 - A ship may have 1,000 subscriptions, and as many charts on its route. Both last only as long as
@@ -48,7 +48,7 @@
   `ERR diverged`, and `ERR bookmark` if there's no such fold or it hasn't that many updates. A
   `QUOTE` gets the same, but never `ERR subscribed` or `ERR many`.
 - A quote is of the log as it stood when the broker began on it. Until it's answered, that ship gets
-  no other reply or update.
+  no other reply or update. Ships' quotes take turns, a fold at a time.
 - A ship is slow from when an update has gone unacknowledged for `--slow-after` since it was
   written, until it has caught up. The length of its queue doesn't count, nor do the broker's own
   delays. It's timed while it asks for folds too, and it hasn't caught up while a chart is held.
