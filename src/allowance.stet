@@ -35,10 +35,26 @@ pub fn Allowance.pay(edit self, chart_name: Name, bytes: Size) {
   @paid[chart_name] = bytes
 }
 
-pub fn Allowance.spend(edit self, chart_name: Name, bytes: Size) { @paid[chart_name] -= bytes }
+pub fn Allowance.spend(edit self, chart_name: Name, bytes: Size) {
+  claim identical(self, Allowance { ..old self, paid: @paid })
+  claim @unsent() == (old self).unsent() - bytes
+  claim (old self).paid_for(chart_name) is some(paid) and @paid_for(chart_name) == paid - bytes
+  claim every other: Name {
+    other == chart_name or @paid_for(other) == (old self).paid_for(other)
+  }
+
+  @paid[chart_name] -= bytes
+}
 
 // Closes a chart's account, and gives back what was paid for it and not sent.
 pub fn Allowance.settle(edit self, chart_name: Name) {
+  claim identical(@named, old @named) and @unsent() == (old self).unsent()
+  claim @paid_for(chart_name) is none
+    and @left == old @left + ((old self).paid_for(chart_name) else 0)
+  claim every other: Name {
+    other == chart_name or @paid_for(other) == (old self).paid_for(other)
+  }
+
   if @paid.swap_remove(chart_name) is some(unsent) { @left += unsent }
 }
 

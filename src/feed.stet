@@ -227,6 +227,7 @@ pub proof fn stays_in_step(feed: Feed, earlier: State, later: State) {
     )
   }
 
+  // What was paid for a fold is still its price, since new corrections come after its span.
   prove every name: Name { feed.is_paid_exactly(later, name) } by {
     if feed.bookmark(name) is some(:partway(span, applied)) {
       airtime.outlasts_new_corrections(
@@ -698,13 +699,22 @@ fn Feed.send_from(edit self, state: State, at: Size) -> Delivery {
     if was_ready { account.paid_for(name) is some(paid) and bytes <= paid }
   }
 
+  prove @bookmark(chosen.chart) == chosen.bookmark
   delivery = @next_for(state, @subscriptions.remove(at))
   @unwritten += 1
   if edit @allowance is some(account) {
     bytes = protocol.line_size(delivery)
+    spec rest = unfinished_bytes(state.log(chosen.chart), chosen.chart, delivery.bookmark)
     prove if was_ready { bytes == delivery.bytes(state) }
+    prove if was_ready { account.paid_for(chosen.chart) == bytes + (rest else 0) }
     account.spend(delivery.chart, bytes)
     if delivery.bookmark is :complete(_) { account.settle(delivery.chart) }
+  }
+
+  prove if was_ready { @allowance?.left == (old @allowance)?.left }
+  prove if was_ready and @allowance is not none {
+    @paid_for(chosen.chart)
+      == unfinished_bytes(state.log(chosen.chart), chosen.chart, delivery.bookmark)
   }
 
   // A chart's turn lasts until its fold is finished, unless the route interrupts it.
@@ -723,6 +733,15 @@ fn Feed.send_from(edit self, state: State, at: Size) -> Delivery {
   prove if was_ready { @is_paid_exactly(state, chosen.chart) }
   prove every name: Name {
     if was_ready and name != chosen.chart { @is_paid_exactly(state, name) }
+  } by {
+    prove (old self).is_paid_exactly(state, name)
+    prove @paid_for(name) == (old self).paid_for(name)
+  }
+
+  prove every name: Name {
+    if was_ready { @is_paid_exactly(state, name) }
+  } by {
+    cases name == chosen.chart
   }
 
   delivery

@@ -67,6 +67,7 @@ fn rest_of_fold(state: State, chart_name: Name, span: Span, applied: Size) -> Co
   seal = state.seal(chart_name, span.last)
   turns.run_fold(span, () => {
     all = fold(state.corrections_between(chart_name, span.first, span.last), span.first)
+    prove if is_in_log { all == folded(log, span) }
     var bytes = 0
     for at in applied..all.size {
       invariant if is_in_log {
@@ -74,6 +75,10 @@ fn rest_of_fold(state: State, chart_name: Name, span: Span, applied: Size) -> Co
       }
 
       bookmark = span.bookmark_after(at + 1, all.size)
+      proof if is_in_log {
+        airtime.takes_a_line(log, chart_name, span, at, all[at], bookmark)
+      }
+
       bytes += protocol.line_size(Delivery { chart: chart_name, bookmark, seal, update: all[at] })
     }
 

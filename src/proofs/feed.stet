@@ -40,6 +40,4 @@ proof fn paid_fold_may_go(feed: Feed, state: State, at: Size) {
   require at < feed.subscriptions.size, feed.is_in_step(state)
   require feed.paid_for(feed.subscriptions[at].chart) is not none
   claim feed.may_send(state, feed.subscriptions[at])
-
-  prove feed.is_paid_exactly(state, feed.subscriptions[at].chart)
 }
