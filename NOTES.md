@@ -58,9 +58,9 @@
 - A fold that's partly sent is finished as it stands, and newer corrections go into the next one.
 - One fold covers at most 10,000 corrections, and a longer queue is sent as several.
 - A fold that's held hasn't been begun, so it takes in newer corrections, and follows a new `FOLD`.
-  The size in its `HELD` line may then be out of date, and `QUOTE` or another `ALLOW` gives a new one.
-- Subscribing to a chart again doesn't have it named in a second `HELD`. Only a new `ALLOW` does, even
-  one for the same number of bytes.
+  The size in its `HELD` line may then be out of date, and `QUOTE` or a new `ALLOW` gives another.
+- Subscribing to a chart again doesn't have it named in a second `HELD`. Only a new `ALLOW` does,
+  even one for the same number of bytes.
 - If the office removes a feature and uses its name again, a slow ship gets one change for the two.
   Partway through that fold, a feature that referred to the old one may refer to the new one.
 - A correction that changes nothing, such as a move to the same position, is accepted. It may cancel

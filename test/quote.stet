@@ -1,35 +1,62 @@
-// Has the built broker quote a long log, while the office and another ship go about their work.
+// Has the built broker quote a long log, while the office and other ships go about their work.
 import net
 import tasks
 import server/listener
 import ./support/big_chart { make_history, publish, run_busy_office }
 import ./support/broker { expect_line, next_line }
 
-// Takes the whole log in folds of that length, and returns the quote that it would have been right
-// to give.
-fn run_folding_ship(port: net.Port, history: [Text], seals: [Text], limit: Int) -> Text {
+// Takes the whole log in folds of that length, and returns how many updates and bytes that was.
+fn run_folding_ship(
+  port: net.Port,
+  history: [Text],
+  seals: [Text],
+  limit: Int,
+  cap: Str,
+) -> (Int, Int) {
   socket = net.connect("127.0.0.1", port)
   var ship = listener.wrap_outgoing(socket.id(), 1m)
-  ship.send("SHIP\nFOLD {limit}\nSUBSCRIBE big 0\n")
-  for reply in ["OK", "OK", "OK big {history.size}"] { expect_line(edit ship, reply) }
+  ship.send("SHIP\nFOLD {limit}\nALLOW {cap}\nSUBSCRIBE big 0\n")
+  for reply in ["OK", "OK", "OK", "OK big {history.size}"] { expect_line(edit ship, reply) }
   var updates = 0, bytes = 0
   loop {
     line = next_line(edit ship)
+    if line.starts_with("HELD") { panic("a ship that allowed {cap} got {line}") }
     updates += 1
     bytes += line.size + 1
     if line.words().get(2) == "{history.size}~{seals[history.size - 1]}" { break }
     ship.send("ACK 1\n")
   }
 
-  "OK big {history.size} {updates} {bytes}"
+  (updates, bytes)
+}
+
+// Makes 400 requests while its chart is held, and returns when the last was answered.
+fn run_held_ship(port: net.Port, history: [Text]) -> MonotonicTime {
+  socket = net.connect("127.0.0.1", port)
+  var ship = listener.wrap_outgoing(socket.id(), 1m)
+  ship.send("SHIP\nFOLD 10000\nALLOW 1000\nSUBSCRIBE big 0\n")
+  for reply in ["OK", "OK", "OK", "OK big {history.size}"] { expect_line(edit ship, reply) }
+  if not next_line(edit ship).starts_with("HELD big ") { panic("the chart wasn't held") }
+  for _ in 0..400 {
+    ship.send("ROUTE big\n")
+    expect_line(edit ship, "OK")
+  }
+
+  Clock.monotonic()
 }
 
 // If the others had to wait out each quote, or each of its folds, neither the office nor a ship
-// that takes 11,000 folds could finish before a ship that asks for 200 quotes.
+// that takes 11,000 folds could finish before a ship that asks for 200 quotes. Nor could a
+// held ship, if its chart were folded again for each of its requests.
 fn run_quotes_beside_others(port: net.Port, history: [Text], seals: [Text], limit: Int) {
-  quote = run_folding_ship(port, history, seals, limit)
+  (updates, bytes) = run_folding_ship(port, history, seals, limit, "ALL")
+  if run_folding_ship(port, history, seals, limit, "{bytes}") != (updates, bytes) {
+    panic("a ship that allowed just enough got something else")
+  }
+
+  quote = "OK big {history.size} {updates} {bytes}"
   socket = net.connect("127.0.0.1", port)
-  (quotes_done, office_done, ship_done) = tasks.all(
+  (quotes_done, office_done, ship_done, held_done) = tasks.all(
     () => {
       var ship = listener.wrap_outgoing(socket.id(), 1m)
       ship.send("SHIP\nFOLD {limit}\n" + "QUOTE big 0\n".repeat(200))
@@ -39,13 +66,15 @@ fn run_quotes_beside_others(port: net.Port, history: [Text], seals: [Text], limi
     },
     () => run_busy_office(port, history),
     () => {
-      _ = run_folding_ship(port, history, seals, 1)
+      _ = run_folding_ship(port, history, seals, 1, "ALL")
       Clock.monotonic()
     },
+    () => run_held_ship(port, history),
   )
 
   if office_done > quotes_done { panic("the office had to wait for the quotes") }
   if ship_done > quotes_done { panic("a ship had to wait for the quotes") }
+  if held_done > quotes_done { panic("a held ship's requests were slow") }
 }
 
 fn main() {
