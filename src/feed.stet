@@ -11,7 +11,7 @@ import ./chart { Name }
 import ./excerpt { Excerpt }
 import ./progress {
   behind, is_diverged, is_next, is_next_in_fold, is_next_unchanged, is_up_to_date, is_within,
-  keeps_a_ship_right, starts_fold,
+  keeps_a_ship_right, longest_fold, starts_fold,
 }
 import ./protocol
 import ./quote { Cost }
@@ -227,9 +227,9 @@ pub proof fn stays_in_step(feed: Feed, earlier: State, later: State) {
     )
   }
 
-  // What was paid for a fold is still its price, since new corrections come after its span.
   prove every name: Name { feed.is_paid_exactly(later, name) } by {
     if feed.bookmark(name) is some(:partway(span, applied)) {
+      // What was paid for a fold is still its price, since new corrections come after its span.
       airtime.outlasts_new_corrections(
         earlier.log(name),
         later.log(name),
@@ -340,7 +340,7 @@ pub fn Feed.allow(edit self, cap: Cap?) {
 
 pub fn Feed.quote(self, state: State, chart_name: Name, bookmark: Bookmark, given: Seal?) -> Cost {
   spec log = state.log(chart_name)
-  spec wanted = total_from(log, chart_name, bookmark, @asked_folds else max_fold_size)
+  spec wanted = total_from(log, chart_name, bookmark, @asked_folds else longest_fold)
   claim if state.is_valid() and succeeds {
     result.updates == wanted.updates and result.bytes == wanted.bytes
   }
@@ -464,7 +464,7 @@ pub fn Feed.next(edit self, state: State, heard_until: MonotonicTime) -> Message
     if @asked_folds is some(count) {
       starts_fold(state.log(sent.chart), from, count, sent.update, sent.bookmark)
     } else if (old self).is_slow_at(heard_until) {
-      starts_fold(state.log(sent.chart), from, max_fold_size, sent.update, sent.bookmark)
+      starts_fold(state.log(sent.chart), from, longest_fold, sent.update, sent.bookmark)
     } else {
       is_next_unchanged(state.log(sent.chart), from, sent.update, sent.bookmark)
     }

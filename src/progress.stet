@@ -11,7 +11,7 @@ import ./seal { Seal, seal_of }
 import ./update { Bookmark, Span, Update }
 
 // Ships may hold bookmarks for folds this long, so it can't be lowered.
-const longest_fold = 10_000
+pub const longest_fold = 10_000
 
 pub spec fn folding_of(log: [Correction], span: Span) -> Folding {
   require span.last <= log.size
