@@ -1,8 +1,13 @@
 # Notes
 
 ## Open questions about the spec
-- **May a chart off the route pass a held one, if it had nothing waiting when that one was held?**
-  It may not. The ticket says that a held chart keeps its turn, so that turn lasts until it goes.
+- **What if a ship sends `SHORT OFF` partway through a paid fold, and the rest doesn't fit its
+  allowance in full lines?** The ticket has the switch take effect at once, but that would break
+  rule 12 or 13. So that fold is finished in short lines, and all else is sent in full. For rule 11,
+  a quote from partway through that fold counts the rest of it in short lines too, though quotes
+  otherwise ignore the allowance.
+- **Does a quote still bind after a switch?** It doesn't. Rule 11 is taken to be about a ship that
+  asks for the same lines as when it was quoted, as it already was for `FOLD`.
 
 ## Rules that must always hold
 1. My chart ends up exactly as if I had applied every original correction.
@@ -26,6 +31,9 @@
 13. A fold begun under my allowance is never left unfinished for lack of it, unless I change that
     allowance.
 14. Starting the broker alters no correction or feature.
+15. From a short line and the bookmark that I have for its chart, I can work out exactly the update
+    and the bookmark that the full line would have given me, provided that my bookmark has its seal.
+16. If I never send `SHORT ON`, I get only full lines, and short ones cost me no time.
 
 ## Other rules
 - A name has 1 to 32 ASCII letters, digits, dots, dashes and underscores, and doesn't begin with a
@@ -60,7 +68,13 @@
 - A fold that's held hasn't been begun, so it takes in newer corrections, and follows a new `FOLD`.
   The size in its `HELD` line may then be out of date, and `QUOTE` or a new `ALLOW` gives another.
 - Subscribing to a chart again doesn't have it named in a second `HELD`. Only a new `ALLOW` does,
-  even one for the same number of bytes.
+  even one for the same number of bytes. A `SHORT` doesn't, though it changes the chart's size.
+- Off the route, a held chart's turn lasts until it goes. Not even a chart that had nothing waiting
+  when it was held may pass it.
+- A `SHORT` pays again for the rest of each paid fold, in the order of the route, and before any
+  held chart is looked at. `SHORT ON` gives back the difference, and `SHORT OFF` takes it from
+  what's left. A fold that it can't pay for stays short until it ends, or until the ship sends a new
+  `ALLOW`, unsubscribes from it, or sends another `SHORT OFF` that can pay.
 - If the office removes a feature and uses its name again, a slow ship gets one change for the two.
   Partway through that fold, a feature that referred to the old one may refer to the new one.
 - A correction that changes nothing, such as a move to the same position, is accepted. It may cancel
