@@ -19,7 +19,7 @@ import ./rejection { Rejection }
 import ./seal { Seal, seal_of }
 import ./state { State }
 import ./turns { FoldStopped }
-import ./update { Bookmark, Portion, Span, Update }
+import ./update { Bookmark, Form, Portion, Span, Update }
 
 pub const max_subscriptions = 1_000
 
@@ -39,7 +39,13 @@ pub type Window = Int where 1 <= it <= 1_000
 pub data Pace { window: Window, slow_after: Duration }
 
 // An update, and the bookmark that the ship has reached once it has applied it, with its seal.
-pub data Delivery { chart: Name, bookmark: Bookmark, seal: Seal, update: Update }
+pub data Delivery {
+  chart: Name,
+  bookmark: Bookmark,
+  seal: Seal,
+  update: Update,
+  form: Form = :full,
+}
 
 fn Delivery.new(
   state: State,

@@ -82,12 +82,39 @@ pub fn delivered(chart_name: Str, originals: [Text]) -> List<Text> {
   List.filled_by(all.size, i => "DELIVERED {chart_name} {i + 1}~{all[i]} {i + 1} {originals[i]}")
 }
 
+// Returns the short line for a full one.
+pub fn shortened(line: Str) -> Text {
+  var words = line.words().map(word => copy word)
+  words[0].truncate(1)
+  if words[2].cut('~').0.cut('/').1 is some(count) and count != "1" { words[2] = "/{count}" }
+  words.join(" ")
+}
+
+// Returns the full line for a line of either form, as a ship with this bookmark works it out.
+pub fn lengthened(line: Str, bookmark: Str) -> Text {
+  var words = line.words().map(word => copy word)
+  words[0] = match words[0] {
+    "D" => "DELIVERED"
+    "F" => "FOLDED"
+    "C" => "CANCELED"
+    else => return line
+  }
+
+  if words[2].starts_with("/") {
+    its_seal = bookmark.cut('~').1.map(text => "~{text}") else ""
+    words[2] = "{bookmark.cut('/').0}{words[2]}{its_seal}"
+  }
+
+  words.join(" ")
+}
+
 // A ship's copy of one chart, and its record of what it has been told.
 pub data ShipChart { chart: Model = Model {}, bookmark: Text = "0", numbers: List<Int> = [] }
 
 // Applies one update from the broker, which has to fit the chart as it is now.
 pub fn ShipChart.receive(edit self, line: Str) {
-  words = line.words().list()
+  full_line = lengthened(line, @bookmark)
+  words = full_line.words().list()
   @bookmark = words[2]
   for run in words[3].split(',') {
     (first, last) = run.cut('-')

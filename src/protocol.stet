@@ -7,7 +7,7 @@ import ./chart {
 import ./feed { Delivery, FoldLimit, Message }
 import ./rejection { Rejection }
 import ./seal { Seal }
-import ./update { Bookmark, Span }
+import ./update { Bookmark, Form, Span, Update }
 
 pub type Greeting = office(token: Text) | ship
 pub type OfficeRequest = publish(chart: Name, number: Int, change: Change) | latest(chart: Name)
@@ -152,15 +152,37 @@ pub fn format_message(message: Message) -> Text {
 pub fn format_delivery(delivery: Delivery) -> Text {
   // The first word is true of the update. The fold's claims say what follows from each.
   spec has_change = delivery.update.change is not none
-  claim result.starts_with("CANCELED ") == not has_change
-  claim result.starts_with("DELIVERED ") == (has_change and delivery.update.numbers.size == 1)
-  claim result.starts_with("FOLDED ") == (has_change and delivery.update.numbers.size != 1)
+  spec has_one_number = delivery.update.numbers.size == 1
+  spec is_full = delivery.form is :full
+  claim result.starts_with("CANCELED ") == (is_full and not has_change)
+  claim result.starts_with("DELIVERED ") == (is_full and has_change and has_one_number)
+  claim result.starts_with("FOLDED ") == (is_full and has_change and not has_one_number)
+  claim result.starts_with("C ") == (not is_full and not has_change)
+  claim result.starts_with("D ") == (not is_full and has_change and has_one_number)
+  claim result.starts_with("F ") == (not is_full and has_change and not has_one_number)
 
-  Delivery { chart: chart_name, bookmark, seal: its_seal, update } = delivery
+  Delivery { chart: chart_name, bookmark, seal: its_seal, update, form } = delivery
+  word = first_word(update, form)
   heading =
-    "{chart_name} {format_sealed_bookmark(bookmark, its_seal)} {format_numbers(update.numbers)}"
-  change = update.change else return "CANCELED {heading}"
-  "{if update.numbers.size == 1 { "DELIVERED" } else { "FOLDED" }} {heading} {format_change(change)}"
+    "{chart_name} {bookmark_word(bookmark, its_seal, form)} {format_numbers(update.numbers)}"
+  change = update.change else return "{word} {heading}"
+  "{word} {heading} {format_change(change)}"
+}
+
+fn first_word(update: Update, form: Form) -> Str {
+  (full, short) = match update.change {
+    none => ("CANCELED", "C")
+    some(_) if update.numbers.size == 1 => ("DELIVERED", "D")
+    some(_) => ("FOLDED", "F")
+  }
+
+  if form is :short { short } else { full }
+}
+
+// After a fold's first update, the ship's own bookmark has the span and the seal.
+fn bookmark_word(bookmark: Bookmark, its_seal: Seal, form: Form) -> Text {
+  if form is :short and bookmark is :partway(_, applied) and applied >= 2 { return "/{applied}" }
+  format_sealed_bookmark(bookmark, its_seal)
 }
 
 // Returns how many bytes an update takes on the link, with its newline.

@@ -1,3 +1,5 @@
+import ./model
+
 fn parse_change(text: Str) -> Change {
   :publish(_, _, change) =
     parse_office_request("PUBLISH dover 1 {text}") else panic("that's a PUBLISH")
@@ -97,6 +99,29 @@ test "whatever the office describes reaches a ship as one line, and reads back t
   expect line.words().list() == text.words().list()
   expect not line.contains("\n") and not line.contains("\r")
   expect parse_change(line) == change
+}
+
+test "a short line has one letter for its kind, and just the count of a bookmark from 2 on" {
+  span = Span { first: 21, last: 90 }
+  (bookmark, full_bookmark, short_bookmark) = each(
+    (Bookmark.complete(2), "2~i9t4so", "2~i9t4so"),
+    (Bookmark.partway(span, 1), "21-90/1~i9t4so", "21-90/1~i9t4so"),
+    (Bookmark.partway(span, 2), "21-90/2~i9t4so", "/2"),
+    (Bookmark.partway(span, 10), "21-90/10~i9t4so", "/10"),
+  )
+  change = parse_change("ALTER b1 D /2 1-6/2~i9t4so")
+  (update, word, letter, rest) = each(
+    (Update { numbers: [22], change }, "DELIVERED", "D", "22 ALTER b1 D /2 1-6/2~i9t4so"),
+    (Update { numbers: [22, 25], change }, "FOLDED", "F", "22,25 ALTER b1 D /2 1-6/2~i9t4so"),
+    (Update { numbers: [22], change: none }, "CANCELED", "C", "22"),
+  )
+
+  delivery = Delivery { chart: "D", bookmark, seal: "i9t4so", update, form: :full }
+  (full, short) =
+    (format_delivery(delivery), format_delivery(Delivery { ..delivery, form: :short }))
+  expect full == "{word} D {full_bookmark} {rest}"
+  expect short == "{letter} D {short_bookmark} {rest}"
+  expect model.shortened(full) == short and model.lengthened(short, "21-90/1~i9t4so") == full
 }
 
 test "no kind of line break can be put in a description" {

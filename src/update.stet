@@ -5,6 +5,9 @@ import ./chart { Change }
 // they canceled out.
 pub data Update { numbers: List<Int>, change: Change? }
 
+// How an update's line is written.
+pub type Form = full | short
+
 // The numbers of the corrections in one fold. Both are included.
 pub data Span { first: Size, last: Size } where 1 <= first <= last
 
