@@ -6,7 +6,7 @@ part proofs/feed
 import ./airtime {
   fold_bytes, folded, has_portion, next_bytes, portion_bytes, total_from, unfinished_bytes,
 }
-import ./allowance { Allowance, Cap }
+import ./allowance { Allowance, Cap, Payment }
 import ./chart { Name }
 import ./excerpt { Excerpt }
 import ./progress {
@@ -39,34 +39,28 @@ pub type Window = Int where 1 <= it <= 1_000
 pub data Pace { window: Window, slow_after: Duration }
 
 // An update, and the bookmark that the ship has reached once it has applied it, with its seal.
-pub data Delivery {
-  chart: Name,
-  bookmark: Bookmark,
-  seal: Seal,
-  update: Update,
-  form: Form = :full,
-}
+pub data Delivery { chart: Name, bookmark: Bookmark, seal: Seal, update: Update, form: Form }
 
 fn Delivery.new(
   state: State,
   chart_name: Name,
   bookmark: Bookmark,
   take update: Update,
+  form: Form,
 ) -> Delivery {
   Delivery {
     chart: chart_name,
     bookmark,
     seal: state.seal(chart_name, bookmark.last_number()),
     update,
+    form,
   }
 }
 
 // Returns a correction as it was published.
-pub fn unchanged(state: State, chart_name: Name, number: Size) -> Delivery {
-  Delivery(state, chart_name, :complete(number), Update {
-    numbers: [number],
-    change: state.correction(chart_name, number).change,
-  })
+pub fn unchanged(state: State, chart_name: Name, number: Size, form: Form) -> Delivery {
+  change = state.correction(chart_name, number).change
+  Delivery(state, chart_name, :complete(number), Update { numbers: [number], change }, form)
 }
 
 spec fn Delivery.is_sealed_by(self, state: State) -> Bool {
@@ -76,13 +70,13 @@ spec fn Delivery.is_sealed_by(self, state: State) -> Bool {
 // A quote from the ship's last bookmark is just this one line more than a quote from the new one.
 spec fn Delivery.counts_down(self, state: State, from: Bookmark, limit: Int) -> Bool {
   opaque
-  earlier = total_from(state.log(@chart), @chart, from, limit)
-  later = total_from(state.log(@chart), @chart, @bookmark, limit)
+  earlier = total_from(state.log(@chart), @chart, from, limit, @form)
+  later = total_from(state.log(@chart), @chart, @bookmark, limit, @form)
   earlier.updates == later.updates + 1 and earlier.bytes == later.bytes + @bytes(state)
 }
 
 spec fn Delivery.bytes(self, state: State) -> Int {
-  airtime.line_bytes(state.log(@chart), @chart, @bookmark, @update)
+  airtime.line_bytes(state.log(@chart), @chart, @bookmark, @update, @form)
 }
 
 // What a ship is sent without asking.
@@ -97,7 +91,7 @@ spec fn Message.chart(self) -> Name {
 
 data Subscription { chart: Name, bookmark: Bookmark }
 
-data Price { chart: Name, portion: Portion, bytes: Size }
+data Price { chart: Name, portion: Portion, form: Form, bytes: Size }
 
 pub type Feed {
   pace: Pace,
@@ -107,6 +101,7 @@ pub type Feed {
   unwritten: Size = 0,  // How many more have been given out since `mark_written`.
   is_slow: Bool = false,
   asked_folds: FoldLimit? = none,  // It's none while the ship's acknowledgments decide.
+  asked_form: Form = :full,
   excerpt: Excerpt? = none,
   allowance: Allowance? = none,  // It's none while there's no cap.
   last_held: Price? = none,      // This saves folding a held chart again while nothing changes.
@@ -120,6 +115,7 @@ pub type Feed {
   }
   claim every pub method except [set_route] { identical(@route, old @route) }
   claim every pub method except [ask_for_folds] { @asked_folds == old @asked_folds }
+  claim every pub method except [ask_for_form] { @asked_form == old @asked_form }
   claim every pub method except [allow, next] { @allowed() == (old self).allowed() }
   claim every pub method except [allow] {
     every name: Name {
@@ -155,13 +151,13 @@ spec fn Feed.is_about(self, state: State) -> Bool {
 
 spec fn Price.is_from(self, state: State) -> Bool {
   log = state.log(@chart)
-  has_portion(log, @portion) and @bytes == portion_bytes(log, @chart, @portion)
+  has_portion(log, @portion) and @bytes == portion_bytes(log, @chart, @portion, @form)
 }
 
 spec fn Feed.is_paid_exactly(self, state: State, chart_name: Name) -> Bool {
-  bytes = @paid_for(chart_name) else return true
+  paid = @paid_for(chart_name) else return true
   @bookmark(chart_name) is some(bookmark)
-    and bytes == unfinished_bytes(state.log(chart_name), chart_name, bookmark)
+    and paid.bytes == unfinished_bytes(state.log(chart_name), chart_name, bookmark, paid.form)
 }
 
 spec fn Feed.has_excerpt_from(self, state: State) -> Bool {
@@ -187,7 +183,7 @@ spec fn Feed.outstanding(self) -> Int { @unacknowledged.size + @unwritten }
 pub spec fn Feed.allowed(self) -> Int? { (try @allowance).unsent() }
 
 // What has been paid for a chart's fold and not yet sent, if one was begun under this allowance.
-spec fn Feed.paid_for(self, chart_name: Name) -> Size? { (try @allowance).paid_for(chart_name) }
+spec fn Feed.paid_for(self, chart_name: Name) -> Payment? { (try @allowance).paid_for(chart_name) }
 
 // The ship has had a HELD line for this chart since its last ALLOW.
 spec fn Feed.has_named(self, chart_name: Name) -> Bool {
@@ -197,7 +193,7 @@ spec fn Feed.has_named(self, chart_name: Name) -> Bool {
 // The size of the fold, the rest of one or the correction that a chart would send next.
 spec fn Feed.price(self, state: State, chart_name: Name) -> Int {
   from = @bookmark(chart_name) else return 0
-  next_bytes(state.log(chart_name), chart_name, from, @fold_limit())
+  next_bytes(state.log(chart_name), chart_name, from, @fold_limit(), @form_of(chart_name))
 }
 
 // That hasn't been paid for, and doesn't fit what's left.
@@ -230,6 +226,7 @@ pub proof fn stays_in_step(feed: Feed, earlier: State, later: State) {
       later.log(held.chart),
       held.chart,
       held.portion,
+      held.form,
     )
   }
 
@@ -241,6 +238,7 @@ pub proof fn stays_in_step(feed: Feed, earlier: State, later: State) {
         later.log(name),
         name,
         :fold(span, applied),
+        feed.form_of(name),
       )
     }
   }
@@ -253,7 +251,7 @@ pub fn Feed.new(pace: Pace) -> Feed {
   }
 
   claim result.pace == pace and not result.is_slow and result.outstanding() == 0
-  claim result.asked_folds is none and result.allowed() is none
+  claim result.asked_folds is none and result.asked_form is :full and result.allowed() is none
 
   Feed { pace }
 }
@@ -334,6 +332,12 @@ pub fn Feed.ask_for_folds(edit self, limit: FoldLimit?) {
   @asked_folds = limit
 }
 
+pub fn Feed.ask_for_form(edit self, form: Form) {
+  claim identical(self, Feed { ..old self, asked_form: form })
+
+  @asked_form = form
+}
+
 // With none, there's no cap.
 pub fn Feed.allow(edit self, cap: Cap?) {
   claim identical(self, Feed { ..old self, allowance: @allowance, last_held: none })
@@ -346,7 +350,7 @@ pub fn Feed.allow(edit self, cap: Cap?) {
 
 pub fn Feed.quote(self, state: State, chart_name: Name, bookmark: Bookmark, given: Seal?) -> Cost {
   spec log = state.log(chart_name)
-  spec wanted = total_from(log, chart_name, bookmark, @asked_folds else longest_fold)
+  spec wanted = total_from(log, chart_name, bookmark, @asked_folds else longest_fold, @asked_form)
   claim if state.is_valid() and succeeds {
     result.updates == wanted.updates and result.bytes == wanted.bytes
   }
@@ -358,7 +362,7 @@ pub fn Feed.quote(self, state: State, chart_name: Name, bookmark: Bookmark, give
   }
 
   check_bookmark(state, chart_name, bookmark, given)
-  quote.catching_up(state, chart_name, bookmark, @asked_folds else max_fold_size)
+  quote.catching_up(state, chart_name, bookmark, @asked_folds else max_fold_size, @asked_form)
 }
 
 pub fn Feed.acknowledge(edit self, count: Size) {
@@ -618,13 +622,14 @@ fn Feed.pay_for(edit self, state: State, at: Size) -> Price? {
   chart_name = subscription.chart
   if (try @allowance).has_paid_for(chart_name) { return none }
   portion = @next_portion(state, subscription)
-  bytes = @held_size(chart_name, portion) else quote.bytes_in(state, chart_name, portion)
+  bytes =
+    @held_size(chart_name, portion) else quote.bytes_in(state, chart_name, portion, @asked_form)
   if edit @allowance is some(account) and account.fits(bytes) {
-    account.pay(chart_name, bytes)
+    account.pay(chart_name, Payment { bytes, form: @asked_form })
     return none
   }
 
-  Price { chart: chart_name, portion, bytes }
+  Price { chart: chart_name, portion, form: @asked_form, bytes }
 }
 
 // Returns whether the ship has yet to be told that this chart is held.
@@ -702,7 +707,7 @@ fn Feed.send_from(edit self, state: State, at: Size) -> Delivery {
 
   // A fold that was paid for never runs short.
   claim before Allowance.spend(account, name, bytes) {
-    if was_ready { account.paid_for(name) is some(paid) and bytes <= paid }
+    if was_ready { account.paid_for(name) is some(paid) and bytes <= paid.bytes }
   }
 
   prove @bookmark(chosen.chart) == chosen.bookmark
@@ -710,17 +715,21 @@ fn Feed.send_from(edit self, state: State, at: Size) -> Delivery {
   @unwritten += 1
   if edit @allowance is some(account) {
     bytes = protocol.line_size(delivery)
-    spec rest = unfinished_bytes(state.log(chosen.chart), chosen.chart, delivery.bookmark)
+    spec rest =
+      unfinished_bytes(state.log(chosen.chart), chosen.chart, delivery.bookmark, delivery.form)
     prove if was_ready { bytes == delivery.bytes(state) }
-    prove if was_ready { account.paid_for(chosen.chart) == bytes + (rest else 0) }
+    prove if was_ready {
+      account.paid_for(chosen.chart)?.bytes == bytes + (rest else 0)
+    }
+
     account.spend(delivery.chart, bytes)
     if delivery.bookmark is :complete(_) { account.settle(delivery.chart) }
   }
 
   prove if was_ready { @allowance?.left == (old @allowance)?.left }
   prove if was_ready and @allowance is not none {
-    @paid_for(chosen.chart)
-      == unfinished_bytes(state.log(chosen.chart), chosen.chart, delivery.bookmark)
+    @paid_for(chosen.chart)?.bytes
+      == unfinished_bytes(state.log(chosen.chart), chosen.chart, delivery.bookmark, delivery.form)
   }
 
   // A chart's turn lasts until its fold is finished, unless the route interrupts it.
@@ -753,10 +762,14 @@ fn Feed.send_from(edit self, state: State, at: Size) -> Delivery {
   delivery
 }
 
-// Returns the portion's size, if it's the last one that was held.
+// Returns the portion's size, if it's the last one that was held, and in the same form.
 fn Feed.held_size(self, chart_name: Name, portion: Portion) -> Size? {
   held = try @last_held
-  if held.chart == chart_name and held.portion == portion { held.bytes } else { none }
+  if held.chart == chart_name and held.portion == portion and held.form == @asked_form {
+    held.bytes
+  } else {
+    none
+  }
 }
 
 // Starts the ship's time to acknowledge what `next` has given out, which may have waited for a
@@ -782,6 +795,12 @@ fn Feed.time_left(self, now: MonotonicTime) -> Duration? {
 // Returns how many corrections a new fold may cover, or none if the ship gets them unfolded.
 fn Feed.fold_limit(self) -> FoldLimit? {
   @asked_folds else if @is_slow { max_fold_size } else { none }
+}
+
+// Returns the form of a chart's next line. A fold that's paid for is sent as it was paid for.
+fn Feed.form_of(self, chart_name: Name) -> Form {
+  account = @allowance else return @asked_form
+  account.paid_for(chart_name)?.form else @asked_form
 }
 
 fn Feed.has_room(self) -> Bool { @unacknowledged.size + @unwritten < @pace.window }
@@ -847,7 +866,10 @@ fn Subscription.is_behind(self, state: State) -> Bool {
 fn Feed.next_for(edit self, state: State, subscription: Subscription) -> Delivery {
   spec log = state.log(subscription.chart)
   claim identical(self, Feed { ..old self, excerpt: @excerpt })
-  claim if succeeds { result.chart == subscription.chart }
+  claim if succeeds {
+    result.chart == subscription.chart and result.form == @form_of(subscription.chart)
+  }
+
   claim if succeeds
       and state.is_valid()
       and (old self).has_excerpt_from(state)
@@ -855,13 +877,15 @@ fn Feed.next_for(edit self, state: State, subscription: Subscription) -> Deliver
       and subscription.is_behind(state) {
     @has_excerpt_from(state)
       and result.is_next_after(state, subscription.bookmark, @fold_limit())
-      and next_bytes(log, result.chart, subscription.bookmark, @fold_limit())
-        == result.bytes(state) + (unfinished_bytes(log, result.chart, result.bookmark) else 0)
+      and next_bytes(log, result.chart, subscription.bookmark, @fold_limit(), result.form)
+        == result.bytes(state)
+          + (unfinished_bytes(log, result.chart, result.bookmark, result.form) else 0)
   }
 
+  form = @form_of(subscription.chart)
   delivery = match @next_portion(state, subscription) {
-    :correction(number) => unchanged(state, subscription.chart, number)
-    :fold(span, applied) => @next_in_fold(state, subscription.chart, span, applied)
+    :correction(number) => unchanged(state, subscription.chart, number, form)
+    :fold(span, applied) => @next_in_fold(state, subscription.chart, span, applied, form)
   }
 
   proof if state.is_valid()
@@ -889,10 +913,11 @@ fn Feed.next_in_fold(
   chart_name: Name,
   span: Span,
   applied: Size,
+  form: Form,
 ) -> Delivery {
   spec log = state.log(chart_name)
   claim identical(self, Feed { ..old self, excerpt: @excerpt })
-  claim if succeeds { result.chart == chart_name }
+  claim if succeeds { result.chart == chart_name and result.form == form }
   claim if succeeds
       and state.is_valid()
       and (old self).has_excerpt_from(state)
@@ -902,8 +927,8 @@ fn Feed.next_in_fold(
       and result.is_sealed_by(state)
       and is_next_in_fold(log, span, applied, result.update, result.bookmark)
       and folded(log, span).size == progress.folding_of(log, span).size()
-      and fold_bytes(log, chart_name, span, applied)
-        == result.bytes(state) + (unfinished_bytes(log, chart_name, result.bookmark) else 0)
+      and fold_bytes(log, chart_name, span, applied, form)
+        == result.bytes(state) + (unfinished_bytes(log, chart_name, result.bookmark, form) else 0)
   }
 
   current = match @excerpt.take() {
@@ -914,9 +939,9 @@ fn Feed.next_in_fold(
   update = current.update(applied)
   bookmark = span.bookmark_after(applied + 1, current.fold_size)
   proof if state.is_valid() and current.is_from(state) {
-    airtime.takes_a_line(log, chart_name, span, applied, update, bookmark)
+    airtime.takes_a_line(log, chart_name, span, applied, update, bookmark, form)
   }
 
   if bookmark is :partway(_, _) { @excerpt = current }
-  Delivery(state, chart_name, bookmark, update)
+  Delivery(state, chart_name, bookmark, update, form)
 }

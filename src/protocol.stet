@@ -20,6 +20,7 @@ pub type ShipRequest =
   | fold(limit: FoldLimit?)
   | quote(chart: Name, bookmark: Bookmark, seal: Seal?)
   | allow(cap: Cap?)
+  | form(Form)
 
 // ## Reading
 
@@ -66,7 +67,11 @@ pub fn parse_ship_request(line: [u8]) -> ShipRequest {
     }
     ["ALLOW", "ALL"] => :allow(none)
     ["ALLOW", cap] => :allow(Cap.of(parse_number(cap)) else fail Rejection.bad)
-    ["SUBSCRIBE" | "UNSUBSCRIBE" | "ACK" | "FOLD" | "QUOTE" | "ALLOW", ..] => fail Rejection.bad
+    ["SHORT", "ON"] => :form(:short)
+    ["SHORT", "OFF"] => :form(:full)
+    ["SUBSCRIBE" | "UNSUBSCRIBE" | "ACK" | "FOLD" | "QUOTE" | "ALLOW" | "SHORT", ..] => {
+      fail Rejection.bad
+    }
     else => fail Rejection.unknown
   }
 }

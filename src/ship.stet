@@ -172,5 +172,9 @@ fn respond(edit ship_feed: Feed, line: [u8]) -> Text {
       ship_feed.allow(cap)
       "OK\n"
     }
+    :form(form) => {
+      ship_feed.ask_for_form(form)
+      "OK\n"
+    }
   }
 }

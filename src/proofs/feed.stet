@@ -16,7 +16,7 @@ spec fn bookmark_in(subscriptions: [Subscription], chart_name: Name) -> Bookmark
 spec fn Feed.may_send(self, state: State, chosen: Subscription) -> Bool {
   @is_about(state)
     and chosen.is_behind(state)
-    and (@allowance is none or @paid_for(chosen.chart) == @price(state, chosen.chart))
+    and (@allowance is none or @paid_for(chosen.chart)?.bytes == @price(state, chosen.chart))
     and every name: Name { name == chosen.chart or @is_paid_exactly(state, name) }
 }
 
