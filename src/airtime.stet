@@ -174,11 +174,13 @@ proof fn fold_bytes_stay(
 
 pub spec data Total { updates: Int, bytes: Int }
 
-// What's left to send from this bookmark: the rest of its fold, and then folds of `limit`.
+// What's left to send from this bookmark: the rest of its fold in `rest_form`, and then folds of
+// `limit` in `form`.
 pub spec fn total_from(
   log: [Correction],
   chart_name: Name,
   from: Bookmark,
+  rest_form: Form,
   limit: Int,
   form: Form,
 ) -> Total {
@@ -190,7 +192,7 @@ pub spec fn total_from(
         chart_name,
         span,
         applied,
-        form,
+        rest_form,
         total_after(log, chart_name, span.last, limit, form),
       )
     }
@@ -231,9 +233,11 @@ pub proof fn ends_at_nothing(
   log: [Correction],
   chart_name: Name,
   bookmark: Bookmark,
+  rest_form: Form,
   limit: Int,
   form: Form,
 ) {
   require is_up_to_date(log, bookmark)
-  claim total_from(log, chart_name, bookmark, limit, form) == Total { updates: 0, bytes: 0 }
+  claim total_from(log, chart_name, bookmark, rest_form, limit, form)
+    == Total { updates: 0, bytes: 0 }
 }

@@ -40,6 +40,14 @@ pub fn Allowance.pay(edit self, chart_name: Name, payment: Payment) {
   @paid[chart_name] = payment
 }
 
+// Puts this payment in place of a chart's old one, unless the difference doesn't fit.
+pub fn Allowance.pay_again(edit self, chart_name: Name, payment: Payment) {
+  available = @left + @paid[chart_name].bytes
+  if payment.bytes > available { return }
+  @left = available - payment.bytes
+  @paid[chart_name] = payment
+}
+
 pub fn Allowance.spend(edit self, chart_name: Name, bytes: Size) {
   claim identical(self, Allowance { ..old self, paid: @paid })
   claim @unsent() == (old self).unsent() - bytes

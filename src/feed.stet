@@ -4,7 +4,7 @@
 part proofs/feed
 
 import ./airtime {
-  fold_bytes, folded, has_portion, next_bytes, portion_bytes, total_from, unfinished_bytes,
+  Total, fold_bytes, folded, has_portion, next_bytes, portion_bytes, total_from, unfinished_bytes,
 }
 import ./allowance { Allowance, Cap, Payment }
 import ./chart { Name }
@@ -68,10 +68,17 @@ spec fn Delivery.is_sealed_by(self, state: State) -> Bool {
 }
 
 // A quote from the ship's last bookmark is just this one line more than a quote from the new one.
-spec fn Delivery.counts_down(self, state: State, from: Bookmark, limit: Int) -> Bool {
+// Any folds after its own are in `later_form`.
+spec fn Delivery.counts_down(
+  self,
+  state: State,
+  from: Bookmark,
+  limit: Int,
+  later_form: Form,
+) -> Bool {
   opaque
-  earlier = total_from(state.log(@chart), @chart, from, limit, @form)
-  later = total_from(state.log(@chart), @chart, @bookmark, limit, @form)
+  earlier = total_from(state.log(@chart), @chart, from, @form, limit, later_form)
+  later = total_from(state.log(@chart), @chart, @bookmark, @form, limit, later_form)
   earlier.updates == later.updates + 1 and earlier.bytes == later.bytes + @bytes(state)
 }
 
@@ -122,8 +129,10 @@ pub type Feed {
       if (old self).has_named(name) { @has_named(name) }
     }
   }
-  claim every pub method except [allow, unsubscribe, next] { identical(@allowance, old @allowance) }
-  claim every pub method except [subscribe, next] {
+  claim every pub method except [allow, ask_for_form, unsubscribe, next] {
+    identical(@allowance, old @allowance)
+  }
+  claim every pub method except [subscribe, ask_for_form, next] {
     every state: State {
       if (old self).is_in_step(state) { @is_in_step(state) }
     }
@@ -194,6 +203,18 @@ spec fn Feed.has_named(self, chart_name: Name) -> Bool {
 spec fn Feed.price(self, state: State, chart_name: Name) -> Int {
   from = @bookmark(chart_name) else return 0
   next_bytes(state.log(chart_name), chart_name, from, @fold_limit(), @form_of(chart_name))
+}
+
+// What the ship would be quoted from this bookmark, for folds of `limit`.
+spec fn Feed.total(self, state: State, chart_name: Name, from: Bookmark, limit: Int) -> Total {
+  total_from(
+    state.log(chart_name),
+    chart_name,
+    from,
+    @rest_form(chart_name, from),
+    limit,
+    @asked_form,
+  )
 }
 
 // That hasn't been paid for, and doesn't fit what's left.
@@ -332,10 +353,26 @@ pub fn Feed.ask_for_folds(edit self, limit: FoldLimit?) {
   @asked_folds = limit
 }
 
-pub fn Feed.ask_for_form(edit self, form: Form) {
-  claim identical(self, Feed { ..old self, asked_form: form })
+// The folds that are paid for are paid for again at once, in the order that they'll be sent, so
+// that nothing new is begun with bytes that they need.
+pub fn Feed.ask_for_form(edit self, state: State, form: Form) {
+  claim identical(self, Feed { ..old self, asked_form: form, allowance: @allowance })
+  claim if (old self).is_in_step(state) { @is_in_step(state) }
 
   @asked_form = form
+  for subscription in @subscriptions.sorted_by(it => @rank(it.chart)) {
+    @pay_again(state, subscription)
+  }
+}
+
+// If the rest of a paid fold doesn't fit in the form that the ship asks for, it keeps the form that
+// it has. Otherwise it would be left unfinished, or take more than was allowed.
+fn Feed.pay_again(edit self, state: State, subscription: Subscription) {
+  :partway(span, applied) = subscription.bookmark else return
+  if @form_of(subscription.chart) == @asked_form { return }
+  bytes = quote.bytes_in(state, subscription.chart, :fold(span, applied), @asked_form)
+  edit account = @allowance else panic("only a paid fold has a form of its own")
+  account.pay_again(subscription.chart, Payment { bytes, form: @asked_form })
 }
 
 // With none, there's no cap.
@@ -350,7 +387,7 @@ pub fn Feed.allow(edit self, cap: Cap?) {
 
 pub fn Feed.quote(self, state: State, chart_name: Name, bookmark: Bookmark, given: Seal?) -> Cost {
   spec log = state.log(chart_name)
-  spec wanted = total_from(log, chart_name, bookmark, @asked_folds else longest_fold, @asked_form)
+  spec wanted = @total(state, chart_name, bookmark, @asked_folds else longest_fold)
   claim if state.is_valid() and succeeds {
     result.updates == wanted.updates and result.bytes == wanted.bytes
   }
@@ -362,7 +399,26 @@ pub fn Feed.quote(self, state: State, chart_name: Name, bookmark: Bookmark, give
   }
 
   check_bookmark(state, chart_name, bookmark, given)
-  quote.catching_up(state, chart_name, bookmark, @asked_folds else max_fold_size, @asked_form)
+  limit = @asked_folds else max_fold_size
+  quote.catching_up(
+    state,
+    chart_name,
+    bookmark,
+    @rest_form(chart_name, bookmark),
+    limit,
+    @asked_form,
+  )
+}
+
+// Returns the form that a quote counts the rest of this bookmark's fold in. For the fold that's
+// being sent, that has to be the form that it's sent in, or the quote wouldn't be what the chart
+// takes.
+fn Feed.rest_form(self, chart_name: Name, bookmark: Bookmark) -> Form {
+  is_being_sent = bookmark is :partway(span, _)
+    and @find(chart_name) is some(at)
+    and @subscriptions[at].bookmark is :partway(current, _)
+    and current == span
+  if is_being_sent { @form_of(chart_name) } else { @asked_form }
 }
 
 pub fn Feed.acknowledge(edit self, count: Size) {
@@ -569,7 +625,7 @@ pub fn Feed.next(edit self, state: State, heard_until: MonotonicTime) -> Message
       and @asked_folds is some(limit)
       and result is some(:update(sent))
       and (old self).bookmark(sent.chart) is some(from) {
-    sent.counts_down(state, from, limit)
+    sent.counts_down(state, from, limit, @asked_form)
   }
 
   is_late = @time_left(heard_until) is some(left) and left <= 0s
@@ -701,7 +757,7 @@ fn Feed.send_from(edit self, state: State, at: Size) -> Delivery {
 
   claim if succeeds and was_ready {
     @is_in_step(state)
-      and result.is_next_after(state, chosen.bookmark, @fold_limit())
+      and result.is_next_after(state, chosen.bookmark, @fold_limit(), @asked_form)
       and @allowance?.left == (old @allowance)?.left
   }
 
@@ -876,7 +932,7 @@ fn Feed.next_for(edit self, state: State, subscription: Subscription) -> Deliver
       and is_within(log, subscription.bookmark)
       and subscription.is_behind(state) {
     @has_excerpt_from(state)
-      and result.is_next_after(state, subscription.bookmark, @fold_limit())
+      and result.is_next_after(state, subscription.bookmark, @fold_limit(), @asked_form)
       and next_bytes(log, result.chart, subscription.bookmark, @fold_limit(), result.form)
         == result.bytes(state)
           + (unfinished_bytes(log, result.chart, result.bookmark, result.form) else 0)

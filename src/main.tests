@@ -1272,6 +1272,81 @@ test "a held chart goes as soon as its short lines fit, and HELD gives their siz
   })
 }
 
+// Leaves "ship" one line into dover's fold. The rest is 111 bytes in short lines, and 151 in full.
+fn begin_a_paid_fold(switch: Str, cap: Int) {
+  lines = send("ship", "{switch}\nFOLD 10000\nALLOW {cap}\nSUBSCRIBE dover 0")
+  expect lines[4..] == [if switch == "SHORT ON" { short_fold[0] } else { whole_fold[0] }]
+}
+
+fn finish_the_fold() -> List<Text> { send_in_turn("ship", ["ACK 1", "ACK 1", "ACK 1"]) }
+
+test "SHORT ON gives back what a paid fold no longer needs, so that a held chart goes" {
+  with_dover(1, () => {
+    interrupt_a_paid_fold()
+    expect send("ship", "ACK 1") == ["HELD calais 53", whole_fold[1]]
+    expect send("ship", "SHORT ON\nACK 1") == ["OK", short_wreck_line]
+    expect send_in_turn("ship", ["ACK 1", "ACK 1", "ACK 1"]) == short_fold[2..]
+  })
+}
+
+test "SHORT OFF pays for the rest of a fold in full lines, before anything else is begun" {
+  with_dover(1, () => {
+    expect send("ship", "ROUTE calais dover\nSUBSCRIBE calais 0") == ["OK", "OK calais 0"]
+    begin_a_paid_fold("SHORT ON", 58 + 151 + each(0, 52))
+    publish("calais", 1, [wreck])
+    expect send("ship", "SHORT OFF\nQUOTE dover 1-6/1") == ["OK", "OK dover 6 3 151"]
+    expect finish_the_fold() == ["HELD calais 53"] + whole_fold[1..]
+  })
+}
+
+test "a paid fold that doesn't fit in full lines is finished in short ones, and quoted so" {
+  with_dover(1, () => {
+    begin_a_paid_fold("SHORT ON", 58 + each(111, 150))
+    expect send("ship", "SHORT OFF\nQUOTE dover 1-6/1") == ["OK", "OK dover 6 3 111"]
+    expect send("ship", "QUOTE dover 0\nQUOTE dover 1-3/2")
+      == ["OK dover 6 4 217", "OK dover 6 3 138"]
+
+    publish("dover", 7, ["MOVE b1 51.12 1.3"])
+    expect send("ship", "QUOTE dover 1-6/1") == ["OK dover 7 4 {111 + 45}"]
+    expect finish_the_fold() == short_fold[1..]
+    expect send("ship", "ACK 1") == ["HELD dover 45"]
+  })
+}
+
+test "after a new ALLOW, a fold that had to stay short has to fit in full lines" {
+  with_dover(1, () => {
+    begin_a_paid_fold("SHORT ON", 169)
+    expect send("ship", "SHORT OFF\nACK 1") == ["OK", short_fold[1]]
+    expect send("ship", "ALLOW 92\nACK 1") == ["OK", "HELD dover 93"]
+    expect take_updates("ship", send("ship", each("ALLOW 93", "ALLOW ALL"))) == whole_fold[2..]
+  })
+}
+
+test "switching to and fro neither makes bytes nor loses any" {
+  with_dover(1, () => {
+    spare = each(44, 45)
+    begin_a_paid_fold("SHORT OFF", 217 + spare)
+    expect send("ship", "SHORT ON\nSHORT ON\nSHORT OFF\nSHORT OFF\nSHORT ON\nSHORT OFF").size == 6
+    expect finish_the_fold() == whole_fold[1..]
+    publish("dover", 7, ["MOVE b1 51.12 1.3"])
+    expect send("ship", "ACK 1").map(line => line.starts_with("HELD")) == [spare < 45]
+  })
+}
+
+test "if only one of two paid folds fits in full lines, it's the one that's needed sooner" {
+  with_dover(1, () => {
+    publish("calais", 1, dover.map(change => change[..]))
+    begin_a_paid_fold("SHORT ON", 169 + 173 + 40)
+    expect send("ship", "ROUTE calais\nSUBSCRIBE calais 0\nACK 1").last()
+      == short_fold[0].replace("dover", "calais")
+
+    (first, second) = each(("dover", "calais"), ("calais", "dover"))
+    expect send("ship", "ROUTE {first} {second}\nSHORT OFF") == ["OK", "OK"]
+    expect finish_the_fold() == whole_fold[1..].map(line => line.replace("dover", first))
+    expect finish_the_fold() == short_fold[1..].map(line => line.replace("dover", second))
+  })
+}
+
 test "a malformed SHORT changes nothing, and a request still needs a whole bookmark" {
   with_dover(32, () => {
     (switch, lines) = each(("SHORT OFF", whole_fold), ("SHORT ON", short_fold))

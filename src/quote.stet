@@ -10,16 +10,18 @@ import ./update { Bookmark, Form, Portion, Span }
 
 pub data Cost { updates: Size = 0, bytes: Size = 0 }
 
-// Returns what it takes to get from this bookmark to the chart's latest correction.
+// Returns what it takes to get from this bookmark to the chart's latest correction. The rest of
+// a partly sent fold is counted in `rest_form`, and the folds after it in `form`.
 pub fn catching_up(
   state: State,
   chart_name: Name,
   from: Bookmark,
+  rest_form: Form,
   limit: FoldLimit,
   form: Form,
 ) -> Cost {
   spec log = state.log(chart_name)
-  spec wanted = total_from(log, chart_name, from, limit, form)
+  spec wanted = total_from(log, chart_name, from, rest_form, limit, form)
   spec is_in_log = state.is_valid() and from.last_number() <= log.size
   claim if succeeds and is_in_log {
     result.updates == wanted.updates and result.bytes == wanted.bytes
@@ -28,7 +30,7 @@ pub fn catching_up(
   var total = match from {
     :complete(_) => Cost {}
     :partway(span, applied) =>
-      turns.run_for_quote(span, () => rest_of_fold(state, chart_name, span, applied, form))
+      turns.run_for_quote(span, () => rest_of_fold(state, chart_name, span, applied, rest_form))
   }
 
   latest = state.latest(chart_name)

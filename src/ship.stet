@@ -173,7 +173,7 @@ fn respond(edit ship_feed: Feed, line: [u8]) -> Text {
       "OK\n"
     }
     :form(form) => {
-      ship_feed.ask_for_form(form)
+      ship_feed.ask_for_form(database.state(), form)
       "OK\n"
     }
   }

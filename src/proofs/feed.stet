@@ -21,7 +21,13 @@ spec fn Feed.may_send(self, state: State, chosen: Subscription) -> Bool {
 }
 
 // It's the update after this bookmark, for a ship that gets folds of `limit`, or else none.
-spec fn Delivery.is_next_after(self, state: State, from: Bookmark, limit: Int?) -> Bool {
+spec fn Delivery.is_next_after(
+  self,
+  state: State,
+  from: Bookmark,
+  limit: Int?,
+  later_form: Form,
+) -> Bool {
   log = state.log(@chart)
   is_within(log, @bookmark)
     and @is_sealed_by(state)
@@ -33,7 +39,7 @@ spec fn Delivery.is_next_after(self, state: State, from: Bookmark, limit: Int?) 
       } else {
         is_next_unchanged(log, from, @update, @bookmark)
       })
-    and if limit is some(count) { @counts_down(state, from, count) } else { true }
+    and if limit is some(count) { @counts_down(state, from, count, later_form) } else { true }
 }
 
 proof fn paid_fold_may_go(feed: Feed, state: State, at: Size) {
