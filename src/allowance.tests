@@ -1,5 +1,5 @@
-// Drives a feed beside a plain model of the rules for ALLOW and HELD. The model finds out what a
-// fold costs by having it sent to a ship with no cap.
+// Drives a feed beside a plain model of the rules for ALLOW, HELD and SHORT. The model finds out
+// what a fold costs by having it sent in full to a ship with no cap, and shortens the lines itself.
 import sim
 import tasks
 import ./feed { Feed, FoldLimit, Pace, Window }
@@ -12,7 +12,7 @@ const chart_names: List<Name> = ["dover", "calais", "ostend"]
 data ChartRecord {
   originals: List<Text> = [],
   received: ShipChart = ShipChart {},
-  paid_lines: List<Text> = [],  // The rest of a fold that has been paid for.
+  paid_lines: List<Text> = [],  // The rest of a fold that has been paid for, as it will be sent.
   was_named: Bool = false,
 }
 
@@ -24,6 +24,7 @@ data Ledger {
   turns: List<Name> = [],  // The charts that the ship subscribes to.
   route: List<Name> = [],
   asked_folds: FoldLimit? = none,
+  is_short: Bool = false,
   cap: Cap? = none,
   bytes_sent: Int = 0,  // Since the last ALLOW.
   in_flight: Int = 0,
@@ -59,7 +60,7 @@ fn Ledger.next_lines(self, name: Name) -> List<Text> {
   subscribe(edit uncapped, @state, name, @charts[name])
   while uncapped.next(@state, Clock.monotonic()) is some(message) {
     line = protocol.format_message(message)
-    lines.push(line)
+    lines.push(if @is_short { model.shortened(line) } else { line })
     if not line.words().list()[2].has('/') { break }
   }
 
@@ -71,11 +72,14 @@ fn Ledger.fits(self, lines: [Text]) -> Bool {
   @bytes_sent + @charts.values().sum(chart => size_of(chart.paid_lines)) + size_of(lines) <= cap
 }
 
+fn Ledger.in_order_of_need(self) -> List<Name> {
+  @turns.sorted_by(name => @route.find(name) else @route.size)
+}
+
 // Returns the line that the ship should get next, and records it as sent.
 fn Ledger.expected_line(edit self) -> Text? {
-  waiting = @turns
+  waiting = @in_order_of_need()
     .filter(name => @charts[name].received.numbers.size < @charts[name].originals.size)
-    .sorted_by(name => @route.find(name) else @route.size)
   @is_slow = @late > 0 or (@is_slow and not waiting.is_empty())
   if @in_flight == @window { return none }
 
@@ -150,6 +154,29 @@ fn Ledger.allow(edit self, cap: Cap?) {
   }
 }
 
+fn Ledger.switch(edit self, is_short: Bool) {
+  @feed.ask_for_form(@state, if is_short { :short } else { :full })
+  @is_short = is_short
+  for name in @in_order_of_need().filter(it => not @charts[it].paid_lines.is_empty()) {
+    earlier = replace(edit @charts[name].paid_lines, [])
+    lines = @next_lines(name)
+    @charts[name].paid_lines = if @fits(lines) { lines } else { earlier }
+    if is_short { expect @charts[name].paid_lines == lines }
+  }
+}
+
+// A quote is the rest of a paid fold as it will be sent, and then a quote from that fold's end.
+fn Ledger.check_quote(self, name: Name) {
+  chart = @charts[name]
+  if chart.paid_lines.is_empty() { return }
+  request = protocol.parse_ship_request("QUOTE {name} {chart.received.bookmark}")
+  :quote(_, bookmark, its_seal) = request else panic("that's a QUOTE")
+  whole = @feed.quote(@state, name, bookmark, its_seal)
+  later = @feed.quote(@state, name, :complete(bookmark.last_number()), none)
+  expect whole.updates == chart.paid_lines.size + later.updates
+  expect whole.bytes == size_of(chart.paid_lines) + later.bytes
+}
+
 fn Ledger.acknowledge(edit self) {
   if @in_flight == 0 { return }
   @feed.acknowledge(1)
@@ -159,7 +186,7 @@ fn Ledger.acknowledge(edit self) {
 
 fn Ledger.take_a_step(edit self) {
   name = chart_names[Sim.below(3)]
-  match Sim.below(20) {
+  match Sim.below(23) {
     0..=4 => {
       for _ in 0..=Sim.below(12) { @publish(name, model.random_change()) }
 
@@ -185,8 +212,11 @@ fn Ledger.take_a_step(edit self) {
       _ = tasks.sleep(3s)
       @late = @in_flight
     }
+    13..=15 => @switch(Sim.below(2) == 0)
     else => @acknowledge()
   }
+
+  @check_quote(name)
 }
 
 test "whatever a ship allows and asks for, it's sent and told just what the model says" {

@@ -15,6 +15,7 @@ data Voyage {
   feed: Feed,
   route: List<Name> = [],
   in_flight: Deque<Delivery> = Deque(),
+  form: Form = :full,           // What the ship has asked for on this connection.
   may_be_folded: Bool = false,  // The ship has been late, or has asked for folds.
 }
 
@@ -37,6 +38,7 @@ fn Voyage.publish(edit self, at: Size, text: Str) {
 fn Voyage.reconnect(edit self) {
   @in_flight = Deque()
   @feed = Feed(@pace)
+  @form = :full
   @feed.set_route(@route)
   for at, name in chart_names {
     request = protocol.parse_ship_request("SUBSCRIBE {name} {@charts[at].bookmark}")
@@ -54,6 +56,7 @@ fn Voyage.has_unsent(self, at: Size) -> Bool {
 fn Voyage.send(edit self) {
   while @feed.next(@state, Clock.monotonic()) is some(message) {
     :update(delivery) = message else panic("this ship has no cap")
+    expect delivery.form == @form
     needed = @route.first_where(name => @has_unsent(index_of(name)))
     if needed is some(name) { expect delivery.chart == name }
     @in_flight.push_back(delivery)
@@ -68,9 +71,12 @@ fn Voyage.receive_one(edit self) {
   delivery = @in_flight.pop_front() else return
   at = index_of(delivery.chart)
   line = protocol.format_delivery(delivery)
+  full_line = protocol.format_delivery(Delivery { ..delivery, form: :full })
+  expect model.lengthened(line, @charts[at].bookmark) == full_line
+  if delivery.form is :short { expect line == model.shortened(full_line) }
   if not @may_be_folded {
     number = @charts[at].numbers.size + 1
-    expect line == model.delivered(delivery.chart, @originals[at][..number])[number - 1]
+    expect full_line == model.delivered(delivery.chart, @originals[at][..number])[number - 1]
   }
 
   @charts[at].receive(line)
@@ -89,6 +95,11 @@ fn Voyage.stall(edit self) {
 fn Voyage.ask_for_folds(edit self, limit: FoldLimit?) {
   @feed.ask_for_folds(limit)
   if limit is not none { @may_be_folded = true }
+}
+
+fn Voyage.switch(edit self) {
+  @form = if @form is :full { :short } else { :full }
+  @feed.ask_for_form(@state, @form)
 }
 
 // Returns the number of updates that it took.
@@ -111,7 +122,9 @@ test "through stalls, dropped links and changes of route, a ship ends up with th
   simulate(only: [], () => {
     var voyage = Voyage(1 + Sim.below(3))
     kinds_of_step = 12 + Sim.below(2)  // Half of the ships never ask for folds.
+    is_switching = Sim.below(2) == 0
     for _ in 0..150 {
+      if is_switching and Sim.below(6) == 0 { voyage.switch() }
       match Sim.below(kinds_of_step) {
         0..=2 => {
           at = Sim.below(3)

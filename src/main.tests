@@ -1045,9 +1045,10 @@ test "from any bookmark, a ship that asks for folds gets exactly what it was quo
       for _ in 0..Sim.below(15) { log.extend("ALTER f0 bouée") }
 
       from = "dover {ship.bookmark}"
-      lines = send("ship", "SHIP\nFOLD {1 + Sim.below(12)}\nQUOTE {from}\nSUBSCRIBE {from}")
+      settings = "FOLD {1 + Sim.below(12)}\nSHORT {["OFF", "ON"][Sim.below(2)]}"
+      lines = send("ship", "SHIP\n{settings}\nQUOTE {from}\nSUBSCRIBE {from}")
       updates = take_updates("ship", lines)
-      expect lines[2]
+      expect lines[3]
         == "OK dover {log.changes.size} {updates.size} {updates.sum(line => line.size + 1)}"
       for line in updates { ship.receive(line) }
       ship.expect_corrected_by(log.changes)

@@ -5,6 +5,8 @@ import server/listener
 import ./support/big_chart { make_history, publish, run_busy_office }
 import ./support/broker { expect_line, next_line }
 
+const window = 32
+
 // Takes the whole log in folds of that length, and returns how many updates and bytes that was.
 fn run_folding_ship(
   port: net.Port,
@@ -77,6 +79,41 @@ fn run_quotes_beside_others(port: net.Port, history: [Text], seals: [Text], limi
   if held_done > quotes_done { panic("a held ship's requests were slow") }
 }
 
+// Takes the whole log in short lines, with just enough allowed. Sending SHORT OFF once the first
+// fold is paid for can't cost it that fold, and those after it are held.
+fn run_short_ship(port: net.Port, history: [Text], seals: [Text]) {
+  lines = List.filled_by(10_000, at => {
+    bookmark = match at {
+      0 => "1-10000/1~{seals[9_999]}"
+      9_999 => "10000~{seals[9_999]}"
+      else => "/{at + 1}"
+    }
+
+    "D big {bookmark} {at + 1} {history[at]}"
+  })
+
+  last_line = "C big 11000~{seals[10_999]} 10001-11000"
+  bytes = lines.sum(line => line.size + 1) + last_line.size + 1
+  socket = net.connect("127.0.0.1", port)
+  var ship = listener.wrap_outgoing(socket.id(), 1m)
+  ship.send("SHIP\nSHORT ON\nFOLD 10000\nQUOTE big 0\nALLOW {bytes}\nSUBSCRIBE big 0\n")
+  for reply in ["OK", "OK", "OK", "OK big 11000 10001 {bytes}", "OK", "OK big 11000"] {
+    expect_line(edit ship, reply)
+  }
+
+  for line in lines[..window] { expect_line(edit ship, line) }
+  ship.send("SHORT OFF\nACK {window}\n")
+  expect_line(edit ship, "OK")
+  for line in lines[window..] {
+    expect_line(edit ship, line)
+    ship.send("ACK 1\n")
+  }
+
+  expect_line(edit ship, "HELD big {last_line.size + 1 + "ANCELED".size}")
+  ship.send("SHORT ON\n")
+  for line in ["OK", last_line] { expect_line(edit ship, line) }
+}
+
 fn main() {
   port = broker.port()
   history = make_history()
@@ -84,5 +121,6 @@ fn main() {
   broker.with_broker("2G", "data", () => {
     publish(port, history)
     for limit in [1, 10_000] { run_quotes_beside_others(port, history, seals, limit) }
+    run_short_ship(port, history, seals)
   })
 }
