@@ -145,6 +145,9 @@ fn parse_references(word: Str) -> List<Name> {
 
 // ## Writing
 
+// Most lines fit in this many bytes, so that they needn't be moved as they grow.
+const usual_line_size = 128
+
 pub fn format_message(message: Message) -> Text {
   claim if message is :update(delivery) { result == format_delivery(delivery) }
 
@@ -167,11 +170,12 @@ pub fn format_delivery(delivery: Delivery) -> Text {
   claim result.starts_with("F ") == (not is_full and has_change and not has_one_number)
 
   Delivery { chart: chart_name, bookmark, seal: its_seal, update, form } = delivery
-  word = first_word(update, form)
-  heading =
-    "{chart_name} {bookmark_word(bookmark, its_seal, form)} {format_numbers(update.numbers)}"
-  change = update.change else return "{word} {heading}"
-  "{word} {heading} {format_change(change)}"
+  var line = ""
+  line.reserve(usual_line_size)
+  line.add("{first_word(update, form)} {chart_name} {bookmark_word(bookmark, its_seal, form)} ")
+  line.add(format_numbers(update.numbers))
+  if update.change is some(change) { line.add(" {format_change(change)}") }
+  line
 }
 
 fn first_word(update: Update, form: Form) -> Str {
