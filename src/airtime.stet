@@ -174,6 +174,10 @@ proof fn fold_bytes_stay(
 
 pub spec data Total { updates: Int, bytes: Int }
 
+pub spec fn Total.is_one_line_more_than(self, other: Total, line_size: Int) -> Bool {
+  @updates == other.updates + 1 and @bytes == other.bytes + line_size
+}
+
 // What's left to send from this bookmark: the rest of its fold in `rest_form`, and then folds of
 // `limit` in `form`.
 pub spec fn total_from(

@@ -42,6 +42,14 @@ pub fn Allowance.pay(edit self, chart_name: Name, payment: Payment) {
 
 // Puts this payment in place of a chart's old one, unless the difference doesn't fit.
 pub fn Allowance.pay_again(edit self, chart_name: Name, payment: Payment) {
+  claim identical(@named, old @named) and @unsent() == (old self).unsent()
+  claim (old self).paid_for(chart_name) is some(earlier)
+    and @paid_for(chart_name)
+      == if payment.bytes - earlier.bytes <= old @left { payment } else { earlier }
+  claim every other: Name {
+    other == chart_name or @paid_for(other) == (old self).paid_for(other)
+  }
+
   available = @left + @paid[chart_name].bytes
   if payment.bytes > available { return }
   @left = available - payment.bytes

@@ -79,7 +79,7 @@ spec fn Delivery.counts_down(
   opaque
   earlier = total_from(state.log(@chart), @chart, from, @form, limit, later_form)
   later = total_from(state.log(@chart), @chart, @bookmark, @form, limit, later_form)
-  earlier.updates == later.updates + 1 and earlier.bytes == later.bytes + @bytes(state)
+  earlier.is_one_line_more_than(later, @bytes(state))
 }
 
 spec fn Delivery.bytes(self, state: State) -> Int {
@@ -131,6 +131,12 @@ pub type Feed {
   }
   claim every pub method except [allow, ask_for_form, unsubscribe, next] {
     identical(@allowance, old @allowance)
+  }
+  // No chart's lines take on a form that the ship hasn't asked for.
+  claim every pub method {
+    every name: Name {
+      @form_of(name) == @asked_form or @form_of(name) == (old self).form_of(name)
+    }
   }
   claim every pub method except [subscribe, ask_for_form, next] {
     every state: State {
@@ -359,6 +365,11 @@ pub fn Feed.ask_for_form(edit self, state: State, form: Form) {
   claim identical(self, Feed { ..old self, asked_form: form, allowance: @allowance })
   claim if (old self).is_in_step(state) { @is_in_step(state) }
 
+  // No fold stops being paid for, and being in step means that each is still paid for to the byte.
+  claim every name: Name {
+    (@paid_for(name) is none) == ((old self).paid_for(name) is none)
+  }
+
   @asked_form = form
   for subscription in @subscriptions.sorted_by(it => @rank(it.chart)) {
     @pay_again(state, subscription)
@@ -368,6 +379,29 @@ pub fn Feed.ask_for_form(edit self, state: State, form: Form) {
 // If the rest of a paid fold doesn't fit in the form that the ship asks for, it keeps the form that
 // it has. Otherwise it would be left unfinished, or take more than was allowed.
 fn Feed.pay_again(edit self, state: State, subscription: Subscription) {
+  spec chosen = subscription.chart
+  claim identical(self, Feed { ..old self, allowance: @allowance })
+  claim @allowed() == (old self).allowed()
+  claim every name: Name {
+    @has_named(name) == (old self).has_named(name)
+      and (@paid_for(name) is none) == ((old self).paid_for(name) is none)
+      and (@paid_for(name) == (old self).paid_for(name)
+        or (name == chosen and @form_of(name) == @asked_form))
+  }
+
+  spec was_in_step = (old self).is_in_step(state) and (old @subscriptions).has(subscription)
+  claim if was_in_step { @is_in_step(state) }
+
+  // It switches exactly when the difference fits what's left.
+  claim if was_in_step
+      and succeeds
+      and old @allowance is some(earlier)
+      and earlier.paid_for(chosen) is some(paid)
+      and unfinished_bytes(state.log(chosen), chosen, subscription.bookmark, @asked_form)
+        is some(price) {
+    (@form_of(chosen) == @asked_form) == (price - paid.bytes <= earlier.left)
+  }
+
   :partway(span, applied) = subscription.bookmark else return
   if @form_of(subscription.chart) == @asked_form { return }
   bytes = quote.bytes_in(state, subscription.chart, :fold(span, applied), @asked_form)
@@ -511,6 +545,11 @@ pub fn Feed.next(edit self, state: State, heard_until: MonotonicTime) -> Message
   // **Sealed.** Its seal is that of the corrections behind its bookmark.
   claim if was_in_step and succeeds and result is some(:update(sent)) { sent.is_sealed_by(state) }
 
+  // **The form.** It's the one that the ship asked for, or else the one that its fold was paid in.
+  claim if succeeds and result is some(:update(sent)) {
+    sent.form == ((old self).paid_for(sent.chart)?.form else @asked_form)
+  }
+
   // **Rules 1 to 3.** Whatever the ship received before, on this connection or another, it's
   // still right once it has applied this.
   claim if was_in_step
@@ -612,6 +651,7 @@ pub fn Feed.next(edit self, state: State, heard_until: MonotonicTime) -> Message
     every name: Name {
       if result is some(:update(sent)) and sent.chart == name {
         (@paid_for(name) is not none) == (sent.bookmark is :partway(_, _))
+          and (@paid_for(name)?.form else sent.form) == sent.form
       } else {
         @paid_for(name) == (old self).paid_for(name)
       }
@@ -625,7 +665,8 @@ pub fn Feed.next(edit self, state: State, heard_until: MonotonicTime) -> Message
       and @asked_folds is some(limit)
       and result is some(:update(sent))
       and (old self).bookmark(sent.chart) is some(from) {
-    sent.counts_down(state, from, limit, @asked_form)
+    (old self).total(state, sent.chart, from, limit)
+      .is_one_line_more_than(@total(state, sent.chart, sent.bookmark, limit), sent.bytes(state))
   }
 
   is_late = @time_left(heard_until) is some(left) and left <= 0s
@@ -654,6 +695,7 @@ fn Feed.pay_for(edit self, state: State, at: Size) -> Price? {
   claim @allowed() == (old self).allowed()
   claim every name: Name {
     @has_named(name) == (old self).has_named(name)
+      and @form_of(name) == (old self).form_of(name)
       and (name == chosen.chart or @paid_for(name) == (old self).paid_for(name))
   }
 
@@ -734,7 +776,13 @@ fn Feed.send_from(edit self, state: State, at: Size) -> Delivery {
 
   claim every name: Name { @has_named(name) == (old self).has_named(name) }
   claim if succeeds {
-    result.chart == chosen.chart and @unwritten == old @unwritten + 1
+    result.chart == chosen.chart
+      and result.form == (old self).form_of(chosen.chart)
+      and @unwritten == old @unwritten + 1
+  }
+
+  claim every name: Name {
+    @form_of(name) == @asked_form or @form_of(name) == (old self).form_of(name)
   }
 
   claim if succeeds {
@@ -743,6 +791,7 @@ fn Feed.send_from(edit self, state: State, at: Size) -> Delivery {
         @bookmark(name) == result.bookmark
           and (@paid_for(name) is not none)
             == (@allowance is not none and result.bookmark is :partway(_, _))
+          and (@paid_for(name)?.form else result.form) == result.form
       } else {
         @bookmark(name) == (old self).bookmark(name)
           and @paid_for(name) == (old self).paid_for(name)
@@ -930,7 +979,8 @@ fn Feed.next_for(edit self, state: State, subscription: Subscription) -> Deliver
       and state.is_valid()
       and (old self).has_excerpt_from(state)
       and is_within(log, subscription.bookmark)
-      and subscription.is_behind(state) {
+      and subscription.is_behind(state)
+      and (subscription.bookmark is :partway(_, _) or @form_of(subscription.chart) == @asked_form) {
     @has_excerpt_from(state)
       and result.is_next_after(state, subscription.bookmark, @fold_limit(), @asked_form)
       and next_bytes(log, result.chart, subscription.bookmark, @fold_limit(), result.form)

@@ -17,6 +17,7 @@ spec fn Feed.may_send(self, state: State, chosen: Subscription) -> Bool {
   @is_about(state)
     and chosen.is_behind(state)
     and (@allowance is none or @paid_for(chosen.chart)?.bytes == @price(state, chosen.chart))
+    and (chosen.bookmark is :partway(_, _) or @form_of(chosen.chart) == @asked_form)
     and every name: Name { name == chosen.chart or @is_paid_exactly(state, name) }
 }
 
