@@ -1,5 +1,7 @@
 // Reads the lines that clients send, and writes the updates that ships get. README.md describes
 // them.
+part short, proofs/short
+
 import ./allowance { Cap }
 import ./chart {
   Action, Change, Degrees, Description, Feature, Latitude, Longitude, Name, Position,
