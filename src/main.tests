@@ -1370,6 +1370,64 @@ test "a malformed SHORT changes nothing, and a request still needs a whole bookm
   })
 }
 
+// ## A chart that's held again
+
+test "a chart that has gone is named again when it's next held" {
+  with_dover(32, () => {
+    expect send(
+      "ship",
+      "FOLD 10000\nALLOW 169\nROUTE dover calais\nSUBSCRIBE dover 0\nSUBSCRIBE calais 0",
+    ) == ["OK", "OK", "OK", "OK dover 6", "OK calais 0", "HELD dover 217"]
+    expect send("ship", "SHORT ON") == ["OK"] + short_fold
+    expect send("ship", "ACK 4") == []
+    publish("dover", 7, ["ADD w2 51.2 1.5 - wreck"])
+    expect receive("ship") == ["HELD dover 43"]
+    publish("calais", 1, ["ADD w 51 1 - wreck"])
+    publish("dover", 8, ["ADD w3 51.3 1.6 - wreck"])
+    expect receive("ship") == []
+    expect send("ship", "ALLOW ALL") == [
+      "OK",
+      "D dover 7-8/1~1xq333 7 ADD w2 51.2 1.5 - wreck",
+      "D dover 8~1xq333 8 ADD w3 51.3 1.6 - wreck",
+      "D calais 1~pvydbi 1 ADD w 51 1 - wreck",
+    ]
+  })
+}
+
+test "a chart is named once for each hold, whether a FOLD or a correction ended the last one" {
+  with_dover(32, () => {
+    for name in ["first", "second"] {
+      expect send(name, "SHIP\nFOLD 10000\nALLOW 200\nSUBSCRIBE dover 0").last() == "HELD dover 217"
+    }
+
+    expect send("first", "FOLD 1")
+      == ["OK"] + model.delivered("dover", dover)[..3] + ["HELD dover 51"]
+    expect send("first", "ACK 3") == []
+    publish("dover", 7, ["REMOVE l1"])
+    updates = take_updates("second", receive("second"))
+    expect updates.size == 3 and updates.sum(line => line.size + 1) == 156
+    expect updates.last() == "CANCELED dover 7~2k7jar 3-4,6-7"
+    publish("dover", 8, ["ADD w2 51.2 1.5 - wreck"])
+    expect receive("second") == ["HELD dover 51"]
+    expect receive("first") == []
+  })
+}
+
+test "a held chart is named again when it's subscribed to afresh, and not for other requests" {
+  with_dover(32, () => {
+    publish("calais", 1, ["ADD w 51 1 - wreck"])
+    expect send(
+      "ship",
+      "FOLD 10000\nALLOW 100\nROUTE dover calais\nSUBSCRIBE dover 0\nSUBSCRIBE calais 0",
+    ).last() == "HELD dover 217"
+    expect send("ship", "ROUTE calais dover")
+      == ["OK", "DELIVERED calais 1~pvydbi 1 ADD w 51 1 - wreck"]
+    expect send_in_turn("ship", ["ACK 1", "SHORT ON", "SUBSCRIBE dover 0", "UNSUBSCRIBE dover"])
+      == ["OK", "ERR subscribed", "OK"]
+    expect send("ship", "SUBSCRIBE dover 0") == ["OK dover 6", "HELD dover 169"]
+  })
+}
+
 // ## Everyone at once
 
 const history: List<Text> = [
