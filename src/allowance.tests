@@ -13,7 +13,7 @@ data ChartRecord {
   originals: List<Text> = [],
   received: ShipChart = ShipChart {},
   paid_lines: List<Text> = [],  // The rest of a fold that has been paid for, as it will be sent.
-  was_named: Bool = false,
+  was_named: Bool = false,      // Since the subscription, the last update and the last ALLOW.
 }
 
 data Ledger {
@@ -99,6 +99,7 @@ fn Ledger.expected_line(edit self) -> Text? {
   name = try waiting.first_where(it => not @charts[it].paid_lines.is_empty())
   line = @charts[name].paid_lines.remove(0)
   @charts[name].received.receive(line)
+  @charts[name].was_named = false
   others = @turns.filter(it => it != name)
   @turns = if @charts[name].paid_lines.is_empty() { others + [name] } else { [name] + others }
   @in_flight += 1
@@ -141,6 +142,7 @@ fn Ledger.toggle_subscription(edit self, name: Name) {
   } else {
     subscribe(edit @feed, @state, name, @charts[name])
     @turns.push(name)
+    @charts[name].was_named = false
   }
 }
 

@@ -124,11 +124,6 @@ pub type Feed {
   claim every pub method except [ask_for_folds] { @asked_folds == old @asked_folds }
   claim every pub method except [ask_for_form] { @asked_form == old @asked_form }
   claim every pub method except [allow, next] { @allowed() == (old self).allowed() }
-  claim every pub method except [allow] {
-    every name: Name {
-      if (old self).has_named(name) { @has_named(name) }
-    }
-  }
   claim every pub method except [allow, ask_for_form, unsubscribe, next] {
     identical(@allowance, old @allowance)
   }
@@ -200,7 +195,8 @@ pub spec fn Feed.allowed(self) -> Int? { (try @allowance).unsent() }
 // What has been paid for a chart's fold and not yet sent, if one was begun under this allowance.
 spec fn Feed.paid_for(self, chart_name: Name) -> Payment? { (try @allowance).paid_for(chart_name) }
 
-// The ship has had a HELD line for this chart since its last ALLOW.
+// The ship has had a HELD line for this chart since it subscribed, since the chart's last update,
+// and since its last ALLOW. The claims on `unsubscribe`, `next` and `allow` keep that true.
 spec fn Feed.has_named(self, chart_name: Name) -> Bool {
   @allowance is some(account) and account.has_named(chart_name)
 }
@@ -330,6 +326,10 @@ pub fn Feed.unsubscribe(edit self, chart_name: Name) {
     }
   }
 
+  claim every name: Name {
+    @has_named(name) == ((old self).has_named(name) and (fails or name != chart_name))
+  }
+
   _ = @subscriptions.remove(@find(chart_name) else fail Rejection.unsubscribed)
   if edit @allowance is some(account) { account.settle(chart_name) }
 }
@@ -369,6 +369,8 @@ pub fn Feed.ask_for_form(edit self, state: State, form: Form) {
   claim every name: Name {
     (@paid_for(name) is none) == ((old self).paid_for(name) is none)
   }
+
+  claim every name: Name { @has_named(name) == (old self).has_named(name) }
 
   @asked_form = form
   for subscription in @subscriptions.sorted_by(it => @rank(it.chart)) {
@@ -636,6 +638,18 @@ pub fn Feed.next(edit self, state: State, heard_until: MonotonicTime) -> Message
       and bytes == @price(state, name)
       and @has_named(name)
       and not (old self).has_named(name)
+  }
+
+  // **Once for each hold.** A chart counts as named from its HELD until its next update.
+  claim if succeeds {
+    every name: Name {
+      @has_named(name)
+        == if result is some(message) and message.chart() == name {
+          message is :held(_, _)
+        } else {
+          (old self).has_named(name)
+        }
+    }
   }
 
   // **Never more than allowed.** Each update's line comes off the allowance, which is never
