@@ -34,6 +34,8 @@
 15. From a short line and the bookmark that I have for its chart, I can work out exactly the update
     and the bookmark that the full line would have given me, provided that my bookmark has its seal.
 16. If I never send `SHORT ON`, I get only full lines, and short ones cost me no time.
+17. If a chart of mine is held, I've had a `HELD` for it since I subscribed, since its last update,
+    and since my last `ALLOW`.
 
 ## Other rules
 - A name has 1 to 32 ASCII letters, digits, dots, dashes and underscores, and doesn't begin with a
@@ -67,8 +69,8 @@
 - One fold covers at most 10,000 corrections, and a longer queue is sent as several.
 - A fold that's held hasn't been begun, so it takes in newer corrections, and follows a new `FOLD`.
   The size in its `HELD` line may then be out of date, and `QUOTE` or a new `ALLOW` gives another.
-- Subscribing to a chart again doesn't have it named in a second `HELD`. Only a new `ALLOW` does,
-  even one for the same number of bytes. A `SHORT` doesn't, though it changes the chart's size.
+- A new `ALLOW` has a held chart named again, even if it's for the same number of bytes. A `FOLD` or
+  a `SHORT` doesn't, though it changes the chart's size.
 - Off the route, a held chart's turn lasts until it goes. Not even a chart that had nothing waiting
   when it was held may pass it.
 - A `SHORT` pays again for the rest of each paid fold, in the order of the route, and before any

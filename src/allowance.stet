@@ -11,7 +11,7 @@ pub data Payment { bytes: Size, form: Form }
 pub type Allowance {
   pub readonly left: Size,  // What hasn't been paid out.
   paid: Map<Name, Payment> = Map(),
-  named: Set<Name> = Set(),  // The charts that the ship has been told are held.
+  named: Set<Name> = Set(),  // The charts whose present hold the ship has been told of.
 }
 
 // The bytes that may still be sent, whether or not they've been paid for.
@@ -21,8 +21,6 @@ pub spec fn Allowance.unsent(self) -> Int {
   @left + @paid.values().sum(payment => payment.bytes)
 }
 
-pub spec fn Allowance.has_named(self, chart_name: Name) -> Bool { @named.has(chart_name) }
-
 pub fn Allowance.new(cap: Cap) -> Allowance { Allowance { left: cap } }
 
 pub fn Allowance.paid_for(self, chart_name: Name) -> Payment? { @paid.get(chart_name) }
@@ -30,6 +28,8 @@ pub fn Allowance.paid_for(self, chart_name: Name) -> Payment? { @paid.get(chart_
 pub fn Allowance.has_paid_for(self, chart_name: Name) -> Bool { @paid.has(chart_name) }
 
 pub fn Allowance.has_paid_for_any(self) -> Bool { not @paid.is_empty() }
+
+pub fn Allowance.has_named(self, chart_name: Name) -> Bool { @named.has(chart_name) }
 
 pub fn Allowance.fits(self, bytes: Size) -> Bool { bytes <= @left }
 
@@ -85,3 +85,6 @@ pub fn Allowance.settle(edit self, chart_name: Name) {
 
 // Returns false if the chart has been named already.
 pub fn Allowance.name_as_held(edit self, chart_name: Name) -> Bool { @named.add(chart_name) }
+
+// The chart will be named again when it's next held.
+pub fn Allowance.end_hold(edit self, chart_name: Name) { @named.swap_remove(chart_name) }

@@ -156,7 +156,7 @@ spec fn Feed.is_about(self, state: State) -> Bool {
   state.is_valid()
     and (every it in @subscriptions { is_within(state.log(it.chart), it.bookmark) })
     and @has_excerpt_from(state)
-    and if @last_held is some(held) { held.is_from(state) and @has_named(held.chart) } else { true }
+    and if @last_held is some(held) { held.is_from(state) } else { true }
 }
 
 spec fn Price.is_from(self, state: State) -> Bool {
@@ -331,7 +331,10 @@ pub fn Feed.unsubscribe(edit self, chart_name: Name) {
   }
 
   _ = @subscriptions.remove(@find(chart_name) else fail Rejection.unsubscribed)
-  if edit @allowance is some(account) { account.settle(chart_name) }
+  if edit @allowance is some(account) {
+    account.settle(chart_name)
+    account.end_hold(chart_name)
+  }
 }
 
 // The route may name a chart twice, or before the ship subscribes to it.
@@ -526,6 +529,7 @@ pub fn Feed.is_ready(self, state: State) -> Bool {
 // The ship has been told that this chart is held, and nothing has changed that would let any go.
 fn Feed.is_stuck_at(self, state: State, subscription: Subscription) -> Bool {
   @allowance is some(account)
+    and account.has_named(subscription.chart)
     and not account.has_paid_for_any()
     and @held_size(subscription.chart, @next_portion(state, subscription)) is some(bytes)
     and not account.fits(bytes)
@@ -788,7 +792,12 @@ fn Feed.send_from(edit self, state: State, at: Size) -> Delivery {
     allowance: @allowance,
   })
 
-  claim every name: Name { @has_named(name) == (old self).has_named(name) }
+  claim if succeeds {
+    every name: Name {
+      @has_named(name) == ((old self).has_named(name) and name != chosen.chart)
+    }
+  }
+
   claim if succeeds {
     result.chart == chosen.chart
       and result.form == (old self).form_of(chosen.chart)
@@ -842,6 +851,7 @@ fn Feed.send_from(edit self, state: State, at: Size) -> Delivery {
     }
 
     account.spend(delivery.chart, bytes)
+    account.end_hold(delivery.chart)
     if delivery.bookmark is :complete(_) { account.settle(delivery.chart) }
   }
 

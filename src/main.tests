@@ -1061,7 +1061,7 @@ test "from any bookmark, a ship that asks for folds gets exactly what it was quo
 const wreck = "ADD r1 50.9 1.8 - épave"
 const wreck_line = "DELIVERED calais 1~vqa9u6 1 ADD r1 50.9 1.8 - épave"
 
-test "a fold is held until all of it fits, and its chart is named once for each ALLOW" {
+test "a fold is held until all of it fits, and its chart is named once for each hold" {
   with_dover(32, () => {
     expect send("ship", "FOLD 10000\nALLOW 216\nSUBSCRIBE dover 0")
       == ["OK", "OK", "OK dover 6", "HELD dover 217"]
@@ -1129,7 +1129,8 @@ test "after a new ALLOW, the rest of a fold has to fit again" {
       == whole_fold[0]
     expect send_in_turn("ship", ["ALLOW 150", "ACK 1"]) == ["OK", "HELD dover 151"]
     expect send("ship", "ALLOW 150") == ["OK", "HELD dover 151"]
-    expect send("ship", "UNSUBSCRIBE dover\nSUBSCRIBE dover 1-6/1") == ["OK", "OK dover 6"]
+    expect send("ship", "UNSUBSCRIBE dover\nSUBSCRIBE dover 1-6/1")
+      == ["OK", "OK dover 6", "HELD dover 151"]
     expect take_updates("ship", send("ship", "ALLOW 151")) == whole_fold[1..]
   })
 }
@@ -1138,7 +1139,8 @@ test "a held chart goes when a new FOLD makes it fit, and a quote ignores the al
   with_dover(32, () => {
     expect send("ship", "FOLD 10000\nALLOW 62\nSUBSCRIBE dover 0").last() == "HELD dover 217"
     expect send("ship", "QUOTE dover 0") == ["OK dover 6 4 217"]
-    expect send("ship", each("FOLD 1", "FOLD OFF")) == ["OK", model.delivered("dover", dover)[0]]
+    expect send("ship", each("FOLD 1", "FOLD OFF"))
+      == ["OK", model.delivered("dover", dover)[0], "HELD dover 54"]
   })
 }
 
