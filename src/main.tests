@@ -136,6 +136,24 @@ test "a correction has to fit its chart, and one that doesn't uses up no number"
   })
 }
 
+test "degrees with an exponent are refused, even in a repeat, and other spellings are read" {
+  with_broker(() => {
+    for word in ["1E2", "1e1", "1e+1", "15e-1", "1.5E0"] {
+      for position in ["51.1 {word}", "{word} 1"] {
+        expect send("office", "PUBLISH d 1 ADD b1 {position} - buoy") == ["ERR bad"]
+      }
+    }
+
+    expect send("office", "LATEST d") == ["OK d 0"]
+    publish("d", 1, ["ADD b1 +51.10 100. - buoy 1E2"])
+    expect send("ship", "SHIP\nSUBSCRIBE d 0")
+      == ["OK", "OK d 1"] + model.delivered("d", ["ADD b1 51.1 100 - buoy 1E2"])
+    expect send("office", "PUBLISH d 1 ADD b1 51.1 1E2 - buoy 1E2") == ["ERR bad"]
+    expect send("office", "PUBLISH d 2 MOVE b1 5e1 1") == ["ERR bad"]
+    publish("d", 2, ["MOVE b1 .5 01.5"])
+  })
+}
+
 test "a line that isn't a command, or is too long, closes the connection" {
   with_broker(() => {
     (line, expected) = each(("HELLO", "ERR unknown\n"), ("x".repeat(70_000), "ERR long\n"))
