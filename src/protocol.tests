@@ -46,6 +46,26 @@ test "a malformed change is rejected" {
   }
 }
 
+// It's digits, with at most a sign before them and one point among them.
+fn is_plain_decimal(word: Str) -> Bool {
+  (whole, fraction) = (word.strip_prefix("-") else word.strip_prefix("+") else word).cut('.')
+  "{whole}{fraction else ""}".parse_digits(10) is not none
+}
+
+test "a word is taken for degrees exactly when it's a plain decimal" {
+  var words: List<Text> = [""]
+  for _ in 0..4 {
+    words = words.flat_map(word => "019+-.,_eExN'°".char_list().map(char => "{word}{char}"))
+    misread = words.filter(word => {
+      found = some(parse_degrees(word)) catch _ { none }
+      found.map(degrees => degrees.text().to_float())
+        != if is_plain_decimal(word) { some(word.to_float()) } else { none }
+    })
+
+    expect misread == []
+  }
+}
+
 test "a correction's number is a positive whole number" {
   number = each("0", "-1", "1.0", "9223372036854775808")
   expect parse_office_request("PUBLISH dover {number} REMOVE b1") fails :bad
