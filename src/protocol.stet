@@ -125,7 +125,11 @@ fn parse_bookmark(word: Str) -> Bookmark {
   :partway(Span { first, last }, parse_positive(applied))
 }
 
-fn parse_degrees(word: Str) -> Degrees { Degrees.read(word) else fail Rejection.bad }
+fn parse_degrees(word: Str) -> Degrees {
+  // `read` allows an exponent, but "1E2" is likelier to be a slip for 1°2′ east than for 100.
+  if word.has('e') or word.has('E') { fail Rejection.bad }
+  Degrees.read(word) else fail Rejection.bad
+}
 
 fn parse_position(latitude: Str, longitude: Str) -> Position {
   Position {
