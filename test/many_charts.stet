@@ -58,7 +58,69 @@ fn check_fetching() {
   )
 }
 
+// Whether the office corrects one of the ships' charts, each in turn, or one that they don't have.
+type Target = one | each | other
+
+// Where the ships have a held chart, if they have one.
+type Hold = nowhere | first | last
+
+// That's enough for the office's corrections, and not for the long chart.
+const capped: List<Text> = ["FOLD 10000", "ALLOW 30000"]
+
+data Situation { has_route: Bool, hold: Hold, target: Target }
+
+fn time_situation(situation: Situation, prefix: Str, size: Size) -> Duration {
+  charts = names(prefix, size)
+  corrected = List.filled_by(300, at => match situation.target {
+    :one => copy charts[size / 2]
+    :each => copy charts[at * 3 % size]
+    :other => "{prefix}other"
+  })
+
+  (settings, all): (List<Text>, List<Text>) = match situation.hold {
+    :nowhere => ([], charts)
+    :first => (capped, ["long"] + charts)
+    :last => (capped, charts + ["long"])
+  }
+
+  route = fleet.route(if situation.has_route { all[..] } else { [] })
+  ships = List.filled_by(30, _ => {
+    var ship = fleet.ship(settings + [route] + subscriptions(charts))
+    if situation.hold is not :nowhere {
+      ship.connection.send("SUBSCRIBE long 0\n")
+      broker.expect_line(edit ship.connection, "OK long 1000")
+      ship.expect_held("long")
+    }
+
+    ship
+  })
+
+  is_held_up = situation.hold is :first or (situation.hold is :last and not situation.has_route)
+  is_sent = situation.target is not :other and not is_held_up
+  time_publishing(ships, corrected, if is_sent { corrected[..] } else { [] })
+}
+
+// Whatever ships do with their charts, those that have nothing to send cost no time.
+fn check_situations() {
+  var office = fleet.office()
+  office.publish("long", 1, buoys(1_000))
+  for has_route in [true, false] {
+    for hold in Hold.all {
+      for target in Target.all {
+        situation = Situation { has_route, hold, target }
+        prefix = "{has_route}-{hold.name}-{target.name}"
+        expect_as_quick(
+          "{situation}",
+          attempt => time_situation(situation, "{prefix}-a{attempt}-", 1),
+          attempt => time_situation(situation, "{prefix}-b{attempt}-", chart_count - 1),
+        )
+      }
+    }
+  }
+}
+
 fn main() {
+  broker.with_broker("2G", "situations", check_situations)
   broker.with_broker("2G", "fetching", check_fetching)
   broker.with_broker("2G", "publishing", () => {
     expect_as_quick(
