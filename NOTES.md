@@ -36,6 +36,7 @@
 16. If I never send `SHORT ON`, I get only full lines, and short ones cost me no time.
 17. If a chart of mine is held, I've had a `HELD` for it since I subscribed, since its last update,
     and since my last `ALLOW`.
+18. Charts with nothing to send don't hold up the office or another ship.
 
 ## Other rules
 - A name has 1 to 32 ASCII letters, digits, dots, dashes and underscores, and doesn't begin with a

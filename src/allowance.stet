@@ -29,6 +29,8 @@ pub fn Allowance.has_paid_for(self, chart_name: Name) -> Bool { @paid.has(chart_
 
 pub fn Allowance.has_paid_for_any(self) -> Bool { not @paid.is_empty() }
 
+pub fn Allowance.paid_charts(self) -> List<Name> { @paid.keys() }
+
 pub fn Allowance.has_named(self, chart_name: Name) -> Bool { @named.has(chart_name) }
 
 pub fn Allowance.fits(self, bytes: Size) -> Bool { bytes <= @left }

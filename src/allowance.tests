@@ -2,6 +2,7 @@
 // what a fold costs by having it sent in full to a ship with no cap, and shortens the lines itself.
 import sim
 import tasks
+import ./alarm { Awaited }
 import ./feed { Feed, FoldLimit, Pace, Window }
 import ./model { ShipChart }
 import ./protocol
@@ -30,6 +31,7 @@ data Ledger {
   in_flight: Int = 0,
   late: Int = 0,  // How many of those have waited too long.
   is_slow: Bool = false,
+  alarms: Map<Name, Awaited?> = Map(),  // The corrections that would wake the ship's task.
 }
 
 fn Ledger.new(window: Window) -> Ledger {
@@ -40,6 +42,7 @@ fn Ledger.new(window: Window) -> Ledger {
   }
 
   for name in chart_names { ledger.toggle_subscription(name) }
+  _ = ledger.send()
   ledger
 }
 
@@ -120,6 +123,7 @@ fn Ledger.send(edit self) -> Bool {
   }
 
   @feed.mark_written(Clock.monotonic())
+  for (name, awaited) in @feed.take_awaited() { @alarms[name] = awaited }
   expect @bytes_sent <= (@cap else @bytes_sent)
 
   // The ship's task would otherwise spin.
@@ -190,11 +194,15 @@ fn Ledger.take_a_step(edit self) {
   name = chart_names[Sim.below(3)]
   match Sim.below(23) {
     0..=4 => {
+      earlier = @state.latest(name)
       for _ in 0..=Sim.below(12) { @publish(name, model.random_change()) }
 
-      // Only `is_ready` can wake the ship's task for this.
+      // The ship's task goes on only if its alarm rings, and its feed is then ready.
+      has_rung = @alarms.get(name) is some(some(awaited))
+        and earlier < awaited.number <= @state.latest(name)
+        and awaited.rank < @feed.horizon()
       was_ready = @feed.is_ready(@state)
-      if @send() { expect was_ready }
+      if @send() { expect has_rung and was_ready }
     }
     5 | 6 => @allow(if Sim.below(8) == 0 { none } else { Cap.of(Sim.below(500)) })
     7 => {

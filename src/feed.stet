@@ -3,9 +3,11 @@
 // connection.
 part proofs/feed
 
+import ./agenda { Agenda, max_subscriptions }
 import ./airtime {
   Total, fold_bytes, folded, has_portion, next_bytes, portion_bytes, total_from, unfinished_bytes,
 }
+import ./alarm { Awaited }
 import ./allowance { Allowance, Cap, Payment }
 import ./chart { Name }
 import ./excerpt { Excerpt }
@@ -20,8 +22,6 @@ import ./seal { Seal, seal_of }
 import ./state { State }
 import ./turns { FoldStopped }
 import ./update { Bookmark, Form, Portion, Span, Update }
-
-pub const max_subscriptions = 1_000
 
 // This bounds the time and memory that one fold takes. A longer queue is sent as several. Saved
 // bookmarks depend on it, as progress.stet says.
@@ -96,14 +96,11 @@ spec fn Message.chart(self) -> Name {
   }
 }
 
-data Subscription { chart: Name, bookmark: Bookmark }
-
 data Price { chart: Name, portion: Portion, form: Form, bytes: Size }
 
 pub type Feed {
   pace: Pace,
-  subscriptions: List<Subscription> = [],  // In the order of their turns.
-  route: Map<Name, Size> = Map(),  // Each chart's place in the order that the ship needs them.
+  agenda: Agenda = Agenda(),
   unacknowledged: Deque<MonotonicTime> = Deque(),  // When each of those updates was written.
   unwritten: Size = 0,  // How many more have been given out since `mark_written`.
   is_slow: Bool = false,
@@ -113,14 +110,15 @@ pub type Feed {
   allowance: Allowance? = none,  // It's none while there's no cap.
   last_held: Price? = none,      // This saves folding a held chart again while nothing changes.
 }
-  claim has_no_repeats(@subscriptions)
   // No other method makes a ship slow or fast, or changes what it has to acknowledge.
   claim every pub method except [next] { @is_slow == old @is_slow }
   claim every pub method except [next, mark_written] { @unwritten == old @unwritten }
   claim every pub method except [acknowledge, mark_written] {
     @unacknowledged.items() == (old @unacknowledged).items()
   }
-  claim every pub method except [set_route] { identical(@route, old @route) }
+  claim every pub method except [set_route] {
+    every name: Name { @rank(name) == (old self).rank(name) }
+  }
   claim every pub method except [ask_for_folds] { @asked_folds == old @asked_folds }
   claim every pub method except [ask_for_form] { @asked_form == old @asked_form }
   claim every pub method except [allow, next] { @allowed() == (old self).allowed() }
@@ -141,9 +139,7 @@ pub type Feed {
   claim every method { @pace == old @pace }
 
 // Where the ship will be on a chart once it has applied all that it was sent, if it subscribes.
-pub spec fn Feed.bookmark(self, chart_name: Name) -> Bookmark? {
-  bookmark_in(@subscriptions, chart_name)
-}
+pub spec fn Feed.bookmark(self, chart_name: Name) -> Bookmark? { @agenda.bookmark(chart_name) }
 
 // The state is valid, the feed's bookmarks and what it has worked out are about that state's logs,
 // and what's paid for each chart is exactly the rest of its fold.
@@ -154,7 +150,7 @@ pub spec fn Feed.is_in_step(self, state: State) -> Bool {
 
 spec fn Feed.is_about(self, state: State) -> Bool {
   state.is_valid()
-    and (every it in @subscriptions { is_within(state.log(it.chart), it.bookmark) })
+    and @agenda.is_about(state)
     and @has_excerpt_from(state)
     and if @last_held is some(held) { held.is_from(state) } else { true }
 }
@@ -294,7 +290,7 @@ pub fn Feed.subscribe(edit self, state: State, chart_name: Name, bookmark: Bookm
   claim if state.is_valid() and not fails FoldStopped(_) {
     succeeds
       == ((old self).bookmark(chart_name) is none
-        and old @subscriptions.size < max_subscriptions
+        and (old @agenda).size() < max_subscriptions
         and is_within(state.log(chart_name), bookmark)
         and not is_diverged(state.log(chart_name), bookmark, given))
   }
@@ -304,14 +300,14 @@ pub fn Feed.subscribe(edit self, state: State, chart_name: Name, bookmark: Bookm
   claim if state.is_valid() {
     (fails Rejection(:diverged))
       == ((old self).bookmark(chart_name) is none
-        and old @subscriptions.size < max_subscriptions
+        and (old @agenda).size() < max_subscriptions
         and is_diverged(state.log(chart_name), bookmark, given))
   }
 
-  if @find(chart_name) is not none { fail Rejection.subscribed }
-  if @subscriptions.size >= max_subscriptions { fail Rejection.many }
+  if @agenda.bookmark(chart_name) is not none { fail Rejection.subscribed }
+  if @agenda.size() >= max_subscriptions { fail Rejection.many }
   check_bookmark(state, chart_name, bookmark, given)
-  @subscriptions.push(Subscription { chart: chart_name, bookmark })
+  @agenda.move_to(state, chart_name, bookmark, :back)
 }
 
 pub fn Feed.unsubscribe(edit self, chart_name: Name) {
@@ -330,16 +326,17 @@ pub fn Feed.unsubscribe(edit self, chart_name: Name) {
     @has_named(name) == ((old self).has_named(name) and (fails or name != chart_name))
   }
 
-  _ = @subscriptions.remove(@find(chart_name) else fail Rejection.unsubscribed)
+  if @agenda.bookmark(chart_name) is none { fail Rejection.unsubscribed }
+  @agenda.remove(chart_name)
   if edit @allowance is some(account) {
     account.settle(chart_name)
     account.end_hold(chart_name)
   }
 }
 
-// The route may name a chart twice, or before the ship subscribes to it.
 pub fn Feed.set_route(edit self, charts: [Name]) {
-  claim identical(self, Feed { ..old self, route: @route })
+  claim identical(self, Feed { ..old self, agenda: @agenda })
+  claim every name: Name { @bookmark(name) == (old self).bookmark(name) }
   claim if fails { identical(self, old self) }
   claim succeeds == (charts.size <= max_subscriptions)
   claim if succeeds {
@@ -347,12 +344,7 @@ pub fn Feed.set_route(edit self, charts: [Name]) {
   }
 
   if charts.size > max_subscriptions { fail Rejection.many }
-  @route = Map()
-  for place, chart_name in charts {
-    invariant every name: Name { @route.get(name) == charts[..place].find(name) }
-
-    if not @route.has(chart_name) { @route[chart_name] = place }
-  }
+  @agenda.set_route(charts)
 }
 
 // With none, the ship's acknowledgments decide again.
@@ -376,15 +368,12 @@ pub fn Feed.ask_for_form(edit self, state: State, form: Form) {
   claim every name: Name { @has_named(name) == (old self).has_named(name) }
 
   @asked_form = form
-  for subscription in @subscriptions.sorted_by(it => @rank(it.chart)) {
-    @pay_again(state, subscription)
-  }
+  for chart_name in @paid_charts() { @pay_again(state, chart_name) }
 }
 
 // If the rest of a paid fold doesn't fit in the form that the ship asks for, it keeps the form that
 // it has. Otherwise it would be left unfinished, or take more than was allowed.
-fn Feed.pay_again(edit self, state: State, subscription: Subscription) {
-  spec chosen = subscription.chart
+fn Feed.pay_again(edit self, state: State, chosen: Name) {
   claim identical(self, Feed { ..old self, allowance: @allowance })
   claim @allowed() == (old self).allowed()
   claim every name: Name {
@@ -394,7 +383,7 @@ fn Feed.pay_again(edit self, state: State, subscription: Subscription) {
         or (name == chosen and @form_of(name) == @asked_form))
   }
 
-  spec was_in_step = (old self).is_in_step(state) and (old @subscriptions).has(subscription)
+  spec was_in_step = (old self).is_in_step(state)
   claim if was_in_step { @is_in_step(state) }
 
   // It switches exactly when the difference fits what's left.
@@ -402,16 +391,16 @@ fn Feed.pay_again(edit self, state: State, subscription: Subscription) {
       and succeeds
       and old @allowance is some(earlier)
       and earlier.paid_for(chosen) is some(paid)
-      and unfinished_bytes(state.log(chosen), chosen, subscription.bookmark, @asked_form)
-        is some(price) {
+      and @bookmark(chosen) is some(bookmark)
+      and unfinished_bytes(state.log(chosen), chosen, bookmark, @asked_form) is some(price) {
     (@form_of(chosen) == @asked_form) == (price - paid.bytes <= earlier.left)
   }
 
-  :partway(span, applied) = subscription.bookmark else return
-  if @form_of(subscription.chart) == @asked_form { return }
-  bytes = quote.bytes_in(state, subscription.chart, :fold(span, applied), @asked_form)
+  some(:partway(span, applied)) = @agenda.bookmark(chosen) else return
+  if @form_of(chosen) == @asked_form { return }
+  bytes = quote.bytes_in(state, chosen, :fold(span, applied), @asked_form)
   edit account = @allowance else panic("only a paid fold has a form of its own")
-  account.pay_again(subscription.chart, Payment { bytes, form: @asked_form })
+  account.pay_again(chosen, Payment { bytes, form: @asked_form })
 }
 
 // With none, there's no cap.
@@ -454,8 +443,7 @@ pub fn Feed.quote(self, state: State, chart_name: Name, bookmark: Bookmark, give
 // takes.
 fn Feed.rest_form(self, chart_name: Name, bookmark: Bookmark) -> Form {
   is_being_sent = bookmark is :partway(span, _)
-    and @find(chart_name) is some(at)
-    and @subscriptions[at].bookmark is :partway(current, _)
+    and @agenda.bookmark(chart_name) is some(:partway(current, _))
     and current == span
   if is_being_sent { @form_of(chart_name) } else { @asked_form }
 }
@@ -470,10 +458,6 @@ pub fn Feed.acknowledge(edit self, count: Size) {
 
   if count > @unacknowledged.size { fail Rejection.unsent }
   for _ in 0..count { _ = @unacknowledged.pop_front() }
-}
-
-fn Feed.find(self, chart_name: Name) -> Size? {
-  @subscriptions.find_where(subscription => subscription.chart == chart_name)
 }
 
 fn check_bookmark(state: State, chart_name: Name, bookmark: Bookmark, given: Seal?) {
@@ -522,17 +506,40 @@ pub fn Feed.is_ready(self, state: State) -> Bool {
   }
 
   @has_room()
-    and @find_next(state, :all) is some(at)
-    and not @is_stuck_at(state, @subscriptions[at])
+    and (not @agenda.news(state).is_empty()
+      or (@agenda.first() is some(chart_name) and not @is_stuck_at(state, chart_name)))
 }
 
 // The ship has been told that this chart is held, and nothing has changed that would let any go.
-fn Feed.is_stuck_at(self, state: State, subscription: Subscription) -> Bool {
+fn Feed.is_stuck_at(self, state: State, chart_name: Name) -> Bool {
   @allowance is some(account)
-    and account.has_named(subscription.chart)
+    and account.has_named(chart_name)
     and not account.has_paid_for_any()
-    and @held_size(subscription.chart, @next_portion(state, subscription)) is some(bytes)
+    and @held_size(chart_name, @next_portion(state, chart_name)) is some(bytes)
     and not account.fits(bytes)
+}
+
+// Returns the correction to each chart that could make the feed ready, if that has changed since
+// the last call. It's none for a chart that the ship has dropped.
+pub fn Feed.take_awaited(edit self) -> List<(Name, Awaited?)> {
+  var changes = List<(Name, Awaited?)>()
+  for name in @agenda.take_moved() {
+    next = @agenda.bookmark(name).map(bookmark => bookmark.last_number() + 1)
+    changes.push((name, next.map(number => Awaited { number, rank: @rank(name) })))
+  }
+
+  // The held chart is at the horizon, but a correction to it may still let it go.
+  if @last_held is some(held) and @agenda.first() == held.chart and held.portion is :fold(span, 0) {
+    changes.push((held.chart, Awaited { number: span.last + 1, rank: -1 }))
+  }
+
+  changes
+}
+
+// Once `next` has no more to give, a correction to a chart of this rank or later can't change that.
+pub fn Feed.horizon(self) -> Int {
+  if not @has_room() { return 0 }
+  @agenda.first().map(name => Int(@rank(name))) else (max_subscriptions + 1)
 }
 
 // Returns none if the ship is up to date, or has to acknowledge something or allow more first.
@@ -585,9 +592,12 @@ pub fn Feed.next(edit self, state: State, heard_until: MonotonicTime) -> Message
   // and nothing is waiting to be sent.
   claim if succeeds {
     @unwritten == old @unwritten + (if result is some(:update(_)) { 1 } else { 0 })
-      and @is_slow
-        == ((old self).is_late_at(heard_until)
-          or (old @is_slow and any other in old @subscriptions { other.is_behind(state) }))
+  }
+
+  claim if was_in_step and succeeds {
+    @is_slow
+      == ((old self).is_late_at(heard_until)
+        or (old @is_slow and any name: Name { (old self).is_waiting_for(state, name) }))
   }
 
   // The feed remembers the bookmark that it sent, and no other one moves.
@@ -604,13 +614,13 @@ pub fn Feed.next(edit self, state: State, heard_until: MonotonicTime) -> Message
 
   // **The next needed chart.** Nothing is begun or named as held while a chart that's needed sooner
   // has updates waiting. Only a fold that's paid for may pass a chart, and only one that isn't.
-  claim if succeeds and result is some(message) {
-    every other in old @subscriptions {
-      if other.is_behind(state) {
-        (old self).rank(message.chart()) <= (old self).rank(other.chart)
+  claim if was_in_step and succeeds and result is some(message) {
+    every other: Name {
+      if (old self).is_waiting_for(state, other) {
+        (old self).rank(message.chart()) <= (old self).rank(other)
           or (message is :update(sent)
             and (old self).paid_for(sent.chart) is not none
-            and (old self).paid_for(other.chart) is none)
+            and (old self).paid_for(other) is none)
       }
     }
   }
@@ -618,9 +628,11 @@ pub fn Feed.next(edit self, state: State, heard_until: MonotonicTime) -> Message
   // A ship with no room in its window is sent nothing. One with room and no cap is never kept
   // waiting.
   spec could_send = (old self).outstanding() < (old @pace).window
-    and any other in old @subscriptions { other.is_behind(state) }
-  claim if succeeds and result is not none { could_send }
-  claim if succeeds and old @allowance is none { (result is some(:update(_))) == could_send }
+    and any name: Name { (old self).is_waiting_for(state, name) }
+  claim if was_in_step and succeeds and result is not none { could_send }
+  claim if was_in_step and succeeds and old @allowance is none {
+    (result is some(:update(_))) == could_send
+  }
 
   // **No chart is overlooked.** This goes by the log itself, and not by the feed's own test. While
   // a chart is waiting, the ship is sent it or one that's needed as soon, unless its window is
@@ -688,71 +700,63 @@ pub fn Feed.next(edit self, state: State, heard_until: MonotonicTime) -> Message
   }
 
   is_late = @time_left(heard_until) is some(left) and left <= 0s
-  var at = @find_next(state, :all) else {
+  @agenda.take_in(state)
+  var chart_name = @agenda.first() else {
     @is_slow = is_late
     return none
   }
 
   if is_late { @is_slow = true }
   if not @has_room() { return none }
-  if @pay_for(state, at) is some(unpaid) {
-    if @hold(at, unpaid) { return :held(unpaid.chart, unpaid.bytes) }
-    at = try @find_next(state, :paid_for)
-    proof if was_in_step { paid_fold_may_go(self, state, at) }
+  if @pay_for(state, chart_name) is some(unpaid) {
+    if @hold(state, unpaid) { return :held(unpaid.chart, unpaid.bytes) }
+    chart_name = try @paid_charts().first()
   }
 
-  :update(@send_from(state, at))
+  :update(@send_from(state, chart_name))
 }
 
 // Returns none if the chart may go, and otherwise the price of the portion that doesn't fit.
-fn Feed.pay_for(edit self, state: State, at: Size) -> Price? {
-  require at < @subscriptions.size
-
-  spec chosen = (old @subscriptions)[at]
+fn Feed.pay_for(edit self, state: State, chosen: Name) -> Price? {
   claim identical(self, Feed { ..old self, allowance: @allowance })
   claim @allowed() == (old self).allowed()
   claim every name: Name {
     @has_named(name) == (old self).has_named(name)
       and @form_of(name) == (old self).form_of(name)
-      and (name == chosen.chart or @paid_for(name) == (old self).paid_for(name))
+      and (name == chosen or @paid_for(name) == (old self).paid_for(name))
   }
 
   claim if succeeds and result is some(unpaid) {
     identical(self, old self)
-      and unpaid.chart == chosen.chart
+      and unpaid.chart == chosen
       and @allowance is not none
-      and @paid_for(chosen.chart) is none
+      and @paid_for(chosen) is none
   }
 
-  claim if succeeds and (old self).is_in_step(state) and chosen.is_behind(state) {
+  claim if succeeds and (old self).is_in_step(state) and (old self).is_waiting_for(state, chosen) {
     if result is some(unpaid) {
-      unpaid.is_from(state)
-        and unpaid.bytes == @price(state, chosen.chart)
-        and @is_held(state, chosen.chart)
+      unpaid.is_from(state) and unpaid.bytes == @price(state, chosen) and @is_held(state, chosen)
     } else {
       @may_send(state, chosen)
     }
   }
 
-  subscription = @subscriptions[at]
-  chart_name = subscription.chart
-  if (try @allowance).has_paid_for(chart_name) { return none }
-  portion = @next_portion(state, subscription)
-  bytes =
-    @held_size(chart_name, portion) else quote.bytes_in(state, chart_name, portion, @asked_form)
+  if (try @allowance).has_paid_for(chosen) { return none }
+  portion = @next_portion(state, chosen)
+  bytes = @held_size(chosen, portion) else quote.bytes_in(state, chosen, portion, @asked_form)
   if edit @allowance is some(account) and account.fits(bytes) {
-    account.pay(chart_name, Payment { bytes, form: @asked_form })
+    account.pay(chosen, Payment { bytes, form: @asked_form })
     return none
   }
 
-  Price { chart: chart_name, portion, form: @asked_form, bytes }
+  Price { chart: chosen, portion, form: @asked_form, bytes }
 }
 
 // Returns whether the ship has yet to be told that this chart is held.
-fn Feed.hold(edit self, at: Size, held: Price) -> Bool {
+fn Feed.hold(edit self, state: State, held: Price) -> Bool {
   claim identical(self, Feed {
     ..old self,
-    subscriptions: @subscriptions,
+    agenda: @agenda,
     allowance: @allowance,
     last_held: held,
   })
@@ -765,28 +769,24 @@ fn Feed.hold(edit self, at: Size, held: Price) -> Bool {
       and @has_named(name) == (name == held.chart or (old self).has_named(name))
   }
 
-  claim every it in @subscriptions { (old @subscriptions).has(it) }
-  claim every it in old @subscriptions { @subscriptions.has(it) }
-  claim every state: State {
-    if (old self).is_in_step(state) and held.is_from(state) { @is_in_step(state) }
-  }
+  claim if (old self).is_in_step(state) and held.is_from(state) { @is_in_step(state) }
 
   // Off the route, it's this chart's turn until it goes, even if an idle one gets a correction.
-  if not @route.has(held.chart) { @subscriptions.insert(0, @subscriptions.remove(at)) }
+  if @rank(held.chart) == max_subscriptions {
+    @agenda.move_to(state, held.chart, @bookmark_of(held.chart), :front)
+  }
+
   @last_held = held
   edit account = @allowance else panic("only a cap holds a chart")
   account.name_as_held(held.chart)
 }
 
 // Gives out a chart's next update. If there's a cap, it has to have been paid for.
-fn Feed.send_from(edit self, state: State, at: Size) -> Delivery {
-  require at < @subscriptions.size
-
-  spec chosen = (old @subscriptions)[at]
+fn Feed.send_from(edit self, state: State, chosen: Name) -> Delivery {
   spec was_ready = (old self).may_send(state, chosen)
   claim identical(self, Feed {
     ..old self,
-    subscriptions: @subscriptions,
+    agenda: @agenda,
     unwritten: @unwritten,
     excerpt: @excerpt,
     allowance: @allowance,
@@ -794,13 +794,13 @@ fn Feed.send_from(edit self, state: State, at: Size) -> Delivery {
 
   claim if succeeds {
     every name: Name {
-      @has_named(name) == ((old self).has_named(name) and name != chosen.chart)
+      @has_named(name) == ((old self).has_named(name) and name != chosen)
     }
   }
 
   claim if succeeds {
-    result.chart == chosen.chart
-      and result.form == (old self).form_of(chosen.chart)
+    result.chart == chosen
+      and result.form == (old self).form_of(chosen)
       and @unwritten == old @unwritten + 1
   }
 
@@ -810,7 +810,7 @@ fn Feed.send_from(edit self, state: State, at: Size) -> Delivery {
 
   claim if succeeds {
     every name: Name {
-      if name == chosen.chart {
+      if name == chosen {
         @bookmark(name) == result.bookmark
           and (@paid_for(name) is not none)
             == (@allowance is not none and result.bookmark is :partway(_, _))
@@ -829,7 +829,8 @@ fn Feed.send_from(edit self, state: State, at: Size) -> Delivery {
 
   claim if succeeds and was_ready {
     @is_in_step(state)
-      and result.is_next_after(state, chosen.bookmark, @fold_limit(), @asked_form)
+      and (old self).bookmark(chosen) is some(from)
+      and result.is_next_after(state, from, @fold_limit(), @asked_form)
       and @allowance?.left == (old @allowance)?.left
   }
 
@@ -838,17 +839,13 @@ fn Feed.send_from(edit self, state: State, at: Size) -> Delivery {
     if was_ready { account.paid_for(name) is some(paid) and bytes <= paid.bytes }
   }
 
-  prove @bookmark(chosen.chart) == chosen.bookmark
-  delivery = @next_for(state, @subscriptions.remove(at))
+  delivery = @next_for(state, chosen)
   @unwritten += 1
   if edit @allowance is some(account) {
     bytes = protocol.line_size(delivery)
-    spec rest =
-      unfinished_bytes(state.log(chosen.chart), chosen.chart, delivery.bookmark, delivery.form)
+    spec rest = unfinished_bytes(state.log(chosen), chosen, delivery.bookmark, delivery.form)
     prove if was_ready { bytes == delivery.bytes(state) }
-    prove if was_ready {
-      account.paid_for(chosen.chart)?.bytes == bytes + (rest else 0)
-    }
+    prove if was_ready { account.paid_for(chosen)?.bytes == bytes + (rest else 0) }
 
     account.spend(delivery.chart, bytes)
     account.end_hold(delivery.chart)
@@ -857,26 +854,23 @@ fn Feed.send_from(edit self, state: State, at: Size) -> Delivery {
 
   prove if was_ready { @allowance?.left == (old @allowance)?.left }
   prove if was_ready and @allowance is not none {
-    @paid_for(chosen.chart)?.bytes
-      == unfinished_bytes(state.log(chosen.chart), chosen.chart, delivery.bookmark, delivery.form)
+    @paid_for(chosen)?.bytes
+      == unfinished_bytes(state.log(chosen), chosen, delivery.bookmark, delivery.form)
   }
 
   // A chart's turn lasts until its fold is finished, unless the route interrupts it.
-  subscription = Subscription { chart: delivery.chart, bookmark: delivery.bookmark }
-  match delivery.bookmark {
-    :complete(_) => @subscriptions.push(subscription)
-    :partway(_, _) => @subscriptions.insert(0, subscription)
-  }
+  end: agenda.End = if delivery.bookmark is :partway(_, _) { :front } else { :back }
+  @agenda.move_to(state, chosen, delivery.bookmark, end)
 
   prove every name: Name {
     @bookmark(name)
-      == if name == chosen.chart { some(delivery.bookmark) } else { (old self).bookmark(name) }
+      == if name == chosen { some(delivery.bookmark) } else { (old self).bookmark(name) }
   }
 
   prove if was_ready { @is_about(state) }
-  prove if was_ready { @is_paid_exactly(state, chosen.chart) }
+  prove if was_ready { @is_paid_exactly(state, chosen) }
   prove every name: Name {
-    if was_ready and name != chosen.chart { @is_paid_exactly(state, name) }
+    if was_ready and name != chosen { @is_paid_exactly(state, name) }
   } by {
     prove (old self).is_paid_exactly(state, name)
     prove @paid_for(name) == (old self).paid_for(name)
@@ -885,7 +879,7 @@ fn Feed.send_from(edit self, state: State, at: Size) -> Delivery {
   prove every name: Name {
     if was_ready { @is_paid_exactly(state, name) }
   } by {
-    cases name == chosen.chart
+    cases name == chosen
   }
 
   delivery
@@ -934,104 +928,57 @@ fn Feed.form_of(self, chart_name: Name) -> Form {
 
 fn Feed.has_room(self) -> Bool { @unacknowledged.size + @unwritten < @pace.window }
 
-type Candidates = all | paid_for
-
-fn Feed.is_candidate(self, state: State, among: Candidates, subscription: Subscription) -> Bool {
-  (among is :all or (@allowance is some(account) and account.has_paid_for(subscription.chart)))
-    and subscription.is_behind(state)
+// Returns the charts whose folds are paid for, in the order that they'll be sent.
+fn Feed.paid_charts(self) -> List<Name> {
+  @agenda.in_order((@allowance else return []).paid_charts())
 }
 
-// Finds the chart that's needed soonest among those that are behind. Charts that aren't on the
-// route come after all that are, and take turns.
-fn Feed.find_next(self, state: State, among: Candidates) -> Size? {
-  claim @is_most_needed(state, among, result, @subscriptions.size)
+fn Feed.rank(self, chart_name: Name) -> Size { @agenda.rank(chart_name) }
 
-  var best: Size? = none, best_rank = 0
-  for at, subscription in @subscriptions {
-    // `best` is the answer for the charts so far.
-    invariant @is_most_needed(state, among, best, at)
-    invariant if best is some(found) { best_rank == @rank(@subscriptions[found].chart) }
-
-    rank = @rank(subscription.chart)
-    if (best is none or rank < best_rank) and @is_candidate(state, among, subscription) {
-      best = at
-      best_rank = rank
-    }
-  }
-
-  best
+fn Feed.bookmark_of(self, chart_name: Name) -> Bookmark {
+  @agenda.bookmark(chart_name) else panic("only a subscribed chart is sent or held")
 }
 
-spec fn Feed.is_most_needed(
-  self,
-  state: State,
-  among: Candidates,
-  best: Size?,
-  count: Int,
-) -> Bool {
-  if not 0 <= count <= @subscriptions.size { return false }
-  found = best
-    else return every at in 0..count { not @is_candidate(state, among, @subscriptions[at]) }
-  found < count and @is_candidate(state, among, @subscriptions[found]) and every at in 0..count {
-    if @is_candidate(state, among, @subscriptions[at]) {
-      @rank(@subscriptions[found].chart) <= @rank(@subscriptions[at].chart)
-    }
-  }
-}
-
-fn Feed.rank(self, chart_name: Name) -> Size { @route.get(chart_name) else max_subscriptions }
-
-fn Subscription.is_behind(self, state: State) -> Bool {
-  claim if state.is_valid() and is_within(state.log(@chart), @bookmark) {
-    result == not is_up_to_date(state.log(@chart), @bookmark)
-  }
-
-  match @bookmark {
-    :complete(number) => state.is_published(@chart, number + 1)
-    :partway(_, _) => true
-  }
-}
-
-fn Feed.next_for(edit self, state: State, subscription: Subscription) -> Delivery {
-  spec log = state.log(subscription.chart)
+fn Feed.next_for(edit self, state: State, chart_name: Name) -> Delivery {
+  spec log = state.log(chart_name)
+  spec from = (old self).bookmark(chart_name) else :complete(0)
   claim identical(self, Feed { ..old self, excerpt: @excerpt })
   claim if succeeds {
-    result.chart == subscription.chart and result.form == @form_of(subscription.chart)
+    result.chart == chart_name and result.form == @form_of(chart_name)
   }
 
   claim if succeeds
       and state.is_valid()
       and (old self).has_excerpt_from(state)
-      and is_within(log, subscription.bookmark)
-      and subscription.is_behind(state)
-      and (subscription.bookmark is :partway(_, _) or @form_of(subscription.chart) == @asked_form) {
+      and is_within(log, from)
+      and @is_waiting_for(state, chart_name)
+      and (from is :partway(_, _) or @form_of(chart_name) == @asked_form) {
     @has_excerpt_from(state)
-      and result.is_next_after(state, subscription.bookmark, @fold_limit(), @asked_form)
-      and next_bytes(log, result.chart, subscription.bookmark, @fold_limit(), result.form)
+      and result.is_next_after(state, from, @fold_limit(), @asked_form)
+      and next_bytes(log, result.chart, from, @fold_limit(), result.form)
         == result.bytes(state)
           + (unfinished_bytes(log, result.chart, result.bookmark, result.form) else 0)
   }
 
-  form = @form_of(subscription.chart)
-  delivery = match @next_portion(state, subscription) {
-    :correction(number) => unchanged(state, subscription.chart, number, form)
-    :fold(span, applied) => @next_in_fold(state, subscription.chart, span, applied, form)
+  form = @form_of(chart_name)
+  delivery = match @next_portion(state, chart_name) {
+    :correction(number) => unchanged(state, chart_name, number, form)
+    :fold(span, applied) => @next_in_fold(state, chart_name, span, applied, form)
   }
 
-  proof if state.is_valid()
-      and is_next(log, subscription.bookmark, delivery.update, delivery.bookmark) {
-    progress.next_is_right(log, subscription.bookmark, delivery.update, delivery.bookmark)
+  proof if state.is_valid() and is_next(log, from, delivery.update, delivery.bookmark) {
+    progress.next_is_right(log, from, delivery.update, delivery.bookmark)
   }
 
   delivery
 }
 
-// The subscription has to be behind.
-fn Feed.next_portion(self, state: State, subscription: Subscription) -> Portion {
-  match subscription.bookmark {
+// The chart has to be behind.
+fn Feed.next_portion(self, state: State, chart_name: Name) -> Portion {
+  match @bookmark_of(chart_name) {
     :partway(span, applied) => :fold(span, applied)
     :complete(number) if @fold_limit() is some(limit) => {
-      :fold(Span.after(number, limit, state.latest(subscription.chart)), 0)
+      :fold(Span.after(number, limit, state.latest(chart_name)), 0)
     }
     :complete(number) => :correction(number + 1)
   }

@@ -176,3 +176,16 @@ test "a fold with more updates than a feed keeps arrives whole" {
   voyage.stall()
   expect voyage.catch_up() == 1 + size
 }
+
+test "a correction is found however many others have come since" {
+  var voyage = Voyage(1)
+  for name in List.filled_by(997, i => "idle{i}") {
+    voyage.feed.subscribe(voyage.state, name, :complete(0), none)
+  }
+
+  voyage.publish(0, "ADD b 0 0 - buoy")
+  change = voyage.state.correction("dover", 1).change
+  for i in 0..each(1, 999, 1_000, 1_001) { voyage.state.publish("other{i}", 1, change) }
+
+  expect voyage.feed.is_ready(voyage.state) and voyage.catch_up() == 1
+}

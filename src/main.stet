@@ -7,6 +7,7 @@ import server/config
 import server/listener
 import server/rules
 import server/saved_state
+import ./alarm
 import ./feed
 import ./office
 import ./state { database }
@@ -46,6 +47,7 @@ fn run_listener(address: net.Address, office_tokens: config.Tokens, pace: feed.P
     port => Console.line("listening on {address.line_with_port(port)}"),
     connection => talk.handle_connection(edit connection, office_tokens, pace),
     talk.send_goodbye,
+    background: alarm.ring_until_canceled,
   )
   if not has_listened { tasks.quit(1) }
 }

@@ -915,6 +915,26 @@ test "an idle ship is woken by a correction to any of its 1,000 charts" {
   })
 }
 
+test "ships that share a chart are each woken, as others come and go" {
+  with_broker(() => {
+    for name in ["a", "b", "c", "d"] { _ = send(name, "SHIP\nSUBSCRIBE dover 0") }
+    close("a")
+    expect send("b", "UNSUBSCRIBE dover") == ["OK"]
+    expect send("c", "UNSUBSCRIBE dover\nSUBSCRIBE dover 0") == ["OK", "OK dover 0"]
+    (_, newcomer) = simulate(
+      only: [],
+      () => tasks.all(
+        () => publish("dover", 1, ["ADD b1 51 1 - buoy"]),
+        () => send("e", "SHIP\nSUBSCRIBE dover 0") + receive("e"),
+      ),
+    )
+
+    line = "DELIVERED dover 1~zinsvk 1 ADD b1 51 1 - buoy"
+    expect ["b", "c", "d"].map(name => receive(name)) == [[], [line], [line]]
+    expect newcomer[2..] == [line]
+  })
+}
+
 // ## Asking for folds
 
 // README.md's example.

@@ -2,6 +2,7 @@
 import tasks
 import server/listener
 import server/saved_state { Database }
+import ./alarm { Alarm }
 import ./feed { Feed }
 import ./protocol
 import ./rejection { Rejection }
@@ -39,7 +40,7 @@ fn follow(edit connection: listener.Connection, pace: feed.Pace) {
 
   // Whatever the feed gives out is sent before the ship's next line is read.
   claim never uses Feed.next except [drain]
-  claim before wait_for_input_or_news(_, _) {
+  claim before wait_for_input_or_news(_, _, _) {
     last drain returned lines
       and last listener.Connection.send(_, bytes) returned _
       and bytes == lines
@@ -49,6 +50,7 @@ fn follow(edit connection: listener.Connection, pace: feed.Pace) {
   claim before drain(_, _, _) { drain.calls.size == wait_for_input_or_news.calls.size }
 
   var ship_feed = Feed(pace)
+  ship_alarm = Alarm()
   loop {
     invariant if is_store_sound() {
       if Database<State>.state called {
@@ -70,7 +72,8 @@ fn follow(edit connection: listener.Connection, pace: feed.Pace) {
       ship_feed.mark_written(Clock.monotonic())  // If the write blocks, that's the ship's delay.
       connection.send(lines)
       connection.mark_idle()
-      wait_for_input_or_news(edit connection, ship_feed)
+      ship_alarm.set(ship_feed.take_awaited(), ship_feed.horizon())
+      wait_for_input_or_news(edit connection, ship_feed, ship_alarm)
       continue
     }
 
@@ -130,14 +133,14 @@ fn drain(edit ship_feed: Feed, state: State, heard_until: MonotonicTime) -> Text
 }
 
 // Waits until the ship sends more or is late, or a new correction may give it something to be sent.
-fn wait_for_input_or_news(edit connection: listener.Connection, ship_feed: Feed) {
-  news = database.watch(state => ship_feed.is_ready(state)) catch e {
-    Log.line("can't watch for corrections: {e}")
-    fail listener.EndReason.aborted
-  }
-
+fn wait_for_input_or_news(
+  edit connection: listener.Connection,
+  ship_feed: Feed,
+  ship_alarm: Alarm,
+) {
+  if ship_feed.is_ready(database.state()) { return }
   timeout = ship_feed.time_until_slow(Clock.monotonic())
-  _ = connection.wait_for_more_input_or(news.key, timeout, () => news.is_due())
+  _ = connection.wait_for_more_input_or(ship_alarm.key, timeout, () => ship_alarm.has_rung())
 }
 
 fn respond(edit ship_feed: Feed, line: [u8]) -> Text {

@@ -13,6 +13,9 @@ import ./seal_book { SealBook }
 // memory than they do, and its seals are quick to work out.
 const max_unbooked = 8
 
+// A ship that has missed more corrections than this looks at each of its charts instead.
+const max_news = 1_000
+
 // A chart's name, and the name of a feature on it.
 type FeatureKey = (Name, Name)
 
@@ -36,6 +39,8 @@ pub type State {
   corrections: store.Table<(Name, Int), Correction> = store.Table(),
   features: store.Table<FeatureKey, Feature, store.InMemory, FeatureIndexes> = store.Table(),
   seals: SealBook = SealBook(),
+  // The chart of each of the latest corrections, by how many corrections there were before it.
+  news: store.Table<Int, Name, store.Unsaved> = store.Table(),
 }
 
 pub State is store.Tables
@@ -95,6 +100,11 @@ pub spec fn State.has_saved_data_of(self, other: State) -> Bool {
   identical(self, State { ..other, seals: @seals })
 }
 
+// One of the corrections after the first `count` is to this chart, or has been forgotten.
+pub spec fn State.may_have_corrected(self, chart_name: Name, count: Int) -> Bool {
+  any at in count..@correction_count() { (@news.row(at) else chart_name) == chart_name }
+}
+
 // Since `earlier`, corrections have only been added.
 pub spec fn State.follows(self, earlier: State) -> Bool {
   every chart_name: Name { earlier.log(chart_name).is_prefix_of(@log(chart_name)) }
@@ -122,6 +132,15 @@ pub fn State.latest(self, chart_name: Name) -> Int {
 
 // Returns how many corrections there are, to all charts.
 pub fn State.correction_count(self) -> Size { @corrections.size() }
+
+// Returns the chart of each correction after the first `count`, to all charts. It's none if they
+// aren't all remembered, or if there are too many to be of use.
+pub fn State.corrected_since(self, count: Size, at_most: Size = max_news) -> List<Name>? {
+  if @correction_count() - count > at_most { return none }
+  var charts = List<Name>()
+  for at in count..@correction_count() { charts.push(try @news.get(at)) }
+  charts
+}
 
 pub fn State.is_published(self, chart_name: Name, number: Int) -> Bool {
   claim if @is_valid() { result == (1 <= number <= @log(chart_name).size) }
@@ -235,6 +254,8 @@ pub fn State.publish(edit self, chart_name: Name, number: Int, change: Change) {
   @check_fits(chart_name, change)
 
   spec earlier = self
+  @news.put(@correction_count(), chart_name)
+  @news.remove(@correction_count() - max_news)
   key = (chart_name, change.feature)
   before = @features.get(key)
   spec correction = Correction { change, before }

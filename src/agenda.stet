@@ -1,0 +1,147 @@
+// A ship's charts, and the order in which those that are behind will be sent. Nothing here visits
+// every chart for each update, so charts with nothing to send cost no time.
+import sorted { SortedMap }
+import ./chart { Name }
+import ./progress { is_up_to_date, is_within }
+import ./state { State }
+import ./update { Bookmark }
+
+pub const max_subscriptions = 1_000
+
+data Subscription { bookmark: Bookmark, turn: Int }
+
+// A chart's rank, its turn and its name. The least goes first.
+type Place = (Size, Int, Name)
+
+pub type Agenda {
+  subscriptions: Map<Name, Subscription> = Map(),
+  route: Map<Name, Size> = Map(),  // Each chart's place in the order that the ship needs them.
+  waiting: SortedMap<Place, ()> = SortedMap.new(),  // The charts that are known to be behind.
+  heard: Size = 0,  // How many of the state's corrections that takes in.
+  turns_given: Size = 0,  // The latest is at the back if it's positive, and else at the front.
+  moved: Set<Name> = Set(),  // For `take_moved`.
+}
+  claim @waiting.is_valid()
+  claim every place: Place {
+    if @waiting.has(place) { @place(place.2) == place }
+  }
+
+pub fn Agenda.new() -> Agenda { Agenda {} }
+
+pub fn Agenda.size(self) -> Size { @subscriptions.size }
+
+// Where the ship will be on a chart once it has applied all that it was sent, if it subscribes.
+pub fn Agenda.bookmark(self, chart_name: Name) -> Bookmark? {
+  @subscriptions.get(chart_name)?.bookmark
+}
+
+// Charts that aren't on the route come after all that are.
+pub fn Agenda.rank(self, chart_name: Name) -> Size { @route.get(chart_name) else max_subscriptions }
+
+fn Agenda.place(self, chart_name: Name) -> Place? {
+  (@rank(chart_name), (try @subscriptions.get(chart_name)).turn, chart_name)
+}
+
+// The ship subscribes to the chart, and hasn't been sent all of it.
+pub fn Agenda.is_behind(self, state: State, chart_name: Name) -> Bool {
+  match @bookmark(chart_name) {
+    some(:complete(number)) => state.is_published(chart_name, number + 1)
+    some(:partway(_, _)) => true
+    none => false
+  }
+}
+
+fn Agenda.is_listed(self, chart_name: Name) -> Bool {
+  @place(chart_name) is some(place) and @waiting.has(place)
+}
+
+// Each bookmark is within its log. The charts that are listed are behind, and any other that's
+// behind is in the news.
+pub spec fn Agenda.is_about(self, state: State) -> Bool {
+  @heard <= state.correction_count() and every name: Name {
+    if @bookmark(name) is some(bookmark) {
+      is_within(state.log(name), bookmark)
+        and if is_up_to_date(state.log(name), bookmark) {
+          not @is_listed(name)
+        } else {
+          @is_listed(name) or state.may_have_corrected(name, @heard)
+        }
+    }
+  }
+}
+
+// ## What's sent next
+
+// Returns the chart that's needed soonest among those that are known to be behind.
+pub fn Agenda.first(self) -> Name? { (try @waiting.first()).key.2 }
+
+// Returns those of these charts that the ship subscribes to, in the order that they'd be sent.
+pub fn Agenda.in_order(self, charts: [Name]) -> List<Name> {
+  charts.filter_map(name => @place(name)).sorted().map(place => copy place.2)
+}
+
+// Returns the charts that have fallen behind since `take_in` was last called.
+pub fn Agenda.news(self, state: State) -> List<Name> {
+  if state.correction_count() == @heard { return [] }
+  var charts = state.corrected_since(@heard, at_most: @size()) else @subscriptions.keys()
+  charts.retain(name => not @is_listed(name) and @is_behind(state, name))
+  charts
+}
+
+pub fn Agenda.take_in(edit self, state: State) {
+  for chart_name in @news(state) { @list(chart_name) }
+  @heard = state.correction_count()
+}
+
+// ## Changes
+
+// Subscribes to the chart if need be, and gives it the last turn. But a chart's turn lasts until
+// its fold is finished, unless the route interrupts it.
+pub fn Agenda.move_to(edit self, state: State, chart_name: Name, bookmark: Bookmark, end: End) {
+  @unlist(chart_name)
+  @turns_given += 1
+  turn = if end is :front { -@turns_given } else { @turns_given }
+  @subscriptions[chart_name] = Subscription { bookmark, turn }
+  if @is_behind(state, chart_name) { @list(chart_name) } else { @moved.add(chart_name) }
+}
+
+pub type End = front | back
+
+pub fn Agenda.remove(edit self, chart_name: Name) {
+  @unlist(chart_name)
+  @subscriptions.swap_remove(chart_name)
+  @moved.add(chart_name)
+}
+
+// The route may name a chart twice, or before the ship subscribes to it.
+pub fn Agenda.set_route(edit self, charts: [Name]) {
+  behind = @waiting.keys()
+  @waiting.clear()
+  @route = ranks_of(charts)
+  for place in behind { @list(place.2) }
+  @moved.extend(@subscriptions.keys())
+}
+
+fn ranks_of(charts: [Name]) -> Map<Name, Size> {
+  claim every name: Name { result.get(name) == charts.find(name) }
+
+  var ranks = Map<Name, Size>()
+  for rank, chart_name in charts {
+    invariant every name: Name { ranks.get(name) == charts[..rank].find(name) }
+
+    if not ranks.has(chart_name) { ranks[chart_name] = rank }
+  }
+
+  ranks
+}
+
+// Returns the charts that have caught up, been dropped or may have a new rank since the last call.
+pub fn Agenda.take_moved(edit self) -> Set<Name> { replace(edit @moved, Set()) }
+
+fn Agenda.list(edit self, chart_name: Name) {
+  if @place(chart_name) is some(place) { _ = @waiting.put(place, ()) }
+}
+
+fn Agenda.unlist(edit self, chart_name: Name) {
+  if @place(chart_name) is some(place) { _ = @waiting.remove(place) }
+}
