@@ -1,16 +1,74 @@
-// Checks that the chart which 1,000 ships need next doesn't wait for their later charts' folds.
+// Checks that the chart which ships need next doesn't wait for their later charts' folds.
+import tasks
 import ./support/broker
-import ./support/fleet
-import ./support/outage
+import ./support/fleet { Link, buoys, chart_of, names, subscriptions }
+import ./support/outage { next_update }
+
+// This is more than a window, so a ship's acknowledgments have to be read meanwhile.
+const urgent_count = 40
+
+// Each of the ways in which a ship can have later charts folded.
+type Work = long_folds | short_folds | prices | resumes | quotes | switches
+
+fn requests_for(work: Work, charts: [Text]) -> List<Text> {
+  match work {
+    :long_folds => ["FOLD 10000"] + subscriptions(charts)
+    :short_folds => ["FOLD 250"] + subscriptions(charts)
+    :prices | :switches => ["FOLD 10000", "ALLOW 1000000000"] + subscriptions(charts)
+    :resumes => charts.map(name => "SUBSCRIBE {name} 1-10000/1")
+    :quotes => charts.map(name => "QUOTE {name} 0")
+  }
+}
+
+// The urgent chart is first on the route, unless the ship only asks for it after a second.
+fn run_ship(work: Work, urgent: Str, charts: [Text], asks_late: Bool) -> MonotonicTime {
+  asking = [fleet.route([copy urgent] + charts), "SUBSCRIBE {urgent} 0"]
+  opening = if asks_late { [fleet.route(charts)] } else { asking }
+  var ship = Link(["SHIP"] + opening + requests_for(work, charts))
+  if work is :switches {
+    _ = next_update(edit ship)
+    ship.connection.send("SHORT ON\nSHORT OFF\n".repeat(10))
+  }
+
+  if asks_late {
+    _ = tasks.sleep(1s)
+    ship.connection.send(asking.join("\n") + "\n")
+  }
+
+  var received = 0
+  while received < urgent_count {
+    if chart_of(next_update(edit ship)) == urgent { received += 1 }
+  }
+
+  Clock.monotonic()
+}
+
+fn check(work: Work, charts: [Text], asks_late: Bool) {
+  urgent = "{work.name}-{asks_late}"
+  var office = fleet.office()
+  (confirmed, times) = tasks.all(
+    () => {
+      _ = tasks.sleep(if work is :switches { 4s } else { 1s })
+      office.publish(urgent, 1, buoys(urgent_count))
+      Clock.monotonic()
+    },
+    () => tasks.map_index(300, _ => run_ship(work, urgent, charts, asks_late)),
+  )
+
+  outage.expect_in_time(urgent, confirmed, times)
+}
 
 fn main() {
+  (charts, wide_charts) = (names("c", 12), names("wide", 12))
   broker.with_broker("4G", "data", () => {
-    charts = fleet.names("c", 12)
     outage.publish_long_charts(charts, ["ADD b 51 1 - buoy"])
-    outage.check_wreck_during("next", charts, 1s, count: 2)
-  })
+    outage.publish_long_charts(wide_charts, buoys(50) + ["ADD b 51 1 - buoy"])
+    for work in Work.all {
+      check(work, if work is :long_folds { charts } else { wide_charts }, asks_late: false)
+    }
 
-  broker.with_broker("4G", "data", () => {
-    outage.check_wreck_before("next", fleet.names("c", 12), count: 0)
+    check(:long_folds, charts, asks_late: true)
+    outage.check_wreck_during("next", charts, 1s, count: 2)
+    outage.check_wreck_before("next", charts, count: 0)
   })
 }
