@@ -3,6 +3,7 @@
 import sim
 import tasks
 import ./alarm { Awaited }
+import ./driver
 import ./feed { Feed, FoldLimit, Pace, Window }
 import ./model { ShipChart }
 import ./protocol
@@ -61,7 +62,7 @@ fn Ledger.next_lines(self, name: Name) -> List<Text> {
   var uncapped = Feed(Pace { window: 1_000, slow_after: 2s }), lines = List<Text>()
   uncapped.ask_for_folds(@asked_folds else if @is_slow { 10_000 } else { none })
   subscribe(edit uncapped, @state, name, @charts[name])
-  while uncapped.next(@state, Clock.monotonic()) is some(message) {
+  while driver.next(edit uncapped, @state) is some(message) {
     line = protocol.format_message(message)
     lines.push(if @is_short { model.shortened(line) } else { line })
     if not line.words().list()[2].has('/') { break }
@@ -116,7 +117,7 @@ fn Ledger.expected_line(edit self) -> Text? {
 fn Ledger.send(edit self) -> Bool {
   var has_sent = false
   loop {
-    line = @feed.next(@state, Clock.monotonic()).map(message => protocol.format_message(message))
+    line = driver.next(edit @feed, @state).map(message => protocol.format_message(message))
     expect line == @expected_line()
     if line is none { break }
     has_sent = true

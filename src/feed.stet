@@ -20,7 +20,7 @@ import ./quote { Cost }
 import ./rejection { Rejection }
 import ./seal { Seal, seal_of }
 import ./state { State }
-import ./turns { FoldStopped }
+import ./turns { Budget, FoldStopped, Postponed }
 import ./update { Bookmark, Form, Portion, Span, Update }
 
 // This bounds the time and memory that one fold takes. A longer queue is sent as several. Saved
@@ -506,9 +506,12 @@ pub fn Feed.is_ready(self, state: State) -> Bool {
   }
 
   @has_room()
-    and (not @agenda.news(state).is_empty()
+    and (@has_news(state)
       or (@agenda.first() is some(chart_name) and not @is_stuck_at(state, chart_name)))
 }
+
+// Returns whether a chart has fallen behind since `next` was last called.
+pub fn Feed.has_news(self, state: State) -> Bool { not @agenda.news(state).is_empty() }
 
 // The ship has been told that this chart is held, and nothing has changed that would let any go.
 fn Feed.is_stuck_at(self, state: State, chart_name: Name) -> Bool {
@@ -544,10 +547,15 @@ pub fn Feed.horizon(self) -> Int {
 
 // Returns none if the ship is up to date, or has to acknowledge something or allow more first.
 // Every ACK that arrived before `heard_until` has to have been passed on, or the ship is blamed for
-// the delay.
-pub fn Feed.next(edit self, state: State, heard_until: MonotonicTime) -> Message? {
+// the delay. It's postponed if it needs more folding than the budget has.
+pub fn Feed.next(
+  edit self,
+  state: State,
+  heard_until: MonotonicTime,
+  edit budget: Budget,
+) -> Message? {
   spec was_in_step = (old self).is_in_step(state)
-  claim if was_in_step and succeeds { @is_in_step(state) }
+  claim if was_in_step and not fails FoldStopped(_) { @is_in_step(state) }
 
   // **The next update.** It's the one that comes after the chart's bookmark.
   claim if was_in_step and succeeds and result is some(:update(sent)) {
@@ -708,12 +716,26 @@ pub fn Feed.next(edit self, state: State, heard_until: MonotonicTime) -> Message
 
   if is_late { @is_slow = true }
   if not @has_room() { return none }
+  budget.spend(@work_for(state, chart_name))
   if @pay_for(state, chart_name) is some(unpaid) {
     if @hold(state, unpaid) { return :held(unpaid.chart, unpaid.bytes) }
     chart_name = try @paid_charts().first()
+    budget.spend(@work_for(state, chart_name))
   }
 
   :update(@send_from(state, chart_name))
+}
+
+// Returns how many corrections have to be folded before a chart can be sent or named as held.
+fn Feed.work_for(self, state: State, chart_name: Name) -> Size {
+  portion = @next_portion(state, chart_name)
+  :fold(span, applied) = portion else return 0
+  if @allowance is some(account) and not account.has_paid_for(chart_name) {
+    bytes = @held_size(chart_name, portion) else return span.size()
+    if not account.fits(bytes) { return 0 }
+  }
+
+  if @excerpt is some(kept) and kept.has(chart_name, span, applied) { 0 } else { span.size() }
 }
 
 // Returns none if the chart may go, and otherwise the price of the portion that doesn't fit.

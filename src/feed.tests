@@ -1,5 +1,6 @@
 import sim
 import tasks
+import ./driver
 import ./excerpt { max_excerpt_size }
 import ./model { ShipChart }
 import ./protocol
@@ -54,7 +55,7 @@ fn Voyage.has_unsent(self, at: Size) -> Bool {
 }
 
 fn Voyage.send(edit self) {
-  while @feed.next(@state, Clock.monotonic()) is some(message) {
+  while driver.next(edit @feed, @state) is some(message) {
     :update(delivery) = message else panic("this ship has no cap")
     expect delivery.form == @form
     needed = @route.first_where(name => @has_unsent(index_of(name)))

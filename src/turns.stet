@@ -1,4 +1,6 @@
-// Shares the broker's time and memory among the folds that ships ask for.
+// Shares the broker's time and memory among the folds that ships ask for. A ship may do a little
+// folding whenever it likes. For more it waits in line, and is served as usual while it does.
+import sorted { SortedMap }
 import tasks
 import server/slots
 import ./update { Span }
@@ -9,12 +11,9 @@ const max_short_fold = 250
 // The fold was canceled, as by a shutdown, or it ran out of memory.
 pub data FoldStopped {}
 
+// The caller has to have paid for it from a Budget.
 pub fn run_fold<R: Copy + Owned>(span: Span, work: concurrent fn() -> R) -> R {
-  // A ship that asks for short folds needs many, so each mustn't wait behind a long one.
-  if is_short(span) {
-    if not tasks.yield_now() { fail FoldStopped {} }
-    return work()
-  }
+  if span.size() <= max_short_fold { return work() }
 
   // A long fold takes 30 MB. So only one runs at a time, on a heap that's freed when it ends.
   // It yields, since any caller can ask for one, and the others mustn't have to wait for it.
@@ -29,11 +28,83 @@ pub fn run_fold<R: Copy + Owned>(span: Span, work: concurrent fn() -> R) -> R {
 // Quotes take turns among themselves first, a fold at a time. So however many there are, only one
 // of their long folds is ever ahead of a ship that's waiting for its updates.
 pub fn run_for_quote<R>(span: Span, work: fn() -> R fails FoldStopped) -> R {
-  in_turn(if is_short(span) { "short quote" } else { "long quote" }, work)
+  if not tasks.yield_now() { fail FoldStopped {} }
+  in_turn(if span.size() <= max_short_fold { "short quote" } else { "long quote" }, work)
 }
-
-fn is_short(span: Span) -> Bool { span.last - span.first < max_short_fold }
 
 fn in_turn<R, E>(line: Str, work: fn() -> R fails E) -> R {
   slots.run_when_free(line, () => 1, forever, work) else fail FoldStopped {}
 }
+
+// ## Budgets
+
+// Each line gives one ship a turn at a time. A ship that asks for short folds needs many, so they
+// have a line of their own.
+pub data Line { is_long: Bool }
+
+// Nothing was done, since it needs a turn in that line.
+pub data Postponed { line: Line }
+
+// How much a ship's task may fold before it next writes, and looks for requests and news.
+pub unique type Budget { corrections: Size, has_long_turn: Bool }
+
+pub fn Budget.new(turn: Line?) -> Budget {
+  Budget { corrections: max_short_fold, has_long_turn: turn?.is_long else false }
+}
+
+pub fn Budget.spend(edit self, corrections: Size) {
+  if corrections <= @corrections {
+    @corrections -= corrections
+  } else if not replace(edit @has_long_turn, false) {
+    fail Postponed { line: Line { is_long: corrections > max_short_fold } }
+  }
+}
+
+// ## Lines
+
+// The lowest goes first. A ship that steps out of a line to be served keeps its ticket.
+pub type Ticket = Int
+
+data Queue { waiting: SortedMap<Ticket, tasks.Notify> = SortedMap.new(), holder: Ticket? = none }
+
+type LineTable { queues: Map<Line, Queue> = Map(), last_ticket: Ticket = 0 }
+
+shared port Lines = LineTable { new_ticket, join, leave, holder }
+
+default Lines = LineTable {}
+
+fn LineTable.new_ticket(edit self) -> Ticket {
+  @last_ticket += 1
+  @last_ticket
+}
+
+fn LineTable.join(edit self, line: Line, ticket: Ticket, key: tasks.Notify) {
+  edit queue = @queues.get_or_insert(line, Queue {})
+  if queue.holder is none { queue.holder = ticket } else { _ = queue.waiting.put(ticket, key) }
+}
+
+fn LineTable.leave(edit self, line: Line, ticket: Ticket) {
+  edit queue = @queues.get(line) else return
+  _ = queue.waiting.remove(ticket)
+  if queue.holder != ticket { return }
+  queue.holder = none
+  next = queue.waiting.pop_first() else return
+  queue.holder = next.key
+  next.value.wake_all()
+}
+
+fn LineTable.holder(self, line: Line) -> Ticket? { (try @queues.get(line)).holder }
+
+pub fn new_ticket() -> Ticket { Lines.new_ticket() }
+
+// A place in a line, and then the turn itself. Others wait until it's dropped, so don't hold it
+// while writing to a ship.
+pub unique type Place { pub readonly line: Line, ticket: Ticket } cleanup Lines.leave(line, ticket)
+
+// `key` is woken when the turn comes.
+pub fn Place.new(line: Line, ticket: Ticket, key: tasks.Notify) -> Place {
+  Lines.join(line, ticket, key)
+  Place { line, ticket }
+}
+
+pub fn Place.has_turn(self) -> Bool { Lines.holder(@line) == @ticket }

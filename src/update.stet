@@ -11,6 +11,8 @@ pub type Form = full | short
 // The numbers of the corrections in one fold. Both are included.
 pub data Span { first: Size, last: Size } where 1 <= first <= last
 
+pub fn Span.size(self) -> Size { @last - @first + 1 }
+
 // Returns the span of a new fold, for a ship that has all the corrections up to `number`.
 pub fn Span.after(number: Size, limit: Int, latest: Int) -> Span {
   Span { first: number + 1, last: min(latest, number + limit) }
