@@ -1,13 +1,10 @@
 # Notes
 
 ## Open questions about the spec
-- **What if a ship sends `SHORT OFF` partway through a paid fold, and the rest doesn't fit its
-  allowance in full lines?** The ticket has the switch take effect at once, but that would break
-  rule 12 or 13. So that fold is finished in short lines, and all else is sent in full. For rule 11,
-  a quote from partway through that fold counts the rest of it in short lines too, though quotes
-  otherwise ignore the allowance.
-- **Does a quote still bind after a switch?** It doesn't. Rule 11 is taken to be about a ship that
-  asks for the same lines as when it was quoted, as it already was for `FOLD`.
+- **May a ship's own waiting request hold up the chart that it needs next?** Replies come in order,
+  and one that takes a long fold may have to wait its turn. Sooner charts are sent meanwhile, unless
+  a request behind it could hold them back, as an `ALLOW` could, or is their own `SUBSCRIBE`. In those
+  cases rule 18 gives way to rules 5 and 12, and to the order of replies.
 
 ## Rules that must always hold
 1. My chart ends up exactly as if I had applied every original correction.
@@ -25,8 +22,8 @@
 9. If I resume from a sealed bookmark, and the corrections behind it aren't the ones that the broker
    now has, I'm refused and sent nothing for that chart, but for the chance that README.md states.
 10. If they are the same, I'm never told `ERR diverged`.
-11. If I ask for folds and nothing is published meanwhile, a chart takes exactly the updates and
-    bytes that I was quoted.
+11. If I ask for folds, don't change `FOLD` or `SHORT`, and nothing is published meanwhile, a chart
+    takes exactly the updates and bytes that I was quoted.
 12. I'm never sent more bytes of updates than I allowed.
 13. A fold begun under my allowance is never left unfinished for lack of it, unless I change that
     allowance.
@@ -36,7 +33,9 @@
 16. If I never send `SHORT ON`, I get only full lines, and short ones cost me no time.
 17. If a chart of mine is held, I've had a `HELD` for it since I subscribed, since its last update,
     and since my last `ALLOW`.
-18. Charts with nothing to send don't hold up the office or another ship.
+18. The chart that I need next never waits for my later charts to be folded, apart from an update
+    that's already on its way.
+19. Charts with nothing to send don't hold up the office or another ship.
 
 ## Other rules
 - A name has 1 to 32 ASCII letters, digits, dots, dashes and underscores, and doesn't begin with a
@@ -58,8 +57,15 @@
   a seal on 0, `ERR subscribed`, `ERR many`, `ERR bookmark` if its last number is beyond the log,
   `ERR diverged`, and `ERR bookmark` if there's no such fold or it hasn't that many updates. A
   `QUOTE` gets the same, but never `ERR subscribed` or `ERR many`.
-- A quote is of the log as it stood when the broker began on it. Until it's answered, that ship gets
-  no other reply or update. Ships' quotes take turns, a fold at a time.
+- A quote is of the log as it stood when the broker began on it. Ships' quotes take turns, a fold at a
+  time.
+- A ship waits its turn for a fold of over 250 corrections, or for more than that in short ones at
+  once. It keeps its place while it's sent other things. An update is on its way once its turn has
+  come, so one fold of a later chart may still be finished ahead of a new correction.
+- A `QUOTE`, a `SUBSCRIBE` from partway through a fold, and a `SHORT` partway through a paid one each
+  take a fold. While one waits, later requests wait too, apart from `ACK`. The ship is still sent the
+  charts that are sooner on its route than any that those requests are about, or that a `ROUTE` among
+  them would move. It's sent nothing if there's an `ALLOW` among them. Only 128 KB of them are read.
 - A ship is slow from when an update has gone unacknowledged for `--slow-after` since it was
   written, until it has caught up. The length of its queue doesn't count, nor do the broker's own
   delays. It's timed while it asks for folds too, and it hasn't caught up while a chart is held.

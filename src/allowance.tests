@@ -7,7 +7,10 @@ import ./driver
 import ./feed { Feed, FoldLimit, Pace, Window }
 import ./model { ShipChart }
 import ./protocol
+import ./quote { Cost }
+import ./seal { Seal }
 import ./state { State }
+import ./update { Bookmark }
 
 const chart_names: List<Name> = ["dover", "calais", "ostend"]
 
@@ -52,7 +55,9 @@ fn size_of(lines: [Text]) -> Int { lines.sum(line => line.size + 1) }
 fn subscribe(edit ship_feed: Feed, state: State, name: Name, chart: ChartRecord) {
   request = protocol.parse_ship_request("SUBSCRIBE {name} {chart.received.bookmark}")
   :subscribe(_, bookmark, its_seal) = request else panic("that's a SUBSCRIBE")
-  ship_feed.subscribe(state, name, bookmark, its_seal)
+  driver.in_turns(
+    (edit budget) => ship_feed.subscribe(state, name, bookmark, its_seal, edit budget)
+  )
 }
 
 // ## The model
@@ -162,7 +167,8 @@ fn Ledger.allow(edit self, cap: Cap?) {
 }
 
 fn Ledger.switch(edit self, is_short: Bool) {
-  @feed.ask_for_form(@state, if is_short { :short } else { :full })
+  form: Form = if is_short { :short } else { :full }
+  driver.in_turns((edit budget) => @feed.ask_for_form(@state, form, edit budget))
   @is_short = is_short
   for name in @in_order_of_need().filter(it => not @charts[it].paid_lines.is_empty()) {
     earlier = replace(edit @charts[name].paid_lines, [])
@@ -172,14 +178,20 @@ fn Ledger.switch(edit self, is_short: Bool) {
   }
 }
 
+fn Ledger.quote(self, name: Name, bookmark: Bookmark, given: Seal?) -> Cost {
+  var begun =
+    driver.in_turns((edit budget) => @feed.quote(@state, name, bookmark, given, edit budget))
+  driver.in_turns((edit budget) => begun.finish(@state, edit budget))
+}
+
 // A quote is the rest of a paid fold as it will be sent, and then a quote from that fold's end.
 fn Ledger.check_quote(self, name: Name) {
   chart = @charts[name]
   if chart.paid_lines.is_empty() { return }
   request = protocol.parse_ship_request("QUOTE {name} {chart.received.bookmark}")
   :quote(_, bookmark, its_seal) = request else panic("that's a QUOTE")
-  whole = @feed.quote(@state, name, bookmark, its_seal)
-  later = @feed.quote(@state, name, :complete(bookmark.last_number()), none)
+  whole = @quote(name, bookmark, its_seal)
+  later = @quote(name, :complete(bookmark.last_number()), none)
   expect whole.updates == chart.paid_lines.size + later.updates
   expect whole.bytes == size_of(chart.paid_lines) + later.bytes
 }

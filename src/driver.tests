@@ -1,16 +1,24 @@
 // Drives a feed as a ship's task would if it never had to wait for a turn.
+import ./agenda { max_subscriptions }
 import ./feed { Feed, Message }
+import ./rejection { Rejection }
 import ./state { State }
-import ./turns { Budget, Postponed }
+import ./turns { Budget, FoldStopped, Postponed }
 
 // It first tries with nothing left to spend, so that being postponed is seen to lose nothing.
-pub fn next(edit ship_feed: Feed, state: State) -> Message? {
+pub fn in_turns<R>(work: fn(edit Budget) -> R fails Postponed | Rejection | FoldStopped) -> R {
   var budget = Budget(none)
-  budget.spend(250)
+  budget.spend(:sending, 250)
   loop {
-    return ship_feed.next(state, Clock.monotonic(), edit budget) catch Postponed { line } {
+    return work(edit budget) catch Postponed { line } {
       budget = Budget(line)
       continue
     }
   }
+}
+
+pub fn next(edit ship_feed: Feed, state: State) -> Message? {
+  in_turns(
+    (edit budget) => ship_feed.next(state, Clock.monotonic(), max_subscriptions + 1, edit budget)
+  )
 }

@@ -16,11 +16,11 @@ import ./progress {
   keeps_a_ship_right, longest_fold, starts_fold,
 }
 import ./protocol
-import ./quote { Cost }
+import ./quote { Quote }
 import ./rejection { Rejection }
 import ./seal { Seal, seal_of }
 import ./state { State }
-import ./turns { Budget, FoldStopped, Postponed }
+import ./turns { Budget, FoldStopped, Job, Postponed }
 import ./update { Bookmark, Form, Portion, Span, Update }
 
 // This bounds the time and memory that one fold takes. A longer queue is sent as several. Saved
@@ -278,7 +278,14 @@ pub fn Feed.new(pace: Pace) -> Feed {
 // ## What the ship asks for
 
 // A bookmark with no seal is believed.
-pub fn Feed.subscribe(edit self, state: State, chart_name: Name, bookmark: Bookmark, given: Seal?) {
+pub fn Feed.subscribe(
+  edit self,
+  state: State,
+  chart_name: Name,
+  bookmark: Bookmark,
+  given: Seal?,
+  edit budget: Budget,
+) {
   claim if (old self).is_in_step(state) { @is_in_step(state) }
   claim every name: Name {
     @bookmark(name)
@@ -287,7 +294,7 @@ pub fn Feed.subscribe(edit self, state: State, chart_name: Name, bookmark: Bookm
 
   // **Resuming.** A ship can resume from any bookmark that it was given, and from no impossible
   // one.
-  claim if state.is_valid() and not fails FoldStopped(_) {
+  claim if state.is_valid() and not fails FoldStopped(_) and not fails Postponed(_) {
     succeeds
       == ((old self).bookmark(chart_name) is none
         and (old @agenda).size() < max_subscriptions
@@ -306,7 +313,7 @@ pub fn Feed.subscribe(edit self, state: State, chart_name: Name, bookmark: Bookm
 
   if @agenda.bookmark(chart_name) is not none { fail Rejection.subscribed }
   if @agenda.size() >= max_subscriptions { fail Rejection.many }
-  check_bookmark(state, chart_name, bookmark, given)
+  check_bookmark(state, chart_name, bookmark, given, :sending, edit budget)
   @agenda.move_to(state, chart_name, bookmark, :back)
 }
 
@@ -356,8 +363,13 @@ pub fn Feed.ask_for_folds(edit self, limit: FoldLimit?) {
 
 // The folds that are paid for are paid for again at once, in the order that they'll be sent, so
 // that nothing new is begun with bytes that they need.
-pub fn Feed.ask_for_form(edit self, state: State, form: Form) {
-  claim identical(self, Feed { ..old self, asked_form: form, allowance: @allowance })
+pub fn Feed.ask_for_form(edit self, state: State, form: Form, edit budget: Budget) {
+  claim if fails Postponed(_) {
+    identical(self, old self)
+  } else {
+    identical(self, Feed { ..old self, asked_form: form, allowance: @allowance })
+  }
+
   claim if (old self).is_in_step(state) { @is_in_step(state) }
 
   // No fold stops being paid for, and being in step means that each is still paid for to the byte.
@@ -367,8 +379,10 @@ pub fn Feed.ask_for_form(edit self, state: State, form: Form) {
 
   claim every name: Name { @has_named(name) == (old self).has_named(name) }
 
+  switching = @paid_charts().filter(name => @form_of(name) != form)
+  budget.spend(:sending, switching.sum(name => @bookmark_of(name).span_size()))
   @asked_form = form
-  for chart_name in @paid_charts() { @pay_again(state, chart_name) }
+  for chart_name in switching { @pay_again(state, chart_name) }
 }
 
 // If the rest of a paid fold doesn't fit in the form that the ship asks for, it keeps the form that
@@ -413,29 +427,35 @@ pub fn Feed.allow(edit self, cap: Cap?) {
   @last_held = none
 }
 
-pub fn Feed.quote(self, state: State, chart_name: Name, bookmark: Bookmark, given: Seal?) -> Cost {
+// The quote has yet to be worked out.
+pub fn Feed.quote(
+  self,
+  state: State,
+  chart_name: Name,
+  bookmark: Bookmark,
+  given: Seal?,
+  edit budget: Budget,
+) -> Quote {
   spec log = state.log(chart_name)
-  spec wanted = @total(state, chart_name, bookmark, @asked_folds else longest_fold)
   claim if state.is_valid() and succeeds {
-    result.updates == wanted.updates and result.bytes == wanted.bytes
+    result.is_about(state)
+      and result.total(state) == @total(state, chart_name, bookmark, @asked_folds else longest_fold)
   }
 
   // It refuses just the bookmarks that `subscribe` does, and in the same words.
-  claim if state.is_valid() and not fails FoldStopped(_) {
+  claim if state.is_valid() and not fails FoldStopped(_) and not fails Postponed(_) {
     succeeds == (is_within(log, bookmark) and not is_diverged(log, bookmark, given))
       and (fails Rejection(:diverged)) == is_diverged(log, bookmark, given)
   }
 
-  check_bookmark(state, chart_name, bookmark, given)
-  limit = @asked_folds else max_fold_size
-  quote.catching_up(
-    state,
-    chart_name,
-    bookmark,
-    @rest_form(chart_name, bookmark),
-    limit,
-    @asked_form,
-  )
+  check_bookmark(state, chart_name, bookmark, given, :quoting, edit budget)
+  Quote {
+    chart: chart_name,
+    reached: bookmark,
+    rest_form: @rest_form(chart_name, bookmark),
+    limit: @asked_folds else max_fold_size,
+    form: @asked_form,
+  }
 }
 
 // Returns the form that a quote counts the rest of this bookmark's fold in. For the fold that's
@@ -460,9 +480,16 @@ pub fn Feed.acknowledge(edit self, count: Size) {
   for _ in 0..count { _ = @unacknowledged.pop_front() }
 }
 
-fn check_bookmark(state: State, chart_name: Name, bookmark: Bookmark, given: Seal?) {
+fn check_bookmark(
+  state: State,
+  chart_name: Name,
+  bookmark: Bookmark,
+  given: Seal?,
+  job: Job,
+  edit budget: Budget,
+) {
   if has_diverged(state, chart_name, bookmark, given) { fail Rejection.diverged }
-  if not is_possible(state, chart_name, bookmark) { fail Rejection.bookmark }
+  if not is_possible(state, chart_name, bookmark, job, edit budget) { fail Rejection.bookmark }
 }
 
 // It's false for a bookmark beyond the log, since the office may yet publish what was lost again.
@@ -478,15 +505,21 @@ fn has_diverged(state: State, chart_name: Name, bookmark: Bookmark, given: Seal?
 }
 
 // Returns whether a ship could have been given this bookmark.
-fn is_possible(state: State, chart_name: Name, bookmark: Bookmark) -> Bool {
+fn is_possible(
+  state: State,
+  chart_name: Name,
+  bookmark: Bookmark,
+  job: Job,
+  edit budget: Budget,
+) -> Bool {
   claim if succeeds and state.is_valid() { result == is_within(state.log(chart_name), bookmark) }
 
   match bookmark {
     :complete(number) => number <= state.latest(chart_name)
     :partway(span, applied) => {
-      span.last <= state.latest(chart_name)
-        and span.last - span.first < max_fold_size
-        and applied < Excerpt(state, chart_name, span, applied).fold_size
+      if span.last > state.latest(chart_name) or span.size() > max_fold_size { return false }
+      budget.spend(job, span.size())
+      applied < Excerpt(state, chart_name, span, applied).fold_size
     }
   }
 }
@@ -547,11 +580,13 @@ pub fn Feed.horizon(self) -> Int {
 
 // Returns none if the ship is up to date, or has to acknowledge something or allow more first.
 // Every ACK that arrived before `heard_until` has to have been passed on, or the ship is blamed for
-// the delay. It's postponed if it needs more folding than the budget has.
+// the delay. It's postponed at a chart whose rank is `horizon` or later, or that needs more folding
+// than the budget has.
 pub fn Feed.next(
   edit self,
   state: State,
   heard_until: MonotonicTime,
+  horizon: Int,
   edit budget: Budget,
 ) -> Message? {
   spec was_in_step = (old self).is_in_step(state)
@@ -716,14 +751,19 @@ pub fn Feed.next(
 
   if is_late { @is_slow = true }
   if not @has_room() { return none }
-  budget.spend(@work_for(state, chart_name))
+  @admit(state, chart_name, horizon, edit budget)
   if @pay_for(state, chart_name) is some(unpaid) {
     if @hold(state, unpaid) { return :held(unpaid.chart, unpaid.bytes) }
     chart_name = try @paid_charts().first()
-    budget.spend(@work_for(state, chart_name))
+    @admit(state, chart_name, horizon, edit budget)
   }
 
   :update(@send_from(state, chart_name))
+}
+
+fn Feed.admit(self, state: State, chart_name: Name, horizon: Int, edit budget: Budget) {
+  if @rank(chart_name) >= horizon { fail Postponed { line: none } }
+  budget.spend(:sending, @work_for(state, chart_name))
 }
 
 // Returns how many corrections have to be folded before a chart can be sent or named as held.
@@ -951,11 +991,11 @@ fn Feed.form_of(self, chart_name: Name) -> Form {
 fn Feed.has_room(self) -> Bool { @unacknowledged.size + @unwritten < @pace.window }
 
 // Returns the charts whose folds are paid for, in the order that they'll be sent.
-fn Feed.paid_charts(self) -> List<Name> {
+pub fn Feed.paid_charts(self) -> List<Name> {
   @agenda.in_order((@allowance else return []).paid_charts())
 }
 
-fn Feed.rank(self, chart_name: Name) -> Size { @agenda.rank(chart_name) }
+pub fn Feed.rank(self, chart_name: Name) -> Size { @agenda.rank(chart_name) }
 
 fn Feed.bookmark_of(self, chart_name: Name) -> Bookmark {
   @agenda.bookmark(chart_name) else panic("only a subscribed chart is sent or held")

@@ -44,7 +44,7 @@ fn Voyage.reconnect(edit self) {
   for at, name in chart_names {
     request = protocol.parse_ship_request("SUBSCRIBE {name} {@charts[at].bookmark}")
     :subscribe(_, bookmark, its_seal) = request else panic("that's a SUBSCRIBE")
-    @feed.subscribe(@state, name, bookmark, its_seal)
+    driver.in_turns((edit budget) => @feed.subscribe(@state, name, bookmark, its_seal, edit budget))
   }
 }
 
@@ -100,7 +100,7 @@ fn Voyage.ask_for_folds(edit self, limit: FoldLimit?) {
 
 fn Voyage.switch(edit self) {
   @form = if @form is :full { :short } else { :full }
-  @feed.ask_for_form(@state, @form)
+  driver.in_turns((edit budget) => @feed.ask_for_form(@state, @form, edit budget))
 }
 
 // Returns the number of updates that it took.
@@ -160,8 +160,12 @@ test "a queue that's too long for one fold is sent as several" {
 
   // No bookmark can ask for a longer fold.
   last = max_fold_size + 4
-  expect is_possible(voyage.state, "dover", :partway(Span { first: 5, last }, 1))
-  expect not is_possible(voyage.state, "dover", :partway(Span { first: 4, last }, 1))
+  for (first, is_allowed) in [(5, true), (4, false)] {
+    bookmark: Bookmark = :partway(Span { first, last }, 1)
+    expect is_allowed == driver.in_turns(
+      (edit budget) => is_possible(voyage.state, "dover", bookmark, :sending, edit budget)
+    )
+  }
 }
 
 test "a fold with more updates than a feed keeps arrives whole" {
@@ -181,7 +185,9 @@ test "a fold with more updates than a feed keeps arrives whole" {
 test "a correction is found however many others have come since" {
   var voyage = Voyage(1)
   for name in List.filled_by(997, i => "idle{i}") {
-    voyage.feed.subscribe(voyage.state, name, :complete(0), none)
+    driver.in_turns(
+      (edit budget) => voyage.feed.subscribe(voyage.state, name, :complete(0), none, edit budget)
+    )
   }
 
   voyage.publish(0, "ADD b 0 0 - buoy")

@@ -1,54 +1,60 @@
 // Works out how many updates a chart takes, and how many bytes, without sending any.
-import ./airtime { fold_bytes, folded, has_portion, portion_bytes, total_after, total_from }
+import ./airtime { Total, fold_bytes, folded, has_portion, portion_bytes, total_from }
 import ./chart { Name }
 import ./feed { Delivery, FoldLimit }
 import ./fold { fold }
 import ./protocol
 import ./state { State }
-import ./turns
+import ./turns { Budget }
 import ./update { Bookmark, Form, Portion, Span }
 
 pub data Cost { updates: Size = 0, bytes: Size = 0 }
 
-// Returns what it takes to get from this bookmark to the chart's latest correction. The rest of
-// a partly sent fold is counted in `rest_form`, and the folds after it in `form`.
-pub fn catching_up(
-  state: State,
-  chart_name: Name,
-  from: Bookmark,
+// A quote that's being worked out, a fold at a time. The rest of a partly sent fold is counted in
+// `rest_form`, and the folds after it in `form`.
+pub data Quote {
+  chart: Name,
+  reached: Bookmark,
   rest_form: Form,
   limit: FoldLimit,
   form: Form,
-) -> Cost {
-  spec log = state.log(chart_name)
-  spec wanted = total_from(log, chart_name, from, rest_form, limit, form)
-  spec is_in_log = state.is_valid() and from.last_number() <= log.size
-  claim if succeeds and is_in_log {
+  so_far: Cost = Cost {},
+}
+
+// What it will come to: the cost so far, and that of getting from there to the latest correction.
+pub spec fn Quote.total(self, state: State) -> Total {
+  rest = total_from(state.log(@chart), @chart, @reached, @rest_form, @limit, @form)
+  Total { updates: @so_far.updates + rest.updates, bytes: @so_far.bytes + rest.bytes }
+}
+
+pub spec fn Quote.is_about(self, state: State) -> Bool {
+  state.is_valid() and @reached.last_number() <= state.log(@chart).size
+}
+
+// If it's postponed, call it again with the same state.
+pub fn Quote.finish(edit self, state: State, edit budget: Budget) -> Cost {
+  spec wanted = (old self).total(state)
+  claim if (old self).is_about(state) { @is_about(state) and @total(state) == wanted }
+  claim if (old self).is_about(state) and succeeds {
     result.updates == wanted.updates and result.bytes == wanted.bytes
   }
 
-  var total = match from {
-    :complete(_) => Cost {}
-    :partway(span, applied) =>
-      turns.run_for_quote(span, () => rest_of_fold(state, chart_name, span, applied, rest_form))
-  }
+  latest = state.latest(@chart)
+  loop {
+    invariant @chart == old @chart
+    invariant if (old self).is_about(state) { @is_about(state) and @total(state) == wanted }
 
-  latest = state.latest(chart_name)
-  var reached = from.last_number()
-  while reached < latest {
-    spec rest = total_after(log, chart_name, reached, limit, form)
-
-    invariant if is_in_log {
-      total.updates + rest.updates == wanted.updates and total.bytes + rest.bytes == wanted.bytes
+    (span, applied, form) = match @reached {
+      :partway(begun, count) => (begun, count, @rest_form)
+      :complete(number) if number < latest => (Span.after(number, @limit, latest), 0, @form)
+      :complete(_) => return @so_far
     }
 
-    span = Span.after(reached, limit, latest)
-    cost = turns.run_for_quote(span, () => rest_of_fold(state, chart_name, span, 0, form))
-    total = Cost { updates: total.updates + cost.updates, bytes: total.bytes + cost.bytes }
-    reached = span.last
+    budget.spend(:quoting, span.size())
+    cost = rest_of_fold(state, @chart, span, applied, form)
+    @so_far = Cost { updates: @so_far.updates + cost.updates, bytes: @so_far.bytes + cost.bytes }
+    @reached = :complete(span.last)
   }
-
-  total
 }
 
 pub fn bytes_in(state: State, chart_name: Name, portion: Portion, form: Form) -> Size {

@@ -3,6 +3,7 @@ import tasks
 import server/listener
 import server/saved_state { Database }
 import ./alarm { Alarm }
+import ./backlog { Backlog }
 import ./feed { Feed }
 import ./protocol
 import ./rejection { Rejection }
@@ -24,24 +25,32 @@ spec fn is_store_sound() -> Bool {
 pub fn serve(edit connection: listener.Connection, pace: feed.Pace) {
   // A ship may only listen for weeks. TCP keepalive drops a dead link.
   connection.idle_timeout = forever
-  follow(edit connection, pace) catch FoldStopped(_) { fail listener.EndReason.aborted }
+  follow(edit connection, pace) catch e {
+    match e {
+      Rejection(reason) => connection.send("ERR {reason.name}\n")
+      FoldStopped(_) => fail listener.EndReason.aborted
+      listener.EndReason(reason) => fail reason
+    }
+  }
 }
 
 fn follow(edit connection: listener.Connection, pace: feed.Pace) {
   // The feed is asked about the latest state, and is in step with it, so its claims apply.
-  claim before drain(asked, state, _, _) {
+  claim before drain(asked, state, _, _, _) {
     last Database<State>.state(_) returned latest
       and identical(latest.value, state)
       and if is_store_sound() { asked.is_in_step(state) } else { true }
   }
 
-  // The feed chooses only once all of the ship's requests so far have been read.
-  claim before drain(_, _, _, _) { last read_arrived_line returned none }
+  // The feed chooses only once all of the ship's requests so far have been read, or as many as the
+  // backlog can take.
+  claim before drain(_, _, _, _, _) { last read_arrived_line returned none }
 
   // Whatever the feed gives out is sent before the ship's next line is read.
   claim never uses Feed.next except [send_ready]
 
-  var ship_feed = Feed(pace), ticket: Ticket? = none
+  var ship_feed = Feed(pace), requests = Backlog(), ticket: Ticket? = none
+  var heard_until = Clock.monotonic()
   ship_alarm = Alarm()
   loop {
     invariant if is_store_sound() {
@@ -54,32 +63,52 @@ fn follow(edit connection: listener.Connection, pace: feed.Pace) {
       }
     }
 
-    connection.mark_idle()
-
-    // The clock is read first, so that if no line is left, nothing that arrived by then is unread.
-    // Otherwise a busy broker would take a prompt ship for a slow one.
-    heard_until = Clock.monotonic()
-    line = read_arrived_line(edit connection) else {
-      needed = send_ready(edit connection, edit ship_feed, heard_until, none)
-      ship_alarm.set(ship_feed.take_awaited(), ship_feed.horizon())
-      if wait(edit connection, ship_feed, ship_alarm, needed, edit ticket) is some(turn) {
-        _ = send_ready(edit connection, edit ship_feed, heard_until, turn)
-      }
-
+    if requests.is_empty() { connection.mark_idle() }
+    if requests.can_answer() {
+      connection.send(requests.answer(edit ship_feed))
       continue
     }
 
-    reply = respond(edit ship_feed, line) catch Rejection(reason) {
-      if reason is :unknown { return connection.send("ERR unknown\n") }
-      "ERR {reason.name}\n"
+    // The clock is read first, so that if no line is left, nothing that arrived by then is unread.
+    // Otherwise a busy broker would take a prompt ship for a slow one.
+    now = Clock.monotonic()
+    if read_arrived_line(edit connection, requests) is some(line) {
+      requests.add(edit ship_feed, line)
+      continue
     }
 
-    connection.send(reply)
+    if is_listening(connection, requests) { heard_until = now }
+    horizon = requests.horizon(ship_feed)
+    needed = send_ready(edit connection, edit ship_feed, heard_until, horizon, none)
+    ship_alarm.set(ship_feed.take_awaited(), ship_feed.horizon())
+    if requests.is_empty() { connection.mark_idle() }
+    connection.flush()
+
+    // The feed goes first, since its chart is needed sooner than any that a request is about.
+    if (needed else requests.needed) is some(line) {
+      turn = wait_in_line(edit connection, ship_feed, requests, ship_alarm, line, edit ticket)
+      if turn is not none and needed is not none {
+        _ = send_ready(edit connection, edit ship_feed, heard_until, horizon, turn)
+      } else if take turn is some(place) {
+        connection.send(answer_in_turn(edit requests, edit ship_feed, place))
+      }
+    } else {
+      ticket = none
+      wait_for_input_or_news(edit connection, ship_feed, ship_alarm)
+    }
+
+    requests.resume(none)
   }
 }
 
-// Returns none, without waiting, if the ship's next line hasn't all arrived.
-fn read_arrived_line(edit connection: listener.Connection) -> List<u8>? {
+// While requests wait, it stops short of more than can be kept, and of a line that may be too long.
+fn is_listening(connection: listener.Connection, requests: Backlog) -> Bool {
+  next_size = connection.buffered().find('\n') else connection.buffered_size()
+  requests.is_empty() or (not requests.is_full() and next_size <= max_line_size)
+}
+
+// Returns none, without waiting, if the ship's next line hasn't all arrived or can't be taken yet.
+fn read_arrived_line(edit connection: listener.Connection, requests: Backlog) -> List<u8>? {
   while not connection.buffered().has('\n') and connection.buffered_size() <= max_line_size {
     // A ship that has finished sending still gets what's ready. The next wait ends its connection.
     found = connection.wait_for_more_input_or(never_woken, 0s, () => false) catch :closed {
@@ -89,6 +118,7 @@ fn read_arrived_line(edit connection: listener.Connection) -> List<u8>? {
     if found is not :input { return none }
   }
 
+  if not is_listening(connection, requests) { return none }
   connection.read_line(max_line_size)
 }
 
@@ -97,6 +127,7 @@ fn send_ready(
   edit connection: listener.Connection,
   edit ship_feed: Feed,
   heard_until: MonotonicTime,
+  horizon: Int,
   take turn: Place?,
 ) -> Line? {
   claim drain.calls.size <= 1
@@ -106,10 +137,9 @@ fn send_ready(
       and bytes == lines
   }
 
-  (lines, needed) = ready_lines(edit ship_feed, heard_until, turn)
+  (lines, needed) = ready_lines(edit ship_feed, heard_until, horizon, turn)
   ship_feed.mark_written(Clock.monotonic())  // If the write blocks, that's the ship's delay.
   connection.send(lines)
-  connection.mark_idle()
   needed
 }
 
@@ -117,18 +147,20 @@ fn send_ready(
 fn ready_lines(
   edit ship_feed: Feed,
   heard_until: MonotonicTime,
+  horizon: Int,
   take turn: Place?,
 ) -> (Text, Line?) {
-  drain(edit ship_feed, database.state(), heard_until, Budget(turn?.line))
+  drain(edit ship_feed, database.state(), heard_until, horizon, Budget(turn?.line))
 }
 
 fn drain(
   edit ship_feed: Feed,
   state: State,
   heard_until: MonotonicTime,
+  horizon: Int,
   take budget: Budget,
 ) -> (Text, Line?) {
-  claim before Feed.next(asked, given, _, _) {
+  claim before Feed.next(asked, given, _, _, _) {
     identical(given, state)
       and if (old ship_feed).is_in_step(state) { asked.is_in_step(given) } else { true }
   }
@@ -136,20 +168,20 @@ fn drain(
   claim if succeeds and (old ship_feed).is_in_step(state) { ship_feed.is_in_step(state) }
 
   // It has one line for each message that the feed gave out, in order. The feed has no more, or
-  // needs a turn.
+  // was postponed.
   claim before protocol.format_message(message) {
     last Feed.next returned some(given) and given == message
   }
 
   claim if succeeds {
-    (if result.1 is none { last Feed.next returned none } else { Feed.next failed Postponed(_) })
+    (last Feed.next returned none or Feed.next failed Postponed(_))
       and Feed.next.calls.size == protocol.format_message.calls.size + 1
       and result.0 == protocol.format_message.calls.flat_map(call => (call.result else "") + "\n")
   }
 
   var lines = ""
   loop {
-    next = ship_feed.next(state, heard_until, edit budget) catch Postponed { line } {
+    next = ship_feed.next(state, heard_until, horizon, edit budget) catch Postponed { line } {
       return (lines, line)
     }
 
@@ -158,82 +190,54 @@ fn drain(
   }
 }
 
+fn answer_in_turn(edit requests: Backlog, edit ship_feed: Feed, take turn: Place) -> Text {
+  requests.resume(turn.line)
+  requests.answer(edit ship_feed)
+}
+
 // Waits until the ship sends more or is late, or a new correction may give it something to be sent.
-// If the turn that it needs comes before any of those, that's returned.
-fn wait(
+fn wait_for_input_or_news(
   edit connection: listener.Connection,
   ship_feed: Feed,
   ship_alarm: Alarm,
-  needed: Line?,
+) {
+  if ship_feed.is_ready(database.state()) { return }
+  timeout = ship_feed.time_until_slow(Clock.monotonic())
+  _ = connection.wait_for_more_input_or(ship_alarm.key, timeout, () => ship_alarm.has_rung())
+}
+
+// Returns the ship's turn, unless there's input or news first. The ship then keeps its ticket.
+fn wait_in_line(
+  edit connection: listener.Connection,
+  ship_feed: Feed,
+  requests: Backlog,
+  ship_alarm: Alarm,
+  line: Line,
   edit ticket: Ticket?,
 ) -> Place? {
-  connection.flush()
-  timeout = ship_feed.time_until_slow(Clock.monotonic())
-  line = needed else {
-    ticket = none
-    if ship_feed.is_ready(database.state()) { return none }
-    _ = connection.wait_for_more_input_or(ship_alarm.key, timeout, () => ship_alarm.has_rung())
-    return none
-  }
-
   if ship_feed.has_news(database.state()) { return none }
-  number = ticket else turns.new_ticket()
-  ticket = number
-  place = Place(line, number, ship_alarm.key)
-  found = connection.wait_for_more_input_or(
-    ship_alarm.key,
-    timeout,
-    () => ship_alarm.has_rung() or place.has_turn(),
-  ) catch :closed {
-    // A ship that has finished sending still gets what's ready.
-    _ = connection.wait_for(
-      ship_alarm.key,
-      timeout,
-      () => ship_alarm.has_rung() or place.has_turn(),
-    )
-    :condition_met
+  place = Place(line, ticket else turns.new_ticket(), ship_alarm.key)
+  ticket = place.ticket
+  var found: listener.InputWaitResult? = none
+  if is_listening(connection, requests) {
+    timeout = ship_feed.time_until_slow(Clock.monotonic())
+    found = some(
+      connection.wait_for_more_input_or(ship_alarm.key, timeout, () => is_due(ship_alarm, place))
+    ) catch :closed {
+      none
+    }
   }
 
-  if found is :input or not place.has_turn() or ship_feed.has_news(database.state()) { return none }
+  // A ship that has finished sending still gets its replies, and what's ready.
+  if found is none {
+    _ = connection.wait_for(ship_alarm.key, forever, () => is_due(ship_alarm, place))
+  }
+
+  if found == :input or not place.has_turn() { return none }
+  if not tasks.yield_now() { fail FoldStopped {} }
+  if ship_feed.has_news(database.state()) { return none }
   ticket = none
   place
 }
 
-fn respond(edit ship_feed: Feed, line: [u8]) -> Text {
-  match protocol.parse_ship_request(line) {
-    :subscribe(chart_name, bookmark, seal) => {
-      state = database.state()
-      ship_feed.subscribe(state, chart_name, bookmark, seal)
-      "OK {chart_name} {state.latest(chart_name)}\n"
-    }
-    :unsubscribe(chart_name) => {
-      ship_feed.unsubscribe(chart_name)
-      "OK\n"
-    }
-    :route(charts) => {
-      ship_feed.set_route(charts)
-      "OK\n"
-    }
-    :acknowledge(count) => {
-      ship_feed.acknowledge(count)
-      ""  // A reply would only take up the link.
-    }
-    :fold(limit) => {
-      ship_feed.ask_for_folds(limit)
-      "OK\n"
-    }
-    :quote(chart_name, bookmark, seal) => {
-      state = database.state()
-      cost = ship_feed.quote(state, chart_name, bookmark, seal)
-      "OK {chart_name} {state.latest(chart_name)} {cost.updates} {cost.bytes}\n"
-    }
-    :allow(cap) => {
-      ship_feed.allow(cap)
-      "OK\n"
-    }
-    :form(form) => {
-      ship_feed.ask_for_form(database.state(), form)
-      "OK\n"
-    }
-  }
-}
+fn is_due(ship_alarm: Alarm, place: Place) -> Bool { ship_alarm.has_rung() or place.has_turn() }

@@ -17,33 +17,28 @@ pub fn run_fold<R: Copy + Owned>(span: Span, work: concurrent fn() -> R) -> R {
 
   // A long fold takes 30 MB. So only one runs at a time, on a heap that's freed when it ends.
   // It yields, since any caller can ask for one, and the others mustn't have to wait for it.
-  in_turn("fold", () => {
+  outcome = slots.run_when_free("fold", () => 1, forever, () => {
     tasks.isolated_yielding(tasks.Limits {}, forever, work)
   }) catch tasks.StopReport(report) {
     Log.line("a fold was stopped: {report}")
-    fail FoldStopped {}
+    none
   }
-}
 
-// Quotes take turns among themselves first, a fold at a time. So however many there are, only one
-// of their long folds is ever ahead of a ship that's waiting for its updates.
-pub fn run_for_quote<R>(span: Span, work: fn() -> R fails FoldStopped) -> R {
-  if not tasks.yield_now() { fail FoldStopped {} }
-  in_turn(if span.size() <= max_short_fold { "short quote" } else { "long quote" }, work)
-}
-
-fn in_turn<R, E>(line: Str, work: fn() -> R fails E) -> R {
-  slots.run_when_free(line, () => 1, forever, work) else fail FoldStopped {}
+  outcome else fail FoldStopped {}
 }
 
 // ## Budgets
 
-// Each line gives one ship a turn at a time. A ship that asks for short folds needs many, so they
-// have a line of their own.
-pub data Line { is_long: Bool }
+// What a fold is for.
+pub type Job = sending | quoting
 
-// Nothing was done, since it needs a turn in that line.
-pub data Postponed { line: Line }
+// Each line gives one ship a turn at a time. So however many quotes there are, only one is ever
+// ahead of a ship that's waiting for its updates. A ship that asks for short folds needs many, so
+// they don't wait behind long ones.
+pub data Line { job: Job, is_long: Bool }
+
+// It can't be done yet. It needs a turn in that line, or with none, has to wait for a request.
+pub data Postponed { line: Line? }
 
 // How much a ship's task may fold before it next writes, and looks for requests and news.
 pub unique type Budget { corrections: Size, has_long_turn: Bool }
@@ -52,11 +47,11 @@ pub fn Budget.new(turn: Line?) -> Budget {
   Budget { corrections: max_short_fold, has_long_turn: turn?.is_long else false }
 }
 
-pub fn Budget.spend(edit self, corrections: Size) {
+pub fn Budget.spend(edit self, job: Job, corrections: Size) {
   if corrections <= @corrections {
     @corrections -= corrections
   } else if not replace(edit @has_long_turn, false) {
-    fail Postponed { line: Line { is_long: corrections > max_short_fold } }
+    fail Postponed { line: Line { job, is_long: corrections > max_short_fold } }
   }
 }
 
@@ -99,7 +94,8 @@ pub fn new_ticket() -> Ticket { Lines.new_ticket() }
 
 // A place in a line, and then the turn itself. Others wait until it's dropped, so don't hold it
 // while writing to a ship.
-pub unique type Place { pub readonly line: Line, ticket: Ticket } cleanup Lines.leave(line, ticket)
+pub unique type Place { pub readonly line: Line, pub readonly ticket: Ticket }
+  cleanup Lines.leave(line, ticket)
 
 // `key` is woken when the turn comes.
 pub fn Place.new(line: Line, ticket: Ticket, key: tasks.Notify) -> Place {

@@ -36,6 +36,11 @@ pub fn Bookmark.last_number(self) -> Size {
   }
 }
 
+// Returns how many corrections are in the fold that the ship is partway through.
+pub fn Bookmark.span_size(self) -> Size {
+  if self is :partway(span, _) { span.size() } else { 0 }
+}
+
 // What a chart sends next, and has to fit a ship's allowance as a whole.
 pub type Portion =
   | correction(number: Size)         // That one, unfolded.

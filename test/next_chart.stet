@@ -25,11 +25,6 @@ fn run_ship(work: Work, urgent: Str, charts: [Text], asks_late: Bool) -> Monoton
   asking = [fleet.route([copy urgent] + charts), "SUBSCRIBE {urgent} 0"]
   opening = if asks_late { [fleet.route(charts)] } else { asking }
   var ship = Link(["SHIP"] + opening + requests_for(work, charts))
-  if work is :switches {
-    _ = next_update(edit ship)
-    ship.connection.send("SHORT ON\nSHORT OFF\n".repeat(10))
-  }
-
   if asks_late {
     _ = tasks.sleep(1s)
     ship.connection.send(asking.join("\n") + "\n")
@@ -37,7 +32,12 @@ fn run_ship(work: Work, urgent: Str, charts: [Text], asks_late: Bool) -> Monoton
 
   var received = 0
   while received < urgent_count {
-    if chart_of(next_update(edit ship)) == urgent { received += 1 }
+    line = next_update(edit ship)
+    if chart_of(line) == urgent {
+      received += 1
+    } else if work is :switches and line.contains("/1~") {
+      ship.connection.send("SHORT ON\nSHORT OFF\n".repeat(10))
+    }
   }
 
   Clock.monotonic()
@@ -48,7 +48,7 @@ fn check(work: Work, charts: [Text], asks_late: Bool) {
   var office = fleet.office()
   (confirmed, times) = tasks.all(
     () => {
-      _ = tasks.sleep(if work is :switches { 4s } else { 1s })
+      _ = tasks.sleep(if work is :switches { 3s } else { 1s })
       office.publish(urgent, 1, buoys(urgent_count))
       Clock.monotonic()
     },
@@ -59,16 +59,18 @@ fn check(work: Work, charts: [Text], asks_late: Bool) {
 }
 
 fn main() {
-  (charts, wide_charts) = (names("c", 12), names("wide", 12))
+  (charts, wide_charts) = (names("c", 8), names("wide", 8))
   broker.with_broker("4G", "data", () => {
     outage.publish_long_charts(charts, ["ADD b 51 1 - buoy"])
     outage.publish_long_charts(wide_charts, buoys(50) + ["ADD b 51 1 - buoy"])
-    for work in Work.all {
-      check(work, if work is :long_folds { charts } else { wide_charts }, asks_late: false)
-    }
-
-    check(:long_folds, charts, asks_late: true)
-    outage.check_wreck_during("next", charts, 1s, count: 2)
-    outage.check_wreck_before("next", charts, count: 0)
   })
+
+  // Each check has a broker of its own, since ships that have left may still have folds to come.
+  for work in Work.all {
+    broker.with_broker("4G", "data", () => check(work, wide_charts, asks_late: false))
+  }
+
+  broker.with_broker("4G", "data", () => check(:long_folds, charts, asks_late: true))
+  broker.with_broker("4G", "data", () => outage.check_wreck_during("next", charts, 1s, count: 2))
+  broker.with_broker("4G", "data", () => outage.check_wreck_before("next", charts, count: 0))
 }
