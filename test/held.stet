@@ -1,0 +1,92 @@
+// Checks that ships which are held on a long chart don't hold up the office or another ship.
+import tasks
+import ./support/broker { expect_line }
+import ./support/fleet { Link, buoy, buoys, expect_as_quick }
+import ./support/outage { expect_in_time }
+
+const dover_size = 9_000
+
+// Each ship subscribes to the chart with the requests that it's given, and is held.
+fn held_ships(chart_name: Str, count: Size, requests: fn(Int) -> List<Text>) -> List<Link> {
+  List.filled_by(count, at => {
+    var ship = fleet.ship(["FOLD 10000"] + requests(at))
+    ship.expect_held(chart_name)
+    ship
+  })
+}
+
+// If a ship had been sent anything, that would come before the reply.
+fn expect_silence(take ships: List<Link>) {
+  for edit ship in ships {
+    ship.connection.send("ROUTE\n")
+    expect_line(edit ship.connection, "OK")
+  }
+}
+
+// Another ship fetches calais, while the office publishes one of these to dover each second.
+fn check_other_ship(what: Str, first: Int, changes: [Text]) {
+  var office = fleet.office()
+  _ = tasks.all(
+    () => for at, change in changes {
+      office.publish("dover", first + at, [change])
+      _ = tasks.sleep(1s)
+    },
+    () => {
+      _ = tasks.sleep(200ms)
+      start = Clock.monotonic()
+      var ship = fleet.ship(["FOLD 10000", "SUBSCRIBE calais 0"])
+      for _ in 0..10_000 { _ = ship.take_update() }
+      expect_in_time(what, start, [Clock.monotonic()])
+    },
+  )
+}
+
+// The last buoy is removed, and that's just enough for a ship that was one byte short.
+fn check_chart_goes() {
+  var ship = fleet.ship(["FOLD 10000"]), office = fleet.office()
+  ship.connection.send("QUOTE dover 0\nALLOW 554668\nSUBSCRIBE dover 0\n")
+  for line in ["OK dover 9000 9000 554669", "OK", "OK dover 9000", "HELD dover 554669"] {
+    expect_line(edit ship.connection, line)
+  }
+
+  office.publish("dover", 9_001, ["REMOVE f8999"])
+  start = Clock.monotonic()
+  var bytes = 0
+  for _ in 0..9_000 { bytes += ship.take_update().size + 1 }
+  if bytes != 554_651 { panic("the chart took {bytes} bytes") }
+  expect_in_time("a chart that fits", start, [Clock.monotonic()])
+}
+
+fn check_fleet() {
+  var office = fleet.office()
+  office.publish("dover", 1, buoys(dover_size))
+  office.publish("calais", 1, buoys(10_000))
+
+  // Half of them have the same bookmark, and half have different ones.
+  ships = held_ships("dover", 1_000, at => ["ALLOW 50000", "SUBSCRIBE dover {at * (at % 2)}"])
+  check_chart_goes()
+  check_other_ship("calais", 9_002, List.filled_by(3, at => buoy(dover_size + at)))
+  expect_silence(ships)
+}
+
+// Returns how long 100 corrections in a row take, with that many ships held on 2,900.
+fn time_office(ship_count: Size, chart_name: Str) -> Duration {
+  var office = fleet.office()
+  office.publish(chart_name, 1, buoys(2_900))
+  ships = held_ships(chart_name, ship_count, _ => ["ALLOW 50000", "SUBSCRIBE {chart_name} 0"])
+  time = fleet.time(() => for at in 2_900..3_000 { office.publish(chart_name, at + 1, [buoy(at)]) })
+  expect_silence(ships)
+  time
+}
+
+fn main() {
+  broker.with_broker("4G", "office", () => {
+    expect_as_quick(
+      "publishing to held ships",
+      attempt => time_office(0, "free{attempt}"),
+      attempt => time_office(200, "held{attempt}"),
+    )
+  })
+
+  broker.with_broker("4G", "fleet", check_fleet)
+}
