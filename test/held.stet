@@ -1,6 +1,6 @@
 // Checks that ships which are held on a long chart don't hold up the office or another ship.
 import tasks
-import ./support/broker { expect_line }
+import ./support/broker { expect_line, next_line }
 import ./support/fleet { Link, buoy, buoys, expect_as_quick }
 import ./support/outage { expect_in_time }
 
@@ -69,24 +69,69 @@ fn check_fleet() {
   expect_silence(ships)
 }
 
-// Returns how long 100 corrections in a row take, with that many ships held on 2,900.
-fn time_office(ship_count: Size, chart_name: Str) -> Duration {
-  var office = fleet.office()
-  office.publish(chart_name, 1, buoys(2_900))
-  ships = held_ships(chart_name, ship_count, _ => ["ALLOW 50000", "SUBSCRIBE {chart_name} 0"])
-  time = fleet.time(() => for at in 2_900..3_000 { office.publish(chart_name, at + 1, [buoy(at)]) })
+// What the office does to the held chart.
+type Edit = add | move | remove | churn
+
+fn change(edit_kind: Edit, size: Size, at: Size) -> Text {
+  match edit_kind {
+    :add => buoy(size + at)
+    :move => "MOVE f{at} 52 2"
+    :remove => if at % 2 == 0 { "REMOVE f{at}" } else { "ALTER f{at} {"d".repeat(200)}" }
+    :churn => if at % 2 == 0 { buoy(size) } else { "REMOVE f{size}" }
+  }
+}
+
+// The chart has `size` buoys, and the ships allow that percentage of it, less 100 bytes.
+data Situation { size: Size, percent: Int, edit_kind: Edit }
+
+// Returns how long 200 corrections in a row take, with that many ships held.
+fn time_office(situation: Situation, ship_count: Size, chart_name: Str) -> Duration {
+  Situation { size, percent, edit_kind } = situation
+  var office = fleet.office(), asker = fleet.ship([])
+  office.publish(chart_name, 1, buoys(size))
+  asker.connection.send("QUOTE {chart_name} 0\n")
+  bytes = next_line(edit asker.connection).cut_last(' ').1?.to_int() else panic("that's no quote")
+  requests: List<Text> = ["ALLOW {bytes * percent / 100 - 100}", "SUBSCRIBE {chart_name} 0"]
+  ships = held_ships(chart_name, ship_count, _ => requests)
+  time = fleet.time(
+    () => for at in 0..200 {
+      office.publish(chart_name, size + at + 1, [change(edit_kind, size, at)])
+    }
+  )
+
   expect_silence(ships)
   time
 }
 
-fn main() {
-  broker.with_broker("4G", "office", () => {
-    expect_as_quick(
-      "publishing to held ships",
-      attempt => time_office(0, "free{attempt}"),
-      attempt => time_office(200, "held{attempt}"),
-    )
-  })
+// However long the chart is, however nearly it fits, and however it's corrected.
+fn check_office() {
+  var situations: List<Situation> = [Situation { size: 10_001, percent: 99, edit_kind: :add }]
+  for size in [200, 2_900] {
+    for percent in [30, 100] {
+      for edit_kind in Edit.all { situations.push(Situation { size, percent, edit_kind }) }
+    }
+  }
 
-  broker.with_broker("4G", "fleet", check_fleet)
+  for at, situation in situations {
+    expect_as_quick(
+      "{situation}",
+      attempt => time_office(situation, 0, "free{at}-{attempt}"),
+      attempt => time_office(situation, 200, "held{at}-{attempt}"),
+    )
+  }
+}
+
+// These ships are so near to fitting that each correction has to be looked into.
+fn check_near_fleet() {
+  ships = held_ships("dover", 500, _ => ["ALLOW 554000", "SUBSCRIBE dover 0"])
+  check_other_ship("calais, behind ships that nearly fit", 9_005, ["MOVE f1 52 2", "MOVE f2 52 2"])
+  expect_silence(ships)
+}
+
+fn main() {
+  broker.with_broker("4G", "office", check_office)
+  broker.with_broker("4G", "fleet", () => {
+    check_fleet()
+    check_near_fleet()
+  })
 }
