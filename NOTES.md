@@ -35,7 +35,7 @@
     and since my last `ALLOW`.
 18. The chart that I need next never waits for my later charts to be folded, apart from an update
     that's already on its way.
-19. Charts with nothing to send don't hold up the office or another ship.
+19. Held ships, and charts with nothing to send, don't hold up the office or another ship.
 
 ## Other rules
 - A name has 1 to 32 ASCII letters, digits, dots, dashes and underscores, and doesn't begin with a
@@ -76,6 +76,10 @@
 - One fold covers at most 10,000 corrections, and a longer queue is sent as several.
 - A fold that's held hasn't been begun, so it takes in newer corrections, and follows a new `FOLD`.
   The size in its `HELD` line may then be out of date, and `QUOTE` or a new `ALLOW` gives another.
+- A held chart is folded again only when enough corrections have come that it could fit. Those folds
+  take turns, nearly fitting charts apart from the others, and pause after each that doesn't fit. So
+  if 1,000 ships are within a few lines of fitting a long chart, one that does fit may wait half a
+  minute.
 - A new `ALLOW` has a held chart named again, even if it's for the same number of bytes. A `FOLD` or
   a `SHORT` doesn't, though it changes the chart's size.
 - Off the route, a held chart's turn lasts until it goes. Not even a chart that had nothing waiting

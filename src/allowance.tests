@@ -129,7 +129,7 @@ fn Ledger.send(edit self) -> Bool {
   }
 
   @feed.mark_written(Clock.monotonic())
-  for (name, awaited) in @feed.take_awaited() { @alarms[name] = awaited }
+  for (name, awaited) in @feed.take_awaited(@state) { @alarms[name] = awaited }
   expect @bytes_sent <= (@cap else @bytes_sent)
 
   // The ship's task would otherwise spin.
@@ -240,6 +240,28 @@ fn Ledger.take_a_step(edit self) {
   }
 
   @check_quote(name)
+}
+
+test "a chart that's far from fitting is left alone, and goes with the correction that makes it fit" {
+  var ledger = Ledger(3)
+  ledger.asked_folds = 10_000
+  ledger.feed.ask_for_folds(10_000)
+  ledger.switch(each(false, true))
+  description = "d".repeat(each(1, 200))
+  for i in 0..40 { ledger.publish("dover", "ADD f{i} 0 0 - {description}") }
+  ledger.allow(Cap.of(size_of(ledger.next_lines("dover")) / each(2, 3, 10)))
+  expect ledger.send()
+
+  var looks = 0
+  for i in reverse 0..40 {
+    ledger.publish("dover", "REMOVE f{i}")
+    is_due = ledger.feed.is_ready(ledger.state)
+    expect is_due == (ledger.alarms["dover"]?.number == ledger.state.latest("dover"))
+    if is_due { looks += 1 }
+    if ledger.send() { break }
+  }
+
+  expect ledger.bytes_sent > 0 and 1 <= looks <= 12
 }
 
 test "whatever a ship allows and asks for, it's sent and told just what the model says" {

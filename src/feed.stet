@@ -11,6 +11,7 @@ import ./alarm { Awaited }
 import ./allowance { Allowance, Cap, Payment }
 import ./chart { Name }
 import ./excerpt { Excerpt }
+import ./price { Price }
 import ./progress {
   behind, is_diverged, is_next, is_next_in_fold, is_next_unchanged, is_up_to_date, is_within,
   keeps_a_ship_right, longest_fold, starts_fold,
@@ -96,8 +97,6 @@ spec fn Message.chart(self) -> Name {
   }
 }
 
-data Price { chart: Name, portion: Portion, form: Form, bytes: Size }
-
 pub type Feed {
   pace: Pace,
   agenda: Agenda = Agenda(),
@@ -108,7 +107,7 @@ pub type Feed {
   asked_form: Form = :full,
   excerpt: Excerpt? = none,
   allowance: Allowance? = none,  // It's none while there's no cap.
-  last_held: Price? = none,      // This saves folding a held chart again while nothing changes.
+  last_held: Price? = none,      // This saves folding a held chart again until it could fit.
 }
   // No other method makes a ship slow or fast, or changes what it has to acknowledge.
   claim every pub method except [next] { @is_slow == old @is_slow }
@@ -153,11 +152,6 @@ spec fn Feed.is_about(self, state: State) -> Bool {
     and @agenda.is_about(state)
     and @has_excerpt_from(state)
     and if @last_held is some(held) { held.is_from(state) } else { true }
-}
-
-spec fn Price.is_from(self, state: State) -> Bool {
-  log = state.log(@chart)
-  has_portion(log, @portion) and @bytes == portion_bytes(log, @chart, @portion, @form)
 }
 
 spec fn Feed.is_paid_exactly(self, state: State, chart_name: Name) -> Bool {
@@ -412,7 +406,7 @@ fn Feed.pay_again(edit self, state: State, chosen: Name) {
 
   some(:partway(span, applied)) = @agenda.bookmark(chosen) else return
   if @form_of(chosen) == @asked_form { return }
-  bytes = quote.bytes_in(state, chosen, :fold(span, applied), @asked_form)
+  bytes = quote.measure(state, chosen, span, applied, @asked_form).bytes
   edit account = @allowance else panic("only a paid fold has a form of its own")
   account.pay_again(chosen, Payment { bytes, form: @asked_form })
 }
@@ -548,16 +542,32 @@ pub fn Feed.has_news(self, state: State) -> Bool { not @agenda.news(state).is_em
 
 // The ship has been told that this chart is held, and nothing has changed that would let any go.
 fn Feed.is_stuck_at(self, state: State, chart_name: Name) -> Bool {
+  @is_still_held(state, chart_name)
+    and @allowance is some(account)
+    and not account.has_paid_for_any()
+}
+
+// The ship has been told that this chart is held, and it can't yet fit.
+fn Feed.is_still_held(self, state: State, chart_name: Name) -> Bool {
   @allowance is some(account)
     and account.has_named(chart_name)
-    and not account.has_paid_for_any()
-    and @held_size(chart_name, @next_portion(state, chart_name)) is some(bytes)
-    and not account.fits(bytes)
+    and not account.has_paid_for(chart_name)
+    and @last_held is some(held)
+    and @growth(state, chart_name) is some(growth)
+    and held.is_over(account.left, growth)
+}
+
+// Returns how many corrections a chart's portion has taken in, if it's the last one that was held,
+// and in the same form.
+fn Feed.growth(self, state: State, chart_name: Name) -> Size? {
+  held = try @last_held
+  if held.chart != chart_name or held.form != @asked_form { return none }
+  held.growth(@next_portion(state, chart_name))
 }
 
 // Returns the correction to each chart that could make the feed ready, if that has changed since
 // the last call. It's none for a chart that the ship has dropped.
-pub fn Feed.take_awaited(edit self) -> List<(Name, Awaited?)> {
+pub fn Feed.take_awaited(edit self, state: State) -> List<(Name, Awaited?)> {
   var changes = List<(Name, Awaited?)>()
   for name in @agenda.take_moved() {
     next = @agenda.bookmark(name).map(bookmark => bookmark.last_number() + 1)
@@ -565,11 +575,20 @@ pub fn Feed.take_awaited(edit self) -> List<(Name, Awaited?)> {
   }
 
   // The held chart is at the horizon, but a correction to it may still let it go.
-  if @last_held is some(held) and @agenda.first() == held.chart and held.portion is :fold(span, 0) {
-    changes.push((held.chart, Awaited { number: span.last + 1, rank: -1 }))
+  if @agenda.first() is some(name) and @number_to_fit(state, name) is some(number) {
+    changes.push((name, Awaited { number, rank: -1 }))
   }
 
   changes
+}
+
+// Returns the first correction that could make a held chart fit, unless its fold would be full.
+fn Feed.number_to_fit(self, state: State, chart_name: Name) -> Int? {
+  if not @is_still_held(state, chart_name) { return none }
+  held = try @last_held
+  :fold(span, 0) = held.portion else return none
+  growth = held.growth_to_fit((try @allowance).left)
+  if span.size() + growth <= try @fold_limit() { span.last + growth } else { none }
 }
 
 // Once `next` has no more to give, a correction to a chart of this rank or later can't change that.
@@ -763,19 +782,30 @@ pub fn Feed.next(
 
 fn Feed.admit(self, state: State, chart_name: Name, horizon: Int, edit budget: Budget) {
   if @rank(chart_name) >= horizon { fail Postponed { line: none } }
-  budget.spend(:sending, @work_for(state, chart_name))
+  budget.spend(@job_for(state, chart_name), @work_for(state, chart_name))
+}
+
+// A ship that has a paid fold to finish isn't kept waiting among those that are only held.
+fn Feed.job_for(self, state: State, chart_name: Name) -> Job {
+  if @allowance is some(account)
+      and account.has_named(chart_name)
+      and not account.has_paid_for_any()
+      and @last_held is some(held)
+      and @growth(state, chart_name) is some(growth)
+      and growth > 0 {
+    return :recheck(held.is_near(account.left, growth))
+  }
+
+  :sending
 }
 
 // Returns how many corrections have to be folded before a chart can be sent or named as held.
 fn Feed.work_for(self, state: State, chart_name: Name) -> Size {
-  portion = @next_portion(state, chart_name)
-  :fold(span, applied) = portion else return 0
-  if @allowance is some(account) and not account.has_paid_for(chart_name) {
-    bytes = @held_size(chart_name, portion) else return span.size()
-    if not account.fits(bytes) { return 0 }
-  }
-
-  if @excerpt is some(kept) and kept.has(chart_name, span, applied) { 0 } else { span.size() }
+  :fold(span, applied) = @next_portion(state, chart_name) else return 0
+  if @is_still_held(state, chart_name) { return 0 }
+  needs_price = @allowance is some(account) and not account.has_paid_for(chart_name)
+  has_excerpt = @excerpt is some(kept) and kept.has(chart_name, span, applied)
+  if has_excerpt and not needs_price { 0 } else { span.size() }
 }
 
 // Returns none if the chart may go, and otherwise the price of the portion that doesn't fit.
@@ -804,14 +834,18 @@ fn Feed.pay_for(edit self, state: State, chosen: Name) -> Price? {
   }
 
   if (try @allowance).has_paid_for(chosen) { return none }
-  portion = @next_portion(state, chosen)
-  bytes = @held_size(chosen, portion) else quote.bytes_in(state, chosen, portion, @asked_form)
-  if edit @allowance is some(account) and account.fits(bytes) {
-    account.pay(chosen, Payment { bytes, form: @asked_form })
+  if @is_still_held(state, chosen) { return @last_held }
+  found = match @last_held {
+    some(held) if @growth(state, chosen) == 0 => held
+    else => Price(state, chosen, @next_portion(state, chosen), @asked_form)
+  }
+
+  if edit @allowance is some(account) and account.fits(found.bytes) {
+    account.pay(chosen, Payment { bytes: found.bytes, form: @asked_form })
     return none
   }
 
-  Price { chart: chosen, portion, form: @asked_form, bytes }
+  found
 }
 
 // Returns whether the ship has yet to be told that this chart is held.
@@ -945,16 +979,6 @@ fn Feed.send_from(edit self, state: State, chosen: Name) -> Delivery {
   }
 
   delivery
-}
-
-// Returns the portion's size, if it's the last one that was held, and in the same form.
-fn Feed.held_size(self, chart_name: Name, portion: Portion) -> Size? {
-  held = try @last_held
-  if held.chart == chart_name and held.portion == portion and held.form == @asked_form {
-    held.bytes
-  } else {
-    none
-  }
 }
 
 // Starts the ship's time to acknowledge what `next` has given out, which may have waited for a

@@ -203,6 +203,17 @@ fn bookmark_word(bookmark: Bookmark, its_seal: Seal, form: Form) -> Text {
 // Returns how many bytes an update takes on the link, with its newline.
 pub fn line_size(delivery: Delivery) -> Size { format_delivery(delivery).size + 1 }
 
+// Returns that, and the least that the same update could take with any bookmark.
+pub fn line_sizes(delivery: Delivery) -> (Size, Size) {
+  size = line_size(delivery)
+  bookmark_size = bookmark_word(delivery.bookmark, delivery.seal, delivery.form).size
+  (size, size - bookmark_size + least_bookmark_size(delivery.form))
+}
+
+fn least_bookmark_size(form: Form) -> Size {
+  if form is :short { "/2".size } else { "1~abcdef".size }
+}
+
 fn format_sealed_bookmark(bookmark: Bookmark, its_seal: Seal) -> Text {
   "{format_bookmark(bookmark)}~{its_seal}"
 }

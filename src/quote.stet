@@ -1,12 +1,12 @@
 // Works out how many updates a chart takes, and how many bytes, without sending any.
-import ./airtime { Total, fold_bytes, folded, has_portion, portion_bytes, total_from }
+import ./airtime { Total, fold_bytes, folded, total_from }
 import ./chart { Name }
 import ./feed { Delivery, FoldLimit }
 import ./fold { fold }
 import ./protocol
 import ./state { State }
 import ./turns { Budget }
-import ./update { Bookmark, Form, Portion, Span }
+import ./update { Bookmark, Form, Span }
 
 pub data Cost { updates: Size = 0, bytes: Size = 0 }
 
@@ -51,26 +51,17 @@ pub fn Quote.finish(edit self, state: State, edit budget: Budget) -> Cost {
     }
 
     budget.spend(:quoting, span.size())
-    cost = rest_of_fold(state, @chart, span, applied, form)
+    cost = measure(state, @chart, span, applied, form)
     @so_far = Cost { updates: @so_far.updates + cost.updates, bytes: @so_far.bytes + cost.bytes }
     @reached = :complete(span.last)
   }
 }
 
-pub fn bytes_in(state: State, chart_name: Name, portion: Portion, form: Form) -> Size {
-  spec log = state.log(chart_name)
-  claim if succeeds and state.is_valid() and has_portion(log, portion) {
-    result == portion_bytes(log, chart_name, portion, form)
-  }
+// A fold's cost. price.stet explains the other two.
+pub data Measure { updates: Size = 0, bytes: Size = 0, lasting: Size = 0, longest: Size = 0 }
 
-  match portion {
-    :correction(number) => protocol.line_size(feed.unchanged(state, chart_name, number, form))
-    :fold(span, applied) => rest_of_fold(state, chart_name, span, applied, form).bytes
-  }
-}
-
-// Returns the cost of a fold's updates, apart from those that the ship has applied.
-fn rest_of_fold(state: State, chart_name: Name, span: Span, applied: Size, form: Form) -> Cost {
+// Measures a fold's updates, apart from those that the ship has applied.
+pub fn measure(state: State, chart_name: Name, span: Span, applied: Size, form: Form) -> Measure {
   spec log = state.log(chart_name)
   spec is_in_log = state.is_valid() and span.last <= log.size
   claim if succeeds and is_in_log {
@@ -82,7 +73,7 @@ fn rest_of_fold(state: State, chart_name: Name, span: Span, applied: Size, form:
   turns.run_fold(span, () => {
     all = fold(state.corrections_between(chart_name, span.first, span.last), span.first)
     prove if is_in_log { all == folded(log, span) }
-    var bytes = 0
+    var bytes = 0, lasting = 0, longest = 0
     for at in applied..all.size {
       invariant if is_in_log {
         bytes + fold_bytes(log, chart_name, span, at, form)
@@ -95,9 +86,14 @@ fn rest_of_fold(state: State, chart_name: Name, span: Span, applied: Size, form:
       }
 
       delivery = Delivery { chart: chart_name, bookmark, seal, update: all[at], form }
-      bytes += protocol.line_size(delivery)
+      (size, least) = protocol.line_sizes(delivery)
+      bytes += size
+      if delivery.update.change is not none {
+        lasting += least
+        longest = max(longest, least)
+      }
     }
 
-    Cost { updates: all.size - applied, bytes }
+    Measure { updates: all.size - applied, bytes, lasting, longest }
   })
 }

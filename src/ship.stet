@@ -11,6 +11,7 @@ import ./state { State, database }
 import ./turns { Budget, FoldStopped, Line, Place, Postponed, Ticket }
 
 const max_line_size = 64 << 10  // This has room for a ROUTE of all the charts that a ship may have.
+const rest_per_recheck = 3
 const never_woken = tasks.Notify.new()
 
 // What's assumed of the store: each state that it gives out is valid, and only adds to those that
@@ -79,18 +80,19 @@ fn follow(edit connection: listener.Connection, pace: feed.Pace) {
 
     if is_listening(connection, requests) { heard_until = now }
     horizon = requests.horizon(ship_feed)
-    needed = send_ready(edit connection, edit ship_feed, heard_until, horizon, none)
-    ship_alarm.set(ship_feed.take_awaited(), ship_feed.horizon())
+    needed = send_ready(edit connection, edit ship_feed, ship_alarm, heard_until, horizon, none)
+    ship_alarm.set(ship_feed.take_awaited(database.state()), ship_feed.horizon())
     if requests.is_empty() { connection.mark_idle() }
     connection.flush()
 
     // The feed goes first, since its chart is needed sooner than any that a request is about.
-    if (needed else requests.needed) is some(line) {
-      turn = wait_in_line(edit connection, ship_feed, requests, ship_alarm, line, edit ticket)
-      if turn is not none and needed is not none {
-        _ = send_ready(edit connection, edit ship_feed, heard_until, horizon, turn)
-      } else if take turn is some(place) {
-        connection.send(answer_in_turn(edit requests, edit ship_feed, place))
+    is_for_feed = needed is some(line) and (requests.is_empty() or line.job is :sending)
+    if (if is_for_feed { needed } else { requests.needed }) is some(line) {
+      match take wait_in_line(edit connection, ship_feed, requests, ship_alarm, line, edit ticket) {
+        some(turn) if is_for_feed =>
+          _ = send_ready(edit connection, edit ship_feed, ship_alarm, heard_until, horizon, turn)
+        some(turn) => connection.send(answer_in_turn(edit requests, edit ship_feed, turn))
+        none => {}
       }
     } else {
       ticket = none
@@ -126,6 +128,7 @@ fn read_arrived_line(edit connection: listener.Connection, requests: Backlog) ->
 fn send_ready(
   edit connection: listener.Connection,
   edit ship_feed: Feed,
+  ship_alarm: Alarm,
   heard_until: MonotonicTime,
   horizon: Int,
   take turn: Place?,
@@ -137,20 +140,20 @@ fn send_ready(
       and bytes == lines
   }
 
-  (lines, needed) = ready_lines(edit ship_feed, heard_until, horizon, turn)
+  start = Clock.monotonic()
+  (lines, needed) =
+    drain(edit ship_feed, database.state(), heard_until, horizon, Budget(turn?.line))
+
+  // The next recheck waits too, so that those which come to nothing leave most of the time free.
+  if lines.is_empty() and turn?.line.job is some(:recheck(_)) {
+    rest = (Clock.monotonic() - start) * rest_per_recheck
+    _ = connection.wait_for_more_input_or(ship_alarm.key, rest, () => ship_alarm.has_rung())
+  }
+
+  _ = take turn
   ship_feed.mark_written(Clock.monotonic())  // If the write blocks, that's the ship's delay.
   connection.send(lines)
   needed
-}
-
-// The state and the turn are let go of here, and not held while the ship is waited for.
-fn ready_lines(
-  edit ship_feed: Feed,
-  heard_until: MonotonicTime,
-  horizon: Int,
-  take turn: Place?,
-) -> (Text, Line?) {
-  drain(edit ship_feed, database.state(), heard_until, horizon, Budget(turn?.line))
 }
 
 fn drain(

@@ -29,29 +29,32 @@ pub fn run_fold<R: Copy + Owned>(span: Span, work: concurrent fn() -> R) -> R {
 
 // ## Budgets
 
-// What a fold is for.
-pub type Job = sending | quoting
+// What a fold is for. A recheck finds out whether new corrections have made a held chart fit.
+pub type Job = sending | quoting | recheck(is_near: Bool)
 
-// Each line gives one ship a turn at a time. So however many quotes there are, only one is ever
-// ahead of a ship that's waiting for its updates. A ship that asks for short folds needs many, so
-// they don't wait behind long ones.
+// Each line gives one ship a turn at a time. So however many quotes or rechecks there are, only
+// one of a kind is ever ahead of a ship that's waiting for its updates. A ship that asks for short
+// folds needs many, so they don't wait behind long ones.
 pub data Line { job: Job, is_long: Bool }
 
 // It can't be done yet. It needs a turn in that line, or with none, has to wait for a request.
 pub data Postponed { line: Line? }
 
 // How much a ship's task may fold before it next writes, and looks for requests and news.
-pub unique type Budget { corrections: Size, has_long_turn: Bool }
+pub unique type Budget { corrections: Size, turn: Line? }
 
-pub fn Budget.new(turn: Line?) -> Budget {
-  Budget { corrections: max_short_fold, has_long_turn: turn?.is_long else false }
-}
+pub fn Budget.new(turn: Line?) -> Budget { Budget { corrections: max_short_fold, turn } }
 
+// A turn covers one fold. A recheck always needs one, since a correction can call for thousands.
 pub fn Budget.spend(edit self, job: Job, corrections: Size) {
-  if corrections <= @corrections {
+  line = Line { job, is_long: corrections > max_short_fold }
+  if corrections == 0 { return }
+  if @turn == line {
+    @turn = none
+  } else if corrections <= @corrections and job is not :recheck(_) {
     @corrections -= corrections
-  } else if not replace(edit @has_long_turn, false) {
-    fail Postponed { line: Line { job, is_long: corrections > max_short_fold } }
+  } else {
+    fail Postponed { line }
   }
 }
 

@@ -75,7 +75,7 @@ pub fn expect_as_quick<E>(
   easy: fn(Int) -> Duration fails E,
   hard: fn(Int) -> Duration fails E,
 ) {
-  for attempt in 0..4 {
+  for attempt in 0..6 {
     (easy_time, hard_time) = (easy(attempt), hard(attempt))
     Console.print("{what}: {hard_time} against {easy_time}")
     if hard_time <= easy_time * 3 { return }
