@@ -25,8 +25,18 @@ pub type Agenda {
   claim every place: Place {
     if @waiting.has(place) { @place(place.2) == place }
   }
+  claim every method except [set_route] { identical(@route, old @route) }
+  claim every method except [move_to, remove] { identical(@subscriptions, old @subscriptions) }
+  claim every method except [take_in] { @heard == old @heard }
 
-pub fn Agenda.new() -> Agenda { Agenda {} }
+pub fn Agenda.new() -> Agenda {
+  claim every state: State { result.is_about(state) == state.is_valid() }
+  claim every name: Name {
+    result.bookmark(name) is none and result.rank(name) == max_subscriptions
+  }
+
+  Agenda {}
+}
 
 pub fn Agenda.size(self) -> Size { @subscriptions.size }
 
@@ -43,7 +53,15 @@ fn Agenda.place(self, chart_name: Name) -> Place? {
 }
 
 // The ship subscribes to the chart, and hasn't been sent all of it.
-pub fn Agenda.is_behind(self, state: State, chart_name: Name) -> Bool {
+pub spec fn Agenda.is_waiting_for(self, state: State, chart_name: Name) -> Bool {
+  @bookmark(chart_name) is some(bookmark) and not is_up_to_date(state.log(chart_name), bookmark)
+}
+
+fn Agenda.is_behind(self, state: State, chart_name: Name) -> Bool {
+  claim if state.is_valid() and @is_within(state, chart_name) {
+    result == @is_waiting_for(state, chart_name)
+  }
+
   match @bookmark(chart_name) {
     some(:complete(number)) => state.is_published(chart_name, number + 1)
     some(:partway(_, _)) => true
@@ -51,37 +69,67 @@ pub fn Agenda.is_behind(self, state: State, chart_name: Name) -> Bool {
   }
 }
 
-fn Agenda.is_listed(self, chart_name: Name) -> Bool {
+pub spec fn Agenda.is_within(self, state: State, chart_name: Name) -> Bool {
+  if @bookmark(chart_name) is some(bookmark) {
+    is_within(state.log(chart_name), bookmark)
+  } else {
+    true
+  }
+}
+
+pub fn Agenda.is_listed(self, chart_name: Name) -> Bool {
   @place(chart_name) is some(place) and @waiting.has(place)
 }
 
 // Each bookmark is within its log. The charts that are listed are behind, and any other that's
 // behind is in the news.
 pub spec fn Agenda.is_about(self, state: State) -> Bool {
-  @heard <= state.correction_count() and every name: Name {
-    if @bookmark(name) is some(bookmark) {
-      is_within(state.log(name), bookmark)
-        and if is_up_to_date(state.log(name), bookmark) {
-          not @is_listed(name)
-        } else {
-          @is_listed(name) or state.may_have_corrected(name, @heard)
-        }
-    }
+  state.is_valid() and @heard <= state.correction_count() and every name: Name {
+    @is_within(state, name)
+      and if @is_waiting_for(state, name) {
+        @is_listed(name) or state.may_have_corrected(name, @heard)
+      } else {
+        not @is_listed(name)
+      }
   }
+}
+
+pub proof fn outlasts_new_corrections(agenda: Agenda, earlier: State, later: State) {
+  require agenda.is_about(earlier), later.is_valid(), later.follows(earlier)
+  claim agenda.is_about(later)
 }
 
 // ## What's sent next
 
 // Returns the chart that's needed soonest among those that are known to be behind.
-pub fn Agenda.first(self) -> Name? { (try @waiting.first()).key.2 }
+pub fn Agenda.first(self) -> Name? {
+  claim if result is some(name) { @is_listed(name) }
+  claim every other: Name {
+    if @is_listed(other) { result is some(name) and @rank(name) <= @rank(other) }
+  }
+
+  (try @waiting.first()).key.2
+}
 
 // Returns those of these charts that the ship subscribes to, in the order that they'd be sent.
 pub fn Agenda.in_order(self, charts: [Name]) -> List<Name> {
+  claim every name: Name {
+    result.has(name) == (charts.has(name) and @bookmark(name) is not none)
+  }
+
+  claim every name in result { @rank(result[0]) <= @rank(name) }
+
   charts.filter_map(name => @place(name)).sorted().map(place => copy place.2)
 }
 
 // Returns the charts that have fallen behind since `take_in` was last called.
 pub fn Agenda.news(self, state: State) -> List<Name> {
+  claim if @is_about(state) {
+    every name: Name {
+      result.has(name) == (@is_waiting_for(state, name) and not @is_listed(name))
+    }
+  }
+
   if state.correction_count() == @heard { return [] }
   var charts = state.corrected_since(@heard, at_most: @size()) else @subscriptions.keys()
   charts.retain(name => not @is_listed(name) and @is_behind(state, name))
@@ -89,15 +137,26 @@ pub fn Agenda.news(self, state: State) -> List<Name> {
 }
 
 pub fn Agenda.take_in(edit self, state: State) {
-  for chart_name in @news(state) { @list(chart_name) }
+  claim if (old self).is_about(state) {
+    @is_about(state) and every name: Name { @is_listed(name) == @is_waiting_for(state, name) }
+  }
+
+  @list_all(@news(state))
   @heard = state.correction_count()
 }
 
 // ## Changes
 
-// Subscribes to the chart if need be, and gives it the last turn. But a chart's turn lasts until
-// its fold is finished, unless the route interrupts it.
+// Subscribes to the chart if need be, and gives it the first or the last turn.
 pub fn Agenda.move_to(edit self, state: State, chart_name: Name, bookmark: Bookmark, end: End) {
+  claim every name: Name {
+    @bookmark(name) == if name == chart_name { some(bookmark) } else { (old self).bookmark(name) }
+  }
+
+  claim if (old self).is_about(state) and is_within(state.log(chart_name), bookmark) {
+    @is_about(state)
+  }
+
   @unlist(chart_name)
   @turns_given += 1
   turn = if end is :front { -@turns_given } else { @turns_given }
@@ -108,6 +167,14 @@ pub fn Agenda.move_to(edit self, state: State, chart_name: Name, bookmark: Bookm
 pub type End = front | back
 
 pub fn Agenda.remove(edit self, chart_name: Name) {
+  claim every name: Name {
+    @bookmark(name) == if name == chart_name { none } else { (old self).bookmark(name) }
+  }
+
+  claim every state: State {
+    if (old self).is_about(state) { @is_about(state) }
+  }
+
   @unlist(chart_name)
   @subscriptions.swap_remove(chart_name)
   @moved.add(chart_name)
@@ -115,10 +182,15 @@ pub fn Agenda.remove(edit self, chart_name: Name) {
 
 // The route may name a chart twice, or before the ship subscribes to it.
 pub fn Agenda.set_route(edit self, charts: [Name]) {
-  behind = @waiting.keys()
-  @waiting.clear()
+  claim every name: Name { @rank(name) == (charts.find(name) else max_subscriptions) }
+  claim every state: State {
+    if (old self).is_about(state) { @is_about(state) }
+  }
+
+  behind = @subscriptions.keys().filter(name => @is_listed(name))
+  @waiting = SortedMap.new()
   @route = ranks_of(charts)
-  for place in behind { @list(place.2) }
+  @list_all(behind)
   @moved.extend(@subscriptions.keys())
 }
 
@@ -138,10 +210,35 @@ fn ranks_of(charts: [Name]) -> Map<Name, Size> {
 // Returns the charts that have caught up, been dropped or may have a new rank since the last call.
 pub fn Agenda.take_moved(edit self) -> Set<Name> { replace(edit @moved, Set()) }
 
+fn Agenda.list_all(edit self, charts: [Name]) {
+  claim every name: Name {
+    @is_listed(name)
+      == ((old self).is_listed(name) or (charts.has(name) and @subscriptions.has(name)))
+  }
+
+  for at, chart_name in charts {
+    invariant every name: Name {
+      @is_listed(name)
+        == ((old self).is_listed(name) or (charts[..at].has(name) and @subscriptions.has(name)))
+    }
+
+    @list(chart_name)
+  }
+}
+
 fn Agenda.list(edit self, chart_name: Name) {
+  claim every name: Name {
+    @is_listed(name)
+      == if name == chart_name { @subscriptions.has(name) } else { (old self).is_listed(name) }
+  }
+
   if @place(chart_name) is some(place) { _ = @waiting.put(place, ()) }
 }
 
 fn Agenda.unlist(edit self, chart_name: Name) {
+  claim every name: Name {
+    @is_listed(name) == (name != chart_name and (old self).is_listed(name))
+  }
+
   if @place(chart_name) is some(place) { _ = @waiting.remove(place) }
 }

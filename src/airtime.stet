@@ -8,6 +8,9 @@ import ./protocol
 import ./seal { seal_of }
 import ./update { Bookmark, Form, Portion, Span, Update }
 
+// What can't be worked out at all, as when memory runs out, fits no allowance.
+const too_many = 1 << 60
+
 // The updates that folding this span of the log gives.
 pub spec fn folded(log: [Correction], span: Span) -> [Update] {
   if span.last > log.size or span.last - span.first >= 1 << 48 { return [] }
@@ -25,14 +28,19 @@ pub spec fn line_bytes(
 ) -> Int {
   opaque
 
-  claim result >= 0
+  claim result >= 0 and result >= protocol.least_size(chart, update, form)
 
-  seal = seal_of(behind(log, bookmark)) else return 0
+  seal = seal_of(behind(log, bookmark)) else return too_many
   if protocol.format_delivery(Delivery { chart, bookmark, seal, update, form }) returns line {
     return line.size + 1
   }
 
-  0
+  too_many
+}
+
+// The bytes that these updates' changes would take in any fold.
+pub spec fn lasting_bytes(chart_name: Name, updates: [Update], form: Form) -> Int {
+  updates.sum(update => protocol.least_size(chart_name, update, form))
 }
 
 // The bytes of a fold's updates, apart from the first `applied`.
@@ -47,6 +55,7 @@ pub spec fn fold_bytes(
   decreases folded(log, span).size - applied
 
   updates = folded(log, span)
+  if updates.size == 0 { return too_many }
   if not 0 <= applied < updates.size or applied >= 1 << 56 { return 0 }
   bookmark: Bookmark = if applied + 1 == updates.size {
     :complete(span.last)

@@ -6,8 +6,8 @@ import ./feed { Feed }
 import ./protocol { ShipRequest }
 import ./quote { Quote }
 import ./rejection { Rejection }
-import ./state { State, database }
-import ./turns { Budget, Line, Postponed }
+import ./state { State }
+import ./turns { Budget, Line, Place, Postponed }
 
 // This has room for a SUBSCRIBE to each chart that a ship may have. Any more are left unread.
 const max_size = 128 << 10
@@ -31,6 +31,10 @@ pub fn Backlog.can_answer(self) -> Bool { not @is_empty() and @needed is none }
 
 // An ACK has no reply, so it needn't wait unless it's an error.
 pub fn Backlog.add(edit self, edit ship_feed: Feed, take line: List<u8>) {
+  claim every state: State {
+    if (old ship_feed).is_in_step(state) { ship_feed.is_in_step(state) }
+  }
+
   if not @is_empty() and parse(line) is some(:acknowledge(count)) {
     is_taken = {
       ship_feed.acknowledge(count)
@@ -46,17 +50,30 @@ pub fn Backlog.add(edit self, edit ship_feed: Feed, take line: List<u8>) {
   @lines.push_back(line)
 }
 
-// Lets the first request try again, with a turn in that line or else with none.
-pub fn Backlog.resume(edit self, turn: Line?) {
-  @budget = Budget(turn)
+// Call this after each wait.
+pub fn Backlog.try_again(edit self) {
+  @budget = Budget(none)
   @needed = none
+}
+
+// The turn ends here, so that it isn't held while the reply is written.
+pub fn Backlog.answer_in_turn(
+  edit self,
+  edit ship_feed: Feed,
+  state: Frozen<State>,
+  take turn: Place,
+) -> Text {
+  @budget = Budget(turn.line)
+  @answer(edit ship_feed, state)
 }
 
 // Returns the reply to the first request, or nothing if that has to wait. It fails if the request
 // is unknown, which ends the connection.
-pub fn Backlog.answer(edit self, edit ship_feed: Feed) -> Text {
+pub fn Backlog.answer(edit self, edit ship_feed: Feed, state: Frozen<State>) -> Text {
+  claim if (old ship_feed).is_in_step(state) { ship_feed.is_in_step(state) }
+
   line = @lines.pop_front() else panic("there's no request to answer")
-  reply = @respond(edit ship_feed, line) catch e {
+  reply = @respond(edit ship_feed, state, line) catch e {
     match e {
       Postponed { line: needed } => {
         @needed = needed
@@ -100,10 +117,9 @@ fn parse(line: [u8]) -> ShipRequest? {
   some(protocol.parse_ship_request(line)) catch _ { none }
 }
 
-fn Backlog.respond(edit self, edit ship_feed: Feed, line: [u8]) -> Text {
+fn Backlog.respond(edit self, edit ship_feed: Feed, state: Frozen<State>, line: [u8]) -> Text {
   match protocol.parse_ship_request(line) {
     :subscribe(chart_name, bookmark, seal) => {
-      state = database.state()
       ship_feed.subscribe(state, chart_name, bookmark, seal, edit @budget)
       "OK {chart_name} {state.latest(chart_name)}\n"
     }
@@ -125,7 +141,6 @@ fn Backlog.respond(edit self, edit ship_feed: Feed, line: [u8]) -> Text {
     }
     :quote(chart_name, bookmark, seal) => {
       if @quoting is none {
-        state = database.state()
         @quoting = Quoting {
           quote: ship_feed.quote(state, chart_name, bookmark, seal, edit @budget),
           state,
@@ -139,7 +154,7 @@ fn Backlog.respond(edit self, edit ship_feed: Feed, line: [u8]) -> Text {
       "OK\n"
     }
     :form(form) => {
-      ship_feed.ask_for_form(database.state(), form, edit @budget)
+      ship_feed.ask_for_form(state, form, edit @budget)
       "OK\n"
     }
   }

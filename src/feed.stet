@@ -166,7 +166,7 @@ spec fn Feed.has_excerpt_from(self, state: State) -> Bool {
 
 // The ship subscribes to the chart, and hasn't been sent all of it.
 spec fn Feed.is_waiting_for(self, state: State, chart_name: Name) -> Bool {
-  @bookmark(chart_name) is some(bookmark) and not is_up_to_date(state.log(chart_name), bookmark)
+  @agenda.is_waiting_for(state, chart_name)
 }
 
 // Its oldest unacknowledged update had waited too long by this time.
@@ -233,15 +233,8 @@ pub proof fn stays_in_step(feed: Feed, earlier: State, later: State) {
   claim feed.is_in_step(later)
 
   if feed.excerpt is some(kept) { excerpt.outlasts_new_corrections(kept, earlier, later) }
-  if feed.last_held is some(held) {
-    airtime.outlasts_new_corrections(
-      earlier.log(held.chart),
-      later.log(held.chart),
-      held.chart,
-      held.portion,
-      held.form,
-    )
-  }
+  if feed.last_held is some(held) { price.outlasts_new_corrections(held, earlier, later) }
+  agenda.outlasts_new_corrections(feed.agenda, earlier, later)
 
   prove every name: Name { feed.is_paid_exactly(later, name) } by {
     if feed.bookmark(name) is some(:partway(span, applied)) {
@@ -549,6 +542,20 @@ fn Feed.is_stuck_at(self, state: State, chart_name: Name) -> Bool {
 
 // The ship has been told that this chart is held, and it can't yet fit.
 fn Feed.is_still_held(self, state: State, chart_name: Name) -> Bool {
+  claim if result {
+    @has_named(chart_name) and @paid_for(chart_name) is none and @last_held?.chart == chart_name
+  }
+
+  claim if result and @is_about(state) and @is_waiting_for(state, chart_name) {
+    @is_held(state, chart_name)
+  } by {
+    if @last_held is some(held)
+        and @allowance is some(account)
+        and @growth(state, chart_name) is some(growth) {
+      price.is_truly_over(held, state, @next_portion(state, chart_name), account.left, growth)
+    }
+  }
+
   @allowance is some(account)
     and account.has_named(chart_name)
     and not account.has_paid_for(chart_name)
@@ -611,6 +618,19 @@ pub fn Feed.next(
   spec was_in_step = (old self).is_in_step(state)
   claim if was_in_step and not fails FoldStopped(_) { @is_in_step(state) }
 
+  // **Postponed.** Nothing is then lost. Unless it needs a turn, a chart is waiting at the horizon.
+  claim if fails Postponed(_) {
+    @unwritten == old @unwritten and @allowed() == (old self).allowed() and every name: Name {
+      @bookmark(name) == (old self).bookmark(name)
+        and @paid_for(name) == (old self).paid_for(name)
+        and @has_named(name) == (old self).has_named(name)
+    }
+  }
+
+  claim if was_in_step and fails Postponed { line: none } {
+    any name: Name { @is_waiting_for(state, name) and @rank(name) >= horizon }
+  }
+
   // **The next update.** It's the one that comes after the chart's bookmark.
   claim if was_in_step and succeeds and result is some(:update(sent)) {
     (old self).bookmark(sent.chart) is some(from)
@@ -656,7 +676,7 @@ pub fn Feed.next(
     @unwritten == old @unwritten + (if result is some(:update(_)) { 1 } else { 0 })
   }
 
-  claim if was_in_step and succeeds {
+  claim if was_in_step and not fails FoldStopped(_) {
     @is_slow
       == ((old self).is_late_at(heard_until)
         or (old @is_slow and any name: Name { (old self).is_waiting_for(state, name) }))
@@ -762,25 +782,61 @@ pub fn Feed.next(
   }
 
   is_late = @time_left(heard_until) is some(left) and left <= 0s
-  @agenda.take_in(state)
-  var chart_name = @agenda.first() else {
+  var chart_name = @find_next(state) else {
     @is_slow = is_late
     return none
   }
 
   if is_late { @is_slow = true }
+  prove if was_in_step { @is_in_step(state) and @is_waiting_for(state, chart_name) }
   if not @has_room() { return none }
   @admit(state, chart_name, horizon, edit budget)
   if @pay_for(state, chart_name) is some(unpaid) {
     if @hold(state, unpaid) { return :held(unpaid.chart, unpaid.bytes) }
-    chart_name = try @paid_charts().first()
+    prove if was_in_step { @is_in_step(state) }
+    chart_name = try @find_paid()
+    proof if was_in_step { paid_fold_may_go(self, state, chart_name) }
     @admit(state, chart_name, horizon, edit budget)
   }
 
+  prove if was_in_step { @may_send(state, chart_name) }
   :update(@send_from(state, chart_name))
 }
 
+// Finds the chart that's needed soonest among those that are behind.
+fn Feed.find_next(edit self, state: State) -> Name? {
+  claim identical(self, Feed { ..old self, agenda: @agenda })
+  claim every name: Name {
+    @bookmark(name) == (old self).bookmark(name) and @rank(name) == (old self).rank(name)
+  }
+
+  claim if (old self).is_in_step(state) { @is_in_step(state) }
+  claim if (old self).is_in_step(state) and result is some(name) { @is_waiting_for(state, name) }
+  claim if (old self).is_in_step(state) {
+    every other: Name {
+      if @is_waiting_for(state, other) { result is some(name) and @rank(name) <= @rank(other) }
+    }
+  }
+
+  @agenda.take_in(state)
+  @agenda.first()
+}
+
+// Finds the one that's needed soonest among those whose folds are paid for.
+fn Feed.find_paid(self) -> Name? {
+  claim if result is some(name) { @paid_for(name) is not none }
+  claim every other: Name {
+    if @paid_for(other) is not none and @bookmark(other) is not none {
+      result is some(name) and @rank(name) <= @rank(other)
+    }
+  }
+
+  @paid_charts().first()
+}
+
 fn Feed.admit(self, state: State, chart_name: Name, horizon: Int, edit budget: Budget) {
+  claim (fails Postponed { line: none }) == (@rank(chart_name) >= horizon)
+
   if @rank(chart_name) >= horizon { fail Postponed { line: none } }
   budget.spend(@job_for(state, chart_name), @work_for(state, chart_name))
 }
@@ -827,7 +883,9 @@ fn Feed.pay_for(edit self, state: State, chosen: Name) -> Price? {
 
   claim if succeeds and (old self).is_in_step(state) and (old self).is_waiting_for(state, chosen) {
     if result is some(unpaid) {
-      unpaid.is_from(state) and unpaid.bytes == @price(state, chosen) and @is_held(state, chosen)
+      unpaid.is_from(state)
+        and (@has_named(chosen) or unpaid.bytes == @price(state, chosen))
+        and @is_held(state, chosen)
     } else {
       @may_send(state, chosen)
     }
@@ -865,6 +923,7 @@ fn Feed.hold(edit self, state: State, held: Price) -> Bool {
       and @has_named(name) == (name == held.chart or (old self).has_named(name))
   }
 
+  claim every name: Name { @rank(name) == (old self).rank(name) }
   claim if (old self).is_in_step(state) and held.is_from(state) { @is_in_step(state) }
 
   // Off the route, it's this chart's turn until it goes, even if an idle one gets a correction.
@@ -918,6 +977,7 @@ fn Feed.send_from(edit self, state: State, chosen: Name) -> Delivery {
     }
   }
 
+  claim every name: Name { @rank(name) == (old self).rank(name) }
   claim (@allowance is none) == (old @allowance is none)
   claim if succeeds and (old self).allowed() is some(earlier) {
     @allowed() == earlier - protocol.line_size(result)

@@ -69,6 +69,15 @@ pub fn fold(queue: [Correction], first_number: Int) -> List<Update> {
   claim result.size <= queue.size
   claim every name: Name { times_changed(result, name) <= 1 }
 
+  claim queue.size == 0 or result.size > 0
+
+  // **Each by itself.** A feature's update depends only on the corrections to that feature.
+  claim every start: Chart {
+    if is_history(start, queue) {
+      every update in result { is_net_update(update, queue, first_number, start) }
+    }
+  }
+
   // **One order.** Of all the orders that would be safe, it's the one that bookmarks count on.
   claim every start: Chart {
     if is_history(start, queue) { Folding { start, queue, first_number }.is_in_order(result) }
@@ -91,8 +100,30 @@ pub fn fold(queue: [Correction], first_number: Int) -> List<Update> {
 
   proof accounts_for_all(updates, changes, undone, queue, effects, first_number)
   proof delivers_originals(updates, changes, queue, effects, first_number)
+  proof sends_net_updates(updates, changes, queue, effects, first_number)
   proof keeps_the_order(updates, changes, undone, queue, effects, first_number)
   updates
+}
+
+// If the update has a change, it's the difference that the queue makes to that feature.
+pub spec fn is_net_update(
+  update: Update,
+  queue: [Correction],
+  first_number: Int,
+  start: Chart,
+) -> Bool {
+  change = update.change else return true
+  before = start.get(change.feature)
+  after = after_corrections(start, queue).get(change.feature)
+  before != after
+    and change.action == difference(before, after)
+    and update.numbers == numbers_for(queue, first_number, change.feature)
+}
+
+pub spec fn numbers_for(queue: [Correction], first_number: Int, name: Name) -> [Int] {
+  last = queue.last() else return []
+  earlier = numbers_for(queue[..queue.size - 1], first_number, name)
+  if last.change.feature == name { earlier + [first_number + queue.size - 1] } else { earlier }
 }
 
 fn kept_features(queue: [Correction], effects: Effects) -> List<Update> {
@@ -161,6 +192,7 @@ fn canceled_numbers(queue: [Correction], effects: Effects, first_number: Int) ->
 fn net_effects(queue: [Correction], first_number: Int) -> Effects {
   claim summarizes(result, queue), has_numbers(result, queue, first_number)
   claim has_originals(result, queue, first_number), has_exact_places(result, queue)
+  claim has_numbers_in_order(result, queue, first_number)
 
   var effects: Effects = Map()
   for at, correction in queue {
@@ -168,6 +200,7 @@ fn net_effects(queue: [Correction], first_number: Int) -> Effects {
     invariant has_numbers(effects, queue[..at], first_number)
     invariant has_originals(effects, queue[..at], first_number)
     invariant has_exact_places(effects, queue[..at])
+    invariant has_numbers_in_order(effects, queue[..at], first_number)
 
     spec earlier = effects
     Correction { change, before } = correction

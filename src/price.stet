@@ -1,9 +1,11 @@
 // What a chart's next portion costs, and how far new corrections could bring that down. So a held
 // chart needn't be folded again for each one.
-import ./airtime { fold_bytes, has_portion, portion_bytes }
+part proofs/price
+
+import ./airtime { fold_bytes, folded, has_portion, lasting_bytes, portion_bytes }
 import ./chart { Name }
 import ./feed
-import ./protocol
+import ./protocol { least_size }
 import ./quote { Measure }
 import ./state { State }
 import ./update { Form, Portion, Span }
@@ -21,10 +23,53 @@ pub data Price {
 
 pub spec fn Price.is_from(self, state: State) -> Bool {
   log = state.log(@chart)
-  has_portion(log, @portion) and @bytes == portion_bytes(log, @chart, @portion, @form)
+  has_portion(log, @portion)
+    and @bytes == portion_bytes(log, @chart, @portion, @form)
+    and if @portion is :fold(span, 0) {
+      @lasting == lasting_bytes(@chart, folded(log, span), @form)
+        and every update in folded(log, span) { least_size(@chart, update, @form) <= @longest }
+    } else {
+      true
+    }
+}
+
+pub proof fn outlasts_new_corrections(price: Price, earlier: State, later: State) {
+  spec log = earlier.log(price.chart)
+  spec later_log = later.log(price.chart)
+
+  require price.is_from(earlier), log.is_prefix_of(later_log)
+
+  claim price.is_from(later)
+
+  airtime.outlasts_new_corrections(log, later_log, price.chart, price.portion, price.form)
+  if price.portion is :fold(span, _) {
+    prove later_log[span.first - 1..span.last] == log[span.first - 1..span.last]
+  }
+}
+
+// **A chart that's taken not to fit doesn't.**
+pub proof fn is_truly_over(price: Price, state: State, portion: Portion, left: Size, growth: Size) {
+  spec log = state.log(price.chart)
+
+  require state.is_valid(), price.is_from(state), has_portion(log, portion)
+  require price.growth(portion) == growth, price.is_over(left, growth)
+
+  claim portion_bytes(log, price.chart, portion, price.form) > left
+
+  if growth > 0 and price.portion is :fold(span, _) and portion is :fold(later, _) {
+    falls_a_line_each(price, state, span, later)
+  }
 }
 
 pub fn Price.new(state: State, chart_name: Name, portion: Portion, form: Form) -> Price {
+  claim if succeeds {
+    result.chart == chart_name and result.portion == portion and result.form == form
+  }
+
+  claim if succeeds and state.is_valid() and has_portion(state.log(chart_name), portion) {
+    result.is_from(state)
+  }
+
   Measure { bytes, lasting, longest, .. } = match portion {
     :correction(number) => Measure {
       bytes: protocol.line_size(feed.unchanged(state, chart_name, number, form)),

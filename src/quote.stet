@@ -1,9 +1,9 @@
 // Works out how many updates a chart takes, and how many bytes, without sending any.
-import ./airtime { Total, fold_bytes, folded, total_from }
+import ./airtime { Total, fold_bytes, folded, lasting_bytes, total_from }
 import ./chart { Name }
 import ./feed { Delivery, FoldLimit }
 import ./fold { fold }
-import ./protocol
+import ./protocol { least_size }
 import ./state { State }
 import ./turns { Budget }
 import ./update { Bookmark, Form, Span }
@@ -69,16 +69,26 @@ pub fn measure(state: State, chart_name: Name, span: Span, applied: Size, form: 
       and result.bytes == fold_bytes(log, chart_name, span, applied, form)
   }
 
+  claim if succeeds and is_in_log and applied == 0 {
+    result.lasting == lasting_bytes(chart_name, folded(log, span), form)
+      and every update in folded(log, span) {
+        least_size(chart_name, update, form) <= result.longest
+      }
+  }
+
   seal = state.seal(chart_name, span.last)
   turns.run_fold(span, () => {
     all = fold(state.corrections_between(chart_name, span.first, span.last), span.first)
-    prove if is_in_log { all == folded(log, span) }
+    prove if is_in_log { all == folded(log, span) and all.size > 0 }
     var bytes = 0, lasting = 0, longest = 0
     for at in applied..all.size {
       invariant if is_in_log {
         bytes + fold_bytes(log, chart_name, span, at, form)
           == fold_bytes(log, chart_name, span, applied, form)
       }
+
+      invariant if applied == 0 { lasting == lasting_bytes(chart_name, all[..at], form) }
+      invariant every done in applied..at { least_size(chart_name, all[done], form) <= longest }
 
       bookmark = span.bookmark_after(at + 1, all.size)
       proof if is_in_log {
@@ -88,10 +98,8 @@ pub fn measure(state: State, chart_name: Name, span: Span, applied: Size, form: 
       delivery = Delivery { chart: chart_name, bookmark, seal, update: all[at], form }
       (size, least) = protocol.line_sizes(delivery)
       bytes += size
-      if delivery.update.change is not none {
-        lasting += least
-        longest = max(longest, least)
-      }
+      lasting += least
+      longest = max(longest, least)
     }
 
     Measure { updates: all.size - applied, bytes, lasting, longest }

@@ -11,8 +11,10 @@ import ./state { State, database }
 import ./turns { Budget, FoldStopped, Line, Place, Postponed, Ticket }
 
 const max_line_size = 64 << 10  // This has room for a ROUTE of all the charts that a ship may have.
-const rest_per_recheck = 3
 const never_woken = tasks.Notify.new()
+
+// After a recheck that comes to nothing, its line rests this many times as long as it took.
+const rest_per_recheck = 3
 
 // What's assumed of the store: each state that it gives out is valid, and only adds to those that
 // it gave out before. `State.rules` proves that of every change.
@@ -50,9 +52,13 @@ fn follow(edit connection: listener.Connection, pace: feed.Pace) {
   // Whatever the feed gives out is sent before the ship's next line is read.
   claim never uses Feed.next except [send_ready]
 
-  var ship_feed = Feed(pace), requests = Backlog(), ticket: Ticket? = none
-  var heard_until = Clock.monotonic()
-  ship_alarm = Alarm()
+  // The ship isn't waited for until the feed has been asked again.
+  claim before Waiter.wait(_, _, _, _, _) {
+    after read_arrived_line(_, _) returned _ { send_ready returned _ }
+  }
+
+  var ship_feed = Feed(pace), requests = Backlog(), heard_until = Clock.monotonic()
+  var waiter = Waiter()
   loop {
     invariant if is_store_sound() {
       if Database<State>.state called {
@@ -66,7 +72,8 @@ fn follow(edit connection: listener.Connection, pace: feed.Pace) {
 
     if requests.is_empty() { connection.mark_idle() }
     if requests.can_answer() {
-      connection.send(requests.answer(edit ship_feed))
+      reply = requests.answer(edit ship_feed, database.state())
+      connection.send(reply)
       continue
     }
 
@@ -80,26 +87,25 @@ fn follow(edit connection: listener.Connection, pace: feed.Pace) {
 
     if is_listening(connection, requests) { heard_until = now }
     horizon = requests.horizon(ship_feed)
-    needed = send_ready(edit connection, edit ship_feed, ship_alarm, heard_until, horizon, none)
-    ship_alarm.set(ship_feed.take_awaited(database.state()), ship_feed.horizon())
+    needed = send_ready(edit connection, edit ship_feed, waiter.alarm, heard_until, horizon, none)
     if requests.is_empty() { connection.mark_idle() }
-    connection.flush()
 
-    // The feed goes first, since its chart is needed sooner than any that a request is about.
+    // The feed's chart is needed sooner than any that a request is about, so it has the turn. But
+    // rechecks may go on for as long as the office publishes.
     is_for_feed = needed is some(line) and (requests.is_empty() or line.job is :sending)
-    if (if is_for_feed { needed } else { requests.needed }) is some(line) {
-      match take wait_in_line(edit connection, ship_feed, requests, ship_alarm, line, edit ticket) {
-        some(turn) if is_for_feed =>
-          _ = send_ready(edit connection, edit ship_feed, ship_alarm, heard_until, horizon, turn)
-        some(turn) => connection.send(answer_in_turn(edit requests, edit ship_feed, turn))
-        none => {}
+    line = if is_for_feed { needed } else { requests.needed }
+    match take waiter.wait(edit connection, ship_feed, requests, line) {
+      some(turn) if is_for_feed => {
+        _ = send_ready(edit connection, edit ship_feed, waiter.alarm, heard_until, horizon, turn)
       }
-    } else {
-      ticket = none
-      wait_for_input_or_news(edit connection, ship_feed, ship_alarm)
+      some(turn) => {
+        reply = requests.answer_in_turn(edit ship_feed, database.state(), turn)
+        connection.send(reply)
+      }
+      none => {}
     }
 
-    requests.resume(none)
+    requests.try_again()
   }
 }
 
@@ -133,6 +139,7 @@ fn send_ready(
   horizon: Int,
   take turn: Place?,
 ) -> Line? {
+  claim never uses Feed.next except [drain]
   claim drain.calls.size <= 1
   claim if succeeds {
     last drain returned (lines, _)
@@ -142,10 +149,11 @@ fn send_ready(
 
   start = Clock.monotonic()
   (lines, needed) =
-    drain(edit ship_feed, database.state(), heard_until, horizon, Budget(turn?.line))
+    ready_lines(edit ship_feed, ship_alarm, heard_until, horizon, Budget(turn?.line))
 
-  // The next recheck waits too, so that those which come to nothing leave most of the time free.
-  if lines.is_empty() and turn?.line.job is some(:recheck(_)) {
+  if turn?.line.job is some(:recheck(_))
+      and lines.is_empty()
+      and not ship_feed.has_news(database.state()) {
     rest = (Clock.monotonic() - start) * rest_per_recheck
     _ = connection.wait_for_more_input_or(ship_alarm.key, rest, () => ship_alarm.has_rung())
   }
@@ -154,6 +162,20 @@ fn send_ready(
   ship_feed.mark_written(Clock.monotonic())  // If the write blocks, that's the ship's delay.
   connection.send(lines)
   needed
+}
+
+// The state is let go of here, and not held while the ship is waited for.
+fn ready_lines(
+  edit ship_feed: Feed,
+  ship_alarm: Alarm,
+  heard_until: MonotonicTime,
+  horizon: Int,
+  take budget: Budget,
+) -> (Text, Line?) {
+  state = database.state()
+  ready = drain(edit ship_feed, state, heard_until, horizon, budget)
+  ship_alarm.set(ship_feed.take_awaited(state), ship_feed.horizon())
+  ready
 }
 
 fn drain(
@@ -193,39 +215,37 @@ fn drain(
   }
 }
 
-fn answer_in_turn(edit requests: Backlog, edit ship_feed: Feed, take turn: Place) -> Text {
-  requests.resume(turn.line)
-  requests.answer(edit ship_feed)
-}
+// ## Waiting
+
+unique type Waiter { alarm: Alarm, ticket: Ticket? = none }
+
+fn Waiter.new() -> Waiter { Waiter { alarm: Alarm() } }
 
 // Waits until the ship sends more or is late, or a new correction may give it something to be sent.
-fn wait_for_input_or_news(
-  edit connection: listener.Connection,
-  ship_feed: Feed,
-  ship_alarm: Alarm,
-) {
-  if ship_feed.is_ready(database.state()) { return }
-  timeout = ship_feed.time_until_slow(Clock.monotonic())
-  _ = connection.wait_for_more_input_or(ship_alarm.key, timeout, () => ship_alarm.has_rung())
-}
-
-// Returns the ship's turn, unless there's input or news first. The ship then keeps its ticket.
-fn wait_in_line(
+// If it needs a turn in a line, and that comes first, the turn is returned.
+fn Waiter.wait(
+  edit self,
   edit connection: listener.Connection,
   ship_feed: Feed,
   requests: Backlog,
-  ship_alarm: Alarm,
-  line: Line,
-  edit ticket: Ticket?,
+  needed: Line?,
 ) -> Place? {
+  connection.flush()
+  timeout = ship_feed.time_until_slow(Clock.monotonic())
+  line = needed else {
+    @ticket = none
+    if ship_feed.is_ready(database.state()) { return none }
+    _ = connection.wait_for_more_input_or(@alarm.key, timeout, () => @alarm.has_rung())
+    return none
+  }
+
   if ship_feed.has_news(database.state()) { return none }
-  place = Place(line, ticket else turns.new_ticket(), ship_alarm.key)
-  ticket = place.ticket
+  place = Place(line, @ticket else turns.new_ticket(), @alarm.key)
+  @ticket = place.ticket
   var found: listener.InputWaitResult? = none
   if is_listening(connection, requests) {
-    timeout = ship_feed.time_until_slow(Clock.monotonic())
     found = some(
-      connection.wait_for_more_input_or(ship_alarm.key, timeout, () => is_due(ship_alarm, place))
+      connection.wait_for_more_input_or(@alarm.key, timeout, () => @is_due(place))
     ) catch :closed {
       none
     }
@@ -233,14 +253,14 @@ fn wait_in_line(
 
   // A ship that has finished sending still gets its replies, and what's ready.
   if found is none {
-    _ = connection.wait_for(ship_alarm.key, forever, () => is_due(ship_alarm, place))
+    _ = connection.wait_for(@alarm.key, forever, () => @is_due(place))
   }
 
   if found == :input or not place.has_turn() { return none }
   if not tasks.yield_now() { fail FoldStopped {} }
   if ship_feed.has_news(database.state()) { return none }
-  ticket = none
+  @ticket = none
   place
 }
 
-fn is_due(ship_alarm: Alarm, place: Place) -> Bool { ship_alarm.has_rung() or place.has_turn() }
+fn Waiter.is_due(self, place: Place) -> Bool { @alarm.has_rung() or place.has_turn() }

@@ -105,16 +105,28 @@ pub spec fn State.may_have_corrected(self, chart_name: Name, count: Int) -> Bool
   any at in count..@correction_count() { (@news.row(at) else chart_name) == chart_name }
 }
 
-// Since `earlier`, corrections have only been added.
+// Since `earlier`, corrections have only been added, and the news leaves out none of them.
 pub spec fn State.follows(self, earlier: State) -> Bool {
-  every chart_name: Name { earlier.log(chart_name).is_prefix_of(@log(chart_name)) }
+  (every chart_name: Name { earlier.log(chart_name).is_prefix_of(@log(chart_name)) })
+    and @has_news_since(earlier)
+}
+
+pub spec fn State.has_news_since(self, earlier: State) -> Bool {
+  earlier.correction_count() <= @correction_count() and every chart_name: Name {
+    every count in 0..=earlier.correction_count() {
+      if earlier.may_have_corrected(chart_name, count)
+          or @log(chart_name).size != earlier.log(chart_name).size {
+        @may_have_corrected(chart_name, count)
+      }
+    }
+  }
 }
 
 pub proof fn new_state_is_valid() { claim State.new().is_valid() }
 
-// A restart gives back all but the seal book.
+// A restart gives back all but the seal book and the news.
 pub proof fn loaded_state_is_valid(saved: State) {
-  spec loaded = State { ..saved, seals: SealBook() }
+  spec loaded = State { ..saved, seals: SealBook(), news: State.new().news }
 
   require saved.is_valid()
 
@@ -136,9 +148,20 @@ pub fn State.correction_count(self) -> Size { @corrections.size() }
 // Returns the chart of each correction after the first `count`, to all charts. It's none if they
 // aren't all remembered, or if there are too many to be of use.
 pub fn State.corrected_since(self, count: Size, at_most: Size = max_news) -> List<Name>? {
+  claim if result is some(charts) {
+    every chart_name: Name {
+      if @may_have_corrected(chart_name, count) { charts.has(chart_name) }
+    }
+  }
+
   if @correction_count() - count > at_most { return none }
   var charts = List<Name>()
-  for at in count..@correction_count() { charts.push(try @news.get(at)) }
+  for at in count..@correction_count() {
+    invariant every before in count..at { @news.row(before) is some(name) and charts.has(name) }
+
+    charts.push(try @news.get(at))
+  }
+
   charts
 }
 
@@ -224,7 +247,7 @@ fn State.walk_between(self, chart_name: Name, first: Int, last: Int) -> List<Cor
 // Repeating a correction succeeds and does nothing, so an office that got no reply can try again.
 pub fn State.publish(edit self, chart_name: Name, number: Int, change: Change) {
   spec was = (old self).log(chart_name)
-  claim if (old self).is_valid() { @is_valid() }
+  claim if (old self).is_valid() { @is_valid() and @has_news_since(old self) }
   claim if fails { identical(self, old self) }
 
   // Every correction that's next and fits is accepted, and so is a repeat. Nothing else is.
@@ -267,6 +290,7 @@ pub fn State.publish(edit self, chart_name: Name, number: Int, change: Change) {
 
   proof if earlier.is_valid() { stays_valid(earlier, self, chart_name, correction) }
   @book_seal(chart_name, number)
+  proof if earlier.is_valid() { reports_it(earlier, self, chart_name) }
 }
 
 fn State.check_fits(self, chart_name: Name, change: Change) {

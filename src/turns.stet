@@ -47,6 +47,11 @@ pub fn Budget.new(turn: Line?) -> Budget { Budget { corrections: max_short_fold,
 
 // A turn covers one fold. A recheck always needs one, since a correction can call for thousands.
 pub fn Budget.spend(edit self, job: Job, corrections: Size) {
+  // It asks only for a turn that would do, and that it doesn't have.
+  claim if fails Postponed { line: needed } {
+    needed == Line { job, is_long: corrections > max_short_fold } and needed != old @turn
+  }
+
   line = Line { job, is_long: corrections > max_short_fold }
   if corrections == 0 { return }
   if @turn == line {

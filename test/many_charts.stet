@@ -77,15 +77,17 @@ fn time_situation(situation: Situation, prefix: Str, size: Size) -> Duration {
     :other => "{prefix}other"
   })
 
-  (settings, all): (List<Text>, List<Text>) = match situation.hold {
-    :nowhere => ([], charts)
-    :first => (capped, ["long"] + charts)
-    :last => (capped, charts + ["long"])
+  all = match situation.hold {
+    :nowhere => copy charts
+    :first => ["long"] + charts
+    :last => charts + ["long"]
   }
 
-  route = fleet.route(if situation.has_route { all[..] } else { [] })
+  var requests = subscriptions(charts)
+  if situation.has_route { requests.insert(0, fleet.route(all)) }
+  if situation.hold is not :nowhere { requests = capped + requests }
   ships = List.filled_by(30, _ => {
-    var ship = fleet.ship(settings + [route] + subscriptions(charts))
+    var ship = fleet.ship(requests)
     if situation.hold is not :nowhere {
       ship.connection.send("SUBSCRIBE long 0\n")
       broker.expect_line(edit ship.connection, "OK long 1000")

@@ -31,3 +31,8 @@ spec fn Delivery.is_next_after(
       })
     and if limit is some(count) { @counts_down(state, from, count, later_form) } else { true }
 }
+
+proof fn paid_fold_may_go(feed: Feed, state: State, chart_name: Name) {
+  require feed.is_in_step(state), feed.paid_for(chart_name) is not none
+  claim feed.may_send(state, chart_name)
+}

@@ -447,6 +447,37 @@ proof fn delivers_originals(
   }
 }
 
+// ## Each feature by itself
+
+spec fn has_numbers_in_order(effects: Effects, queue: [Correction], first_number: Int) -> Bool {
+  every name: Name {
+    match effects.get(name) {
+      some(effect) => effect.numbers == numbers_for(queue, first_number, name)
+      none => numbers_for(queue, first_number, name).size == 0
+    }
+  }
+}
+
+proof fn sends_net_updates(
+  all: [Update],
+  changes: [Update],
+  queue: [Correction],
+  effects: Effects,
+  first_number: Int,
+) {
+  require summarizes(effects, queue), has_numbers_in_order(effects, queue, first_number)
+  require every update in changes { carries_effect(update, effects) }
+  require every at, update in all {
+    if at < changes.size { update == changes[at] } else { update.change is none }
+  }
+
+  claim every start: Chart {
+    if is_history(start, queue) {
+      every update in all { is_net_update(update, queue, first_number, start) }
+    }
+  }
+}
+
 // ## The order
 
 spec fn has_exact_places(effects: Effects, queue: [Correction]) -> Bool {

@@ -55,9 +55,25 @@ proof fn stays_valid(earlier: State, later: State, chart_name: Name, correction:
   }
 }
 
-// Only the seal book has changed, and it still agrees with each log.
+proof fn reports_it(earlier: State, later: State, chart_name: Name) {
+  spec count = earlier.correction_count()
+
+  require later.correction_count() == count + 1, later.news.row(count) == chart_name
+  require every at in 0..count {
+    later.news.row(at) is none or later.news.row(at) == earlier.news.row(at)
+  }
+
+  require every other: Name {
+    other == chart_name or later.log(other) == earlier.log(other)
+  }
+
+  claim later.has_news_since(earlier)
+}
+
+// Only what's unsaved has changed, and the seal book still agrees with each log.
 proof fn keeps_its_logs(earlier: State, later: State) {
-  require earlier.is_valid(), identical(later, State { ..earlier, seals: later.seals })
+  require earlier.is_valid(),
+    identical(later, State { ..earlier, seals: later.seals, news: later.news })
   require every chart_name: Name { later.seals.agrees_with(chart_name, earlier.log(chart_name)) }
   claim later.has_logs_of(earlier), later.is_valid()
 }
