@@ -4,7 +4,8 @@
 - **May a ship's own waiting request hold up the chart that it needs next?** Replies come in order,
   and one that takes a long fold may have to wait its turn. Sooner charts are sent meanwhile, unless
   a request behind it could hold them back, as an `ALLOW` could, or is their own `SUBSCRIBE`. In those
-  cases rule 18 gives way to rules 5 and 12, and to the order of replies.
+  cases rule 18 gives way to rules 5 and 12, and to the order of replies. A held chart that has to be
+  folded again also waits for such requests, or a busy office could keep them from being answered.
 
 ## Rules that must always hold
 1. My chart ends up exactly as if I had applied every original correction.
