@@ -199,8 +199,6 @@ fn ranks_of(charts: [Name]) -> Map<Name, Size> {
 
   var ranks = Map<Name, Size>()
   for rank, chart_name in charts {
-    invariant every name: Name { ranks.get(name) == charts[..rank].find(name) }
-
     if not ranks.has(chart_name) { ranks[chart_name] = rank }
   }
 

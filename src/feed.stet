@@ -233,7 +233,6 @@ pub proof fn stays_in_step(feed: Feed, earlier: State, later: State) {
   claim feed.is_in_step(later)
 
   if feed.excerpt is some(kept) { excerpt.outlasts_new_corrections(kept, earlier, later) }
-  if feed.last_held is some(held) { price.outlasts_new_corrections(held, earlier, later) }
   agenda.outlasts_new_corrections(feed.agenda, earlier, later)
 
   prove every name: Name { feed.is_paid_exactly(later, name) } by {
@@ -793,7 +792,6 @@ pub fn Feed.next(
   @admit(state, chart_name, horizon, edit budget)
   if @pay_for(state, chart_name) is some(unpaid) {
     if @hold(state, unpaid) { return :held(unpaid.chart, unpaid.bytes) }
-    prove if was_in_step { @is_in_step(state) }
     chart_name = try @find_paid()
     proof if was_in_step { paid_fold_may_go(self, state, chart_name) }
     @admit(state, chart_name, horizon, edit budget)

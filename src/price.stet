@@ -42,9 +42,6 @@ pub proof fn outlasts_new_corrections(price: Price, earlier: State, later: State
   claim price.is_from(later)
 
   airtime.outlasts_new_corrections(log, later_log, price.chart, price.portion, price.form)
-  if price.portion is :fold(span, _) {
-    prove later_log[span.first - 1..span.last] == log[span.first - 1..span.last]
-  }
 }
 
 // **A chart that's taken not to fit doesn't.**

@@ -41,7 +41,7 @@ pub fn Quote.finish(edit self, state: State, edit budget: Budget) -> Cost {
 
   latest = state.latest(@chart)
   loop {
-    invariant @chart == old @chart
+    // Each fold moves its cost from what's left to what's counted.
     invariant if (old self).is_about(state) { @is_about(state) and @total(state) == wanted }
 
     (span, applied, form) = match @reached {

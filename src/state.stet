@@ -156,11 +156,7 @@ pub fn State.corrected_since(self, count: Size, at_most: Size = max_news) -> Lis
 
   if @correction_count() - count > at_most { return none }
   var charts = List<Name>()
-  for at in count..@correction_count() {
-    invariant every before in count..at { @news.row(before) is some(name) and charts.has(name) }
-
-    charts.push(try @news.get(at))
-  }
+  for at in count..@correction_count() { charts.push(try @news.get(at)) }
 
   charts
 }

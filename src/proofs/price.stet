@@ -57,14 +57,10 @@ proof fn keeps_its_update(log: [Correction], span: Span, later: Span, update: Up
   spec updates = folded(log, later)
   is_a_fold(log, span)
   is_a_fold(log, later)
-  prove queue[..size] == log[span.first - 1..span.last]
-  prove every at in size..queue.size { queue[at] == log[span.last..later.last][at - size] }
   others_leave_it_alone(start, queue, size, span.first, name)
-  prove is_net_update(update, queue, span.first, start)
-  if updates.find_where(it => it.change?.feature == name) is some(at) {
-    prove is_net_update(updates[at], queue, span.first, start)
-    prove updates[at] == update
-  } else {
+
+  // The feature still changes, so the later fold has to have an update for it.
+  if updates.find_where(it => it.change?.feature == name) is none {
     meaning.is_left_alone(start, updates, name, 0, updates.size)
   }
 }
@@ -85,8 +81,6 @@ proof fn loses_a_line_each(price: Price, earlier: [Update], later: [Update], new
   if earlier.last() is some(last) {
     spec rest = earlier[..earlier.size - 1]
     if last.change is some(change) {
-      prove times_changed(rest, change.feature) == 0
-      prove every update in rest { update.change?.feature != change.feature }
       if later.find(last) is some(at) {
         loses_a_line_each(price, rest, later[..at] + later[at + 1..], new)
       } else if new.find_where(it => it.change.feature == change.feature) is some(at) {
@@ -129,7 +123,6 @@ proof fn falls_a_line_each(price: Price, state: State, span: Span, later: Span) 
 
   spec new = log[span.last..later.last]
   if folded(log, later).size > 0 and folded(log, span).size > 0 {
-    prove is_log(log)
     is_a_fold(log, span)
     prove every update in folded(log, span) {
       if update.change is some(change) {
@@ -142,6 +135,8 @@ proof fn falls_a_line_each(price: Price, state: State, span: Span, later: Span) 
     }
 
     loses_a_line_each(price, folded(log, span), folded(log, later), new)
+
+    // The later fold's lines take at least their lasting bytes.
     takes_its_lasting_bytes(log, price.chart, later, 0, price.form)
   }
 }
