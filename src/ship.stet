@@ -130,7 +130,8 @@ fn read_arrived_line(edit connection: listener.Connection, requests: Backlog) ->
   connection.read_line(max_line_size)
 }
 
-// Returns the line in which the feed needs a turn before it can go on.
+// Returns the line in which the feed needs a turn before it can go on. Neither the turn nor the
+// state is held during the write.
 fn send_ready(
   edit connection: listener.Connection,
   edit ship_feed: Feed,
@@ -149,33 +150,19 @@ fn send_ready(
 
   start = Clock.monotonic()
   (lines, needed) =
-    ready_lines(edit ship_feed, ship_alarm, heard_until, horizon, Budget(turn?.line))
+    drain(edit ship_feed, database.state(), heard_until, horizon, Budget(turn?.line))
 
-  if turn?.line.job is some(:recheck(_))
-      and lines.is_empty()
-      and not ship_feed.has_news(database.state()) {
+  // This comes before the alarm is set again, or the chart's next correction would end the rest.
+  if turn?.line.job is some(:recheck(_)) and lines.is_empty() {
     rest = (Clock.monotonic() - start) * rest_per_recheck
     _ = connection.wait_for_more_input_or(ship_alarm.key, rest, () => ship_alarm.has_rung())
   }
 
   _ = take turn
+  ship_alarm.set(ship_feed.take_awaited(database.state()), ship_feed.horizon())
   ship_feed.mark_written(Clock.monotonic())  // If the write blocks, that's the ship's delay.
   connection.send(lines)
   needed
-}
-
-// The state is let go of here, and not held while the ship is waited for.
-fn ready_lines(
-  edit ship_feed: Feed,
-  ship_alarm: Alarm,
-  heard_until: MonotonicTime,
-  horizon: Int,
-  take budget: Budget,
-) -> (Text, Line?) {
-  state = database.state()
-  ready = drain(edit ship_feed, state, heard_until, horizon, budget)
-  ship_alarm.set(ship_feed.take_awaited(state), ship_feed.horizon())
-  ready
 }
 
 fn drain(
