@@ -97,6 +97,8 @@
   `ERR down`, and ships are still served. Memory is full at 70% of its limit, less up to 40 MB that's
   kept for one fold. Slow ships share what's left, at up to 1 MB each. If they use it up, the next
   ship that needs a fold is disconnected, and has to resume when some have finished.
+- After a crash, a data file that's cut short is taken for an unfinished write, and the broker starts
+  with what's left. After a clean stop it's refused.
 - Seals take about 5 bytes of memory for each correction, and about 160 more for each chart of over
   eight. So a broker that was full before there were seals may stop at the start with "memory is
   full", until its limit is raised.

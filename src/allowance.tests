@@ -4,12 +4,14 @@ import sim
 import tasks
 import ./alarm { Awaited }
 import ./driver
+import ./excerpt { max_excerpt_size }
 import ./feed { Feed, FoldLimit, Pace, Window }
 import ./model { ShipChart }
 import ./protocol
 import ./quote { Cost }
 import ./seal { Seal }
 import ./state { State }
+import ./turns { Budget, Line, Postponed }
 import ./update { Bookmark }
 
 const chart_names: List<Name> = ["dover", "calais", "ostend"]
@@ -262,6 +264,36 @@ test "a chart that's far from fitting is left alone, and goes with the correctio
   }
 
   expect ledger.bytes_sent > 0 and 1 <= looks <= 12
+}
+
+test "a paid fold goes on with each turn, however often the held chart ahead of it is corrected" {
+  var ledger = Ledger(1)
+  ledger.feed.ask_for_folds(10_000)
+  for i in 0..900 { ledger.publish("dover", "ADD f{i} 0 0 - buoy") }
+  ledger.feed.allow(Cap.of(ledger.quote("dover", :complete(0), none).bytes + 10))
+  ledger.feed.set_route(["calais", "dover"])
+  expect driver.next(edit ledger.feed, ledger.state) is some(:update(_))
+  ledger.publish("calais", "ADD b 0 0 - buoy")
+  for _ in 0..300 { ledger.publish("calais", "MOVE b 1 1") }
+  ledger.feed.mark_written(Clock.monotonic())
+  ledger.feed.acknowledge(1)
+  expect driver.next(edit ledger.feed, ledger.state) is some(:held("calais", _))
+
+  // That takes it past the end of its first excerpt.
+  for _ in 0..max_excerpt_size {
+    ledger.publish("calais", "MOVE b 1 1")
+    var budget = Budget(Line { job: :sending, is_long: true })
+    expect ledger.feed.next(ledger.state, Clock.monotonic(), 2, edit budget) is some(:update(_))
+    ledger.feed.mark_written(Clock.monotonic())
+    ledger.feed.acknowledge(1)
+  }
+
+  // If a request holds the paid fold back, the held chart's turns don't come before the request's.
+  ledger.publish("calais", "MOVE b 1 1")
+  var budget = Budget(none)
+  expect ledger.feed.next(ledger.state, Clock.monotonic(), 1, edit budget) fails Postponed {
+    line: some(Line { job: :recheck(true), is_long: true }),
+  }
 }
 
 test "whatever a ship allows and asks for, it's sent and told just what the model says" {

@@ -789,12 +789,16 @@ pub fn Feed.next(
   if is_late { @is_slow = true }
   prove if was_in_step { @is_in_step(state) and @is_waiting_for(state, chart_name) }
   if not @has_room() { return none }
-  @admit(state, chart_name, horizon, edit budget)
+  work = @work_for(state, chart_name)
+  @admit(state, chart_name, horizon, work, edit budget)
   if @pay_for(state, chart_name) is some(unpaid) {
     if @hold(state, unpaid) { return :held(unpaid.chart, unpaid.bytes) }
     chart_name = try @find_paid()
     proof if was_in_step { paid_fold_may_go(self, state, chart_name) }
-    @admit(state, chart_name, horizon, edit budget)
+
+    // One turn covers both, or a busy office could have every turn go on the held chart.
+    more_work = if turns.is_long(work) { 0 } else { @work_for(state, chart_name) }
+    @admit(state, chart_name, horizon, more_work, edit budget)
   }
 
   prove if was_in_step { @may_send(state, chart_name) }
@@ -832,21 +836,21 @@ fn Feed.find_paid(self) -> Name? {
   @paid_charts().first()
 }
 
-fn Feed.admit(self, state: State, chart_name: Name, horizon: Int, edit budget: Budget) {
+fn Feed.admit(self, state: State, chart_name: Name, horizon: Int, work: Size, edit budget: Budget) {
   claim (fails Postponed { line: none }) == (@rank(chart_name) >= horizon)
 
   if @rank(chart_name) >= horizon { fail Postponed { line: none } }
-  budget.spend(@job_for(state, chart_name), @work_for(state, chart_name))
+  budget.spend(@job_for(state, chart_name, horizon), work)
 }
 
-// A ship that has a paid fold to finish isn't kept waiting among those that are only held.
-fn Feed.job_for(self, state: State, chart_name: Name) -> Job {
+// A ship that can go on with a paid fold isn't kept waiting among those that are only held.
+fn Feed.job_for(self, state: State, chart_name: Name, horizon: Int) -> Job {
   if @allowance is some(account)
       and account.has_named(chart_name)
-      and not account.has_paid_for_any()
       and @last_held is some(held)
       and @growth(state, chart_name) is some(growth)
-      and growth > 0 {
+      and growth > 0
+      and not (@find_paid() is some(paid) and @rank(paid) < horizon) {
     return :recheck(held.is_near(account.left, growth))
   }
 

@@ -11,9 +11,11 @@ const max_short_fold = 250
 // The fold was canceled, as by a shutdown, or it ran out of memory.
 pub data FoldStopped {}
 
+pub fn is_long(corrections: Size) -> Bool { corrections > max_short_fold }
+
 // The caller has to have paid for it from a Budget.
 pub fn run_fold<R: Copy + Owned>(span: Span, work: concurrent fn() -> R) -> R {
-  if span.size() <= max_short_fold { return work() }
+  if not is_long(span.size()) { return work() }
 
   // A long fold takes 30 MB. So only one runs at a time, on a heap that's freed when it ends.
   // It yields, since any caller can ask for one, and the others mustn't have to wait for it.
@@ -49,10 +51,10 @@ pub fn Budget.new(turn: Line?) -> Budget { Budget { corrections: max_short_fold,
 pub fn Budget.spend(edit self, job: Job, corrections: Size) {
   // It asks only for a turn that would do, and that it doesn't have.
   claim if fails Postponed { line: needed } {
-    needed == Line { job, is_long: corrections > max_short_fold } and needed != old @turn
+    needed == Line { job, is_long: is_long(corrections) } and needed != old @turn
   }
 
-  line = Line { job, is_long: corrections > max_short_fold }
+  line = Line { job, is_long: is_long(corrections) }
   if corrections == 0 { return }
   if @turn == line {
     @turn = none

@@ -115,7 +115,7 @@ fn check_office() {
   for at, situation in situations {
     expect_as_quick(
       "{situation}",
-      attempt => time_office(situation, 0, "free{at}-{attempt}"),
+      attempt => time_office(Situation { ..situation, size: 200 }, 0, "free{at}-{attempt}"),
       attempt => time_office(situation, 200, "held{at}-{attempt}"),
     )
   }

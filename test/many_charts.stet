@@ -49,8 +49,11 @@ fn time_fetching(charts: [Text], route: [Text]) -> Duration {
 
 fn check_fetching() {
   charts = names("c", chart_count)
-  var office = fleet.office()
-  for name in charts { office.publish(name, 1, buoys(200)) }
+  _ = tasks.map(charts, max_tasks: 20, name => {
+    var office = fleet.office()
+    office.publish(name, 1, buoys(200))
+  })
+
   expect_as_quick(
     "fetching by a route",
     _ => time_fetching(charts, []),

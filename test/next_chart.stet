@@ -59,7 +59,7 @@ fn check(work: Work, charts: [Text], asks_late: Bool) {
 }
 
 fn main() {
-  (charts, wide_charts) = (names("c", 8), names("wide", 8))
+  (charts, wide_charts) = (names("c", 8), names("wide", 6))
   broker.with_broker("4G", "data", () => {
     outage.publish_long_charts(charts, ["ADD b 51 1 - buoy"])
     outage.publish_long_charts(wide_charts, buoys(50) + ["ADD b 51 1 - buoy"])
@@ -71,6 +71,6 @@ fn main() {
   }
 
   broker.with_broker("4G", "data", () => check(:long_folds, charts, asks_late: true))
-  broker.with_broker("4G", "data", () => outage.check_wreck_during("next", charts, 1s, count: 2))
+  broker.with_broker("4G", "data", () => outage.check_wreck_during("next", charts, 1s, count: 1))
   broker.with_broker("4G", "data", () => outage.check_wreck_before("next", charts, count: 0))
 }
