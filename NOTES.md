@@ -51,7 +51,7 @@
 - A chart needn't be created. A ship may subscribe to one with no corrections yet, and is told that
   its latest number is 0.
 - A ship may have 1,000 subscriptions, and as many charts on its route. Both last only as long as
-  the connection.
+  the connection, and together take up to 0.7 MB of the broker's memory.
 - The route is strict. A chart that's corrected as fast as the ship can take it holds up all those
   after it, for as long as that lasts.
 - A `SUBSCRIBE` gets the first of these refusals that applies: `ERR bad`, as for a malformed seal or
