@@ -63,6 +63,8 @@ pub fn Backlog.answer_in_turn(
   state: Frozen<State>,
   take turn: Place,
 ) -> Text {
+  claim if (old ship_feed).is_in_step(state) { ship_feed.is_in_step(state) }
+
   @budget = Budget(turn.line)
   @answer(edit ship_feed, state)
 }

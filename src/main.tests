@@ -1567,6 +1567,22 @@ test "a ship that has finished sending still gets its long folds" {
   })
 }
 
+test "a ship whose write is blocked doesn't keep its turn from the others" {
+  with_long_chart(1_000, () => {
+    changes = List.filled_by(400, i => "ADD b{i} 51 1 - {"d".repeat(200)}")
+    for start in 0..changes.size by 20 {
+      publish("big", start + 1, changes[start..start + 20].map(change => change[..]))
+    }
+
+    // That fold is more than a socket holds, and this ship never reads.
+    socket = net.connect("127.0.0.1", 8090)
+    expect Net.write(socket, "SHIP\nFOLD 10000\nSUBSCRIBE big 0\n") is :sent
+    wait(1s)
+    expect send("ship", "FOLD 10000\nSUBSCRIBE long 0") == ["OK", "OK long 260"] + long_fold("long")
+    Net.close(socket)
+  })
+}
+
 test "ships that need turns at the same time all get them, even if others leave the line" {
   with_long_chart(32, () => {
     requests = "SHIP\nFOLD 10000\nQUOTE long 0\nSUBSCRIBE long 0"

@@ -130,8 +130,7 @@ fn read_arrived_line(edit connection: listener.Connection, requests: Backlog) ->
   connection.read_line(max_line_size)
 }
 
-// Returns the line in which the feed needs a turn before it can go on. Neither the turn nor the
-// state is held during the write.
+// Returns the line in which the feed needs a turn before it can go on.
 fn send_ready(
   edit connection: listener.Connection,
   edit ship_feed: Feed,
@@ -148,9 +147,24 @@ fn send_ready(
       and bytes == lines
   }
 
-  start = Clock.monotonic()
   (lines, needed) =
-    drain(edit ship_feed, database.state(), heard_until, horizon, Budget(turn?.line))
+    ready_lines(edit connection, edit ship_feed, ship_alarm, heard_until, horizon, turn)
+  ship_feed.mark_written(Clock.monotonic())  // If the write blocks, that's the ship's delay.
+  connection.send(lines)
+  needed
+}
+
+// The state and the turn are let go of here, and not held while the ship is waited for.
+fn ready_lines(
+  edit connection: listener.Connection,
+  edit ship_feed: Feed,
+  ship_alarm: Alarm,
+  heard_until: MonotonicTime,
+  horizon: Int,
+  take turn: Place?,
+) -> (Text, Line?) {
+  (state, start) = (database.state(), Clock.monotonic())
+  (lines, needed) = drain(edit ship_feed, state, heard_until, horizon, Budget(turn?.line))
 
   // This comes before the alarm is set again, or the chart's next correction would end the rest.
   if turn?.line.job is some(:recheck(_)) and lines.is_empty() {
@@ -158,11 +172,8 @@ fn send_ready(
     _ = connection.wait_for_more_input_or(ship_alarm.key, rest, () => ship_alarm.has_rung())
   }
 
-  _ = take turn
-  ship_alarm.set(ship_feed.take_awaited(database.state()), ship_feed.horizon())
-  ship_feed.mark_written(Clock.monotonic())  // If the write blocks, that's the ship's delay.
-  connection.send(lines)
-  needed
+  ship_alarm.set(ship_feed.take_awaited(state), ship_feed.horizon())
+  (lines, needed)
 }
 
 fn drain(
