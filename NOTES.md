@@ -1,51 +1,50 @@
 # Notes
 
-## Open questions about the spec
-- **May a ship's own waiting request hold up the chart that it needs next?** Replies come in order,
-  and one that takes a long fold may have to wait its turn. Sooner charts are sent meanwhile, unless
-  a request behind it could hold them back, as an `ALLOW` could, or is their own `SUBSCRIBE`. In those
-  cases rule 18 gives way to rules 5 and 12, and to the order of replies. A held chart that has to be
-  folded again also waits for such requests, or a busy office could keep them from being answered.
-
 ## Rules that must always hold
 1. My chart ends up exactly as if I had applied every original correction.
 2. I never get a correction before a feature that it depends on, and no feature is removed while
    another on my chart still refers to it.
 3. Every correction number is accounted for to me exactly once, as delivered, folded in or canceled
    out, even if my link drops.
-4. While I keep up and don't ask for folds, I get every correction, unchanged and in order.
-5. When I fall behind, what I'm sent is never more updates than the corrections it stands for, and
-   the chart that I need next comes first. The only exception is that while that chart is held, the
-   folds that I've already paid for are finished.
-6. A correction that the office was told is published is never lost, changed or published twice.
+4. While I keep up and don't ask for folds, I get every correction, unchanged and in order. When I
+   fall behind, what I'm sent is never more updates than the corrections it stands for.
+5. The chart that I need next comes first, and never waits for my later charts to be folded. There
+   are three exceptions:
+   - An update that's already on its way is sent.
+   - While that chart is held, the folds that I've already paid for are finished.
+   - Replies keep their order, so that chart may wait for an earlier request of my own.
+6. A correction that the office was told is published is never lost, changed or published twice, and
+   starting the broker alters no correction or feature.
 7. Only the office can publish.
 8. A bookmark that I've saved, sealed or not, means the same after a new release of the broker.
 9. If I resume from a sealed bookmark, and the corrections behind it aren't the ones that the broker
    now has, I'm refused and sent nothing for that chart, but for the chance that README.md states.
-10. If they are the same, I'm never told `ERR diverged`.
-11. If I ask for folds, don't change `FOLD` or `SHORT`, and nothing is published meanwhile, a chart
+   If they are the same, I'm never told `ERR diverged`.
+10. If I ask for folds, don't change `FOLD` or `SHORT`, and nothing is published meanwhile, a chart
     takes exactly the updates and bytes that I was quoted.
-12. I'm never sent more bytes of updates than I allowed.
-13. A fold begun under my allowance is never left unfinished for lack of it, unless I change that
-    allowance.
-14. Starting the broker alters no correction or feature.
-15. From a short line and the bookmark that I have for its chart, I can work out exactly the update
+11. I'm never sent more bytes of updates than I allowed, and a fold begun under my allowance is never
+    left unfinished for lack of it, unless I change that allowance.
+12. From a short line and the bookmark that I have for its chart, I can work out exactly the update
     and the bookmark that the full line would have given me, provided that my bookmark has its seal.
-16. If I never send `SHORT ON`, I get only full lines, and short ones cost me no time.
-17. If a chart of mine is held, I've had a `HELD` for it since I subscribed, since its last update,
+13. If a chart of mine is held, I've had a `HELD` for it since I subscribed, since its last update,
     and since my last `ALLOW`.
-18. The chart that I need next never waits for my later charts to be folded, apart from an update
-    that's already on its way.
-19. Held ships, and charts with nothing to send, don't hold up the office or another ship.
+14. Held ships, and charts with nothing to send, don't hold up the office or another ship.
 
 ## Other rules
+
+### Corrections
 - A name has 1 to 32 ASCII letters, digits, dots, dashes and underscores, and doesn't begin with a
-  dash. Case matters. A removed feature's name may be used again.
-- A description has no control characters. Runs of spaces in it become one, and degrees lose their
-  trailing zeros.
-- Latitudes run from -90 to 90, and longitudes from -180 to 180.
+  dash. Case matters.
+- A description has no control characters. Runs of spaces in it become one.
+- Latitudes run from -90 to 90, and longitudes from -180 to 180. They lose their trailing zeros.
 - References are given when a feature is added, and `ALTER` leaves them alone. To change them the
-  office removes the feature and adds it again, which a slow ship gets as one update.
+  office removes the feature and adds it again.
+- A removed feature's name may be used again, and a slow ship then gets one change for the two.
+  Partway through that fold, a feature that referred to the old one may refer to the new one.
+- A correction that changes nothing, such as a move to the same position, is accepted. It may cancel
+  out by itself.
+
+### Subscriptions
 - Anyone who can reach the broker may subscribe, since it's for a trusted network. So strangers can
   take all the places for ships, or keep ships waiting for their folds of over 250 corrections.
 - A chart needn't be created. A ship may subscribe to one with no corrections yet, and is told that
@@ -58,50 +57,51 @@
   a seal on 0, `ERR subscribed`, `ERR many`, `ERR bookmark` if its last number is beyond the log,
   `ERR diverged`, and `ERR bookmark` if there's no such fold or it hasn't that many updates. A
   `QUOTE` gets the same, but never `ERR subscribed` or `ERR many`.
-- A quote is of the log as it stood when the broker began on it. Ships' quotes take turns, a fold at a
-  time.
-- A ship waits its turn for a fold of over 250 corrections, or for more than that in short ones at
-  once. It keeps its place while it's sent other things. An update is on its way once its turn has
-  come, so one fold of a later chart may still be finished ahead of a new correction.
-- A `QUOTE`, a `SUBSCRIBE` from partway through a fold, and a `SHORT` partway through a paid one each
-  take a fold. While one waits, later requests wait too, apart from `ACK`. The ship is still sent the
-  charts that are sooner on its route than any that those requests are about, or that a `ROUTE` among
-  them would move. It's sent nothing if there's an `ALLOW` among them. Only 128 KB of them are read.
+
+### Slow ships and folds
 - A ship is slow from when an update has gone unacknowledged for `--slow-after` since it was
   written, until it has caught up. The length of its queue doesn't count, nor do the broker's own
   delays. It's timed while it asks for folds too, and it hasn't caught up while a chart is held.
 - A ship starts each connection as a fast one, so it may get one window of corrections unfolded,
   unless it sends `FOLD` first. One that resumes partway through a fold gets the rest of that fold,
   however fast it is.
-- A fold that's partly sent is finished as it stands, and newer corrections go into the next one.
-- One fold covers at most 10,000 corrections, and a longer queue is sent as several.
+- One fold covers at most 10,000 corrections, and a longer queue is sent as several. A fold that's
+  partly sent is finished as it stands, and newer corrections go into the next one.
+- A ship waits its turn for a fold of over 250 corrections, or for more than that in short ones at
+  once. It keeps its place while it's sent other things. An update is on its way once its turn has
+  come, so one fold of a later chart may still be finished ahead of a new correction.
+- A `QUOTE`, a `SUBSCRIBE` from partway through a fold, and a `SHORT` partway through a paid one each
+  take a fold. While one waits, later requests wait too, apart from `ACK`, and only 128 KB of them
+  are read. The ship is still sent the charts that are sooner on its route than any that those
+  requests are about, or that a `ROUTE` among them would move. It's sent nothing if there's an
+  `ALLOW` among them, and a held chart that has to be folded again waits until they're answered.
+- A quote is of the log as it stood when the broker began on it. Ships' quotes take turns, a fold at a
+  time.
+
+### Held charts
 - A fold that's held hasn't been begun, so it takes in newer corrections, and follows a new `FOLD`.
   The size in its `HELD` line may then be out of date, and `QUOTE` or a new `ALLOW` gives another.
 - A held chart is folded again only when enough corrections have come that it could fit. Those folds
   take turns, nearly fitting charts apart from the others, and pause after each that doesn't fit. So
-  if 1,000 ships are within a few lines of fitting a long chart, one that does fit may wait half a
-  minute.
-- A new `ALLOW` has a held chart named again, even if it's for the same number of bytes. A `FOLD` or
-  a `SHORT` doesn't, though it changes the chart's size.
-- Off the route, a held chart's turn lasts until it goes. Not even a chart that had nothing waiting
-  when it was held may pass it.
-- A `SHORT` pays again for the rest of each paid fold, in the order of the route, and before any
-  held chart is looked at. `SHORT ON` gives back the difference, and `SHORT OFF` takes it from
-  what's left. A fold that it can't pay for stays short until it ends, or until the ship sends a new
-  `ALLOW`, unsubscribes from it, or sends another `SHORT OFF` that can pay.
-- If the office removes a feature and uses its name again, a slow ship gets one change for the two.
-  Partway through that fold, a feature that referred to the old one may refer to the new one.
-- A correction that changes nothing, such as a move to the same position, is accepted. It may cancel
-  out by itself.
+  if 1,000 ships are within a few lines of fitting a long chart, one that does fit has to wait. That
+  was measured at 42 s.
+- Off the route, not even a chart that had nothing waiting when another was held may pass it.
+- A `SHORT` pays again for the rest of each paid fold in the order of the route, and before any held
+  chart is looked at. A fold that had to stay short goes back to full lines if a later `SHORT OFF`
+  can pay for it.
+
+### Memory
 - Corrections are kept forever, in memory as well as on disk. When either is full, the office gets
   `ERR down`, and ships are still served. Memory is full at 70% of its limit, less up to 40 MB that's
   kept for one fold. Slow ships share what's left, at up to 1 MB each. If they use it up, the next
   ship that needs a fold is disconnected, and has to resume when some have finished.
 - After a crash, a data file that's cut short is taken for an unfinished write, and the broker starts
   with what's left. After a clean stop it's refused.
-- Seals take about 5 bytes of memory for each correction, and about 160 more for each chart of over
-  eight. So a broker that was full before there were seals may stop at the start with "memory is
-  full", until its limit is raised.
+- Seals take about 160 bytes of memory for each chart of over eight corrections, as well as what they
+  take for each correction. So a broker that was full before there were seals may stop at the start
+  with "memory is full", until its limit is raised.
+
+### Connections
 - The connection closes after `ERR unknown` (not a command, or not one for this caller), `ERR denied`
   (a wrong token), `ERR later` (too many wrong tokens), `ERR down` (the correction may or may not
   have been saved), `ERR full` (too many connections) and `ERR long` (a line over 1 KB, or over

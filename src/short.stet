@@ -26,7 +26,7 @@ spec fn whole_bookmark(place: [u8], saved: [u8]) -> [u8] {
   saved.cut('/').0 + place + "~" + (saved.cut('~').1 else [])
 }
 
-// **Rule 15.** Take an update that comes after the ship's bookmark and is sealed, as `Feed.next`
+// **Rule 12.** Take an update that comes after the ship's bookmark and is sealed, as `Feed.next`
 // claims of each one. The ship works out exactly its full line, if it saved that bookmark with a
 // seal that the broker accepts. Between folds, it doesn't matter what it saved.
 pub proof fn gives_the_full_line(
