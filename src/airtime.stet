@@ -1,10 +1,9 @@
 // What a chart's updates take on a ship's link. The claims about quotes and allowances are stated
 // in these terms, which go by the very lines that a ship would be sent.
 import ./chart { Correction, Name }
-import ./feed { Delivery }
 import ./fold { fold }
 import ./progress { behind, is_up_to_date }
-import ./protocol
+import ./protocol { Delivery }
 import ./seal { seal_of }
 import ./update { Bookmark, Form, Portion, Span, Update }
 

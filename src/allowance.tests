@@ -5,14 +5,14 @@ import tasks
 import ./alarm { Awaited }
 import ./driver
 import ./excerpt { max_excerpt_size }
-import ./feed { Feed, FoldLimit, Pace, Window }
+import ./feed { Feed, Pace, Window }
 import ./model { ShipChart }
 import ./protocol
 import ./quote { Cost }
 import ./seal { Seal }
 import ./state { State }
 import ./turns { Budget, Line, Postponed }
-import ./update { Bookmark }
+import ./update { Bookmark, FoldLimit }
 
 const chart_names: List<Name> = ["dover", "calais", "ostend"]
 

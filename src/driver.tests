@@ -1,6 +1,7 @@
 // Drives a feed as a ship's task would if it never had to wait for a turn.
 import ./agenda { max_subscriptions }
-import ./feed { Feed, Message }
+import ./feed { Feed }
+import ./protocol { Message }
 import ./rejection { Rejection }
 import ./state { State }
 import ./turns { Budget, FoldStopped, Postponed }

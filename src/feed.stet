@@ -10,92 +10,24 @@ import ./airtime {
 import ./alarm { Awaited }
 import ./allowance { Allowance, Cap, Payment }
 import ./chart { Name }
+import ./deliveries { bytes_of, has_true_seal, is_next_after }
 import ./excerpt { Excerpt }
 import ./price { Price }
 import ./progress {
   behind, is_diverged, is_next, is_next_in_fold, is_next_unchanged, is_up_to_date, is_within,
   keeps_a_ship_right, longest_fold, starts_fold,
 }
-import ./protocol
+import ./protocol { Delivery, Message }
 import ./quote { Quote }
 import ./rejection { Rejection }
 import ./seal { Seal, seal_of }
 import ./state { State }
 import ./turns { Budget, FoldStopped, Job, Postponed }
-import ./update { Bookmark, Form, Portion, Span, Update }
-
-// This bounds the time and memory that one fold takes. A longer queue is sent as several. Saved
-// bookmarks depend on it, as progress.stet says.
-const max_fold_size = 10_000
-
-// How many corrections a fold may cover.
-pub type FoldLimit = Int where 1 <= it <= max_fold_size
-
-// Returns the most memory that a fold of this state can take. The costliest was measured at 3.1 KB
-// for each correction.
-pub fn fold_memory(state: State) -> Int { min(state.correction_count(), max_fold_size) * 4_096 }
+import ./update { Bookmark, FoldLimit, Form, Portion, Span, max_fold_size }
 
 pub type Window = Int where 1 <= it <= 1_000
 
 pub data Pace { window: Window, slow_after: Duration }
-
-// An update, and the bookmark that the ship has reached once it has applied it, with its seal.
-pub data Delivery { chart: Name, bookmark: Bookmark, seal: Seal, update: Update, form: Form }
-
-fn Delivery.new(
-  state: State,
-  chart_name: Name,
-  bookmark: Bookmark,
-  take update: Update,
-  form: Form,
-) -> Delivery {
-  Delivery {
-    chart: chart_name,
-    bookmark,
-    seal: state.seal(chart_name, bookmark.last_number()),
-    update,
-    form,
-  }
-}
-
-// Returns a correction as it was published.
-pub fn unchanged(state: State, chart_name: Name, number: Size, form: Form) -> Delivery {
-  change = state.correction(chart_name, number).change
-  Delivery(state, chart_name, :complete(number), Update { numbers: [number], change }, form)
-}
-
-spec fn Delivery.is_sealed_by(self, state: State) -> Bool {
-  @seal == seal_of(behind(state.log(@chart), @bookmark))
-}
-
-// A quote from the ship's last bookmark is just this one line more than a quote from the new one.
-// Any folds after its own are in `later_form`.
-spec fn Delivery.counts_down(
-  self,
-  state: State,
-  from: Bookmark,
-  limit: Int,
-  later_form: Form,
-) -> Bool {
-  opaque
-  earlier = total_from(state.log(@chart), @chart, from, @form, limit, later_form)
-  later = total_from(state.log(@chart), @chart, @bookmark, @form, limit, later_form)
-  earlier.is_one_line_more_than(later, @bytes(state))
-}
-
-spec fn Delivery.bytes(self, state: State) -> Int {
-  airtime.line_bytes(state.log(@chart), @chart, @bookmark, @update, @form)
-}
-
-// What a ship is sent without asking.
-pub type Message = update(Delivery) | held(chart: Name, bytes: Size)
-
-spec fn Message.chart(self) -> Name {
-  match self {
-    :update(delivery) => delivery.chart
-    :held(chart_name, _) => chart_name
-  }
-}
 
 pub type Feed {
   pace: Pace,
@@ -637,7 +569,7 @@ pub fn Feed.next(
   }
 
   // **Sealed.** Its seal is that of the corrections behind its bookmark.
-  claim if was_in_step and succeeds and result is some(:update(sent)) { sent.is_sealed_by(state) }
+  claim if was_in_step and succeeds and result is some(:update(sent)) { has_true_seal(sent, state) }
 
   // **The form.** It's the one that the ship asked for, or else the one that its fold was paid in.
   claim if succeeds and result is some(:update(sent)) {
@@ -777,7 +709,7 @@ pub fn Feed.next(
       and result is some(:update(sent))
       and (old self).bookmark(sent.chart) is some(from) {
     (old self).total(state, sent.chart, from, limit)
-      .is_one_line_more_than(@total(state, sent.chart, sent.bookmark, limit), sent.bytes(state))
+      .is_one_line_more_than(@total(state, sent.chart, sent.bookmark, limit), bytes_of(sent, state))
   }
 
   is_late = @time_left(heard_until) is some(left) and left <= 0s
@@ -988,7 +920,7 @@ fn Feed.send_from(edit self, state: State, chosen: Name) -> Delivery {
   claim if succeeds and was_ready {
     @is_in_step(state)
       and (old self).bookmark(chosen) is some(from)
-      and result.is_next_after(state, from, @fold_limit(), @asked_form)
+      and is_next_after(result, state, from, @fold_limit(), @asked_form)
       and @allowance?.left == (old @allowance)?.left
   }
 
@@ -1002,7 +934,7 @@ fn Feed.send_from(edit self, state: State, chosen: Name) -> Delivery {
   if edit @allowance is some(account) {
     bytes = protocol.line_size(delivery)
     spec rest = unfinished_bytes(state.log(chosen), chosen, delivery.bookmark, delivery.form)
-    prove if was_ready { bytes == delivery.bytes(state) }
+    prove if was_ready { bytes == bytes_of(delivery, state) }
     prove if was_ready { account.paid_for(chosen)?.bytes == bytes + (rest else 0) }
 
     account.spend(delivery.chart, bytes)
@@ -1102,15 +1034,15 @@ fn Feed.next_for(edit self, state: State, chart_name: Name) -> Delivery {
       and @is_waiting_for(state, chart_name)
       and (from is :partway(_, _) or @form_of(chart_name) == @asked_form) {
     @has_excerpt_from(state)
-      and result.is_next_after(state, from, @fold_limit(), @asked_form)
+      and is_next_after(result, state, from, @fold_limit(), @asked_form)
       and next_bytes(log, result.chart, from, @fold_limit(), result.form)
-        == result.bytes(state)
+        == bytes_of(result, state)
           + (unfinished_bytes(log, result.chart, result.bookmark, result.form) else 0)
   }
 
   form = @form_of(chart_name)
   delivery = match @next_portion(state, chart_name) {
-    :correction(number) => unchanged(state, chart_name, number, form)
+    :correction(number) => deliveries.unchanged(state, chart_name, number, form)
     :fold(span, applied) => @next_in_fold(state, chart_name, span, applied, form)
   }
 
@@ -1149,11 +1081,12 @@ fn Feed.next_in_fold(
       and span.last <= log.size
       and span.last - span.first < max_fold_size {
     @has_excerpt_from(state)
-      and result.is_sealed_by(state)
+      and has_true_seal(result, state)
       and is_next_in_fold(log, span, applied, result.update, result.bookmark)
       and folded(log, span).size == progress.folding_of(log, span).size()
       and fold_bytes(log, chart_name, span, applied, form)
-        == result.bytes(state) + (unfinished_bytes(log, chart_name, result.bookmark, form) else 0)
+        == bytes_of(result, state)
+          + (unfinished_bytes(log, chart_name, result.bookmark, form) else 0)
   }
 
   current = match @excerpt.take() {
@@ -1168,5 +1101,5 @@ fn Feed.next_in_fold(
   }
 
   if bookmark is :partway(_, _) { @excerpt = current }
-  Delivery(state, chart_name, bookmark, update, form)
+  deliveries.sealed(state, chart_name, bookmark, update, form)
 }

@@ -5,10 +5,10 @@ import server/listener
 import server/rules
 import server/saved_state { Database }
 import ./chart { Change, Name }
-import ./feed
 import ./protocol
 import ./rejection { Rejection }
 import ./state { State, database }
+import ./update { max_fold_size }
 
 const max_line_size = 1_024
 
@@ -73,5 +73,9 @@ fn publish(chart_name: Name, number: Int, change: Change) {
 // The store by itself would go on until there was no memory left to fold for a slow ship.
 fn has_room_for(chart_name: Name, number: Int) -> Bool {
   state = database.state()
-  state.is_published(chart_name, number) or config.has_memory_for_growth(feed.fold_memory(state))
+  state.is_published(chart_name, number) or config.has_memory_for_growth(fold_memory(state))
 }
+
+// Returns the most memory that a fold of this state can take. The costliest was measured at 3.1 KB
+// for each correction.
+fn fold_memory(state: State) -> Int { min(state.correction_count(), max_fold_size) * 4_096 }

@@ -4,7 +4,7 @@ part proofs/price
 
 import ./airtime { fold_bytes, folded, has_portion, lasting_bytes, portion_bytes }
 import ./chart { Name }
-import ./feed
+import ./deliveries
 import ./protocol { least_size }
 import ./quote { Measure }
 import ./state { State }
@@ -69,7 +69,7 @@ pub fn Price.new(state: State, chart_name: Name, portion: Portion, form: Form) -
 
   Measure { bytes, lasting, longest, .. } = match portion {
     :correction(number) => Measure {
-      bytes: protocol.line_size(feed.unchanged(state, chart_name, number, form)),
+      bytes: protocol.line_size(deliveries.unchanged(state, chart_name, number, form)),
     }
     :fold(span, applied) => quote.measure(state, chart_name, span, applied, form)
   }

@@ -6,10 +6,9 @@ import ./allowance { Cap }
 import ./chart {
   Action, Change, Degrees, Description, Feature, Latitude, Longitude, Name, Position,
 }
-import ./feed { Delivery, FoldLimit, Message }
 import ./rejection { Rejection }
 import ./seal { Seal }
-import ./update { Bookmark, Form, Span, Update }
+import ./update { Bookmark, FoldLimit, Form, Span, Update }
 
 pub type Greeting = office(token: Text) | ship
 pub type OfficeRequest = publish(chart: Name, number: Int, change: Change) | latest(chart: Name)
@@ -23,6 +22,19 @@ pub type ShipRequest =
   | quote(chart: Name, bookmark: Bookmark, seal: Seal?)
   | allow(cap: Cap?)
   | form(Form)
+
+// An update, and the bookmark that the ship has reached once it has applied it, with its seal.
+pub data Delivery { chart: Name, bookmark: Bookmark, seal: Seal, update: Update, form: Form }
+
+// What a ship is sent without asking.
+pub type Message = update(Delivery) | held(chart: Name, bytes: Size)
+
+pub spec fn Message.chart(self) -> Name {
+  match self {
+    :update(delivery) => delivery.chart
+    :held(chart_name, _) => chart_name
+  }
+}
 
 // ## Reading
 

@@ -1,12 +1,11 @@
 // Works out how many updates a chart takes, and how many bytes, without sending any.
 import ./airtime { Total, fold_bytes, folded, lasting_bytes, total_from }
 import ./chart { Name }
-import ./feed { Delivery, FoldLimit }
 import ./fold { fold }
-import ./protocol { least_size }
+import ./protocol { Delivery, least_size }
 import ./state { State }
 import ./turns { Budget }
-import ./update { Bookmark, Form, Span }
+import ./update { Bookmark, FoldLimit, Form, Span }
 
 pub data Cost { updates: Size = 0, bytes: Size = 0 }
 

@@ -8,6 +8,13 @@ pub data Update { numbers: List<Int>, change: Change? }
 // How an update's line is written.
 pub type Form = full | short
 
+// This bounds the time and memory that one fold takes. A longer queue is sent as several. Saved
+// bookmarks depend on it, as progress.stet says.
+pub const max_fold_size = 10_000
+
+// How many corrections a fold may cover.
+pub type FoldLimit = Int where 1 <= it <= max_fold_size
+
 // The numbers of the corrections in one fold. Both are included.
 pub data Span { first: Size, last: Size } where 1 <= first <= last
 
