@@ -9,6 +9,7 @@ import ./airtime {
 }
 import ./alarm { Awaited }
 import ./allowance { Allowance, Cap, Payment }
+import ./bookmarks
 import ./chart { Name }
 import ./deliveries { bytes_of, has_true_seal, is_next_after }
 import ./excerpt { Excerpt }
@@ -195,7 +196,6 @@ pub fn Feed.new(pace: Pace) -> Feed {
 
 // ## What the ship asks for
 
-// A bookmark with no seal is believed.
 pub fn Feed.subscribe(
   edit self,
   state: State,
@@ -231,7 +231,7 @@ pub fn Feed.subscribe(
 
   if @agenda.bookmark(chart_name) is not none { fail Rejection.subscribed }
   if @agenda.size() >= max_subscriptions { fail Rejection.many }
-  check_bookmark(state, chart_name, bookmark, given, :sending, edit budget)
+  bookmarks.check(state, chart_name, bookmark, given, :sending, edit budget)
   @agenda.move_to(state, chart_name, bookmark, :back)
 }
 
@@ -366,7 +366,7 @@ pub fn Feed.quote(
       and (fails Rejection(:diverged)) == is_diverged(log, bookmark, given)
   }
 
-  check_bookmark(state, chart_name, bookmark, given, :quoting, edit budget)
+  bookmarks.check(state, chart_name, bookmark, given, :quoting, edit budget)
   Quote {
     chart: chart_name,
     reached: bookmark,
@@ -396,50 +396,6 @@ pub fn Feed.acknowledge(edit self, count: Size) {
 
   if count > @unacknowledged.size { fail Rejection.unsent }
   for _ in 0..count { _ = @unacknowledged.pop_front() }
-}
-
-fn check_bookmark(
-  state: State,
-  chart_name: Name,
-  bookmark: Bookmark,
-  given: Seal?,
-  job: Job,
-  edit budget: Budget,
-) {
-  if has_diverged(state, chart_name, bookmark, given) { fail Rejection.diverged }
-  if not is_possible(state, chart_name, bookmark, job, edit budget) { fail Rejection.bookmark }
-}
-
-// It's false for a bookmark beyond the log, since the office may yet publish what was lost again.
-fn has_diverged(state: State, chart_name: Name, bookmark: Bookmark, given: Seal?) -> Bool {
-  claim if state.is_valid() {
-    result == is_diverged(state.log(chart_name), bookmark, given)
-  }
-
-  last = bookmark.last_number()
-  given is not none
-    and state.is_published(chart_name, last)
-    and given != state.seal(chart_name, last)
-}
-
-// Returns whether a ship could have been given this bookmark.
-fn is_possible(
-  state: State,
-  chart_name: Name,
-  bookmark: Bookmark,
-  job: Job,
-  edit budget: Budget,
-) -> Bool {
-  claim if succeeds and state.is_valid() { result == is_within(state.log(chart_name), bookmark) }
-
-  match bookmark {
-    :complete(number) => number <= state.latest(chart_name)
-    :partway(span, applied) => {
-      if span.last > state.latest(chart_name) or span.size() > max_fold_size { return false }
-      budget.spend(job, span.size())
-      applied < Excerpt(state, chart_name, span, applied).fold_size
-    }
-  }
 }
 
 // ## What the ship is sent

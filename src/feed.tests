@@ -163,7 +163,7 @@ test "a queue that's too long for one fold is sent as several" {
   for (first, is_allowed) in [(5, true), (4, false)] {
     bookmark: Bookmark = :partway(Span { first, last }, 1)
     expect is_allowed == driver.in_turns(
-      (edit budget) => is_possible(voyage.state, "dover", bookmark, :sending, edit budget)
+      (edit budget) => bookmarks.is_possible(voyage.state, "dover", bookmark, :sending, edit budget)
     )
   }
 }
