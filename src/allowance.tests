@@ -5,8 +5,9 @@ import tasks
 import ./alarm { Awaited }
 import ./driver
 import ./excerpt { max_excerpt_size }
-import ./feed { Feed, Pace, Window }
+import ./feed { Feed }
 import ./model { ShipChart }
+import ./pacing { Pace, Window }
 import ./protocol
 import ./quote { Cost }
 import ./seal { Seal }

@@ -13,6 +13,7 @@ import ./bookmarks
 import ./chart { Name }
 import ./deliveries { bytes_of, has_true_seal, is_next_after }
 import ./excerpt { Excerpt }
+import ./pacing { InFlight, Pace }
 import ./price { Price }
 import ./progress {
   behind, is_diverged, is_next, is_next_in_fold, is_next_unchanged, is_up_to_date, is_within,
@@ -26,15 +27,9 @@ import ./state { State }
 import ./turns { Budget, FoldStopped, Job, Postponed }
 import ./update { Bookmark, FoldLimit, Form, Portion, Span, max_fold_size }
 
-pub type Window = Int where 1 <= it <= 1_000
-
-pub data Pace { window: Window, slow_after: Duration }
-
 pub type Feed {
-  pace: Pace,
+  in_flight: InFlight,
   agenda: Agenda = Agenda(),
-  unacknowledged: Deque<MonotonicTime> = Deque(),  // When each of those updates was written.
-  unwritten: Size = 0,  // How many more have been given out since `mark_written`.
   is_slow: Bool = false,
   asked_folds: FoldLimit? = none,  // It's none while the ship's acknowledgments decide.
   asked_form: Form = :full,
@@ -44,9 +39,11 @@ pub type Feed {
 }
   // No other method makes a ship slow or fast, or changes what it has to acknowledge.
   claim every pub method except [next] { @is_slow == old @is_slow }
-  claim every pub method except [next, mark_written] { @unwritten == old @unwritten }
+  claim every pub method except [next, mark_written] {
+    @in_flight.unwritten == old @in_flight.unwritten
+  }
   claim every pub method except [acknowledge, mark_written] {
-    @unacknowledged.items() == (old @unacknowledged).items()
+    @in_flight.written_at.items() == (old @in_flight.written_at).items()
   }
   claim every pub method except [set_route] {
     every name: Name { @rank(name) == (old self).rank(name) }
@@ -68,7 +65,7 @@ pub type Feed {
       if (old self).is_in_step(state) { @is_in_step(state) }
     }
   }
-  claim every method { @pace == old @pace }
+  claim every method { @in_flight.pace == old @in_flight.pace }
 
 // Where the ship will be on a chart once it has applied all that it was sent, if it subscribes.
 pub spec fn Feed.bookmark(self, chart_name: Name) -> Bookmark? { @agenda.bookmark(chart_name) }
@@ -102,15 +99,9 @@ spec fn Feed.is_waiting_for(self, state: State, chart_name: Name) -> Bool {
   @agenda.is_waiting_for(state, chart_name)
 }
 
-// Its oldest unacknowledged update had waited too long by this time.
-spec fn Feed.is_late_at(self, time: MonotonicTime) -> Bool {
-  @unacknowledged.items().first() is some(written) and time - written >= @pace.slow_after
+spec fn Feed.is_slow_at(self, time: MonotonicTime) -> Bool {
+  @is_slow or @in_flight.is_late_at(time)
 }
-
-spec fn Feed.is_slow_at(self, time: MonotonicTime) -> Bool { @is_slow or @is_late_at(time) }
-
-// How many updates take up the ship's window.
-spec fn Feed.outstanding(self) -> Int { @unacknowledged.size + @unwritten }
 
 // How many more bytes of updates the ship may be sent, if it has a cap.
 pub spec fn Feed.allowed(self) -> Int? { (try @allowance).unsent() }
@@ -188,10 +179,10 @@ pub fn Feed.new(pace: Pace) -> Feed {
     result.bookmark(name) is none and result.rank(name) == max_subscriptions
   }
 
-  claim result.pace == pace and not result.is_slow and result.outstanding() == 0
+  claim result.in_flight.pace == pace and not result.is_slow and result.in_flight.count() == 0
   claim result.asked_folds is none and result.asked_form is :full and result.allowed() is none
 
-  Feed { pace }
+  Feed { in_flight: InFlight(pace) }
 }
 
 // ## What the ship asks for
@@ -387,32 +378,30 @@ fn Feed.rest_form(self, chart_name: Name, bookmark: Bookmark) -> Form {
 }
 
 pub fn Feed.acknowledge(edit self, count: Size) {
-  claim identical(self, Feed { ..old self, unacknowledged: @unacknowledged })
-  claim if count <= old @unacknowledged.size {
-    succeeds and @unacknowledged.items() == (old @unacknowledged).items()[count..]
+  claim identical(self, Feed { ..old self, in_flight: @in_flight })
+  claim if count <= old @in_flight.written_at.size {
+    succeeds and @in_flight.written_at.items() == (old @in_flight.written_at).items()[count..]
   } else {
     fails and identical(self, old self)
   }
 
-  if count > @unacknowledged.size { fail Rejection.unsent }
-  for _ in 0..count { _ = @unacknowledged.pop_front() }
+  @in_flight.acknowledge(count)
 }
 
 // ## What the ship is sent
 
 pub fn Feed.is_ready(self, state: State) -> Bool {
-  spec could_send = @outstanding() < @pace.window
-    and any name: Name { @is_waiting_for(state, name) }
+  spec could_send = not @in_flight.is_full() and any name: Name { @is_waiting_for(state, name) }
   claim if @is_in_step(state) and @allowance is none { result == could_send }
 
   // With a cap, a ship is left waiting only if its window is full or its charts are held up.
-  claim if @is_in_step(state) and not result and @outstanding() < @pace.window {
+  claim if @is_in_step(state) and not result and not @in_flight.is_full() {
     every name: Name {
       if @is_waiting_for(state, name) { @is_held_up(state, name) }
     }
   }
 
-  @has_room()
+  @in_flight.has_room()
     and (@has_news(state)
       or (@agenda.first() is some(chart_name) and not @is_stuck_at(state, chart_name)))
 }
@@ -487,7 +476,7 @@ fn Feed.number_to_fit(self, state: State, chart_name: Name) -> Int? {
 
 // Once `next` has no more to give, a correction to a chart of this rank or later can't change that.
 pub fn Feed.horizon(self) -> Int {
-  if not @has_room() { return 0 }
+  if not @in_flight.has_room() { return 0 }
   @agenda.first().map(name => Int(@rank(name))) else (max_subscriptions + 1)
 }
 
@@ -507,11 +496,13 @@ pub fn Feed.next(
 
   // **Postponed.** Nothing is then lost. Unless it needs a turn, a chart is waiting at the horizon.
   claim if fails Postponed(_) {
-    @unwritten == old @unwritten and @allowed() == (old self).allowed() and every name: Name {
-      @bookmark(name) == (old self).bookmark(name)
-        and @paid_for(name) == (old self).paid_for(name)
-        and @has_named(name) == (old self).has_named(name)
-    }
+    @in_flight.unwritten == old @in_flight.unwritten
+      and @allowed() == (old self).allowed()
+      and every name: Name {
+        @bookmark(name) == (old self).bookmark(name)
+          and @paid_for(name) == (old self).paid_for(name)
+          and @has_named(name) == (old self).has_named(name)
+      }
   }
 
   claim if was_in_step and fails Postponed { line: none } {
@@ -560,12 +551,13 @@ pub fn Feed.next(
   // Each update waits for its acknowledgment. A ship is slow from when one is late, until none is
   // and nothing is waiting to be sent.
   claim if succeeds {
-    @unwritten == old @unwritten + (if result is some(:update(_)) { 1 } else { 0 })
+    @in_flight.unwritten
+      == old @in_flight.unwritten + (if result is some(:update(_)) { 1 } else { 0 })
   }
 
   claim if was_in_step and not fails FoldStopped(_) {
     @is_slow
-      == ((old self).is_late_at(heard_until)
+      == ((old @in_flight).is_late_at(heard_until)
         or (old @is_slow and any name: Name { (old self).is_waiting_for(state, name) }))
   }
 
@@ -596,7 +588,7 @@ pub fn Feed.next(
 
   // A ship with no room in its window is sent nothing. One with room and no cap is never kept
   // waiting.
-  spec could_send = (old self).outstanding() < (old @pace).window
+  spec could_send = not (old @in_flight).is_full()
     and any name: Name { (old self).is_waiting_for(state, name) }
   claim if was_in_step and succeeds and result is not none { could_send }
   claim if was_in_step and succeeds and old @allowance is none {
@@ -611,7 +603,7 @@ pub fn Feed.next(
       if (old self).is_waiting_for(state, name) and not @is_held_up(state, name) {
         match result {
           some(message) => (old self).rank(message.chart()) <= (old self).rank(name)
-          none => (old self).outstanding() >= @pace.window
+          none => (old @in_flight).is_full()
         }
       }
     }
@@ -668,7 +660,7 @@ pub fn Feed.next(
       .is_one_line_more_than(@total(state, sent.chart, sent.bookmark, limit), bytes_of(sent, state))
   }
 
-  is_late = @time_left(heard_until) is some(left) and left <= 0s
+  is_late = @in_flight.time_left(heard_until) is some(left) and left <= 0s
   var chart_name = @find_next(state) else {
     @is_slow = is_late
     return none
@@ -676,7 +668,7 @@ pub fn Feed.next(
 
   if is_late { @is_slow = true }
   prove if was_in_step { @is_in_step(state) and @is_waiting_for(state, chart_name) }
-  if not @has_room() { return none }
+  if not @in_flight.has_room() { return none }
   work = @work_for(state, chart_name)
   @admit(state, chart_name, horizon, work, edit budget)
   if @pay_for(state, chart_name) is some(unpaid) {
@@ -832,7 +824,7 @@ fn Feed.send_from(edit self, state: State, chosen: Name) -> Delivery {
   claim identical(self, Feed {
     ..old self,
     agenda: @agenda,
-    unwritten: @unwritten,
+    in_flight: @in_flight,
     excerpt: @excerpt,
     allowance: @allowance,
   })
@@ -846,8 +838,10 @@ fn Feed.send_from(edit self, state: State, chosen: Name) -> Delivery {
   claim if succeeds {
     result.chart == chosen
       and result.form == (old self).form_of(chosen)
-      and @unwritten == old @unwritten + 1
+      and @in_flight.unwritten == old @in_flight.unwritten + 1
   }
+
+  claim identical(@in_flight.written_at, old @in_flight.written_at)
 
   claim every name: Name {
     @form_of(name) == @asked_form or @form_of(name) == (old self).form_of(name)
@@ -886,7 +880,7 @@ fn Feed.send_from(edit self, state: State, chosen: Name) -> Delivery {
   }
 
   delivery = @next_for(state, chosen)
-  @unwritten += 1
+  @in_flight.add()
   if edit @allowance is some(account) {
     bytes = protocol.line_size(delivery)
     spec rest = unfinished_bytes(state.log(chosen), chosen, delivery.bookmark, delivery.form)
@@ -934,21 +928,16 @@ fn Feed.send_from(edit self, state: State, chosen: Name) -> Delivery {
 // Starts the ship's time to acknowledge what `next` has given out, which may have waited for a
 // fold.
 pub fn Feed.mark_written(edit self, now: MonotonicTime) {
-  claim identical(self, Feed { ..old self, unacknowledged: @unacknowledged, unwritten: 0 })
-  claim @unacknowledged.items() == (old @unacknowledged).items() + List.filled(old @unwritten, now)
+  claim identical(self, Feed { ..old self, in_flight: @in_flight }) and @in_flight.unwritten == 0
+  claim @in_flight.written_at.items()
+    == (old @in_flight.written_at).items() + List.filled(old @in_flight.unwritten, now)
 
-  for _ in 0..@unwritten { @unacknowledged.push_back(now) }
-  @unwritten = 0
+  @in_flight.mark_written(now)
 }
 
 // Returns how soon `next` has to be called again, for it to notice a ship that stays silent.
 pub fn Feed.time_until_slow(self, now: MonotonicTime) -> Duration {
-  if @is_slow { forever } else { max(@time_left(now) else forever, 0s) }
-}
-
-// Returns how long the ship still has for its oldest unacknowledged update, if there is one.
-fn Feed.time_left(self, now: MonotonicTime) -> Duration? {
-  @pace.slow_after - (now - try @unacknowledged.first())
+  if @is_slow { forever } else { max(@in_flight.time_left(now) else forever, 0s) }
 }
 
 // Returns how many corrections a new fold may cover, or none if the ship gets them unfolded.
@@ -961,8 +950,6 @@ fn Feed.form_of(self, chart_name: Name) -> Form {
   account = @allowance else return @asked_form
   account.paid_for(chart_name)?.form else @asked_form
 }
-
-fn Feed.has_room(self) -> Bool { @unacknowledged.size + @unwritten < @pace.window }
 
 // Returns the charts whose folds are paid for, in the order that they'll be sent.
 pub fn Feed.paid_charts(self) -> List<Name> {

@@ -3,6 +3,7 @@ import tasks
 import ./driver
 import ./excerpt { max_excerpt_size }
 import ./model { ShipChart }
+import ./pacing { Window }
 import ./protocol
 
 const chart_names: List<Name> = ["dover", "calais", "ostend"]

@@ -8,8 +8,8 @@ import server/listener
 import server/rules
 import server/saved_state
 import ./alarm
-import ./feed
 import ./office
+import ./pacing { Pace, Window }
 import ./state { database }
 import ./talk
 
@@ -22,7 +22,7 @@ claim never uses office.serve except [talk.handle_connection]
 data Options is cli.Cli {
   listen: net.Address,        // where the office and the ships connect
   data: cli.File?,            // the folder that holds the corrections (data by default)
-  window: feed.Window = 32,   // how many updates a ship may have unacknowledged
+  window: Window = 32,        // how many updates a ship may have unacknowledged
   slow_after: Duration = 2s,  // how long one may go unacknowledged before the ship is slow
 }
 
@@ -39,7 +39,7 @@ fn book_seals() {
   }
 }
 
-fn run_listener(address: net.Address, office_tokens: config.Tokens, pace: feed.Pace) {
+fn run_listener(address: net.Address, office_tokens: config.Tokens, pace: Pace) {
   has_listened = listener.serve(
     address.host,
     address.port,
@@ -58,7 +58,7 @@ fn main() {
   system.private_file_modes()
   options = cli.read<Options>("broker")
   office_tokens = config.tokens_from_env("OFFICE_TOKENS")
-  pace = feed.Pace { window: options.window, slow_after: options.slow_after }
+  pace = Pace { window: options.window, slow_after: options.slow_after }
   data: Path = options.data?.path() else "data"
   with saved_state.Store = database.open_in(data, saved_state.Options {}) {
     book_seals()

@@ -5,6 +5,7 @@ import server/saved_state { Database }
 import ./alarm { Alarm }
 import ./backlog { Backlog }
 import ./feed { Feed }
+import ./pacing { Pace }
 import ./protocol
 import ./rejection { Rejection }
 import ./state { State, database }
@@ -25,7 +26,7 @@ spec fn is_store_sound() -> Bool {
     }
 }
 
-pub fn serve(edit connection: listener.Connection, pace: feed.Pace) {
+pub fn serve(edit connection: listener.Connection, pace: Pace) {
   // A ship may only listen for weeks. TCP keepalive drops a dead link.
   connection.idle_timeout = forever
   follow(edit connection, pace) catch e {
@@ -37,7 +38,7 @@ pub fn serve(edit connection: listener.Connection, pace: feed.Pace) {
   }
 }
 
-fn follow(edit connection: listener.Connection, pace: feed.Pace) {
+fn follow(edit connection: listener.Connection, pace: Pace) {
   // The feed is asked about the latest state, and is in step with it, so its claims apply.
   claim before drain(asked, state, _, _, _) {
     last Database<State>.state(_) returned latest

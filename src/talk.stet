@@ -4,8 +4,8 @@ import server/auth_throttle
 import server/config
 import server/listener
 import server/slots
-import ./feed
 import ./office
+import ./pacing { Pace }
 import ./protocol
 import ./ship
 import ./state
@@ -30,7 +30,7 @@ pub const options: listener.Options = listener.Options {
 pub fn handle_connection(
   edit connection: listener.Connection,
   office_tokens: config.Tokens,
-  pace: feed.Pace,
+  pace: Pace,
 ) {
   // **Only the office publishes.** Nothing is published on a connection until its token is
   // accepted.
