@@ -1,0 +1,32 @@
+// Decides whether the chosen chart may go now, or has to wait for a request or for a turn.
+part of feed
+
+fn Feed.admit(self, state: State, chart_name: Name, horizon: Int, work: Size, edit budget: Budget) {
+  claim (fails Postponed { line: none }) == (@rank(chart_name) >= horizon)
+
+  if @rank(chart_name) >= horizon { fail Postponed { line: none } }
+  budget.spend(@job_for(state, chart_name, horizon), work)
+}
+
+// A ship that can go on with a paid fold isn't kept waiting among those that are only held.
+fn Feed.job_for(self, state: State, chart_name: Name, horizon: Int) -> Job {
+  if @allowance is some(account)
+      and account.has_named(chart_name)
+      and @last_held is some(held)
+      and @growth(state, chart_name) is some(growth)
+      and growth > 0
+      and not (@find_paid() is some(paid) and @rank(paid) < horizon) {
+    return :recheck(held.is_near(account.left, growth))
+  }
+
+  :sending
+}
+
+// Returns how many corrections have to be folded before a chart can be sent or named as held.
+fn Feed.work_for(self, state: State, chart_name: Name) -> Size {
+  :fold(span, applied) = @next_portion(state, chart_name) else return 0
+  if @is_still_held(state, chart_name) { return 0 }
+  needs_price = @allowance is some(account) and not account.has_paid_for(chart_name)
+  has_excerpt = @excerpt is some(kept) and kept.has(chart_name, span, applied)
+  if has_excerpt and not needs_price { 0 } else { span.size() }
+}

@@ -1,0 +1,58 @@
+// Tells a ship's task what to wait for, once `Feed.next` has no more to give.
+part of feed
+
+pub fn Feed.is_ready(self, state: State) -> Bool {
+  spec could_send = not @in_flight.is_full() and any name: Name { @is_waiting_for(state, name) }
+  claim if @is_in_step(state) and @allowance is none { result == could_send }
+
+  // With a cap, a ship is left waiting only if its window is full or its charts are held up.
+  claim if @is_in_step(state) and not result and not @in_flight.is_full() {
+    every name: Name {
+      if @is_waiting_for(state, name) { @is_held_up(state, name) }
+    }
+  }
+
+  @in_flight.has_room()
+    and (@has_news(state)
+      or (@agenda.first() is some(chart_name) and not @is_stuck_at(state, chart_name)))
+}
+
+// Returns whether a chart has fallen behind since `next` was last called.
+pub fn Feed.has_news(self, state: State) -> Bool { not @agenda.news(state).is_empty() }
+
+// Returns how soon `next` has to be called again, for it to notice a ship that stays silent.
+pub fn Feed.time_until_slow(self, now: MonotonicTime) -> Duration {
+  if @is_slow { forever } else { max(@in_flight.time_left(now) else forever, 0s) }
+}
+
+// Returns the correction to each chart that could make the feed ready, if that has changed since
+// the last call. It's none for a chart that the ship has dropped.
+pub fn Feed.take_awaited(edit self, state: State) -> List<(Name, Awaited?)> {
+  var changes = List<(Name, Awaited?)>()
+  for name in @agenda.take_moved() {
+    next = @agenda.bookmark(name).map(bookmark => bookmark.last_number() + 1)
+    changes.push((name, next.map(number => Awaited { number, rank: @rank(name) })))
+  }
+
+  // The held chart is at the horizon, but a correction to it may still let it go.
+  if @agenda.first() is some(name) and @number_to_fit(state, name) is some(number) {
+    changes.push((name, Awaited { number, rank: -1 }))
+  }
+
+  changes
+}
+
+// Returns the first correction that could make a held chart fit, unless its fold would be full.
+fn Feed.number_to_fit(self, state: State, chart_name: Name) -> Int? {
+  if not @is_still_held(state, chart_name) { return none }
+  held = try @last_held
+  :fold(span, 0) = held.portion else return none
+  growth = held.growth_to_fit((try @allowance).left)
+  if span.size() + growth <= try @fold_limit() { span.last + growth } else { none }
+}
+
+// Once `next` has no more to give, a correction to a chart of this rank or later can't change that.
+pub fn Feed.horizon(self) -> Int {
+  if not @in_flight.has_room() { return 0 }
+  @agenda.first().map(name => Int(@rank(name))) else (max_subscriptions + 1)
+}
