@@ -13,7 +13,7 @@ spec fn Feed.has_named(self, chart_name: Name) -> Bool {
   @allowance is some(account) and account.has_named(chart_name)
 }
 
-// That hasn't been paid for, and doesn't fit what's left.
+// What the chart would send next hasn't been paid for, and doesn't fit what's left.
 spec fn Feed.is_held(self, state: State, chart_name: Name) -> Bool {
   @allowance is some(account)
     and @paid_for(chart_name) is none
@@ -21,7 +21,7 @@ spec fn Feed.is_held(self, state: State, chart_name: Name) -> Bool {
 }
 
 // The chart hasn't been paid for, and it's held or behind one that is. The ship has been told so.
-spec fn Feed.is_held_up(self, state: State, chart_name: Name) -> Bool {
+spec fn Feed.is_stopped_by_hold(self, state: State, chart_name: Name) -> Bool {
   @paid_for(chart_name) is none
     and @last_held is some(held)
     and @is_held(state, held.chart)
@@ -29,8 +29,9 @@ spec fn Feed.is_held_up(self, state: State, chart_name: Name) -> Bool {
     and @rank(held.chart) <= @rank(chart_name)
 }
 
-// The ship has been told that this chart is held, and it can't yet fit.
-fn Feed.is_still_held(self, state: State, chart_name: Name) -> Bool {
+// This is the code's test for `is_held`, which takes no fold. It's true if the ship has been told
+// of the hold, and the chart's last price shows that it can't fit yet.
+fn Feed.is_known_to_be_held(self, state: State, chart_name: Name) -> Bool {
   claim if result {
     @has_named(chart_name) and @paid_for(chart_name) is none and @last_held?.chart == chart_name
   }
@@ -51,13 +52,6 @@ fn Feed.is_still_held(self, state: State, chart_name: Name) -> Bool {
     and @last_held is some(held)
     and @growth(state, chart_name) is some(growth)
     and held.is_over(account.left, growth)
-}
-
-// The ship has been told that this chart is held, and nothing has changed that would let any go.
-fn Feed.is_stuck_at(self, state: State, chart_name: Name) -> Bool {
-  @is_still_held(state, chart_name)
-    and @allowance is some(account)
-    and not account.has_paid_for_any()
 }
 
 // Returns how many corrections a chart's portion has taken in, if it's the last one that was held,
@@ -96,7 +90,7 @@ fn Feed.pay_for(edit self, state: State, chosen: Name) -> Price? {
   }
 
   if (try @allowance).has_paid_for(chosen) { return none }
-  if @is_still_held(state, chosen) { return @last_held }
+  if @is_known_to_be_held(state, chosen) { return @last_held }
   found = match @last_held {
     some(held) if @growth(state, chosen) == 0 => held
     else => Price(state, chosen, @next_portion(state, chosen), @asked_form)

@@ -118,10 +118,10 @@ pub fn Feed.next(
 
   // **No chart is overlooked.** This goes by the log itself, and not by the feed's own test. While
   // a chart is waiting, the ship is sent it or one that's needed as soon, unless its window is
-  // full or that chart is held up. A fold that's paid for is never held up.
+  // full or a hold stops that chart. A hold never stops a fold that's paid for.
   claim if was_in_step and succeeds {
     every name: Name {
-      if (old self).is_waiting_for(state, name) and not @is_held_up(state, name) {
+      if (old self).is_waiting_for(state, name) and not @is_stopped_by_hold(state, name) {
         match result {
           some(message) => (old self).rank(message.chart()) <= (old self).rank(name)
           none => (old @in_flight).is_full()

@@ -25,7 +25,7 @@ fn Feed.job_for(self, state: State, chart_name: Name, horizon: Int) -> Job {
 // Returns how many corrections have to be folded before a chart can be sent or named as held.
 fn Feed.work_for(self, state: State, chart_name: Name) -> Size {
   :fold(span, applied) = @next_portion(state, chart_name) else return 0
-  if @is_still_held(state, chart_name) { return 0 }
+  if @is_known_to_be_held(state, chart_name) { return 0 }
   needs_price = @allowance is some(account) and not account.has_paid_for(chart_name)
   has_excerpt = @excerpt is some(kept) and kept.has(chart_name, span, applied)
   if has_excerpt and not needs_price { 0 } else { span.size() }

@@ -5,16 +5,20 @@ pub fn Feed.is_ready(self, state: State) -> Bool {
   spec could_send = not @in_flight.is_full() and any name: Name { @is_waiting_for(state, name) }
   claim if @is_in_step(state) and @allowance is none { result == could_send }
 
-  // With a cap, a ship is left waiting only if its window is full or its charts are held up.
+  // With a cap, a ship is left waiting only if its window is full or a hold stops all its charts.
   claim if @is_in_step(state) and not result and not @in_flight.is_full() {
     every name: Name {
-      if @is_waiting_for(state, name) { @is_held_up(state, name) }
+      if @is_waiting_for(state, name) { @is_stopped_by_hold(state, name) }
     }
   }
 
-  @in_flight.has_room()
-    and (@has_news(state)
-      or (@agenda.first() is some(chart_name) and not @is_stuck_at(state, chart_name)))
+  if not @in_flight.has_room() { return false }
+  if @has_news(state) { return true }
+  first = @agenda.first() else return false
+
+  // Only a fold that's paid for may pass a held chart.
+  not @is_known_to_be_held(state, first)
+    or (@allowance is some(account) and account.has_paid_for_any())
 }
 
 // Returns whether a chart has fallen behind since `next` was last called.
@@ -44,7 +48,7 @@ pub fn Feed.take_awaited(edit self, state: State) -> List<(Name, Awaited?)> {
 
 // Returns the first correction that could make a held chart fit, unless its fold would be full.
 fn Feed.number_to_fit(self, state: State, chart_name: Name) -> Int? {
-  if not @is_still_held(state, chart_name) { return none }
+  if not @is_known_to_be_held(state, chart_name) { return none }
   held = try @last_held
   :fold(span, 0) = held.portion else return none
   growth = held.growth_to_fit((try @allowance).left)
