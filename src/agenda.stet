@@ -3,19 +3,18 @@
 import sorted { SortedMap }
 import ./chart { Name }
 import ./progress { is_up_to_date, is_within }
+import ./rank { Rank, off_route }
 import ./state { State }
 import ./update { Bookmark }
-
-pub const max_subscriptions = 1_000
 
 data Subscription { bookmark: Bookmark, turn: Int }
 
 // A chart's rank, its turn and its name. The least goes first.
-type Place = (Size, Int, Name)
+type Place = (Rank, Int, Name)
 
 pub type Agenda {
   subscriptions: Map<Name, Subscription> = Map(),
-  route: Map<Name, Size> = Map(),  // Each chart's place in the order that the ship needs them.
+  route: Map<Name, Rank> = Map(),
   waiting: SortedMap<Place, ()> = SortedMap.new(),  // The charts that are known to be behind.
   heard: Size = 0,  // How many of the state's corrections that takes in.
   turns_given: Size = 0,  // The latest is at the back if it's positive, and else at the front.
@@ -32,7 +31,7 @@ pub type Agenda {
 pub fn Agenda.new() -> Agenda {
   claim every state: State { result.is_about(state) == state.is_valid() }
   claim every name: Name {
-    result.bookmark(name) is none and result.rank(name) == max_subscriptions
+    result.bookmark(name) is none and result.rank(name) == off_route
   }
 
   Agenda {}
@@ -45,8 +44,7 @@ pub fn Agenda.bookmark(self, chart_name: Name) -> Bookmark? {
   @subscriptions.get(chart_name)?.bookmark
 }
 
-// Charts that aren't on the route come after all that are.
-pub fn Agenda.rank(self, chart_name: Name) -> Size { @route.get(chart_name) else max_subscriptions }
+pub fn Agenda.rank(self, chart_name: Name) -> Rank { @route.get(chart_name) else off_route }
 
 fn Agenda.place(self, chart_name: Name) -> Place? {
   (@rank(chart_name), (try @subscriptions.get(chart_name)).turn, chart_name)
@@ -182,7 +180,7 @@ pub fn Agenda.remove(edit self, chart_name: Name) {
 
 // The route may name a chart twice, or before the ship subscribes to it.
 pub fn Agenda.set_route(edit self, charts: [Name]) {
-  claim every name: Name { @rank(name) == (charts.find(name) else max_subscriptions) }
+  claim every name: Name { @rank(name) == (charts.find(name) else off_route) }
   claim every state: State {
     if (old self).is_about(state) { @is_about(state) }
   }
@@ -194,10 +192,10 @@ pub fn Agenda.set_route(edit self, charts: [Name]) {
   @moved.extend(@subscriptions.keys())
 }
 
-fn ranks_of(charts: [Name]) -> Map<Name, Size> {
+fn ranks_of(charts: [Name]) -> Map<Name, Rank> {
   claim every name: Name { result.get(name) == charts.find(name) }
 
-  var ranks = Map<Name, Size>()
+  var ranks = Map<Name, Rank>()
   for rank, chart_name in charts {
     if not ranks.has(chart_name) { ranks[chart_name] = rank }
   }

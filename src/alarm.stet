@@ -3,13 +3,23 @@
 import tasks
 import server/store
 import ./chart { Name }
+import ./rank { Rank, Ranks, no_ranks }
 import ./state { database }
 
-// A correction that a ship is waiting for, and how soon it needs that chart.
-pub data Awaited { number: Int, rank: Int }
+// A correction that a ship is waiting for.
+pub data Awaited { number: Int, wakes: Waking }
 
-// It's woken only for ranks below `horizon`.
-data Sleeper { charts: Set<Name> = Set(), horizon: Int = 0, has_rung: Bool = false }
+// Most corrections wake a ship only if their chart has one of the ranks that its alarm is set for.
+pub type Waking = always | by_rank(Rank)
+
+fn Awaited.wakes_for(self, ranks: Ranks) -> Bool {
+  match @wakes {
+    :always => true
+    :by_rank(rank) => ranks.has(rank)
+  }
+}
+
+data Sleeper { charts: Set<Name> = Set(), ranks: Ranks = no_ranks, has_rung: Bool = false }
 
 type AlarmTable {
   // By chart and ship. It's none once the ship has been woken for it.
@@ -17,7 +27,7 @@ type AlarmTable {
   sleepers: Map<tasks.Notify, Sleeper> = Map(),
 }
 
-shared port Alarms = AlarmTable { set, set_horizon, clear, clear_all, ring, has_rung, chart_names }
+shared port Alarms = AlarmTable { set, set_ranks, clear, clear_all, ring, has_rung, chart_names }
 
 default Alarms = AlarmTable {}
 
@@ -28,9 +38,9 @@ fn AlarmTable.set(edit self, key: tasks.Notify, chart_name: Name, awaited: Await
   }
 }
 
-fn AlarmTable.set_horizon(edit self, key: tasks.Notify, horizon: Int) {
+fn AlarmTable.set_ranks(edit self, key: tasks.Notify, ranks: Ranks) {
   edit sleeper = @sleepers.get_or_insert(key, Sleeper {})
-  sleeper.horizon = horizon
+  sleeper.ranks = ranks
   sleeper.has_rung = false
 }
 
@@ -49,10 +59,10 @@ fn AlarmTable.clear_all(edit self, key: tasks.Notify) {
 fn AlarmTable.ring(edit self, chart_name: Name, latest: Int) {
   edit ships = @awaited.get(chart_name) else return
   for key, edit awaited in ships {
-    Awaited { number, rank } = awaited else continue
-    if number > latest { continue }
+    correction = awaited else continue
+    if correction.number > latest { continue }
     edit sleeper = @sleepers.get(key) else continue
-    if rank >= sleeper.horizon { continue }
+    if not correction.wakes_for(sleeper.ranks) { continue }
     awaited = none
     sleeper.has_rung = true
     key.wake_all()
@@ -70,7 +80,7 @@ pub fn Alarm.new() -> Alarm { Alarm { key: tasks.Notify.new() } }
 
 // With none, the ship isn't woken for that chart, and those that are left out stay as they were.
 // This may miss a correction that's published already, so look at the state before waiting.
-pub fn Alarm.set(self, changes: [(Name, Awaited?)], horizon: Int) {
+pub fn Alarm.set(self, changes: [(Name, Awaited?)], ranks: Ranks) {
   for (chart_name, change) in changes {
     match change {
       some(awaited) => Alarms.set(@key, chart_name, awaited)
@@ -78,7 +88,7 @@ pub fn Alarm.set(self, changes: [(Name, Awaited?)], horizon: Int) {
     }
   }
 
-  Alarms.set_horizon(@key, horizon)
+  Alarms.set_ranks(@key, ranks)
 }
 
 // Returns whether it has woken the ship since it was last set.

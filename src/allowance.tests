@@ -216,7 +216,8 @@ fn Ledger.take_a_step(edit self) {
       // The ship's task goes on only if its alarm rings, and its feed is then ready.
       has_rung = @alarms.get(name) is some(some(awaited))
         and earlier < awaited.number <= @state.latest(name)
-        and awaited.rank < @feed.horizon()
+        and (awaited.wakes is :always
+          or (awaited.wakes is :by_rank(rank) and @feed.waking_ranks().has(rank)))
       was_ready = @feed.is_ready(@state)
       if @send() { expect has_rung and was_ready }
     }
@@ -284,7 +285,8 @@ test "a paid fold goes on with each turn, however often the held chart ahead of 
   for _ in 0..max_excerpt_size {
     ledger.publish("calais", "MOVE b 1 1")
     var budget = Budget(Line { job: :sending, is_long: true })
-    expect ledger.feed.next(ledger.state, Clock.monotonic(), 2, edit budget) is some(:update(_))
+    expect ledger.feed.next(ledger.state, Clock.monotonic(), :sooner_than(2), edit budget)
+      is some(:update(_))
     ledger.feed.mark_written(Clock.monotonic())
     ledger.feed.acknowledge(1)
   }
@@ -292,9 +294,12 @@ test "a paid fold goes on with each turn, however often the held chart ahead of 
   // If a request holds the paid fold back, the held chart's turns don't come before the request's.
   ledger.publish("calais", "MOVE b 1 1")
   var budget = Budget(none)
-  expect ledger.feed.next(ledger.state, Clock.monotonic(), 1, edit budget) fails Postponed {
-    line: some(Line { job: :recheck(true), is_long: true }),
-  }
+  expect ledger.feed.next(
+    ledger.state,
+    Clock.monotonic(),
+    :sooner_than(1),
+    edit budget,
+  ) fails Postponed { line: some(Line { job: :recheck(true), is_long: true }) }
 }
 
 test "whatever a ship allows and asks for, it's sent and told just what the model says" {

@@ -1,10 +1,10 @@
 // Answers a ship's requests, in order. One that takes a fold may have to wait its turn, and those
 // after it then wait too. Meanwhile the ship can still be sent the charts that it needs sooner.
-import ./agenda { max_subscriptions }
 import ./chart { Name }
 import ./feed { Feed }
 import ./protocol { ShipRequest }
 import ./quote { Quote }
+import ./rank { Rank, Ranks }
 import ./rejection { Rejection }
 import ./state { State }
 import ./turns { Budget, Line, Place, Postponed }
@@ -91,13 +91,13 @@ pub fn Backlog.answer(edit self, edit ship_feed: Feed, state: Frozen<State>) -> 
   reply
 }
 
-// Charts of this rank or later have to wait for the requests.
-pub fn Backlog.horizon(self, ship_feed: Feed) -> Int {
+// Returns the ranks of the charts that may be sent before these requests are answered.
+pub fn Backlog.sendable_ranks(self, ship_feed: Feed) -> Ranks {
   ranks = @lines.filter_map(line => first_rank_affected(ship_feed, try parse(line)))
-  ranks.min() else (max_subscriptions + 1)
+  Ranks.ending_at(ranks.min())
 }
 
-fn first_rank_affected(ship_feed: Feed, request: ShipRequest) -> Int? {
+fn first_rank_affected(ship_feed: Feed, request: ShipRequest) -> Rank? {
   match request {
     :subscribe(chart_name, _, _) | :unsubscribe(chart_name) | :quote(chart_name, _, _) => {
       ship_feed.rank(chart_name)

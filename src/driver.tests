@@ -1,5 +1,4 @@
 // Drives a feed as a ship's task would if it never had to wait for a turn.
-import ./agenda { max_subscriptions }
 import ./feed { Feed }
 import ./protocol { Message }
 import ./rejection { Rejection }
@@ -19,7 +18,5 @@ pub fn in_turns<R>(work: fn(edit Budget) -> R fails Postponed | Rejection | Fold
 }
 
 pub fn next(edit ship_feed: Feed, state: State) -> Message? {
-  in_turns(
-    (edit budget) => ship_feed.next(state, Clock.monotonic(), max_subscriptions + 1, edit budget)
-  )
+  in_turns((edit budget) => ship_feed.next(state, Clock.monotonic(), :every_rank, edit budget))
 }

@@ -5,7 +5,7 @@
 // This file has the feed's state, and what's always true of it. Each part has one of its jobs.
 part feed/requests, feed/next, feed/postponing, feed/holding, feed/sending, feed/waking, proofs/feed
 
-import ./agenda { Agenda, max_subscriptions }
+import ./agenda { Agenda }
 import ./airtime { Total, fold_bytes, folded, next_bytes, total_from, unfinished_bytes }
 import ./alarm { Awaited }
 import ./allowance { Allowance, Cap, Payment }
@@ -21,11 +21,14 @@ import ./progress {
 }
 import ./protocol { Delivery, Message }
 import ./quote { Quote }
+import ./rank { Rank, Ranks, max_route_size, no_ranks, off_route }
 import ./rejection { Rejection }
 import ./seal { Seal }
 import ./state { State }
 import ./turns { Budget, FoldStopped, Job, Postponed }
 import ./update { Bookmark, FoldLimit, Form, Portion, Span, max_fold_size }
+
+const max_subscriptions = 1_000
 
 pub type Feed {
   in_flight: InFlight,
@@ -136,7 +139,7 @@ pub proof fn stays_in_step(feed: Feed, earlier: State, later: State) {
 pub fn Feed.new(pace: Pace) -> Feed {
   claim every state: State { result.is_in_step(state) == state.is_valid() }
   claim every name: Name {
-    result.bookmark(name) is none and result.rank(name) == max_subscriptions
+    result.bookmark(name) is none and result.rank(name) == off_route
   }
 
   claim result.in_flight.pace == pace and not result.is_slow and result.in_flight.count() == 0
@@ -163,7 +166,7 @@ pub fn Feed.paid_charts(self) -> List<Name> {
   @agenda.in_order((@allowance else return []).paid_charts())
 }
 
-pub fn Feed.rank(self, chart_name: Name) -> Size { @agenda.rank(chart_name) }
+pub fn Feed.rank(self, chart_name: Name) -> Rank { @agenda.rank(chart_name) }
 
 fn Feed.bookmark_of(self, chart_name: Name) -> Bookmark {
   @agenda.bookmark(chart_name) else panic("only a subscribed chart is sent or held")

@@ -7,6 +7,7 @@ import ./backlog { Backlog }
 import ./feed { Feed }
 import ./pacing { Pace }
 import ./protocol
+import ./rank { Ranks }
 import ./rejection { Rejection }
 import ./state { State, database }
 import ./turns { Budget, FoldStopped, Line, Place, Postponed, Ticket }
@@ -87,8 +88,8 @@ fn follow(edit connection: listener.Connection, pace: Pace) {
     }
 
     if is_listening(connection, requests) { heard_until = now }
-    horizon = requests.horizon(ship_feed)
-    needed = send_ready(edit connection, edit ship_feed, waiter.alarm, heard_until, horizon, none)
+    sendable = requests.sendable_ranks(ship_feed)
+    needed = send_ready(edit connection, edit ship_feed, waiter.alarm, heard_until, sendable, none)
     if requests.is_empty() { connection.mark_idle() }
 
     // The feed's chart is needed sooner than any that a request is about, so it has the turn. But
@@ -97,7 +98,7 @@ fn follow(edit connection: listener.Connection, pace: Pace) {
     line = if is_for_feed { needed } else { requests.needed }
     match take waiter.wait(edit connection, ship_feed, requests, line) {
       some(turn) if is_for_feed => {
-        _ = send_ready(edit connection, edit ship_feed, waiter.alarm, heard_until, horizon, turn)
+        _ = send_ready(edit connection, edit ship_feed, waiter.alarm, heard_until, sendable, turn)
       }
       some(turn) => {
         reply = requests.answer_in_turn(edit ship_feed, database.state(), turn)
@@ -137,7 +138,7 @@ fn send_ready(
   edit ship_feed: Feed,
   ship_alarm: Alarm,
   heard_until: MonotonicTime,
-  horizon: Int,
+  sendable: Ranks,
   take turn: Place?,
 ) -> Line? {
   claim never uses Feed.next except [drain]
@@ -149,7 +150,7 @@ fn send_ready(
   }
 
   (lines, needed) =
-    ready_lines(edit connection, edit ship_feed, ship_alarm, heard_until, horizon, turn)
+    ready_lines(edit connection, edit ship_feed, ship_alarm, heard_until, sendable, turn)
   ship_feed.mark_written(Clock.monotonic())  // If the write blocks, that's the ship's delay.
   connection.send(lines)
   needed
@@ -161,11 +162,11 @@ fn ready_lines(
   edit ship_feed: Feed,
   ship_alarm: Alarm,
   heard_until: MonotonicTime,
-  horizon: Int,
+  sendable: Ranks,
   take turn: Place?,
 ) -> (Text, Line?) {
   (state, start) = (database.state(), Clock.monotonic())
-  (lines, needed) = drain(edit ship_feed, state, heard_until, horizon, Budget(turn?.line))
+  (lines, needed) = drain(edit ship_feed, state, heard_until, sendable, Budget(turn?.line))
 
   // This comes before the alarm is set again, or the chart's next correction would end the rest.
   if turn?.line.job is some(:recheck(_)) and lines.is_empty() {
@@ -173,7 +174,7 @@ fn ready_lines(
     _ = connection.wait_for_more_input_or(ship_alarm.key, rest, () => ship_alarm.has_rung())
   }
 
-  ship_alarm.set(ship_feed.take_awaited(state), ship_feed.horizon())
+  ship_alarm.set(ship_feed.take_awaited(state), ship_feed.waking_ranks())
   (lines, needed)
 }
 
@@ -181,7 +182,7 @@ fn drain(
   edit ship_feed: Feed,
   state: State,
   heard_until: MonotonicTime,
-  horizon: Int,
+  sendable: Ranks,
   take budget: Budget,
 ) -> (Text, Line?) {
   claim before Feed.next(asked, given, _, _, _) {
@@ -205,7 +206,7 @@ fn drain(
 
   var lines = ""
   loop {
-    next = ship_feed.next(state, heard_until, horizon, edit budget) catch Postponed { line } {
+    next = ship_feed.next(state, heard_until, sendable, edit budget) catch Postponed { line } {
       return (lines, line)
     }
 

@@ -3,19 +3,19 @@ part of feed
 
 // Returns none if the ship is up to date, or has to acknowledge something or allow more first.
 // Every ACK that arrived before `heard_until` has to have been passed on, or the ship is blamed for
-// the delay. It's postponed at a chart whose rank is `horizon` or later, or that needs more folding
-// than the budget has.
+// the delay. It's postponed at a chart whose rank isn't `sendable`, or that needs more folding than
+// the budget has.
 pub fn Feed.next(
   edit self,
   state: State,
   heard_until: MonotonicTime,
-  horizon: Int,
+  sendable: Ranks,
   edit budget: Budget,
 ) -> Message? {
   spec was_in_step = (old self).is_in_step(state)
   claim if was_in_step and not fails FoldStopped(_) { @is_in_step(state) }
 
-  // **Postponed.** Nothing is then lost. Unless it needs a turn, a chart is waiting at the horizon.
+  // **Postponed.** Nothing is then lost. Unless it needs a turn, a waiting chart isn't sendable.
   claim if fails Postponed(_) {
     @in_flight.unwritten == old @in_flight.unwritten
       and @allowed() == (old self).allowed()
@@ -27,7 +27,9 @@ pub fn Feed.next(
   }
 
   claim if was_in_step and fails Postponed { line: none } {
-    any name: Name { @is_waiting_for(state, name) and @rank(name) >= horizon }
+    any name: Name {
+      @is_waiting_for(state, name) and not sendable.has(@rank(name))
+    }
   }
 
   // **The next update.** It's the one that comes after the chart's bookmark.
@@ -191,7 +193,7 @@ pub fn Feed.next(
   prove if was_in_step { @is_in_step(state) and @is_waiting_for(state, chart_name) }
   if not @in_flight.has_room() { return none }
   work = @work_for(state, chart_name)
-  @admit(state, chart_name, horizon, work, edit budget)
+  @admit(state, chart_name, sendable, work, edit budget)
   if @pay_for(state, chart_name) is some(unpaid) {
     if @hold(state, unpaid) { return :held(unpaid.chart, unpaid.bytes) }
     chart_name = try @find_paid()
@@ -199,7 +201,7 @@ pub fn Feed.next(
 
     // One turn covers both, or a busy office could have every turn go on the held chart.
     more_work = if turns.is_long(work) { 0 } else { @work_for(state, chart_name) }
-    @admit(state, chart_name, horizon, more_work, edit budget)
+    @admit(state, chart_name, sendable, more_work, edit budget)
   }
 
   prove if was_in_step { @may_send(state, chart_name) }

@@ -1,21 +1,28 @@
 // Decides whether the chosen chart may go now, or has to wait for a request or for a turn.
 part of feed
 
-fn Feed.admit(self, state: State, chart_name: Name, horizon: Int, work: Size, edit budget: Budget) {
-  claim (fails Postponed { line: none }) == (@rank(chart_name) >= horizon)
+fn Feed.admit(
+  self,
+  state: State,
+  chart_name: Name,
+  sendable: Ranks,
+  work: Size,
+  edit budget: Budget,
+) {
+  claim (fails Postponed { line: none }) == (not sendable.has(@rank(chart_name)))
 
-  if @rank(chart_name) >= horizon { fail Postponed { line: none } }
-  budget.spend(@job_for(state, chart_name, horizon), work)
+  if not sendable.has(@rank(chart_name)) { fail Postponed { line: none } }
+  budget.spend(@job_for(state, chart_name, sendable), work)
 }
 
 // A ship that can go on with a paid fold isn't kept waiting among those that are only held.
-fn Feed.job_for(self, state: State, chart_name: Name, horizon: Int) -> Job {
+fn Feed.job_for(self, state: State, chart_name: Name, sendable: Ranks) -> Job {
   if @allowance is some(account)
       and account.has_named(chart_name)
       and @last_held is some(held)
       and @growth(state, chart_name) is some(growth)
       and growth > 0
-      and not (@find_paid() is some(paid) and @rank(paid) < horizon) {
+      and not (@find_paid() is some(paid) and sendable.has(@rank(paid))) {
     return :recheck(held.is_near(account.left, growth))
   }
 

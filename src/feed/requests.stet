@@ -68,12 +68,12 @@ pub fn Feed.set_route(edit self, charts: [Name]) {
   claim identical(self, Feed { ..old self, agenda: @agenda })
   claim every name: Name { @bookmark(name) == (old self).bookmark(name) }
   claim if fails { identical(self, old self) }
-  claim succeeds == (charts.size <= max_subscriptions)
+  claim succeeds == (charts.size <= max_route_size)
   claim if succeeds {
-    every name: Name { @rank(name) == (charts.find(name) else max_subscriptions) }
+    every name: Name { @rank(name) == (charts.find(name) else off_route) }
   }
 
-  if charts.size > max_subscriptions { fail Rejection.many }
+  if charts.size > max_route_size { fail Rejection.many }
   @agenda.set_route(charts)
 }
 

@@ -35,12 +35,12 @@ pub fn Feed.take_awaited(edit self, state: State) -> List<(Name, Awaited?)> {
   var changes = List<(Name, Awaited?)>()
   for name in @agenda.take_moved() {
     next = @agenda.bookmark(name).map(bookmark => bookmark.last_number() + 1)
-    changes.push((name, next.map(number => Awaited { number, rank: @rank(name) })))
+    changes.push((name, next.map(number => Awaited { number, wakes: :by_rank(@rank(name)) })))
   }
 
-  // The held chart is at the horizon, but a correction to it may still let it go.
+  // The held chart's rank isn't a waking one, but a correction to it may still let it go.
   if @agenda.first() is some(name) and @number_to_fit(state, name) is some(number) {
-    changes.push((name, Awaited { number, rank: -1 }))
+    changes.push((name, Awaited { number, wakes: :always }))
   }
 
   changes
@@ -55,8 +55,8 @@ fn Feed.number_to_fit(self, state: State, chart_name: Name) -> Int? {
   if span.size() + growth <= try @fold_limit() { span.last + growth } else { none }
 }
 
-// Once `next` has no more to give, a correction to a chart of this rank or later can't change that.
-pub fn Feed.horizon(self) -> Int {
-  if not @in_flight.has_room() { return 0 }
-  @agenda.first().map(name => Int(@rank(name))) else (max_subscriptions + 1)
+// Once `next` has no more to give, only a correction to a chart of these ranks can change that.
+pub fn Feed.waking_ranks(self) -> Ranks {
+  if not @in_flight.has_room() { return no_ranks }
+  Ranks.ending_at(@agenda.first().map(name => @rank(name)))
 }
