@@ -7,22 +7,23 @@ import ./rank { Rank, off_route }
 import ./state { State }
 import ./update { Bookmark }
 
-data Subscription { bookmark: Bookmark, turn: Int }
+// Charts of the same rank go in rotation, and the one with the least `order` is next.
+data Subscription { bookmark: Bookmark, order: Int }
 
-// A chart's rank, its turn and its name. The least goes first.
-type Place = (Rank, Int, Name)
+// A chart's rank, its order and its name. The least goes first.
+type SortKey = (Rank, Int, Name)
 
 pub type Agenda {
   subscriptions: Map<Name, Subscription> = Map(),
   route: Map<Name, Rank> = Map(),
-  waiting: SortedMap<Place, ()> = SortedMap.new(),  // The charts that are known to be behind.
+  waiting: SortedMap<SortKey, ()> = SortedMap.new(),  // The charts that are known to be behind.
   heard: Size = 0,  // How many of the state's corrections that takes in.
-  turns_given: Size = 0,  // The latest is at the back if it's positive, and else at the front.
+  move_count: Size = 0,  // As an order, this is behind all others, and its negative is ahead.
   moved: Set<Name> = Set(),  // For `take_moved`.
 }
   claim @waiting.is_valid()
-  claim every place: Place {
-    if @waiting.has(place) { @place(place.2) == place }
+  claim every key: SortKey {
+    if @waiting.has(key) { @sort_key(key.2) == key }
   }
   claim every method except [set_route] { identical(@route, old @route) }
   claim every method except [move_to, remove] { identical(@subscriptions, old @subscriptions) }
@@ -46,8 +47,8 @@ pub fn Agenda.bookmark(self, chart_name: Name) -> Bookmark? {
 
 pub fn Agenda.rank(self, chart_name: Name) -> Rank { @route.get(chart_name) else off_route }
 
-fn Agenda.place(self, chart_name: Name) -> Place? {
-  (@rank(chart_name), (try @subscriptions.get(chart_name)).turn, chart_name)
+fn Agenda.sort_key(self, chart_name: Name) -> SortKey? {
+  (@rank(chart_name), (try @subscriptions.get(chart_name)).order, chart_name)
 }
 
 // The ship subscribes to the chart, and hasn't been sent all of it.
@@ -76,7 +77,7 @@ pub spec fn Agenda.is_within(self, state: State, chart_name: Name) -> Bool {
 }
 
 pub fn Agenda.is_listed(self, chart_name: Name) -> Bool {
-  @place(chart_name) is some(place) and @waiting.has(place)
+  @sort_key(chart_name) is some(key) and @waiting.has(key)
 }
 
 // Each bookmark is within its log. The charts that are listed are behind, and any other that's
@@ -117,7 +118,7 @@ pub fn Agenda.in_order(self, charts: [Name]) -> List<Name> {
 
   claim every name in result { @rank(result[0]) <= @rank(name) }
 
-  charts.filter_map(name => @place(name)).sorted().map(place => copy place.2)
+  charts.filter_map(name => @sort_key(name)).sorted().map(key => copy key.2)
 }
 
 // Returns the charts that have fallen behind since `take_in` was last called.
@@ -145,7 +146,7 @@ pub fn Agenda.take_in(edit self, state: State) {
 
 // ## Changes
 
-// Subscribes to the chart if need be, and gives it the first or the last turn.
+// Subscribes to the chart if need be, and puts it at one end of the rotation.
 pub fn Agenda.move_to(edit self, state: State, chart_name: Name, bookmark: Bookmark, end: End) {
   claim every name: Name {
     @bookmark(name) == if name == chart_name { some(bookmark) } else { (old self).bookmark(name) }
@@ -156,9 +157,9 @@ pub fn Agenda.move_to(edit self, state: State, chart_name: Name, bookmark: Bookm
   }
 
   @unlist(chart_name)
-  @turns_given += 1
-  turn = if end is :front { -@turns_given } else { @turns_given }
-  @subscriptions[chart_name] = Subscription { bookmark, turn }
+  @move_count += 1
+  order = if end is :front { -@move_count } else { @move_count }
+  @subscriptions[chart_name] = Subscription { bookmark, order }
   if @is_behind(state, chart_name) { @list(chart_name) } else { @moved.add(chart_name) }
 }
 
@@ -228,7 +229,7 @@ fn Agenda.list(edit self, chart_name: Name) {
       == if name == chart_name { @subscriptions.has(name) } else { (old self).is_listed(name) }
   }
 
-  if @place(chart_name) is some(place) { _ = @waiting.put(place, ()) }
+  if @sort_key(chart_name) is some(key) { _ = @waiting.put(key, ()) }
 }
 
 fn Agenda.unlist(edit self, chart_name: Name) {
@@ -236,5 +237,5 @@ fn Agenda.unlist(edit self, chart_name: Name) {
     @is_listed(name) == (name != chart_name and (old self).is_listed(name))
   }
 
-  if @place(chart_name) is some(place) { _ = @waiting.remove(place) }
+  if @sort_key(chart_name) is some(key) { _ = @waiting.remove(key) }
 }

@@ -29,7 +29,7 @@ data Ledger {
   feed: Feed,
   window: Window,
   charts: Map<Name, ChartRecord>,
-  turns: List<Name> = [],  // The charts that the ship subscribes to.
+  rotation: List<Name> = [],  // The charts that the ship subscribes to.
   route: List<Name> = [],
   asked_folds: FoldLimit? = none,
   is_short: Bool = false,
@@ -85,7 +85,7 @@ fn Ledger.fits(self, lines: [Text]) -> Bool {
 }
 
 fn Ledger.in_order_of_need(self) -> List<Name> {
-  @turns.sorted_by(name => @route.find(name) else @route.size)
+  @rotation.sorted_by(name => @route.find(name) else @route.size)
 }
 
 // Returns the line that the ship should get next, and records it as sent.
@@ -101,7 +101,7 @@ fn Ledger.expected_line(edit self) -> Text? {
     if @fits(lines) {
       @charts[needed].paid_lines = lines
     } else {
-      if not @route.has(needed) { @turns = [needed] + @turns.filter(it => it != needed) }
+      if not @route.has(needed) { @rotation = [needed] + @rotation.filter(it => it != needed) }
       if not replace(edit @charts[needed].was_named, true) {
         return "HELD {needed} {size_of(lines)}"
       }
@@ -112,8 +112,8 @@ fn Ledger.expected_line(edit self) -> Text? {
   line = @charts[name].paid_lines.remove(0)
   @charts[name].received.receive(line)
   @charts[name].was_named = false
-  others = @turns.filter(it => it != name)
-  @turns = if @charts[name].paid_lines.is_empty() { others + [name] } else { [name] + others }
+  others = @rotation.filter(it => it != name)
+  @rotation = if @charts[name].paid_lines.is_empty() { others + [name] } else { [name] + others }
   @in_flight += 1
   @bytes_sent += line.size + 1
   line
@@ -148,13 +148,13 @@ fn Ledger.publish(edit self, name: Name, text: Str) {
 }
 
 fn Ledger.toggle_subscription(edit self, name: Name) {
-  if @turns.has(name) {
+  if @rotation.has(name) {
     @feed.unsubscribe(name)
-    @turns.retain(it => it != name)
+    @rotation.retain(it => it != name)
     @charts[name].paid_lines = []
   } else {
     subscribe(edit @feed, @state, name, @charts[name])
-    @turns.push(name)
+    @rotation.push(name)
     @charts[name].was_named = false
   }
 }
@@ -312,7 +312,7 @@ test "whatever a ship allows and asks for, it's sent and told just what the mode
 
     ledger.allow(none)
     while ledger.send() or ledger.in_flight > 0 { ledger.acknowledge() }
-    for name in ledger.turns {
+    for name in ledger.rotation {
       ledger.charts[name].received.expect_corrected_by(ledger.charts[name].originals)
     }
   })

@@ -124,7 +124,7 @@ fn Feed.hold(edit self, state: State, held: Price) -> Bool {
   claim every name: Name { @rank(name) == (old self).rank(name) }
   claim if (old self).is_in_step(state) and held.is_from(state) { @is_in_step(state) }
 
-  // Off the route, it's this chart's turn until it goes, even if an idle one gets a correction.
+  // Off the route, it leads the rotation until it goes, even if an idle one gets a correction.
   if @rank(held.chart) == off_route {
     @agenda.move_to(state, held.chart, @bookmark_of(held.chart), :front)
   }

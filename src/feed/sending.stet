@@ -81,7 +81,7 @@ fn Feed.send_from(edit self, state: State, chosen: Name) -> Delivery {
       == unfinished_bytes(state.log(chosen), chosen, delivery.bookmark, delivery.form)
   }
 
-  // A chart's turn lasts until its fold is finished, unless the route interrupts it.
+  // A chart leads the rotation until its fold is finished, unless the route interrupts it.
   end: agenda.End = if delivery.bookmark is :partway(_, _) { :front } else { :back }
   @agenda.move_to(state, chosen, delivery.bookmark, end)
 
