@@ -12,7 +12,7 @@ import ./protocol
 import ./quote { Cost }
 import ./seal { Seal }
 import ./state { State }
-import ./turns { Budget, Line, Postponed }
+import ./turns { Budget, Lane, NeedsTurn }
 import ./update { Bookmark, FoldLimit }
 
 const chart_names: List<Name> = ["dover", "calais", "ostend"]
@@ -284,7 +284,7 @@ test "a paid fold goes on with each turn, however often the held chart ahead of 
   // That takes it past the end of its first excerpt.
   for _ in 0..max_excerpt_size {
     ledger.publish("calais", "MOVE b 1 1")
-    var budget = Budget(Line { job: :sending, is_long: true })
+    var budget = Budget(Lane { job: :sending, is_long: true })
     expect ledger.feed.next(ledger.state, Clock.monotonic(), :sooner_than(2), edit budget)
       is some(:update(_))
     ledger.feed.mark_written(Clock.monotonic())
@@ -299,7 +299,7 @@ test "a paid fold goes on with each turn, however often the held chart ahead of 
     Clock.monotonic(),
     :sooner_than(1),
     edit budget,
-  ) fails Postponed { line: some(Line { job: :recheck(true), is_long: true }) }
+  ) fails NeedsTurn { lane: Lane { job: :recheck(true), is_long: true } }
 }
 
 test "whatever a ship allows and asks for, it's sent and told just what the model says" {

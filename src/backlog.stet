@@ -7,7 +7,7 @@ import ./quote { Quote }
 import ./rank { Rank, Ranks }
 import ./rejection { Rejection }
 import ./state { State }
-import ./turns { Budget, Line, Place, Postponed }
+import ./turns { Budget, Lane, NeedsTurn, Place }
 
 // This has room for a SUBSCRIBE to each chart that a ship may have. Any more are left unread.
 const max_size = 128 << 10
@@ -19,7 +19,7 @@ pub unique type Backlog {
   lines: Deque<List<u8>> = Deque(),
   size: Size = 0,
   budget: Budget = Budget(none),
-  pub readonly needed: Line? = none,  // Where the first request needs a turn.
+  pub readonly needed: Lane? = none,  // Where the first request needs a turn.
   quoting: Quoting? = none,
 }
 
@@ -65,7 +65,7 @@ pub fn Backlog.answer_in_turn(
 ) -> Text {
   claim if (old ship_feed).is_in_step(state) { ship_feed.is_in_step(state) }
 
-  @budget = Budget(turn.line)
+  @budget = Budget(turn.lane)
   @answer(edit ship_feed, state)
 }
 
@@ -77,7 +77,7 @@ pub fn Backlog.answer(edit self, edit ship_feed: Feed, state: Frozen<State>) -> 
   line = @lines.pop_front() else panic("there's no request to answer")
   reply = @respond(edit ship_feed, state, line) catch e {
     match e {
-      Postponed { line: needed } => {
+      NeedsTurn { lane: needed } => {
         @needed = needed
         @lines.push_front(line)
         return ""

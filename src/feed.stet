@@ -25,7 +25,7 @@ import ./rank { Rank, Ranks, max_route_size, no_ranks, off_route }
 import ./rejection { Rejection }
 import ./seal { Seal }
 import ./state { State }
-import ./turns { Budget, FoldStopped, Job, Postponed }
+import ./turns { Budget, FoldStopped, Job, NeedsTurn }
 import ./update { Bookmark, FoldLimit, Form, Portion, Span, max_fold_size }
 
 const max_subscriptions = 1_000

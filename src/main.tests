@@ -1583,7 +1583,7 @@ test "a ship whose write is blocked doesn't keep its turn from the others" {
   })
 }
 
-test "ships that need turns at the same time all get them, even if others leave the line" {
+test "ships that need turns at the same time all get them, even if others leave the lane" {
   with_long_chart(32, () => {
     requests = "SHIP\nFOLD 10000\nQUOTE long 0\nSUBSCRIBE long 0"
     replies = simulate(only: [], () => tasks.map_index(4, at => {

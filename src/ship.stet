@@ -4,18 +4,18 @@ import server/listener
 import server/saved_state { Database }
 import ./alarm { Alarm }
 import ./backlog { Backlog }
-import ./feed { Feed }
+import ./feed { Feed, NeedsAnswer }
 import ./pacing { Pace }
 import ./protocol
 import ./rank { Ranks }
 import ./rejection { Rejection }
 import ./state { State, database }
-import ./turns { Budget, FoldStopped, Line, Place, Postponed, Ticket }
+import ./turns { Budget, FoldStopped, Lane, NeedsTurn, Place, Ticket }
 
 const max_line_size = 64 << 10  // This has room for a ROUTE of all the charts that a ship may have.
 const never_woken = tasks.Notify.new()
 
-// After a recheck that comes to nothing, its line rests this many times as long as it took.
+// After a recheck that comes to nothing, its lane rests this many times as long as it took.
 const rest_per_recheck = 3
 
 // What's assumed of the store: each state that it gives out is valid, and only adds to those that
@@ -94,9 +94,9 @@ fn follow(edit connection: listener.Connection, pace: Pace) {
 
     // The feed's chart is needed sooner than any that a request is about, so it has the turn. But
     // rechecks may go on for as long as the office publishes.
-    is_for_feed = needed is some(line) and (requests.is_empty() or line.job is :sending)
-    line = if is_for_feed { needed } else { requests.needed }
-    match take waiter.wait(edit connection, ship_feed, requests, line) {
+    is_for_feed = needed is some(lane) and (requests.is_empty() or lane.job is :sending)
+    lane = if is_for_feed { needed } else { requests.needed }
+    match take waiter.wait(edit connection, ship_feed, requests, lane) {
       some(turn) if is_for_feed => {
         _ = send_ready(edit connection, edit ship_feed, waiter.alarm, heard_until, sendable, turn)
       }
@@ -132,7 +132,7 @@ fn read_arrived_line(edit connection: listener.Connection, requests: Backlog) ->
   connection.read_line(max_line_size)
 }
 
-// Returns the line in which the feed needs a turn before it can go on.
+// Returns the lane in which the feed needs a turn before it can go on.
 fn send_ready(
   edit connection: listener.Connection,
   edit ship_feed: Feed,
@@ -140,7 +140,7 @@ fn send_ready(
   heard_until: MonotonicTime,
   sendable: Ranks,
   take turn: Place?,
-) -> Line? {
+) -> Lane? {
   claim never uses Feed.next except [drain]
   claim drain.calls.size <= 1
   claim if succeeds {
@@ -164,12 +164,12 @@ fn ready_lines(
   heard_until: MonotonicTime,
   sendable: Ranks,
   take turn: Place?,
-) -> (Text, Line?) {
+) -> (Text, Lane?) {
   (state, start) = (database.state(), Clock.monotonic())
-  (lines, needed) = drain(edit ship_feed, state, heard_until, sendable, Budget(turn?.line))
+  (lines, needed) = drain(edit ship_feed, state, heard_until, sendable, Budget(turn?.lane))
 
   // This comes before the alarm is set again, or the chart's next correction would end the rest.
-  if turn?.line.job is some(:recheck(_)) and lines.is_empty() {
+  if turn?.lane.job is some(:recheck(_)) and lines.is_empty() {
     rest = (Clock.monotonic() - start) * rest_per_recheck
     _ = connection.wait_for_more_input_or(ship_alarm.key, rest, () => ship_alarm.has_rung())
   }
@@ -184,7 +184,7 @@ fn drain(
   heard_until: MonotonicTime,
   sendable: Ranks,
   take budget: Budget,
-) -> (Text, Line?) {
+) -> (Text, Lane?) {
   claim before Feed.next(asked, given, _, _, _) {
     identical(given, state)
       and if (old ship_feed).is_in_step(state) { asked.is_in_step(given) } else { true }
@@ -199,15 +199,21 @@ fn drain(
   }
 
   claim if succeeds {
-    (last Feed.next returned none or Feed.next failed Postponed(_))
+    (last Feed.next returned none
+        or Feed.next failed NeedsTurn(_)
+        or Feed.next failed NeedsAnswer(_))
       and Feed.next.calls.size == protocol.format_message.calls.size + 1
       and result.0 == protocol.format_message.calls.flat_map(call => (call.result else "") + "\n")
   }
 
   var lines = ""
   loop {
-    next = ship_feed.next(state, heard_until, sendable, edit budget) catch Postponed { line } {
-      return (lines, line)
+    next = ship_feed.next(state, heard_until, sendable, edit budget) catch e {
+      match e {
+        NeedsTurn { lane } => return (lines, lane)
+        NeedsAnswer(_) => return (lines, none)
+        else => fail e
+      }
     }
 
     message = next else return (lines, none)
@@ -222,17 +228,17 @@ unique type Waiter { alarm: Alarm, ticket: Ticket? = none }
 fn Waiter.new() -> Waiter { Waiter { alarm: Alarm() } }
 
 // Waits until the ship sends more or is late, or a new correction may give it something to be sent.
-// If it needs a turn in a line, and that comes first, the turn is returned.
+// If it needs a turn in a lane, and that comes first, the turn is returned.
 fn Waiter.wait(
   edit self,
   edit connection: listener.Connection,
   ship_feed: Feed,
   requests: Backlog,
-  needed: Line?,
+  needed: Lane?,
 ) -> Place? {
   connection.flush()
   timeout = ship_feed.time_until_slow(Clock.monotonic())
-  line = needed else {
+  lane = needed else {
     @ticket = none
     if ship_feed.is_ready(database.state()) { return none }
     _ = connection.wait_for_more_input_or(@alarm.key, timeout, () => @alarm.has_rung())
@@ -240,7 +246,7 @@ fn Waiter.wait(
   }
 
   if ship_feed.has_news(database.state()) { return none }
-  place = Place(line, @ticket else turns.new_ticket(), @alarm.key)
+  place = Place(lane, @ticket else turns.new_ticket(), @alarm.key)
   @ticket = place.ticket
   var found: listener.InputWaitResult? = none
   if is_listening(connection, requests) {

@@ -1,5 +1,5 @@
 // Shares the broker's time and memory among the folds that ships ask for. A ship may do a little
-// folding whenever it likes. For more it waits in line, and is served as usual while it does.
+// folding whenever it likes. For more it waits in a lane, and is served as usual while it does.
 import sorted { SortedMap }
 import tasks
 import server/slots
@@ -34,62 +34,62 @@ pub fn run_fold<R: Copy + Owned>(span: Span, work: concurrent fn() -> R) -> R {
 // What a fold is for. A recheck finds out whether new corrections have made a held chart fit.
 pub type Job = sending | quoting | recheck(is_near: Bool)
 
-// Each line gives one ship a turn at a time. So however many quotes or rechecks there are, only
+// Each lane gives one ship a turn at a time. So however many quotes or rechecks there are, only
 // one of a kind is ever ahead of a ship that's waiting for its updates. A ship that asks for short
 // folds needs many, so they don't wait behind long ones.
-pub data Line { job: Job, is_long: Bool }
+pub data Lane { job: Job, is_long: Bool }
 
-// It can't be done yet. It needs a turn in that line, or with none, has to wait for a request.
-pub data Postponed { line: Line? }
+// The work can't be done until the ship has a turn in that lane.
+pub data NeedsTurn { lane: Lane }
 
 // How much a ship's task may fold before it next writes, and looks for requests and news.
-pub unique type Budget { corrections: Size, turn: Line? }
+pub unique type Budget { corrections: Size, turn: Lane? }
 
-pub fn Budget.new(turn: Line?) -> Budget { Budget { corrections: max_short_fold, turn } }
+pub fn Budget.new(turn: Lane?) -> Budget { Budget { corrections: max_short_fold, turn } }
 
 // A turn covers one fold. A recheck always needs one, since a correction can call for thousands.
 pub fn Budget.spend(edit self, job: Job, corrections: Size) {
   // It asks only for a turn that would do, and that it doesn't have.
-  claim if fails Postponed { line: needed } {
-    needed == Line { job, is_long: is_long(corrections) } and needed != old @turn
+  claim if fails NeedsTurn { lane: needed } {
+    needed == Lane { job, is_long: is_long(corrections) } and needed != old @turn
   }
 
-  line = Line { job, is_long: is_long(corrections) }
+  lane = Lane { job, is_long: is_long(corrections) }
   if corrections == 0 { return }
-  if @turn == line {
+  if @turn == lane {
     @turn = none
   } else if corrections <= @corrections and job is not :recheck(_) {
     @corrections -= corrections
   } else {
-    fail Postponed { line }
+    fail NeedsTurn { lane }
   }
 }
 
-// ## Lines
+// ## Lanes
 
-// The lowest goes first. A ship that steps out of a line to be served keeps its ticket.
+// The lowest goes first. A ship that steps out of a lane to be served keeps its ticket.
 pub type Ticket = Int
 
 data Queue { waiting: SortedMap<Ticket, tasks.Notify> = SortedMap.new(), holder: Ticket? = none }
 
-type LineTable { queues: Map<Line, Queue> = Map(), last_ticket: Ticket = 0 }
+type LaneTable { queues: Map<Lane, Queue> = Map(), last_ticket: Ticket = 0 }
 
-shared port Lines = LineTable { new_ticket, join, leave, holder }
+shared port Lanes = LaneTable { new_ticket, join, leave, holder }
 
-default Lines = LineTable {}
+default Lanes = LaneTable {}
 
-fn LineTable.new_ticket(edit self) -> Ticket {
+fn LaneTable.new_ticket(edit self) -> Ticket {
   @last_ticket += 1
   @last_ticket
 }
 
-fn LineTable.join(edit self, line: Line, ticket: Ticket, key: tasks.Notify) {
-  edit queue = @queues.get_or_insert(line, Queue {})
+fn LaneTable.join(edit self, lane: Lane, ticket: Ticket, key: tasks.Notify) {
+  edit queue = @queues.get_or_insert(lane, Queue {})
   if queue.holder is none { queue.holder = ticket } else { _ = queue.waiting.put(ticket, key) }
 }
 
-fn LineTable.leave(edit self, line: Line, ticket: Ticket) {
-  edit queue = @queues.get(line) else return
+fn LaneTable.leave(edit self, lane: Lane, ticket: Ticket) {
+  edit queue = @queues.get(lane) else return
   _ = queue.waiting.remove(ticket)
   if queue.holder != ticket { return }
   queue.holder = none
@@ -98,19 +98,19 @@ fn LineTable.leave(edit self, line: Line, ticket: Ticket) {
   next.value.wake_all()
 }
 
-fn LineTable.holder(self, line: Line) -> Ticket? { (try @queues.get(line)).holder }
+fn LaneTable.holder(self, lane: Lane) -> Ticket? { (try @queues.get(lane)).holder }
 
-pub fn new_ticket() -> Ticket { Lines.new_ticket() }
+pub fn new_ticket() -> Ticket { Lanes.new_ticket() }
 
-// A place in a line, and then the turn itself. Others wait until it's dropped, so don't hold it
+// A place in a lane, and then the turn itself. Others wait until it's dropped, so don't hold it
 // while writing to a ship.
-pub unique type Place { pub readonly line: Line, pub readonly ticket: Ticket }
-  cleanup Lines.leave(line, ticket)
+pub unique type Place { pub readonly lane: Lane, pub readonly ticket: Ticket }
+  cleanup Lanes.leave(lane, ticket)
 
 // `key` is woken when the turn comes.
-pub fn Place.new(line: Line, ticket: Ticket, key: tasks.Notify) -> Place {
-  Lines.join(line, ticket, key)
-  Place { line, ticket }
+pub fn Place.new(lane: Lane, ticket: Ticket, key: tasks.Notify) -> Place {
+  Lanes.join(lane, ticket, key)
+  Place { lane, ticket }
 }
 
-pub fn Place.has_turn(self) -> Bool { Lines.holder(@line) == @ticket }
+pub fn Place.has_turn(self) -> Bool { Lanes.holder(@lane) == @ticket }

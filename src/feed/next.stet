@@ -15,8 +15,8 @@ pub fn Feed.next(
   spec was_in_step = (old self).is_in_step(state)
   claim if was_in_step and not fails FoldStopped(_) { @is_in_step(state) }
 
-  // **Postponed.** Nothing is then lost. Unless it needs a turn, a waiting chart isn't sendable.
-  claim if fails Postponed(_) {
+  // **Postponed.** Nothing is then lost. It needs an answer only if a waiting chart isn't sendable.
+  claim if fails NeedsTurn(_) or fails NeedsAnswer(_) {
     @in_flight.unwritten == old @in_flight.unwritten
       and @allowed() == (old self).allowed()
       and every name: Name {
@@ -26,7 +26,7 @@ pub fn Feed.next(
       }
   }
 
-  claim if was_in_step and fails Postponed { line: none } {
+  claim if was_in_step and fails NeedsAnswer(_) {
     any name: Name {
       @is_waiting_for(state, name) and not sendable.has(@rank(name))
     }

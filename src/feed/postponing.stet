@@ -1,6 +1,9 @@
 // Decides whether the chosen chart may go now, or has to wait for a request or for a turn.
 part of feed
 
+// The chart can't be sent until a request of the ship's has been answered.
+pub data NeedsAnswer {}
+
 fn Feed.admit(
   self,
   state: State,
@@ -9,9 +12,9 @@ fn Feed.admit(
   work: Size,
   edit budget: Budget,
 ) {
-  claim (fails Postponed { line: none }) == (not sendable.has(@rank(chart_name)))
+  claim (fails NeedsAnswer(_)) == (not sendable.has(@rank(chart_name)))
 
-  if not sendable.has(@rank(chart_name)) { fail Postponed { line: none } }
+  if not sendable.has(@rank(chart_name)) { fail NeedsAnswer {} }
   budget.spend(@job_for(state, chart_name, sendable), work)
 }
 

@@ -17,7 +17,7 @@ pub fn Feed.subscribe(
 
   // **Resuming.** A ship can resume from any bookmark that it was given, and from no impossible
   // one.
-  claim if state.is_valid() and not fails FoldStopped(_) and not fails Postponed(_) {
+  claim if state.is_valid() and not fails FoldStopped(_) and not fails NeedsTurn(_) {
     succeeds
       == ((old self).bookmark(chart_name) is none
         and (old @agenda).size() < max_subscriptions
@@ -98,7 +98,7 @@ pub fn Feed.ask_for_folds(edit self, limit: FoldLimit?) {
 // The folds that are paid for are paid for again at once, in the order that they'll be sent, so
 // that nothing new is begun with bytes that they need.
 pub fn Feed.ask_for_form(edit self, state: State, form: Form, edit budget: Budget) {
-  claim if fails Postponed(_) {
+  claim if fails NeedsTurn(_) {
     identical(self, old self)
   } else {
     identical(self, Feed { ..old self, asked_form: form, allowance: @allowance })
@@ -191,7 +191,7 @@ pub fn Feed.quote(
   }
 
   // It refuses just the bookmarks that `subscribe` does, and in the same words.
-  claim if state.is_valid() and not fails FoldStopped(_) and not fails Postponed(_) {
+  claim if state.is_valid() and not fails FoldStopped(_) and not fails NeedsTurn(_) {
     succeeds == (is_within(log, bookmark) and not is_diverged(log, bookmark, given))
       and (fails Rejection(:diverged)) == is_diverged(log, bookmark, given)
   }
