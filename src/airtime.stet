@@ -27,7 +27,7 @@ pub spec fn line_bytes(
 ) -> Int {
   opaque
 
-  claim result >= 0 and result >= protocol.least_size(chart, update, form)
+  claim result >= 0 and result >= protocol.lasting_size(chart, update, form)
 
   seal = seal_of(behind(log, bookmark)) else return too_many
   if protocol.format_delivery(Delivery { chart, bookmark, seal, update, form }) returns line {
@@ -39,7 +39,7 @@ pub spec fn line_bytes(
 
 // The bytes that these updates' changes would take in any fold.
 pub spec fn lasting_bytes(chart_name: Name, updates: [Update], form: Form) -> Int {
-  updates.sum(update => protocol.least_size(chart_name, update, form))
+  updates.sum(update => protocol.lasting_size(chart_name, update, form))
 }
 
 // The bytes of a fold's updates, apart from the first `applied`.

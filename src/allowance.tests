@@ -3,13 +3,13 @@
 import sim
 import tasks
 import ./alarm { Awaited }
+import ./cost { Cost }
 import ./driver
 import ./excerpt { max_excerpt_size }
 import ./feed { Feed }
 import ./model { ShipChart }
 import ./pacing { Pace, Window }
 import ./protocol
-import ./quote { Cost }
 import ./seal { Seal }
 import ./state { State }
 import ./turns { Budget, Lane, NeedsTurn }

@@ -11,6 +11,7 @@ import ./alarm { Awaited }
 import ./allowance { Allowance, Cap, Payment }
 import ./bookmarks
 import ./chart { Name }
+import ./cost
 import ./deliveries { bytes_of, has_true_seal, is_next_after }
 import ./excerpt { Excerpt }
 import ./pacing { InFlight, Pace }

@@ -4,30 +4,24 @@ part proofs/price
 
 import ./airtime { fold_bytes, folded, has_portion, lasting_bytes, portion_bytes }
 import ./chart { Name }
+import ./cost { Cost, measure }
 import ./deliveries
-import ./protocol { least_size }
-import ./quote { Measure }
+import ./protocol { lasting_size }
 import ./state { State }
 import ./update { Form, Portion, Span }
 
-// A correction alters only its own feature's line. `lasting` is the bytes that the lines with
-// a change would take in any fold, and `longest` is the most of those that one line has.
-pub data Price {
-  chart: Name,
-  portion: Portion,
-  form: Form,
-  bytes: Size,
-  lasting: Size,
-  longest: Size,
-}
+// A cost, and what it's the cost of.
+pub data Price { chart: Name, portion: Portion, form: Form, cost: Cost }
 
 pub spec fn Price.is_from(self, state: State) -> Bool {
   log = state.log(@chart)
   has_portion(log, @portion)
-    and @bytes == portion_bytes(log, @chart, @portion, @form)
+    and @cost.bytes == portion_bytes(log, @chart, @portion, @form)
     and if @portion is :fold(span, 0) {
-      @lasting == lasting_bytes(@chart, folded(log, span), @form)
-        and every update in folded(log, span) { least_size(@chart, update, @form) <= @longest }
+      @cost.lasting == lasting_bytes(@chart, folded(log, span), @form)
+        and every update in folded(log, span) {
+          lasting_size(@chart, update, @form) <= @cost.longest
+        }
     } else {
       true
     }
@@ -67,14 +61,15 @@ pub fn Price.new(state: State, chart_name: Name, portion: Portion, form: Form) -
     result.is_from(state)
   }
 
-  Measure { bytes, lasting, longest, .. } = match portion {
-    :correction(number) => Measure {
+  its_cost = match portion {
+    :correction(number) => Cost {
+      updates: 1,
       bytes: protocol.line_size(deliveries.unchanged(state, chart_name, number, form)),
     }
-    :fold(span, applied) => quote.measure(state, chart_name, span, applied, form)
+    :fold(span, applied) => measure(state, chart_name, span, applied, form)
   }
 
-  Price { chart: chart_name, portion, form, bytes, lasting, longest }
+  Price { chart: chart_name, portion, form, cost: its_cost }
 }
 
 // Returns how many corrections this portion has taken in since it was priced, if it's the same one.
@@ -84,17 +79,20 @@ pub fn Price.growth(self, portion: Portion) -> Size? {
   if earlier.first == later.first { Size.of(later.last - earlier.last) } else { none }
 }
 
-// Returns whether it's sure to cost more than `left`, after taking in that many corrections.
+// Returns whether it's sure to cost more than `left`, after taking in that many corrections. Each
+// alters only its own feature's line, so it takes off no more lasting bytes than the longest has.
 pub fn Price.is_over(self, left: Size, growth: Size) -> Bool {
-  if growth == 0 { @bytes > left } else { @lasting - growth * @longest > left }
+  if growth == 0 { @cost.bytes > left } else { @cost.lasting - growth * @cost.longest > left }
 }
 
 // Returns the least growth after which it isn't sure to cost more than `left`.
 pub fn Price.growth_to_fit(self, left: Size) -> Int {
-  if @lasting <= left { 1 } else { (@lasting - left).ceil_div(@longest) }
+  if @cost.lasting <= left { 1 } else { (@cost.lasting - left).ceil_div(@cost.longest) }
 }
 
-// This is a guess at whether it fits, which counts the bytes that may not last too.
+// This guesses whether it now fits, and only chooses the lane in which that's found out. It starts
+// from all of the bytes, so a correction may take off a whole line. `longest` leaves out most of a
+// line's bookmark, and doubling it is a generous allowance for that.
 pub fn Price.is_near(self, left: Size, growth: Size) -> Bool {
-  @bytes - 2 * growth * @longest <= left
+  @cost.bytes - 2 * growth * @cost.longest <= left
 }

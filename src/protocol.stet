@@ -163,6 +163,9 @@ fn parse_references(word: Str) -> List<Name> {
 
 // ## Writing
 
+// A line with a change has four spaces between its five parts, and then a newline.
+const separators_size = 4 + 1
+
 // Most lines fit in this many bytes, so that they needn't be moved as they grow.
 const usual_line_size = 128
 
@@ -186,7 +189,7 @@ pub fn format_delivery(delivery: Delivery) -> Text {
   claim result.starts_with("C ") == (not is_full and not has_change)
   claim result.starts_with("D ") == (not is_full and has_change and has_one_number)
   claim result.starts_with("F ") == (not is_full and has_change and not has_one_number)
-  claim result.size + 1 >= least_size(delivery.chart, delivery.update, delivery.form)
+  claim result.size + 1 >= lasting_size(delivery.chart, delivery.update, delivery.form)
 
   Delivery { chart: chart_name, bookmark, seal: its_seal, update, form } = delivery
   var line = ""
@@ -216,19 +219,20 @@ fn bookmark_word(bookmark: Bookmark, its_seal: Seal, form: Form) -> Text {
 // Returns how many bytes an update takes on the link, with its newline.
 pub fn line_size(delivery: Delivery) -> Size { format_delivery(delivery).size + 1 }
 
-// Returns that, and the update's `least_size`.
+// Returns that, and the update's `lasting_size`.
 pub fn line_sizes(delivery: Delivery) -> (Size, Size) {
   claim result.0 == line_size(delivery)
-  claim result.1 == least_size(delivery.chart, delivery.update, delivery.form)
+  claim result.1 == lasting_size(delivery.chart, delivery.update, delivery.form)
 
   size = line_size(delivery)
   if delivery.update.change is none { return (size, 0) }
   bookmark_size = bookmark_word(delivery.bookmark, delivery.seal, delivery.form).size
-  (size, size - bookmark_size + least_bookmark_size(delivery.form))
+  (size, size - bookmark_size + lasting_bookmark_size(delivery.form))
 }
 
-// The least that an update's line can take, whatever its bookmark. One with no change counts as 0.
-pub spec fn least_size(chart_name: Name, update: Update, form: Form) -> Int {
+// The bytes that an update's line is sure to take in any fold, whatever its bookmark there. One
+// with no change counts as 0, since a later fold may have no such line.
+pub spec fn lasting_size(chart_name: Name, update: Update, form: Form) -> Int {
   opaque
 
   claim 0 <= result < 1 << 59
@@ -236,13 +240,14 @@ pub spec fn least_size(chart_name: Name, update: Update, form: Form) -> Int {
   change = update.change else return 0
   if format_numbers(update.numbers) returns numbers and format_change(change) returns text {
     words = first_word(update, form).size + chart_name.size + numbers.size + text.size
-    return words + least_bookmark_size(form) + 5
+    return words + lasting_bookmark_size(form) + separators_size
   }
 
   0
 }
 
-fn least_bookmark_size(form: Form) -> Size {
+// No bookmark is shorter than these.
+fn lasting_bookmark_size(form: Form) -> Size {
   if form is :short { "/2".size } else { "1~abcdef".size }
 }
 

@@ -82,7 +82,7 @@ fn Feed.pay_for(edit self, state: State, chosen: Name) -> Price? {
   claim if succeeds and (old self).is_in_step(state) and (old self).is_waiting_for(state, chosen) {
     if result is some(unpaid) {
       unpaid.is_from(state)
-        and (@has_named(chosen) or unpaid.bytes == @price(state, chosen))
+        and (@has_named(chosen) or unpaid.cost.bytes == @price(state, chosen))
         and @is_held(state, chosen)
     } else {
       @may_send(state, chosen)
@@ -96,8 +96,8 @@ fn Feed.pay_for(edit self, state: State, chosen: Name) -> Price? {
     else => Price(state, chosen, @next_portion(state, chosen), @asked_form)
   }
 
-  if edit @allowance is some(account) and account.fits(found.bytes) {
-    account.pay(chosen, Payment { bytes: found.bytes, form: @asked_form })
+  if edit @allowance is some(account) and account.fits(found.cost.bytes) {
+    account.pay(chosen, Payment { bytes: found.cost.bytes, form: @asked_form })
     return none
   }
 

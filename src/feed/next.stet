@@ -195,7 +195,7 @@ pub fn Feed.next(
   work = @work_for(state, chart_name)
   @admit(state, chart_name, sendable, work, edit budget)
   if @pay_for(state, chart_name) is some(unpaid) {
-    if @hold(state, unpaid) { return :held(unpaid.chart, unpaid.bytes) }
+    if @hold(state, unpaid) { return :held(unpaid.chart, unpaid.cost.bytes) }
     chart_name = try @find_paid()
     proof if was_in_step { paid_fold_may_go(self, state, chart_name) }
 

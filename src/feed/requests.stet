@@ -146,7 +146,7 @@ fn Feed.pay_again(edit self, state: State, chosen: Name) {
 
   some(:partway(span, applied)) = @agenda.bookmark(chosen) else return
   if @form_of(chosen) == @asked_form { return }
-  bytes = quote.measure(state, chosen, span, applied, @asked_form).bytes
+  bytes = cost.measure(state, chosen, span, applied, @asked_form).bytes
   edit account = @allowance else panic("only a paid fold has a form of its own")
   account.pay_again(chosen, Payment { bytes, form: @asked_form })
 }

@@ -68,7 +68,9 @@ proof fn keeps_its_update(log: [Correction], span: Span, later: Span, update: Up
 // Each of the earlier updates is one of the later ones, or has a new correction of its own.
 proof fn loses_a_line_each(price: Price, earlier: [Update], later: [Update], new: [Correction]) {
   require every name: Name { times_changed(earlier, name) <= 1 }
-  require every update in earlier { least_size(price.chart, update, price.form) <= price.longest }
+  require every update in earlier {
+    lasting_size(price.chart, update, price.form) <= price.cost.longest
+  }
 
   require every update in earlier {
     if update.change is some(change) { later.has(update) or corrects(new, change.feature) }
@@ -76,7 +78,7 @@ proof fn loses_a_line_each(price: Price, earlier: [Update], later: [Update], new
 
   decreases earlier.size
   claim lasting_bytes(price.chart, earlier, price.form)
-    <= lasting_bytes(price.chart, later, price.form) + new.size * price.longest
+    <= lasting_bytes(price.chart, later, price.form) + new.size * price.cost.longest
 
   if earlier.last() is some(last) {
     spec rest = earlier[..earlier.size - 1]
@@ -119,7 +121,7 @@ proof fn falls_a_line_each(price: Price, state: State, span: Span, later: Span) 
   require span.first == later.first, span.last <= later.last <= log.size
 
   claim fold_bytes(log, price.chart, later, 0, price.form)
-    >= price.lasting - (later.last - span.last) * price.longest
+    >= price.cost.lasting - (later.last - span.last) * price.cost.longest
 
   spec new = log[span.last..later.last]
   if folded(log, later).size > 0 and folded(log, span).size > 0 {
