@@ -7,7 +7,7 @@ import ./quote { Quote }
 import ./rank { Rank, Ranks }
 import ./rejection { Rejection }
 import ./state { State }
-import ./turns { Budget, Lane, NeedsTurn, Place }
+import ./turns { Budget, Lane, NeedsTurn }
 
 // This has room for a SUBSCRIBE to each chart that a ship may have. Any more are left unread.
 const max_size = 128 << 10
@@ -15,11 +15,14 @@ const max_size = 128 << 10
 // The first request's quote so far, and the state that it's of.
 data Quoting { quote: Quote, state: Frozen<State> }
 
+pub type Answer =
+  | reply(Text)
+  | no_reply          // It was an ACK, and a reply would only take up the link.
+  | needs_turn(Lane)  // The request is still first, and has to be tried again.
+
 pub unique type Backlog {
   lines: Deque<List<u8>> = Deque(),
   size: Size = 0,
-  budget: Budget = Budget(none),
-  pub readonly needed: Lane? = none,  // Where the first request needs a turn.
   quoting: Quoting? = none,
 }
 
@@ -27,7 +30,6 @@ pub fn Backlog.new() -> Backlog { Backlog {} }
 
 pub fn Backlog.is_empty(self) -> Bool { @lines.is_empty() }
 pub fn Backlog.is_full(self) -> Bool { @size >= max_size }
-pub fn Backlog.can_answer(self) -> Bool { not @is_empty() and @needed is none }
 
 // An ACK has no reply, so it needn't wait unless it's an error.
 pub fn Backlog.add(edit self, edit ship_feed: Feed, take line: List<u8>) {
@@ -50,45 +52,29 @@ pub fn Backlog.add(edit self, edit ship_feed: Feed, take line: List<u8>) {
   @lines.push_back(line)
 }
 
-// Call this after each wait.
-pub fn Backlog.try_again(edit self) {
-  @budget = Budget(none)
-  @needed = none
-}
-
-// The turn ends here, so that it isn't held while the reply is written.
-pub fn Backlog.answer_in_turn(
+// Answers the first request. It fails if that's unknown, which ends the connection.
+pub fn Backlog.answer(
   edit self,
   edit ship_feed: Feed,
   state: Frozen<State>,
-  take turn: Place,
-) -> Text {
-  claim if (old ship_feed).is_in_step(state) { ship_feed.is_in_step(state) }
-
-  @budget = Budget(turn.lane)
-  @answer(edit ship_feed, state)
-}
-
-// Returns the reply to the first request, or nothing if that has to wait. It fails if the request
-// is unknown, which ends the connection.
-pub fn Backlog.answer(edit self, edit ship_feed: Feed, state: Frozen<State>) -> Text {
+  edit budget: Budget,
+) -> Answer {
   claim if (old ship_feed).is_in_step(state) { ship_feed.is_in_step(state) }
 
   line = @lines.pop_front() else panic("there's no request to answer")
-  reply = @respond(edit ship_feed, state, line) catch e {
+  reply: Text? = @respond(edit ship_feed, state, line, edit budget) catch e {
     match e {
-      NeedsTurn { lane: needed } => {
-        @needed = needed
+      NeedsTurn { lane } => {
         @lines.push_front(line)
-        return ""
+        return :needs_turn(lane)
       }
-      Rejection(reason) if reason is not :unknown => "ERR {reason.name}\n"
+      Rejection(reason) if reason is not :unknown => some("ERR {reason.name}\n")
       else => fail e
     }
   }
 
   @size -= line.size + 1
-  reply
+  :reply(reply else return :no_reply)
 }
 
 // Returns the ranks of the charts that may be sent before these requests are answered.
@@ -119,10 +105,16 @@ fn parse(line: [u8]) -> ShipRequest? {
   some(protocol.parse_ship_request(line)) catch _ { none }
 }
 
-fn Backlog.respond(edit self, edit ship_feed: Feed, state: Frozen<State>, line: [u8]) -> Text {
+fn Backlog.respond(
+  edit self,
+  edit ship_feed: Feed,
+  state: Frozen<State>,
+  line: [u8],
+  edit budget: Budget,
+) -> Text? {
   match protocol.parse_ship_request(line) {
     :subscribe(chart_name, bookmark, seal) => {
-      ship_feed.subscribe(state, chart_name, bookmark, seal, edit @budget)
+      ship_feed.subscribe(state, chart_name, bookmark, seal, edit budget)
       "OK {chart_name} {state.latest(chart_name)}\n"
     }
     :unsubscribe(chart_name) => {
@@ -135,7 +127,7 @@ fn Backlog.respond(edit self, edit ship_feed: Feed, state: Frozen<State>, line: 
     }
     :acknowledge(count) => {
       ship_feed.acknowledge(count)
-      ""  // A reply would only take up the link.
+      none
     }
     :fold(limit) => {
       ship_feed.ask_for_folds(limit)
@@ -144,27 +136,27 @@ fn Backlog.respond(edit self, edit ship_feed: Feed, state: Frozen<State>, line: 
     :quote(chart_name, bookmark, seal) => {
       if @quoting is none {
         @quoting = Quoting {
-          quote: ship_feed.quote(state, chart_name, bookmark, seal, edit @budget),
+          quote: ship_feed.quote(state, chart_name, bookmark, seal, edit budget),
           state,
         }
       }
 
-      @finish_quote(chart_name)
+      @finish_quote(chart_name, edit budget)
     }
     :allow(cap) => {
       ship_feed.allow(cap)
       "OK\n"
     }
     :form(form) => {
-      ship_feed.ask_for_form(state, form, edit @budget)
+      ship_feed.ask_for_form(state, form, edit budget)
       "OK\n"
     }
   }
 }
 
-fn Backlog.finish_quote(edit self, chart_name: Name) -> Text {
+fn Backlog.finish_quote(edit self, chart_name: Name, edit budget: Budget) -> Text {
   edit begun = @quoting else panic("the quote has been begun")
-  cost = begun.quote.finish(begun.state, edit @budget)
+  cost = begun.quote.finish(begun.state, edit budget)
   latest = begun.state.latest(chart_name)
   @quoting = none
   "OK {chart_name} {latest} {cost.updates} {cost.bytes}\n"
