@@ -141,9 +141,8 @@ fn Ledger.send(edit self) -> Bool {
 }
 
 fn Ledger.publish(edit self, name: Name, text: Str) {
-  line = "PUBLISH {name} {@charts[name].originals.size + 1} {text}"
-  :publish(_, number, change) = protocol.parse_office_request(line) else panic("that's a PUBLISH")
-  @state.publish(name, number, change) catch _ { return }
+  change = protocol.parse_change(text)
+  @state.publish(name, @charts[name].originals.size + 1, change) catch _ { return }
   @charts[name].originals.push(text)
 }
 

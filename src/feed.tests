@@ -29,10 +29,8 @@ fn Voyage.new(window: Window) -> Voyage {
 }
 
 fn Voyage.publish(edit self, at: Size, text: Str) {
-  line = "PUBLISH {chart_names[at]} {@originals[at].size + 1} {text}"
-  :publish(chart_name, number, change) =
-    protocol.parse_office_request(line) else panic("that's a PUBLISH")
-  @state.publish(chart_name, number, change) catch _ { return }
+  change = protocol.parse_change(text)
+  @state.publish(chart_names[at], @originals[at].size + 1, change) catch _ { return }
   @originals[at].push(text)
 }
 

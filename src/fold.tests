@@ -5,9 +5,8 @@ import ./state { State }
 
 // Returns false if the change is rejected.
 fn publish(edit state: State, text: Str) -> Bool {
-  request = protocol.parse_office_request("PUBLISH dover {state.latest("dover") + 1} {text}")
-  :publish(chart_name, number, change) = request else panic("that's a PUBLISH")
-  state.publish(chart_name, number, change) catch _ { return false }
+  change = protocol.parse_change(text)
+  state.publish("dover", state.latest("dover") + 1, change) catch _ { return false }
   true
 }
 

@@ -45,10 +45,17 @@ fn send_in_turn(connection: Str, lines: [Str]) -> List<Text> {
 fn sign_in(connection: Str) { expect send(connection, "OFFICE {token}") == ["OK"] }
 
 // Publishes changes in one burst, with numbers from `first` on.
-fn publish(chart_name: Str, first: Int, changes: [Str]) {
+fn publish(chart_name: Str, first: Int, changes: [Text]) {
   requests = List.filled_by(changes.size, i => "PUBLISH {chart_name} {first + i} {changes[i]}")
   expect send("office", requests.join("\n"))
     == List.filled_by(changes.size, i => "OK {chart_name} {first + i}")
+}
+
+// Publishes a chart's whole log, in bursts that are short enough for one exchange each.
+fn publish_log(chart_name: Str, changes: [Text]) {
+  for start in 0..changes.size by 20 {
+    publish(chart_name, start + 1, changes[start..].first_items(20))
+  }
 }
 
 // ## The office
@@ -261,7 +268,7 @@ test "a prompt ship gets every correction, even those that undo each other" {
     expect send("ship", "SHIP\nSUBSCRIBE dover 0") == ["OK", "OK dover 0"]
     changes: List<Text> =
       List.filled_by(40, i => if i % 2 == 0 { "ADD b1 51 1 - buoy" } else { "REMOVE b1" })
-    publish("dover", 1, changes.map(change => change[..]))
+    publish("dover", 1, changes)
     var lines = receive("ship")
     expect lines.size == 2
     for _ in 0..20 { lines.append(send("ship", "ACK 2")) }
@@ -411,7 +418,7 @@ fn churn(count: Size) -> List<Text> {
 test "whenever the broker is held up, and for however long, a prompt ship gets every correction" {
   with_broker(() => {
     changes = churn(12)
-    publish("dover", 1, changes.map(change => change[..]))
+    publish("dover", 1, changes)
     simulate(only: [], () => {
       var lines = send("ship", "SHIP\nSUBSCRIBE dover 0")[2..].map(line => copy line)
       var acknowledged = 0
@@ -460,9 +467,7 @@ test "a ship that was late when nothing was waiting gets a fold of what came aft
 test "a ship on a trickling link is slow, even if a window is more than its socket holds" {
   with_options(["--window", "1000"], () => {
     changes = churn(3_000)
-    for start in 0..changes.size by 20 {
-      publish("dover", start + 1, changes[start..start + 20].map(change => change[..]))
-    }
+    publish_log("dover", changes)
 
     socket = net.connect("127.0.0.1", 8090)
     expect Net.write(socket, "SHIP\nSUBSCRIBE dover 0\n") is :sent
@@ -709,9 +714,7 @@ test "data and bookmarks from before there were seals still work" {
 test "a long log has the same seals after a start, even on a full disk" {
   with_broker(() => {
     changes = churn(300)
-    for first in 0..changes.size by 20 {
-      publish("dover", first + 1, changes[first..first + 20].map(change => change[..]))
-    }
+    publish_log("dover", changes)
 
     send_sigterm()
     set_disk_fault(:full, optional: true)
@@ -725,7 +728,7 @@ test "a long log has the same seals after a start, even on a full disk" {
 test "whatever fails while two desks race for a number, the seals are those of what was saved" {
   with_broker(() => {
     var changes = churn(10)
-    publish("dover", 1, changes.map(change => change[..]))
+    publish("dover", 1, changes)
     for desk in ["a", "b"] { sign_in(desk) }
     _ = simulate(() => {
       tasks.map(["a", "b"], desk => send(desk, "PUBLISH dover 11 ADD {desk} 51 1 - buoy"))
@@ -748,7 +751,7 @@ test "whatever fails while two desks race for a number, the seals are those of w
 test "a correction that couldn't be saved leaves no mark on the seals" {
   with_broker(() => {
     changes = churn(each(8, 10))
-    publish("dover", 1, changes.map(change => change[..]))
+    publish("dover", 1, changes)
     number = changes.size + 1
     set_disk_fault(:full)
     expect send("office", "PUBLISH dover {number} ADD lost 51 1 - buoy") == ["ERR down"]
@@ -959,7 +962,7 @@ const two_moves = "FOLDED dover 8~6tt60v 7-8 MOVE b1 51.13 1.3"
 // Starts a broker that has dover's six corrections, and greets it on the connection named "ship".
 fn with_dover(window: Int, scenario: fn()) {
   with_options(["--window", "{window}"], () => {
-    publish("dover", 1, dover.map(change => change[..]))
+    publish("dover", 1, dover)
     expect send("ship", "SHIP") == ["OK"]
     scenario()
   })
@@ -1376,7 +1379,7 @@ test "switching to and fro neither makes bytes nor loses any" {
 
 test "if only one of two paid folds fits in full lines, it's the one that's needed sooner" {
   with_dover(1, () => {
-    publish("calais", 1, dover.map(change => change[..]))
+    publish("calais", 1, dover)
     begin_a_paid_fold("SHORT ON", 169 + 173 + 40)
     expect send("ship", "ROUTE calais\nSUBSCRIBE calais 0\nACK 1").last()
       == short_fold[0].replace("dover", "calais")
@@ -1492,11 +1495,7 @@ fn long_quote() -> Text {
 // Starts a broker that has the chart "long", and a wreck on "next".
 fn with_long_chart(window: Int, scenario: fn()) {
   with_options(["--window", "{window}"], () => {
-    changes = long_log()
-    for first in 0..changes.size by 20 {
-      publish("long", first + 1, changes[first..first + 20].map(change => change[..]))
-    }
-
+    publish_log("long", long_log())
     publish("next", 1, ["ADD w 51 1 - wreck"])
     expect send("ship", "SHIP\nROUTE next long") == ["OK", "OK"]
     scenario()
@@ -1570,9 +1569,7 @@ test "a ship that has finished sending still gets its long folds" {
 test "a ship whose write is blocked doesn't keep its turn from the others" {
   with_long_chart(1_000, () => {
     changes = List.filled_by(400, i => "ADD b{i} 51 1 - {"d".repeat(200)}")
-    for start in 0..changes.size by 20 {
-      publish("big", start + 1, changes[start..start + 20].map(change => change[..]))
-    }
+    publish_log("big", changes)
 
     // That fold is more than a socket holds, and this ship never reads.
     socket = net.connect("127.0.0.1", 8090)
@@ -1745,9 +1742,7 @@ test "a ship is disconnected once a write to it has been blocked for ten minutes
   with_options(["--window", "1000"], () => {
     // These are one window, and several times what a socket holds.
     changes = List.filled_by(1_000, i => "ADD b{i} 51 1 - {"d".repeat(200)}")
-    for start in 0..changes.size by 20 {
-      publish("dover", start + 1, changes[start..start + 20].map(change => change[..]))
-    }
+    publish_log("dover", changes)
 
     var ship = PausingShip(ShipChart {})
     expect ship.read_up_to(1)

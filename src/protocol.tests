@@ -1,6 +1,7 @@
 import ./model
 
-fn parse_change(text: Str) -> Change {
+// Reads a change as the office would publish it. Other modules' tests use this too.
+pub fn parse_change(text: Str) -> Change {
   :publish(_, _, change) =
     parse_office_request("PUBLISH dover 1 {text}") else panic("that's a PUBLISH")
   change

@@ -2,9 +2,7 @@
 fn seals_after(changes: [Str]) -> List<Seal> {
   var digest = Digest(), seals = List<Seal>()
   for text in changes {
-    :publish(_, _, change) =
-      protocol.parse_office_request("PUBLISH dover 1 {text}") else panic("that's a PUBLISH")
-    digest = digest.followed_by(change)
+    digest = digest.followed_by(protocol.parse_change(text))
     seals.push(unpack(digest.packed_seal()))
   }
 
