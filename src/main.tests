@@ -5,16 +5,22 @@ import tasks
 import server/scenarios {
   checkpoint, close, power_loss, send_sigterm, set_disk_fault, start, wait, write_bytes,
 }
-import ./model { Model, ShipChart }
+import ./model { ShipChart }
+import ./scenes/examples {
+  History, churn, dover, fall_behind, first_of_fold, interrupt_a_paid_fold, last_of_fold,
+  second_of_fold, short_fold, short_wreck_line, two_moves, whole_fold, with_dover, wreck,
+  wreck_line,
+}
+import ./scenes/ships { bookmark_of, each_stage, follow, take_updates }
 
 with scenarios
 
-const token = "0123456789abcdef0123456789abcdef"
+pub const token = "0123456789abcdef0123456789abcdef"
 
 // Starts the broker with a window of two updates, and signs in on the connection named "office".
-fn with_broker(scenario: fn()) { with_options([], scenario) }
+pub fn with_broker(scenario: fn()) { with_options([], scenario) }
 
-fn with_options(options: [Text], scenario: fn()) {
+pub fn with_options(options: [Text], scenario: fn()) {
   var settings: List<Text> = [
     "--listen",
     "127.0.0.1:8090",
@@ -30,29 +36,29 @@ fn with_options(options: [Text], scenario: fn()) {
 }
 
 // Writes to the named connection, which stays open, and returns the lines that come back.
-fn exchange(connection: Str, text: Str) -> List<Text> {
+pub fn exchange(connection: Str, text: Str) -> List<Text> {
   write_bytes(connection, text, 200ms).bytes().utf8_lossy().lines().map(reply => copy reply)
 }
 
-fn send(connection: Str, line: Str) -> List<Text> { exchange(connection, "{line}\n") }
-fn receive(connection: Str) -> List<Text> { exchange(connection, "") }
+pub fn send(connection: Str, line: Str) -> List<Text> { exchange(connection, "{line}\n") }
+pub fn receive(connection: Str) -> List<Text> { exchange(connection, "") }
 
 // Sends each line once the last one has been answered, and returns all that comes back.
-fn send_in_turn(connection: Str, lines: [Str]) -> List<Text> {
+pub fn send_in_turn(connection: Str, lines: [Str]) -> List<Text> {
   lines.flat_map(line => send(connection, line))
 }
 
-fn sign_in(connection: Str) { expect send(connection, "OFFICE {token}") == ["OK"] }
+pub fn sign_in(connection: Str) { expect send(connection, "OFFICE {token}") == ["OK"] }
 
 // Publishes changes in one burst, with numbers from `first` on.
-fn publish(chart_name: Str, first: Int, changes: [Text]) {
+pub fn publish(chart_name: Str, first: Int, changes: [Text]) {
   requests = List.filled_by(changes.size, i => "PUBLISH {chart_name} {first + i} {changes[i]}")
   expect send("office", requests.join("\n"))
     == List.filled_by(changes.size, i => "OK {chart_name} {first + i}")
 }
 
 // Publishes a chart's whole log, in bursts that are short enough for one exchange each.
-fn publish_log(chart_name: Str, changes: [Text]) {
+pub fn publish_log(chart_name: Str, changes: [Text]) {
   for start in 0..changes.size by 20 {
     publish(chart_name, start + 1, changes[start..].first_items(20))
   }
@@ -354,25 +360,6 @@ test "a shutdown doesn't wait for a ship" {
 
 // ## Slow ships
 
-// Leaves "ship" with a full window, and six more corrections waiting for it.
-fn fall_behind() {
-  publish("dover", 1, [
-    "ADD b1 51 1 - buoy",
-    "ADD b2 52 1 - buoy",
-    "ADD w1 50 1 - wreck",
-    "MOVE b1 51.1 1",
-    "ADD l1 52 1 b2 light",
-    "MOVE b1 51.2 1",
-    "MOVE w1 50.5 1",
-    "REMOVE w1",
-  ])
-  expect send("ship", "SHIP\nSUBSCRIBE dover 0").size == 4
-}
-
-const first_of_fold = "FOLDED dover 3-8/1~tauigh 4,6 MOVE b1 51.2 1"
-const second_of_fold = "DELIVERED dover 3-8/2~tauigh 5 ADD l1 52 1 b2 light"
-const last_of_fold = "CANCELED dover 8~tauigh 3,7-8"
-
 test "a slow ship's queue is folded, while a fast ship gets all of it" {
   with_broker(() => {
     fall_behind()
@@ -403,15 +390,6 @@ test "a ship that acknowledges at once isn't slow because the broker is held up"
       "DELIVERED dover 3~px74vy 3 ADD w1 50 1 - wreck",
       "DELIVERED dover 4~1vrvai 4 MOVE b1 51.1 1",
     ]
-  })
-}
-
-// Corrections that a fold would shorten, from wherever it starts.
-fn churn(count: Size) -> List<Text> {
-  List.filled_by(count, i => if i % 2 == 0 {
-    "ADD b1 51 1 - {"d".repeat(200)}"
-  } else {
-    "REMOVE b1"
   })
 }
 
@@ -763,35 +741,6 @@ test "a correction that couldn't be saved leaves no mark on the seals" {
   })
 }
 
-// What the office has published to dover.
-data History { changes: List<Text> = [], chart: Model = Model {} }
-
-// Publishes this change, or a drawn one if it doesn't fit.
-fn History.extend(edit self, take wanted: Text) {
-  var change = wanted
-  while not @chart.apply(change) { change = model.random_change() }
-  publish("dover", @changes.size + 1, [change])
-  @changes.push(change)
-}
-
-// Returns the ship as it was after each update, from a blank chart until it had them all.
-fn each_stage(connection: Str, latest: Int, delay: Duration) -> List<ShipChart> {
-  var ship = ShipChart {}, stages = List<ShipChart>()
-  var lines = send(connection, "SHIP\nSUBSCRIBE dover 0")[2..].map(line => copy line)
-  wait(delay)
-  while not lines.is_empty() {
-    for line in lines {
-      ship.receive(line)
-      stages.push(ship)
-    }
-
-    lines = send(connection, "ACK {lines.size}")
-  }
-
-  expect ship.numbers.size == latest
-  stages
-}
-
 test "whatever a restore loses, a ship is let resume exactly when its corrections still stand" {
   with_broker(() => {
     simulate(only: [], () => {
@@ -940,36 +889,6 @@ test "ships that share a chart are each woken, as others come and go" {
 
 // ## Asking for folds
 
-// README.md's example.
-const dover: List<Text> = [
-  "ADD varne 51.02 1.4 - light vessel",
-  "ADD b1 51.1 1.3 - red buoy",
-  "ADD l1 51.11 1.3 b1 light Fl.R.4s",
-  "ADD w1 51.2 1.5 - wreck",
-  "MOVE b1 51.11 1.3",
-  "REMOVE w1",
-]
-
-const whole_fold: List<Text> = [
-  "DELIVERED dover 1-6/1~i9t4so 1 ADD varne 51.02 1.4 - light vessel",
-  "FOLDED dover 1-6/2~i9t4so 2,5 ADD b1 51.11 1.3 - red buoy",
-  "DELIVERED dover 1-6/3~i9t4so 3 ADD l1 51.11 1.3 b1 light Fl.R.4s",
-  "CANCELED dover 6~i9t4so 4,6",
-]
-
-const two_moves = "FOLDED dover 8~6tt60v 7-8 MOVE b1 51.13 1.3"
-
-// Starts a broker that has dover's six corrections, and greets it on the connection named "ship".
-fn with_dover(window: Int, scenario: fn()) {
-  with_options(["--window", "{window}"], () => {
-    publish("dover", 1, dover)
-    expect send("ship", "SHIP") == ["OK"]
-    scenario()
-  })
-}
-
-fn bookmark_of(line: Str) -> Text { line.words().list()[2] }
-
 test "a prompt ship gets folds of the length that it asks for, until it turns them off" {
   with_dover(32, () => {
     expect send("ship", "FOLD 10000\nSUBSCRIBE dover 0") == ["OK", "OK dover 6"] + whole_fold
@@ -1065,17 +984,6 @@ test "a quote's bookmark is refused as a subscription's is, and the ship can car
   })
 }
 
-// Returns the updates among these lines and all that follow, and acknowledges each promptly.
-fn take_updates(connection: Str, first_lines: [Text]) -> List<Text> {
-  var updates = List<Text>(), lines = copy first_lines
-  loop {
-    lines.retain(line => not line.starts_with("OK") and not line.starts_with("HELD"))
-    if lines.is_empty() { return updates }
-    updates.extend(lines)
-    lines = send(connection, "ACK {lines.size}")
-  }
-}
-
 test "from any bookmark, a ship that asks for folds gets exactly what it was quoted" {
   with_options(["--window", "5"], () => {
     simulate(only: [], () => {
@@ -1098,9 +1006,6 @@ test "from any bookmark, a ship that asks for folds gets exactly what it was quo
 }
 
 // ## Allowances
-
-const wreck = "ADD r1 50.9 1.8 - épave"
-const wreck_line = "DELIVERED calais 1~vqa9u6 1 ADD r1 50.9 1.8 - épave"
 
 test "a fold is held until all of it fits, and its chart is named once for each hold" {
   with_dover(32, () => {
@@ -1132,16 +1037,6 @@ test "nothing behind a held chart is begun, until the route changes" {
     ]) == ["OK", "OK", "OK", "OK dover 6", "OK calais 1", "HELD dover 217"]
     expect send("ship", "ROUTE calais dover") == ["OK", wreck_line]
   })
-}
-
-// Leaves "ship" one line into dover's fold, with 33 bytes left and a correction to calais waiting.
-fn interrupt_a_paid_fold() {
-  expect send_in_turn("ship", [
-    "FOLD 10000\nROUTE calais dover\nALLOW 250",
-    "SUBSCRIBE calais 0\nSUBSCRIBE dover 0",
-  ]) == ["OK", "OK", "OK", "OK calais 0", "OK dover 6", whole_fold[0]]
-  publish("calais", 1, [wreck])
-  expect receive("ship") == []
 }
 
 test "a paid fold is finished behind a held chart, which goes once enough of it cancels out" {
@@ -1232,15 +1127,6 @@ test "the office can't ask for folds, a quote or an allowance" {
 }
 
 // ## Short lines
-
-const short_fold: List<Text> = [
-  "D dover 1-6/1~i9t4so 1 ADD varne 51.02 1.4 - light vessel",
-  "F dover /2 2,5 ADD b1 51.11 1.3 - red buoy",
-  "D dover /3 3 ADD l1 51.11 1.3 b1 light Fl.R.4s",
-  "C dover 6~i9t4so 4,6",
-]
-
-const short_wreck_line = "D calais 1~vqa9u6 1 ADD r1 50.9 1.8 - épave"
 
 test "a ship that asks for short lines is quoted them, and gets them" {
   with_dover(32, () => {
@@ -1613,17 +1499,6 @@ fn publish_history(connection: Str) {
   if send(connection, "OFFICE {token}") != ["OK"] { return }
   for at, change in history {
     if send(connection, "PUBLISH dover {at + 1} {change}") != ["OK dover {at + 1}"] { return }
-  }
-}
-
-// Subscribes from the ship's bookmark, and takes `delay` over each acknowledgment.
-fn follow(edit ship: ShipChart, connection: Str, delay: Duration, rounds: Int) {
-  var lines = send(connection, "SHIP\nSUBSCRIBE dover {ship.bookmark}")
-  for _ in 0..rounds {
-    updates = lines.filter(line => not line.starts_with("OK") and not line.starts_with("ERR"))
-    for line in updates { ship.receive(line) }
-    wait(delay)
-    lines = exchange(connection, if updates.is_empty() { "" } else { "ACK {updates.size}\n" })
   }
 }
 
