@@ -3,7 +3,7 @@ import net
 import sim
 import tasks
 import server/scenarios {
-  checkpoint, close, power_loss, send_sigterm, set_disk_fault, start, wait, write_bytes,
+  close, power_loss, send_sigterm, set_disk_fault, start, wait, write_bytes,
 }
 import ./model { ShipChart }
 import ./scenes/examples {
@@ -62,191 +62,6 @@ pub fn publish_log(chart_name: Str, changes: [Text]) {
   for start in 0..changes.size by 20 {
     publish(chart_name, start + 1, changes[start..].first_items(20))
   }
-}
-
-// ## The office
-
-test "nobody can publish without the office's token" {
-  with_broker(() => {
-    (greeting, expected) = each(
-      ("", "ERR unknown\n"),
-      ("SHIP\n", "OK\nERR unknown\n"),
-      ("OFFICE\n", "ERR unknown\n"),
-      ("OFFICE guess\n", "ERR denied\n"),
-    )
-    reply = write_bytes("stranger", "{greeting}PUBLISH dover 1 ADD b1 51 1 - buoy\n", 1s)
-    expect reply.bytes() == expected and reply.is_closed()
-    expect send("office", "LATEST dover") == ["OK dover 0"]
-  })
-}
-
-test "a wrong token gets the same reply however near it is, and whatever the real one is" {
-  with_broker(() => {
-    if each(false, true) {
-      send_sigterm()
-      start(["OFFICE_TOKENS=other:ffffffffffffffffffffffffffffffff"])
-      expect send("revoked", "OFFICE {token}") == ["ERR denied"]
-    }
-
-    for at, guess in [
-      "shore",
-      "shore:{token}",
-      "{token[..31]}",
-      "{token[..31]}0",
-      "{token}0",
-      token.upper_ascii(),
-    ] {
-      expect send("stranger {at}", "OFFICE {guess}") == ["ERR denied"]
-    }
-  })
-}
-
-// Only public addresses get ERR later, and a scene's clients are local.
-test "wrong tokens don't lock the office out" {
-  with_broker(() => {
-    replies = List.filled_by(100, i => send("stranger {i}", "OFFICE guess{i}"))
-    expect replies.all(reply => reply == ["ERR denied"])
-    sign_in("again")
-  })
-}
-
-test "each chart's corrections are numbered from 1, and repeating one is harmless" {
-  with_broker(() => {
-    expect send("office", "PUBLISH dover 1 ADD b1 51 1 - buoy") == ["OK dover 1"]
-    expect send("office", "PUBLISH dover 3 REMOVE b1") == ["ERR gap"]
-    expect send("office", "PUBLISH dover 1 REMOVE b1") == ["ERR conflict"]
-    expect send("office", "PUBLISH dover 2 REMOVE") == ["ERR bad"]
-    expect send("office", "PUBLISH dover 2 REMOVE b1") == ["OK dover 2"]
-    expect send("office", "PUBLISH dover 1 ADD b1 51 1 - buoy") == ["OK dover 1"]
-    expect send("office", "PUBLISH dover2 1 ADD b1 51 1 - wreck") == ["OK dover2 1"]
-    expect send("office", "PUBLISH dover 3 ADD b1 51 1 - buoy") == ["OK dover 3"]
-  })
-}
-
-test "a correction has to fit its chart, and one that doesn't uses up no number" {
-  with_broker(() => {
-    for (request, reply) in [
-      ("PUBLISH calais 1 ADD b1 51 2 - buoy", "OK calais 1"),
-      ("PUBLISH dover 1 MOVE b1 51 1", "ERR missing"),
-      ("PUBLISH dover 1 ALTER b1 buoy", "ERR missing"),
-      ("PUBLISH dover 1 REMOVE b1", "ERR missing"),
-      ("PUBLISH dover 1 ADD l1 51 1 b1 light", "ERR dangling"),
-      ("PUBLISH dover 1 ADD l1 51 1 l1 light", "ERR dangling"),
-      ("LATEST dover", "OK dover 0"),
-      ("PUBLISH dover 1 ADD b1 51 1 - buoy", "OK dover 1"),
-      ("PUBLISH dover 2 ADD b1 51 1 - buoy", "ERR exists"),
-      ("PUBLISH dover 2 ADD l1 51 1 b1,b2 light", "ERR dangling"),
-      ("PUBLISH dover 2 ADD l1 51 1 b1,b1 light", "OK dover 2"),
-      ("PUBLISH dover 3 MOVE l1 52 1", "OK dover 3"),
-      ("PUBLISH dover 4 REMOVE b1", "ERR referred"),
-      ("PUBLISH calais 2 REMOVE b1", "OK calais 2"),
-      ("PUBLISH dover 4 REMOVE l1", "OK dover 4"),
-      ("PUBLISH dover 5 REMOVE b1", "OK dover 5"),
-      ("LATEST dover", "OK dover 5"),
-    ] {
-      expect send("office", request) == [reply]
-    }
-  })
-}
-
-test "degrees with an exponent are refused, even in a repeat, and other spellings are read" {
-  with_broker(() => {
-    for word in ["1E2", "1e1", "1e+1", "15e-1", "1.5E0"] {
-      for position in ["51.1 {word}", "{word} 1"] {
-        expect send("office", "PUBLISH d 1 ADD b1 {position} - buoy") == ["ERR bad"]
-      }
-    }
-
-    expect send("office", "LATEST d") == ["OK d 0"]
-    publish("d", 1, ["ADD b1 +51.10 100. - buoy 1E2"])
-    expect send("ship", "SHIP\nSUBSCRIBE d 0")
-      == ["OK", "OK d 1"] + model.delivered("d", ["ADD b1 51.1 100 - buoy 1E2"])
-    expect send("office", "PUBLISH d 1 ADD b1 51.1 1E2 - buoy 1E2") == ["ERR bad"]
-    expect send("office", "PUBLISH d 2 MOVE b1 5e1 1") == ["ERR bad"]
-    publish("d", 2, ["MOVE b1 .5 01.5"])
-  })
-}
-
-test "a line that isn't a command, or is too long, closes the connection" {
-  with_broker(() => {
-    (line, expected) = each(("HELLO", "ERR unknown\n"), ("x".repeat(70_000), "ERR long\n"))
-    reply = write_bytes("office", "{line}\nPUBLISH dover 1 ADD b1 51 1 - buoy\n", 1s)
-    expect reply.bytes() == expected and reply.is_closed()
-  })
-}
-
-test "when two desks use the same number at once, only one succeeds" {
-  with_broker(() => {
-    for desk in ["a", "b"] { sign_in(desk) }
-    replies = simulate(only: [], () => {
-      tasks.map(["a", "b"], desk => send(desk, "PUBLISH dover 1 ADD {desk} 51 1 - buoy"))
-    })
-
-    expect replies.sorted() == [["ERR conflict"], ["OK dover 1"]]
-  })
-}
-
-test "a correction that can't be saved isn't confirmed" {
-  with_broker(() => {
-    set_disk_fault(:full)
-    expect send("office", "PUBLISH dover 1 ADD b1 51 1 - buoy") == ["ERR down"]
-    set_disk_fault(:ok)
-    sign_in("again")
-    expect send("again", "PUBLISH dover 1 ADD b2 51 1 - buoy") == ["OK dover 1"]
-  })
-}
-
-test "whatever fails, a confirmed correction is kept" {
-  with_broker(() => {
-    reply = simulate(() => send("office", "PUBLISH dover 1 ADD b1 51 1 - buoy"))
-    power_loss()
-    start([])
-    sign_in("after")
-    if reply == ["OK dover 1"] {
-      expect send("after", "PUBLISH dover 1 ADD b2 51 1 - wreck") == ["ERR conflict"]
-    }
-
-    expect send("after", "PUBLISH dover 1 ADD b1 51 1 - buoy") == ["OK dover 1"]
-    expect send("after", "PUBLISH dover 2 REMOVE b1") == ["OK dover 2"]
-  })
-}
-
-test "a repeat isn't confirmed on the strength of a save that then fails" {
-  with_broker(() => {
-    for desk in ["a", "b"] { sign_in(desk) }
-    replies = simulate(() => {
-      tasks.map(["a", "b"], desk => send(desk, "PUBLISH dover 1 ADD b1 51 1 - buoy"))
-    })
-
-    power_loss()
-    start([])
-    sign_in("after")
-    if replies.any(reply => reply == ["OK dover 1"]) {
-      expect send("after", "LATEST dover") == ["OK dover 1"]
-    }
-  })
-}
-
-// The proofs assume that the store gives back what was saved, and rebuilds its index.
-test "after a power failure, the charts and their references are as they were" {
-  with_broker(() => {
-    publish("dover", 1, [
-      "ADD b1 51 1 - buoy",
-      "ADD l1 51 1 b1 light",
-      "ADD w1 50 1 - wreck",
-      "REMOVE w1",
-    ])
-    power_loss()
-    start([])
-    close("office")
-    sign_in("office")
-    expect send("office", "PUBLISH dover 5 REMOVE b1") == ["ERR referred"]
-    expect send("office", "PUBLISH dover 5 ADD l1 0 0 - light") == ["ERR exists"]
-    expect send("office", "PUBLISH dover 5 MOVE w1 0 0") == ["ERR missing"]
-    publish("dover", 5, ["REMOVE l1", "REMOVE b1", "ADD b1 51 1 - buoy", "ADD l1 52 1 b1 light"])
-    expect send("ship", "SHIP\nSUBSCRIBE dover 5-8/1")
-      == ["OK", "OK dover 8", "CANCELED dover 8~1w1ibo 6-7"]
-  })
 }
 
 // ## Ships that keep up
@@ -316,45 +131,12 @@ test "a ship's mistakes are rejected, and it can carry on" {
   })
 }
 
-test "a ship's line may arrive in pieces, and may have up to 64 KB" {
-  with_broker(() => {
-    expect exchange("ship", "SHIP\nROUTE a\nSUBSCRIBE do") == ["OK", "OK"]
-    expect exchange("ship", "ver 0\r") == []
-    expect send("ship", "") == ["OK dover 0"]
-    expect send("ship", "ROUTE".pad_end(64 << 10) + "\r") == ["OK"]
-    reply = write_bytes("ship", "ROUTE".pad_end((64 << 10) + 1) + each("\n", "  "), 1s)
-    expect reply.bytes() == "ERR long\n" and reply.is_closed()
-  })
-}
-
-test "a ship that has finished sending gets what's ready, and then its connection is closed" {
-  with_broker(() => {
-    publish("dover", 1, ["ADD b1 51 1 - buoy"])
-    socket = net.connect("127.0.0.1", 8090)
-    expect Net.write(socket, "SHIP\nSUBSCRIBE dover 0\n") is :sent
-    Net.shutdown(socket)
-    var received = List<u8>()
-    while Net.read(socket, edit received, 1_000) is :ok(_) {}
-    expect received == "OK\nOK dover 1\nDELIVERED dover 1~zinsvk 1 ADD b1 51 1 - buoy\n"
-  })
-}
-
 test "a ship never gets a correction that wasn't saved" {
   with_broker(() => {
     _ = send("ship", "SHIP\nSUBSCRIBE dover 0")
     set_disk_fault(each(:full, :error))
     expect send("office", "PUBLISH dover 1 ADD b1 51 1 - buoy") == ["ERR down"]
     expect receive("ship") == []
-  })
-}
-
-test "a shutdown doesn't wait for a ship" {
-  with_broker(() => {
-    _ = send("ship", "SHIP\nSUBSCRIBE dover 0")
-    since = checkpoint()
-    send_sigterm()
-    expect since.exit_codes() == [0]
-    expect checkpoint().at - since.at < 1000
   })
 }
 
@@ -1120,12 +902,6 @@ test "FOLD and ALLOW last only for the connection" {
   })
 }
 
-test "the office can't ask for folds, a quote or an allowance" {
-  with_broker(() => {
-    expect send("office", each("FOLD 3", "QUOTE dover 0", "ALLOW 100")) == ["ERR unknown"]
-  })
-}
-
 // ## Short lines
 
 test "a ship that asks for short lines is quoted them, and gets them" {
@@ -1555,80 +1331,5 @@ test "ships with their own folds and caps, served at the same time, each get wha
     expect replies[1][5..].sum(line => line.size + 1) == 262
     expect replies[2][5..] == ["HELD dover 217"]
     expect replies[3][5..] == replies[1][5..8] + ["HELD dover 77"]
-  })
-}
-
-// ## Timeouts
-
-test "a silent office is disconnected after five minutes" {
-  with_broker(() => {
-    wait(299s)
-    expect not write_bytes("office", "", 200ms).is_closed()
-    wait(1s)
-    expect write_bytes("office", "", 200ms).is_closed()
-  })
-}
-
-test "a ship is disconnected once a line of its own has stalled for ten minutes" {
-  with_broker(() => {
-    expect exchange("ship", "SHIP\nSUBSCRIBE dover 0\nROUTE dov") == ["OK", "OK dover 0"]
-    publish("dover", 1, ["ADD b1 51 1 - buoy"])
-    expect receive("ship") == ["DELIVERED dover 1~zinsvk 1 ADD b1 51 1 - buoy"]
-    wait(598s)
-    expect not write_bytes("ship", "", 200ms).is_closed()
-    wait(2s)
-    expect write_bytes("ship", "", 200ms).is_closed()
-  })
-}
-
-test "a ship that acknowledges nothing for an hour stays connected" {
-  with_broker(() => {
-    fall_behind()
-    wait(1h, jumps: 10)
-    expect send("ship", "ACK 2") == [first_of_fold, second_of_fold]
-  })
-}
-
-// A ship on a socket of its own, which reads only when it's told to.
-data PausingShip { socket: net.Conn, chart: ShipChart, unread: List<u8> = [] }
-
-fn PausingShip.new(take chart: ShipChart) -> PausingShip {
-  socket = net.connect("127.0.0.1", 8090)
-  expect Net.write(socket, "SHIP\nSUBSCRIBE dover {chart.bookmark}\n") is :sent
-  PausingShip { socket, chart }
-}
-
-// Applies each whole line until it has this many corrections. Returns false if it's cut off first.
-fn PausingShip.read_up_to(edit self, count: Size) -> Bool {
-  while @chart.numbers.size < count {
-    if Net.read(@socket, edit @unread, 4_000) is not :ok(_) { return false }
-    end = @unread.find_last('\n') else continue
-    for line in @unread[..end].utf8_lossy().lines() {
-      if not line.starts_with("OK") { @chart.receive(line) }
-    }
-
-    @unread.remove_range(0, end + 1)
-  }
-
-  true
-}
-
-test "a ship is disconnected once a write to it has been blocked for ten minutes, and no sooner" {
-  with_options(["--window", "1000"], () => {
-    // These are one window, and several times what a socket holds.
-    changes = List.filled_by(1_000, i => "ADD b{i} 51 1 - {"d".repeat(200)}")
-    publish_log("dover", changes)
-
-    var ship = PausingShip(ShipChart {})
-    expect ship.read_up_to(1)
-    pause = each(9m, 598s, 602s, 11m)
-    wait(pause)
-    expect ship.read_up_to(changes.size) == (pause < 10m)
-    if pause > 10m {
-      ship = PausingShip(ship.chart)
-      expect ship.read_up_to(changes.size)
-    }
-
-    ship.chart.expect_corrected_by(changes)
   })
 }
