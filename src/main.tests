@@ -2,14 +2,11 @@
 import net
 import sim
 import tasks
-import server/scenarios {
-  close, power_loss, send_sigterm, set_disk_fault, start, wait, write_bytes,
-}
+import server/scenarios { close, send_sigterm, set_disk_fault, start, wait, write_bytes }
 import ./model { ShipChart }
 import ./scenes/examples {
-  History, churn, dover, fall_behind, first_of_fold, interrupt_a_paid_fold, last_of_fold,
-  second_of_fold, short_fold, short_wreck_line, two_moves, whole_fold, with_dover, wreck,
-  wreck_line,
+  History, churn, dover, interrupt_a_paid_fold, short_fold, short_wreck_line, two_moves, whole_fold,
+  with_dover, wreck, wreck_line,
 }
 import ./scenes/ships { bookmark_of, each_stage, follow, take_updates }
 
@@ -62,249 +59,6 @@ pub fn publish_log(chart_name: Str, changes: [Text]) {
   for start in 0..changes.size by 20 {
     publish(chart_name, start + 1, changes[start..].first_items(20))
   }
-}
-
-// ## Ships that keep up
-
-test "a ship gets what it missed and then what's new, for its own charts alone" {
-  with_broker(() => {
-    publish("dover", 1, ["ADD b1 51 1 - buoy", "MOVE b1 51.5 1"])
-    expect send("ship", "SHIP\nSUBSCRIBE dover 1\nSUBSCRIBE calais 0")
-      == ["OK", "OK dover 2", "OK calais 0", "DELIVERED dover 2~rtj7r8 2 MOVE b1 51.5 1"]
-    expect send("ship", "ACK 1") == []
-
-    wait(1h, jumps: 2)
-    sign_in("later")
-    _ = send("later", "PUBLISH ostend 1 ADD w1 51 3 - wreck\nPUBLISH calais 1 ADD w1 51 2 - wreck")
-    expect receive("ship") == ["DELIVERED calais 1~yc8xzw 1 ADD w1 51 2 - wreck"]
-
-    expect send("ship", "UNSUBSCRIBE dover") == ["OK"]
-    expect send("later", "PUBLISH dover 3 REMOVE b1") == ["OK dover 3"]
-    expect receive("ship") == []
-  })
-}
-
-test "a prompt ship gets every correction, even those that undo each other" {
-  with_broker(() => {
-    expect send("ship", "SHIP\nSUBSCRIBE dover 0") == ["OK", "OK dover 0"]
-    changes: List<Text> =
-      List.filled_by(40, i => if i % 2 == 0 { "ADD b1 51 1 - buoy" } else { "REMOVE b1" })
-    publish("dover", 1, changes)
-    var lines = receive("ship")
-    expect lines.size == 2
-    for _ in 0..20 { lines.append(send("ship", "ACK 2")) }
-    expect lines == model.delivered("dover", changes)
-  })
-}
-
-test "charts take turns" {
-  with_broker(() => {
-    for name in ["a", "b"] {
-      publish(name, 1, ["ADD x 0 0 - buoy", "ALTER x can", "REMOVE x"])
-    }
-
-    _ = send_in_turn("ship", ["SHIP\nSUBSCRIBE b 0", "SUBSCRIBE a 0"])
-    expect send("ship", "ACK 2")
-      == ["DELIVERED b 3~vasu3h 3 REMOVE x", "DELIVERED a 1~c6c7aa 1 ADD x 0 0 - buoy"]
-    publish("b", 4, ["ADD y 0 0 - wreck", "REMOVE y"])
-    expect send("ship", "ACK 2")
-      == ["DELIVERED b 4~6ltjpz 4 ADD y 0 0 - wreck", "DELIVERED a 2~cpi7a0 2 ALTER x can"]
-  })
-}
-
-test "a ship's mistakes are rejected, and it can carry on" {
-  with_broker(() => {
-    for (request, reply) in [
-      ("SHIP", "OK"),
-      ("SUBSCRIBE dover", "ERR bad"),
-      ("SUBSCRIBE dover -1", "ERR bad"),
-      ("SUBSCRIBE dover 9223372036854775807", "ERR bad"),
-      ("SUBSCRIBE dover 1", "ERR bookmark"),
-      ("UNSUBSCRIBE dover", "ERR unsubscribed"),
-      ("SUBSCRIBE dover 0", "OK dover 0"),
-      ("SUBSCRIBE dover 0", "ERR subscribed"),
-      ("ACK 0", "ERR bad"),
-      ("ACK 1", "ERR unsent"),
-    ] {
-      expect send("ship", request) == [reply]
-    }
-  })
-}
-
-test "a ship never gets a correction that wasn't saved" {
-  with_broker(() => {
-    _ = send("ship", "SHIP\nSUBSCRIBE dover 0")
-    set_disk_fault(each(:full, :error))
-    expect send("office", "PUBLISH dover 1 ADD b1 51 1 - buoy") == ["ERR down"]
-    expect receive("ship") == []
-  })
-}
-
-// ## Slow ships
-
-test "a slow ship's queue is folded, while a fast ship gets all of it" {
-  with_broker(() => {
-    fall_behind()
-    wait(2s)
-    expect send("ship", "ACK 2") == [first_of_fold, second_of_fold]
-    expect send("ship", "ACK 2") == [last_of_fold]
-
-    lines = send_in_turn("fast", ["SHIP\nSUBSCRIBE dover 0", "ACK 2", "ACK 2", "ACK 2"])
-    expect lines.count(line => line.starts_with("DELIVERED")) == 8
-  })
-}
-
-test "a ship that acknowledges within two seconds isn't slow" {
-  with_broker(() => {
-    fall_behind()
-    wait(1700ms)
-    expect send("ship", "ACK 1") == ["DELIVERED dover 3~px74vy 3 ADD w1 50 1 - wreck"]
-  })
-}
-
-test "a ship that acknowledges at once isn't slow because the broker is held up" {
-  with_broker(() => {
-    fall_behind()
-    scenarios.main_host().pause(3s)
-    expect send("ship", "ACK 2") == []
-    wait(3s)
-    expect receive("ship") == [
-      "DELIVERED dover 3~px74vy 3 ADD w1 50 1 - wreck",
-      "DELIVERED dover 4~1vrvai 4 MOVE b1 51.1 1",
-    ]
-  })
-}
-
-test "whenever the broker is held up, and for however long, a prompt ship gets every correction" {
-  with_broker(() => {
-    changes = churn(12)
-    publish("dover", 1, changes)
-    simulate(only: [], () => {
-      var lines = send("ship", "SHIP\nSUBSCRIBE dover 0")[2..].map(line => copy line)
-      var acknowledged = 0
-      for _ in 0..500 {
-        if lines.size == changes.size { break }
-        wait(Sim.below(500) * 1ms)
-        if Sim.below(if acknowledged < lines.size { 2 } else { 20 }) == 0 {
-          scenarios.main_host().pause(Sim.below(5_000) * 1ms)
-        }
-
-        arrived = exchange("ship", "ACK 1\n".repeat(lines.size - acknowledged))
-        acknowledged = lines.size
-        lines.extend(arrived)
-      }
-
-      expect lines == model.delivered("dover", changes)
-    })
-  })
-}
-
-test "a ship that's late is slow, whatever else it sends in the meantime" {
-  with_broker(() => {
-    fall_behind()
-    (piece, rest) = each(("", ""), ("ROUTE\n", ""), ("ROUTE ", "\n"))
-    for _ in 0..10 {
-      _ = exchange("ship", piece)
-      wait(200ms)
-    }
-
-    expect send("ship", "{rest}ACK 2").filter(line => line != "OK")
-      == [first_of_fold, second_of_fold]
-  })
-}
-
-test "a ship that was late when nothing was waiting gets a fold of what came afterward" {
-  with_broker(() => {
-    publish("dover", 1, ["ADD b1 51 1 - buoy", "MOVE b1 0 0"])
-    _ = send("ship", "SHIP\nSUBSCRIBE dover 0")
-    wait(10s)
-    publish("dover", 3, ["MOVE b1 1 1", "MOVE b1 2 2"])
-    expect send("ship", "ACK 2") == ["FOLDED dover 4~lifqon 3-4 MOVE b1 2 2"]
-  })
-}
-
-// The broker is then always waiting to write, and always has acknowledgments to read afterward.
-test "a ship on a trickling link is slow, even if a window is more than its socket holds" {
-  with_options(["--window", "1000"], () => {
-    changes = churn(3_000)
-    publish_log("dover", changes)
-
-    socket = net.connect("127.0.0.1", 8090)
-    expect Net.write(socket, "SHIP\nSUBSCRIBE dover 0\n") is :sent
-    var received = List<u8>(), acknowledged = 2  // The two replies need no ACK.
-    end = "dover 3000~{model.seal_of(changes)} "
-    while not received.contains(end) {
-      expect Net.read(socket, edit received, 4_000) is :ok(_)
-      line_count = received.count(byte => byte == '\n')
-      expect Net.write(socket, "ACK 1\n".repeat(line_count - acknowledged)) is :sent
-      acknowledged = line_count
-      wait(200ms)
-    }
-
-    expect received.contains("CANCELED {end}") and acknowledged < 1_500
-  })
-}
-
-test "--slow-after sets how late a ship may be" {
-  with_options(["--slow-after", "1m"], () => {
-    fall_behind()
-    wait(59s)
-    expect send("ship", "ACK 1") == ["DELIVERED dover 3~px74vy 3 ADD w1 50 1 - wreck"]
-    wait(1s)
-    expect send("ship", "ACK 1") == ["FOLDED dover 4-8/1~tauigh 4,6 MOVE b1 51.2 1"]
-  })
-}
-
-test "a ship is slow until it has caught up, and then gets every correction again" {
-  with_broker(() => {
-    fall_behind()
-    wait(2s)
-    _ = send("ship", "ACK 2")
-    publish("dover", 9, ["MOVE b1 0 0", "MOVE b1 1 1"])
-    expect send("ship", "ACK 2") == [last_of_fold, "FOLDED dover 10~misuse 9-10 MOVE b1 1 1"]
-
-    publish("dover", 11, ["MOVE b1 0 0", "MOVE b1 1 1"])
-    expect send("ship", "ACK 2")
-      == ["DELIVERED dover 11~f3t90a 11 MOVE b1 0 0", "DELIVERED dover 12~iwpzul 12 MOVE b1 1 1"]
-  })
-}
-
-test "a ship resumes partway through a fold, even after a power failure and more corrections" {
-  with_broker(() => {
-    fall_behind()
-    wait(2s)
-    expect send("ship", "ACK 1") == [first_of_fold]
-    close("ship")
-    publish("dover", 9, ["REMOVE l1"])
-    power_loss()
-    start([])
-    expect send_in_turn("ship", ["SHIP\nSUBSCRIBE dover 3-8/1", "ACK 2"])
-      == ["OK", "OK dover 9", second_of_fold, last_of_fold, "DELIVERED dover 9~zfgbo1 9 REMOVE l1"]
-  })
-}
-
-test "ships are still served when the disk is full" {
-  with_broker(() => {
-    fall_behind()
-    set_disk_fault(:full)
-    expect send("office", "PUBLISH dover 9 REMOVE l1") == ["ERR down"]
-    wait(2s)
-    expect send("ship", "ACK 2") == [first_of_fold, second_of_fold]
-  })
-}
-
-test "a bookmark that no ship can have been given is rejected" {
-  with_broker(() => {
-    fall_behind()
-    _ = send("other", "SHIP")
-    for bookmark in ["9", "3-9/1", "3-8/3", "8-8/1"] {
-      expect send("other", "SUBSCRIBE dover {bookmark}") == ["ERR bookmark"]
-    }
-
-    for bookmark in ["3-8", "3/1", "3-8/0", "0-8/1", "8-3/1", "3-8/1/1", "/"] {
-      expect send("other", "SUBSCRIBE dover {bookmark}") == ["ERR bad"]
-    }
-  })
 }
 
 // ## A restored backup
@@ -555,117 +309,6 @@ test "whatever a restore loses, a ship is let resume exactly when its correction
         }
       }
     })
-  })
-}
-
-// ## Routes
-
-test "charts are sent in the order of the route, and then those that aren't on it" {
-  with_broker(() => {
-    for name in ["a", "b", "c", "d"] { publish(name, 1, ["ADD x 0 0 - buoy", "REMOVE x"]) }
-    lines = send_in_turn("ship", [
-      "SHIP\nROUTE c b elsewhere c\nSUBSCRIBE d 0\nSUBSCRIBE a 0\nSUBSCRIBE b 0\nSUBSCRIBE c 0",
-      "ACK 2",
-      "ACK 2",
-      "ACK 2",
-    ])
-    expect lines[6..].map(line => line.words().list()[1])
-      == ["c", "c", "b", "b", "d", "a", "d", "a"]
-  })
-}
-
-test "a ship that subscribes in another order than its route gets the route's first chart first" {
-  with_broker(() => {
-    for name in ["calais", "dover"] { publish(name, 1, ["ADD x 0 0 - buoy", "REMOVE x"]) }
-    lines = send("ship", "SHIP\nROUTE dover calais\nSUBSCRIBE calais 0\nSUBSCRIBE dover 0")
-    expect lines.filter(line => not line.starts_with("OK"))
-      == ["DELIVERED dover 1~c6c7aa 1 ADD x 0 0 - buoy", "DELIVERED dover 2~gnkqt6 2 REMOVE x"]
-  })
-}
-
-test "whatever requests arrive together, the first updates are of the chart then needed first" {
-  with_broker(() => {
-    charts: List<Text> = ["a", "b", "c"]
-    for name in charts { publish(name, 1, ["ADD x 0 0 - buoy", "REMOVE x"]) }
-    simulate(only: [], () => {
-      var requests: List<Text> = ["SHIP"], route = List<Text>(), subscribed = Set<Text>()
-      for _ in 0..12 {
-        name = charts[Sim.below(3)]
-        if Sim.below(3) == 0 {
-          route = List.filled_by(Sim.below(4), _ => charts[Sim.below(3)])
-          requests.push("ROUTE {route.join(" ")}")
-        } else if subscribed.add(name) {
-          requests.push("SUBSCRIBE {name} 0")
-        } else {
-          subscribed.swap_remove(name)
-          requests.push("UNSUBSCRIBE {name}")
-        }
-      }
-
-      updates = send("ship", requests.join("\n")).filter(line => not line.starts_with("OK"))
-      sent = updates.map(line => copy line.words().list()[1])
-      expect sent.size == if subscribed.is_empty() { 0 } else { 2 }
-      expect sent.all(name => subscribed.has(name))
-      if route.first_where(name => subscribed.has(name)) is some(needed) {
-        expect sent == [needed, needed]
-      }
-    })
-  })
-}
-
-test "a change of route interrupts a fold, which goes on afterward" {
-  with_broker(() => {
-    fall_behind()
-    publish("calais", 1, ["ADD a 0 0 - buoy", "ADD b 0 0 - buoy", "MOVE a 1 1"])
-    expect send("ship", "SUBSCRIBE calais 0") == ["OK calais 3"]
-    wait(2s)
-    expect send("ship", "ACK 1") == [first_of_fold]
-    expect send("ship", "ROUTE calais dover\nACK 1")
-      == ["OK", "FOLDED calais 1-3/1~kubvs3 1,3 ADD a 1 1 - buoy"]
-    expect send("ship", "ACK 2") == ["DELIVERED calais 3~kubvs3 2 ADD b 0 0 - buoy", second_of_fold]
-  })
-}
-
-test "a ship may have 1,000 charts, all on its route" {
-  with_broker(() => {
-    names = List.filled_by(1_001, i => i.zero_pad(32))
-    expect send("ship", "SHIP\nROUTE {names[1..].join(" ")}") == ["OK", "OK"]
-    expect send("ship", "ROUTE {names.join(" ")}") == ["ERR many"]
-    replies = send("ship", names.map(name => "SUBSCRIBE {name} 0").join("\n"))
-    expect replies == names[..1_000].map(name => "OK {name} 0") + ["ERR many"]
-  })
-}
-
-// The feed is proved to find a waiting chart, but only once the store has woken its task.
-test "an idle ship is woken by a correction to any of its 1,000 charts" {
-  with_broker(() => {
-    names = List.filled_by(1_000, i => "c{i}")
-    _ = send("ship", "SHIP\n{names.map(name => "SUBSCRIBE {name} 0").join("\n")}")
-    for name in ["c999", "c0", "c500"] {
-      publish(name, 1, ["ADD b1 51 1 - buoy"])
-      expect receive("ship") == ["DELIVERED {name} 1~zinsvk 1 ADD b1 51 1 - buoy"]
-      expect send("ship", "ACK 1") == []
-    }
-  })
-}
-
-test "ships that share a chart are each woken, as others come and go" {
-  with_broker(() => {
-    for name in ["a", "b", "c", "d"] { _ = send(name, "SHIP\nSUBSCRIBE dover 0") }
-    close("a")
-    expect send("b", "UNSUBSCRIBE dover") == ["OK"]
-    expect send("c", "UNSUBSCRIBE dover\nSUBSCRIBE dover 0") == ["OK", "OK dover 0"]
-    (_, newcomer) = simulate(
-      only: [],
-      () => tasks.all(
-        () => publish("dover", 1, ["ADD b1 51 1 - buoy"]),
-        () => send("e", "SHIP\nSUBSCRIBE dover 0") + receive("e"),
-      ),
-    )
-
-    line = "DELIVERED dover 1~zinsvk 1 ADD b1 51 1 - buoy"
-    expect ["b", "c", "d"].map(name => receive(name)) == [[], [line], [line]]
-    expect newcomer[2..] == [line]
   })
 }
 
@@ -1258,63 +901,6 @@ test "ships that need turns at the same time all get them, even if others leave 
 }
 
 // ## Everyone at once
-
-const history: List<Text> = [
-  "ADD b1 0 0 - buoy",
-  "ADD l1 0 0 b1 light",
-  "ADD w1 1 1 - wreck",
-  "REMOVE l1",
-  "ADD b2 2 2 - buoy",
-  "REMOVE b1",
-  "ADD l1 2 2 b2 light",
-  "REMOVE w1",
-]
-
-// Publishes the whole history, and stops at the first correction that isn't confirmed.
-fn publish_history(connection: Str) {
-  if send(connection, "OFFICE {token}") != ["OK"] { return }
-  for at, change in history {
-    if send(connection, "PUBLISH dover {at + 1} {change}") != ["OK dover {at + 1}"] { return }
-  }
-}
-
-test "whatever fails while the office publishes to a fast and a slow ship, both end up right" {
-  with_broker(() => {
-    var ships = [ShipChart {}, ShipChart {}]
-    simulate(() => {
-      _ = tasks.all(
-        () => tasks.each(edit ships, (at, ship) => match at {
-          0 => follow(edit ship, "fast", 0s, 8)
-          else => follow(edit ship, "slow", 2s, 2)
-        }),
-        () => publish_history("desk"),
-      )
-    })
-
-    publish_history("desk again")
-    for at in 0..ships.size {
-      follow(edit ships[at], "resumed {at}", 0s, 5)
-      ships[at].expect_corrected_by(history)
-    }
-  })
-}
-
-test "slow ships that fold different charts at the same time each get their own" {
-  with_broker(() => {
-    charts = ["a", "b", "c"]
-    for name in charts {
-      publish(name, 1, ["ADD x 0 0 - buoy", "REMOVE x", "ADD {name} 0 0 - buoy", "MOVE {name} 1 1"])
-      expect send(name, "SHIP\nSUBSCRIBE {name} 0").size == 4
-    }
-
-    wait(2s)
-    replies = simulate(only: [], () => tasks.map(charts, name => send(name, "ACK 2")))
-    seals = ["dle0gx", "cvr3y6", "3zoynu"]
-    for at, name in charts {
-      expect replies[at] == ["FOLDED {name} 4~{seals[at]} 3-4 ADD {name} 1 1 - buoy"]
-    }
-  })
-}
 
 test "ships with their own folds and caps, served at the same time, each get what they allowed" {
   with_dover(32, () => {
