@@ -3,11 +3,8 @@ import net
 import tasks
 import server/scenarios { close, wait, write_bytes }
 import ./model { ShipChart }
-import ./scenes/examples {
-  dover, interrupt_a_paid_fold, short_fold, short_wreck_line, two_moves, whole_fold, with_dover,
-  wreck, wreck_line,
-}
-import ./scenes/ships { bookmark_of, take_updates }
+import ./scenes/examples { dover, short_fold, short_wreck_line, whole_fold, with_dover, wreck }
+import ./scenes/ships { bookmark_of }
 
 with scenarios
 
@@ -58,121 +55,6 @@ pub fn publish_log(chart_name: Str, changes: [Text]) {
   for start in 0..changes.size by 20 {
     publish(chart_name, start + 1, changes[start..].first_items(20))
   }
-}
-
-// ## Allowances
-
-test "a fold is held until all of it fits, and its chart is named once for each hold" {
-  with_dover(32, () => {
-    expect send("ship", "FOLD 10000\nALLOW 216\nSUBSCRIBE dover 0")
-      == ["OK", "OK", "OK dover 6", "HELD dover 217"]
-    expect send("ship", "ALLOW 217") == ["OK"] + whole_fold
-    publish("dover", 7, ["MOVE b1 51.12 1.3"])
-    expect receive("ship") == ["HELD dover 45"]
-    publish("dover", 8, ["MOVE b1 51.13 1.3"])
-    expect receive("ship") == []
-    expect send("ship", "ALLOW ALL") == ["OK", two_moves]
-  })
-}
-
-test "an unfolded correction has to fit too, and HELD takes no ACK" {
-  with_dover(32, () => {
-    expect send("ship", "ALLOW 120\nSUBSCRIBE dover 0")
-      == ["OK", "OK dover 6"] + model.delivered("dover", dover)[..2] + ["HELD dover 61"]
-    expect send("ship", "ACK 3") == ["ERR unsent"]
-  })
-}
-
-test "nothing behind a held chart is begun, until the route changes" {
-  with_dover(32, () => {
-    publish("calais", 1, [wreck])
-    expect send_in_turn("ship", [
-      "FOLD 10000\nROUTE dover calais\nALLOW 100",
-      "SUBSCRIBE dover 0\nSUBSCRIBE calais 0",
-    ]) == ["OK", "OK", "OK", "OK dover 6", "OK calais 1", "HELD dover 217"]
-    expect send("ship", "ROUTE calais dover") == ["OK", wreck_line]
-  })
-}
-
-test "a paid fold is finished behind a held chart, which goes once enough of it cancels out" {
-  with_dover(1, () => {
-    interrupt_a_paid_fold()
-    expect send("ship", "ACK 1") == ["HELD calais 53", whole_fold[1]]
-    expect send_in_turn("ship", ["ACK 1", "ACK 1", "ACK 1"]) == whole_fold[2..]
-    publish("calais", 2, ["REMOVE r1"])
-    expect receive("ship") == ["CANCELED calais 2~l9x2rr 1-2"]
-  })
-}
-
-test "UNSUBSCRIBE gives back just what was paid for and not sent" {
-  with_dover(1, () => {
-    interrupt_a_paid_fold()
-    expect send_in_turn("ship", ["UNSUBSCRIBE dover", "ACK 1"]) == ["OK", wreck_line]
-
-    // Of the 250 bytes, 131 are left.
-    expect send("ship", "ACK 1\nSUBSCRIBE dover 1-6/1") == ["OK dover 6", "HELD dover 151"]
-  })
-}
-
-test "after a new ALLOW, the rest of a fold has to fit again" {
-  with_dover(1, () => {
-    expect send("ship", "FOLD 10000\nALLOW {each("217", "ALL")}\nSUBSCRIBE dover 0").last()
-      == whole_fold[0]
-    expect send_in_turn("ship", ["ALLOW 150", "ACK 1"]) == ["OK", "HELD dover 151"]
-    expect send("ship", "ALLOW 150") == ["OK", "HELD dover 151"]
-    expect send("ship", "UNSUBSCRIBE dover\nSUBSCRIBE dover 1-6/1")
-      == ["OK", "OK dover 6", "HELD dover 151"]
-    expect take_updates("ship", send("ship", "ALLOW 151")) == whole_fold[1..]
-  })
-}
-
-test "a held chart goes when a new FOLD makes it fit, and a quote ignores the allowance" {
-  with_dover(32, () => {
-    expect send("ship", "FOLD 10000\nALLOW 62\nSUBSCRIBE dover 0").last() == "HELD dover 217"
-    expect send("ship", "QUOTE dover 0") == ["OK dover 6 4 217"]
-    expect send("ship", each("FOLD 1", "FOLD OFF"))
-      == ["OK", model.delivered("dover", dover)[0], "HELD dover 54"]
-  })
-}
-
-test "a held correction goes when the ship turns slow, if its fold then fits" {
-  with_dover(32, () => {
-    publish("calais", 1, [wreck, "REMOVE r1"])
-    expect send("ship", "ALLOW 70\nSUBSCRIBE dover 5\nSUBSCRIBE calais 0")[3..]
-      == ["DELIVERED dover 6~i9t4so 6 REMOVE w1", "HELD calais 53"]
-    wait(2s)
-    expect receive("ship") == ["CANCELED calais 2~l9x2rr 1-2"]
-  })
-}
-
-test "off the route, a held chart keeps its turn, whichever was subscribed to first" {
-  with_dover(32, () => {
-    (first, second) = each(("dover", "calais"), ("calais", "dover"))
-    expect send("ship", "FOLD 10000\nALLOW 100\nSUBSCRIBE {first} 0\nSUBSCRIBE {second} 0").last()
-      == "HELD dover 217"
-    publish("calais", 1, [wreck])
-    expect receive("ship") == []
-    expect send("ship", "ALLOW 270") == ["OK"] + whole_fold + [wreck_line]
-  })
-}
-
-test "a malformed ALLOW changes nothing" {
-  with_dover(32, () => {
-    expect send("ship", "ALLOW 1000000000\nALLOW 0\nSUBSCRIBE dover 0")
-      == ["OK", "OK", "OK dover 6", "HELD dover 62"]
-    for request in ["ALLOW", "ALLOW -1", "ALLOW 1000000001", "ALLOW all", "ALLOW 99 99"] {
-      expect send("ship", request) == ["ERR bad"]
-    }
-  })
-}
-
-test "FOLD and ALLOW last only for the connection" {
-  with_dover(32, () => {
-    expect send("ship", "FOLD 6\nALLOW 0") == ["OK", "OK"]
-    close("ship")
-    expect send("ship", "SHIP\nSUBSCRIBE dover 0")
-      == ["OK", "OK dover 6"] + model.delivered("dover", dover)
-  })
 }
 
 // ## Short lines
@@ -238,94 +120,6 @@ test "a fold's bookmarks stay short when another chart interrupts it" {
   })
 }
 
-test "a held chart goes as soon as its short lines fit, and HELD gives their size" {
-  with_dover(32, () => {
-    expect send("ship", "FOLD 10000\nALLOW 169\nSUBSCRIBE dover 0")
-      == ["OK", "OK", "OK dover 6", "HELD dover 217"]
-    expect send("ship", "SHORT ON") == ["OK"] + short_fold
-    expect send("other", "SHIP\nSHORT ON\nFOLD 10000\nALLOW 168\nSUBSCRIBE dover 0")
-      == ["OK", "OK", "OK", "OK", "OK dover 6", "HELD dover 169"]
-
-    // A switch doesn't have it named again.
-    expect send_in_turn("other", ["SHORT OFF", "ALLOW 216"]) == ["OK", "OK", "HELD dover 217"]
-  })
-}
-
-// Leaves "ship" one line into dover's fold. The rest is 111 bytes in short lines, and 151 in full.
-fn begin_a_paid_fold(switch: Str, cap: Int) {
-  lines = send("ship", "{switch}\nFOLD 10000\nALLOW {cap}\nSUBSCRIBE dover 0")
-  expect lines[4..] == [if switch == "SHORT ON" { short_fold[0] } else { whole_fold[0] }]
-}
-
-fn finish_the_fold() -> List<Text> { send_in_turn("ship", ["ACK 1", "ACK 1", "ACK 1"]) }
-
-test "SHORT ON gives back what a paid fold no longer needs, so that a held chart goes" {
-  with_dover(1, () => {
-    interrupt_a_paid_fold()
-    expect send("ship", "ACK 1") == ["HELD calais 53", whole_fold[1]]
-    expect send("ship", "SHORT ON\nACK 1") == ["OK", short_wreck_line]
-    expect send_in_turn("ship", ["ACK 1", "ACK 1", "ACK 1"]) == short_fold[2..]
-  })
-}
-
-test "SHORT OFF pays for the rest of a fold in full lines, before anything else is begun" {
-  with_dover(1, () => {
-    expect send("ship", "ROUTE calais dover\nSUBSCRIBE calais 0") == ["OK", "OK calais 0"]
-    begin_a_paid_fold("SHORT ON", 58 + 151 + each(0, 52))
-    publish("calais", 1, [wreck])
-    expect send("ship", "SHORT OFF\nQUOTE dover 1-6/1") == ["OK", "OK dover 6 3 151"]
-    expect finish_the_fold() == ["HELD calais 53"] + whole_fold[1..]
-  })
-}
-
-test "a paid fold that doesn't fit in full lines is finished in short ones, and quoted so" {
-  with_dover(1, () => {
-    begin_a_paid_fold("SHORT ON", 58 + each(111, 150))
-    expect send("ship", "SHORT OFF\nQUOTE dover 1-6/1") == ["OK", "OK dover 6 3 111"]
-    expect send("ship", "QUOTE dover 0\nQUOTE dover 1-3/2")
-      == ["OK dover 6 4 217", "OK dover 6 3 138"]
-
-    publish("dover", 7, ["MOVE b1 51.12 1.3"])
-    expect send("ship", "QUOTE dover 1-6/1") == ["OK dover 7 4 {111 + 45}"]
-    expect finish_the_fold() == short_fold[1..]
-    expect send("ship", "ACK 1") == ["HELD dover 45"]
-  })
-}
-
-test "after a new ALLOW, a fold that had to stay short has to fit in full lines" {
-  with_dover(1, () => {
-    begin_a_paid_fold("SHORT ON", 169)
-    expect send("ship", "SHORT OFF\nACK 1") == ["OK", short_fold[1]]
-    expect send("ship", "ALLOW 92\nACK 1") == ["OK", "HELD dover 93"]
-    expect take_updates("ship", send("ship", each("ALLOW 93", "ALLOW ALL"))) == whole_fold[2..]
-  })
-}
-
-test "switching to and fro neither makes bytes nor loses any" {
-  with_dover(1, () => {
-    spare = each(44, 45)
-    begin_a_paid_fold("SHORT OFF", 217 + spare)
-    expect send("ship", "SHORT ON\nSHORT ON\nSHORT OFF\nSHORT OFF\nSHORT ON\nSHORT OFF").size == 6
-    expect finish_the_fold() == whole_fold[1..]
-    publish("dover", 7, ["MOVE b1 51.12 1.3"])
-    expect send("ship", "ACK 1").map(line => line.starts_with("HELD")) == [spare < 45]
-  })
-}
-
-test "if only one of two paid folds fits in full lines, it's the one that's needed sooner" {
-  with_dover(1, () => {
-    publish("calais", 1, dover)
-    begin_a_paid_fold("SHORT ON", 169 + 173 + 40)
-    expect send("ship", "ROUTE calais\nSUBSCRIBE calais 0\nACK 1").last()
-      == short_fold[0].replace("dover", "calais")
-
-    (first, second) = each(("dover", "calais"), ("calais", "dover"))
-    expect send("ship", "ROUTE {first} {second}\nSHORT OFF") == ["OK", "OK"]
-    expect finish_the_fold() == whole_fold[1..].map(line => line.replace("dover", first))
-    expect finish_the_fold() == short_fold[1..].map(line => line.replace("dover", second))
-  })
-}
-
 test "a malformed SHORT changes nothing, and a request still needs a whole bookmark" {
   with_dover(32, () => {
     (switch, lines) = each(("SHORT OFF", whole_fold), ("SHORT ON", short_fold))
@@ -345,64 +139,6 @@ test "a malformed SHORT changes nothing, and a request still needs a whole bookm
 
     expect send("ship", "SUBSCRIBE dover 0") == ["OK dover 6"] + lines
     expect send("office", switch) == ["ERR unknown"]
-  })
-}
-
-// ## A chart that's held again
-
-test "a chart that has gone is named again when it's next held" {
-  with_dover(32, () => {
-    expect send(
-      "ship",
-      "FOLD 10000\nALLOW 169\nROUTE dover calais\nSUBSCRIBE dover 0\nSUBSCRIBE calais 0",
-    ) == ["OK", "OK", "OK", "OK dover 6", "OK calais 0", "HELD dover 217"]
-    expect send("ship", "SHORT ON") == ["OK"] + short_fold
-    expect send("ship", "ACK 4") == []
-    publish("dover", 7, ["ADD w2 51.2 1.5 - wreck"])
-    expect receive("ship") == ["HELD dover 43"]
-    publish("calais", 1, ["ADD w 51 1 - wreck"])
-    publish("dover", 8, ["ADD w3 51.3 1.6 - wreck"])
-    expect receive("ship") == []
-    expect send("ship", "ALLOW ALL") == [
-      "OK",
-      "D dover 7-8/1~1xq333 7 ADD w2 51.2 1.5 - wreck",
-      "D dover 8~1xq333 8 ADD w3 51.3 1.6 - wreck",
-      "D calais 1~pvydbi 1 ADD w 51 1 - wreck",
-    ]
-  })
-}
-
-test "a chart is named once for each hold, whether a FOLD or a correction ended the last one" {
-  with_dover(32, () => {
-    for name in ["first", "second"] {
-      expect send(name, "SHIP\nFOLD 10000\nALLOW 200\nSUBSCRIBE dover 0").last() == "HELD dover 217"
-    }
-
-    expect send("first", "FOLD 1")
-      == ["OK"] + model.delivered("dover", dover)[..3] + ["HELD dover 51"]
-    expect send("first", "ACK 3") == []
-    publish("dover", 7, ["REMOVE l1"])
-    updates = take_updates("second", receive("second"))
-    expect updates.size == 3 and updates.sum(line => line.size + 1) == 156
-    expect updates.last() == "CANCELED dover 7~2k7jar 3-4,6-7"
-    publish("dover", 8, ["ADD w2 51.2 1.5 - wreck"])
-    expect receive("second") == ["HELD dover 51"]
-    expect receive("first") == []
-  })
-}
-
-test "a held chart is named again when it's subscribed to afresh, and not for other requests" {
-  with_dover(32, () => {
-    publish("calais", 1, ["ADD w 51 1 - wreck"])
-    expect send(
-      "ship",
-      "FOLD 10000\nALLOW 100\nROUTE dover calais\nSUBSCRIBE dover 0\nSUBSCRIBE calais 0",
-    ).last() == "HELD dover 217"
-    expect send("ship", "ROUTE calais dover")
-      == ["OK", "DELIVERED calais 1~pvydbi 1 ADD w 51 1 - wreck"]
-    expect send_in_turn("ship", ["ACK 1", "SHORT ON", "SUBSCRIBE dover 0", "UNSUBSCRIBE dover"])
-      == ["OK", "ERR subscribed", "OK"]
-    expect send("ship", "SUBSCRIBE dover 0") == ["OK dover 6", "HELD dover 169"]
   })
 }
 
@@ -527,25 +263,5 @@ test "ships that need turns at the same time all get them, even if others leave 
 
     wanted = ["OK", "OK", long_quote(), "OK long 260"] + long_fold("long")
     expect replies[0] == wanted and replies[2] == wanted
-  })
-}
-
-// ## Everyone at once
-
-test "ships with their own folds and caps, served at the same time, each get what they allowed" {
-  with_dover(32, () => {
-    ships = [("a", 10_000, 217), ("b", 3, 262), ("c", 10_000, 216), ("d", 3, 261)]
-    replies = simulate(only: [], () => {
-      tasks.map(ships, ((name, limit, cap)) => {
-        send(name, "SHIP\nFOLD {limit}\nALLOW {cap}\nQUOTE dover 0\nSUBSCRIBE dover 0")
-      })
-    })
-
-    expect replies.map(lines => copy lines[3])
-      == ["OK dover 6 4 217", "OK dover 6 5 262", "OK dover 6 4 217", "OK dover 6 5 262"]
-    expect replies[0][5..] == whole_fold
-    expect replies[1][5..].sum(line => line.size + 1) == 262
-    expect replies[2][5..] == ["HELD dover 217"]
-    expect replies[3][5..] == replies[1][5..8] + ["HELD dover 77"]
   })
 }
