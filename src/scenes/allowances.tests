@@ -1,5 +1,4 @@
 // A ship caps its bytes, and each fold is paid for whole. held_charts.tests has what doesn't fit.
-// Leaves "ship" one line into dover's fold. The rest is 111 bytes in short lines, and 151 in full.
 import tasks
 import server/scenarios { close }
 import ../main { publish, send, send_in_turn }
@@ -11,6 +10,7 @@ import ./ships { take_updates }
 
 with scenarios
 
+// Leaves "ship" one line into dover's fold. The rest is 111 bytes in short lines, and 151 in full.
 fn begin_a_paid_fold(switch: Str, cap: Int) {
   lines = send("ship", "{switch}\nFOLD 10000\nALLOW {cap}\nSUBSCRIBE dover 0")
   expect lines[4..] == [if switch == "SHORT ON" { short_fold[0] } else { whole_fold[0] }]

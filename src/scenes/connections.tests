@@ -1,13 +1,13 @@
 // How lines are read, and when a connection ends.
-// A ship on a socket of its own, which reads only when it's told to.
 import net
 import server/scenarios { checkpoint, send_sigterm, wait, write_bytes }
 import ../main { exchange, publish, publish_log, receive, send, with_broker, with_options }
 import ../model { ShipChart }
-import ./examples { dover, fall_behind, first_of_fold, second_of_fold }
+import ./examples { fall_behind, first_of_fold, second_of_fold }
 
 with scenarios
 
+// A ship on a socket of its own, which reads only when it's told to.
 data PausingShip { socket: net.Conn, chart: ShipChart, unread: List<u8> = [] }
 
 fn PausingShip.new(take chart: ShipChart) -> PausingShip {

@@ -3,7 +3,6 @@ import tasks
 import server/scenarios { close, power_loss, send_sigterm, set_disk_fault, start, write_bytes }
 import ../main { publish, send, sign_in, token, with_broker }
 import ../model
-import ./examples { dover }
 
 with scenarios
 

@@ -1,5 +1,4 @@
 // Seals tell a ship whether its corrections still stand, as after a backup has been restored.
-// The last release without seals wrote these files, for the first history of the partway test.
 import sim
 import tasks
 import server/scenarios { close, send_sigterm, set_disk_fault, start, wait }
@@ -7,11 +6,12 @@ import ../main {
   publish, publish_log, receive, send, send_in_turn, sign_in, with_broker, with_options,
 }
 import ../model { ShipChart }
-import ./examples { History, churn, dover }
+import ./examples { History, churn }
 import ./ships { each_stage, follow }
 
 with scenarios
 
+// The last release without seals wrote these files, for the first history of the partway test.
 const data_before_seals = embed "../../test/support/data-before-seals/"
 
 // Each of a data folder's files, by its path.
