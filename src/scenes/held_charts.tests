@@ -33,6 +33,15 @@ test "an unfolded correction has to fit too, and HELD takes no ACK" {
   })
 }
 
+test "without FOLD, allowing what was quoted gets only part of a chart" {
+  with_dover(32, () => {
+    expect send("ship", "QUOTE dover 0") == ["OK dover 6 4 217"]
+    expect send("ship", "ALLOW 217\nSUBSCRIBE dover 0")
+      == ["OK", "OK dover 6"] + model.delivered("dover", dover)[..3] + ["HELD dover 51"]
+    expect send("ship", "ACK 3") == []
+  })
+}
+
 // ## The charts behind it
 
 test "nothing behind a held chart is begun, until the route changes" {
@@ -43,6 +52,23 @@ test "nothing behind a held chart is begun, until the route changes" {
       "SUBSCRIBE dover 0\nSUBSCRIBE calais 0",
     ]) == ["OK", "OK", "OK", "OK dover 6", "OK calais 1", "HELD dover 217"]
     expect send("ship", "ROUTE calais dover") == ["OK", wreck_line]
+  })
+}
+
+test "a new correction passes a held chart only while the route puts it first" {
+  with_dover(32, () => {
+    expect send(
+      "ship",
+      "FOLD 10000\nALLOW 100\nROUTE dover calais\nSUBSCRIBE dover 0\nSUBSCRIBE calais 0",
+    ) == ["OK", "OK", "OK", "OK dover 6", "OK calais 0", "HELD dover 217"]
+    expect send("ship", "ROUTE calais dover") == ["OK"]
+    publish("calais", 1, ["ADD w 51 1 - wreck"])
+    expect receive("ship") == ["DELIVERED calais 1~pvydbi 1 ADD w 51 1 - wreck"]
+
+    expect send("ship", "ACK 1\nROUTE") == ["OK"]
+    publish("calais", 2, ["REMOVE w"])
+    expect receive("ship") == []
+    expect send("ship", "ROUTE calais") == ["OK", "DELIVERED calais 2~zo5ew4 2 REMOVE w"]
   })
 }
 
@@ -75,6 +101,21 @@ test "a held chart goes when a new FOLD makes it fit, and a quote ignores the al
     expect send("ship", "QUOTE dover 0") == ["OK dover 6 4 217"]
     expect send("ship", each("FOLD 1", "FOLD OFF"))
       == ["OK", model.delivered("dover", dover)[0], "HELD dover 54"]
+  })
+}
+
+test "a held fold that's full takes in no more corrections, until the ship asks for longer ones" {
+  with_dover(32, () => {
+    expect send("ship", "FOLD 6\nALLOW 200\nSUBSCRIBE dover 0")
+      == ["OK", "OK", "OK dover 6", "HELD dover 217"]
+    publish("dover", 7, ["REMOVE l1"])
+    expect receive("ship") == []
+    expect send("ship", "FOLD 7") == [
+      "OK",
+      "DELIVERED dover 1-7/1~2k7jar 1 ADD varne 51.02 1.4 - light vessel",
+      "FOLDED dover 1-7/2~2k7jar 2,5 ADD b1 51.11 1.3 - red buoy",
+      "CANCELED dover 7~2k7jar 3-4,6-7",
+    ]
   })
 }
 

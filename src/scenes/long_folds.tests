@@ -61,6 +61,13 @@ test "a chart isn't sent ahead of a request that has arrived and may hold it bac
   })
 }
 
+test "the chart that's needed next waits for a request that came before its own SUBSCRIBE" {
+  with_long_chart(32, () => {
+    expect send("ship", "QUOTE long 0\nSUBSCRIBE next 0")
+      == ["OK long 260 2 98", "OK next 1", next_wreck]
+  })
+}
+
 test "an ACK is taken while an earlier request waits" {
   with_long_chart(1, () => {
     publish("next", 2, ["REMOVE w"])

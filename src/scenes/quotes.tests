@@ -53,6 +53,16 @@ test "a slow ship's folds are as short as it asks, and after FOLD OFF it's still
   })
 }
 
+test "a correction that changes nothing cancels out in a fold of one, and is otherwise delivered" {
+  with_options(["--window", "32"], () => {
+    publish("d", 1, ["ADD b 51 1 - buoy", "MOVE b 51 1"])
+    expect send("ship", "SHIP\nFOLD 1\nSUBSCRIBE d 0")
+      == ["OK", "OK", "OK d 2", "DELIVERED d 1~nqns28 1 ADD b 51 1 - buoy", "CANCELED d 2~q3qw0r 2"]
+    expect send("ship", "ACK 2\nFOLD OFF\nUNSUBSCRIBE d\nSUBSCRIBE d 1")
+      == ["OK", "OK", "OK d 2", "DELIVERED d 2~q3qw0r 2 MOVE b 51 1"]
+  })
+}
+
 test "a malformed FOLD changes nothing" {
   with_dover(32, () => {
     expect send("ship", "FOLD 6") == ["OK"]

@@ -6,7 +6,7 @@ import ../main {
   publish, publish_log, receive, send, send_in_turn, sign_in, with_broker, with_options,
 }
 import ../model { ShipChart }
-import ./examples { History, churn }
+import ./examples { History, churn, dover }
 import ./ships { each_stage, follow }
 
 with scenarios
@@ -149,6 +149,16 @@ test "a partway bookmark has the seal of its whole fold, which is checked before
     for bookmark in ["2-4/1", "2-4/2"] {
       expect send("after", "SUBSCRIBE dover {bookmark}~ky6m5v") == ["ERR diverged"]
     }
+  })
+}
+
+test "a partway bookmark with no seal is believed, even if it's from another history" {
+  with_options(["--window", "32"], () => {
+    publish("dover", 1, dover[..4] + ["MOVE b1 51.12 1.3"] + dover[5..])
+    expect send("ship", "SHIP\nSHORT ON\nSUBSCRIBE dover 1-6/2~i9t4so")
+      == ["OK", "OK", "ERR diverged"]
+    expect send("ship", "SUBSCRIBE dover 1-6/2")
+      == ["OK dover 6", "D dover /3 3 ADD l1 51.11 1.3 b1 light Fl.R.4s", "C dover 6~7jewys 4,6"]
   })
 }
 
