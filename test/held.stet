@@ -1,8 +1,8 @@
 // Checks that ships which are held on a long chart don't hold up the office or another ship.
 import tasks
 import ./support/broker { expect_line, next_line }
-import ./support/fleet { Link, buoy, buoys, expect_as_quick }
-import ./support/outage { expect_in_time }
+import ./support/fleet { Link, buoy, buoys }
+import ./support/timing { expect_as_quick, expect_in_time }
 
 const dover_size = 9_000
 
@@ -93,7 +93,7 @@ fn time_office(situation: Situation, ship_count: Size, chart_name: Str) -> Durat
   bytes = next_line(edit asker.connection).cut_last(' ').1?.to_int() else panic("that's no quote")
   requests: List<Text> = ["ALLOW {bytes * percent / 100 - 100}", "SUBSCRIBE {chart_name} 0"]
   ships = held_ships(chart_name, ship_count, _ => requests)
-  time = fleet.time(
+  time = timing.time(
     () => for at in 0..200 {
       office.publish(chart_name, size + at + 1, [change(edit_kind, size, at)])
     }

@@ -1,7 +1,8 @@
 // Times the built broker with ships that have 1,000 charts each, against ships that have one.
 import tasks
 import ./support/broker
-import ./support/fleet { Link, buoy, buoys, chart_of, expect_as_quick, names, subscriptions }
+import ./support/fleet { Link, buoy, buoys, chart_of, names, subscriptions }
+import ./support/timing { expect_as_quick }
 
 const chart_count = 1_000
 
@@ -16,7 +17,7 @@ fn correct(charts: [Text]) {
 
 // Returns how long it takes to correct those charts, and for every ship to get the wanted updates.
 fn time_publishing(take ships: List<Link>, corrected: [Text], wanted: [Text]) -> Duration {
-  fleet.time(() => {
+  timing.time(() => {
     _ = tasks.all(
       () => tasks.each(edit ships, (_, ship) => {
         sent = wanted.map(_ => chart_of(ship.take_update()))
@@ -33,7 +34,7 @@ fn time_fleet(charts: [Text]) -> Duration {
 }
 
 fn time_fetching(charts: [Text], route: [Text]) -> Duration {
-  fleet.time(() => {
+  timing.time(() => {
     var ship = Link(["SHIP", fleet.route(route)] + subscriptions(charts)), sent = List<Text>()
     while sent.size < charts.size * 200 {
       line = broker.next_line(edit ship.connection)

@@ -3,6 +3,7 @@ import tasks
 import ./support/broker
 import ./support/fleet { Link, buoys, chart_of, names, subscriptions }
 import ./support/outage { next_update }
+import ./support/timing { expect_in_time }
 
 // This is more than a window, so a ship's acknowledgments have to be read meanwhile.
 const urgent_count = 40
@@ -55,7 +56,7 @@ fn check(work: Work, charts: [Text], asks_late: Bool) {
     () => tasks.map_index(300, _ => run_ship(work, urgent, charts, asks_late)),
   )
 
-  outage.expect_in_time(urgent, confirmed, times)
+  expect_in_time(urgent, confirmed, times)
 }
 
 fn main() {

@@ -61,26 +61,3 @@ pub fn buoys(count: Size) -> List<Text> { List.filled_by(count, buoy) }
 pub fn names(prefix: Str, count: Size) -> List<Text> { List.filled_by(count, at => "{prefix}{at}") }
 pub fn route(charts: [Text]) -> Text { "ROUTE {charts.join(" ")}" }
 pub fn subscriptions(charts: [Text]) -> List<Text> { charts.map(name => "SUBSCRIBE {name} 0") }
-
-pub fn time<E>(work: fn() fails E) -> Duration {
-  start = Clock.monotonic()
-  work()
-  Clock.monotonic() - start
-}
-
-// Each of these is given the number of a try, and returns how long it took. Other scripts share the
-// machine, so a few tries are allowed.
-pub fn expect_as_quick<E>(
-  what: Str,
-  easy: fn(Int) -> Duration fails E,
-  hard: fn(Int) -> Duration fails E,
-) {
-  for attempt in 0..6 {
-    (easy_time, hard_time) = (easy(attempt), hard(attempt))
-    Console.print("{what}: {hard_time} against {easy_time}")
-    if hard_time <= easy_time * 3 { return }
-    if hard_time > easy_time * 3 + 10s { break }
-  }
-
-  panic("{what} took over three times as long")
-}

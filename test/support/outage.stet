@@ -2,10 +2,10 @@
 import tasks
 import ./broker { next_line }
 import ./fleet { Link, chart_of, subscriptions }
+import ./timing { expect_in_time }
 
 pub const ship_count = 1_000
 pub const wreck = "ADD w 51 1 - wreck"
-pub const patience = 3s
 
 // Gives each chart 10,000 corrections: these, and then moves of the buoy b.
 pub fn publish_long_charts(charts: [Text], additions: [Text]) {
@@ -69,10 +69,4 @@ pub fn check_wreck_before(next: Str, charts: [Text], count: Size) {
   arrivals = tasks.map_index(ship_count, _ => run_ship(next, charts, count))
   if arrivals.any(it => it.after > 0) { panic("the wreck wasn't first") }
   expect_in_time("the earlier wreck", start, arrivals.map(it => it.time))
-}
-
-pub fn expect_in_time(what: Str, start: MonotonicTime, times: [MonotonicTime]) {
-  wait = times.map(time => time - start).max() else panic("there are no ships")
-  Console.print("{what} took {wait}")
-  if wait > patience { panic("{what} took too long") }
 }
