@@ -1,6 +1,6 @@
 // Checks that ships which are held on a long chart don't hold up the office or another ship.
 import tasks
-import ./support/broker { expect_line, next_line }
+import ./support/broker
 import ./support/fleet { Link, buoy, buoys }
 import ./support/timing { expect_as_quick, expect_in_time }
 
@@ -18,8 +18,8 @@ fn held_ships(chart_name: Str, count: Size, requests: fn(Int) -> List<Text>) -> 
 // If a ship had been sent anything, that would come before the reply.
 fn expect_silence(take ships: List<Link>) {
   for edit ship in ships {
-    ship.connection.send("ROUTE\n")
-    expect_line(edit ship.connection, "OK")
+    ship.send(["ROUTE"])
+    ship.expect_line("OK")
   }
 }
 
@@ -44,10 +44,8 @@ fn check_other_ship(what: Str, first: Int, changes: [Text]) {
 // The last buoy is removed, and that's just enough for a ship that was one byte short.
 fn check_chart_goes() {
   var ship = fleet.ship(["FOLD 10000"]), office = fleet.office()
-  ship.connection.send("QUOTE dover 0\nALLOW 554668\nSUBSCRIBE dover 0\n")
-  for line in ["OK dover 9000 9000 554669", "OK", "OK dover 9000", "HELD dover 554669"] {
-    expect_line(edit ship.connection, line)
-  }
+  ship.send(["QUOTE dover 0", "ALLOW 554668", "SUBSCRIBE dover 0"])
+  ship.expect_lines(["OK dover 9000 9000 554669", "OK", "OK dover 9000", "HELD dover 554669"])
 
   office.publish("dover", 9_001, ["REMOVE f8999"])
   start = Clock.monotonic()
@@ -89,8 +87,8 @@ fn time_office(situation: Situation, ship_count: Size, chart_name: Str) -> Durat
   Situation { size, percent, edit_kind } = situation
   var office = fleet.office(), asker = fleet.ship([])
   office.publish(chart_name, 1, buoys(size))
-  asker.connection.send("QUOTE {chart_name} 0\n")
-  bytes = next_line(edit asker.connection).cut_last(' ').1?.to_int() else panic("that's no quote")
+  asker.send(["QUOTE {chart_name} 0"])
+  bytes = asker.next_line().cut_last(' ').1?.to_int() else panic("that's no quote")
   requests: List<Text> = ["ALLOW {bytes * percent / 100 - 100}", "SUBSCRIBE {chart_name} 0"]
   ships = held_ships(chart_name, ship_count, _ => requests)
   time = timing.time(

@@ -35,14 +35,8 @@ fn time_fleet(charts: [Text]) -> Duration {
 
 fn time_fetching(charts: [Text], route: [Text]) -> Duration {
   timing.time(() => {
-    var ship = Link(["SHIP", fleet.route(route)] + subscriptions(charts)), sent = List<Text>()
-    while sent.size < charts.size * 200 {
-      line = broker.next_line(edit ship.connection)
-      if line.starts_with("OK") { continue }
-      sent.push(chart_of(line))
-      ship.connection.send("ACK 1\n")
-    }
-
+    var ship = Link(["SHIP", fleet.route(route)] + subscriptions(charts))
+    var sent = List.filled_by(charts.size * 200, _ => chart_of(ship.take_update()))
     sent.dedup()
     if not route.is_empty() and sent != route { panic("the charts came out of order") }
   })
@@ -93,8 +87,8 @@ fn time_situation(situation: Situation, prefix: Str, size: Size) -> Duration {
   ships = List.filled_by(30, _ => {
     var ship = fleet.ship(requests)
     if situation.hold is not :nowhere {
-      ship.connection.send("SUBSCRIBE long 0\n")
-      broker.expect_line(edit ship.connection, "OK long 1000")
+      ship.send(["SUBSCRIBE long 0"])
+      ship.expect_line("OK long 1000")
       ship.expect_held("long")
     }
 

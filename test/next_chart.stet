@@ -2,7 +2,7 @@
 import tasks
 import ./support/broker
 import ./support/fleet { Link, buoys, chart_of, names, subscriptions }
-import ./support/outage { next_update }
+import ./support/outage
 import ./support/timing { expect_in_time }
 
 // This is more than a window, so a ship's acknowledgments have to be read meanwhile.
@@ -28,16 +28,16 @@ fn run_ship(work: Work, urgent: Str, charts: [Text], asks_late: Bool) -> Monoton
   var ship = Link(["SHIP"] + opening + requests_for(work, charts))
   if asks_late {
     _ = tasks.sleep(1s)
-    ship.connection.send(asking.join("\n") + "\n")
+    ship.send(asking)
   }
 
   var received = 0
   while received < urgent_count {
-    line = next_update(edit ship)
+    line = ship.take_update()
     if chart_of(line) == urgent {
       received += 1
     } else if work is :switches and line.contains("/1~") {
-      ship.connection.send("SHORT ON\nSHORT OFF\n".repeat(10))
+      ship.send(List.filled_by(20, at => if at % 2 == 0 { "SHORT ON" } else { "SHORT OFF" }))
     }
   }
 

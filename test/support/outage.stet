@@ -1,6 +1,5 @@
 // A fleet comes back after an outage to long charts, each of which folds to a line or two.
 import tasks
-import ./broker { next_line }
 import ./fleet { Link, chart_of, subscriptions }
 import ./timing { expect_in_time }
 
@@ -16,17 +15,6 @@ pub fn publish_long_charts(charts: [Text], additions: [Text]) {
   })
 }
 
-// Returns the next update, and skips any replies before it.
-pub fn next_update(edit ship: Link) -> Text {
-  loop {
-    line = next_line(edit ship.connection)
-    if line.starts_with("ERR") or line.starts_with("HELD") { panic("a ship got {line}") }
-    if line.starts_with("OK") { continue }
-    ship.connection.send("ACK 1\n")
-    return line
-  }
-}
-
 // When a ship had the wreck, and how many updates came before it.
 data Arrival { time: MonotonicTime, after: Size }
 
@@ -38,7 +26,7 @@ fn run_ship(next: Str, charts: [Text], count: Size) -> Arrival {
   var arrival: Arrival? = none, received = 0
   loop {
     if arrival is some(it) and received >= count { return it }
-    line = next_update(edit ship)
+    line = ship.take_update()
     if line == "DELIVERED {next} 1~pvydbi 1 {wreck}" {
       arrival = Arrival { time: Clock.monotonic(), after: received }
     } else {
