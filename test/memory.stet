@@ -1,8 +1,7 @@
 // Runs the built broker with little memory, which a scene can't do.
-import net
 import tasks
-import server/listener
-import ./support/broker { expect_line, largest_addition, name, next_line, token }
+import ./support/broker { largest_addition, name }
+import ./support/fleet { Link }
 
 const window = 32
 const feature_count = 10_000
@@ -13,18 +12,10 @@ fn change(number: Int) -> Text {
   "ALTER {name((number - 1) % feature_count)} {number.zero_pad(200)}"
 }
 
-fn as_office<R, E>(f: fn(edit listener.Connection) -> R fails E) -> R {
-  socket = net.connect("127.0.0.1", broker.port())
-  var office = listener.wrap_outgoing(socket.id(), 1m)
-  office.send("OFFICE {token}\n")
-  expect_line(edit office, "OK")
-  f(edit office)
-}
-
 // Returns false if the broker is full.
-fn publish(edit office: listener.Connection, number: Int) -> Bool {
-  office.send("PUBLISH big {number} {change(number)}\n")
-  reply = next_line(edit office)
+fn publish(edit office: Link, number: Int) -> Bool {
+  office.send(["PUBLISH big {number} {change(number)}"])
+  reply = office.next_line()
   if reply != "OK big {number}" and reply != "ERR down" { panic("{number} got {reply}") }
   reply != "ERR down"
 }
@@ -32,19 +23,16 @@ fn publish(edit office: listener.Connection, number: Int) -> Bool {
 // Stalls on its first window, and then takes folds until it has all of the log.
 fn run_slow_ship(latest: Int) {
   seals = broker.seals(List.filled_by(latest, at => change(at + 1)))
-  socket = net.connect("127.0.0.1", broker.port())
-  var ship = listener.wrap_outgoing(socket.id(), 1m)
-  ship.send("SHIP\nSUBSCRIBE big 0\n")
-  expect_line(edit ship, "OK")
-  expect_line(edit ship, "OK big {latest}")
-  for _ in 0..window { _ = next_line(edit ship) }
+  var ship = Link(["SHIP", "SUBSCRIBE big 0"])
+  ship.expect_lines(["OK", "OK big {latest}"])
+  for _ in 0..window { _ = ship.next_line() }
   _ = tasks.sleep(3s)
-  ship.send("ACK {window}\n")
+  ship.acknowledge(window)
   last = min(latest, 10_032)
-  expect_line(edit ship, "DELIVERED big 33-{last}/1~{seals[last - 1]} 33 {change(33)}")
+  ship.expect_line("DELIVERED big 33-{last}/1~{seals[last - 1]} 33 {change(33)}")
   loop {
-    ship.send("ACK 1\n")
-    if next_line(edit ship).words().get(2) == "{latest}~{seals[latest - 1]}" { return }
+    ship.acknowledge(1)
+    if ship.next_line().words().get(2) == "{latest}~{seals[latest - 1]}" { return }
   }
 }
 
@@ -52,12 +40,13 @@ fn run_slow_ship(latest: Int) {
 fn check_full_broker(memory: Setting, folder: Literal, at_least: Int) {
   var latest = 0
   broker.with_broker(memory, folder, () => {
-    as_office((edit office) => while publish(edit office, latest + 1) { latest += 1 })
+    var office = fleet.office()
+    while publish(edit office, latest + 1) { latest += 1 }
     if latest < at_least { panic("the broker took only {latest} corrections") }
-    if not as_office((edit office) => publish(edit office, latest)) {
-      panic("a repeat was refused")
-    }
 
+    office = fleet.office()  // ERR down has closed the first connection.
+    if not publish(edit office, latest) { panic("a repeat was refused") }
+    _ = take office
     run_slow_ship(latest)
   })
 

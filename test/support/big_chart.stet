@@ -1,10 +1,8 @@
 // A chart named "big", with the largest corrections, and more of them than one fold takes.
-import net
-import server/listener
-import ./broker { expect_line, largest_addition, name, token }
+import ./broker { largest_addition, name }
+import ./fleet
 
 const feature_count = 10_500
-const batch_size = 500
 
 // The last 500 features are removed again.
 pub fn make_history() -> List<Text> {
@@ -13,27 +11,12 @@ pub fn make_history() -> List<Text> {
   changes
 }
 
-pub fn publish(port: net.Port, history: [Text]) {
-  socket = net.connect("127.0.0.1", port)
-  var office = listener.wrap_outgoing(socket.id(), 1m)
-  office.send("OFFICE {token}\n")
-  expect_line(edit office, "OK")
-  for start in 0..history.size by batch_size {
-    end = min(start + batch_size, history.size)
-    for at in start..end { office.send("PUBLISH big {at + 1} {history[at]}\n") }
-    for at in start..end { expect_line(edit office, "OK big {at + 1}") }
-  }
-}
-
 // Makes 400 requests, one after another, and returns when the last was answered.
-pub fn run_busy_office(port: net.Port, history: [Text]) -> MonotonicTime {
-  socket = net.connect("127.0.0.1", port)
-  var office = listener.wrap_outgoing(socket.id(), 1m)
-  office.send("OFFICE {token}\n")
-  expect_line(edit office, "OK")
+pub fn run_busy_office(history: [Text]) -> MonotonicTime {
+  var office = fleet.office()
   for _ in 0..400 {
-    office.send("LATEST big\n")
-    expect_line(edit office, "OK big {history.size}")
+    office.send(["LATEST big"])
+    office.expect_line("OK big {history.size}")
   }
 
   Clock.monotonic()

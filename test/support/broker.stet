@@ -1,9 +1,8 @@
-// What the scripts need to start the built broker and talk to it.
+// What the scripts need to start the built broker, and to work out what it should send.
 import exec
 import net
 import settings
 import sha256
-import server/listener
 
 pub const token: Literal = "0123456789abcdef0123456789abcdef"
 
@@ -26,15 +25,6 @@ pub fn with_broker<E>(memory: Setting, folder: Literal, f: fn() fails E) {
   if Exec.stream(broker, :output)?.next() is none { panic("the broker didn't start") }
   f()
   if exec.stop(broker, :term, 10s) is not :exited(0) { panic("the broker didn't stop cleanly") }
-}
-
-pub fn next_line(edit connection: listener.Connection) -> Text {
-  connection.read_line(1 << 20).utf8_lossy()
-}
-
-pub fn expect_line(edit connection: listener.Connection, wanted: Str) {
-  line = next_line(edit connection)
-  if line != wanted { panic("expected {wanted}, but got {line}") }
 }
 
 pub fn name(index: Int) -> Text { index.zero_pad(32) }
