@@ -73,8 +73,9 @@
 - A `QUOTE`, a `SUBSCRIBE` from partway through a fold, and a `SHORT` partway through a paid one each
   take a fold. While one waits, later requests wait too, apart from `ACK`, and only 128 KB of them
   are read. The ship is still sent the charts that are sooner on its route than any that those
-  requests are about, or that a `ROUTE` among them would move. It's sent nothing if there's an
-  `ALLOW` among them, and a held chart that has to be folded again waits until they're answered.
+  requests are about, or that a `ROUTE` among them would move. A `SHORT` is about every chart whose
+  fold is paid for. The ship is sent nothing if there's an `ALLOW` among them, and a held chart that
+  has to be folded again waits until they're answered.
 - A quote is of the log as it stood when the broker began on it. Ships' quotes take turns, a fold at a
   time.
 

@@ -21,6 +21,13 @@ fn requests_for(work: Work, charts: [Text]) -> List<Text> {
   }
 }
 
+// A SHORT is about every paid fold, so one of the urgent chart's would rightly wait for it. That
+// chart therefore comes in folds of one for as long as these are waiting.
+fn switches() -> List<Text> {
+  pair: List<Text> = ["SHORT ON", "SHORT OFF"]
+  ["FOLD 1"] + List.filled(10, pair).flat_map(it => it) + ["FOLD 10000"]
+}
+
 // The urgent chart is first on the route, unless the ship only asks for it after a second.
 fn run_ship(work: Work, urgent: Str, charts: [Text], asks_late: Bool) -> MonotonicTime {
   asking = [fleet.route([copy urgent] + charts), "SUBSCRIBE {urgent} 0"]
@@ -37,7 +44,7 @@ fn run_ship(work: Work, urgent: Str, charts: [Text], asks_late: Bool) -> Monoton
     if chart_of(line) == urgent {
       received += 1
     } else if work is :switches and line.contains("/1~") {
-      ship.send(List.filled_by(20, at => if at % 2 == 0 { "SHORT ON" } else { "SHORT OFF" }))
+      ship.send(switches())
     }
   }
 
