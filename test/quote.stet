@@ -2,7 +2,7 @@
 import tasks
 import ./support/big_chart { make_history, run_busy_office }
 import ./support/broker
-import ./support/fleet { Link }
+import ./support/fleet { Link, buoys }
 
 const window = 32
 
@@ -97,6 +97,33 @@ fn run_short_ship(history: [Text], seals: [Text]) {
   ship.expect_lines(["OK", last_line])
 }
 
+// The ship asks again and again while the office adds 1,000 buoys to 3,000. In folds of one, each
+// quote takes many turns, and has to be of just the corrections up to the number in its reply.
+fn run_quotes_while_publishing() {
+  changes = buoys(4_000)
+  seals = broker.seals(changes)
+  sizes = List.filled_by(changes.size, at => {
+    "DELIVERED c {at + 1}~{seals[at]} {at + 1} {changes[at]}\n".size
+  })
+
+  var office = fleet.office()
+  office.publish("c", 1, changes[..3_000])
+  _ = tasks.all(
+    () => for at in 3_000..changes.size { office.publish("c", at + 1, [changes[at]]) },
+    () => quote_until_complete(sizes),
+  )
+}
+
+fn quote_until_complete(line_sizes: [Int]) {
+  var ship = fleet.ship(["FOLD 1"]), latest = 0
+  while latest < line_sizes.size {
+    ship.send(["QUOTE c 0"])
+    reply = ship.next_line()
+    latest = reply.words().get(2)?.to_int() else panic("a quote got {reply}")
+    if reply != "OK c {latest} {latest} {line_sizes[..latest].sum()}" { panic("{reply} is wrong") }
+  }
+}
+
 fn main() {
   history = make_history()
   seals = broker.seals(history)
@@ -105,5 +132,6 @@ fn main() {
     office.publish("big", 1, history)
     for limit in [1, 10_000] { run_quotes_beside_others(history, seals, limit) }
     run_short_ship(history, seals)
+    run_quotes_while_publishing()
   })
 }
