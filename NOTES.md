@@ -22,8 +22,8 @@
    If they are the same, I'm never told `ERR diverged`.
 10. If I ask for folds, don't change `FOLD` or `SHORT`, and nothing is published meanwhile, a chart
     takes exactly the updates and bytes that I was quoted.
-11. I'm never sent more bytes of updates than I allowed, and a fold begun under my allowance is never
-    left unfinished for lack of it, unless I change that allowance.
+11. I'm never sent more bytes of updates than I allowed, and a fold begun under my allowance is
+    never left unfinished for lack of it, unless I change that allowance.
 12. From a short line and the bookmark that I have for its chart, I can work out exactly the update
     and the bookmark that the full line would have given me, provided that my bookmark has its seal.
 13. If a chart of mine is held, I've had a `HELD` for it since I subscribed, since its last update,
@@ -70,14 +70,14 @@
 - A ship waits its turn for a fold of over 250 corrections, or for more than that in short ones at
   once. It keeps its place while it's sent other things. An update is on its way once its turn has
   come, so one fold of a later chart may still be finished ahead of a new correction.
-- A `QUOTE`, a `SUBSCRIBE` from partway through a fold, and a `SHORT` partway through a paid one each
-  take a fold. While one waits, later requests wait too, apart from `ACK`, and only 128 KB of them
-  are read. The ship is still sent the charts that are sooner on its route than any that those
+- A `QUOTE`, a `SUBSCRIBE` from partway through a fold, and a `SHORT` partway through a paid one
+  each take a fold. While one waits, later requests wait too, apart from `ACK`, and only 128 KB of
+  them are read. The ship is still sent the charts that are sooner on its route than any that those
   requests are about, or that a `ROUTE` among them would move. A `SHORT` is about every chart whose
   fold is paid for. The ship is sent nothing if there's an `ALLOW` among them, and a held chart that
   has to be folded again waits until they're answered.
-- A quote is of the log as it stood when the broker began on it. Ships' quotes take turns, a fold at a
-  time.
+- A quote is of the log as it stood when the broker began on it. Ships' quotes take turns, a fold at
+  a time.
 
 ### Held charts
 - A fold that's held hasn't been begun, so it takes in newer corrections, and follows a new `FOLD`.
@@ -93,20 +93,18 @@
 
 ### Memory
 - Corrections are kept forever, in memory as well as on disk. When either is full, the office gets
-  `ERR down`, and ships are still served. Memory is full at 70% of its limit, less up to 40 MB that's
-  kept for one fold. Slow ships share what's left, at up to 1 MB each. If they use it up, the next
-  ship that needs a fold is disconnected, and has to resume when some have finished.
-- After a crash, a data file that's cut short is taken for an unfinished write, and the broker starts
-  with what's left. After a clean stop it's refused.
-- Seals take about 160 bytes of memory for each chart of over eight corrections, as well as what they
-  take for each correction. So a broker that was full before there were seals may stop at the start
-  with "memory is full", until its limit is raised.
+  `ERR down`, and ships are still served. Memory is full at 70% of its limit, less up to 40 MB
+  that's kept for one fold. Slow ships share what's left, at up to 1 MB each. If they use it up, the
+  next ship that needs a fold is disconnected.
+- Seals take about 160 bytes of memory for each chart of over eight corrections, as well as what
+  they take for each correction. So a broker that was full before there were seals may stop at the
+  start with "memory is full", until its limit is raised.
 
 ### Connections
-- The connection closes after `ERR unknown` (not a command, or not one for this caller), `ERR denied`
-  (a wrong token), `ERR later` (too many wrong tokens), `ERR down` (the correction may or may not
-  have been saved), `ERR full` (too many connections) and `ERR long` (a line over 1 KB, or over
-  64 KB from a ship).
+- The connection closes after `ERR unknown` (not a command, or not one for this caller),
+  `ERR denied` (a wrong token), `ERR later` (too many wrong tokens), `ERR down` (the correction may
+  or may not have been saved), `ERR full` (too many connections) and `ERR long` (a line over 1 KB,
+  or over 64 KB from a ship).
 - Ships can't take the last four of the broker's connections, so that the office can get in.
 - Wrong tokens are limited only for public addresses, so a caller on a local or private network, or
   behind a proxy, never gets `ERR later`.
