@@ -4,6 +4,7 @@ part of feed
 // The chart can't be sent until a request of the ship's has been answered.
 pub data NeedsAnswer {}
 
+// Fails if the chart has to wait. Otherwise it takes `work` from the budget.
 fn Feed.admit(
   self,
   state: State,

@@ -55,7 +55,8 @@ fn Feed.number_to_fit(self, state: State, chart_name: Name) -> Int? {
   if span.size() + growth <= try @fold_limit() { span.last + growth } else { none }
 }
 
-// Once `next` has no more to give, only a correction to a chart of these ranks can change that.
+// Once `next` has no more to give, only a correction to a chart of these ranks, or to a held one,
+// can change that.
 pub fn Feed.waking_ranks(self) -> Ranks {
   if not @in_flight.has_room() { return no_ranks }
   Ranks.ending_at(@agenda.first().map(name => @rank(name)))
